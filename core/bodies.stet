@@ -1,0 +1,143 @@
+// Holds the bytes of every string, end to end in one list.
+//
+// A body starts out belonging to one string, which may edit it in place. Once it's sealed its bytes
+// never change again, and only then may other strings share it. A body is dead as soon as no string
+// uses it, and the next compaction takes back its room.
+
+// A position in the list of bodies. It isn't reused until a compaction, which renumbers them all.
+pub type BodyId = u32
+
+// This is never a body's id.
+pub const no_body: BodyId = 0xffff_ffff
+
+// All the ids are in use.
+pub data Full {}
+
+// A body has room to grow up to the start of the next one.
+type Body { start: Size, size: Size, users: u32, is_sealed: Bool }
+
+// The memory that a Body takes, apart from its bytes.
+const body_overhead = 24
+
+pub type Bodies {
+  arena: List<u8> = [],
+  bodies: List<Body> = [],  // These are in order of start.
+  peak_size: Size = 0,  // The most that a compaction has found in the arena since it last shrank.
+  pub readonly live_count: Size = 0,
+  pub readonly live_bytes: Size = 0,
+}
+
+pub fn Bodies.new() -> Bodies { Bodies {} }
+
+pub fn Bodies.bytes(self, id: BodyId) -> [u8] {
+  body = @bodies[id]
+  @arena[body.start..body.start + body.size]
+}
+
+pub fn Bodies.size_of(self, id: BodyId) -> Size { @bodies[id].size }
+
+pub fn Bodies.is_live(self, id: BodyId) -> Bool { @bodies[id].users > 0 }
+
+pub fn Bodies.is_sealed(self, id: BodyId) -> Bool { @bodies[id].is_sealed }
+
+// Counts the bytes of dead bodies and spare room too.
+pub fn Bodies.arena_size(self) -> Size { @arena.size }
+
+// Makes a body that has one user.
+pub fn Bodies.add(edit self, bytes: [u8]) -> BodyId fails Full {
+  id = @start_body(bytes.size)
+  @arena.extend(bytes)
+  id
+}
+
+// Lists a body at the end of the arena, where the caller has to put its bytes.
+fn Bodies.start_body(edit self, size: Size) -> BodyId fails Full {
+  if @bodies.size >= no_body { fail Full {} }
+  @bodies.push(Body { start: @arena.size, size, users: 1, is_sealed: false })
+  @live_count += 1
+  @live_bytes += size
+  u32(@bodies.size - 1)
+}
+
+pub fn Bodies.seal(edit self, id: BodyId) { @bodies[id].is_sealed = true }
+
+pub fn Bodies.add_user(edit self, id: BodyId) {
+  require @is_live(id), @is_sealed(id)
+
+  @bodies[id].users += 1
+}
+
+pub fn Bodies.remove_user(edit self, id: BodyId) {
+  edit body = @bodies[id]
+  body.users -= 1
+  if body.users == 0 {
+    @live_count -= 1
+    @live_bytes -= body.size
+  }
+}
+
+// Replaces a range of the bytes for one of a body's users, and returns the body that this user has
+// from now on. Any other users keep the old bytes.
+pub fn Bodies.splice(edit self, id: BodyId, start: Size, end: Size, bytes: [u8]) -> BodyId
+    fails Full {
+  require start <= end <= @size_of(id)
+
+  before = @bodies[id]
+  size = before.size - (end - start) + bytes.size
+  var target = id
+  if before.is_sealed or size > @room(id) {
+    target = @start_body(size)
+
+    // Spare room keeps a run of appends from copying the whole string each time.
+    @arena.grow_by(if size > before.size { size + size / 2 } else { size }, 0)
+    @arena.copy_items(before.start, @bodies[target].start, start)
+    @remove_user(id)
+  } else {
+    @bodies[id].size = size
+    @live_bytes += size - before.size
+  }
+
+  at = @bodies[target].start + start
+  @arena.copy_items(before.start + end, at + bytes.size, before.size - end)
+  @arena[at..at + bytes.size].copy_from(bytes)
+  target
+}
+
+fn Bodies.room(self, id: BodyId) -> Int {
+  (@bodies.get(Int(id) + 1)?.start else @arena.size) - @bodies[id].start
+}
+
+// Waiting until an eighth of the memory is wasted spreads a compaction's cost over what it frees.
+pub fn Bodies.is_worth_compacting(self) -> Bool {
+  held = @arena.size + @bodies.size * body_overhead
+  needed = @live_bytes + @live_count * body_overhead
+  held - needed > held / 8
+}
+
+// Slides the live bodies together. Returns each body's new id, by its old one, with `no_body` for
+// those that were dead.
+pub fn Bodies.compact(edit self) -> List<BodyId> {
+  var new_ids = List.filled(@bodies.size, no_body), count = 0, end = 0
+  for id in 0..@bodies.size {
+    body = @bodies[id]
+    if body.users == 0 { continue }
+    if body.start != end { @arena.copy_items(body.start, end, body.size) }
+    @bodies[count] = Body { ..body, start: end }
+    new_ids[id] = u32(count)
+    count += 1
+    end += body.size
+  }
+
+  @peak_size = max(@peak_size, @arena.size)
+  @bodies.truncate(count)
+  @arena.truncate(end)
+
+  // After a smaller drop, the next strings would only have to ask for the memory again.
+  if end < @peak_size / 2 {
+    @arena.shrink_to_fit()
+    @bodies.shrink_to_fit()
+    @peak_size = end
+  }
+
+  new_ids
+}
