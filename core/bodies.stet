@@ -4,14 +4,13 @@
 // never change again, and only then may other strings share it. A body is dead as soon as no string
 // uses it, and the next compaction takes back its room.
 
+import ./problem { Problem }
+
 // A position in the list of bodies. It isn't reused until a compaction, which renumbers them all.
 pub type BodyId = u32
 
 // This is never a body's id.
 pub const no_body: BodyId = 0xffff_ffff
-
-// All the ids are in use.
-pub data Full {}
 
 // A body has room to grow up to the start of the next one.
 type Body { start: Size, size: Size, users: u32, is_sealed: Bool }
@@ -44,15 +43,15 @@ pub fn Bodies.is_sealed(self, id: BodyId) -> Bool { @bodies[id].is_sealed }
 pub fn Bodies.arena_size(self) -> Size { @arena.size }
 
 // Makes a body that has one user.
-pub fn Bodies.add(edit self, bytes: [u8]) -> BodyId fails Full {
+pub fn Bodies.add(edit self, bytes: [u8]) -> BodyId fails Problem {
   id = @start_body(bytes.size)
   @arena.extend(bytes)
   id
 }
 
 // Lists a body at the end of the arena, where the caller has to put its bytes.
-fn Bodies.start_body(edit self, size: Size) -> BodyId fails Full {
-  if @bodies.size >= no_body { fail Full {} }
+fn Bodies.start_body(edit self, size: Size) -> BodyId fails Problem {
+  if @bodies.size >= no_body { fail :full }
   @bodies.push(Body { start: @arena.size, size, users: 1, is_sealed: false })
   @live_count += 1
   @live_bytes += size
@@ -79,7 +78,7 @@ pub fn Bodies.remove_user(edit self, id: BodyId) {
 // Replaces a range of the bytes for one of a body's users, and returns the body that this user has
 // from now on. Any other users keep the old bytes.
 pub fn Bodies.splice(edit self, id: BodyId, start: Size, end: Size, bytes: [u8]) -> BodyId
-    fails Full {
+    fails Problem {
   require start <= end <= @size_of(id)
 
   before = @bodies[id]

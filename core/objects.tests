@@ -1,0 +1,77 @@
+fn Objects.add_numbered(edit self, number: u32) -> Ref {
+  @add_string(() => StringHeader { body: number })
+}
+
+// Returns the numbers of the strings that were freed.
+fn Objects.collect_numbers(edit self) -> List<u32> {
+  var freed = List<u32>()
+  @collect((_, header) => freed.push(header.body))
+  freed
+}
+
+test "a cycle lives while it has a root, and no longer" {
+  var objects = Objects.new()
+  inner = objects.add_record([objects.add_numbered(1), objects.add_numbered(2)])
+  outer = objects.add_record([inner])
+  objects.set_field(inner, 1, outer)
+  objects.keep(outer)
+  expect objects.collect_numbers() == [2]
+
+  objects.release(outer)
+  expect objects.collect_numbers() == [1]
+  expect objects.record_count == 0 and objects.fields.is_empty()
+}
+
+test "a root has to be released as often as it was kept" {
+  var objects = Objects.new()
+  string = objects.add_numbered(1)
+  objects.keep(string)
+  objects.keep(string)
+  objects.release(string)
+  expect objects.collect_numbers().is_empty()
+
+  objects.release(string)
+  expect objects.release(string) fails :not_kept
+  expect objects.collect_numbers() == [1]
+}
+
+test "a freed object isn't mistaken for the one that takes its slot" {
+  var objects = Objects.new()
+  first = objects.add_numbered(1)
+  _ = objects.collect_numbers()
+  second = objects.add_numbered(2)
+  expect second.slot == first.slot and second != first
+  expect objects.string_slot(first) fails :collected
+  expect objects.add_record([second, first]) fails :collected
+  expect objects.keep(first) fails :collected
+  expect objects.record_count == 0
+}
+
+test "a slot is retired before its generation can wrap around" {
+  var objects = Objects {
+    objects: [Object { generation: last_generation - 1, contents: :vacant }],
+    vacant: [0],
+  }
+
+  expect objects.add_numbered(1).slot == 0
+  _ = objects.collect_numbers()
+  expect objects.add_numbered(2).slot == 1
+}
+
+test "a field outside its record is refused, and so is a record that's too large" {
+  var objects = Objects.new()
+  record = objects.add_empty_record(2)
+  _ = objects.add_empty_record(2)
+  index = each(-1, 2, Int.max_value())
+  expect objects.field(record, index) fails :out_of_range
+  expect objects.set_field(record, index, record) fails :out_of_range
+  expect objects.add_empty_record((1 << 32) - 4) fails :full
+}
+
+test "a long chain of records doesn't overflow the stack" {
+  var objects = Objects.new()
+  var head = objects.add_numbered(1)
+  for _ in 0..100_000 { head = objects.add_record([head]) }
+  objects.keep(head)
+  expect objects.collect_numbers().is_empty() and objects.record_count == 100_000
+}

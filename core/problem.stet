@@ -1,0 +1,15 @@
+// Why a call was refused. A refused call changes nothing.
+pub type Problem = collected | not_a_string | not_a_record | not_kept | out_of_range | full
+
+pub Problem is Shown {
+  fn text(self) -> Text {
+    match self {
+      :collected => "the object has been collected"
+      :not_a_string => "the object is a record, not a string"
+      :not_a_record => "the object is a string, not a record"
+      :not_kept => "the object has been released as often as it was kept"
+      :out_of_range => "the position is out of range"
+      :full => "the collector has no room for more than 2^32 - 1 objects, bodies or fields"
+    }
+  }
+}
