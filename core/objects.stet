@@ -77,6 +77,13 @@ pub fn Objects.add_string(edit self, make_header: fn() -> StringHeader fails Pro
   ref
 }
 
+// Points each string at its body's new id, after the bodies have been compacted.
+pub fn Objects.renumber_bodies(edit self, new_ids: [BodyId]) {
+  for edit object in @objects {
+    if edit object.contents is :string(header) { header.body = new_ids[header.body] }
+  }
+}
+
 pub fn Objects.add_empty_record(edit self, size: Size) -> Ref fails Problem {
   if size > Int(u32.max_value()) - @fields.size { fail :full }
   @make_room()

@@ -1,5 +1,12 @@
 // Why a call was refused. A refused call changes nothing.
-pub type Problem = collected | not_a_string | not_a_record | not_kept | out_of_range | full
+pub type Problem =
+  | collected
+  | not_a_string
+  | not_a_record
+  | not_kept
+  | out_of_range
+  | splits_character
+  | full
 
 pub Problem is Shown {
   fn text(self) -> Text {
@@ -9,6 +16,7 @@ pub Problem is Shown {
       :not_a_record => "the object is a string, not a record"
       :not_kept => "the object has been released as often as it was kept"
       :out_of_range => "the position is out of range"
+      :splits_character => "the position is inside a character"
       :full => "the collector has no room for more than 2^32 - 1 objects, bodies or fields"
     }
   }

@@ -1,0 +1,149 @@
+// Runs the collector beside a plain model, in which every string has a Text of its own.
+
+import random
+
+import dedup { Collector, Ref }
+
+// There are few words, so that strings are often equal, or nearly so.
+const words: List<Text> = [
+  "",
+  "a",
+  "aa",
+  "ab",
+  "สวัสดี",
+  "สวัสดิ",
+  "Kind regards, the team at the agency",
+]
+
+// Each u8 picks a word, a field or one of the objects that have been made so far.
+type Step =
+  | new_string(u8)
+  | new_record(u8, u8)
+  | set_field(u8, u8, u8?)
+  | keep(u8)
+  | release(u8)
+  | set_text(u8, u8)
+  | append(u8, u8)
+  | collect
+
+type Value = string(Text) | record(List<Int?>)
+type Plain { ref: Ref, value: Value, keeps: Int = 1, is_alive: Bool = true }
+type Pair { heap: Collector, model: List<Plain> = [] }
+
+fn word(pick: u8) -> Text { words[Int(pick) % words.size] }
+
+fn Pair.pick_alive(self, pick: u8) -> Int? {
+  alive = List.filled_by(@model.size, index => index).filter(index => @model[index].is_alive)
+  if alive.is_empty() { none } else { alive[Int(pick) % alive.size] }
+}
+
+fn Pair.add(edit self, ref: Ref, take value: Value) {
+  expect @model.all(plain => plain.ref != ref)
+  @heap.keep(ref)
+  @model.push(Plain { ref, value })
+}
+
+fn Pair.apply(edit self, step: Step) {
+  match step {
+    :new_string(pick) => @add(@heap.new_string(word(pick)), :string(word(pick)))
+    :new_record(first, second) => {
+      a = @pick_alive(first) else return
+      b = @pick_alive(second) else return
+      @add(@heap.new_record([@model[a].ref, @model[b].ref]), :record([a, b]))
+    }
+    :set_field(pick, field, value_pick) => {
+      index = @pick_alive(pick) else return
+      value = if value_pick is some(other) { @pick_alive(other) } else { none }
+      if @model[index].value is :string(_) { return }
+      @heap.set_field(@model[index].ref, field % 2, value.map(other => @model[other].ref))
+      if edit @model[index].value is :record(fields) { fields[field % 2] = value }
+    }
+    :keep(pick) => {
+      index = @pick_alive(pick) else return
+      @heap.keep(@model[index].ref)
+      @model[index].keeps += 1
+    }
+    :release(pick) => {
+      index = @pick_alive(pick) else return
+      if @model[index].keeps == 0 { return }
+      @heap.release(@model[index].ref)
+      @model[index].keeps -= 1
+    }
+    :set_text(pick, word_pick) => {
+      index = @pick_alive(pick) else return
+      if @model[index].value is :record(_) { return }
+      @heap.set_text(@model[index].ref, word(word_pick))
+      @model[index].value = :string(word(word_pick))
+    }
+    :append(pick, word_pick) => {
+      index = @pick_alive(pick) else return
+      :string(text) = @model[index].value else return
+      @heap.append(@model[index].ref, word(word_pick))
+      @model[index].value = :string(text + word(word_pick))
+    }
+    :collect => {
+      @heap.collect()
+      @collect_model()
+    }
+  }
+}
+
+fn Pair.collect_model(edit self) {
+  var reached = Set<Int>()
+  loop {
+    size_before = reached.size
+    for index, plain in @model {
+      if plain.keeps > 0 { reached.add(index) }
+      if reached.has(index) and plain.value is :record(fields) {
+        reached.extend(fields.filter_map(field => field))
+      }
+    }
+
+    if reached.size == size_before { break }
+  }
+
+  for index, edit plain in @model { plain.is_alive = reached.has(index) }
+}
+
+fn Pair.expect_same_contents(self) {
+  for plain in @model {
+    expect @heap.is_alive(plain.ref) == plain.is_alive
+    if not plain.is_alive { continue }
+    match plain.value {
+      :string(text) => expect @heap.text(plain.ref) == text
+      :record(fields) => for at, field in fields {
+        expect @heap.field(plain.ref, at) == field.map(index => @model[index].ref)
+      }
+    }
+  }
+}
+
+fn run(steps: [Step]) {
+  var pair = Pair { heap: Collector.new() }
+  for step in steps {
+    pair.apply(step)
+    pair.expect_same_contents()
+  }
+}
+
+test "the collector agrees with the model" (steps: List<Step>) { run(steps) }
+
+fn random_step(edit rng: random.Rng) -> Step {
+  (a, b, c) = (u8(rng.below(256)), u8(rng.below(256)), u8(rng.below(256)))
+  match rng.below(20) {
+    0..=4 => :new_string(a)
+    5 => :new_record(a, b)
+    6 => :set_field(a, b, if c < 64 { none } else { c })
+    7 => :keep(a)
+    8..=12 => :release(a)
+    13 => :set_text(a, b)
+    14 => :append(a, b)
+    else => :collect
+  }
+}
+
+// Generated lists are too short for strings to grow old, die and have their slots reused.
+test "the collector agrees with the model over long runs" {
+  var rng = random.new(each(0..30))
+  run(List.filled_by(300, _ => random_step(edit rng)))
+}
