@@ -1,24 +1,37 @@
-// A garbage collector for strings and the records that hold them.
+// A garbage collector for strings and the records that hold them, which makes equal strings share
+// one body once they've survived a few collections.
 
 pub module
 
 import ./core/bodies { Bodies, BodyId }
 import ./core/objects { Objects, StringHeader }
+import ./core/options
 import ./core/problem
+import ./core/sharing { Sharing }
+import ./core/lookup
+
+pub type Capacity = lookup.Capacity
+
+pub type Age = options.Age
 
 // Refers to a string or a record. Two Refs are equal only if they're the same object, whatever it
 // holds. Nothing ties a Ref to its collector, so use it only with the one that it came from.
 pub type Ref = objects.Ref
 
+pub type Options = options.Options
 pub type Problem = problem.Problem
 
-pub type Collector { objects: Objects, bodies: Bodies }
+pub type Collector { objects: Objects, bodies: Bodies, sharing: Sharing }
 
-pub fn Collector.new() -> Collector { Collector { objects: Objects.new(), bodies: Bodies.new() } }
+pub fn Collector.new(options: Options = Options {}) -> Collector {
+  Collector { objects: Objects.new(), bodies: Bodies.new(), sharing: Sharing.new(options) }
+}
 
 // Makes a string. Like any object, it lasts until a collection finds that no root leads to it.
 pub fn Collector.new_string(edit self, text: Str) -> Ref fails Problem {
-  @objects.add_string(() => StringHeader { body: @bodies.add(text) })
+  string = @objects.add_string(() => StringHeader { body: @bodies.add(text) })
+  @sharing.note_written(@objects.string_slot(string))
+  string
 }
 
 // Borrows a string's UTF-8 bytes, in constant time.
@@ -29,11 +42,17 @@ pub fn Collector.text(self, string: Ref) -> Str fails Problem {
   @bytes(string).utf8() else panic("an edit never splits a character")
 }
 
+// Says whether two strings' bytes are in the same memory.
+pub fn Collector.shares_body(self, a: Ref, b: Ref) -> Bool fails Problem {
+  @body_of(a) == @body_of(b)
+}
+
 fn Collector.body_of(self, string: Ref) -> BodyId fails Problem {
   @objects.header(@objects.string_slot(string)).body
 }
 
 // Replaces the bytes from `start` up to `end` with `text`. Neither may be inside a character.
+// The string stops sharing its body, and its age starts again.
 pub fn Collector.splice(edit self, string: Ref, start: Int, end: Int, text: Str) fails Problem {
   slot = @objects.string_slot(string)
   edit header = @objects.header(slot)
@@ -42,6 +61,8 @@ pub fn Collector.splice(edit self, string: Ref, start: Int, end: Int, text: Str)
   if is_inside_character(bytes, start) or is_inside_character(bytes, end) { fail :splits_character }
 
   header.body = @bodies.splice(header.body, start, end, text)
+  header.age = 0
+  @sharing.note_written(slot)
 }
 
 fn is_inside_character(utf8: [u8], at: Size) -> Bool { utf8.get(at) is some(0x80..=0xbf) }
@@ -85,8 +106,35 @@ pub fn Collector.release(edit self, object: Ref) fails Problem { @objects.releas
 // Returns false once a collection has freed the object.
 pub fn Collector.is_alive(self, object: Ref) -> Bool { @objects.is_alive(object) }
 
-// Frees every object that no root leads to. Nothing is freed at any other time.
-pub fn Collector.collect(edit self) {
-  @objects.collect((_, header) => @bodies.remove_user(header.body))
-  if @bodies.is_worth_compacting() { @objects.renumber_bodies(@bodies.compact()) }
+// Frees every object that no root leads to, and then deduplicates within the options' budget.
+// Nothing is freed at any other time. Returns the work that it spent on deduplicating.
+pub fn Collector.collect(edit self) -> ignorable Size {
+  claim result <= old @sharing.options.budget
+
+  @objects.collect((slot, header) => {
+    @bodies.remove_user(header.body)
+    @sharing.note_freed(slot)
+  })
+
+  @sharing.matcher.forget_dead(@bodies)
+  @sharing.age_survivors(edit @objects, edit @bodies)
+  work = @deduplicate(@sharing.options.budget)
+  if @bodies.is_worth_compacting() {
+    new_ids = @bodies.compact()
+    @objects.renumber_bodies(new_ids)
+    @sharing.matcher.renumber_bodies(new_ids)
+  }
+
+  work
+}
+
+// Works on the queued strings between collections, as a program might when it's idle. Returns the
+// work that it spent, which is less than the budget only if there's nothing more to do. The next
+// collection takes back the memory.
+pub fn Collector.deduplicate(edit self, budget: Size) -> ignorable Size {
+  claim result <= budget
+
+  var left = budget
+  @sharing.examine(edit @objects, edit @bodies, edit left)
+  budget - left
 }

@@ -20,7 +20,10 @@ pub type Ref { slot: Slot, generation: u32 }
 
 pub Ref is Equal
 
-pub data StringHeader { body: BodyId }
+pub data StringHeader {
+  body: BodyId,
+  age: u16 = 0,  // The collections survived since it was last written, up to the minimum age.
+}
 
 // Where a record's fields are in the list of all fields.
 type Span { start: u32, size: u32 }

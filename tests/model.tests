@@ -2,7 +2,7 @@
 
 import random
 
-import dedup { Collector, Ref }
+import dedup { Collector, Options, Ref }
 
 // There are few words, so that strings are often equal, or nearly so.
 const words: List<Text> = [
@@ -25,10 +25,11 @@ type Step =
   | set_text(u8, u8)
   | append(u8, u8)
   | collect
+  | deduplicate(u8)
 
 type Value = string(Text) | record(List<Int?>)
-type Plain { ref: Ref, value: Value, keeps: Int = 1, is_alive: Bool = true }
-type Pair { heap: Collector, model: List<Plain> = [] }
+type Plain { ref: Ref, value: Value, keeps: Int = 1, is_alive: Bool = true, age: Int = 0 }
+type Pair { heap: Collector, options: Options, model: List<Plain> = [] }
 
 fn word(pick: u8) -> Text { words[Int(pick) % words.size] }
 
@@ -74,17 +75,20 @@ fn Pair.apply(edit self, step: Step) {
       if @model[index].value is :record(_) { return }
       @heap.set_text(@model[index].ref, word(word_pick))
       @model[index].value = :string(word(word_pick))
+      @model[index].age = 0
     }
     :append(pick, word_pick) => {
       index = @pick_alive(pick) else return
       :string(text) = @model[index].value else return
       @heap.append(@model[index].ref, word(word_pick))
       @model[index].value = :string(text + word(word_pick))
+      @model[index].age = 0
     }
     :collect => {
-      @heap.collect()
+      expect @heap.collect() <= @options.budget
       @collect_model()
     }
+    :deduplicate(budget) => expect @heap.deduplicate(budget) <= budget
   }
 }
 
@@ -102,7 +106,10 @@ fn Pair.collect_model(edit self) {
     if reached.size == size_before { break }
   }
 
-  for index, edit plain in @model { plain.is_alive = reached.has(index) }
+  for index, edit plain in @model {
+    plain.is_alive = reached.has(index)
+    plain.age += 1
+  }
 }
 
 fn Pair.expect_same_contents(self) {
@@ -118,15 +125,32 @@ fn Pair.expect_same_contents(self) {
   }
 }
 
-fn run(steps: [Step]) {
-  var pair = Pair { heap: Collector.new() }
-  for step in steps {
-    pair.apply(step)
-    pair.expect_same_contents()
+// Calls `visit` with each pair of live strings, and whether the spec lets them share a body.
+fn Pair.each_two_strings(self, visit: fn(Ref, Ref, Bool)) {
+  strings = @model.filter(plain => plain.is_alive and plain.value is :string(_))
+  for index, a in strings {
+    for b in strings[..index] {
+      may_share =
+        a.value == b.value and a.value != :string("") and min(a.age, b.age) >= @options.min_age
+      visit(a.ref, b.ref, may_share)
+    }
   }
 }
 
-test "the collector agrees with the model" (steps: List<Step>) { run(steps) }
+fn run(steps: [Step], options: Options) -> Pair {
+  var pair = Pair { heap: Collector.new(options), options }
+  for step in steps {
+    pair.apply(step)
+    pair.expect_same_contents()
+    pair.each_two_strings((a, b, may_share) => expect may_share or not pair.heap.shares_body(a, b))
+  }
+
+  pair
+}
+
+test "the collector agrees with the model" (steps: List<Step>, age: u8, budget: u8) {
+  _ = run(steps, Options { min_age: u16(age % 3) + 1, budget, table_capacity: 8 })
+}
 
 fn random_step(edit rng: random.Rng) -> Step {
   (a, b, c) = (u8(rng.below(256)), u8(rng.below(256)), u8(rng.below(256)))
@@ -138,12 +162,22 @@ fn random_step(edit rng: random.Rng) -> Step {
     8..=12 => :release(a)
     13 => :set_text(a, b)
     14 => :append(a, b)
+    15 => :deduplicate(a % 16)
     else => :collect
   }
 }
 
 // Generated lists are too short for strings to grow old, die and have their slots reused.
 test "the collector agrees with the model over long runs" {
-  var rng = random.new(each(0..30))
-  run(List.filled_by(300, _ => random_step(edit rng)))
+  var rng = random.new(each(0..8))
+  options = Options { min_age: each(1, 3), budget: each(5, 1000), table_capacity: 8 }
+  _ = run(List.filled_by(300, _ => random_step(edit rng)), options)
+}
+
+test "with room in the table and work to spare, all the strings that may share a body do" {
+  var rng = random.new(each(0..8))
+  options = Options { min_age: 2, budget: each(0, 5, 1000), table_capacity: 1024 }
+  var pair = run(List.filled_by(300, _ => random_step(edit rng)), options)
+  pair.heap.deduplicate(1 << 30)
+  pair.each_two_strings((a, b, may_share) => expect pair.heap.shares_body(a, b) == may_share)
 }
