@@ -1,0 +1,58 @@
+// Queues a range of slots, and returns all those that the site then has examined.
+fn SiteQueue.run(edit self, first: Int, end: Int, is_duplicate: fn(Slot) -> Bool) -> List<Slot> {
+  for slot in first..end { @push(u32(slot)) }
+  var examined = List<Slot>(), budget: Size = 1 << 30
+  while @next(edit budget) is some(slot) {
+    examined.push(slot)
+    @learn(is_duplicate(slot))
+  }
+
+  examined
+}
+
+test "a site with one duplicate in ten is examined in full" {
+  var site = SiteQueue.new(32, 0)
+  expect site.run(0, 5000, slot => slot % 10 == 9).size == 5000 and site.standing == :productive
+}
+
+test "a site with no duplicates is sampled at the chosen interval, after its trial" {
+  sample_every: u32 = each(1, 8, 32)
+  var site = SiteQueue.new(sample_every, 0)
+  expect site.run(0, 255, _ => false).size == 255 and site.standing == :on_trial
+  expect site.run(255, 256, _ => false).size == 1 and site.standing == :sampled
+
+  samples = site.run(256, 256 + 400 * Int(sample_every), _ => false)
+  expect 370 <= samples.size <= 430 and not site.has_work()
+}
+
+test "a site that stops making duplicates is soon only sampled" {
+  var site = SiteQueue.new(32, 0)
+  _ = site.run(0, 5000, _ => true)
+
+  // That's its credit, as many second looks, and one in 32 of the rest.
+  expect site.run(5000, 10_000, _ => false).size <= 256 + 256 + 170 and site.standing == :sampled
+}
+
+test "a site that starts to make duplicates is noticed, and none of them is lost" {
+  var site = SiteQueue.new(32, each(0, 1, 2))
+  _ = site.run(0, 5000, _ => false)
+  examined = site.run(5000, 6000, slot => slot >= 5000)
+  expect examined.count(slot => slot >= 5000) == 1000 and site.standing == :productive
+  expect examined.count(slot => slot < 5000) == 256
+}
+
+test "samples find duplicates that come at regular intervals" {
+  var site = SiteQueue.new(32, 0)
+  _ = site.run(0, 256, _ => false)
+  phase = each(0..16)
+  examined = site.run(256, 5000, slot => Int(slot) % 16 == phase)
+  expect examined.has(u32(4800 + phase))
+}
+
+test "passing over strings is paid for from the budget" {
+  var site = SiteQueue.new(32, 0)
+  _ = site.run(0, 256, _ => false)
+  for slot in 256..1000 { site.push(u32(slot)) }
+  var budget: Size = 10
+  expect site.next(edit budget) is none and budget == 0 and site.passed_over.size == 10
+}
