@@ -8,6 +8,8 @@ import ./core/objects { Objects, StringHeader }
 import ./core/options
 import ./core/problem
 import ./core/sharing { Sharing }
+import ./core/site_queue
+import ./core/sites { SiteId }
 import ./core/lookup
 
 pub type Capacity = lookup.Capacity
@@ -19,7 +21,14 @@ pub type Age = options.Age
 pub type Ref = objects.Ref
 
 pub type Options = options.Options
+pub type SampleInterval = site_queue.SampleInterval
 pub type Problem = problem.Problem
+
+// A place in your program that makes strings, such as one field of a template. Use it only with the
+// collector that it came from.
+pub type Site { id: SiteId }
+
+pub Site is Equal
 
 pub type Collector { objects: Objects, bodies: Bodies, sharing: Sharing }
 
@@ -27,9 +36,16 @@ pub fn Collector.new(options: Options = Options {}) -> Collector {
   Collector { objects: Objects.new(), bodies: Bodies.new(), sharing: Sharing.new(options) }
 }
 
+// Returns the site that has this name, which is added if it's new. Sites last as long as the
+// collector.
+pub fn Collector.site(edit self, name: Str) -> Site fails Problem {
+  Site { id: @sharing.sites.id_of(name) }
+}
+
 // Makes a string. Like any object, it lasts until a collection finds that no root leads to it.
-pub fn Collector.new_string(edit self, text: Str) -> Ref fails Problem {
-  string = @objects.add_string(() => StringHeader { body: @bodies.add(text) })
+pub fn Collector.new_string(edit self, site: Site, text: Str) -> Ref fails Problem {
+  if site.id >= @sharing.sites.states.size { fail :unknown_site }
+  string = @objects.add_string(() => StringHeader { body: @bodies.add(text), site: site.id })
   @sharing.note_written(@objects.string_slot(string))
   string
 }

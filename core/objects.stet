@@ -22,6 +22,7 @@ pub Ref is Equal
 
 pub data StringHeader {
   body: BodyId,
+  site: u32,
   age: u16 = 0,  // The collections survived since it was last written, up to the minimum age.
 }
 

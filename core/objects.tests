@@ -1,5 +1,5 @@
 fn Objects.add_numbered(edit self, number: u32) -> Ref {
-  @add_string(() => StringHeader { body: number })
+  @add_string(() => StringHeader { body: number, site: 0 })
 }
 
 // Returns the numbers of the strings that were freed.

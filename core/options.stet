@@ -1,4 +1,5 @@
 import ./lookup { Capacity }
+import ./site_queue { SampleInterval }
 
 pub type Age = u16 where it >= 1
 
@@ -12,4 +13,7 @@ pub data Options {
 
   // How many bodies the lookup table can list. Each entry takes 8 bytes.
   table_capacity: Capacity = 16_384,
+
+  // A site that isn't yielding duplicates has about one string in this many examined.
+  sample_every: SampleInterval = 32,
 }

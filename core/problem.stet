@@ -6,6 +6,7 @@ pub type Problem =
   | not_kept
   | out_of_range
   | splits_character
+  | unknown_site
   | full
 
 pub Problem is Shown {
@@ -17,7 +18,8 @@ pub Problem is Shown {
       :not_kept => "the object has been released as often as it was kept"
       :out_of_range => "the position is out of range"
       :splits_character => "the position is inside a character"
-      :full => "the collector has no room for more than 2^32 - 1 objects, bodies or fields"
+      :unknown_site => "the site belongs to another collector"
+      :full => "the collector has no room for more than 2^32 - 1 objects, bodies, fields or sites"
     }
   }
 }

@@ -7,24 +7,31 @@ import ./bodies { Bodies }
 import ./matcher { Matcher }
 import ./objects { Objects, Slot }
 import ./options { Options }
+import ./sites { Sites }
+
+// A string that's being examined, and how many bytes have been read for it so far.
+type Job { slot: Slot, bytes_read: Size = 0 }
 
 pub type Sharing {
   pub readonly options: Options,
   pub matcher: Matcher,
+  pub sites: Sites,
   young: BitSet = BitSet.new(),
 
-  // The strings that are old enough, and haven't been examined. The queue may also hold strings
-  // that have since been edited or freed, but it loses those before any more are added.
+  // The strings that are old enough, and haven't been examined. The sites' queues may also hold
+  // strings that have since been edited or freed, but they lose those before any more are added.
   waiting: BitSet = BitSet.new(),
-  queue: Deque<Slot> = Deque(),
   has_stale_entries: Bool = false,
 
-  // The string whose search was paused when the budget ran out.
-  paused: Slot? = none,
+  paused: Job? = none,
 }
 
 pub fn Sharing.new(options: Options) -> Sharing {
-  Sharing { options, matcher: Matcher.new(options.table_capacity) }
+  Sharing {
+    options,
+    matcher: Matcher.new(options.table_capacity),
+    sites: Sites.new(options.sample_every),
+  }
 }
 
 // Call this when a string has been made or edited.
@@ -41,7 +48,7 @@ pub fn Sharing.note_freed(edit self, slot: Slot) {
 fn Sharing.stop_waiting(edit self, slot: Slot) {
   if not @waiting.remove(slot) { return }
   @has_stale_entries = true
-  if @paused == slot {
+  if @paused?.slot == slot {
     @paused = none
     @matcher.abandon()
   }
@@ -49,7 +56,7 @@ fn Sharing.stop_waiting(edit self, slot: Slot) {
 
 // Call this once in each collection, after the sweep.
 pub fn Sharing.age_survivors(edit self, edit objects: Objects, edit bodies: Bodies) {
-  if replace(edit @has_stale_entries, false) { @queue.retain(slot => @waiting.has(slot)) }
+  if replace(edit @has_stale_entries, false) { @sites.retain(slot => @waiting.has(slot)) }
 
   var still_young = BitSet.new()
   for position in @young.iter() {
@@ -61,7 +68,7 @@ pub fn Sharing.age_survivors(edit self, edit objects: Objects, edit bodies: Bodi
     } else if bodies.size_of(header.body) > 0 {  // An empty string has no bytes to save.
       bodies.seal(header.body)
       @waiting.add(slot)
-      @queue.push_back(slot)
+      @sites.push(header.site, slot)
     }
   }
 
@@ -73,13 +80,16 @@ pub fn Sharing.examine(edit self, edit objects: Objects, edit bodies: Bodies, ed
   claim budget <= old budget
 
   while budget > 0 {
-    slot = @paused.take() else @next_waiting(edit budget) else return
-    edit header = objects.header(slot)
+    var job = @paused.take() else @next_job(edit budget) else return
+    edit header = objects.header(job.slot)
     if header.age < @options.min_age { panic("a waiting string is old enough") }
 
-    match @matcher.search(bodies, header.body, edit budget) {
+    budget_before = budget
+    outcome = @matcher.search(bodies, header.body, edit budget)
+    job.bytes_read += budget_before - budget
+    match outcome {
       :paused => {
-        @paused = slot
+        @paused = job
         return
       }
       :equal(body) => {
@@ -90,17 +100,16 @@ pub fn Sharing.examine(edit self, edit objects: Objects, edit bodies: Bodies, ed
       :unique => {}
     }
 
-    @waiting.remove(slot)
+    @waiting.remove(job.slot)
+    @sites.learn(outcome is :equal(_), job.bytes_read)
   }
 }
 
-fn Sharing.next_waiting(edit self, edit budget: Size) -> Slot? {
+fn Sharing.next_job(edit self, edit budget: Size) -> Job? {
   claim budget <= old budget
 
-  while budget > 0 {
-    slot = try @queue.pop_front()
-    budget -= 1
-    if @waiting.has(slot) { return slot }
+  while @sites.next(edit budget) is some(slot) {
+    if @waiting.has(slot) { return Job { slot } }
   }
 
   none

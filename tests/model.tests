@@ -15,9 +15,9 @@ const words: List<Text> = [
   "Kind regards, the team at the agency",
 ]
 
-// Each u8 picks a word, a field or one of the objects that have been made so far.
+// Each u8 picks a site, a word, a field or one of the objects that have been made so far.
 type Step =
-  | new_string(u8)
+  | new_string(u8, u8)
   | new_record(u8, u8)
   | set_field(u8, u8, u8?)
   | keep(u8)
@@ -46,7 +46,10 @@ fn Pair.add(edit self, ref: Ref, take value: Value) {
 
 fn Pair.apply(edit self, step: Step) {
   match step {
-    :new_string(pick) => @add(@heap.new_string(word(pick)), :string(word(pick)))
+    :new_string(site_pick, pick) => {
+      site = @heap.site("site {site_pick % 3}")
+      @add(@heap.new_string(site, word(pick)), :string(word(pick)))
+    }
     :new_record(first, second) => {
       a = @pick_alive(first) else return
       b = @pick_alive(second) else return
@@ -155,7 +158,7 @@ test "the collector agrees with the model" (steps: List<Step>, age: u8, budget: 
 fn random_step(edit rng: random.Rng) -> Step {
   (a, b, c) = (u8(rng.below(256)), u8(rng.below(256)), u8(rng.below(256)))
   match rng.below(20) {
-    0..=4 => :new_string(a)
+    0..=4 => :new_string(a, b)
     5 => :new_record(a, b)
     6 => :set_field(a, b, if c < 64 { none } else { c })
     7 => :keep(a)

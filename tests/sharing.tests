@@ -1,7 +1,7 @@
 import dedup { Collector, Options, Ref }
 
 fn Collector.kept(edit self, text: Str) -> Ref {
-  string = @new_string(text)
+  string = @new_string(@site("test"), text)
   @keep(string)
   string
 }

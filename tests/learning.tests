@@ -1,0 +1,44 @@
+import dedup { Collector, Options, Ref }
+
+fn Collector.make(edit self, site_name: Str, count: Int, text: fn(Int) -> Text) -> List<Ref> {
+  site = @site(site_name)
+  strings = List.filled_by(count, n => @new_string(site, text(n)))
+  @keep(@new_record(strings))
+  strings
+}
+
+fn Collector.sharing_with_first(self, strings: [Ref]) -> Int {
+  strings.count(string => @shares_body(string, strings[0]))
+}
+
+test "a small budget reaches the footers, though unique strings were queued first" {
+  var heap = Collector.new(Options { min_age: 1, budget: 250_000 })
+  _ = heap.make("token", 5000, n => n.zero_pad(100))
+  footers = heap.make("footer", 1000, _ => "f".repeat(100))
+  heap.collect()
+  expect heap.sharing_with_first(footers) == 1000
+}
+
+test "a site of unique strings costs a small part of what reading them would" {
+  var heap = Collector.new(Options { min_age: 1 })
+  _ = heap.make("token", 10_000, n => n.zero_pad(100))
+  expect heap.collect() < 10_000 * 100 / 12
+  expect heap.collect() == 0
+}
+
+test "a mailing list that repeats only after a site's trial ends up fully shared" {
+  var heap = Collector.new(Options { min_age: 1 }), mailings = List<List<Ref>>()
+  for _ in 0..8 {
+    mailings.push(heap.make("greeting", 1500, n => "เรียน ลูกค้าหมายเลข {n}"))
+    heap.collect()
+  }
+
+  for n, first in mailings[0] {
+    expect mailings.all(mailing => heap.shares_body(mailing[n], first))
+  }
+}
+
+test "a site that this collector doesn't have is refused" {
+  var heap = Collector.new(), other = Collector.new()
+  expect heap.new_string(other.site("footer"), "abc") fails :unknown_site
+}
