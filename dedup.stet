@@ -7,6 +7,7 @@ import ./core/bodies { Bodies, BodyId }
 import ./core/objects { Objects, StringHeader }
 import ./core/options
 import ./core/problem
+import ./core/report
 import ./core/sharing { Sharing }
 import ./core/site_queue
 import ./core/sites { SiteId }
@@ -21,6 +22,9 @@ pub type Age = options.Age
 pub type Ref = objects.Ref
 
 pub type Options = options.Options
+pub type Report = report.Report
+pub type SiteReport = report.SiteReport
+pub type Standing = site_queue.Standing
 pub type SampleInterval = site_queue.SampleInterval
 pub type Problem = problem.Problem
 
@@ -76,8 +80,7 @@ pub fn Collector.splice(edit self, string: Ref, start: Int, end: Int, text: Str)
   if not 0 <= start <= end <= bytes.size { fail :out_of_range }
   if is_inside_character(bytes, start) or is_inside_character(bytes, end) { fail :splits_character }
 
-  header.body = @bodies.splice(header.body, start, end, text)
-  header.age = 0
+  header = StringHeader { body: @bodies.splice(header.body, start, end, text), site: header.site }
   @sharing.note_written(slot)
 }
 
@@ -154,3 +157,6 @@ pub fn Collector.deduplicate(edit self, budget: Size) -> ignorable Size {
   @sharing.examine(edit @objects, edit @bodies, edit left)
   budget - left
 }
+
+// Says what sharing is saving now, and what each site has cost. It visits every string.
+pub fn Collector.report(self) -> Report { report.make(@objects, @bodies, @sharing) }

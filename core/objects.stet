@@ -24,6 +24,7 @@ pub data StringHeader {
   body: BodyId,
   site: u32,
   age: u16 = 0,  // The collections survived since it was last written, up to the minimum age.
+  has_joined: Bool = false,  // Whether it gave up its own body for an equal one.
 }
 
 // Where a record's fields are in the list of all fields.
@@ -79,6 +80,12 @@ pub fn Objects.add_string(edit self, make_header: fn() -> StringHeader fails Pro
   ref = @occupy(:string(make_header()))
   @string_count += 1
   ref
+}
+
+pub fn Objects.each_string(self, visit: fn(Slot, StringHeader)) {
+  for slot, object in @objects {
+    if object.contents is :string(header) { visit(u32(slot), header) }
+  }
 }
 
 // Points each string at its body's new id, after the bodies have been compacted.

@@ -45,6 +45,8 @@ pub fn Sharing.note_freed(edit self, slot: Slot) {
   @young.remove(slot)
 }
 
+pub fn Sharing.is_waiting(self, slot: Slot) -> Bool { @waiting.has(slot) }
+
 fn Sharing.stop_waiting(edit self, slot: Slot) {
   if not @waiting.remove(slot) { return }
   @has_stale_entries = true
@@ -87,6 +89,7 @@ pub fn Sharing.examine(edit self, edit objects: Objects, edit bodies: Bodies, ed
     budget_before = budget
     outcome = @matcher.search(bodies, header.body, edit budget)
     job.bytes_read += budget_before - budget
+    @sites.count_work(budget_before - budget)
     match outcome {
       :paused => {
         @paused = job
@@ -96,6 +99,7 @@ pub fn Sharing.examine(edit self, edit objects: Objects, edit bodies: Bodies, ed
         bodies.add_user(body)
         bodies.remove_user(header.body)
         header.body = body
+        header.has_joined = true
       }
       :unique => {}
     }

@@ -18,6 +18,9 @@ pub type SiteId = u32
 pub type SiteState {
   pub readonly name: Text,
   pub readonly queue: SiteQueue,
+  pub readonly examined: Size = 0,
+  pub readonly duplicates: Size = 0,
+  pub readonly work: Size = 0,
   clock: Int = 0,
   is_in_line: Bool = false,  // Whether it has the turn, or is waiting for one.
 }
@@ -79,6 +82,7 @@ pub fn Sites.next(edit self, edit budget: Size) -> Slot? {
       budget_before = budget
       slot = site.queue.next(edit budget)
       site.clock += budget_before - budget
+      site.work += budget_before - budget
       if slot is not none { return slot }
     }
   }
@@ -88,8 +92,18 @@ pub fn Sites.next(edit self, edit budget: Size) -> Slot? {
 
 // Takes in what was found for the string that `next` last returned, and how many bytes that read.
 pub fn Sites.learn(edit self, is_duplicate: Bool, bytes_read: Size) {
-  turn = @current else panic("a turn doesn't end before the next call of `next`")
-  edit site = @states[turn.site]
+  edit site = @current_site()
   site.queue.learn(is_duplicate)
+  site.examined += 1
+  if is_duplicate { site.duplicates += 1 }
   site.clock += if is_duplicate { bytes_read } else { bytes_read * fruitless_work_price }
+}
+
+// Counts bytes that were read for the string that `next` last returned, even if it's never
+// finished.
+pub fn Sites.count_work(edit self, bytes_read: Size) { @current_site().work += bytes_read }
+
+fn Sites.current_site(self) -> edit SiteState {
+  turn = @current else panic("a turn doesn't end before the next call of `next`")
+  @states[turn.site]
 }

@@ -29,7 +29,7 @@ type Step =
 
 type Value = string(Text) | record(List<Int?>)
 type Plain { ref: Ref, value: Value, keeps: Int = 1, is_alive: Bool = true, age: Int = 0 }
-type Pair { heap: Collector, options: Options, model: List<Plain> = [] }
+type Pair { heap: Collector, options: Options, model: List<Plain> = [], work: Int = 0 }
 
 fn word(pick: u8) -> Text { words[Int(pick) % words.size] }
 
@@ -88,11 +88,16 @@ fn Pair.apply(edit self, step: Step) {
       @model[index].age = 0
     }
     :collect => {
-      expect @heap.collect() <= @options.budget
+      @spend(@heap.collect(), @options.budget)
       @collect_model()
     }
-    :deduplicate(budget) => expect @heap.deduplicate(budget) <= budget
+    :deduplicate(budget) => @spend(@heap.deduplicate(budget), budget)
   }
+}
+
+fn Pair.spend(edit self, work: Int, budget: Int) {
+  expect work <= budget
+  @work += work
 }
 
 fn Pair.collect_model(edit self) {
@@ -128,6 +133,31 @@ fn Pair.expect_same_contents(self) {
   }
 }
 
+// The bodies that the collector counts have to be just those that live strings use.
+fn Pair.expect_true_report(self) {
+  var strings = List<Ref>(), body_bytes = 0, bytes_saved = 0, old_bodies = 0
+  for plain in @model {
+    if not plain.is_alive { continue }
+    :string(text) = plain.value else continue
+    if strings.any(earlier => @heap.shares_body(earlier, plain.ref)) {
+      bytes_saved += text.size
+    } else {
+      body_bytes += text.size
+      if plain.age >= @options.min_age { old_bodies += 1 }
+    }
+
+    strings.push(plain.ref)
+  }
+
+  report = @heap.report()
+  expect report.strings == strings.size
+  expect report.records == @model.count(plain => plain.is_alive) - strings.size
+  expect report.body_bytes == body_bytes and report.bytes_saved == bytes_saved
+  expect report.sites.sum(site => site.bytes) == body_bytes + bytes_saved
+  expect report.sites.sum(site => site.work) == @work
+  expect report.table_entries <= min(old_bodies, @options.table_capacity)
+}
+
 // Calls `visit` with each pair of live strings, and whether the spec lets them share a body.
 fn Pair.each_two_strings(self, visit: fn(Ref, Ref, Bool)) {
   strings = @model.filter(plain => plain.is_alive and plain.value is :string(_))
@@ -145,6 +175,7 @@ fn run(steps: [Step], options: Options) -> Pair {
   for step in steps {
     pair.apply(step)
     pair.expect_same_contents()
+    pair.expect_true_report()
     pair.each_two_strings((a, b, may_share) => expect may_share or not pair.heap.shares_body(a, b))
   }
 

@@ -1,0 +1,84 @@
+// Works out what sharing is saving, site by site.
+
+import bitset { BitSet }
+import unicode
+
+import ./bodies { Bodies }
+import ./objects { Objects }
+import ./sharing { Sharing }
+import ./site_queue { Standing }
+
+pub data SiteReport {
+  name: Text,
+  standing: Standing,
+
+  // These are about the site's strings that haven't been collected.
+  strings: Size = 0,
+  bytes: Size = 0,  // What they would take if each had its own body.
+  bytes_saved: Size = 0,
+  waiting: Size = 0,  // Those that are old enough, but are still queued or were passed over.
+
+  // These count from the collector's start.
+  examined: Size,
+  duplicates: Size,
+  work: Size,
+}
+
+pub data Report {
+  sites: List<SiteReport>,  // The site that saves most comes first.
+  strings: Size,
+  records: Size,
+  bytes_saved: Size,
+  body_bytes: Size,   // The size of all the bodies that strings use, counting each once.
+  arena_bytes: Size,  // The same, with the dead bodies and spare room that await a compaction.
+  table_entries: Size,
+}
+
+pub fn make(objects: Objects, bodies: Bodies, sharing: Sharing) -> Report {
+  var sites = sharing.sites.states.map(site => SiteReport {
+    name: site.name,
+    standing: site.queue.standing,
+    examined: site.examined,
+    duplicates: site.duplicates,
+    work: site.work,
+  })
+
+  // One string pays for each body, and the rest save its size. That's the string that had it first,
+  // or if that one has gone, the first of the others to be visited.
+  var paid_for = BitSet.new()
+  objects.each_string((_, header) => if not header.has_joined { paid_for.add(header.body) })
+  objects.each_string((slot, header) => {
+    edit site = sites[header.site]
+    size = bodies.size_of(header.body)
+    site.strings += 1
+    site.bytes += size
+    if sharing.is_waiting(slot) { site.waiting += 1 }
+    if header.has_joined and not paid_for.add(header.body) { site.bytes_saved += size }
+  })
+
+  sites.sort_by(site => -site.bytes_saved)
+  Report {
+    strings: objects.string_count,
+    records: objects.record_count,
+    bytes_saved: sites.sum(site => site.bytes_saved),
+    body_bytes: bodies.live_bytes,
+    arena_bytes: bodies.arena_size(),
+    table_entries: sharing.matcher.listed(bodies),
+    sites,
+  }
+}
+
+pub Report is Shown {
+  fn text(self) -> Text {
+    var rows: List<List<Text>> = [
+      ["site", "standing", "strings", "examined", "duplicates", "bytes", "saved"],
+    ]
+    for site in @sites {
+      counts = [site.strings, site.examined, site.duplicates, site.bytes, site.bytes_saved]
+      rows.push([site.name, site.standing.name] + counts.map(count => count.with_commas()))
+    }
+
+    lines = unicode.format_table(rows, [:left, :left, :right, :right, :right, :right, :right])
+    "{lines}{@bytes_saved.with_commas()} bytes saved, {@body_bytes.with_commas()} in use"
+  }
+}
