@@ -13,7 +13,7 @@ pub type BodyId = u32
 pub const no_body: BodyId = 0xffff_ffff
 
 // A body has room to grow up to the start of the next one.
-type Body { start: Size, size: Size, users: u32, is_sealed: Bool }
+type Body { start: Size, size: Size, users: u32 = 1, is_sealed: Bool = false }
 
 // The memory that a Body takes, apart from its bytes.
 const body_overhead = 24
@@ -24,6 +24,16 @@ pub type Bodies {
   peak_size: Size = 0,  // The most that a compaction has found in the arena since it last shrank.
   pub readonly live_count: Size = 0,
   pub readonly live_bytes: Size = 0,
+}
+  claim are_apart(@bodies, @arena.size)
+
+// Each body is inside the arena, and ends before any later one starts.
+spec fn are_apart(bodies: [Body], arena_size: Int) -> Bool {
+  every later in 0..bodies.size {
+    bodies[later].start + bodies[later].size <= arena_size and every earlier in 0..later {
+      bodies[earlier].start + bodies[earlier].size <= bodies[later].start
+    }
+  }
 }
 
 pub fn Bodies.new() -> Bodies { Bodies {} }
@@ -44,18 +54,24 @@ pub fn Bodies.arena_size(self) -> Size { @arena.size }
 
 // Makes a body that has one user.
 pub fn Bodies.add(edit self, bytes: [u8]) -> BodyId fails Problem {
-  id = @start_body(bytes.size)
+  claim fails == (old @bodies.size >= no_body)
+  claim if succeeds { result == old @bodies.size and @bytes(result) == bytes }
+  claim every other: BodyId {
+    if other < old @bodies.size { @bytes(other) == (old self).bytes(other) }
+  }
+
+  id = @next_id()
+  start = @arena.size
   @arena.extend(bytes)
+  @bodies.push(Body { start, size: bytes.size })
+  @live_count += 1
+  @live_bytes += bytes.size
   id
 }
 
-// Lists a body at the end of the arena, where the caller has to put its bytes.
-fn Bodies.start_body(edit self, size: Size) -> BodyId fails Problem {
+fn Bodies.next_id(self) -> BodyId fails Problem {
   if @bodies.size >= no_body { fail :full }
-  @bodies.push(Body { start: @arena.size, size, users: 1, is_sealed: false })
-  @live_count += 1
-  @live_bytes += size
-  u32(@bodies.size - 1)
+  u32(@bodies.size)
 }
 
 pub fn Bodies.seal(edit self, id: BodyId) { @bodies[id].is_sealed = true }
@@ -80,16 +96,32 @@ pub fn Bodies.remove_user(edit self, id: BodyId) {
 pub fn Bodies.splice(edit self, id: BodyId, start: Size, end: Size, bytes: [u8]) -> BodyId
     fails Problem {
   require start <= end <= @size_of(id)
+  spec old_bytes = (old self).bytes(id)
+
+  claim if succeeds {
+    @bytes(result) == old_bytes[..start] + bytes + old_bytes[end..]
+  }
+
+  // No other body changes, and nor does this one if it may be shared.
+  claim every other: BodyId {
+    if other < old @bodies.size and (other != id or (old self).is_sealed(id)) {
+      @bytes(other) == (old self).bytes(other)
+    }
+  }
 
   before = @bodies[id]
   size = before.size - (end - start) + bytes.size
   var target = id
   if before.is_sealed or size > @room(id) {
-    target = @start_body(size)
+    target = @next_id()
+    new_start = @arena.size
 
     // Spare room keeps a run of appends from copying the whole string each time.
     @arena.grow_by(if size > before.size { size + size / 2 } else { size }, 0)
-    @arena.copy_items(before.start, @bodies[target].start, start)
+    @arena.copy_items(before.start, new_start, start)
+    @bodies.push(Body { start: new_start, size })
+    @live_count += 1
+    @live_bytes += size
     @remove_user(id)
   } else {
     @bodies[id].size = size
@@ -116,8 +148,29 @@ pub fn Bodies.is_worth_compacting(self) -> Bool {
 // Slides the live bodies together. Returns each body's new id, by its old one, with `no_body` for
 // those that were dead.
 pub fn Bodies.compact(edit self) -> List<BodyId> {
+  claim result.size == old @bodies.size
+  claim every id: BodyId {
+    if id < result.size and (old self).is_live(id) { @bytes(result[id]) == (old self).bytes(id) }
+  }
+
   var new_ids = List.filled(@bodies.size, no_body), count = 0, end = 0
+  spec before = self
   for id in 0..@bodies.size {
+    invariant 0 <= count <= id and new_ids.size == @bodies.size == before.bodies.size
+    invariant @arena.size == before.arena.size and 0 <= end <= @arena.size
+    invariant every later in id..@bodies.size {
+      @bodies[later] == before.bodies[later] and end <= @bodies[later].start
+    }
+
+    invariant every at in end..@arena.size { @arena[at] == before.arena[at] }
+    invariant every moved in 0..count { @bodies[moved].start + @bodies[moved].size <= end }
+    invariant every done in 0..id {
+      if before.bodies[done].users > 0 {
+        new_ids[done] < count
+          and holds_same(@arena, @bodies[new_ids[done]], before.arena, before.bodies[done])
+      }
+    }
+
     body = @bodies[id]
     if body.users == 0 { continue }
     if body.start != end { @arena.copy_items(body.start, end, body.size) }
@@ -139,4 +192,10 @@ pub fn Bodies.compact(edit self) -> List<BodyId> {
   }
 
   new_ids
+}
+
+spec fn holds_same(arena: [u8], body: Body, other_arena: [u8], other: Body) -> Bool {
+  body.size == other.size
+    and arena.slice(body.start, body.start + body.size)
+      == other_arena.slice(other.start, other.start + other.size)
 }

@@ -34,6 +34,13 @@ fn Lookup.first_position(self, hash: u64) -> Int {
 
 // Returns the first body, in `first_way` or a later one, that may have this hash.
 pub fn Lookup.candidate(self, hash: u64, first_way: Size) -> Candidate? {
+  claim if result is some(found) {
+    found.way >= first_way and found.body == @body_at(hash, found.way)
+  }
+
+  claim if first_way < ways and @may_hold(hash, first_way) { result?.way == first_way }
+  claim if result is some(found) { @may_hold(hash, found.way) }
+
   first = @first_position(hash)
   for way in first_way..ways {
     entry = @entries[first + way]
@@ -43,6 +50,14 @@ pub fn Lookup.candidate(self, hash: u64, first_way: Size) -> Candidate? {
   }
 
   none
+}
+
+pub spec fn Lookup.body_at(self, hash: u64, way: Way) -> BodyId {
+  @entries[@first_position(hash) + way].body
+}
+
+pub spec fn Lookup.may_hold(self, hash: u64, way: Way) -> Bool {
+  @entries[@first_position(hash) + way].tag == u16.wrap(hash) and @body_at(hash, way) != no_body
 }
 
 // Rewards an entry that was matched, so that a flood of unique strings doesn't push it out.

@@ -27,6 +27,16 @@ pub fn Matcher.search(edit self, bodies: Bodies, body: BodyId, edit budget: Size
   require bodies.is_sealed(body)
   claim budget <= old budget
   claim if result is :paused { budget == 0 }
+
+  // Only a live body with identical bytes is called equal, however the hashes collide.
+  claim if (old self).can_resume(bodies, body) {
+    @can_resume(bodies, body)
+      and if result is :equal(other) {
+        bodies.is_live(other) and bodies.bytes(other) == bodies.bytes(body)
+      }
+  }
+
+  // That nothing between two calls spoils a paused comparison is only tested.
   tested claim if result is :equal(other) { bodies.bytes(other) == bodies.bytes(body) }
 
   bytes = bodies.bytes(body)
@@ -38,6 +48,7 @@ pub fn Matcher.search(edit self, bodies: Bodies, body: BodyId, edit budget: Size
   @progress = :unstarted
   while @lookup.candidate(comparison.hash, comparison.way) is some(candidate) {
     decreases ways - comparison.way
+    invariant if (old self).can_resume(bodies, body) { comparison.is_true(@lookup, bodies, body) }
 
     start = if candidate.way == comparison.way { comparison.equal_bytes } else { 0 }
     if bodies.is_live(candidate.body) and bodies.size_of(candidate.body) == bytes.size {
@@ -59,6 +70,19 @@ pub fn Matcher.search(edit self, bodies: Bodies, body: BodyId, edit budget: Size
 
   @lookup.insert(comparison.hash, body)
   :unique
+}
+
+// If a comparison is paused, the bytes that it has passed are still equal.
+pub spec fn Matcher.can_resume(self, bodies: Bodies, body: BodyId) -> Bool {
+  :comparing(paused) = @progress else return true
+  paused.is_true(@lookup, bodies, body)
+}
+
+spec fn Comparison.is_true(self, lookup: Lookup, bodies: Bodies, body: BodyId) -> Bool {
+  if @equal_bytes == 0 or @way >= ways or not lookup.may_hold(@hash, @way) { return true }
+  other = lookup.body_at(@hash, @way)
+  if not bodies.is_live(other) { return true }
+  bodies.bytes(other).first_items(@equal_bytes) == bodies.bytes(body).first_items(@equal_bytes)
 }
 
 // Returns none if the budget ran out first.

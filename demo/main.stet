@@ -1,0 +1,34 @@
+// Builds a mailing, edits one of its messages, sends them all, and reports along the way.
+
+import dedup { Collector }
+
+import ./mailing { part_of }
+
+const customers = 300_000
+
+fn main() {
+  var heap = Collector.new()
+  messages = mailing.build(edit heap, customers, batch_size: 10_000)
+
+  // The last batches have to come of age too.
+  for _ in 0..2 { heap.collect() }
+  Console.print("{customers.with_commas()} messages are ready.\n\n{heap.report()}\n")
+
+  first = part_of(heap, messages[0], :greeting)
+  twin = messages[1..]
+    .map(message => part_of(heap, message, :greeting))
+    .first_where(greeting => heap.shares_body(greeting, first))
+
+  if twin is some(second) {
+    heap.append(first, " happy birthday!")
+    Console.print("Two greetings shared a body, until one was edited:")
+    Console.print("  {heap.text(first)}\n  {heap.text(second)}\n")
+  }
+
+  for message in messages { heap.release(message) }
+  heap.collect()
+  report = heap.report()
+  Console.print(
+    "Once they're sent, {report.arena_bytes} bytes and {report.table_entries} table entries are left."
+  )
+}
