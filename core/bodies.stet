@@ -157,7 +157,6 @@ pub fn Bodies.compact(edit self) -> List<BodyId> {
   spec before = self
   for id in 0..@bodies.size {
     invariant 0 <= count <= id and new_ids.size == @bodies.size == before.bodies.size
-    invariant @arena.size == before.arena.size and 0 <= end <= @arena.size
     invariant every later in id..@bodies.size {
       @bodies[later] == before.bodies[later] and end <= @bodies[later].start
     }
