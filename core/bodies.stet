@@ -98,6 +98,7 @@ pub fn Bodies.splice(edit self, id: BodyId, start: Size, end: Size, bytes: [u8])
   require start <= end <= @size_of(id)
   spec old_bytes = (old self).bytes(id)
 
+  claim if old @bodies.size < no_body { succeeds }
   claim if succeeds {
     @bytes(result) == old_bytes[..start] + bytes + old_bytes[end..]
   }

@@ -36,9 +36,6 @@ pub fn Matcher.search(edit self, bodies: Bodies, body: BodyId, edit budget: Size
       }
   }
 
-  // That nothing between two calls spoils a paused comparison is only tested.
-  tested claim if result is :equal(other) { bodies.bytes(other) == bodies.bytes(body) }
-
   bytes = bodies.bytes(body)
   var comparison = match @progress {
     :comparing(paused) => paused

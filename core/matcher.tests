@@ -89,3 +89,39 @@ test "a paused search carries on after a compaction" {
   expect bench.search(new_ids[second], 4) == :equal(new_ids[first])
   expect bench.matcher.listed(bench.bodies) == 1
 }
+
+// What can happen while a search is paused. A u8 picks a body or is a budget.
+type Event = search(u8) | kill(u8) | forget_dead | compact
+
+fn two_letters(bits: u8) -> List<u8> { List.filled_by(3, at => 'a' + ((bits >> at) & 1)) }
+
+test "whatever happens during its pauses, a search only matches identical bytes" (
+  rivals: [u8; ways],
+  wanted_bits: u8,
+  events: List<Event>,
+) {
+  var bench = Bench {}
+  wanted = two_letters(wanted_bits)
+  var listed = rivals.map(bits => bench.add_colliding(two_letters(bits), wanted))
+  var body = bench.add(wanted), outcome = bench.search(body, wanted.size)
+  for event in events {
+    if outcome is not :paused { break }
+    match event {
+      :search(budget) => outcome = bench.search(body, budget % 3)
+      :kill(pick) => if not listed.is_empty() {
+        bench.bodies.remove_user(listed.remove(Int(pick) % listed.size))
+      }
+      :forget_dead => bench.matcher.forget_dead(bench.bodies)
+      :compact => {
+        new_ids = bench.bodies.compact()
+        bench.matcher.renumber_bodies(new_ids)
+        listed = listed.map(id => new_ids[id])
+        body = new_ids[body]
+      }
+    }
+  }
+
+  if outcome is :paused { outcome = bench.finish(body, 1) }
+  equal = listed.first_where(id => bench.bodies.bytes(id) == wanted)
+  expect outcome == if equal is some(id) { :equal(id) } else { :unique }
+}
