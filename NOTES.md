@@ -17,3 +17,18 @@
 5. Strings below the age that I chose are never compared.
 6. Comparing never takes more work than my budget, and that work goes where duplicates turn up.
 7. The bytes that the report calls saved really are saved.
+
+## Other rules that a user would notice
+- A string is UTF-8 text. Nothing is normalized, so Thai or accented text that looks the same but
+  has other bytes isn't shared.
+- Any edit restarts a string's age and ends its sharing, even one that leaves the same bytes.
+- Empty strings are never queued or shared, since they have no bytes to save.
+- A string is examined once for each time that it comes of age. If the table had forgotten its twin
+  by then, the two keep separate bodies.
+- One string is examined at a time, so one that's larger than the budget holds up the other sites
+  until it's done, edited or freed.
+- If the string that first had a body goes, one of those that joined it stops counting as saved.
+- Bytes saved count text only, and not the 24 bytes of bookkeeping that each body takes.
+- The same calls always give the same sharing and the same report.
+- A collector holds at most 2^32 - 1 each of objects, bodies and record fields, and then fails with
+  `:full`. `min_age` is from 1 to 65,535, and `table_capacity` is at least 8.

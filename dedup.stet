@@ -4,6 +4,7 @@
 pub module
 
 import ./core/bodies { Bodies, BodyId }
+import ./core/lookup
 import ./core/objects { Objects, StringHeader }
 import ./core/options
 import ./core/problem
@@ -11,21 +12,20 @@ import ./core/report
 import ./core/sharing { Sharing }
 import ./core/site_queue
 import ./core/sites { SiteId }
-import ./core/lookup
-
-pub type Capacity = lookup.Capacity
-
-pub type Age = options.Age
 
 // Refers to a string or a record. Two Refs are equal only if they're the same object, whatever it
 // holds. Nothing ties a Ref to its collector, so use it only with the one that it came from.
 pub type Ref = objects.Ref
 
 pub type Options = options.Options
+pub type Age = options.Age
+pub type Capacity = lookup.Capacity
+pub type SampleInterval = site_queue.SampleInterval
+
 pub type Report = report.Report
 pub type SiteReport = report.SiteReport
 pub type Standing = site_queue.Standing
-pub type SampleInterval = site_queue.SampleInterval
+
 pub type Problem = problem.Problem
 
 // A place in your program that makes strings, such as one field of a template. Use it only with the
@@ -126,7 +126,8 @@ pub fn Collector.release(edit self, object: Ref) fails Problem { @objects.releas
 pub fn Collector.is_alive(self, object: Ref) -> Bool { @objects.is_alive(object) }
 
 // Frees every object that no root leads to, and then deduplicates within the options' budget.
-// Nothing is freed at any other time. Returns the work that it spent on deduplicating.
+// It compacts the bodies if over an eighth of their memory is wasted. No object is freed at any
+// other time. Returns the work that it spent on deduplicating.
 pub fn Collector.collect(edit self) -> ignorable Size {
   claim result <= old @sharing.options.budget
 
@@ -148,8 +149,8 @@ pub fn Collector.collect(edit self) -> ignorable Size {
 }
 
 // Works on the queued strings between collections, as a program might when it's idle. Returns the
-// work that it spent, which is less than the budget only if there's nothing more to do. The next
-// collection takes back the memory.
+// work that it spent, which is less than the budget only if there's nothing more to do. New strings
+// can use the memory after the next compaction.
 pub fn Collector.deduplicate(edit self, budget: Size) -> ignorable Size {
   claim result <= budget
 
