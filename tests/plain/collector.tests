@@ -1,0 +1,115 @@
+// The collector as it was before it was tuned, without its compaction. It traces the whole heap,
+// and hashes every string that it examines. tests/same_as_plain.tests compares the two, so only
+// change this when the package's answers are meant to change.
+
+import dedup { Options, Problem, Report }
+
+import ./bodies { Bodies, BodyId }
+import ./objects { Objects, StringHeader }
+import ./report
+import ./sharing { Sharing }
+import ./sites { SiteId }
+
+pub type Ref = objects.Ref
+
+pub type Site { id: SiteId }
+
+pub Site is Equal
+
+pub type Collector { objects: Objects, bodies: Bodies, sharing: Sharing }
+
+pub fn Collector.new(options: Options = Options {}) -> Collector {
+  Collector { objects: Objects.new(), bodies: Bodies.new(), sharing: Sharing.new(options) }
+}
+
+pub fn Collector.site(edit self, name: Str) -> Site fails Problem {
+  Site { id: @sharing.sites.id_of(name) }
+}
+
+pub fn Collector.new_string(edit self, site: Site, text: Str) -> Ref fails Problem {
+  if site.id >= @sharing.sites.states.size { fail :unknown_site }
+  string = @objects.add_string(() => StringHeader { body: @bodies.add(text.bytes), site: site.id })
+  @sharing.note_written(@objects.string_slot(string))
+  string
+}
+
+pub fn Collector.bytes(self, string: Ref) -> [u8] fails Problem { @bodies.bytes(@body_of(string)) }
+
+pub fn Collector.text(self, string: Ref) -> Str fails Problem {
+  @bytes(string).utf8() else panic("an edit never splits a character")
+}
+
+pub fn Collector.shares_body(self, a: Ref, b: Ref) -> Bool fails Problem {
+  @body_of(a) == @body_of(b)
+}
+
+fn Collector.body_of(self, string: Ref) -> BodyId fails Problem {
+  @objects.header(@objects.string_slot(string)).body
+}
+
+pub fn Collector.splice(edit self, string: Ref, start: Int, end: Int, text: Str) fails Problem {
+  slot = @objects.string_slot(string)
+  edit header = @objects.header(slot)
+  bytes = @bodies.bytes(header.body)
+  if not 0 <= start <= end <= bytes.size { fail :out_of_range }
+  if is_inside_character(bytes, start) or is_inside_character(bytes, end) { fail :splits_character }
+
+  header = StringHeader { body: @bodies.splice(header.body, start, end, text), site: header.site }
+  @sharing.note_written(slot)
+}
+
+fn is_inside_character(utf8: [u8], at: Size) -> Bool { utf8.get(at) is some(0x80..=0xbf) }
+
+pub fn Collector.append(edit self, string: Ref, text: Str) fails Problem {
+  size = @bytes(string).size
+  @splice(string, size, size, text)
+}
+
+pub fn Collector.set_text(edit self, string: Ref, text: Str) fails Problem {
+  @splice(string, 0, @bytes(string).size, text)
+}
+
+pub fn Collector.new_record(edit self, fields: [Ref]) -> Ref fails Problem {
+  @objects.add_record(fields)
+}
+
+pub fn Collector.new_empty_record(edit self, field_count: Size) -> Ref fails Problem {
+  @objects.add_empty_record(field_count)
+}
+
+pub fn Collector.field_count(self, record: Ref) -> Size fails Problem {
+  @objects.field_count(record)
+}
+
+pub fn Collector.field(self, record: Ref, index: Int) -> Ref? fails Problem {
+  @objects.field(record, index)
+}
+
+pub fn Collector.set_field(edit self, record: Ref, index: Int, value: Ref?) fails Problem {
+  @objects.set_field(record, index, value)
+}
+
+pub fn Collector.keep(edit self, object: Ref) fails Problem { @objects.keep(object) }
+
+pub fn Collector.release(edit self, object: Ref) fails Problem { @objects.release(object) }
+
+pub fn Collector.is_alive(self, object: Ref) -> Bool { @objects.is_alive(object) }
+
+pub fn Collector.collect(edit self) -> ignorable Size {
+  @objects.collect((slot, header) => {
+    @bodies.remove_user(header.body)
+    @sharing.note_freed(slot)
+  })
+
+  @sharing.matcher.forget_dead(@bodies)
+  @sharing.age_survivors(edit @objects, edit @bodies)
+  @deduplicate(@sharing.options.budget)
+}
+
+pub fn Collector.deduplicate(edit self, budget: Size) -> ignorable Size {
+  var left = budget
+  @sharing.examine(edit @objects, edit @bodies, edit left)
+  budget - left
+}
+
+pub fn Collector.report(self) -> Report { report.make(@objects, @bodies, @sharing) }

@@ -1,0 +1,116 @@
+// Ages the strings that survive, queues those that are old enough, and points equal ones at one
+// body.
+
+import bitset { BitSet }
+
+import dedup { Options }
+import ./bodies { Bodies }
+import ./matcher { Matcher }
+import ./objects { Objects, Slot }
+import ./sites { Sites }
+
+// A string that's being examined, and how many bytes have been read for it so far.
+type Job { slot: Slot, bytes_read: Size = 0 }
+
+pub type Sharing {
+  pub readonly options: Options,
+  pub matcher: Matcher,
+  pub sites: Sites,
+  young: BitSet = BitSet.new(),
+
+  // The strings that are old enough, and haven't been examined. The sites' queues may also hold
+  // strings that have since been edited or freed, but they lose those before any more are added.
+  waiting: BitSet = BitSet.new(),
+  has_stale_entries: Bool = false,
+
+  paused: Job? = none,
+}
+
+pub fn Sharing.new(options: Options) -> Sharing {
+  Sharing {
+    options,
+    matcher: Matcher.new(options.table_capacity),
+    sites: Sites.new(options.sample_every),
+  }
+}
+
+// Call this when a string has been made or edited.
+pub fn Sharing.note_written(edit self, slot: Slot) {
+  @stop_waiting(slot)
+  @young.add(slot)
+}
+
+pub fn Sharing.note_freed(edit self, slot: Slot) {
+  @stop_waiting(slot)
+  @young.remove(slot)
+}
+
+pub fn Sharing.is_waiting(self, slot: Slot) -> Bool { @waiting.has(slot) }
+
+fn Sharing.stop_waiting(edit self, slot: Slot) {
+  if not @waiting.remove(slot) { return }
+  @has_stale_entries = true
+  if @paused?.slot == slot {
+    @paused = none
+    @matcher.abandon()
+  }
+}
+
+// Call this once in each collection, after the sweep.
+pub fn Sharing.age_survivors(edit self, edit objects: Objects, edit bodies: Bodies) {
+  if replace(edit @has_stale_entries, false) { @sites.retain(slot => @waiting.has(slot)) }
+
+  var still_young = BitSet.new()
+  for position in @young.iter() {
+    slot = u32(position)
+    edit header = objects.header(slot)
+    header.age += 1
+    if header.age < @options.min_age {
+      still_young.add(slot)
+    } else if bodies.size_of(header.body) > 0 {  // An empty string has no bytes to save.
+      bodies.seal(header.body)
+      @waiting.add(slot)
+      @sites.push(header.site, slot)
+    }
+  }
+
+  @young = still_young
+}
+
+// Examines waiting strings until there are no more, or the budget is 0.
+pub fn Sharing.examine(edit self, edit objects: Objects, edit bodies: Bodies, edit budget: Size) {
+  while budget > 0 {
+    var job = @paused.take() else @next_job(edit budget) else return
+    edit header = objects.header(job.slot)
+    if header.age < @options.min_age { panic("a waiting string is old enough") }
+
+    budget_before = budget
+    outcome = @matcher.search(bodies, header.body, edit budget)
+    job.bytes_read += budget_before - budget
+    @sites.count_work(budget_before - budget)
+    match outcome {
+      :paused => {
+        @paused = job
+        return
+      }
+      :equal(body) => {
+        bodies.add_user(body)
+        bodies.remove_user(header.body)
+        header.body = body
+        header.has_joined = true
+      }
+      :unique => {}
+    }
+
+    @waiting.remove(job.slot)
+    @sites.learn(outcome is :equal(_), job.bytes_read)
+  }
+}
+
+fn Sharing.next_job(edit self, edit budget: Size) -> Job? {
+  while @sites.next(edit budget) is some(slot) {
+    if @waiting.has(slot) { return Job { slot } }
+  }
+
+  none
+}

@@ -1,0 +1,219 @@
+// Makes the same calls on the collector and on the plain one in plain/, and expects the same
+// answers: each text, each refusal, the work, which strings share a body, and the report.
+
+import random
+
+import dedup { Collector, Options, Problem, Ref, Report }
+
+import ../bench/template { Template }
+import ./plain/collector as plain
+
+// One object, as each of the two collectors knows it.
+type Twin { fast: Ref, plain: plain.Ref }
+
+type Twins { fast: Collector, plain: plain.Collector, objects: List<Twin> = [] }
+
+type Answer<T> = given(T) | refused(Problem)
+
+fn answer<T>(call: fn() -> T fails Problem) -> Answer<T> {
+  :given(call() catch problem { return :refused(problem) })
+}
+
+fn refusal(call: fn() fails Problem) -> Problem? {
+  call() catch problem { return problem }
+  none
+}
+
+fn Twins.new(options: Options) -> Twins {
+  Twins { fast: Collector.new(options), plain: plain.Collector.new(options) }
+}
+
+fn Twins.new_string(edit self, site: Str, text: Str) -> Twin {
+  twin = Twin {
+    fast: @fast.new_string(@fast.site(site), text),
+    plain: @plain.new_string(@plain.site(site), text),
+  }
+
+  @objects.push(twin)
+  twin
+}
+
+fn Twins.new_record(edit self, fields: [Twin]) -> ignorable Twin? {
+  fast = answer(() => @fast.new_record(fields.map(field => field.fast)))
+  slow = answer(() => @plain.new_record(fields.map(field => field.plain)))
+  match (fast, slow) {
+    (:given(a), :given(b)) => @objects.push(Twin { fast: a, plain: b })
+    (:refused(a), :refused(b)) if a == b => return none
+    else => panic("only one of them refused a record")
+  }
+
+  @objects.last()
+}
+
+fn Twins.keep(edit self, twin: Twin) {
+  expect refusal(() => @fast.keep(twin.fast)) == refusal(() => @plain.keep(twin.plain))
+}
+
+fn Twins.release(edit self, twin: Twin) {
+  expect refusal(() => @fast.release(twin.fast)) == refusal(() => @plain.release(twin.plain))
+}
+
+fn Twins.set_field(edit self, record: Twin, index: Int, value: Twin?) {
+  expect refusal(() => @fast.set_field(record.fast, index, value?.fast))
+    == refusal(() => @plain.set_field(record.plain, index, value?.plain))
+}
+
+fn Twins.splice(edit self, twin: Twin, start: Int, end: Int, text: Str) {
+  expect refusal(() => @fast.splice(twin.fast, start, end, text))
+    == refusal(() => @plain.splice(twin.plain, start, end, text))
+}
+
+fn Twins.append(edit self, twin: Twin, text: Str) {
+  expect refusal(() => @fast.append(twin.fast, text))
+    == refusal(() => @plain.append(twin.plain, text))
+}
+
+fn Twins.set_text(edit self, twin: Twin, text: Str) {
+  expect refusal(() => @fast.set_text(twin.fast, text))
+    == refusal(() => @plain.set_text(twin.plain, text))
+}
+
+fn Twins.collect(edit self) {
+  expect @fast.collect() == @plain.collect()
+  @expect_same_report()
+}
+
+// Only the memory that's held may differ, and the plain one holds just what it uses.
+fn Twins.expect_same_report(self) {
+  report = @fast.report()
+  expect report.arena_bytes >= report.body_bytes
+  expect Report { ..report, arena_bytes: report.body_bytes } == @plain.report()
+}
+
+// Each string is tried against the first that has its text, and the one before it that does.
+fn Twins.expect_same_objects(self) {
+  var earlier = Map<Text, [Twin; 2]>()
+  for twin in @objects {
+    expect @fast.is_alive(twin.fast) == @plain.is_alive(twin.plain)
+    text = answer(() => copy @fast.text(twin.fast))
+    expect text == answer(() => copy @plain.text(twin.plain))
+    expect answer(() => @fast.field_count(twin.fast))
+      == answer(() => @plain.field_count(twin.plain))
+    :given(key) = text else continue
+    edit equals = earlier.get_or_insert(key, [twin, twin])
+    for other in equals {
+      expect @fast.shares_body(twin.fast, other.fast) == @plain.shares_body(twin.plain, other.plain)
+    }
+
+    equals[1] = twin
+  }
+}
+
+// Some sites repeat a few texts, some never repeat, and some repeat texts that only differ in one
+// place. A few texts are large.
+fn any_text(edit rng: random.Rng, site: Int) -> Text {
+  match (site + Int(rng.below(16) == 0)) % 5 {
+    0 => "สวัสดี".repeat(rng.below(4))
+    1 => "order {rng.below(1 << 30)}"
+    2 => "เรียน คุณ {rng.below(1 << rng.below(8))}"
+    3 => {
+      var text = "-".repeat(120)
+      text.insert(rng.below(8) * 15, "+")
+      text
+    }
+    else => "{rng.below(3)}".repeat(1 << rng.below(15))
+  }
+}
+
+// Most picks are recent, so that they're likely to be alive.
+fn Twins.pick(self, edit rng: random.Rng) -> Twin {
+  @objects[@objects.size - 1 - rng.below(min(@objects.size, 1 << rng.below(12)))]
+}
+
+fn Twins.take_step(edit self, edit rng: random.Rng) {
+  twin = @pick(edit rng)
+  site = rng.below(5)
+  match rng.below(32) {
+    0..=3 => @keep(@new_string("site {site}", any_text(edit rng, site)))
+    4 => _ = @new_string("site {site}", any_text(edit rng, site))
+    5 | 6 => {
+      batch = List.filled_by(1 << rng.below(8), _ => {
+        @new_string("site {site}", any_text(edit rng, site))
+      })
+
+      if @new_record(batch) is some(record) { @keep(record) }
+    }
+    7..=9 => @new_record(List.filled_by(rng.below(4), _ => @pick(edit rng)))
+    10..=13 => @set_field(twin, rng.below(3), if site == 0 { none } else { @pick(edit rng) })
+    14 | 15 => @keep(twin)
+    16..=21 => @release(twin)
+    22 => @splice(twin, rng.below(4) * 3, rng.below(16), any_text(edit rng, site))
+    23 => @append(twin, any_text(edit rng, site))
+    24 | 25 => @set_text(twin, any_text(edit rng, site))
+    26 | 27 => {
+      budget = rng.below(1 << rng.below(14))
+      expect @fast.deduplicate(budget) == @plain.deduplicate(budget)
+    }
+    28 => @expect_same_report()
+    else => @collect()
+  }
+}
+
+fn compare_run(seed: u64) {
+  var rng = random.new(seed)
+  var twins = Twins.new(Options {
+    min_age: u16(1 + rng.below(3)),
+    budget: rng.below(1 << (6 + rng.below(16))),
+    table_capacity: 8 + rng.below(1 << rng.below(10)),
+    sample_every: u32(1 + rng.below(8)),
+  })
+
+  _ = twins.new_string("site 0", "")
+  for _ in 0..3 {
+    for _ in 0..250 { twins.take_step(edit rng) }
+    twins.expect_same_objects()
+
+    // Freeing a good part of the heap leaves holes, and slots for the next round.
+    for twin in copy twins.objects {
+      if rng.below(2) == 0 { twins.release(twin) }
+    }
+  }
+
+  twins.collect()
+  twins.expect_same_objects()
+}
+
+test "generated calls get the same answers" (seed: u64) { compare_run(seed) }
+
+test "some fixed runs get the same answers" { compare_run(u64(each(0..12))) }
+
+test "small mailings get the same answers" {
+  set_time_limit(120s)
+  texts = Template.new()
+  var twins = Twins.new(Options { table_capacity: 256, budget: each(100_000, 32 << 20) })
+  var rng = random.new(0)
+  for mailing in 0..2 {
+    var messages = List<Twin>()
+    for order in mailing * 1500..(mailing + 1) * 1500 {
+      parts = texts.fill_in(order)
+      message = try twins.new_record([
+        twins.new_string("greeting", parts.greeting),
+        twins.new_string("subject", parts.subject),
+        twins.new_string("footer", parts.footer),
+        twins.new_string("order line", parts.order_line),
+        twins.new_string("link", parts.link),
+      ])
+
+      twins.keep(message)
+      messages.push(message)
+      if order % 10 == 0 { twins.append(twins.pick(edit rng), " ป.ล.") }
+      if order % 100 == 99 { twins.collect() }
+    }
+
+    twins.expect_same_objects()
+    for index, message in messages {
+      twins.release(message)
+      if index % 100 == 99 { twins.collect() }
+    }
+  }
+}
