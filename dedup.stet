@@ -131,13 +131,9 @@ pub fn Collector.is_alive(self, object: Ref) -> Bool { @objects.is_alive(object)
 pub fn Collector.collect(edit self) -> ignorable Size {
   claim result <= old @sharing.options.budget
 
-  @objects.collect((slot, header) => {
-    @bodies.remove_user(header.body)
-    @sharing.note_freed(slot)
-  })
-
+  freed = @objects.collect(header => @bodies.remove_user(header.body))
   @sharing.matcher.forget_dead(@bodies)
-  @sharing.age_survivors(edit @objects, edit @bodies)
+  @sharing.age_survivors(freed, @objects, edit @bodies)
   work = @deduplicate(@sharing.options.budget)
   if @bodies.is_worth_compacting() {
     new_ids = @bodies.compact()

@@ -6,8 +6,7 @@ import bitset { BitSet }
 
 import ./bodies { BodyId }
 import ./problem { Problem }
-
-pub type Slot = u32
+import ./slots { Group, Slot, SlotLog }
 
 // This is never an object's slot, so it stands for an empty field.
 const no_slot: Slot = 0xffff_ffff
@@ -23,7 +22,6 @@ pub Ref is Equal
 pub data StringHeader {
   body: BodyId,
   site: u32,
-  age: u16 = 0,  // The collections survived since it was last written, up to the minimum age.
   has_joined: Bool = false,  // Whether it gave up its own body for an equal one.
 }
 
@@ -64,6 +62,8 @@ pub fn Objects.string_slot(self, ref: Ref) -> Slot fails Problem {
   if @objects[slot].contents is not :string(_) { fail :not_a_string }
   slot
 }
+
+pub fn Objects.is_string(self, slot: Slot) -> Bool { @objects[slot].contents is :string(_) }
 
 pub fn Objects.header(self, slot: Slot) -> edit StringHeader {
   if edit @objects[slot].contents is :string(header) {
@@ -163,7 +163,9 @@ pub fn Objects.release(edit self, ref: Ref) fails Problem {
 }
 
 // Frees every object that no root leads to, and calls `on_freed` with each string among them.
-pub fn Objects.collect(edit self, on_freed: fn(Slot, StringHeader)) {
+// Returns the slots that it freed, in ascending order.
+pub fn Objects.collect(edit self, on_freed: fn(StringHeader)) -> ignorable List<Group> {
+  var freed = SlotLog.new()
   reached = @mark()
   var dead = replace(edit @occupied, reached)
   dead.remove_all(@occupied)
@@ -174,7 +176,7 @@ pub fn Objects.collect(edit self, on_freed: fn(Slot, StringHeader)) {
     match replace(edit object.contents, :vacant) {
       :string(header) => {
         @string_count -= 1
-        on_freed(slot, header)
+        on_freed(header)
       }
       :record(span) => {
         @record_count -= 1
@@ -183,11 +185,13 @@ pub fn Objects.collect(edit self, on_freed: fn(Slot, StringHeader)) {
       :vacant => panic("an occupied slot holds an object")
     }
 
+    freed.add(slot)
     object.generation += 1
     if object.generation < last_generation { @vacant.push(slot) }
   }
 
   if @dead_fields > @fields.size / 4 { @compact_fields() }
+  freed.drain()
 }
 
 // It keeps its own stack, because a chain of records can be any length.

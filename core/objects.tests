@@ -5,7 +5,7 @@ fn Objects.add_numbered(edit self, number: u32) -> Ref {
 // Returns the numbers of the strings that were freed.
 fn Objects.collect_numbers(edit self) -> List<u32> {
   var freed = List<u32>()
-  @collect((_, header) => freed.push(header.body))
+  @collect(header => freed.push(header.body))
   freed
 }
 

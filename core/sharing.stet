@@ -1,27 +1,32 @@
 // Ages the strings that survive, queues those that are old enough, and points equal ones at one
 // body.
 
-import bitset { BitSet }
-
 import ./bodies { Bodies }
 import ./matcher { Matcher }
-import ./objects { Objects, Slot }
+import ./objects { Objects }
 import ./options { Options }
-import ./sites { Sites }
+import ./sites { SiteId, Sites }
+import ./slots { Group, Slot, SlotLog, SlotSet }
 
 // A string that's being examined, and how many bytes have been read for it so far.
 type Job { slot: Slot, bytes_read: Size = 0 }
+
+// The strings that were written between two collections, and are still as they were then.
+type Cohort { collections_before: Size, groups: List<Group> }
 
 pub type Sharing {
   pub readonly options: Options,
   pub matcher: Matcher,
   pub sites: Sites,
-  young: BitSet = BitSet.new(),
+  collections: Size = 0,
+  written: SlotLog = SlotLog.new(),  // The strings made or edited since the last collection.
+  cohorts: List<Cohort> = [],        // The other young strings, oldest first.
 
-  // The strings that are old enough, and haven't been examined. The sites' queues may also hold
-  // strings that have since been edited or freed, but they lose those before any more are added.
-  waiting: BitSet = BitSet.new(),
-  has_stale_entries: Bool = false,
+  // The strings in the sites' queues. One that's edited stays there until the next collection, and
+  // is skipped if its turn comes first.
+  queued: SlotSet = SlotSet.new(),
+  queued_count: Size = 0,
+  stale_count: Size = 0,  // The queues have at most this many stale entries.
 
   paused: Job? = none,
 }
@@ -35,46 +40,72 @@ pub fn Sharing.new(options: Options) -> Sharing {
 }
 
 // Call this when a string has been made or edited.
-pub fn Sharing.note_written(edit self, slot: Slot) {
-  @stop_waiting(slot)
-  @young.add(slot)
+pub inline fn Sharing.note_written(edit self, slot: Slot) {
+  @written.add(slot)
+  if @paused?.slot == slot { @abandon() }
 }
 
-pub fn Sharing.note_freed(edit self, slot: Slot) {
-  @stop_waiting(slot)
-  @young.remove(slot)
+fn Sharing.abandon(edit self) {
+  @paused = none
+  @matcher.abandon()
 }
 
-pub fn Sharing.is_waiting(self, slot: Slot) -> Bool { @waiting.has(slot) }
+// Says whether a string is old enough, and hasn't been examined.
+pub fn Sharing.is_waiting(self, slot: Slot) -> Bool {
+  (@queued.has(slot) and not @written.has(slot)) or @paused?.slot == slot
+}
 
-fn Sharing.stop_waiting(edit self, slot: Slot) {
-  if not @waiting.remove(slot) { return }
-  @has_stale_entries = true
-  if @paused?.slot == slot {
-    @paused = none
-    @matcher.abandon()
+// Call this once in each collection, with the slots that it freed, in ascending order.
+pub fn Sharing.age_survivors(edit self, freed: [Group], objects: Objects, edit bodies: Bodies) {
+  if @paused is some(job) and not objects.is_string(job.slot) { @abandon() }
+
+  written = @written.drain()
+  @withdraw(written)
+  @cohorts.push(Cohort { collections_before: @collections, groups: written })
+  @withdraw(freed)
+  @cohorts.retain(cohort => not cohort.groups.is_empty())
+
+  @collections += 1
+  if @cohorts.first() is some(oldest)
+      and @collections - oldest.collections_before >= @options.min_age {
+    @enqueue(@cohorts.remove(0).groups, objects, edit bodies)
   }
 }
 
-// Call this once in each collection, after the sweep.
-pub fn Sharing.age_survivors(edit self, edit objects: Objects, edit bodies: Bodies) {
-  if replace(edit @has_stale_entries, false) { @sites.retain(slot => @waiting.has(slot)) }
+// Takes slots out of the cohorts and the queues.
+fn Sharing.withdraw(edit self, groups: [Group]) {
+  if groups.is_empty() { return }
+  for edit cohort in @cohorts { slots.subtract(edit cohort.groups, groups) }
 
-  var still_young = BitSet.new()
-  for position in @young.iter() {
-    slot = u32(position)
-    edit header = objects.header(slot)
-    header.age += 1
-    if header.age < @options.min_age {
-      still_young.add(slot)
-    } else if bodies.size_of(header.body) > 0 {  // An empty string has no bytes to save.
-      bodies.seal(header.body)
-      @waiting.add(slot)
-      @sites.push(header.site, slot)
-    }
+  count = groups.sum(group => Int(@queued.remove_group(group).count_ones()))
+  if count > 0 {
+    @queued_count -= count
+    @stale_count += count
+    @sites.retain_fresh(slot => @queued.has(slot))
+  }
+}
+
+fn Sharing.enqueue(edit self, groups: [Group], objects: Objects, edit bodies: Bodies) {
+  if @stale_count > @queued_count {
+    @sites.drop_stale((slot, site) => is_queued_at(@queued, objects, slot, site))
+    @stale_count = 0
   }
 
-  @young = still_young
+  for group in groups {
+    group.each(slot => {
+      header = objects.header(slot)
+      if bodies.size_of(header.body) > 0 {  // An empty string has no bytes to save.
+        bodies.seal(header.body)
+        @queued.add(slot)
+        @queued_count += 1
+        @sites.push(header.site, slot)
+      }
+    })
+  }
+}
+
+fn is_queued_at(queued: SlotSet, objects: Objects, slot: Slot, site: SiteId) -> Bool {
+  queued.has(slot) and objects.header(slot).site == site
 }
 
 // Examines waiting strings until there are no more, or the budget is 0.
@@ -82,9 +113,8 @@ pub fn Sharing.examine(edit self, edit objects: Objects, edit bodies: Bodies, ed
   claim budget <= old budget
 
   while budget > 0 {
-    var job = @paused.take() else @next_job(edit budget) else return
+    var job = @paused.take() else @next_job(objects, edit budget) else return
     edit header = objects.header(job.slot)
-    if header.age < @options.min_age { panic("a waiting string is old enough") }
 
     budget_before = budget
     outcome = @matcher.search(bodies, header.body, edit budget)
@@ -104,17 +134,17 @@ pub fn Sharing.examine(edit self, edit objects: Objects, edit bodies: Bodies, ed
       :unique => {}
     }
 
-    @waiting.remove(job.slot)
     @sites.learn(outcome is :equal(_), job.bytes_read)
   }
 }
 
-fn Sharing.next_job(edit self, edit budget: Size) -> Job? {
+fn Sharing.next_job(edit self, objects: Objects, edit budget: Size) -> Job? {
   claim budget <= old budget
 
-  while @sites.next(edit budget) is some(slot) {
-    if @waiting.has(slot) { return Job { slot } }
+  loop {
+    slot = try @sites.next(edit budget, (slot, site) => is_queued_at(@queued, objects, slot, site))
+    if not @queued.remove(slot) { panic("only a string that has come of age is examined") }
+    @queued_count -= 1
+    if not @written.has(slot) { return Job { slot } }
   }
-
-  none
 }

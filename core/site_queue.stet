@@ -6,7 +6,7 @@
 
 import splitmix
 
-import ./objects { Slot }
+import ./slots { Slot, SlotSet }
 
 // A new site starts with this much, and no past success buys more.
 const max_credit = 256
@@ -30,6 +30,8 @@ pub type SiteQueue {
 
   // Strings that were passed over get a second look, newest first, if duplicates turn up later.
   // That has its own credit, so that a site's past can't spoil its standing.
+  // This list can be as long as the heap, so strings that leave the queue aren't looked for in it.
+  // Their entries go stale, and are dropped when they reach the top, or by `drop_stale`.
   passed_over: List<Slot> = [],
   second_look_credit: Size = 0,
   is_second_look: Bool = false,  // Whether the last string that was taken had been passed over.
@@ -41,21 +43,32 @@ pub fn SiteQueue.new(sample_every: SampleInterval, seed: u64) -> SiteQueue {
 
 pub fn SiteQueue.push(edit self, slot: Slot) { @fresh.push_back(slot) }
 
-pub fn SiteQueue.retain(edit self, is_waiting: fn(Slot) -> Bool) {
-  @fresh.retain(slot => is_waiting(slot))
-  @passed_over.retain(slot => is_waiting(slot))
+pub fn SiteQueue.retain_fresh(edit self, is_queued: fn(Slot) -> Bool) {
+  @fresh.retain(slot => is_queued(slot))
 }
 
-pub fn SiteQueue.has_work(self) -> Bool {
-  not @fresh.is_empty() or (@second_look_credit > 0 and not @passed_over.is_empty())
+// A string that was queued again can have several entries, of which only the newest counts.
+pub fn SiteQueue.drop_stale(edit self, is_queued: fn(Slot) -> Bool, edit seen: SlotSet) {
+  @passed_over.reverse()
+  @passed_over.retain(slot => is_queued(slot) and seen.add(slot))
+  @passed_over.reverse()
+}
+
+// `is_queued` says whether a slot holds a string that's still in this site's queue. A stale entry
+// can't pass for one, since that string's newer entry is either fresh or nearer the top.
+pub inline fn SiteQueue.has_work(edit self, is_queued: fn(Slot) -> Bool) -> Bool {
+  if not @fresh.is_empty() { return true }
+  if @second_look_credit == 0 { return false }
+  while @passed_over.last() is some(slot) and not is_queued(slot) { @passed_over.pop() }
+  not @passed_over.is_empty()
 }
 
 // Returns the next string to examine, unless the work or the budget runs out first. That string,
 // and each one that's passed over, takes 1 from the budget.
-pub fn SiteQueue.next(edit self, edit budget: Size) -> Slot? {
+pub fn SiteQueue.next(edit self, edit budget: Size, is_queued: fn(Slot) -> Bool) -> Slot? {
   claim budget <= old budget
 
-  while budget > 0 and @has_work() {
+  while budget > 0 and @has_work(is_queued) {
     budget -= 1
     @is_second_look = @fresh.is_empty()
     slot = @fresh.pop_front() else return @passed_over.pop()

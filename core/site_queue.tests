@@ -2,7 +2,7 @@
 fn SiteQueue.run(edit self, first: Int, end: Int, is_duplicate: fn(Slot) -> Bool) -> List<Slot> {
   for slot in first..end { @push(u32(slot)) }
   var examined = List<Slot>(), budget: Size = 1 << 30
-  while @next(edit budget) is some(slot) {
+  while @next(edit budget, _ => true) is some(slot) {
     examined.push(slot)
     @learn(is_duplicate(slot))
   }
@@ -22,7 +22,7 @@ test "a site with no duplicates is sampled at the chosen interval, after its tri
   expect site.run(255, 256, _ => false).size == 1 and site.standing == :sampled
 
   samples = site.run(256, 256 + 400 * Int(sample_every), _ => false)
-  expect 370 <= samples.size <= 430 and not site.has_work()
+  expect 370 <= samples.size <= 430 and not site.has_work(_ => true)
 }
 
 test "a site that stops making duplicates is soon only sampled" {
@@ -54,5 +54,15 @@ test "passing over strings is paid for from the budget" {
   _ = site.run(0, 256, _ => false)
   for slot in 256..1000 { site.push(u32(slot)) }
   var budget: Size = 10
-  expect site.next(edit budget) is none and budget == 0 and site.passed_over.size == 10
+  expect site.next(edit budget, _ => true) is none and budget == 0 and site.passed_over.size == 10
+}
+
+test "stale entries cost nothing, and only a string's newest entry is kept" {
+  var site = SiteQueue { ..SiteQueue.new(32, 0), passed_over: [1, 2, 3, 1, 4, 5] }
+  var seen = SlotSet.new(), budget: Size = 10
+  site.drop_stale(slot => slot != 3, edit seen)
+  expect site.passed_over == [2, 1, 4, 5]
+
+  site.learn(true)
+  expect site.next(edit budget, slot => slot < 4) == 1 and budget == 9
 }

@@ -4,9 +4,9 @@
 // Work that finds nothing moves the clock 16 times as far, so a budget that's too small for
 // everyone goes mostly where duplicates are turning up, and yet no site is shut out.
 
-import ./objects { Slot }
 import ./problem { Problem }
 import ./site_queue { SampleInterval, SiteQueue }
+import ./slots { Slot, SlotSet }
 
 const fruitless_work_price = 16
 
@@ -59,12 +59,19 @@ pub fn Sites.push(edit self, id: SiteId, slot: Slot) {
   }
 }
 
-pub fn Sites.retain(edit self, is_waiting: fn(Slot) -> Bool) {
-  for edit site in @states { site.queue.retain(is_waiting) }
+pub fn Sites.retain_fresh(edit self, is_queued: fn(Slot) -> Bool) {
+  for edit site in @states { site.queue.retain_fresh(is_queued) }
+}
+
+pub fn Sites.drop_stale(edit self, is_queued: fn(Slot, SiteId) -> Bool) {
+  var seen = SlotSet.new()
+  for id, edit site in @states {
+    site.queue.drop_stale(slot => is_queued(slot, u32(id)), edit seen)
+  }
 }
 
 // Returns the next string to examine, unless the work or the budget runs out first.
-pub fn Sites.next(edit self, edit budget: Size) -> Slot? {
+pub fn Sites.next(edit self, edit budget: Size, is_queued: fn(Slot, SiteId) -> Bool) -> Slot? {
   claim budget <= old budget
 
   while budget > 0 {
@@ -72,7 +79,7 @@ pub fn Sites.next(edit self, edit budget: Size) -> Slot? {
     @current = turn
     @now = turn.start
     edit site = @states[turn.site]
-    if not site.queue.has_work() {
+    if not site.queue.has_work(slot => is_queued(slot, turn.site)) {
       site.is_in_line = false
       @current = none
     } else if site.clock - turn.start >= turn_length {
@@ -80,7 +87,7 @@ pub fn Sites.next(edit self, edit budget: Size) -> Slot? {
       @current = none
     } else {
       budget_before = budget
-      slot = site.queue.next(edit budget)
+      slot = site.queue.next(edit budget, queued => is_queued(queued, turn.site))
       site.clock += budget_before - budget
       site.work += budget_before - budget
       if slot is not none { return slot }

@@ -14,7 +14,7 @@ fn Sites.fill(edit self, name: Str) {
 fn Sites.spend(edit self, strings: Int, is_duplicate: [Bool], sizes: [Size]) -> List<Int> {
   var spent = List.filled(@states.size, 0), budget: Size = 1 << 30
   for _ in 0..strings {
-    id = @next(edit budget) else panic("there are strings left")
+    id = @next(edit budget, (_, _) => true) else panic("there are strings left")
     @learn(is_duplicate[id], sizes[id])
     spent[id] += sizes[id]
   }
