@@ -1,12 +1,12 @@
-// The collector's objects, and the mark and sweep that frees those that no root leads to.
+// The collector's objects, and how many roots and fields hold each of them.
 //
 // An object is a string or a record. It stays in one slot for life, and that's its identity.
 
-import bitset { BitSet }
+part freeing
 
 import ./bodies { BodyId }
 import ./problem { Problem }
-import ./slots { Group, Slot, SlotLog }
+import ./slots { Group, Slot, SlotLog, SlotSet }
 
 // This is never an object's slot, so it stands for an empty field.
 const no_slot: Slot = 0xffff_ffff
@@ -28,18 +28,29 @@ pub data StringHeader {
 // Where a record's fields are in the list of all fields.
 type Span { start: u32, size: u32 }
 type Contents = vacant | string(StringHeader) | record(Span)
-type Object { generation: u32, contents: Contents }
+
+// An object is held once for each field that refers to it, and once more if it's kept.
+type Object { generation: u32, holds: u8 = 0, contents: Contents }
+
+// An object's `holds` stop here, and any more are counted in a Map.
+const many_holds = 255
 
 pub type Objects {
   objects: List<Object> = [],
-  vacant: List<Slot> = [],
+  vacant: List<Group> = [],          // The last slot of the last group is used first.
+  retired: SlotSet = SlotSet.new(),  // Slots that have just reached the last generation.
   fields: List<Slot> = [],
   dead_fields: Size = 0,
-  roots: Map<Slot, Int> = Map(),  // How many times each root has been kept and not released.
+  fields_at_collection: Size = 0,  // The size of `fields` when the last collection ended.
+  extra_holds: Map<Slot, Size> = Map(),
+  kept: SlotSet = SlotSet.new(),
+  extra_keeps: Map<Slot, Size> = Map(),  // How many more times than once a root has been kept.
 
-  // These repeat what `objects` says, so that a collection needn't read a surviving string at all.
-  occupied: BitSet = BitSet.new(),
-  records: BitSet = BitSet.new(),
+  // Only an object that's new or has lost a hold, or one that it leads to, can have become garbage.
+  suspects: SlotLog = SlotLog.new(),
+
+  // A new record can only refer to older objects, so it takes `set_field` to close a cycle.
+  may_have_cycles: Bool = false,
   pub readonly string_count: Size = 0,
   pub readonly record_count: Size = 0,
 }
@@ -64,6 +75,8 @@ pub fn Objects.string_slot(self, ref: Ref) -> Slot fails Problem {
 }
 
 pub fn Objects.is_string(self, slot: Slot) -> Bool { @objects[slot].contents is :string(_) }
+
+fn Objects.is_record(self, slot: Slot) -> Bool { @objects[slot].contents is :record(_) }
 
 pub fn Objects.header(self, slot: Slot) -> edit StringHeader {
   if edit @objects[slot].contents is :string(header) {
@@ -96,36 +109,45 @@ pub fn Objects.renumber_bodies(edit self, new_ids: [BodyId]) {
 }
 
 pub fn Objects.add_empty_record(edit self, size: Size) -> Ref fails Problem {
-  if size > Int(u32.max_value()) - @fields.size { fail :full }
+  if size > Int(u32.max_value()) - (@fields.size - @dead_fields) { fail :full }
+  if size > Int(u32.max_value()) - @fields.size { @compact_fields() }
   @make_room()
   ref = @occupy(:record(Span { start: u32(@fields.size), size: u32(size) }))
   @fields.grow_by(size, no_slot)
-  @records.add(ref.slot)
   @record_count += 1
   ref
 }
 
 pub fn Objects.add_record(edit self, fields: [Ref]) -> Ref fails Problem {
   if not fields.all(field => @is_alive(field)) { fail :collected }
-  start = @fields.size
   ref = @add_empty_record(fields.size)
-  for index, field in fields { @fields[start + index] = field.slot }
+  start = @fields.size - fields.size
+  for index, field in fields {
+    @fields[start + index] = field.slot
+    @hold(field.slot)
+  }
+
   ref
 }
 
-// Makes sure that a slot is vacant.
-fn Objects.make_room(edit self) fails Problem {
-  if not @vacant.is_empty() { return }
-  if @objects.size >= no_slot { fail :full }
-  @vacant.push(u32(@objects.size))
-  @objects.push(Object { generation: 0, contents: :vacant })
+// Makes sure that there's a slot for `occupy`.
+fn Objects.make_room(self) fails Problem {
+  if @vacant.is_empty() and @objects.size >= no_slot { fail :full }
 }
 
-fn Objects.occupy(edit self, contents: Contents) -> Ref {
-  slot = @vacant.pop() else panic("make_room comes first")
-  @objects[slot].contents = contents
-  @occupied.add(slot)
-  Ref { slot, generation: @objects[slot].generation }
+inline fn Objects.occupy(edit self, contents: Contents) -> Ref {
+  var ref = Ref { slot: u32(@objects.size), generation: 0 }
+  if edit @vacant.last() is some(group) {
+    ref.slot = group.pop_last()
+    if group.bits == 0 { @vacant.pop() }
+    ref.generation = @objects[ref.slot].generation
+    @objects[ref.slot].contents = contents
+  } else {
+    @objects.push(Object { generation: 0, contents })
+  }
+
+  @suspects.add(ref.slot)
+  ref
 }
 
 fn Objects.span(self, record: Ref) -> Span fails Problem {
@@ -150,76 +172,45 @@ pub fn Objects.field(self, record: Ref, index: Int) -> Ref? fails Problem {
 pub fn Objects.set_field(edit self, record: Ref, index: Int, value: Ref?) fails Problem {
   position = @field_position(record, index)
   slot = if value is some(ref) { @slot_of(ref) } else { no_slot }
-  @fields[position] = slot
+  if slot != no_slot {
+    @hold(slot)
+    if @is_record(slot) { @may_have_cycles = true }
+  }
+
+  former = replace(edit @fields[position], slot)
+  if former != no_slot {
+    @drop_hold(former)
+    @suspects.add(former)
+  }
 }
 
-pub fn Objects.keep(edit self, ref: Ref) fails Problem { @roots.increment(@slot_of(ref)) }
+pub fn Objects.keep(edit self, ref: Ref) fails Problem {
+  slot = @slot_of(ref)
+  if @kept.add(slot) { @hold(slot) } else { @extra_keeps.get_or_insert(slot, 0) += 1 }
+}
 
 pub fn Objects.release(edit self, ref: Ref) fails Problem {
   slot = @slot_of(ref)
-  edit count = @roots.get(slot) else fail :not_kept
+  if not @extra_keeps.is_empty() and take_one(edit @extra_keeps, slot) { return }
+  if not @kept.remove(slot) { fail :not_kept }
+  @drop_hold(slot)
+  @suspects.add(slot)
+}
+
+inline fn Objects.hold(edit self, slot: Slot) {
+  edit holds = @objects[slot].holds
+  if holds < many_holds { holds += 1 } else { @extra_holds.get_or_insert(slot, 0) += 1 }
+}
+
+inline fn Objects.drop_hold(edit self, slot: Slot) {
+  edit holds = @objects[slot].holds
+  if holds < many_holds or not take_one(edit @extra_holds, slot) { holds -= 1 }
+}
+
+// Lowers a slot's count, and returns false if it has none.
+fn take_one(edit counts: Map<Slot, Size>, slot: Slot) -> Bool {
+  edit count = counts.get(slot) else return false
   count -= 1
-  if count == 0 { @roots.swap_remove(slot) }
-}
-
-// Frees every object that no root leads to, and calls `on_freed` with each string among them.
-// Returns the slots that it freed, in ascending order.
-pub fn Objects.collect(edit self, on_freed: fn(StringHeader)) -> ignorable List<Group> {
-  var freed = SlotLog.new()
-  reached = @mark()
-  var dead = replace(edit @occupied, reached)
-  dead.remove_all(@occupied)
-  @records.remove_all(dead)
-  for position in dead.iter() {
-    slot = u32(position)
-    edit object = @objects[slot]
-    match replace(edit object.contents, :vacant) {
-      :string(header) => {
-        @string_count -= 1
-        on_freed(header)
-      }
-      :record(span) => {
-        @record_count -= 1
-        @dead_fields += span.size
-      }
-      :vacant => panic("an occupied slot holds an object")
-    }
-
-    freed.add(slot)
-    object.generation += 1
-    if object.generation < last_generation { @vacant.push(slot) }
-  }
-
-  if @dead_fields > @fields.size / 4 { @compact_fields() }
-  freed.drain()
-}
-
-// It keeps its own stack, because a chain of records can be any length.
-fn Objects.mark(self) -> BitSet {
-  var reached = BitSet.new(), to_visit = List<Slot>()
-  for root, _ in @roots {
-    if reached.add(root) and @records.has(root) { to_visit.push(root) }
-    while to_visit.pop() is some(record) {
-      :record(span) = @objects[record].contents else panic("`records` has only records")
-      for slot in @fields[span.start..Int(span.start) + span.size] {
-        if slot != no_slot and reached.add(slot) and @records.has(slot) { to_visit.push(slot) }
-      }
-    }
-  }
-
-  reached
-}
-
-fn Objects.compact_fields(edit self) {
-  var packed = List<Slot>()
-  packed.reserve(@fields.size - @dead_fields)
-  for record in @records.iter() {
-    :record(span) = edit @objects[record].contents else panic("`records` has only records")
-    start = u32(packed.size)
-    packed.extend(@fields[span.start..Int(span.start) + span.size])
-    span.start = start
-  }
-
-  @fields = packed
-  @dead_fields = 0
+  if count == 0 { counts.swap_remove(slot) }
+  true
 }

@@ -50,7 +50,7 @@ test "a freed object isn't mistaken for the one that takes its slot" {
 test "a slot is retired before its generation can wrap around" {
   var objects = Objects {
     objects: [Object { generation: last_generation - 1, contents: :vacant }],
-    vacant: [0],
+    vacant: [Group { index: 0, bits: 1 }],
   }
 
   expect objects.add_numbered(1).slot == 0
@@ -74,4 +74,38 @@ test "a long chain of records doesn't overflow the stack" {
   for _ in 0..100_000 { head = objects.add_record([head]) }
   objects.keep(head)
   expect objects.collect_numbers().is_empty() and objects.record_count == 100_000
+}
+
+test "a dead cycle lets go of a record that a root still leads to" {
+  var objects = Objects.new()
+  survivor = objects.add_record([objects.add_numbered(1)])
+  objects.keep(if each(true, false) { survivor } else { objects.add_record([survivor]) })
+  first = objects.add_record([survivor, survivor, objects.add_numbered(2)])
+  objects.set_field(first, 0, objects.add_record([first, objects.add_numbered(3)]))
+  expect objects.collect_numbers().sorted() == [2, 3]
+  expect objects.is_alive(survivor) and objects.objects[survivor.slot].holds == 1
+}
+
+test "an object with hundreds of holds lives until the last has gone" {
+  var objects = Objects.new()
+  popular = objects.add_record([objects.add_numbered(1), objects.add_numbered(2)])
+  if each(false, true) { objects.set_field(popular, 1, popular) }
+  holders = List.filled_by(each(254, 255, 256, 600), _ => objects.add_record([popular]))
+  for holder in holders { objects.keep(holder) }
+  for holder in holders {
+    expect not objects.collect_numbers().has(1)
+    objects.release(holder)
+  }
+
+  expect objects.collect_numbers().has(1)
+  expect objects.record_count == 0 and objects.extra_holds.is_empty()
+}
+
+test "a long ring of records is freed without overflowing the stack" {
+  var objects = Objects.new()
+  tail = objects.add_empty_record(1)
+  var head = tail
+  for _ in 0..100_000 { head = objects.add_record([head]) }
+  if each(true, false) { objects.set_field(tail, 0, head) }
+  expect objects.collect_numbers().is_empty() and objects.record_count == 0
 }
