@@ -3,7 +3,7 @@
 
 pub module
 
-import ./core/bodies { Bodies, BodyId }
+import ./core/bodies { Bodies, Place }
 import ./core/lookup
 import ./core/objects { Objects, StringHeader }
 import ./core/options
@@ -49,26 +49,26 @@ pub fn Collector.site(edit self, name: Str) -> Site fails Problem {
 // Makes a string. Like any object, it lasts until a collection finds that no root leads to it.
 pub fn Collector.new_string(edit self, site: Site, text: Str) -> Ref fails Problem {
   if site.id >= @sharing.sites.states.size { fail :unknown_site }
-  string = @objects.add_string(() => StringHeader { body: @bodies.add(text), site: site.id })
+  if not @bodies.has_room() { fail :full }
+  string =
+    @objects.add_string(() => StringHeader { place: @bodies.add(site.id, text), site: site.id })
   @sharing.note_written(@objects.string_slot(string))
   string
 }
 
 // Borrows a string's UTF-8 bytes, in constant time.
-pub fn Collector.bytes(self, string: Ref) -> [u8] fails Problem { @bodies.bytes(@body_of(string)) }
+pub fn Collector.bytes(self, string: Ref) -> [u8] fails Problem { @bodies.bytes(@place_of(string)) }
 
-// Borrows a string's text. This reads the whole string, so use `bytes` where those will do.
-pub fn Collector.text(self, string: Ref) -> Str fails Problem {
-  @bytes(string).utf8() else panic("an edit never splits a character")
-}
+// Borrows a string's text, in constant time.
+pub fn Collector.text(self, string: Ref) -> Str fails Problem { @bodies.text(@place_of(string)) }
 
 // Says whether two strings' bytes are in the same memory.
 pub fn Collector.shares_body(self, a: Ref, b: Ref) -> Bool fails Problem {
-  @body_of(a) == @body_of(b)
+  @place_of(a).is_same_memory(@place_of(b))
 }
 
-fn Collector.body_of(self, string: Ref) -> BodyId fails Problem {
-  @objects.header(@objects.string_slot(string)).body
+fn Collector.place_of(self, string: Ref) -> Place fails Problem {
+  @objects.header(@objects.string_slot(string)).place
 }
 
 // Replaces the bytes from `start` up to `end` with `text`. Neither may be inside a character.
@@ -76,11 +76,12 @@ fn Collector.body_of(self, string: Ref) -> BodyId fails Problem {
 pub fn Collector.splice(edit self, string: Ref, start: Int, end: Int, text: Str) fails Problem {
   slot = @objects.string_slot(string)
   edit header = @objects.header(slot)
-  bytes = @bodies.bytes(header.body)
+  bytes = @bodies.bytes(header.place)
   if not 0 <= start <= end <= bytes.size { fail :out_of_range }
   if is_inside_character(bytes, start) or is_inside_character(bytes, end) { fail :splits_character }
+  if not @bodies.has_room() { fail :full }
 
-  header = StringHeader { body: @bodies.splice(header.body, start, end, text), site: header.site }
+  header.place = @bodies.splice(header.place, start, end, text)
   @sharing.note_written(slot)
 }
 
@@ -131,14 +132,17 @@ pub fn Collector.is_alive(self, object: Ref) -> Bool { @objects.is_alive(object)
 pub fn Collector.collect(edit self) -> ignorable Size {
   claim result <= old @sharing.options.budget
 
-  freed = @objects.collect(header => @bodies.remove_user(header.body))
-  @sharing.matcher.forget_dead(@bodies)
+  freed = @objects.collect(header => @bodies.remove(header.place))
+  @sharing.matcher.forget_dead(edit @bodies)
   @sharing.age_survivors(freed, @objects, edit @bodies)
   work = @deduplicate(@sharing.options.budget)
-  if @bodies.is_worth_compacting() {
-    new_ids = @bodies.compact()
-    @objects.renumber_bodies(new_ids)
-    @sharing.matcher.renumber_bodies(new_ids)
+  if @bodies.is_worth_compacting(@objects.slot_count()) {
+    is_sparse = @bodies.chunks.close_sparse()
+    @objects.update_pieces(piece => if is_sparse[piece.chunk] {
+      @bodies.chunks.move(piece)
+    } else {
+      piece
+    })
   }
 
   work

@@ -1,201 +1,175 @@
-// Holds the bytes of every string, end to end in one list.
+// Holds the bytes of every string.
 //
-// A body starts out belonging to one string, which may edit it in place. Once it's sealed its bytes
-// never change again, and only then may other strings share it. A body is dead as soon as no string
-// uses it, and the next compaction takes back its room.
+// A small string starts out as a piece of a chunk. It gets a body of its own if it's edited or
+// listed in the lookup table, and may edit that in place until it's sealed. After that the bytes
+// never change again, and only then may other strings share them.
 
-import ./problem { Problem }
+import ./chunks { Chunks, Piece }
+import ./sites { SiteId }
 
-// A position in the list of bodies. It isn't reused until a compaction, which renumbers them all.
+// A position in the list of bodies.
 pub type BodyId = u32
 
 // This is never a body's id.
 pub const no_body: BodyId = 0xffff_ffff
 
-// A body has room to grow up to the start of the next one.
-type Body { start: Size, size: Size, users: u32 = 1, is_sealed: Bool = false }
+// Where a string's bytes are. A string has `joined` a body if it gave up its own bytes for it.
+pub type Place = packed(Piece) | own(BodyId) | joined(BodyId)
 
-// The memory that a Body takes, apart from its bytes.
-const body_overhead = 24
+pub fn Place.is_same_memory(self, other: Place) -> Bool {
+  match (self, other) {
+    (:own(a) | :joined(a), :own(b) | :joined(b)) => a == b
+    else => self == other
+  }
+}
+
+type Body {
+  text: Text,
+  hash: u64 = 0,  // This is only known once it's sealed.
+  users: u32 = 1,
+  is_sealed: Bool = false,
+  has_owner: Bool = true,  // Whether the string that had it first still uses it.
+}
 
 pub type Bodies {
-  arena: List<u8> = [],
-  bodies: List<Body> = [],  // These are in order of start.
-  peak_size: Size = 0,  // The most that a compaction has found in the arena since it last shrank.
-  pub readonly live_count: Size = 0,
-  pub readonly live_bytes: Size = 0,
-}
-  claim are_apart(@bodies, @arena.size)
+  pub chunks: Chunks = Chunks.new(),
+  bodies: List<Body> = [],
+  unused: List<BodyId> = [],
 
-// Each body is inside the arena, and ends before any later one starts.
-spec fn are_apart(bodies: [Body], arena_size: Int) -> Bool {
-  every later in 0..bodies.size {
-    bodies[later].start + bodies[later].size <= arena_size and every earlier in 0..later {
-      bodies[earlier].start + bodies[earlier].size <= bodies[later].start
-    }
-  }
+  // Sealed bodies that have died. The lookup table may list them, so their ids can't be reused yet.
+  dead: List<BodyId> = [],
+  own_bytes: Size = 0,
 }
 
 pub fn Bodies.new() -> Bodies { Bodies {} }
 
-pub fn Bodies.bytes(self, id: BodyId) -> [u8] {
-  body = @bodies[id]
-  @arena[body.start..body.start + body.size]
+pub inline fn Bodies.bytes(self, place: Place) -> [u8] {
+  match place {
+    :packed(piece) => @chunks.bytes(piece)
+    :own(id) | :joined(id) => @bodies[id].text.bytes
+  }
 }
 
-pub fn Bodies.size_of(self, id: BodyId) -> Size { @bodies[id].size }
+pub inline fn Bodies.text(self, place: Place) -> Str {
+  match place {
+    :packed(piece) => @chunks.text(piece)
+    :own(id) | :joined(id) => @bodies[id].text
+  }
+}
+
+pub inline fn Bodies.size_of(self, place: Place) -> Size {
+  match place {
+    :packed(piece) => piece.size
+    :own(id) | :joined(id) => @bodies[id].text.size
+  }
+}
 
 pub fn Bodies.is_live(self, id: BodyId) -> Bool { @bodies[id].users > 0 }
 
-pub fn Bodies.is_sealed(self, id: BodyId) -> Bool { @bodies[id].is_sealed }
+pub fn Bodies.has_owner(self, id: BodyId) -> Bool { @bodies[id].has_owner }
 
-// Counts the bytes of dead bodies and spare room too.
-pub fn Bodies.arena_size(self) -> Size { @arena.size }
+pub fn Bodies.live_bytes(self) -> Size { @own_bytes + @chunks.live_bytes }
 
-// Makes a body that has one user.
-pub fn Bodies.add(edit self, bytes: [u8]) -> BodyId fails Problem {
-  claim fails == (old @bodies.size >= no_body)
-  claim if succeeds { result == old @bodies.size and @bytes(result) == bytes }
-  claim every other: BodyId {
-    if other < old @bodies.size { @bytes(other) == (old self).bytes(other) }
+// Counts the gaps in the chunks too.
+pub fn Bodies.arena_size(self) -> Size { @own_bytes + @chunks.held_bytes }
+
+// Says whether there's an id for another body. The calls that may need one require it.
+pub fn Bodies.has_room(self) -> Bool { @bodies.size < no_body or not @unused.is_empty() }
+
+pub inline fn Bodies.add(edit self, site: SiteId, text: Str) -> Place {
+  if @chunks.add(site, text) is some(piece) { :packed(piece) } else { :own(@add_body(text)) }
+}
+
+fn Bodies.add_body(edit self, take text: Text) -> BodyId {
+  require @has_room()
+
+  @own_bytes += text.size
+  if @unused.pop() is some(id) {
+    @bodies[id] = Body { text }
+    return id
   }
 
-  id = @next_id()
-  start = @arena.size
-  @arena.extend(bytes)
-  @bodies.push(Body { start, size: bytes.size })
-  @live_count += 1
-  @live_bytes += bytes.size
+  @bodies.push(Body { text })
+  u32(@bodies.size - 1)
+}
+
+// Makes a string's bytes fit to be shared, and returns the body that it owns from now on.
+pub fn Bodies.seal(edit self, place: Place, hash: u64) -> BodyId {
+  id = match place {
+    :packed(piece) => {
+      copied = @add_body(@chunks.text(piece))
+      @chunks.remove(piece)
+      copied
+    }
+    :own(owned) => owned
+    :joined(_) => panic("a string is only examined once")
+  }
+
+  @bodies[id].hash = hash
+  @bodies[id].is_sealed = true
   id
 }
 
-fn Bodies.next_id(self) -> BodyId fails Problem {
-  if @bodies.size >= no_body { fail :full }
-  u32(@bodies.size)
-}
+// Gives back the spare room that edits have left in a body.
+pub fn Bodies.trim(edit self, id: BodyId) { @bodies[id].text.shrink_to_fit() }
 
-pub fn Bodies.seal(edit self, id: BodyId) { @bodies[id].is_sealed = true }
-
-pub fn Bodies.add_user(edit self, id: BodyId) {
-  require @is_live(id), @is_sealed(id)
+// Has a string give up its bytes for a body that's equal to them.
+pub inline fn Bodies.join(edit self, place: Place, id: BodyId) -> Place {
+  require @is_live(id), @bodies[id].is_sealed
 
   @bodies[id].users += 1
+  @remove(place)
+  :joined(id)
 }
 
-pub fn Bodies.remove_user(edit self, id: BodyId) {
-  edit body = @bodies[id]
-  body.users -= 1
-  if body.users == 0 {
-    @live_count -= 1
-    @live_bytes -= body.size
-  }
-}
-
-// Replaces a range of the bytes for one of a body's users, and returns the body that this user has
-// from now on. Any other users keep the old bytes.
-pub fn Bodies.splice(edit self, id: BodyId, start: Size, end: Size, bytes: [u8]) -> BodyId
-    fails Problem {
-  require start <= end <= @size_of(id)
-  spec old_bytes = (old self).bytes(id)
-
-  claim if old @bodies.size < no_body { succeeds }
-  claim if succeeds {
-    @bytes(result) == old_bytes[..start] + bytes + old_bytes[end..]
-  }
-
-  // No other body changes, and nor does this one if it may be shared.
-  claim every other: BodyId {
-    if other < old @bodies.size and (other != id or (old self).is_sealed(id)) {
-      @bytes(other) == (old self).bytes(other)
+// Call this when a string no longer uses its place.
+pub inline fn Bodies.remove(edit self, place: Place) {
+  match place {
+    :packed(piece) => @chunks.remove(piece)
+    :own(id) | :joined(id) => {
+      edit body = @bodies[id]
+      if place is :own(_) { body.has_owner = false }
+      body.users -= 1
+      if body.users == 0 { @free_body(id) }
     }
   }
-
-  before = @bodies[id]
-  size = before.size - (end - start) + bytes.size
-  var target = id
-  if before.is_sealed or size > @room(id) {
-    target = @next_id()
-    new_start = @arena.size
-
-    // Spare room keeps a run of appends from copying the whole string each time.
-    @arena.grow_by(if size > before.size { size + size / 2 } else { size }, 0)
-    @arena.copy_items(before.start, new_start, start)
-    @bodies.push(Body { start: new_start, size })
-    @live_count += 1
-    @live_bytes += size
-    @remove_user(id)
-  } else {
-    @bodies[id].size = size
-    @live_bytes += size - before.size
-  }
-
-  at = @bodies[target].start + start
-  @arena.copy_items(before.start + end, at + bytes.size, before.size - end)
-  @arena[at..at + bytes.size].copy_from(bytes)
-  target
 }
 
-fn Bodies.room(self, id: BodyId) -> Int {
-  (@bodies.get(Int(id) + 1)?.start else @arena.size) - @bodies[id].start
+fn Bodies.free_body(edit self, id: BodyId) {
+  @own_bytes -= replace(edit @bodies[id].text, "").size
+  if @bodies[id].is_sealed { @dead.push(id) } else { @unused.push(id) }
+}
+
+// Calls `forget` with the id and hash of each sealed body that has died, and then reuses those ids.
+pub fn Bodies.reuse_dead(edit self, forget: fn(BodyId, u64)) {
+  for id in @dead { forget(id, @bodies[id].hash) }
+  @unused.extend(@dead)
+  @dead.clear()
+}
+
+// Replaces a range of a string's bytes, and returns its place from now on. Any other strings that
+// shared its body keep the old bytes.
+pub fn Bodies.splice(edit self, place: Place, start: Size, end: Size, text: Str) -> Place {
+  require start <= end <= @size_of(place)
+
+  if place is :own(id) and not @bodies[id].is_sealed {
+    @bodies[id].text.replace_range(start, end, text)
+    @own_bytes += text.size - (end - start)
+    return place
+  }
+
+  before = @text(place)
+  var edited = ""
+  edited.reserve(before.size - (end - start) + text.size)
+  edited.add(before[..start])
+  edited.add(text)
+  edited.add(before[end..])
+  @remove(place)
+  :own(@add_body(edited))
 }
 
 // Waiting until an eighth of the memory is wasted spreads a compaction's cost over what it frees.
-pub fn Bodies.is_worth_compacting(self) -> Bool {
-  held = @arena.size + @bodies.size * body_overhead
-  needed = @live_bytes + @live_count * body_overhead
-  held - needed > held / 8
-}
-
-// Slides the live bodies together. Returns each body's new id, by its old one, with `no_body` for
-// those that were dead.
-pub fn Bodies.compact(edit self) -> List<BodyId> {
-  claim result.size == old @bodies.size
-  claim every id: BodyId {
-    if id < result.size and (old self).is_live(id) { @bytes(result[id]) == (old self).bytes(id) }
-  }
-
-  var new_ids = List.filled(@bodies.size, no_body), count = 0, end = 0
-  spec before = self
-  for id in 0..@bodies.size {
-    invariant 0 <= count <= id and new_ids.size == @bodies.size == before.bodies.size
-    invariant every later in id..@bodies.size {
-      @bodies[later] == before.bodies[later] and end <= @bodies[later].start
-    }
-
-    invariant every at in end..@arena.size { @arena[at] == before.arena[at] }
-    invariant every moved in 0..count { @bodies[moved].start + @bodies[moved].size <= end }
-    invariant every done in 0..id {
-      if before.bodies[done].users > 0 {
-        new_ids[done] < count
-          and holds_same(@arena, @bodies[new_ids[done]], before.arena, before.bodies[done])
-      }
-    }
-
-    body = @bodies[id]
-    if body.users == 0 { continue }
-    if body.start != end { @arena.copy_items(body.start, end, body.size) }
-    @bodies[count] = Body { ..body, start: end }
-    new_ids[id] = u32(count)
-    count += 1
-    end += body.size
-  }
-
-  @peak_size = max(@peak_size, @arena.size)
-  @bodies.truncate(count)
-  @arena.truncate(end)
-
-  // After a smaller drop, the next strings would only have to ask for the memory again.
-  if end < @peak_size / 2 {
-    @arena.shrink_to_fit()
-    @bodies.shrink_to_fit()
-    @peak_size = end
-  }
-
-  new_ids
-}
-
-spec fn holds_same(arena: [u8], body: Body, other_arena: [u8], other: Body) -> Bool {
-  body.size == other.size
-    and arena.slice(body.start, body.start + body.size)
-      == other_arena.slice(other.start, other.start + other.size)
+// It visits every slot, so it has to free a byte for each of those too.
+pub fn Bodies.is_worth_compacting(self, slot_count: Size) -> Bool {
+  @chunks.held_bytes - @chunks.live_bytes > max(@arena_size() / 8, slot_count)
 }

@@ -1,55 +1,69 @@
 test "an edit to a shared body leaves the other user's bytes alone" {
   var bodies = Bodies.new()
-  shared_id = bodies.add("Dear Ann")
-  bodies.seal(shared_id)
-  bodies.add_user(shared_id)
-  edited = bodies.splice(shared_id, 5, 8, "Bo")
-  expect bodies.bytes(edited) == "Dear Bo".bytes and bodies.bytes(shared_id) == "Dear Ann".bytes
+  shared_id = bodies.seal(bodies.add(0, "Dear Ann"), hash: 0)
+  users = [Place.own(shared_id), bodies.join(bodies.add(0, "Dear Ann"), shared_id)]
+  editor = each(0, 1)
+  edited = bodies.splice(users[editor], 5, 8, "Bo")
+  expect bodies.text(edited) == "Dear Bo" and bodies.text(users[1 - editor]) == "Dear Ann"
 }
 
 test "appending to two strings in turn takes room in proportion to their size" {
   var bodies = Bodies.new()
-  var ids = [bodies.add(""), bodies.add("")]
+  var places = [bodies.add(0, ""), bodies.add(0, "")]
   for size in 0..2000 {
-    for edit id in ids { id = bodies.splice(id, size, size, "x") }
+    for edit place in places { place = bodies.splice(place, size, size, "x") }
   }
 
-  expect bodies.live_bytes == 4000 and bodies.arena_size() <= 5 * 4000
+  expect bodies.live_bytes() == 4000 and bodies.arena_size() <= 5 * 4000
 }
 
-type Step = add(List<u8>) | share(u8) | drop(u8) | splice(u8, u8, u8, List<u8>) | compact
-type User { id: BodyId, bytes: List<u8> }
+type Step = add(Bool, Text) | share(u8) | drop(u8) | splice(u8, u8, u8, Text) | compact
+type User { place: Place, text: Text }
 
-test "each user reads what it would from a list of its own" (steps: List<Step>) {
+test "each user reads what it would from a text of its own" (steps: List<Step>) {
   var bodies = Bodies.new(), users = List<User>()
   for step in steps {
     match step {
-      :add(bytes) => users.push(User { id: bodies.add(bytes), bytes })
+      :add(site, text) => users.push(User { place: bodies.add(u32(Int(site)), text), text })
       :share(pick) => if not users.is_empty() {
-        user = users[Int(pick) % users.size]
-        bodies.seal(user.id)
-        bodies.add_user(user.id)
-        users.push(user)
+        edit user = users[Int(pick) % users.size]
+        if user.place is not :joined(_) { user.place = :own(bodies.seal(user.place, hash: 0)) }
+        :own(id) | :joined(id) = user.place else panic("it has been sealed")
+        users.push(User { place: bodies.join(bodies.add(0, user.text), id), text: user.text })
       }
       :drop(pick) => if not users.is_empty() {
-        bodies.remove_user(users.remove(Int(pick) % users.size).id)
+        bodies.remove(users.remove(Int(pick) % users.size).place)
       }
-      :splice(pick, first, length, bytes) => if not users.is_empty() {
+      :splice(pick, first, length, text) => if not users.is_empty() {
         edit user = users[Int(pick) % users.size]
-        start = Int(first) % (user.bytes.size + 1)
-        end = min(start + length, user.bytes.size)
-        user.id = bodies.splice(user.id, start, end, bytes)
-        user.bytes.replace_range(start, end, bytes)
+        start = user.text.first_bytes(Int(first) % (user.text.size + 1)).size
+        end = user.text.first_bytes(start + length).size
+        user.place = bodies.splice(user.place, start, end, text)
+        user.text.replace_range(start, end, text)
       }
       :compact => {
-        new_ids = bodies.compact()
-        for edit user in users { user.id = new_ids[user.id] }
-        expect bodies.arena_size() == bodies.live_bytes and not bodies.is_worth_compacting()
+        bodies.reuse_dead(
+          (id, _) => expect not users.any(user => user.place.is_same_memory(:own(id)))
+        )
+        is_sparse = bodies.chunks.close_sparse()
+        for edit user in users {
+          if user.place is :packed(piece) and is_sparse[piece.chunk] {
+            user.place = :packed(bodies.chunks.move(piece))
+          }
+        }
+
+        expect bodies.arena_size() - bodies.live_bytes() <= bodies.arena_size() / 16
+        expect not bodies.is_worth_compacting(0)
       }
     }
 
-    expect users.all(user => bodies.bytes(user.id) == user.bytes)
-    sizes = Map.of(users, user => (user.id, user.bytes.size))
-    expect bodies.live_count == sizes.size and bodies.live_bytes == sizes.values().sum()
+    expect users.all(user => bodies.text(user.place) == user.text)
+    var live_bytes = 0
+    for index, user in users {
+      is_shared = users[..index].any(earlier => earlier.place.is_same_memory(user.place))
+      if not is_shared { live_bytes += user.text.size }
+    }
+
+    expect bodies.live_bytes() == live_bytes
   }
 }

@@ -84,11 +84,11 @@ fn evict(edit window: [Entry], edit hand: Way) -> Way {
   }
 }
 
-// Gives each listed body the id that `new_id` returns, and forgets it if that's `no_body`. No entry
-// changes its place.
-pub fn Lookup.update(edit self, new_id: fn(BodyId) -> BodyId) {
-  for edit entry in @entries {
-    if entry.body != no_body { entry.body = new_id(entry.body) }
+// Forgets a body, if it's still listed. No other entry changes its place.
+pub fn Lookup.remove(edit self, hash: u64, body: BodyId) {
+  first = @first_position(hash)
+  for edit entry in @entries[first..first + ways] {
+    if entry.body == body { entry.body = no_body }
   }
 }
 

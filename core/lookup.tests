@@ -53,6 +53,6 @@ test "a forgotten body leaves the others in their places" {
   var lookup = Lookup.new(ways)
   lookup.insert(5, 1)
   lookup.insert(5, 2)
-  lookup.update(body => if body == 1 { no_body } else { 9 })
-  expect lookup.candidate(5, 0) == Candidate { way: 1, body: 9 }
+  lookup.remove(5, 1)
+  expect lookup.candidate(5, 0) == Candidate { way: 1, body: 2 }
 }

@@ -1,4 +1,4 @@
-// Looks for a body that's equal to a given one, within a budget of bytes to read.
+// Looks for a body that's equal to some bytes, within a budget of bytes to read.
 //
 // A search pauses where the budget runs out, so a string that's larger than any one budget still
 // gets its turn. What it has compared stays true while it's paused: sealed bodies never change, and
@@ -6,11 +6,11 @@
 
 import xxh
 
-import ./bodies { Bodies, BodyId, no_body }
+import ./bodies { Bodies, BodyId }
 import ./lookup { Capacity, Lookup, ways }
 
-// `unique` means that the table had no equal body, and now lists this one.
-pub type Outcome = equal(BodyId) | unique | paused
+// `unique` means that the table has no equal body, and gives the hash to list these bytes under.
+pub type Outcome = equal(BodyId) | unique(u64) | paused
 
 type Progress = unstarted | hashing(xxh.Xxh64, Size) | comparing(Comparison)
 
@@ -22,21 +22,19 @@ pub type Matcher { lookup: Lookup, progress: Progress = :unstarted }
 pub fn Matcher.new(capacity: Capacity) -> Matcher { Matcher { lookup: Lookup.new(capacity) } }
 
 // Each byte that it hashes or compares takes 1 from the budget. After a pause, either call it again
-// with the same body, under its new id if it has one, or call `abandon`.
-pub fn Matcher.search(edit self, bodies: Bodies, body: BodyId, edit budget: Size) -> Outcome {
-  require bodies.is_sealed(body)
+// with the same bytes, or call `abandon`.
+pub fn Matcher.search(edit self, bodies: Bodies, bytes: [u8], edit budget: Size) -> Outcome {
   claim budget <= old budget
   claim if result is :paused { budget == 0 }
 
   // Only a live body with identical bytes is called equal, however the hashes collide.
-  claim if (old self).can_resume(bodies, body) {
-    @can_resume(bodies, body)
+  claim if (old self).can_resume(bodies, bytes) {
+    @can_resume(bodies, bytes)
       and if result is :equal(other) {
-        bodies.is_live(other) and bodies.bytes(other) == bodies.bytes(body)
+        bodies.is_live(other) and bodies.bytes(:own(other)) == bytes
       }
   }
 
-  bytes = bodies.bytes(body)
   var comparison = match @progress {
     :comparing(paused) => paused
     else => Comparison { hash: @hash(bytes, edit budget) else return :paused }
@@ -45,13 +43,13 @@ pub fn Matcher.search(edit self, bodies: Bodies, body: BodyId, edit budget: Size
   @progress = :unstarted
   while @lookup.candidate(comparison.hash, comparison.way) is some(candidate) {
     decreases ways - comparison.way
-    invariant if (old self).can_resume(bodies, body) { comparison.is_true(@lookup, bodies, body) }
+    invariant if (old self).can_resume(bodies, bytes) { comparison.is_true(@lookup, bodies, bytes) }
 
     start = if candidate.way == comparison.way { comparison.equal_bytes } else { 0 }
-    if bodies.is_live(candidate.body) and bodies.size_of(candidate.body) == bytes.size {
+    if bodies.is_live(candidate.body) and bodies.size_of(:own(candidate.body)) == bytes.size {
       end = min(bytes.size, start + budget)
       budget -= end - start
-      if bytes[start..end] == bodies.bytes(candidate.body)[start..end] {
+      if bytes[start..end] == bodies.bytes(:own(candidate.body))[start..end] {
         if end < bytes.size {
           @progress = :comparing(Comparison { ..comparison, way: candidate.way, equal_bytes: end })
           return :paused
@@ -65,21 +63,23 @@ pub fn Matcher.search(edit self, bodies: Bodies, body: BodyId, edit budget: Size
     comparison = Comparison { hash: comparison.hash, way: candidate.way + 1 }
   }
 
-  @lookup.insert(comparison.hash, body)
-  :unique
+  :unique(comparison.hash)
 }
+
+// Lists the sealed body of the bytes that the last search found to be unique.
+pub fn Matcher.list(edit self, hash: u64, body: BodyId) { @lookup.insert(hash, body) }
 
 // If a comparison is paused, the bytes that it has passed are still equal.
-pub spec fn Matcher.can_resume(self, bodies: Bodies, body: BodyId) -> Bool {
+pub spec fn Matcher.can_resume(self, bodies: Bodies, bytes: [u8]) -> Bool {
   :comparing(paused) = @progress else return true
-  paused.is_true(@lookup, bodies, body)
+  paused.is_true(@lookup, bodies, bytes)
 }
 
-spec fn Comparison.is_true(self, lookup: Lookup, bodies: Bodies, body: BodyId) -> Bool {
+spec fn Comparison.is_true(self, lookup: Lookup, bodies: Bodies, bytes: [u8]) -> Bool {
   if @equal_bytes == 0 or @way >= ways or not lookup.may_hold(@hash, @way) { return true }
   other = lookup.body_at(@hash, @way)
   if not bodies.is_live(other) { return true }
-  bodies.bytes(other).first_items(@equal_bytes) == bodies.bytes(body).first_items(@equal_bytes)
+  bodies.bytes(:own(other)).first_items(@equal_bytes) == bytes.first_items(@equal_bytes)
 }
 
 // Returns none if the budget ran out first.
@@ -101,13 +101,9 @@ fn Matcher.hash(edit self, bytes: [u8], edit budget: Size) -> u64? {
 
 pub fn Matcher.abandon(edit self) { @progress = :unstarted }
 
-// A search skips dead bodies anyway. This frees their entries for others.
-pub fn Matcher.forget_dead(edit self, bodies: Bodies) {
-  @lookup.update(body => if bodies.is_live(body) { body } else { no_body })
-}
-
-pub fn Matcher.renumber_bodies(edit self, new_ids: [BodyId]) {
-  @lookup.update(body => new_ids[body])
+// A search skips dead bodies anyway. This frees their entries and their ids for others.
+pub fn Matcher.forget_dead(edit self, edit bodies: Bodies) {
+  bodies.reuse_dead((body, hash) => @lookup.remove(hash, body))
 }
 
 // Returns how many live bodies the table lists.

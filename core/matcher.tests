@@ -1,35 +1,45 @@
 type Bench { bodies: Bodies = Bodies.new(), matcher: Matcher = Matcher.new(ways) }
 
-fn Bench.add(edit self, bytes: [u8]) -> BodyId {
-  body = @bodies.add(bytes)
-  @bodies.seal(body)
+fn Bench.add(edit self, text: Str) -> BodyId { @add_with_hash(text, xxh.xxh64(text)) }
+
+fn Bench.add_with_hash(edit self, text: Str, hash: u64) -> BodyId {
+  @bodies.seal(@bodies.add(0, text), hash)
+}
+
+// Lists a body under the hash of another text, as a collision would.
+fn Bench.add_colliding(edit self, text: Str, with_text: Str) -> BodyId {
+  body = @add_with_hash(text, xxh.xxh64(with_text))
+  @matcher.list(xxh.xxh64(with_text), body)
   body
 }
 
-// Lists a body under the hash of other bytes, as a collision would.
-fn Bench.add_colliding(edit self, bytes: [u8], with_bytes: [u8]) -> BodyId {
-  body = @add(bytes)
-  @matcher.lookup.insert(xxh.xxh64(with_bytes), body)
-  body
-}
+type Found = equal(BodyId) | unique | paused
 
-fn Bench.search(edit self, body: BodyId, budget: Size) -> Outcome {
+// Lists the body if it's unique.
+fn Bench.search(edit self, body: BodyId, budget: Size) -> Found {
   var left = budget
-  @matcher.search(@bodies, body, edit left)
+  match @matcher.search(@bodies, @bodies.bytes(:own(body)), edit left) {
+    :equal(other) => :equal(other)
+    :paused => :paused
+    :unique(hash) => {
+      @matcher.list(hash, body)
+      :unique
+    }
+  }
 }
 
-fn Bench.finish(edit self, body: BodyId, budget: Size) -> Outcome {
+fn Bench.finish(edit self, body: BodyId, budget: Size) -> Found {
   loop {
     outcome = @search(body, budget)
     if outcome is not :paused { return outcome }
   }
 }
 
-test "an equal body is found, however the work is cut up" (bytes: List<u8>, a: u8, b: u8) {
+test "an equal body is found, however the work is cut up" (text: Text, a: u8, b: u8) {
   var bench = Bench {}
-  first = bench.add(bytes)
+  first = bench.add(text)
   expect bench.finish(first, Int(a) + 1) == :unique
-  expect bench.finish(bench.add(bytes), Int(b) + 1) == :equal(first)
+  expect bench.finish(bench.add(text), Int(b) + 1) == :equal(first)
 }
 
 test "a match costs one reading to hash and one to compare" {
@@ -44,12 +54,13 @@ test "a match costs one reading to hash and one to compare" {
 
 test "a body with the same hash isn't taken for equal, wherever it differs" {
   var bench = Bench {}
-  wanted = List.filled(40, u8('a'))
+  wanted = "a".repeat(40)
   var other = copy wanted
-  other[each(0..40)] = 'b'
+  at = each(0..40)
+  other.replace_range(at, at + 1, "b")
   _ = bench.add_colliding(other, wanted)
   _ = bench.add_colliding(wanted[..39], wanted)
-  _ = bench.add_colliding(concat([wanted, "a"]), wanted)
+  _ = bench.add_colliding(wanted + "a", wanted)
   budget = each(1, 7, 1000)
   first = bench.add(wanted)
   expect bench.finish(first, budget) == :unique
@@ -62,8 +73,8 @@ test "what matched in a body that has since died doesn't count for the next one"
   _ = bench.add_colliding("xxxxbbbb", "aaaabbbb")
   wanted = bench.add("aaaabbbb")
   expect bench.search(wanted, 8 + 4) == :paused
-  bench.bodies.remove_user(dying)
-  if each(false, true) { bench.matcher.forget_dead(bench.bodies) }
+  bench.bodies.remove(:own(dying))
+  if each(false, true) { bench.matcher.forget_dead(edit bench.bodies) }
   expect bench.finish(wanted, 100) == :unique
 }
 
@@ -75,7 +86,7 @@ test "an abandoned search leaves nothing behind for the next one" {
   expect bench.finish(bench.add("xxxxbbbb"), 100) == :unique
 }
 
-test "a paused search carries on after a compaction" {
+test "a paused search carries on after a dead body's id is reused" {
   var bench = Bench {}
   garbage = bench.add("garbage")
   first = bench.add("aaaabbbb")
@@ -83,17 +94,17 @@ test "a paused search carries on after a compaction" {
   expect bench.finish(garbage, 100) == :unique and bench.finish(first, 100) == :unique
   expect bench.search(second, 12) == :paused
 
-  bench.bodies.remove_user(garbage)
-  new_ids = bench.bodies.compact()
-  bench.matcher.renumber_bodies(new_ids)
-  expect bench.search(new_ids[second], 4) == :equal(new_ids[first])
+  bench.bodies.remove(:own(garbage))
+  bench.matcher.forget_dead(edit bench.bodies)
+  expect bench.add("newcomer") == garbage
+  expect bench.search(second, 4) == :equal(first)
   expect bench.matcher.listed(bench.bodies) == 1
 }
 
 // What can happen while a search is paused. A u8 picks a body or is a budget.
-type Event = search(u8) | kill(u8) | forget_dead | compact
+type Event = search(u8) | kill(u8) | forget_dead | add(u8)
 
-fn two_letters(bits: u8) -> List<u8> { List.filled_by(3, at => 'a' + ((bits >> at) & 1)) }
+fn two_letters(bits: u8) -> Text { (bits % 8).to_radix(2, 3) }
 
 test "whatever happens during its pauses, a search only matches identical bytes" (
   rivals: [u8; ways],
@@ -103,25 +114,21 @@ test "whatever happens during its pauses, a search only matches identical bytes"
   var bench = Bench {}
   wanted = two_letters(wanted_bits)
   var listed = rivals.map(bits => bench.add_colliding(two_letters(bits), wanted))
-  var body = bench.add(wanted), outcome = bench.search(body, wanted.size)
+  body = bench.add(wanted)
+  var outcome = bench.search(body, wanted.size)
   for event in events {
     if outcome is not :paused { break }
     match event {
       :search(budget) => outcome = bench.search(body, budget % 3)
       :kill(pick) => if not listed.is_empty() {
-        bench.bodies.remove_user(listed.remove(Int(pick) % listed.size))
+        bench.bodies.remove(:own(listed.remove(Int(pick) % listed.size)))
       }
-      :forget_dead => bench.matcher.forget_dead(bench.bodies)
-      :compact => {
-        new_ids = bench.bodies.compact()
-        bench.matcher.renumber_bodies(new_ids)
-        listed = listed.map(id => new_ids[id])
-        body = new_ids[body]
-      }
+      :forget_dead => bench.matcher.forget_dead(edit bench.bodies)
+      :add(bits) => _ = bench.add(two_letters(bits))  // This may reuse a dead body's id.
     }
   }
 
   if outcome is :paused { outcome = bench.finish(body, 1) }
-  equal = listed.first_where(id => bench.bodies.bytes(id) == wanted)
+  equal = listed.first_where(id => bench.bodies.text(:own(id)) == wanted)
   expect outcome == if equal is some(id) { :equal(id) } else { :unique }
 }

@@ -4,7 +4,8 @@
 
 part freeing
 
-import ./bodies { BodyId }
+import ./bodies { Place }
+import ./chunks { Piece }
 import ./problem { Problem }
 import ./slots { Group, Slot, SlotLog, SlotSet }
 
@@ -19,11 +20,7 @@ pub type Ref { slot: Slot, generation: u32 }
 
 pub Ref is Equal
 
-pub data StringHeader {
-  body: BodyId,
-  site: u32,
-  has_joined: Bool = false,  // Whether it gave up its own body for an equal one.
-}
+pub data StringHeader { place: Place, site: u32 }
 
 // Where a record's fields are in the list of all fields.
 type Span { start: u32, size: u32 }
@@ -56,6 +53,8 @@ pub type Objects {
 }
 
 pub fn Objects.new() -> Objects { Objects {} }
+
+pub fn Objects.slot_count(self) -> Size { @objects.size }
 
 pub fn Objects.is_alive(self, ref: Ref) -> Bool {
   @objects.get(ref.slot) is some(object)
@@ -101,10 +100,12 @@ pub fn Objects.each_string(self, visit: fn(Slot, StringHeader)) {
   }
 }
 
-// Points each string at its body's new id, after the bodies have been compacted.
-pub fn Objects.renumber_bodies(edit self, new_ids: [BodyId]) {
+// Points each string that's in a chunk at the piece that `new_piece` returns.
+pub fn Objects.update_pieces(edit self, new_piece: fn(Piece) -> Piece) {
   for edit object in @objects {
-    if edit object.contents is :string(header) { header.body = new_ids[header.body] }
+    if edit object.contents is :string(header) and header.place is :packed(piece) {
+      header.place = :packed(new_piece(piece))
+    }
   }
 }
 

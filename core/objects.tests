@@ -1,11 +1,11 @@
 fn Objects.add_numbered(edit self, number: u32) -> Ref {
-  @add_string(() => StringHeader { body: number, site: 0 })
+  @add_string(() => StringHeader { place: :own(number), site: 0 })
 }
 
 // Returns the numbers of the strings that were freed.
 fn Objects.collect_numbers(edit self) -> List<u32> {
   var freed = List<u32>()
-  @collect(header => freed.push(header.body))
+  @collect(header => if header.place is :own(number) { freed.push(number) })
   freed
 }
 

@@ -30,7 +30,7 @@ pub data Report {
   records: Size,
   bytes_saved: Size,
   body_bytes: Size,   // The size of all the bodies that strings use, counting each once.
-  arena_bytes: Size,  // The same, with the dead bodies and spare room that await a compaction.
+  arena_bytes: Size,  // The same, with the gaps between bodies that await a compaction.
   table_entries: Size,
 }
 
@@ -46,14 +46,15 @@ pub fn make(objects: Objects, bodies: Bodies, sharing: Sharing) -> Report {
   // One string pays for each body, and the rest save its size. That's the string that had it first,
   // or if that one has gone, the first of the others to be visited.
   var paid_for = BitSet.new()
-  objects.each_string((_, header) => if not header.has_joined { paid_for.add(header.body) })
   objects.each_string((slot, header) => {
     edit site = sites[header.site]
-    size = bodies.size_of(header.body)
+    size = bodies.size_of(header.place)
     site.strings += 1
     site.bytes += size
     if sharing.is_waiting(slot) { site.waiting += 1 }
-    if header.has_joined and not paid_for.add(header.body) { site.bytes_saved += size }
+    if header.place is :joined(body) and (bodies.has_owner(body) or not paid_for.add(body)) {
+      site.bytes_saved += size
+    }
   })
 
   sites.sort_by(site => -site.bytes_saved)
@@ -61,7 +62,7 @@ pub fn make(objects: Objects, bodies: Bodies, sharing: Sharing) -> Report {
     strings: objects.string_count,
     records: objects.record_count,
     bytes_saved: sites.sum(site => site.bytes_saved),
-    body_bytes: bodies.live_bytes,
+    body_bytes: bodies.live_bytes(),
     arena_bytes: bodies.arena_size(),
     table_entries: sharing.matcher.listed(bodies),
     sites,

@@ -94,8 +94,8 @@ fn Sharing.enqueue(edit self, groups: [Group], objects: Objects, edit bodies: Bo
   for group in groups {
     group.each(slot => {
       header = objects.header(slot)
-      if bodies.size_of(header.body) > 0 {  // An empty string has no bytes to save.
-        bodies.seal(header.body)
+      if header.place is :own(body) { bodies.trim(body) }
+      if bodies.size_of(header.place) > 0 {  // An empty string has no bytes to save.
         @queued.add(slot)
         @queued_count += 1
         @sites.push(header.site, slot)
@@ -117,7 +117,7 @@ pub fn Sharing.examine(edit self, edit objects: Objects, edit bodies: Bodies, ed
     edit header = objects.header(job.slot)
 
     budget_before = budget
-    outcome = @matcher.search(bodies, header.body, edit budget)
+    outcome = @matcher.search(bodies, bodies.bytes(header.place), edit budget)
     job.bytes_read += budget_before - budget
     @sites.count_work(budget_before - budget)
     match outcome {
@@ -125,13 +125,12 @@ pub fn Sharing.examine(edit self, edit objects: Objects, edit bodies: Bodies, ed
         @paused = job
         return
       }
-      :equal(body) => {
-        bodies.add_user(body)
-        bodies.remove_user(header.body)
-        header.body = body
-        header.has_joined = true
+      :equal(body) => header.place = bodies.join(header.place, body)
+      :unique(hash) => if bodies.has_room() {
+        body = bodies.seal(header.place, hash)
+        header.place = :own(body)
+        @matcher.list(hash, body)
       }
-      :unique => {}
     }
 
     @sites.learn(outcome is :equal(_), job.bytes_read)

@@ -1,0 +1,104 @@
+// Holds the bytes of small strings as they were made, end to end in chunks.
+//
+// Each site fills chunks of its own. So the chunks of a site that makes duplicates are emptied
+// whole, those of a site that doesn't stay full, and few bytes ever have to be moved.
+
+import ./sites { SiteId }
+
+// A longer text isn't worth packing, and could leave too much of a chunk unused.
+pub const max_piece_size = 4096
+
+const chunk_size = 1 << 16
+
+type ChunkId = u16
+
+// This is never a chunk's id.
+const no_chunk: ChunkId = 0xffff
+
+// Where a text is. Its bytes never change.
+pub data Piece { chunk: ChunkId, start: u16, size: u16 }
+
+// It's a Text so that a piece can be borrowed as a Str without reading it.
+type Chunk { text: Text = "", live_bytes: u32 = 0, site: SiteId }
+
+pub type Chunks {
+  chunks: List<Chunk> = [],
+  unused: List<ChunkId> = [],
+  open: List<ChunkId> = [],  // For each site, the chunk that it's filling, or `no_chunk`.
+  pub readonly live_bytes: Size = 0,
+  pub readonly held_bytes: Size = 0,  // This counts the pieces that have been removed too.
+}
+
+pub fn Chunks.new() -> Chunks { Chunks {} }
+
+pub inline fn Chunks.bytes(self, piece: Piece) -> [u8] {
+  @chunks[piece.chunk].text.bytes[piece.start..Int(piece.start) + piece.size]
+}
+
+pub inline fn Chunks.text(self, piece: Piece) -> Str {
+  @chunks[piece.chunk].text[piece.start..Int(piece.start) + piece.size]
+}
+
+pub fn Chunks.site_of(self, piece: Piece) -> SiteId { @chunks[piece.chunk].site }
+
+// Returns none if the text is empty or too long, or if every chunk is in use.
+pub inline fn Chunks.add(edit self, site: SiteId, text: Str) -> Piece? {
+  if not 1 <= text.size <= max_piece_size { return none }
+  var id = @open.get(site) else no_chunk
+  if id == no_chunk or @chunks[id].text.size + text.size > chunk_size { id = try @open_chunk(site) }
+
+  edit chunk = @chunks[id]
+  piece = Piece { chunk: id, start: u16(chunk.text.size), size: u16(text.size) }
+  chunk.text.add(text)
+  chunk.live_bytes += piece.size
+  @live_bytes += text.size
+  @held_bytes += text.size
+  piece
+}
+
+fn Chunks.open_chunk(edit self, site: SiteId) -> ChunkId? {
+  if @unused.is_empty() {
+    if @chunks.size >= no_chunk { return none }
+    @unused.push(u16(@chunks.size))
+    @chunks.push(Chunk { site })
+  }
+
+  id = try @unused.pop()
+  @chunks[id].site = site
+  @open.grow_to(Int(site) + 1, no_chunk)
+
+  // A site's first chunk starts small, since there may be many sites with a few strings each.
+  if replace(edit @open[site], id) != no_chunk { @chunks[id].text.reserve(chunk_size) }
+  id
+}
+
+pub inline fn Chunks.remove(edit self, piece: Piece) {
+  @live_bytes -= piece.size
+  @chunks[piece.chunk].live_bytes -= piece.size
+  if @chunks[piece.chunk].live_bytes == 0 { @free_chunk(piece.chunk) }
+}
+
+fn Chunks.free_chunk(edit self, id: ChunkId) {
+  edit chunk = @chunks[id]
+  @held_bytes -= replace(edit chunk.text, "").size
+  if @open[chunk.site] == id { @open[chunk.site] = no_chunk }
+  @unused.push(id)
+}
+
+// Says of each chunk whether over a sixteenth of it is wasted. Those get no more pieces, so they're
+// freed once their pieces have been moved.
+pub fn Chunks.close_sparse(edit self) -> List<Bool> {
+  is_sparse = @chunks.map(chunk => chunk.text.size - chunk.live_bytes > chunk.text.size / 16)
+  for edit id in @open {
+    if id != no_chunk and is_sparse[id] { id = no_chunk }
+  }
+
+  is_sparse
+}
+
+// Returns where the piece is now, which is where it was if every chunk is in use.
+pub fn Chunks.move(edit self, piece: Piece) -> Piece {
+  moved = @add(@site_of(piece), copy @text(piece)) else return piece
+  @remove(piece)
+  moved
+}
