@@ -5,7 +5,7 @@ pub module
 
 import ./core/bodies { Bodies, Place }
 import ./core/lookup
-import ./core/objects { Objects, StringHeader }
+import ./core/objects { Objects }
 import ./core/options
 import ./core/problem
 import ./core/report
@@ -50,10 +50,10 @@ pub fn Collector.site(edit self, name: Str) -> Site fails Problem {
 pub fn Collector.new_string(edit self, site: Site, text: Str) -> Ref fails Problem {
   if site.id >= @sharing.sites.states.size { fail :unknown_site }
   if not @bodies.has_room() { fail :full }
-  string =
-    @objects.add_string(() => StringHeader { place: @bodies.add(site.id, text), site: site.id })
-  @sharing.note_written(@objects.string_slot(string))
-  string
+  @objects.add_string(site.id, slot => {
+    @sharing.note_written(slot)
+    @bodies.add(site.id, text)
+  })
 }
 
 // Borrows a string's UTF-8 bytes, in constant time.
@@ -68,20 +68,21 @@ pub fn Collector.shares_body(self, a: Ref, b: Ref) -> Bool fails Problem {
 }
 
 fn Collector.place_of(self, string: Ref) -> Place fails Problem {
-  @objects.header(@objects.string_slot(string)).place
+  @objects.place(@objects.string_slot(string))
 }
 
 // Replaces the bytes from `start` up to `end` with `text`. Neither may be inside a character.
 // The string stops sharing its body, and its age starts again.
 pub fn Collector.splice(edit self, string: Ref, start: Int, end: Int, text: Str) fails Problem {
   slot = @objects.string_slot(string)
-  edit header = @objects.header(slot)
-  bytes = @bodies.bytes(header.place)
+  place = @objects.place(slot)
+  bytes = @bodies.bytes(place)
   if not 0 <= start <= end <= bytes.size { fail :out_of_range }
   if is_inside_character(bytes, start) or is_inside_character(bytes, end) { fail :splits_character }
   if not @bodies.has_room() { fail :full }
 
-  header.place = @bodies.splice(header.place, start, end, text)
+  site = @objects.site(slot, @bodies.chunks)
+  @objects.set_place(slot, @bodies.splice(place, start, end, text), site)
   @sharing.note_written(slot)
 }
 
@@ -132,7 +133,7 @@ pub fn Collector.is_alive(self, object: Ref) -> Bool { @objects.is_alive(object)
 pub fn Collector.collect(edit self) -> ignorable Size {
   claim result <= old @sharing.options.budget
 
-  freed = @objects.collect(header => @bodies.remove(header.place))
+  freed = @objects.collect(place => @bodies.remove(place))
   @sharing.matcher.forget_dead(edit @bodies)
   @sharing.age_survivors(freed, @objects, edit @bodies)
   work = @deduplicate(@sharing.options.budget)

@@ -12,7 +12,7 @@ type Sweep {
 
 // Frees every object that no root leads to, and calls `on_freed` with each string among them.
 // Returns the slots that it freed, in ascending order.
-pub fn Objects.collect(edit self, on_freed: fn(StringHeader)) -> ignorable List<Group> {
+pub fn Objects.collect(edit self, on_freed: fn(Place)) -> ignorable List<Group> {
   suspects = @suspects.drain()
   var sweep = Sweep { freed: replace(edit @suspects, SlotLog.new()) }  // This reuses its memory.
   for group in suspects {
@@ -35,30 +35,25 @@ pub fn Objects.collect(edit self, on_freed: fn(StringHeader)) -> ignorable List<
 }
 
 // Call this for an object that's new or has lost a hold.
-inline fn Objects.consider(edit self, slot: Slot, edit sweep: Sweep, on_freed: fn(StringHeader)) {
+inline fn Objects.consider(edit self, slot: Slot, edit sweep: Sweep, on_freed: fn(Place)) {
   object = @objects[slot]
   if object.holds > 0 {
-    if @may_have_cycles and object.contents is :record(_) { sweep.doubtful_records.push(slot) }
+    if @may_have_cycles and object.kind is :record { sweep.doubtful_records.push(slot) }
     return
   }
 
-  match object.contents {
-    :string(header) => {
-      on_freed(header)
+  match object.kind {
+    :packed | :own | :joined => {
+      on_freed(object.place())
       @string_count -= 1
       @vacate(slot, edit sweep)
     }
-    :record(_) => sweep.unheld_records.push(slot)
+    :record => sweep.unheld_records.push(slot)
     :vacant => {}  // An earlier suspect led to it.
   }
 }
 
-inline fn Objects.free_record(
-  edit self,
-  record: Slot,
-  edit sweep: Sweep,
-  on_freed: fn(StringHeader),
-) {
+inline fn Objects.free_record(edit self, record: Slot, edit sweep: Sweep, on_freed: fn(Place)) {
   span = @span_at(record)
   @record_count -= 1
   @dead_fields += span.size
@@ -73,7 +68,8 @@ inline fn Objects.free_record(
 
 inline fn Objects.vacate(edit self, slot: Slot, edit sweep: Sweep) {
   edit object = @objects[slot]
-  object.contents = :vacant
+  if object.detail == wide_detail { @wide_details.swap_remove(slot) }
+  object.kind = :vacant
   object.generation += 1
   if object.generation == last_generation { @retired.add(slot) }
   sweep.freed.add(slot)
@@ -88,7 +84,7 @@ fn Objects.make_vacant(edit self, freed: [Group]) {
 
 // This is trial deletion. It takes away the holds that the doubtful records, and those that they
 // lead to, have on each other. Any that's still held is alive, along with all that it leads to.
-fn Objects.free_cycles(edit self, edit sweep: Sweep, on_freed: fn(StringHeader)) {
+fn Objects.free_cycles(edit self, edit sweep: Sweep, on_freed: fn(Place)) {
   var on_trial = SlotSet.new(), tried = List<Slot>(), to_visit = sweep.doubtful_records.take()
   while to_visit.pop() is some(record) {
     if not @is_record(record) or @kept.has(record) or not on_trial.add(record) { continue }
@@ -115,7 +111,7 @@ fn Objects.free_cycles(edit self, edit sweep: Sweep, on_freed: fn(StringHeader))
   for record in tried {
     span = @span_at(record)
     for edit slot in @fields[span.start..span.start + span.size] {
-      if slot != no_slot and @objects[slot].contents is not :string(_) { slot = no_slot }
+      if slot != no_slot and not @objects[slot].is_string() { slot = no_slot }
     }
 
     @free_record(record, edit sweep, on_freed)
@@ -128,11 +124,6 @@ inline fn Objects.each_inner_record(edit self, record: Slot, visit: fn(edit Obje
     slot = @fields[position]
     if slot != no_slot and @is_record(slot) { visit(edit self, slot) }
   }
-}
-
-fn Objects.span_at(self, record: Slot) -> Span {
-  :record(span) = @objects[record].contents else panic("not a record's slot")
-  span
 }
 
 fn Objects.are_fields_worth_compacting(self) -> Bool {
@@ -148,12 +139,12 @@ fn Objects.compact_fields(edit self) {
   var packed = List<Slot>()
   packed.reserve(@fields.size - @dead_fields)
   var records_left = @record_count
-  for edit object in @objects {
+  for slot in 0..@objects.size {
     if records_left == 0 { break }
-    :record(span) = edit object.contents else continue
-    start = u32(packed.size)
+    if not @is_record(u32(slot)) { continue }
+    span = @span_at(u32(slot))
+    @objects[slot].position = u32(packed.size)
     packed.extend(@fields[span.start..span.start + span.size])
-    span.start = start
     records_left -= 1
   }
 

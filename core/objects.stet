@@ -5,8 +5,9 @@
 part freeing
 
 import ./bodies { Place }
-import ./chunks { Piece }
+import ./chunks { Chunks, Piece }
 import ./problem { Problem }
+import ./sites { SiteId }
 import ./slots { Group, Slot, SlotLog, SlotSet }
 
 // This is never an object's slot, so it stands for an empty field.
@@ -20,14 +21,40 @@ pub type Ref { slot: Slot, generation: u32 }
 
 pub Ref is Equal
 
-pub data StringHeader { place: Place, site: u32 }
-
 // Where a record's fields are in the list of all fields.
-type Span { start: u32, size: u32 }
-type Contents = vacant | string(StringHeader) | record(Span)
+type Span { start: Size, size: Size }
 
-// An object is held once for each field that refers to it, and once more if it's kept.
-type Object { generation: u32, holds: u8 = 0, contents: Contents }
+// A string's kind says which case of `Place` it has.
+type Kind = vacant | record | packed | own | joined
+
+// This takes 12 bytes, and a variant would take 20.
+//
+//     kind           position          detail
+//     record         its first field   its number of fields
+//     packed         chunk and start   its size (the chunk knows its site)
+//     own, joined    its body          its site
+type Object {
+  generation: u32,
+  position: u32 = 0,
+  detail: u16 = 0,
+  kind: Kind = :vacant,
+  holds: u8 = 0,  // One for each field that refers to it, and one more if it's kept.
+}
+
+// A detail that's this large or larger is kept in a Map.
+const wide_detail: u16 = 0xffff
+
+fn Object.is_string(self) -> Bool { @kind is :packed | :own | :joined }
+
+inline fn Object.place(self) -> Place {
+  match @kind {
+    :packed =>
+      :packed(Piece { chunk: u16(@position >> 16), start: u16.wrap(@position), size: @detail })
+    :own => :own(@position)
+    :joined => :joined(@position)
+    :vacant | :record => panic("not a string's slot")
+  }
+}
 
 // An object's `holds` stop here, and any more are counted in a Map.
 const many_holds = 255
@@ -39,6 +66,7 @@ pub type Objects {
   fields: List<Slot> = [],
   dead_fields: Size = 0,
   fields_at_collection: Size = 0,  // The size of `fields` when the last collection ended.
+  wide_details: Map<Slot, u32> = Map(),
   extra_holds: Map<Slot, Size> = Map(),
   kept: SlotSet = SlotSet.new(),
   extra_keeps: Map<Slot, Size> = Map(),  // How many more times than once a root has been kept.
@@ -59,7 +87,7 @@ pub fn Objects.slot_count(self) -> Size { @objects.size }
 pub fn Objects.is_alive(self, ref: Ref) -> Bool {
   @objects.get(ref.slot) is some(object)
     and object.generation == ref.generation
-    and object.contents is not :vacant
+    and object.kind is not :vacant
 }
 
 fn Objects.slot_of(self, ref: Ref) -> Slot fails Problem {
@@ -67,93 +95,132 @@ fn Objects.slot_of(self, ref: Ref) -> Slot fails Problem {
   ref.slot
 }
 
-pub fn Objects.string_slot(self, ref: Ref) -> Slot fails Problem {
+pub inline fn Objects.string_slot(self, ref: Ref) -> Slot fails Problem {
   slot = @slot_of(ref)
-  if @objects[slot].contents is not :string(_) { fail :not_a_string }
+  if not @is_string(slot) { fail :not_a_string }
   slot
 }
 
-pub fn Objects.is_string(self, slot: Slot) -> Bool { @objects[slot].contents is :string(_) }
+pub fn Objects.is_string(self, slot: Slot) -> Bool { @objects[slot].is_string() }
 
-fn Objects.is_record(self, slot: Slot) -> Bool { @objects[slot].contents is :record(_) }
+fn Objects.is_record(self, slot: Slot) -> Bool { @objects[slot].kind is :record }
 
-pub fn Objects.header(self, slot: Slot) -> edit StringHeader {
-  if edit @objects[slot].contents is :string(header) {
-    header
-  } else {
-    panic("not a string's slot")
+pub inline fn Objects.place(self, string: Slot) -> Place { @objects[string].place() }
+
+pub inline fn Objects.site(self, string: Slot, chunks: Chunks) -> SiteId {
+  if @place(string) is :packed(piece) { chunks.site_of(piece) } else { @detail(string) }
+}
+
+pub inline fn Objects.set_place(edit self, string: Slot, place: Place, site: SiteId) {
+  edit object = @objects[string]
+  match place {
+    :packed(piece) => {
+      object.kind = :packed
+      object.position = (u32(piece.chunk) << 16) | piece.start
+      object.detail = piece.size
+    }
+    :own(body) | :joined(body) => {
+      object.kind = if place is :own(_) { :own } else { :joined }
+      object.position = body
+      @set_detail(string, site)
+    }
   }
 }
 
-// It only calls `make_header` once it has a slot, so a failure can't leave a body with no string.
-pub fn Objects.add_string(edit self, make_header: fn() -> StringHeader fails Problem) -> Ref
+inline fn Objects.detail(self, slot: Slot) -> u32 {
+  detail = @objects[slot].detail
+  if detail < wide_detail { detail } else { @get_wide_detail(slot) }
+}
+
+fn Objects.get_wide_detail(self, slot: Slot) -> u32 {
+  @wide_details.get(slot) else panic("`set_detail` stores each wide detail")
+}
+
+inline fn Objects.set_detail(edit self, slot: Slot, detail: u32) {
+  @objects[slot].detail = u16(min(detail, wide_detail))
+  if detail >= wide_detail { @wide_details[slot] = detail }
+}
+
+// It only calls `make_place` once it has a slot, so a failure can't leave bytes with no string.
+pub inline fn Objects.add_string(edit self, site: SiteId, make_place: fn(Slot) -> Place) -> Ref
     fails Problem {
-  @make_room()
-  ref = @occupy(:string(make_header()))
+  ref = @occupy()
+  @set_place(ref.slot, make_place(ref.slot), site)
   @string_count += 1
   ref
 }
 
-pub fn Objects.each_string(self, visit: fn(Slot, StringHeader)) {
+pub inline fn Objects.each_string(self, visit: fn(Slot)) {
   for slot, object in @objects {
-    if object.contents is :string(header) { visit(u32(slot), header) }
+    if object.is_string() { visit(u32(slot)) }
   }
 }
 
 // Points each string that's in a chunk at the piece that `new_piece` returns.
 pub fn Objects.update_pieces(edit self, new_piece: fn(Piece) -> Piece) {
-  for edit object in @objects {
-    if edit object.contents is :string(header) and header.place is :packed(piece) {
-      header.place = :packed(new_piece(piece))
+  for slot in 0..@objects.size {
+    if @objects[slot].kind is :packed and @place(u32(slot)) is :packed(piece) {
+      @set_place(u32(slot), :packed(new_piece(piece)), site: 0)
     }
   }
 }
 
 pub fn Objects.add_empty_record(edit self, size: Size) -> Ref fails Problem {
-  if size > Int(u32.max_value()) - (@fields.size - @dead_fields) { fail :full }
-  if size > Int(u32.max_value()) - @fields.size { @compact_fields() }
-  @make_room()
-  ref = @occupy(:record(Span { start: u32(@fields.size), size: u32(size) }))
+  ref = @start_record(size)
   @fields.grow_by(size, no_slot)
-  @record_count += 1
   ref
 }
 
 pub fn Objects.add_record(edit self, fields: [Ref]) -> Ref fails Problem {
   if not fields.all(field => @is_alive(field)) { fail :collected }
-  ref = @add_empty_record(fields.size)
-  start = @fields.size - fields.size
-  for index, field in fields {
-    @fields[start + index] = field.slot
+  ref = @start_record(fields.size)
+  for field in fields {
+    @fields.push(field.slot)
     @hold(field.slot)
   }
 
   ref
 }
 
-// Makes sure that there's a slot for `occupy`.
-fn Objects.make_room(self) fails Problem {
-  if @vacant.is_empty() and @objects.size >= no_slot { fail :full }
-}
-
-inline fn Objects.occupy(edit self, contents: Contents) -> Ref {
-  var ref = Ref { slot: u32(@objects.size), generation: 0 }
-  if edit @vacant.last() is some(group) {
-    ref.slot = group.pop_last()
-    if group.bits == 0 { @vacant.pop() }
-    ref.generation = @objects[ref.slot].generation
-    @objects[ref.slot].contents = contents
-  } else {
-    @objects.push(Object { generation: 0, contents })
+// The caller adds the fields.
+inline fn Objects.start_record(edit self, size: Size) -> Ref fails Problem {
+  if size > Int(u32.max_value()) - @fields.size {
+    if size > Int(u32.max_value()) - (@fields.size - @dead_fields) { fail :full }
+    @compact_fields()
   }
 
-  @suspects.add(ref.slot)
+  ref = @occupy()
+  @objects[ref.slot].kind = :record
+  @objects[ref.slot].position = u32(@fields.size)
+  @set_detail(ref.slot, u32(size))
+  @record_count += 1
   ref
 }
 
-fn Objects.span(self, record: Ref) -> Span fails Problem {
-  :record(span) = @objects[@slot_of(record)].contents else fail :not_a_record
-  span
+// The caller fills the slot.
+inline fn Objects.occupy(edit self) -> Ref fails Problem {
+  var slot: Slot = 0
+  if edit @vacant.last() is some(group) {
+    slot = group.pop_last()
+    if group.bits == 0 { @vacant.pop() }
+  } else {
+    if @objects.size >= no_slot { fail :full }
+    slot = u32(@objects.size)
+    @objects.push(Object { generation: 0 })
+  }
+
+  @suspects.add(slot)
+  Ref { slot, generation: @objects[slot].generation }
+}
+
+inline fn Objects.span(self, record: Ref) -> Span fails Problem {
+  slot = @slot_of(record)
+  if not @is_record(slot) { fail :not_a_record }
+  @span_at(slot)
+}
+
+inline fn Objects.span_at(self, record: Slot) -> Span {
+  Span { start: @objects[record].position, size: @detail(record) }
 }
 
 fn Objects.field_position(self, record: Ref, index: Int) -> Int fails Problem {

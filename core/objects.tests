@@ -1,11 +1,9 @@
-fn Objects.add_numbered(edit self, number: u32) -> Ref {
-  @add_string(() => StringHeader { place: :own(number), site: 0 })
-}
+fn Objects.add_numbered(edit self, number: u32) -> Ref { @add_string(0, _ => :own(number)) }
 
 // Returns the numbers of the strings that were freed.
 fn Objects.collect_numbers(edit self) -> List<u32> {
   var freed = List<u32>()
-  @collect(header => if header.place is :own(number) { freed.push(number) })
+  @collect(place => if place is :own(number) { freed.push(number) })
   freed
 }
 
@@ -49,7 +47,7 @@ test "a freed object isn't mistaken for the one that takes its slot" {
 
 test "a slot is retired before its generation can wrap around" {
   var objects = Objects {
-    objects: [Object { generation: last_generation - 1, contents: :vacant }],
+    objects: [Object { generation: last_generation - 1 }],
     vacant: [Group { index: 0, bits: 1 }],
   }
 
@@ -108,4 +106,18 @@ test "a long ring of records is freed without overflowing the stack" {
   for _ in 0..100_000 { head = objects.add_record([head]) }
   if each(true, false) { objects.set_field(tail, 0, head) }
   expect objects.collect_numbers().is_empty() and objects.record_count == 0
+}
+
+test "a record's size and a string's site can be too wide for their objects" {
+  var objects = Objects.new()
+  wide: u32 = each(0xfffe, 0xffff, 0x10000)
+  string = objects.add_string(wide, _ => :own(1))
+  record = objects.add_empty_record(wide)
+  objects.set_field(record, Int(wide) - 1, string)
+  objects.keep(record)
+  expect objects.collect_numbers().is_empty()
+  expect objects.site(string.slot, Chunks.new()) == wide and objects.field_count(record) == wide
+
+  objects.release(record)
+  expect objects.collect_numbers() == [1] and objects.wide_details.is_empty()
 }

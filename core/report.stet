@@ -46,13 +46,14 @@ pub fn make(objects: Objects, bodies: Bodies, sharing: Sharing) -> Report {
   // One string pays for each body, and the rest save its size. That's the string that had it first,
   // or if that one has gone, the first of the others to be visited.
   var paid_for = BitSet.new()
-  objects.each_string((slot, header) => {
-    edit site = sites[header.site]
-    size = bodies.size_of(header.place)
+  objects.each_string(slot => {
+    place = objects.place(slot)
+    edit site = sites[objects.site(slot, bodies.chunks)]
+    size = bodies.size_of(place)
     site.strings += 1
     site.bytes += size
     if sharing.is_waiting(slot) { site.waiting += 1 }
-    if header.place is :joined(body) and (bodies.has_owner(body) or not paid_for.add(body)) {
+    if place is :joined(body) and (bodies.has_owner(body) or not paid_for.add(body)) {
       site.bytes_saved += size
     }
   })

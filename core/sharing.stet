@@ -87,25 +87,31 @@ fn Sharing.withdraw(edit self, groups: [Group]) {
 
 fn Sharing.enqueue(edit self, groups: [Group], objects: Objects, edit bodies: Bodies) {
   if @stale_count > @queued_count {
-    @sites.drop_stale((slot, site) => is_queued_at(@queued, objects, slot, site))
+    @sites.drop_stale((slot, site) => is_queued_at(@queued, objects, bodies, slot, site))
     @stale_count = 0
   }
 
   for group in groups {
     group.each(slot => {
-      header = objects.header(slot)
-      if header.place is :own(body) { bodies.trim(body) }
-      if bodies.size_of(header.place) > 0 {  // An empty string has no bytes to save.
+      place = objects.place(slot)
+      if place is :own(body) { bodies.trim(body) }
+      if bodies.size_of(place) > 0 {  // An empty string has no bytes to save.
         @queued.add(slot)
         @queued_count += 1
-        @sites.push(header.site, slot)
+        @sites.push(objects.site(slot, bodies.chunks), slot)
       }
     })
   }
 }
 
-fn is_queued_at(queued: SlotSet, objects: Objects, slot: Slot, site: SiteId) -> Bool {
-  queued.has(slot) and objects.header(slot).site == site
+fn is_queued_at(
+  queued: SlotSet,
+  objects: Objects,
+  bodies: Bodies,
+  slot: Slot,
+  site: SiteId,
+) -> Bool {
+  queued.has(slot) and objects.site(slot, bodies.chunks) == site
 }
 
 // Examines waiting strings until there are no more, or the budget is 0.
@@ -113,11 +119,12 @@ pub fn Sharing.examine(edit self, edit objects: Objects, edit bodies: Bodies, ed
   claim budget <= old budget
 
   while budget > 0 {
-    var job = @paused.take() else @next_job(objects, edit budget) else return
-    edit header = objects.header(job.slot)
+    var job = @paused.take() else @next_job(objects, bodies, edit budget) else return
+    place = objects.place(job.slot)
+    site = objects.site(job.slot, bodies.chunks)
 
     budget_before = budget
-    outcome = @matcher.search(bodies, bodies.bytes(header.place), edit budget)
+    outcome = @matcher.search(bodies, bodies.bytes(place), edit budget)
     job.bytes_read += budget_before - budget
     @sites.count_work(budget_before - budget)
     match outcome {
@@ -125,10 +132,10 @@ pub fn Sharing.examine(edit self, edit objects: Objects, edit bodies: Bodies, ed
         @paused = job
         return
       }
-      :equal(body) => header.place = bodies.join(header.place, body)
+      :equal(body) => objects.set_place(job.slot, bodies.join(place, body), site)
       :unique(hash) => if bodies.has_room() {
-        body = bodies.seal(header.place, hash)
-        header.place = :own(body)
+        body = bodies.seal(place, hash)
+        objects.set_place(job.slot, :own(body), site)
         @matcher.list(hash, body)
       }
     }
@@ -137,11 +144,14 @@ pub fn Sharing.examine(edit self, edit objects: Objects, edit bodies: Bodies, ed
   }
 }
 
-fn Sharing.next_job(edit self, objects: Objects, edit budget: Size) -> Job? {
+fn Sharing.next_job(edit self, objects: Objects, bodies: Bodies, edit budget: Size) -> Job? {
   claim budget <= old budget
 
   loop {
-    slot = try @sites.next(edit budget, (slot, site) => is_queued_at(@queued, objects, slot, site))
+    slot = try @sites.next(
+      edit budget,
+      (slot, site) => is_queued_at(@queued, objects, bodies, slot, site),
+    )
     if not @queued.remove(slot) { panic("only a string that has come of age is examined") }
     @queued_count -= 1
     if not @written.has(slot) { return Job { slot } }
