@@ -64,6 +64,11 @@ pub inline fn Bodies.size_of(self, place: Place) -> Size {
   }
 }
 
+pub inline fn Bodies.prefetch(self, place: Place) {
+  bytes = @bytes(place)
+  for at in 0..min(bytes.size, 2048) + 63 by 64 { bytes.prefetch(at) }
+}
+
 pub fn Bodies.is_live(self, id: BodyId) -> Bool { @bodies[id].users > 0 }
 
 pub fn Bodies.has_owner(self, id: BodyId) -> Bool { @bodies[id].has_owner }

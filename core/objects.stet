@@ -105,6 +105,8 @@ pub fn Objects.is_string(self, slot: Slot) -> Bool { @objects[slot].is_string() 
 
 fn Objects.is_record(self, slot: Slot) -> Bool { @objects[slot].kind is :record }
 
+pub inline fn Objects.prefetch(self, slot: Slot) { @objects.prefetch(slot) }
+
 pub inline fn Objects.place(self, string: Slot) -> Place { @objects[string].place() }
 
 pub inline fn Objects.site(self, string: Slot, chunks: Chunks) -> SiteId {

@@ -120,6 +120,8 @@ pub fn Sharing.examine(edit self, edit objects: Objects, edit bodies: Bodies, ed
 
   while budget > 0 {
     var job = @paused.take() else @next_job(objects, bodies, edit budget) else return
+    if @sites.upcoming(16) is some(later) { objects.prefetch(later) }
+    if @sites.upcoming(4) is some(soon) { bodies.prefetch(objects.place(soon)) }
     place = objects.place(job.slot)
     site = objects.site(job.slot, bodies.chunks)
 

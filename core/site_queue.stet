@@ -25,7 +25,8 @@ pub type SiteQueue {
   random_state: u64,
   pub readonly standing: Standing = :on_trial,
   credit: Int = max_credit,
-  fresh: Deque<Slot> = Deque(),
+  fresh: List<Slot> = [],
+  taken: Size = 0,    // How many at the start of `fresh` have left the queue.
   to_skip: Size = 0,  // How many fresh strings to pass over before the next sample.
 
   // Strings that were passed over get a second look, newest first, if duplicates turn up later.
@@ -41,9 +42,20 @@ pub fn SiteQueue.new(sample_every: SampleInterval, seed: u64) -> SiteQueue {
   SiteQueue { sample_every, random_state: seed }
 }
 
-pub fn SiteQueue.push(edit self, slot: Slot) { @fresh.push_back(slot) }
+pub inline fn SiteQueue.push(edit self, slot: Slot) {
+  if @taken > @fresh.size / 2 { @forget_taken() }
+  @fresh.push(slot)
+}
+
+fn SiteQueue.forget_taken(edit self) { @fresh.remove_range(0, replace(edit @taken, 0)) }
+
+// Returns the fresh string that has this many before it, unless it's going to be passed over.
+pub inline fn SiteQueue.upcoming(self, distance: Size) -> Slot? {
+  if @standing is :sampled { none } else { @fresh.get(@taken + distance) }
+}
 
 pub fn SiteQueue.retain_fresh(edit self, is_queued: fn(Slot) -> Bool) {
+  @forget_taken()
   @fresh.retain(slot => is_queued(slot))
 }
 
@@ -57,7 +69,7 @@ pub fn SiteQueue.drop_stale(edit self, is_queued: fn(Slot) -> Bool, edit seen: S
 // `is_queued` says whether a slot holds a string that's still in this site's queue. A stale entry
 // can't pass for one, since that string's newer entry is either fresh or nearer the top.
 pub inline fn SiteQueue.has_work(edit self, is_queued: fn(Slot) -> Bool) -> Bool {
-  if not @fresh.is_empty() { return true }
+  if @taken < @fresh.size { return true }
   if @second_look_credit == 0 { return false }
   while @passed_over.last() is some(slot) and not is_queued(slot) { @passed_over.pop() }
   not @passed_over.is_empty()
@@ -65,16 +77,27 @@ pub inline fn SiteQueue.has_work(edit self, is_queued: fn(Slot) -> Bool) -> Bool
 
 // Returns the next string to examine, unless the work or the budget runs out first. That string,
 // and each one that's passed over, takes 1 from the budget.
-pub fn SiteQueue.next(edit self, edit budget: Size, is_queued: fn(Slot) -> Bool) -> Slot? {
+pub inline fn SiteQueue.next(edit self, edit budget: Size, is_queued: fn(Slot) -> Bool) -> Slot? {
   claim budget <= old budget
 
   while budget > 0 and @has_work(is_queued) {
-    budget -= 1
-    @is_second_look = @fresh.is_empty()
-    slot = @fresh.pop_front() else return @passed_over.pop()
-    if @to_skip == 0 { return slot }
-    @to_skip -= 1
-    @passed_over.push(slot)
+    @is_second_look = @taken == @fresh.size
+    if @is_second_look {
+      budget -= 1
+      return @passed_over.pop()
+    }
+
+    if @to_skip == 0 {
+      budget -= 1
+      @taken += 1
+      return @fresh[@taken - 1]
+    }
+
+    count = min(min(@to_skip, budget), @fresh.size - @taken)
+    @passed_over.extend(@fresh[@taken..@taken + count])
+    @taken += count
+    @to_skip -= count
+    budget -= count
   }
 
   none

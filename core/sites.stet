@@ -49,7 +49,7 @@ pub fn Sites.id_of(edit self, name: Str) -> SiteId fails Problem {
   id
 }
 
-pub fn Sites.push(edit self, id: SiteId, slot: Slot) {
+pub inline fn Sites.push(edit self, id: SiteId, slot: Slot) {
   edit site = @states[id]
   site.queue.push(slot)
   if not site.is_in_line {
@@ -109,6 +109,11 @@ pub fn Sites.learn(edit self, is_duplicate: Bool, bytes_read: Size) {
 // Counts bytes that were read for the string that `next` last returned, even if it's never
 // finished.
 pub fn Sites.count_work(edit self, bytes_read: Size) { @current_site().work += bytes_read }
+
+// Returns a string that's likely to be examined soon, at the site whose turn it is.
+pub inline fn Sites.upcoming(self, distance: Size) -> Slot? {
+  @current_site().queue.upcoming(distance)
+}
 
 fn Sites.current_site(self) -> edit SiteState {
   turn = @current else panic("a turn doesn't end before the next call of `next`")
