@@ -64,12 +64,15 @@ pub inline fn Bodies.size_of(self, place: Place) -> Size {
   }
 }
 
-pub inline fn Bodies.prefetch(self, place: Place) {
-  bytes = @bytes(place)
-  for at in 0..min(bytes.size, 2048) + 63 by 64 { bytes.prefetch(at) }
-}
+pub inline fn Bodies.prefetch_body(self, id: BodyId) { @bodies.prefetch(id) }
 
 pub fn Bodies.is_live(self, id: BodyId) -> Bool { @bodies[id].users > 0 }
+
+// Returns none unless the body is alive and sealed.
+pub inline fn Bodies.hash_of(self, id: BodyId) -> u64? {
+  body = @bodies[id]
+  if body.is_sealed and body.users > 0 { body.hash } else { none }
+}
 
 pub fn Bodies.has_owner(self, id: BodyId) -> Bool { @bodies[id].has_owner }
 

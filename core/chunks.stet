@@ -39,6 +39,17 @@ pub inline fn Chunks.text(self, piece: Piece) -> Str {
   @chunks[piece.chunk].text[piece.start..Int(piece.start) + piece.size]
 }
 
+pub inline fn Chunks.prefetch_ends(self, piece: Piece) {
+  bytes = @chunks[piece.chunk].text.bytes
+  bytes.prefetch(piece.start)
+  bytes.prefetch(Int(piece.start) + piece.size - 1)
+}
+
+pub inline fn Chunks.prefetch_all(self, piece: Piece) {
+  bytes = @chunks[piece.chunk].text.bytes
+  for at in 0..Int(piece.size) + 63 by 64 { bytes.prefetch(piece.start + at) }
+}
+
 pub fn Chunks.site_of(self, piece: Piece) -> SiteId { @chunks[piece.chunk].site }
 
 // Returns none if the text is empty or too long, or if every chunk is in use.

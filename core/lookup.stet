@@ -14,26 +14,30 @@ const max_credit = 15
 pub type Capacity = Int where ways <= it <= 1 << 32
 pub type Way = Int where 0 <= it < ways
 
-// The tag is a part of the hash that isn't used to choose the entry's position.
-type Entry { body: BodyId = no_body, tag: u16 = 0, credit: u8 = 0 }
-
-pub type Lookup { entries: List<Entry>, hand: Way = 0 } where entries.size >= ways
-  claim every pub method { @entries.size == old @entries.size }
+// An entry is a position in these lists. Its tag is a part of the hash that isn't used to choose
+// the position, and a window's tags fill one vector.
+pub type Lookup { tags: List<u16>, bodies: List<BodyId>, credits: List<u8>, hand: Way = 0 }
+  where bodies.size >= ways and tags.size == bodies.size and credits.size == bodies.size
+  claim every pub method { @bodies.size == old @bodies.size }
 
 pub data Candidate { way: Way, body: BodyId }
 
 pub fn Lookup.new(capacity: Capacity) -> Lookup {
-  claim result.entries.size == capacity
+  claim result.bodies.size == capacity
 
-  Lookup { entries: List.filled(capacity, Entry {}) }
+  Lookup {
+    tags: List.filled(capacity, 0),
+    bodies: List.filled(capacity, no_body),
+    credits: List.filled(capacity, 0),
+  }
 }
 
 fn Lookup.first_position(self, hash: u64) -> Int {
-  Int(hash.mul_high(u64(@entries.size - ways + 1)))
+  Int(hash.mul_high(u64(@bodies.size - ways + 1)))
 }
 
 // Returns the first body, in `first_way` or a later one, that may have this hash.
-pub fn Lookup.candidate(self, hash: u64, first_way: Size) -> Candidate? {
+pub inline fn Lookup.candidate(self, hash: u64, first_way: Size) -> Candidate? {
   claim if result is some(found) {
     found.way >= first_way and found.body == @body_at(hash, found.way)
   }
@@ -42,56 +46,73 @@ pub fn Lookup.candidate(self, hash: u64, first_way: Size) -> Candidate? {
   claim if result is some(found) { @may_hold(hash, found.way) }
 
   first = @first_position(hash)
-  for way in first_way..ways {
-    entry = @entries[first + way]
-    if entry.tag == u16.wrap(hash) and entry.body != no_body {
-      return Candidate { way, body: entry.body }
-    }
+  tags = @tags[first..first + ways]
+
+  // Which way holds a body can't be predicted, so they're all tested without a branch.
+  var matches: u32 = 0
+  for way in 0..ways {
+    matches |= if tags[way] == u16.wrap(hash) { u32(1) << way } else { 0 }
+  }
+
+  matches &= u32(0xff) << min(first_way, ways)
+  while matches != 0 {
+    way = matches.trailing_zeros()
+    if @bodies[first + way] != no_body { return Candidate { way, body: @bodies[first + way] } }
+    matches &= matches - 1
   }
 
   none
 }
 
 pub spec fn Lookup.body_at(self, hash: u64, way: Way) -> BodyId {
-  @entries[@first_position(hash) + way].body
+  @bodies[@first_position(hash) + way]
 }
 
 pub spec fn Lookup.may_hold(self, hash: u64, way: Way) -> Bool {
-  @entries[@first_position(hash) + way].tag == u16.wrap(hash) and @body_at(hash, way) != no_body
+  @tags[@first_position(hash) + way] == u16.wrap(hash) and @body_at(hash, way) != no_body
+}
+
+pub inline fn Lookup.prefetch(self, hash: u64) {
+  first = @first_position(hash)
+  @tags.prefetch(first)
+  @bodies.prefetch(first)
+  @credits.prefetch(first)
 }
 
 // Rewards an entry that was matched, so that a flood of unique strings doesn't push it out.
-pub fn Lookup.reward(edit self, hash: u64, way: Way) {
-  edit entry = @entries[@first_position(hash) + way]
-  if entry.credit < max_credit { entry.credit += 1 }
+pub inline fn Lookup.reward(edit self, hash: u64, way: Way) {
+  edit credit = @credits[@first_position(hash) + way]
+  credit = min(credit + 1, max_credit)
 }
 
 pub fn Lookup.insert(edit self, hash: u64, body: BodyId) {
   first = @first_position(hash)
-  edit window = @entries[first..first + ways]
-  way = window.find_where(entry => entry.body == no_body) else evict(edit window, edit @hand)
-  window[way] = Entry { body, tag: u16.wrap(hash) }
+  way = @bodies[first..first + ways].find(no_body)
+    else evict(edit @credits[first..first + ways], edit @hand)
+  @tags[first + way] = u16.wrap(hash)
+  @bodies[first + way] = body
+  @credits[first + way] = 0
 }
 
 // Goes round the window, taking a credit from each entry, until it finds one that has none.
-fn evict(edit window: [Entry], edit hand: Way) -> Way {
-  require window.size == ways
+fn evict(edit credits: [u8], edit hand: Way) -> Way {
+  require credits.size == ways
 
   loop {
     hand = (hand + 1) % ways
-    if window[hand].credit == 0 { return hand }
-    window[hand].credit -= 1
+    if credits[hand] == 0 { return hand }
+    credits[hand] -= 1
   }
 }
 
 // Forgets a body, if it's still listed. No other entry changes its place.
 pub fn Lookup.remove(edit self, hash: u64, body: BodyId) {
   first = @first_position(hash)
-  for edit entry in @entries[first..first + ways] {
-    if entry.body == body { entry.body = no_body }
+  for edit listed in @bodies[first..first + ways] {
+    if listed == body { listed = no_body }
   }
 }
 
 pub fn Lookup.count(self, is_counted: fn(BodyId) -> Bool) -> Int {
-  @entries.count(entry => entry.body != no_body and is_counted(entry.body))
+  @bodies.count(body => body != no_body and is_counted(body))
 }

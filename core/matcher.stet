@@ -6,7 +6,8 @@
 
 import xxh
 
-import ./bodies { Bodies, BodyId }
+import ./bodies { Bodies, BodyId, no_body }
+import ./guesses { Guesses }
 import ./lookup { Capacity, Lookup, ways }
 
 // `unique` means that the table has no equal body, and gives the hash to list these bytes under.
@@ -17,9 +18,11 @@ type Progress = unstarted | hashing(xxh.Xxh64, Size) | comparing(Comparison)
 // The earlier ways are ruled out, and the first `equal_bytes` of this way's body have matched.
 type Comparison { hash: u64, way: Size = 0, equal_bytes: Size = 0 }
 
-pub type Matcher { lookup: Lookup, progress: Progress = :unstarted }
+pub type Matcher { lookup: Lookup, pub guesses: Guesses, progress: Progress = :unstarted }
 
-pub fn Matcher.new(capacity: Capacity) -> Matcher { Matcher { lookup: Lookup.new(capacity) } }
+pub fn Matcher.new(capacity: Capacity) -> Matcher {
+  Matcher { lookup: Lookup.new(capacity), guesses: Guesses.new(capacity) }
+}
 
 // Each byte that it hashes or compares takes 1 from the budget. After a pause, either call it again
 // with the same bytes, or call `abandon`.
@@ -64,6 +67,26 @@ pub fn Matcher.search(edit self, bodies: Bodies, bytes: [u8], edit budget: Size)
   }
 
   :unique(comparison.hash)
+}
+
+// Returns true only if a search for these bytes would hash them, compare them with this body alone,
+// and match it. It then has that search's effect, though it has only compared them.
+pub inline fn Matcher.confirm(edit self, bodies: Bodies, bytes: [u8], guess: BodyId) -> Bool {
+  hash = bodies.hash_of(guess) else return false
+  first = @lookup.candidate(hash, 0) else return false
+  if first.body != guess or bodies.bytes(:own(guess)) != bytes { return false }
+  @lookup.reward(hash, first.way)
+  true
+}
+
+// Fetches what `confirm` will read.
+pub inline fn Matcher.prefetch(self, bodies: Bodies, guess: BodyId) {
+  if guess != no_body and bodies.hash_of(guess) is some(hash) {
+    @lookup.prefetch(hash)
+    bytes = bodies.bytes(:own(guess))
+    bytes.prefetch(0)
+    bytes.prefetch(bytes.size - 1)
+  }
 }
 
 // Lists the sealed body of the bytes that the last search found to be unique.

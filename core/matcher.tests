@@ -101,6 +101,25 @@ test "a paused search carries on after a dead body's id is reused" {
   expect bench.matcher.listed(bench.bodies) == 1
 }
 
+test "a guess is only confirmed if a search would have matched it first" {
+  var bench = Bench {}
+  unlisted = bench.add("aaaabbbb")
+  expect not bench.matcher.confirm(bench.bodies, "aaaabbbb", unlisted)
+
+  rival = bench.add_colliding("aaaaxxxx", "aaaabbbb")
+  listed = bench.add_colliding("aaaabbbb", "aaaabbbb")
+  for guess in [unlisted, rival, listed] {
+    expect not bench.matcher.confirm(bench.bodies, "aaaabbbb", guess)
+  }
+
+  bench.bodies.remove(:own(rival))
+  bench.matcher.forget_dead(edit bench.bodies)
+  expect bench.matcher.confirm(bench.bodies, "aaaabbbb", listed)
+
+  bench.bodies.remove(:own(listed))
+  expect not bench.matcher.confirm(bench.bodies, "", listed)
+}
+
 // What can happen while a search is paused. A u8 picks a body or is a budget.
 type Event = search(u8) | kill(u8) | forget_dead | add(u8)
 

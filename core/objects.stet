@@ -47,13 +47,13 @@ const wide_detail: u16 = 0xffff
 fn Object.is_string(self) -> Bool { @kind is :packed | :own | :joined }
 
 inline fn Object.place(self) -> Place {
-  match @kind {
-    :packed =>
-      :packed(Piece { chunk: u16(@position >> 16), start: u16.wrap(@position), size: @detail })
-    :own => :own(@position)
-    :joined => :joined(@position)
-    :vacant | :record => panic("not a string's slot")
-  }
+  if @kind is :packed { return :packed(@piece()) }
+  if not @is_string() { panic("not a string's slot") }
+  if @kind is :own { :own(@position) } else { :joined(@position) }
+}
+
+inline fn Object.piece(self) -> Piece {
+  Piece { chunk: u16(@position >> 16), start: u16.wrap(@position), size: @detail }
 }
 
 // An object's `holds` stop here, and any more are counted in a Map.
@@ -109,8 +109,12 @@ pub inline fn Objects.prefetch(self, slot: Slot) { @objects.prefetch(slot) }
 
 pub inline fn Objects.place(self, string: Slot) -> Place { @objects[string].place() }
 
+pub inline fn Objects.piece(self, slot: Slot) -> Piece? {
+  if @objects[slot].kind is :packed { @objects[slot].piece() } else { none }
+}
+
 pub inline fn Objects.site(self, string: Slot, chunks: Chunks) -> SiteId {
-  if @place(string) is :packed(piece) { chunks.site_of(piece) } else { @detail(string) }
+  if @piece(string) is some(piece) { chunks.site_of(piece) } else { @detail(string) }
 }
 
 pub inline fn Objects.set_place(edit self, string: Slot, place: Place, site: SiteId) {
@@ -161,7 +165,7 @@ pub inline fn Objects.each_string(self, visit: fn(Slot)) {
 // Points each string that's in a chunk at the piece that `new_piece` returns.
 pub fn Objects.update_pieces(edit self, new_piece: fn(Piece) -> Piece) {
   for slot in 0..@objects.size {
-    if @objects[slot].kind is :packed and @place(u32(slot)) is :packed(piece) {
+    if @piece(u32(slot)) is some(piece) {
       @set_place(u32(slot), :packed(new_piece(piece)), site: 0)
     }
   }

@@ -11,7 +11,7 @@ pub data Options {
   // or compared, or a string that's taken from the queue.
   budget: Size = 32 << 20,
 
-  // How many bodies the lookup table can list. Each entry takes 8 bytes.
+  // How many bodies the lookup table can list. Each entry takes 11 bytes.
   table_capacity: Capacity = 16_384,
 
   // A site that isn't yielding duplicates has about one string in this many examined.

@@ -1,11 +1,15 @@
 // Ages the strings that survive, queues those that are old enough, and points equal ones at one
 // body.
 
-import ./bodies { Bodies }
+part guessing
+
+import ./bodies { Bodies, BodyId, no_body }
+import ./chunks { Piece }
+import ./guesses
 import ./matcher { Matcher }
 import ./objects { Objects }
 import ./options { Options }
-import ./sites { SiteId, Sites }
+import ./sites { Run, SiteId, Sites }
 import ./slots { Group, Slot, SlotLog, SlotSet }
 
 // A string that's being examined, and how many bytes have been read for it so far.
@@ -118,44 +122,65 @@ fn is_queued_at(
 pub fn Sharing.examine(edit self, edit objects: Objects, edit bodies: Bodies, edit budget: Size) {
   claim budget <= old budget
 
+  var ahead = Lookahead {}
   while budget > 0 {
-    var job = @paused.take() else @next_job(objects, bodies, edit budget) else return
-    if @sites.upcoming(16) is some(later) { objects.prefetch(later) }
-    if @sites.upcoming(4) is some(soon) { bodies.prefetch(objects.place(soon)) }
-    place = objects.place(job.slot)
-    site = objects.site(job.slot, bodies.chunks)
-
-    budget_before = budget
-    outcome = @matcher.search(bodies, bodies.bytes(place), edit budget)
-    job.bytes_read += budget_before - budget
-    @sites.count_work(budget_before - budget)
-    match outcome {
-      :paused => {
-        @paused = job
+    if @paused is none {
+      if not @sites.find_turn((slot, site) => is_queued_at(@queued, objects, bodies, slot, site)) {
         return
       }
-      :equal(body) => objects.set_place(job.slot, bodies.join(place, body), site)
-      :unique(hash) => if bodies.has_room() {
-        body = bodies.seal(place, hash)
-        objects.set_place(job.slot, :own(body), site)
-        @matcher.list(hash, body)
-      }
+
+      if @join_run(edit ahead, edit objects, edit bodies, edit budget) { continue }
     }
 
-    @sites.learn(outcome is :equal(_), job.bytes_read)
+    @examine_next(edit ahead, edit objects, edit bodies, edit budget)
   }
 }
 
-fn Sharing.next_job(edit self, objects: Objects, bodies: Bodies, edit budget: Size) -> Job? {
+fn Sharing.examine_next(
+  edit self,
+  edit ahead: Lookahead,
+  edit objects: Objects,
+  edit bodies: Bodies,
+  edit budget: Size,
+) {
   claim budget <= old budget
 
-  loop {
-    slot = try @sites.next(
+  if @paused is none {
+    slot = @sites.next(
       edit budget,
-      (slot, site) => is_queued_at(@queued, objects, bodies, slot, site),
-    )
+      (queued, site) => is_queued_at(@queued, objects, bodies, queued, site),
+    ) else return
     if not @queued.remove(slot) { panic("only a string that has come of age is examined") }
     @queued_count -= 1
-    if not @written.has(slot) { return Job { slot } }
+    ahead.savings += 1
+    if @written.has(slot) { return }
+    @paused = Job { slot }
   }
+
+  var job = @paused.take() else return
+  place = objects.place(job.slot)
+  site = objects.site(job.slot, bodies.chunks)
+  bytes = bodies.bytes(place)
+  budget_before = budget
+  outcome = @matcher.search(bodies, bytes, edit budget)
+  job.bytes_read += budget_before - budget
+  @sites.count_work(budget_before - budget)
+  match outcome {
+    :paused => {
+      @paused = job
+      return
+    }
+    :equal(body) => {
+      if ahead.key_of_miss(job.slot) is some(key) { @matcher.guesses.put(key, body) }
+      objects.set_place(job.slot, bodies.join(place, body), site)
+    }
+    :unique(hash) => if bodies.has_room() {
+      body = bodies.seal(place, hash)
+      objects.set_place(job.slot, :own(body), site)
+      @matcher.list(hash, body)
+      if ahead.key_of_miss(job.slot) is some(key) { @matcher.guesses.put(key, body) }
+    }
+  }
+
+  @sites.learn(outcome is :equal(_), job.bytes_read)
 }

@@ -49,9 +49,25 @@ pub inline fn SiteQueue.push(edit self, slot: Slot) {
 
 fn SiteQueue.forget_taken(edit self) { @fresh.remove_range(0, replace(edit @taken, 0)) }
 
-// Returns the fresh string that has this many before it, unless it's going to be passed over.
-pub inline fn SiteQueue.upcoming(self, distance: Size) -> Slot? {
-  if @standing is :sampled { none } else { @fresh.get(@taken + distance) }
+// At a productive site, returns the strings that are examined next, for as long as they turn out to
+// be duplicates.
+pub inline fn SiteQueue.upcoming(self) -> [Slot] {
+  @fresh[@taken..if @standing is :productive { @fresh.size } else { @taken }]
+}
+
+// Has the effect of `next` and `learn` for that many duplicates at the start of `upcoming`.
+pub inline fn SiteQueue.take_duplicates(edit self, count: Size) {
+  require 1 <= count <= @upcoming().size
+
+  @taken += count
+  @learn_duplicates(count)
+}
+
+inline fn SiteQueue.learn_duplicates(edit self, count: Size) {
+  @standing = :productive
+  @to_skip = 0
+  @credit = min(@credit + count * credit_per_duplicate, max_credit)
+  @second_look_credit = min(@second_look_credit + count * credit_per_duplicate, max_credit)
 }
 
 pub fn SiteQueue.retain_fresh(edit self, is_queued: fn(Slot) -> Bool) {
@@ -106,10 +122,7 @@ pub inline fn SiteQueue.next(edit self, edit budget: Size, is_queued: fn(Slot) -
 // Takes in what was found for the string that `next` last returned.
 pub fn SiteQueue.learn(edit self, is_duplicate: Bool) {
   if is_duplicate {
-    @standing = :productive
-    @to_skip = 0
-    @credit = min(@credit + credit_per_duplicate, max_credit)
-    @second_look_credit = min(@second_look_credit + credit_per_duplicate, max_credit)
+    @learn_duplicates(1)
   } else if @is_second_look {
     @second_look_credit -= 1
   } else if @credit > 1 {

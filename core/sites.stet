@@ -74,27 +74,60 @@ pub fn Sites.drop_stale(edit self, is_queued: fn(Slot, SiteId) -> Bool) {
 pub fn Sites.next(edit self, edit budget: Size, is_queued: fn(Slot, SiteId) -> Bool) -> Slot? {
   claim budget <= old budget
 
-  while budget > 0 {
-    turn = @current else try @line.pop(is_earlier)
+  while budget > 0 and @find_turn(is_queued) {
+    id = @current_turn().site
+    edit site = @states[id]
+    budget_before = budget
+    slot = site.queue.next(edit budget, queued => is_queued(queued, id))
+    site.clock += budget_before - budget
+    site.work += budget_before - budget
+    if slot is not none { return slot }
+  }
+
+  none
+}
+
+// Gives the turn to a site that has work and time left, or returns false if no site has work.
+pub inline fn Sites.find_turn(edit self, is_queued: fn(Slot, SiteId) -> Bool) -> Bool {
+  loop {
+    turn = @current else @line.pop(is_earlier) else return false
     @current = turn
     @now = turn.start
     edit site = @states[turn.site]
     if not site.queue.has_work(slot => is_queued(slot, turn.site)) {
       site.is_in_line = false
-      @current = none
     } else if site.clock - turn.start >= turn_length {
       @line.push(Turn { start: site.clock, site: turn.site }, is_earlier)
-      @current = none
     } else {
-      budget_before = budget
-      slot = site.queue.next(edit budget, queued => is_queued(queued, turn.site))
-      site.clock += budget_before - budget
-      site.work += budget_before - budget
-      if slot is not none { return slot }
+      return true
     }
-  }
 
-  none
+    @current = none
+  }
+}
+
+// The strings that `next` would return while they're duplicates, until their work uses up the time.
+pub data Run { site: SiteId, slots: [Slot], time_left: Int }
+
+pub inline fn Sites.current_run(self) -> Run {
+  turn = @current_turn()
+  site = @states[turn.site]
+  Run {
+    site: turn.site,
+    slots: site.queue.upcoming(),
+    time_left: turn.start + turn_length - site.clock,
+  }
+}
+
+// Has the effect of `next`, `count_work` and `learn` for that many duplicates at the run's start.
+pub inline fn Sites.take_duplicates(edit self, count: Size, work: Size) {
+  if count == 0 { return }
+  edit site = @current_site()
+  site.queue.take_duplicates(count)
+  site.examined += count
+  site.duplicates += count
+  site.work += work
+  site.clock += work
 }
 
 // Takes in what was found for the string that `next` last returned, and how many bytes that read.
@@ -110,12 +143,8 @@ pub fn Sites.learn(edit self, is_duplicate: Bool, bytes_read: Size) {
 // finished.
 pub fn Sites.count_work(edit self, bytes_read: Size) { @current_site().work += bytes_read }
 
-// Returns a string that's likely to be examined soon, at the site whose turn it is.
-pub inline fn Sites.upcoming(self, distance: Size) -> Slot? {
-  @current_site().queue.upcoming(distance)
-}
+fn Sites.current_site(self) -> edit SiteState { @states[@current_turn().site] }
 
-fn Sites.current_site(self) -> edit SiteState {
-  turn = @current else panic("a turn doesn't end before the next call of `next`")
-  @states[turn.site]
+fn Sites.current_turn(self) -> Turn {
+  @current else panic("a turn doesn't end before the next call of `find_turn`")
 }

@@ -187,6 +187,42 @@ test "generated calls get the same answers" (seed: u64) { compare_run(seed) }
 
 test "some fixed runs get the same answers" { compare_run(u64(each(0..12))) }
 
+// A guess only looks at a string's ends, so these all look the same to it.
+test "long runs of duplicates that differ in the middle get the same answers" {
+  var rng = random.new(1)
+  options = Options { min_age: 1, budget: each(0, 77_777, 1 << 30), table_capacity: each(8, 64) }
+  var twins = Twins.new(options), middle = 0
+  for _ in 0..3 {
+    for _ in 0..1000 {
+      if rng.below(20) == 0 { middle = rng.below(12) }
+      twins.keep(
+        twins.new_string("site {rng.below(2)}", "{"a".repeat(99)}{middle}{"z".repeat(99)}")
+      )
+    }
+
+    twins.collect()
+    for _ in 0..40 { twins.append(twins.pick(edit rng), "") }
+    expect twins.fast.deduplicate(200_000) == twins.plain.deduplicate(200_000)
+    twins.expect_same_objects()
+  }
+}
+
+// A unique string uses up much of its site's turn, which then ends among the guessed strings.
+test "sites that take turns with a mix of duplicates and unique strings get the same answers" {
+  var rng = random.new(2)
+  var twins = Twins.new(Options { min_age: 1, budget: each(300_000, 1 << 30), table_capacity: 32 })
+  for _ in 0..3 {
+    for n in 0..2000 {
+      number = if rng.below(12) == 0 { rng.below(1 << 30) } else { rng.below(4) }
+      twins.keep(twins.new_string("site {n % 3}", number.zero_pad(300)))
+    }
+
+    twins.collect()
+  }
+
+  twins.expect_same_objects()
+}
+
 test "small mailings get the same answers" {
   set_time_limit(120s)
   texts = Template.new()

@@ -1,0 +1,127 @@
+// The fast way to examine strings, for a run of duplicates whose bodies can be guessed. It counts
+// the same work as `examine_next` would, and has the same effects.
+
+part of sharing
+
+const batch_size = 32
+
+// How far ahead in a site's queue the objects, and the bytes of long strings, are fetched.
+const object_distance = 48
+const bytes_distance = 8
+const long_size = 192
+
+// A short string's key costs about what a good guess saves, so it leaves this much for long ones.
+const long_string_reserve = 4096
+
+type Guess { slot: Slot, piece: Piece, key: guesses.Key, body: BodyId }
+
+const no_guess = Guess {
+  slot: 0,
+  piece: Piece { chunk: 0, start: 0, size: 0 },
+  key: 0,
+  body: no_body,
+}
+
+// The guesses for the next few strings in a site's queue. They're made together, so that their
+// waits for memory overlap. They last for one call of `examine`.
+type Lookahead {
+  guesses: [Guess; batch_size] = [no_guess; batch_size],
+  next: Size = 0,
+  end: Size = 0,
+
+  // Work that has been counted, but for which no byte was read. That's 1 for each string that's
+  // taken from a queue, and the hashing that a good guess saves. Guessing is paid for from this, so
+  // the bytes that are really read never pass the work that's counted.
+  savings: Size = 0,
+}
+
+// Makes guesses for as many of the run's first strings as it can pay for. It stops at one that
+// isn't packed, which includes any that has been edited since it was queued.
+fn Lookahead.fill(edit self, run: Run, matcher: Matcher, objects: Objects, bodies: Bodies) {
+  var count: Size = 0, time = 0, unpromised = @savings, key_bytes: Size = 0
+  while count < min(run.slots.size, batch_size) and time < run.time_left {
+    if run.slots.get(count + object_distance) is some(later) { objects.prefetch(later) }
+    piece = objects.piece(run.slots[count]) else break
+    size = Int(piece.size)
+    key_size = min(size, guesses.key_size)
+    reserve = long_string_reserve * Int(size < 2 * guesses.key_size)
+    if size < guesses.min_size or unpromised < key_size + size + reserve { break }
+
+    bodies.chunks.prefetch_ends(piece)
+    @guesses[count].slot = run.slots[count]
+    @guesses[count].piece = piece
+    unpromised -= key_size + size
+    key_bytes += key_size
+    time += 2 * size
+    count += 1
+  }
+
+  @savings -= key_bytes
+  (@next, @end) = (0, count)
+  edit batch = @guesses[..count]
+  for edit guess in batch {
+    guess.key = guesses.key_of(bodies.chunks.bytes(guess.piece))
+    matcher.guesses.prefetch(guess.key)
+  }
+
+  for edit guess in batch {
+    guess.body = matcher.guesses.get(guess.key)
+    bodies.prefetch_body(guess.body)
+  }
+
+  for guess in batch { matcher.prefetch(bodies, guess.body) }
+}
+
+// Returns a string's key, if its guess was the last to be tried.
+fn Lookahead.key_of_miss(self, slot: Slot) -> guesses.Key? {
+  guess = try @guesses.get(@next - 1)
+  if guess.slot == slot { guess.key } else { none }
+}
+
+// Returns false if the next string has to be examined in the ordinary way.
+fn Sharing.join_run(
+  edit self,
+  edit ahead: Lookahead,
+  edit objects: Objects,
+  edit bodies: Bodies,
+  edit budget: Size,
+) -> Bool {
+  claim budget <= old budget
+
+  run = @sites.current_run()
+  first = run.slots.first() else return false
+  if ahead.next == ahead.end or ahead.guesses[ahead.next].slot != first {
+    ahead.fill(run, @matcher, objects, bodies)
+    if ahead.end == 0 { return false }
+  }
+
+  var count: Size = 0, work: Size = 0, has_missed = false
+  for guess in ahead.guesses[ahead.next..ahead.end] {
+    if work >= run.time_left { break }
+    size = Int(guess.piece.size)
+    cost = 1 + 2 * size
+    if size > long_size
+        and run.slots.get(count + bytes_distance) is some(soon)
+        and objects.piece(soon) is some(piece) {
+      bodies.chunks.prefetch_all(piece)
+    }
+
+    has_missed = true
+    if guess.body == no_body or work + cost > budget { break }
+    ahead.savings -= size
+    if not @matcher.confirm(bodies, bodies.chunks.bytes(guess.piece), guess.body) { break }
+
+    has_missed = false
+    if not @queued.remove(guess.slot) { panic("only a string that has come of age is examined") }
+    objects.set_place(guess.slot, bodies.join(:packed(guess.piece), guess.body), run.site)
+    ahead.savings += cost
+    work += cost
+    count += 1
+  }
+
+  ahead.next += count + Int(has_missed)
+  @queued_count -= count
+  @sites.take_duplicates(count, work)
+  budget -= work
+  not has_missed
+}
