@@ -50,10 +50,7 @@ pub fn Collector.site(edit self, name: Str) -> Site fails Problem {
 pub fn Collector.new_string(edit self, site: Site, text: Str) -> Ref fails Problem {
   if site.id >= @sharing.sites.states.size { fail :unknown_site }
   if not @bodies.has_room() { fail :full }
-  @objects.add_string(site.id, slot => {
-    @sharing.note_written(slot)
-    @bodies.add(site.id, text)
-  })
+  @objects.add_string(site.id, () => @bodies.add(site.id, text))
 }
 
 // Borrows a string's UTF-8 bytes, in constant time.
@@ -83,7 +80,7 @@ pub fn Collector.splice(edit self, string: Ref, start: Int, end: Int, text: Str)
 
   site = @objects.site(slot, @bodies.chunks)
   @objects.set_place(slot, @bodies.splice(place, start, end, text), site)
-  @sharing.note_written(slot)
+  @sharing.note_edited(slot)
 }
 
 fn is_inside_character(utf8: [u8], at: Size) -> Bool { utf8.get(at) is some(0x80..=0xbf) }
@@ -133,9 +130,9 @@ pub fn Collector.is_alive(self, object: Ref) -> Bool { @objects.is_alive(object)
 pub fn Collector.collect(edit self) -> ignorable Size {
   claim result <= old @sharing.options.budget
 
-  freed = @objects.collect(place => @bodies.remove(place))
+  changes = @objects.collect(place => @bodies.remove(place))
   @sharing.matcher.forget_dead(edit @bodies)
-  @sharing.age_survivors(freed, @objects, edit @bodies)
+  @sharing.age_survivors(changes, @objects, edit @bodies)
   work = @deduplicate(@sharing.options.budget)
   if @bodies.is_worth_compacting(@objects.slot_count()) {
     is_sparse = @bodies.chunks.close_sparse()

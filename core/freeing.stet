@@ -10,9 +10,17 @@ type Sweep {
   doubtful_records: List<Slot> = [],  // These are still held, but perhaps only by a dead cycle.
 }
 
+// The slots that were filled since the last collection and those that this one freed, each in
+// ascending order.
+pub data Changes { made: List<Group>, freed: List<Group> }
+
 // Frees every object that no root leads to, and calls `on_freed` with each string among them.
-// Returns the slots that it freed, in ascending order.
-pub fn Objects.collect(edit self, on_freed: fn(Place)) -> ignorable List<Group> {
+pub fn Objects.collect(edit self, on_freed: fn(Place)) -> ignorable Changes {
+  made = @supply.take_handed_out()
+  for group in made {
+    @suspects.add_group(if @may_have_cycles { group } else { @unheld_among(group) })
+  }
+
   suspects = @suspects.drain()
   var sweep = Sweep { freed: replace(edit @suspects, SlotLog.new()) }  // This reuses its memory.
   for group in suspects {
@@ -27,11 +35,23 @@ pub fn Objects.collect(edit self, on_freed: fn(Place)) -> ignorable List<Group> 
   if not sweep.doubtful_records.is_empty() { @free_cycles(edit sweep, on_freed) }
   freed = sweep.freed.drain()
   @suspects = take sweep.freed
-  @make_vacant(freed)
+  for group in freed {
+    @supply.give_back(Group { ..group, bits: group.bits & ~@retired.remove_group(group) })
+  }
+
   if @record_count == 0 { @may_have_cycles = false }
   if @are_fields_worth_compacting() { @compact_fields() }
   @fields_at_collection = @fields.size
-  freed
+  Changes { made, freed }
+}
+
+fn Objects.unheld_among(self, group: Group) -> Group {
+  first = Int(group.index) * 64
+  if group.bits == u64.max_value() and @objects[first..first + 64].all(object => object.holds > 0) {
+    return Group { ..group, bits: 0 }
+  }
+
+  group
 }
 
 // Call this for an object that's new or has lost a hold.
@@ -39,17 +59,12 @@ inline fn Objects.consider(edit self, slot: Slot, edit sweep: Sweep, on_freed: f
   object = @objects[slot]
   if object.holds > 0 {
     if @may_have_cycles and object.kind is :record { sweep.doubtful_records.push(slot) }
-    return
-  }
-
-  match object.kind {
-    :packed | :own | :joined => {
-      on_freed(object.place())
-      @string_count -= 1
-      @vacate(slot, edit sweep)
-    }
-    :record => sweep.unheld_records.push(slot)
-    :vacant => {}  // An earlier suspect led to it.
+  } else if object.is_string() {
+    on_freed(object.place())
+    @string_count -= 1
+    @vacate(slot, edit sweep)
+  } else if object.kind is :record {  // It's vacant if an earlier suspect led to it.
+    sweep.unheld_records.push(slot)
   }
 }
 
@@ -73,13 +88,6 @@ inline fn Objects.vacate(edit self, slot: Slot, edit sweep: Sweep) {
   object.generation += 1
   if object.generation == last_generation { @retired.add(slot) }
   sweep.freed.add(slot)
-}
-
-fn Objects.make_vacant(edit self, freed: [Group]) {
-  for group in freed {
-    usable = Group { ..group, bits: group.bits & ~@retired.remove_group(group) }
-    if usable.bits != 0 { @vacant.push(usable) }
-  }
 }
 
 // This is trial deletion. It takes away the holds that the doubtful records, and those that they

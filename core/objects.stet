@@ -8,10 +8,7 @@ import ./bodies { Place }
 import ./chunks { Chunks, Piece }
 import ./problem { Problem }
 import ./sites { SiteId }
-import ./slots { Group, Slot, SlotLog, SlotSet }
-
-// This is never an object's slot, so it stands for an empty field.
-const no_slot: Slot = 0xffff_ffff
+import ./slots { Group, Slot, SlotLog, SlotSet, Supply, no_slot }
 
 // A slot that reaches this generation isn't used again, since starting over would revive old Refs.
 const last_generation: u32 = 0xffff_ffff
@@ -61,7 +58,7 @@ const many_holds = 255
 
 pub type Objects {
   objects: List<Object> = [],
-  vacant: List<Group> = [],          // The last slot of the last group is used first.
+  supply: Supply = Supply.new(),
   retired: SlotSet = SlotSet.new(),  // Slots that have just reached the last generation.
   fields: List<Slot> = [],
   dead_fields: Size = 0,
@@ -71,7 +68,8 @@ pub type Objects {
   kept: SlotSet = SlotSet.new(),
   extra_keeps: Map<Slot, Size> = Map(),  // How many more times than once a root has been kept.
 
-  // Only an object that's new or has lost a hold, or one that it leads to, can have become garbage.
+  // The objects that have lost a hold since the last collection. Only these, new objects, and those
+  // that they lead to can have become garbage.
   suspects: SlotLog = SlotLog.new(),
 
   // A new record can only refer to older objects, so it takes `set_field` to close a cycle.
@@ -148,10 +146,10 @@ inline fn Objects.set_detail(edit self, slot: Slot, detail: u32) {
 }
 
 // It only calls `make_place` once it has a slot, so a failure can't leave bytes with no string.
-pub inline fn Objects.add_string(edit self, site: SiteId, make_place: fn(Slot) -> Place) -> Ref
+pub inline fn Objects.add_string(edit self, site: SiteId, make_place: fn() -> Place) -> Ref
     fails Problem {
   ref = @occupy()
-  @set_place(ref.slot, make_place(ref.slot), site)
+  @set_place(ref.slot, make_place(), site)
   @string_count += 1
   ref
 }
@@ -205,17 +203,8 @@ inline fn Objects.start_record(edit self, size: Size) -> Ref fails Problem {
 
 // The caller fills the slot.
 inline fn Objects.occupy(edit self) -> Ref fails Problem {
-  var slot: Slot = 0
-  if edit @vacant.last() is some(group) {
-    slot = group.pop_last()
-    if group.bits == 0 { @vacant.pop() }
-  } else {
-    if @objects.size >= no_slot { fail :full }
-    slot = u32(@objects.size)
-    @objects.push(Object { generation: 0 })
-  }
-
-  @suspects.add(slot)
+  slot = @supply.next() else fail :full
+  if slot == @objects.size { @objects.push(Object { generation: 0 }) }
   Ref { slot, generation: @objects[slot].generation }
 }
 

@@ -1,4 +1,4 @@
-fn Objects.add_numbered(edit self, number: u32) -> Ref { @add_string(0, _ => :own(number)) }
+fn Objects.add_numbered(edit self, number: u32) -> Ref { @add_string(0, () => :own(number)) }
 
 // Returns the numbers of the strings that were freed.
 fn Objects.collect_numbers(edit self) -> List<u32> {
@@ -46,10 +46,10 @@ test "a freed object isn't mistaken for the one that takes its slot" {
 }
 
 test "a slot is retired before its generation can wrap around" {
-  var objects = Objects {
-    objects: [Object { generation: last_generation - 1 }],
-    vacant: [Group { index: 0, bits: 1 }],
-  }
+  var objects = Objects.new()
+  _ = objects.add_numbered(0)
+  _ = objects.collect_numbers()
+  objects.objects[0].generation = last_generation - 1
 
   expect objects.add_numbered(1).slot == 0
   _ = objects.collect_numbers()
@@ -111,7 +111,7 @@ test "a long ring of records is freed without overflowing the stack" {
 test "a record's size and a string's site can be too wide for their objects" {
   var objects = Objects.new()
   wide: u32 = each(0xfffe, 0xffff, 0x10000)
-  string = objects.add_string(wide, _ => :own(1))
+  string = objects.add_string(wide, () => :own(1))
   record = objects.add_empty_record(wide)
   objects.set_field(record, Int(wide) - 1, string)
   objects.keep(record)

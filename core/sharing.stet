@@ -7,7 +7,7 @@ import ./bodies { Bodies, BodyId, no_body }
 import ./chunks { Piece }
 import ./guesses
 import ./matcher { Matcher }
-import ./objects { Objects }
+import ./objects { Changes, Objects }
 import ./options { Options }
 import ./sites { Run, SiteId, Sites }
 import ./slots { Group, Slot, SlotLog, SlotSet }
@@ -15,7 +15,7 @@ import ./slots { Group, Slot, SlotLog, SlotSet }
 // A string that's being examined, and how many bytes have been read for it so far.
 type Job { slot: Slot, bytes_read: Size = 0 }
 
-// The strings that were written between two collections, and are still as they were then.
+// The objects that were made or edited between two collections, and not edited or freed since.
 type Cohort { collections_before: Size, groups: List<Group> }
 
 pub type Sharing {
@@ -23,8 +23,8 @@ pub type Sharing {
   pub matcher: Matcher,
   pub sites: Sites,
   collections: Size = 0,
-  written: SlotLog = SlotLog.new(),  // The strings made or edited since the last collection.
-  cohorts: List<Cohort> = [],        // The other young strings, oldest first.
+  edited: SlotLog = SlotLog.new(),  // The strings that were edited since the last collection.
+  cohorts: List<Cohort> = [],       // The young strings that have survived one, oldest first.
 
   // The strings in the sites' queues. One that's edited stays there until the next collection, and
   // is skipped if its turn comes first.
@@ -43,9 +43,8 @@ pub fn Sharing.new(options: Options) -> Sharing {
   }
 }
 
-// Call this when a string has been made or edited.
-pub inline fn Sharing.note_written(edit self, slot: Slot) {
-  @written.add(slot)
+pub fn Sharing.note_edited(edit self, slot: Slot) {
+  @edited.add(slot)
   if @paused?.slot == slot { @abandon() }
 }
 
@@ -56,17 +55,18 @@ fn Sharing.abandon(edit self) {
 
 // Says whether a string is old enough, and hasn't been examined.
 pub fn Sharing.is_waiting(self, slot: Slot) -> Bool {
-  (@queued.has(slot) and not @written.has(slot)) or @paused?.slot == slot
+  (@queued.has(slot) and not @edited.has(slot)) or @paused?.slot == slot
 }
 
-// Call this once in each collection, with the slots that it freed, in ascending order.
-pub fn Sharing.age_survivors(edit self, freed: [Group], objects: Objects, edit bodies: Bodies) {
+// Call this once in each collection, after the sweep.
+pub fn Sharing.age_survivors(edit self, changes: Changes, objects: Objects, edit bodies: Bodies) {
   if @paused is some(job) and not objects.is_string(job.slot) { @abandon() }
 
-  written = @written.drain()
+  for group in changes.made { @edited.add_group(group) }
+  written = @edited.drain()
   @withdraw(written)
   @cohorts.push(Cohort { collections_before: @collections, groups: written })
-  @withdraw(freed)
+  @withdraw(changes.freed)
   @cohorts.retain(cohort => not cohort.groups.is_empty())
 
   @collections += 1
@@ -96,15 +96,23 @@ fn Sharing.enqueue(edit self, groups: [Group], objects: Objects, edit bodies: Bo
   }
 
   for group in groups {
+    var bits: u64 = 0
     group.each(slot => {
-      place = objects.place(slot)
-      if place is :own(body) { bodies.trim(body) }
-      if bodies.size_of(place) > 0 {  // An empty string has no bytes to save.
-        @queued.add(slot)
-        @queued_count += 1
+      if objects.piece(slot) is some(piece) {
+        @sites.push(bodies.chunks.site_of(piece), slot)
+      } else {
+        if not objects.is_string(slot) { return }
+        :own(body) = objects.place(slot) else panic("a young string hasn't joined a body")
+        bodies.trim(body)
+        if bodies.size_of(:own(body)) == 0 { return }  // An empty string has no bytes to save.
         @sites.push(objects.site(slot, bodies.chunks), slot)
       }
+
+      bits |= slots.bit_of(slot)
     })
+
+    @queued.add_group(Group { index: group.index, bits })
+    @queued_count += bits.count_ones()
   }
 }
 
@@ -153,7 +161,7 @@ fn Sharing.examine_next(
     if not @queued.remove(slot) { panic("only a string that has come of age is examined") }
     @queued_count -= 1
     ahead.savings += 1
-    if @written.has(slot) { return }
+    if @edited.has(slot) { return }
     @paused = Job { slot }
   }
 

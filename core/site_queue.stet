@@ -42,9 +42,11 @@ pub fn SiteQueue.new(sample_every: SampleInterval, seed: u64) -> SiteQueue {
   SiteQueue { sample_every, random_state: seed }
 }
 
-pub inline fn SiteQueue.push(edit self, slot: Slot) {
+pub inline fn SiteQueue.push(edit self, slot: Slot) { @fresh.push(slot) }
+
+// Call this now and then, so that the room of the strings that were taken is used again.
+pub fn SiteQueue.tidy(edit self) {
   if @taken > @fresh.size / 2 { @forget_taken() }
-  @fresh.push(slot)
 }
 
 fn SiteQueue.forget_taken(edit self) { @fresh.remove_range(0, replace(edit @taken, 0)) }

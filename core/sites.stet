@@ -50,13 +50,15 @@ pub fn Sites.id_of(edit self, name: Str) -> SiteId fails Problem {
 }
 
 pub inline fn Sites.push(edit self, id: SiteId, slot: Slot) {
+  @states[id].queue.push(slot)
+  if not @states[id].is_in_line { @join_line(id) }
+}
+
+fn Sites.join_line(edit self, id: SiteId) {
   edit site = @states[id]
-  site.queue.push(slot)
-  if not site.is_in_line {
-    site.is_in_line = true
-    site.clock = max(site.clock, @now)  // A site can't save up turns by being idle.
-    @line.push(Turn { start: site.clock, site: id }, is_earlier)
-  }
+  site.is_in_line = true
+  site.clock = max(site.clock, @now)  // A site can't save up turns by being idle.
+  @line.push(Turn { start: site.clock, site: id }, is_earlier)
 }
 
 pub fn Sites.retain_fresh(edit self, is_queued: fn(Slot) -> Bool) {
@@ -102,6 +104,7 @@ pub inline fn Sites.find_turn(edit self, is_queued: fn(Slot, SiteId) -> Bool) ->
       return true
     }
 
+    site.queue.tidy()
     @current = none
   }
 }

@@ -6,6 +6,9 @@ import masks
 // An object's position in the collector.
 pub type Slot = u32
 
+// This is never an object's slot, so it can stand for an empty field.
+pub const no_slot: Slot = 0xffff_ffff
+
 // Some of the 64 slots that start at `64 * index`.
 pub data Group { index: u32, bits: u64 }
 
@@ -17,7 +20,7 @@ pub inline fn Group.each(self, visit: fn(Slot)) {
   }
 }
 
-pub fn Group.pop_last(edit self) -> Slot {
+pub inline fn Group.pop_last(edit self) -> Slot {
   require @bits != 0
 
   position = @bits.bit_width() - 1
@@ -40,7 +43,7 @@ pub fn subtract(edit groups: List<Group>, removed: [Group]) {
   groups.retain(group => group.bits != 0)
 }
 
-fn bit_of(slot: Slot) -> u64 { u64(1) << (slot % 64) }
+pub fn bit_of(slot: Slot) -> u64 { u64(1) << (slot % 64) }
 
 pub type SlotSet { words: List<u64> = [] }
 
@@ -57,6 +60,8 @@ pub inline fn SlotSet.add(edit self, slot: Slot) -> ignorable Bool {
 pub inline fn SlotSet.remove(edit self, slot: Slot) -> ignorable Bool {
   @remove_group(Group { index: slot / 64, bits: bit_of(slot) }) != 0
 }
+
+pub fn SlotSet.add_group(edit self, group: Group) { _ = @add_bits(group.index, group.bits) }
 
 // Returns the bits that it removed.
 pub inline fn SlotSet.remove_group(edit self, group: Group) -> ignorable u64 {
@@ -85,10 +90,75 @@ pub inline fn SlotLog.add(edit self, slot: Slot) {
   if @set.add_bits(slot / 64, bit_of(slot)) == 0 { @used_words.push(slot / 64) }
 }
 
+pub fn SlotLog.add_group(edit self, group: Group) {
+  if group.bits != 0 and @set.add_bits(group.index, group.bits) == 0 {
+    @used_words.push(group.index)
+  }
+}
+
 // Empties the set, and returns what it held, in ascending order.
 pub fn SlotLog.drain(edit self) -> List<Group> {
   @used_words.sort()
   groups = @used_words.map(index => Group { index, bits: replace(edit @set.words[index], 0) })
   @used_words.clear()
   groups
+}
+
+// Hands out slots, and remembers which. It reuses the slots that were freed last, from the highest
+// down, before it makes new ones.
+pub type Supply {
+  pub readonly slot_count: Size = 0,
+  vacant: List<Group> = [],
+  current: Group = Group { index: 0, bits: 0 },  // What's left of the group that's being used.
+  current_bits: u64 = 0,  // What that group had at first.
+  handed_out: SlotLog = SlotLog {},  // This is brought up to date a group at a time.
+  logged_count: Size = 0,  // What `slot_count` was at the last call of `take_handed_out`.
+}
+
+pub fn Supply.new() -> Supply { Supply {} }
+
+// Returns none if there are no more slots.
+pub inline fn Supply.next(edit self) -> Slot? {
+  if @current.bits == 0 {
+    if @vacant.is_empty() {
+      if @slot_count >= no_slot { return none }
+      @slot_count += 1
+      return u32(@slot_count - 1)
+    }
+
+    @start_group()
+  }
+
+  @current.pop_last()
+}
+
+fn Supply.start_group(edit self) {
+  @finish_group()
+  @current = @vacant.pop() else panic("there's a vacant group")
+  @current_bits = @current.bits
+}
+
+fn Supply.finish_group(edit self) {
+  @handed_out.add_group(Group { index: @current.index, bits: @current_bits & ~@current.bits })
+  @give_back(@current)
+  (@current.bits, @current_bits) = (0, 0)
+}
+
+// Returns the slots that were handed out since the last call, in ascending order.
+pub fn Supply.take_handed_out(edit self) -> List<Group> {
+  @finish_group()
+  while @logged_count < @slot_count {
+    first = @logged_count % 64
+    count = min(64 - first, @slot_count - @logged_count)
+    bits = (u64.max_value() >> (64 - count)) << first
+    @handed_out.add_group(Group { index: u32(@logged_count / 64), bits })
+    @logged_count += count
+  }
+
+  @handed_out.drain()
+}
+
+// Call this just after `take_handed_out`.
+pub fn Supply.give_back(edit self, group: Group) {
+  if group.bits != 0 { @vacant.push(group) }
 }

@@ -36,3 +36,29 @@ test "subtracting leaves the slots that aren't in the other list" (kept: List<u8
   subtract(edit groups, groups_of(gone))
   expect groups == groups_of(kept.filter(slot => not gone.has(slot)))
 }
+
+test "a supply reuses the slots that were freed last, and lists all that it hands out" (
+  rounds: List<(u8, List<u8>)>,
+) {
+  var supply = Supply.new(), vacant = List<u8>(), slot_count = 0
+  for (count, freed) in rounds {
+    var handed_out = SlotLog.new()
+    for _ in 0..count {
+      expected: Int =
+        vacant.pop().map(slot => Int(slot)) else replace(edit slot_count, slot_count + 1)
+      expect supply.next() == u32(expected)
+      handed_out.add(u32(expected))
+    }
+
+    expect supply.take_handed_out() == handed_out.drain()
+    for group in groups_of(freed.filter(slot => slot < slot_count and not vacant.has(slot))) {
+      supply.give_back(group)
+      group.each(slot => vacant.push(u8(slot)))
+    }
+  }
+}
+
+test "a supply ends before the slot that stands for none" {
+  var supply = Supply { slot_count: no_slot - 1 }
+  expect supply.next() == no_slot - 1 and supply.next() is none
+}
