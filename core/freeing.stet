@@ -47,7 +47,7 @@ pub fn Objects.collect(edit self, on_freed: fn(Place)) -> ignorable Changes {
 
 fn Objects.unheld_among(self, group: Group) -> Group {
   first = Int(group.index) * 64
-  if group.bits == u64.max_value() and @objects[first..first + 64].all(object => object.holds > 0) {
+  if group.bits == u64.max_value() and @objects[first..first + 64].all(object => object.is_held()) {
     return Group { ..group, bits: 0 }
   }
 
@@ -57,13 +57,13 @@ fn Objects.unheld_among(self, group: Group) -> Group {
 // Call this for an object that's new or has lost a hold.
 inline fn Objects.consider(edit self, slot: Slot, edit sweep: Sweep, on_freed: fn(Place)) {
   object = @objects[slot]
-  if object.holds > 0 {
-    if @may_have_cycles and object.kind is :record { sweep.doubtful_records.push(slot) }
+  if object.is_held() {
+    if @may_have_cycles and object.is_record() { sweep.doubtful_records.push(slot) }
   } else if object.is_string() {
     on_freed(object.place())
     @string_count -= 1
     @vacate(slot, edit sweep)
-  } else if object.kind is :record {  // It's vacant if an earlier suspect led to it.
+  } else if object.is_record() {  // It's vacant if an earlier suspect led to it.
     sweep.unheld_records.push(slot)
   }
 }
@@ -83,11 +83,16 @@ inline fn Objects.free_record(edit self, record: Slot, edit sweep: Sweep, on_fre
 
 inline fn Objects.vacate(edit self, slot: Slot, edit sweep: Sweep) {
   edit object = @objects[slot]
-  if object.detail == wide_detail { @wide_details.swap_remove(slot) }
-  object.kind = :vacant
-  object.generation += 1
-  if object.generation == last_generation { @retired.add(slot) }
+  if object.detail == max_detail { @wide_details.swap_remove(slot) }
+  object.vacate()
+  if object.low_generation < 0xfe { object.low_generation += 1 } else { @advance_generation(slot) }
   sweep.freed.add(slot)
+}
+
+fn Objects.advance_generation(edit self, slot: Slot) {
+  generation = @ref_to(slot).generation + 1
+  @set_generation(slot, generation)
+  if generation == last_generation { @retired.add(slot) }
 }
 
 // This is trial deletion. It takes away the holds that the doubtful records, and those that they
@@ -104,7 +109,7 @@ fn Objects.free_cycles(edit self, edit sweep: Sweep, on_freed: fn(Place)) {
   }
 
   for candidate in tried {
-    if @objects[candidate].holds > 0 { to_visit.push(candidate) }
+    if @objects[candidate].is_held() { to_visit.push(candidate) }
     while to_visit.pop() is some(record) {
       if not on_trial.remove(record) { continue }
       @each_inner_record(record, (edit objects, inner) => {

@@ -6,6 +6,7 @@ part freeing
 
 import ./bodies { Place }
 import ./chunks { Chunks, Piece }
+import ./object { Object, max_detail }
 import ./problem { Problem }
 import ./sites { SiteId }
 import ./slots { Group, Slot, SlotLog, SlotSet, Supply, no_slot }
@@ -21,41 +22,6 @@ pub Ref is Equal
 // Where a record's fields are in the list of all fields.
 type Span { start: Size, size: Size }
 
-// A string's kind says which case of `Place` it has.
-type Kind = vacant | record | packed | own | joined
-
-// This takes 12 bytes, and a variant would take 20.
-//
-//     kind           position          detail
-//     record         its first field   its number of fields
-//     packed         chunk and start   its size (the chunk knows its site)
-//     own, joined    its body          its site
-type Object {
-  generation: u32,
-  position: u32 = 0,
-  detail: u16 = 0,
-  kind: Kind = :vacant,
-  holds: u8 = 0,  // One for each field that refers to it, and one more if it's kept.
-}
-
-// A detail that's this large or larger is kept in a Map.
-const wide_detail: u16 = 0xffff
-
-fn Object.is_string(self) -> Bool { @kind is :packed | :own | :joined }
-
-inline fn Object.place(self) -> Place {
-  if @kind is :packed { return :packed(@piece()) }
-  if not @is_string() { panic("not a string's slot") }
-  if @kind is :own { :own(@position) } else { :joined(@position) }
-}
-
-inline fn Object.piece(self) -> Piece {
-  Piece { chunk: u16(@position >> 16), start: u16.wrap(@position), size: @detail }
-}
-
-// An object's `holds` stop here, and any more are counted in a Map.
-const many_holds = 255
-
 pub type Objects {
   objects: List<Object> = [],
   supply: Supply = Supply.new(),
@@ -63,8 +29,12 @@ pub type Objects {
   fields: List<Slot> = [],
   dead_fields: Size = 0,
   fields_at_collection: Size = 0,  // The size of `fields` when the last collection ended.
+
+  // These hold what doesn't fit in an Object. The list stops at the last slot that needs it.
+  high_generations: List<u32> = [],
   wide_details: Map<Slot, u32> = Map(),
   extra_holds: Map<Slot, Size> = Map(),
+
   kept: SlotSet = SlotSet.new(),
   extra_keeps: Map<Slot, Size> = Map(),  // How many more times than once a root has been kept.
 
@@ -82,10 +52,22 @@ pub fn Objects.new() -> Objects { Objects {} }
 
 pub fn Objects.slot_count(self) -> Size { @objects.size }
 
-pub fn Objects.is_alive(self, ref: Ref) -> Bool {
-  @objects.get(ref.slot) is some(object)
-    and object.generation == ref.generation
-    and object.kind is not :vacant
+pub inline fn Objects.is_alive(self, ref: Ref) -> Bool {
+  ref.slot < @objects.size and @ref_to(ref.slot) == ref and not @objects[ref.slot].is_vacant()
+}
+
+inline fn Objects.ref_to(self, slot: Slot) -> Ref {
+  var generation = u32(@objects[slot].low_generation)
+  if slot < @high_generations.size { generation |= @high_generations[slot] }
+  Ref { slot, generation }
+}
+
+fn Objects.set_generation(edit self, slot: Slot, generation: u32) {
+  @objects[slot].low_generation = u8.wrap(generation)
+  if generation > 0xff {
+    @high_generations.grow_to(Int(slot) + 1, 0)
+    @high_generations[slot] = generation & ~0xff
+  }
 }
 
 fn Objects.slot_of(self, ref: Ref) -> Slot fails Problem {
@@ -101,48 +83,30 @@ pub inline fn Objects.string_slot(self, ref: Ref) -> Slot fails Problem {
 
 pub fn Objects.is_string(self, slot: Slot) -> Bool { @objects[slot].is_string() }
 
-fn Objects.is_record(self, slot: Slot) -> Bool { @objects[slot].kind is :record }
+fn Objects.is_record(self, slot: Slot) -> Bool { @objects[slot].is_record() }
 
 pub inline fn Objects.prefetch(self, slot: Slot) { @objects.prefetch(slot) }
 
 pub inline fn Objects.place(self, string: Slot) -> Place { @objects[string].place() }
 
-pub inline fn Objects.piece(self, slot: Slot) -> Piece? {
-  if @objects[slot].kind is :packed { @objects[slot].piece() } else { none }
-}
+pub inline fn Objects.piece(self, slot: Slot) -> Piece? { @objects[slot].piece() }
 
 pub inline fn Objects.site(self, string: Slot, chunks: Chunks) -> SiteId {
   if @piece(string) is some(piece) { chunks.site_of(piece) } else { @detail(string) }
 }
 
 pub inline fn Objects.set_place(edit self, string: Slot, place: Place, site: SiteId) {
-  edit object = @objects[string]
-  match place {
-    :packed(piece) => {
-      object.kind = :packed
-      object.position = (u32(piece.chunk) << 16) | piece.start
-      object.detail = piece.size
-    }
-    :own(body) | :joined(body) => {
-      object.kind = if place is :own(_) { :own } else { :joined }
-      object.position = body
-      @set_detail(string, site)
-    }
-  }
+  @objects[string].set_place(place, site)
+  if place is not :packed(_) and site >= max_detail { @wide_details[string] = site }
 }
 
 inline fn Objects.detail(self, slot: Slot) -> u32 {
   detail = @objects[slot].detail
-  if detail < wide_detail { detail } else { @get_wide_detail(slot) }
+  if detail < max_detail { detail } else { @get_wide_detail(slot) }
 }
 
 fn Objects.get_wide_detail(self, slot: Slot) -> u32 {
-  @wide_details.get(slot) else panic("`set_detail` stores each wide detail")
-}
-
-inline fn Objects.set_detail(edit self, slot: Slot, detail: u32) {
-  @objects[slot].detail = u16(min(detail, wide_detail))
-  if detail >= wide_detail { @wide_details[slot] = detail }
+  @wide_details.get(slot) else panic("each wide detail is stored")
 }
 
 // It only calls `make_place` once it has a slot, so a failure can't leave bytes with no string.
@@ -194,9 +158,8 @@ inline fn Objects.start_record(edit self, size: Size) -> Ref fails Problem {
   }
 
   ref = @occupy()
-  @objects[ref.slot].kind = :record
-  @objects[ref.slot].position = u32(@fields.size)
-  @set_detail(ref.slot, u32(size))
+  @objects[ref.slot].set_record(u32(@fields.size), u32(size))
+  if size >= max_detail { @wide_details[ref.slot] = u32(size) }
   @record_count += 1
   ref
 }
@@ -204,8 +167,8 @@ inline fn Objects.start_record(edit self, size: Size) -> Ref fails Problem {
 // The caller fills the slot.
 inline fn Objects.occupy(edit self) -> Ref fails Problem {
   slot = @supply.next() else fail :full
-  if slot == @objects.size { @objects.push(Object { generation: 0 }) }
-  Ref { slot, generation: @objects[slot].generation }
+  if slot == @objects.size { @objects.push(Object.new()) }
+  @ref_to(slot)
 }
 
 inline fn Objects.span(self, record: Ref) -> Span fails Problem {
@@ -229,7 +192,7 @@ pub fn Objects.field_count(self, record: Ref) -> Size fails Problem { @span(reco
 // A field needs no generation, since its object can't be freed before the record is.
 pub fn Objects.field(self, record: Ref, index: Int) -> Ref? fails Problem {
   slot = @fields[@field_position(record, index)]
-  if slot == no_slot { none } else { Ref { slot, generation: @objects[slot].generation } }
+  if slot == no_slot { none } else { @ref_to(slot) }
 }
 
 pub fn Objects.set_field(edit self, record: Ref, index: Int, value: Ref?) fails Problem {
@@ -261,13 +224,13 @@ pub fn Objects.release(edit self, ref: Ref) fails Problem {
 }
 
 inline fn Objects.hold(edit self, slot: Slot) {
-  edit holds = @objects[slot].holds
-  if holds < many_holds { holds += 1 } else { @extra_holds.get_or_insert(slot, 0) += 1 }
+  edit object = @objects[slot]
+  if object.has_max_holds() { @extra_holds.get_or_insert(slot, 0) += 1 } else { object.add_hold() }
 }
 
 inline fn Objects.drop_hold(edit self, slot: Slot) {
-  edit holds = @objects[slot].holds
-  if holds < many_holds or not take_one(edit @extra_holds, slot) { holds -= 1 }
+  edit object = @objects[slot]
+  if not (object.has_max_holds() and take_one(edit @extra_holds, slot)) { object.drop_hold() }
 }
 
 // Lowers a slot's count, and returns false if it has none.

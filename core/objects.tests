@@ -45,11 +45,24 @@ test "a freed object isn't mistaken for the one that takes its slot" {
   expect objects.record_count == 0
 }
 
+test "a slot that's reused hundreds of times never revives an old Ref" {
+  var objects = Objects.new(), earlier = List<Ref>()
+  objects.keep(objects.add_numbered(0))
+  for _ in 0..600 {
+    ref = objects.add_numbered(1)
+    expect ref.slot == 1
+      and objects.is_alive(ref)
+      and not earlier.any(gone => objects.is_alive(gone))
+    earlier.push(ref)
+    _ = objects.collect_numbers()
+  }
+}
+
 test "a slot is retired before its generation can wrap around" {
   var objects = Objects.new()
   _ = objects.add_numbered(0)
   _ = objects.collect_numbers()
-  objects.objects[0].generation = last_generation - 1
+  objects.set_generation(0, last_generation - 1)
 
   expect objects.add_numbered(1).slot == 0
   _ = objects.collect_numbers()
@@ -81,14 +94,17 @@ test "a dead cycle lets go of a record that a root still leads to" {
   first = objects.add_record([survivor, survivor, objects.add_numbered(2)])
   objects.set_field(first, 0, objects.add_record([first, objects.add_numbered(3)]))
   expect objects.collect_numbers().sorted() == [2, 3]
-  expect objects.is_alive(survivor) and objects.objects[survivor.slot].holds == 1
+  expect objects.is_alive(survivor)
+
+  objects.drop_hold(survivor.slot)
+  expect not objects.objects[survivor.slot].is_held()
 }
 
-test "an object with hundreds of holds lives until the last has gone" {
+test "an object with many holds lives until the last has gone" {
   var objects = Objects.new()
   popular = objects.add_record([objects.add_numbered(1), objects.add_numbered(2)])
   if each(false, true) { objects.set_field(popular, 1, popular) }
-  holders = List.filled_by(each(254, 255, 256, 600), _ => objects.add_record([popular]))
+  holders = List.filled_by(each(30, 31, 32, 600), _ => objects.add_record([popular]))
   for holder in holders { objects.keep(holder) }
   for holder in holders {
     expect not objects.collect_numbers().has(1)

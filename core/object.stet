@@ -1,0 +1,80 @@
+// One object, in 8 bytes. A variant with the same parts would take 20.
+
+import ./bodies { Place }
+import ./chunks { Piece }
+
+// A string's kind says which case of `Place` it has.
+//
+//     kind           position          detail
+//     record         its first field   its number of fields
+//     packed         chunk and start   its size (the chunk knows its site)
+//     own, joined    its body          its site
+type Kind = u8 where it < kinds
+
+const vacant: Kind = 0
+const record: Kind = 1
+const packed: Kind = 2
+const own: Kind = 3
+const joined: Kind = 4
+const kinds = 8
+
+// The parts of an object are narrow, so `Objects` keeps what's beyond these limits.
+pub const max_holds = 31
+pub const max_detail: u16 = 0xffff
+
+pub type Object {
+  pub position: u32 = 0,
+  pub readonly detail: u16 = 0,
+  state: u8 = vacant,  // Its kind, and `kinds` for each hold.
+  pub low_generation: u8 = 0,
+}
+
+pub fn Object.new() -> Object { Object {} }
+
+fn Object.kind(self) -> Kind { @state % kinds }
+
+pub fn Object.is_vacant(self) -> Bool { @kind() == vacant }
+
+pub fn Object.is_record(self) -> Bool { @kind() == record }
+
+pub fn Object.is_string(self) -> Bool { @kind() >= packed }
+
+pub inline fn Object.place(self) -> Place {
+  if @piece() is some(piece) { return :packed(piece) }
+  if not @is_string() { panic("not a string's slot") }
+  if @kind() == own { :own(@position) } else { :joined(@position) }
+}
+
+pub inline fn Object.piece(self) -> Piece? {
+  if @kind() != packed { return none }
+  Piece { chunk: u16(@position >> 16), start: u16.wrap(@position), size: @detail }
+}
+
+pub inline fn Object.set_place(edit self, place: Place, site: u32) {
+  match place {
+    :packed(piece) => @set(packed, (u32(piece.chunk) << 16) | piece.start, piece.size)
+    :own(body) => @set(own, body, site)
+    :joined(body) => @set(joined, body, site)
+  }
+}
+
+pub inline fn Object.set_record(edit self, first_field: u32, size: u32) {
+  @set(record, first_field, size)
+}
+
+inline fn Object.set(edit self, kind: Kind, position: u32, detail: u32) {
+  @position = position
+  @detail = u16(min(detail, max_detail))
+  @state = @state - @kind() + kind
+}
+
+pub fn Object.vacate(edit self) { @state = vacant }
+
+// An object is held once for each field that refers to it, and once more if it's kept.
+pub fn Object.is_held(self) -> Bool { @state >= kinds }
+
+pub fn Object.has_max_holds(self) -> Bool { @state >= max_holds * kinds }
+
+pub fn Object.add_hold(edit self) { @state += kinds }
+
+pub fn Object.drop_hold(edit self) { @state -= kinds }
