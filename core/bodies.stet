@@ -31,6 +31,10 @@ type Body {
   has_owner: Bool = true,  // Whether the string that had it first still uses it.
 }
 
+type Removal { id: BodyId, is_owner: Bool }
+
+const removal_batch = 256
+
 pub type Bodies {
   pub chunks: Chunks = Chunks.new(),
   bodies: List<Body> = [],
@@ -38,6 +42,7 @@ pub type Bodies {
 
   // Sealed bodies that have died. The lookup table may list them, so their ids can't be reused yet.
   dead: List<BodyId> = [],
+  removals: List<Removal> = [],
   own_bytes: Size = 0,
 }
 
@@ -134,13 +139,33 @@ pub inline fn Bodies.join(edit self, place: Place, id: BodyId) -> Place {
 pub inline fn Bodies.remove(edit self, place: Place) {
   match place {
     :packed(piece) => @chunks.remove(piece)
+    :own(id) | :joined(id) => @remove_user(Removal { id, is_owner: place is :own(_) })
+  }
+}
+
+// Removing many places is faster this way, since each body is fetched while others are removed.
+// Call `finish_removals` after the last.
+pub inline fn Bodies.remove_soon(edit self, place: Place) {
+  match place {
+    :packed(piece) => @chunks.remove(piece)
     :own(id) | :joined(id) => {
-      edit body = @bodies[id]
-      if place is :own(_) { body.has_owner = false }
-      body.users -= 1
-      if body.users == 0 { @free_body(id) }
+      @bodies.prefetch(id)
+      @removals.push(Removal { id, is_owner: place is :own(_) })
+      if @removals.size == removal_batch { @finish_removals() }
     }
   }
+}
+
+pub fn Bodies.finish_removals(edit self) {
+  for index in 0..@removals.size { @remove_user(@removals[index]) }
+  @removals.clear()
+}
+
+inline fn Bodies.remove_user(edit self, removal: Removal) {
+  edit body = @bodies[removal.id]
+  body.has_owner = body.has_owner & (not removal.is_owner)
+  body.users -= 1
+  if body.users == 0 { @free_body(removal.id) }
 }
 
 fn Bodies.free_body(edit self, id: BodyId) {

@@ -1,6 +1,6 @@
 // One object, in 8 bytes. A variant with the same parts would take 20.
 
-import ./bodies { Place }
+import ./bodies { BodyId, Place }
 import ./chunks { Piece }
 
 // A string's kind says which case of `Place` it has.
@@ -49,6 +49,9 @@ pub inline fn Object.piece(self) -> Piece? {
   if @kind() != packed { return none }
   Piece { chunk: u16(@position >> 16), start: u16.wrap(@position), size: @detail }
 }
+
+// This is for prefetching, and takes no branch.
+pub fn Object.body_or_zero(self) -> BodyId { @position * u32(Int(@kind() >= own)) }
 
 pub inline fn Object.set_place(edit self, place: Place, site: u32) {
   match place {

@@ -4,7 +4,7 @@
 
 part freeing
 
-import ./bodies { Place }
+import ./bodies { Bodies, Place }
 import ./chunks { Chunks, Piece }
 import ./object { Object, max_detail }
 import ./problem { Problem }
@@ -118,9 +118,17 @@ pub inline fn Objects.add_string(edit self, site: SiteId, make_place: fn() -> Pl
   ref
 }
 
-pub inline fn Objects.each_string(self, visit: fn(Slot)) {
-  for slot, object in @objects {
-    if object.is_string() { visit(u32(slot)) }
+pub inline fn Objects.each_string(self, bodies: Bodies, visit: fn(Slot, Place, SiteId)) {
+  for index, object in @objects {
+    // Bodies are scattered, so each is fetched a good while before it's visited.
+    if @objects.get(index + 96) is some(later) { bodies.prefetch_body(later.body_or_zero()) }
+
+    slot = u32(index)
+    if object.piece() is some(piece) {
+      visit(slot, :packed(piece), bodies.chunks.site_of(piece))
+    } else if object.is_string() {
+      visit(slot, object.place(), @detail(slot))
+    }
   }
 }
 

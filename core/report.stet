@@ -46,9 +46,8 @@ pub fn make(objects: Objects, bodies: Bodies, sharing: Sharing) -> Report {
   // One string pays for each body, and the rest save its size. That's the string that had it first,
   // or if that one has gone, the first of the others to be visited.
   var paid_for = BitSet.new()
-  objects.each_string(slot => {
-    place = objects.place(slot)
-    edit site = sites[objects.site(slot, bodies.chunks)]
+  objects.each_string(bodies, (slot, place, id) => {
+    edit site = sites[id]
     size = bodies.size_of(place)
     site.strings += 1
     site.bytes += size
