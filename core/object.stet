@@ -19,7 +19,7 @@ const joined: Kind = 4
 const kinds = 8
 
 // The parts of an object are narrow, so `Objects` keeps what's beyond these limits.
-pub const max_holds = 31
+pub const hold_batch = 16
 pub const max_detail: u16 = 0xffff
 
 pub type Object {
@@ -76,8 +76,24 @@ pub fn Object.vacate(edit self) { @state = vacant }
 // An object is held once for each field that refers to it, and once more if it's kept.
 pub fn Object.is_held(self) -> Bool { @state >= kinds }
 
-pub fn Object.has_max_holds(self) -> Bool { @state >= max_holds * kinds }
+pub fn Object.holds(self) -> Size { @state / kinds }
 
-pub fn Object.add_hold(edit self) { @state += kinds }
+// Returns true if it had no room, and has given up `hold_batch` holds for the caller to count.
+pub inline fn Object.add_hold(edit self) -> ignorable Bool {
+  if @holds() < 2 * hold_batch - 1 {
+    @state += kinds
+    return false
+  }
 
-pub fn Object.drop_hold(edit self) { @state -= kinds }
+  @state -= (hold_batch - 1) * kinds
+  true
+}
+
+// If it's about to have less than a batch, it calls `take_batch` to ask for one that it gave up.
+pub inline fn Object.drop_hold(edit self, take_batch: fn() -> Bool) {
+  if @holds() == hold_batch and take_batch() {
+    @state += (hold_batch - 1) * kinds
+  } else {
+    @state -= kinds
+  }
+}

@@ -1,14 +1,12 @@
-test "a place reads back as it was set, and leaves the holds alone" (
-  place: Place,
-  site: u32,
-  holds: u8,
-) {
-  var object = Object.new()
-  for _ in 0..holds % (max_holds + 1) { object.add_hold() }
+test "a place reads back as it was set, and no hold is lost" (place: Place, site: u32, holds: u8) {
+  var object = Object.new(), batches = 0
+  for _ in 0..holds { batches += Int(object.add_hold()) }
   object.set_place(place, site)
-  expect object.place() == place
-    and object.has_max_holds() == (holds % (max_holds + 1) == max_holds)
+  for left in reverse 0..Int(holds) {
+    expect object.place() == place and object.is_held()
+    object.drop_hold(() => replace(edit batches, max(batches - 1, 0)) > 0)
+    expect object.holds() + batches * hold_batch == left
+  }
 
-  for _ in 0..holds % (max_holds + 1) { object.drop_hold() }
   expect object.place() == place and not object.is_held()
 }

@@ -33,7 +33,7 @@ pub type Objects {
   // These hold what doesn't fit in an Object. The list stops at the last slot that needs it.
   high_generations: List<u32> = [],
   wide_details: Map<Slot, u32> = Map(),
-  extra_holds: Map<Slot, Size> = Map(),
+  extra_holds: Map<Slot, Size> = Map(),  // These are counted in batches.
 
   kept: SlotSet = SlotSet.new(),
   extra_keeps: Map<Slot, Size> = Map(),  // How many more times than once a root has been kept.
@@ -232,13 +232,11 @@ pub fn Objects.release(edit self, ref: Ref) fails Problem {
 }
 
 inline fn Objects.hold(edit self, slot: Slot) {
-  edit object = @objects[slot]
-  if object.has_max_holds() { @extra_holds.get_or_insert(slot, 0) += 1 } else { object.add_hold() }
+  if @objects[slot].add_hold() { @extra_holds.get_or_insert(slot, 0) += 1 }
 }
 
 inline fn Objects.drop_hold(edit self, slot: Slot) {
-  edit object = @objects[slot]
-  if not (object.has_max_holds() and take_one(edit @extra_holds, slot)) { object.drop_hold() }
+  @objects[slot].drop_hold(() => take_one(edit @extra_holds, slot))
 }
 
 // Lowers a slot's count, and returns false if it has none.
