@@ -89,7 +89,27 @@ pub fn Bodies.arena_size(self) -> Size { @own_bytes + @chunks.held_bytes() }
 // Says whether there's an id for another body. The calls that may need one require it.
 pub fn Bodies.has_room(self) -> Bool { @bodies.size < no_body or not @unused.is_empty() }
 
+// Says whether a place that was in use before a call has the same bytes after it.
+spec fn Bodies.keeps(self, before: Bodies, place: Place) -> Bool {
+  match place {
+    :packed(piece) => @chunks.keeps(before.chunks, piece)
+    :own(id) | :joined(id) =>
+      id >= before.bodies.size or not before.is_live(id) or @bytes(place) == before.bytes(place)
+  }
+}
+
+// Says whether `other` has no bytes once a string has left `place`, going by the counts of users.
+spec fn Bodies.would_free(self, place: Place, other: Place) -> Bool {
+  match place {
+    :packed(piece) => other is :packed(other_piece) and @chunks.would_free(piece, other_piece)
+    :own(id) | :joined(id) => other.is_same_memory(place) and @bodies[id].users == 1
+  }
+}
+
 pub inline fn Bodies.add(edit self, site: SiteId, text: Str) -> Place {
+  claim @bytes(result) == text.bytes
+  claim every other: Place { @keeps(old self, other) }
+
   if @chunks.add(site, text) is some(piece) { :packed(piece) } else { :own(@add_body(text)) }
 }
 
@@ -98,6 +118,7 @@ fn Bodies.add_body(edit self, take text: Text) -> BodyId {
 
   @own_bytes += text.size
   if @unused.pop() is some(id) {
+    if @is_live(id) { panic("an unused body has no users") }
     @bodies[id] = Body { text }
     return id
   }
@@ -108,6 +129,11 @@ fn Bodies.add_body(edit self, take text: Text) -> BodyId {
 
 // Makes a string's bytes fit to be shared, and returns the body that it owns from now on.
 pub fn Bodies.seal(edit self, place: Place, hash: u64) -> BodyId {
+  claim @bytes(:own(result)) == (old self).bytes(place)
+  claim every other: Place {
+    (old self).would_free(place, other) or @keeps(old self, other)
+  }
+
   id = match place {
     :packed(piece) => {
       copied = @add_body(@chunks.text(piece))
@@ -184,8 +210,17 @@ pub fn Bodies.reuse_dead(edit self, forget: fn(BodyId, u64)) {
 // shared its body keep the old bytes.
 pub fn Bodies.splice(edit self, place: Place, start: Size, end: Size, text: Str) -> Place {
   require start <= end <= @size_of(place)
+  spec old_bytes = (old self).bytes(place)
+
+  claim @bytes(result) == old_bytes[..start] + text.bytes + old_bytes[end..]
+
+  // No other string's bytes change, even if they were shared with this one.
+  claim every other: Place {
+    (old self).would_free(place, other) or @keeps(old self, other)
+  }
 
   if place is :own(id) and not @bodies[id].is_sealed {
+    if @bodies[id].users != 1 { panic("only a sealed body is shared") }
     @bodies[id].text.replace_range(start, end, text)
     @own_bytes += text.size - (end - start)
     return place

@@ -53,10 +53,26 @@ pub inline fn Chunks.prefetch_all(self, piece: Piece) {
   for at in 0..Int(piece.size) + 63 by 64 { bytes.prefetch(piece.start + at) }
 }
 
+pub spec fn Chunks.holds(self, piece: Piece) -> Bool {
+  piece.chunk < @chunks.size and piece.start + piece.size <= @chunks[piece.chunk].text.size
+}
+
+pub spec fn Chunks.keeps(self, before: Chunks, piece: Piece) -> Bool {
+  if before.holds(piece) { @holds(piece) and @bytes(piece) == before.bytes(piece) } else { true }
+}
+
+// Says whether removing a piece would free the chunk that another is in.
+pub spec fn Chunks.would_free(self, removed: Piece, other: Piece) -> Bool {
+  other.chunk == removed.chunk and @chunks[removed.chunk].live_bytes <= removed.size
+}
+
 pub fn Chunks.site_of(self, piece: Piece) -> SiteId { @chunks[piece.chunk].site }
 
 // Returns none if the text is empty or too long, or if every chunk is in use.
 pub inline fn Chunks.add(edit self, site: SiteId, text: Str) -> Piece? {
+  claim if result is some(piece) { @holds(piece) and @bytes(piece) == text.bytes }
+  claim every other: Piece { @keeps(old self, other) }
+
   if not 1 <= text.size <= max_piece_size { return none }
   var id = @open.get(site) else no_chunk
   if id == no_chunk or @chunks[id].text.size + text.size > chunk_size { id = try @open_chunk(site) }
@@ -85,6 +101,10 @@ fn Chunks.open_chunk(edit self, site: SiteId) -> ChunkId? {
 }
 
 pub inline fn Chunks.remove(edit self, piece: Piece) {
+  claim every other: Piece {
+    (old self).would_free(piece, other) or @keeps(old self, other)
+  }
+
   @chunks[piece.chunk].live_bytes -= piece.size
   if @chunks[piece.chunk].live_bytes == 0 { @free_chunk(piece.chunk) }
 }
@@ -109,6 +129,12 @@ pub fn Chunks.close_sparse(edit self) -> List<Bool> {
 
 // Returns where the piece is now, which is where it was if every chunk is in use.
 pub fn Chunks.move(edit self, piece: Piece) -> Piece {
+  require @chunks[piece.chunk].live_bytes >= piece.size
+  claim @bytes(result) == (old self).bytes(piece)
+  claim every other: Piece {
+    (old self).would_free(piece, other) or @keeps(old self, other)
+  }
+
   moved = @add(@site_of(piece), copy @text(piece)) else return piece
   @remove(piece)
   moved

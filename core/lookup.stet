@@ -46,22 +46,29 @@ pub inline fn Lookup.candidate(self, hash: u64, first_way: Size) -> Candidate? {
   claim if result is some(found) { @may_hold(hash, found.way) }
 
   first = @first_position(hash)
-  tags = @tags[first..first + ways]
-
-  // Which way holds a body can't be predicted, so they're all tested without a branch.
-  var matches: u32 = 0
-  for way in 0..ways {
-    matches |= if tags[way] == u16.wrap(hash) { u32(1) << way } else { 0 }
-  }
-
-  matches &= u32(0xff) << min(first_way, ways)
-  while matches != 0 {
-    way = matches.trailing_zeros()
-    if @bodies[first + way] != no_body { return Candidate { way, body: @bodies[first + way] } }
-    matches &= matches - 1
+  tag = u16.wrap(hash)
+  start = if first_way == 0 { first_way_with(@tags[first..first + ways], tag) } else { first_way }
+  for way in start..ways {
+    body = @bodies[first + way]
+    if @tags[first + way] == tag and body != no_body { return Candidate { way, body } }
   }
 
   none
+}
+
+// Returns `ways` if no way has the tag. Which one does can't be predicted, so it takes no branch.
+inline fn first_way_with(tags: [u16], tag: u16) -> Size {
+  require tags.size == ways
+  claim if tags[0] == tag { result == 0 }
+
+  var matches: u32 = 1 << ways
+  for way in 0..ways {
+    invariant if way > 0 and tags[0] == tag { matches & 1 == 1 }
+
+    matches |= if tags[way] == tag { u32(1) << way } else { 0 }
+  }
+
+  matches.trailing_zeros()
 }
 
 pub spec fn Lookup.body_at(self, hash: u64, way: Way) -> BodyId {

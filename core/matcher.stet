@@ -72,6 +72,8 @@ pub fn Matcher.search(edit self, bodies: Bodies, bytes: [u8], edit budget: Size)
 // Returns true only if a search for these bytes would hash them, compare them with this body alone,
 // and match it. It then has that search's effect, though it has only compared them.
 pub inline fn Matcher.confirm(edit self, bodies: Bodies, bytes: [u8], guess: BodyId) -> Bool {
+  claim if result { bodies.is_live(guess) and bodies.bytes(:own(guess)) == bytes }
+
   hash = bodies.hash_of(guess) else return false
   first = @lookup.candidate(hash, 0) else return false
   if first.body != guess or bodies.bytes(:own(guess)) != bytes { return false }
