@@ -125,8 +125,8 @@ pub fn Collector.release(edit self, object: Ref) fails Problem { @objects.releas
 pub fn Collector.is_alive(self, object: Ref) -> Bool { @objects.is_alive(object) }
 
 // Frees every object that no root leads to, and then deduplicates within the options' budget.
-// It compacts the bodies if over an eighth of their memory is wasted. No object is freed at any
-// other time. Returns the work that it spent on deduplicating.
+// It compacts the bodies if much of their memory is wasted. No object is freed at any other time.
+// Returns the work that it spent on deduplicating.
 pub fn Collector.collect(edit self) -> ignorable Size {
   claim result <= old @sharing.options.budget
 
@@ -135,21 +135,21 @@ pub fn Collector.collect(edit self) -> ignorable Size {
   @sharing.matcher.forget_dead(edit @bodies)
   @sharing.age_survivors(changes, @objects, edit @bodies)
   work = @deduplicate(@sharing.options.budget)
-  if @bodies.is_worth_compacting(@objects.slot_count()) {
-    is_sparse = @bodies.chunks.close_sparse()
-    @objects.update_pieces(piece => if is_sparse[piece.chunk] {
-      @bodies.chunks.move(piece)
-    } else {
-      piece
-    })
-  }
-
+  if @bodies.is_worth_compacting(@objects.slot_count()) { @compact() }
   work
+}
+
+// Moves the strings out of the chunks that have many gaps.
+fn Collector.compact(edit self) {
+  is_sparse = @bodies.chunks.close_sparse()
+  @objects.update_pieces(piece => {
+    if is_sparse[piece.chunk] { @bodies.chunks.move(piece) } else { piece }
+  })
 }
 
 // Works on the queued strings between collections, as a program might when it's idle. Returns the
 // work that it spent, which is less than the budget only if there's nothing more to do. New strings
-// can use the memory after the next compaction.
+// can use the memory once a chunk of it has been emptied or compacted.
 pub fn Collector.deduplicate(edit self, budget: Size) -> ignorable Size {
   claim result <= budget
 

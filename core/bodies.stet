@@ -222,7 +222,9 @@ pub fn Bodies.splice(edit self, place: Place, start: Size, end: Size, text: Str)
   if place is :own(id) and not @bodies[id].is_sealed {
     if @bodies[id].users != 1 { panic("only a sealed body is shared") }
     @bodies[id].text.replace_range(start, end, text)
-    @own_bytes += text.size - (end - start)
+    growth = text.size - (end - start)
+    if -growth > @size_of(place) { @trim(id) }  // It has lost over half of its bytes.
+    @own_bytes += growth
     return place
   }
 

@@ -153,19 +153,7 @@ fn Sharing.examine_next(
 ) {
   claim budget <= old budget
 
-  if @paused is none {
-    slot = @sites.next(
-      edit budget,
-      (queued, site) => is_queued_at(@queued, objects, bodies, queued, site),
-    ) else return
-    if not @queued.remove(slot) { panic("only a string that has come of age is examined") }
-    @queued_count -= 1
-    ahead.savings += 1
-    if @edited.has(slot) { return }
-    @paused = Job { slot }
-  }
-
-  var job = @paused.take() else return
+  var job = @paused.take() else @next_job(edit ahead, objects, bodies, edit budget) else return
   place = objects.place(job.slot)
   site = objects.site(job.slot, bodies.chunks)
   bytes = bodies.bytes(place)
@@ -191,4 +179,24 @@ fn Sharing.examine_next(
   }
 
   @sites.learn(outcome is :equal(_), job.bytes_read)
+}
+
+// Returns none if the string that it takes has been edited, or the work or the budget runs out.
+inline fn Sharing.next_job(
+  edit self,
+  edit ahead: Lookahead,
+  objects: Objects,
+  bodies: Bodies,
+  edit budget: Size,
+) -> Job? {
+  claim budget <= old budget
+
+  slot = try @sites.next(
+    edit budget,
+    (queued, site) => is_queued_at(@queued, objects, bodies, queued, site),
+  )
+  if not @queued.remove(slot) { panic("only a string that has come of age is examined") }
+  @queued_count -= 1
+  ahead.savings += 1
+  if @edited.has(slot) { none } else { Job { slot } }
 }
