@@ -28,7 +28,12 @@
 - One string is examined at a time, so one that's larger than the budget holds up the other sites
   until it's done, edited or freed.
 - If the string that first had a body goes, one of those that joined it stops counting as saved.
-- Bytes saved count text only, and not the 24 bytes of bookkeeping that each body takes.
+- Bytes saved count text only, and no bookkeeping.
+- A duplicate is counted as hashed and compared, even where a good guess saved hashing it. The bytes
+  that are really read in a call, wrong guesses included, are never more than its counted work.
+- The report's `arena_bytes` counts the gaps that freed strings have left in chunks, and not room
+  that's reserved for growth. Gaps are closed once they pass both an eighth of `arena_bytes` and one
+  byte for each object's slot.
 - The same calls always give the same sharing and the same report.
 - A collector holds at most 2^32 - 1 each of objects, bodies and record fields, and then fails with
   `:full`. `min_age` is from 1 to 65,535, and `table_capacity` is at least 8.

@@ -35,7 +35,7 @@ To see the demo, run `stet build demo/main.stet -o tmp/demo && tmp/demo`.
 | Call | What it does |
 |-|-|
 | `site(name)`, `new_string(site, text)` | Makes a string, and returns a `Ref` of 8 bytes, which is its identity. |
-| `text(s)`, `bytes(s)`, `shares_body(a, b)` | Reads without copying. `bytes` takes constant time. |
+| `text(s)`, `bytes(s)`, `shares_body(a, b)` | Reads in constant time, without copying. |
 | `append`, `set_text`, `splice(s, start, end, text)` | Edits one string. Positions count bytes, and can't be inside a character. |
 | `new_record(refs)`, `new_empty_record(n)`, `field`, `set_field`, `field_count` | Holds other objects. Cycles are fine. |
 | `keep(ref)`, `release(ref)`, `is_alive(ref)` | Adds and removes a root. Keeps are counted. |
@@ -49,8 +49,8 @@ or a `Site` only with the collector that made it, since another can't always tel
 | Option | Default | Meaning |
 |-|-|-|
 | `min_age` | 3 | The collections that a string has to survive, unedited, before it's compared. |
-| `budget` | 32 × 2^20 | One collection's work: 1 for each byte hashed or compared, and 1 for each string taken from a queue. A duplicate costs about twice its size. A larger string is done in pieces. |
-| `table_capacity` | 16,384 | The lookup table's entries, of 8 bytes each. Raise it if more texts than that keep recurring. |
+| `budget` | 32 × 2^20 | One collection's work: 1 for each byte hashed or compared, and 1 for each string taken from a queue. A duplicate is counted as about twice its size. A larger string is done in pieces. |
+| `table_capacity` | 16,384 | The lookup table's entries, of 11 bytes each. Raise it if more texts than that keep recurring. |
 | `sample_every` | 32 | A site without duplicates has about one string in this many examined. With 1, all are. |
 
 ## How it chooses
@@ -63,33 +63,56 @@ ones at a sampled site, and those that the table has forgotten.
 
 ## Speed and memory
 
-Measured with bench/main.stet, for 300,000 messages of four strings and a collection after each
-10,000:
+bench/mailings.stet builds 500,000 messages of five strings (560 MB of text), with a collection after
+each 5,000 and one string in 50 edited. It then makes a report, and reads and releases them all.
+Ten such mailings on one collector take about **4.6 s and 155 MB**, the caller's own work included.
+To run it: `stet build bench/mailings.stet -o tmp/mailings && tmp/mailings 10 500000`.
 
-| | Time | Peak memory |
-|-|-:|-:|
-| With a budget of 0 | 0.37 s | 269 MB |
-| With the default budget | 0.32 s | 138 MB |
+| For one mailing | Time |
+|-|-:|
+| Formatting and making the messages, and editing | 170 ms |
+| 100 collections that deduplicate them | 160 ms |
+| The report | 18 ms |
+| Reading them back into a buffer, and releasing them | 80 ms |
+| 100 collections that free them | 34 ms |
 
-The budget limits comparing, and not the rest of a collection, which visits every live object: 4 ms
-for those 1.5 million. So collect less often as the heap grows. Each object takes 20 bytes, and each
-body 24 more. The slots of freed objects are reused, but aren't given back.
+- **A collection visits what has changed,** since each object counts what holds it. The budget
+  limits comparing, and not that. There are two exceptions. Once `set_field` has put a record in a
+  record, a collection looks for dead cycles among the unkept records that the changed ones lead to.
+  And it visits every slot when it compacts, once enough memory is wasted.
+- **Each site packs its strings in chunks of 64 KB,** which are freed whole as their strings are
+  shared or collected. So give the fields of a template a site each.
+- **Most duplicates aren't hashed.** Their body is guessed from their size and ends, and then
+  compared in full. The work is counted as if they had been hashed, which pays for the wrong guesses.
+
+Each object takes 8 bytes, or 12 once its slot has been reused 256 times, and each field takes 4. A
+string that's edited, listed in the table, empty or over 4 KB has a body of its own, which takes 40
+bytes and an allocation. The slots of freed objects and bodies are reused, but aren't given back.
+
+bench/unusual.stet times other loads. Two of them are about half as fast as they'd be with tracing: a
+huge cyclic structure whose root keeps moving, and a flood of records that die young.
 
 ## What's proved, and what's tested
 
 **Proved,** for calls that return:
-- In the store of bodies, an edit gives exactly the bytes that were asked for, and changes no other
-  body, nor one that may be shared. Adding a body changes no other, and compacting keeps every live
-  body's bytes. That each string points at the right body is only tested.
-- A search calls two bodies equal only if their bytes are identical, whatever their hashes. For a
-  search that was paused, this assumes that the part already compared still matches, which is only
-  tested.
-- The lookup table stays the size that it was made.
+- In the store of bodies, a new string and an edit get exactly the bytes that were asked for, and a
+  string that's sealed for sharing or moved by a compaction keeps its bytes. None of those changes
+  any other bytes in use, going by the store's counts of what's in use. That the counts are right,
+  that each string points at the right bytes, and that joining or freeing a body harms no other
+  string, is only tested.
+- A search or a guess calls two bodies equal only if their bytes are identical, whatever their
+  hashes. For a search that was paused, this assumes that the part already compared still matches,
+  which is only tested.
+- The lookup table stays the size that it was made. Its list of guesses is outside that proof.
 
-**Checked on every call:** a string that's examined is old enough, only a body that can no longer be
+**Checked on every call:** a string that's examined was queued, only a body that can no longer be
 edited in place is shared, and the work that's counted never passes the budget.
 
 **Only tested,** with examples, against a plain model and on 500,000 messages: that just the
 unreachable objects are freed, strings keep their identity, the table keeps no body alive, young
-strings stay out of the table, duplicates are found, all reading is counted as work, sites are learned
-and sampled, and the report is right.
+strings stay out of the queues and the table, duplicates are found, sites are learned and sampled, and
+the report is right. tests/plain has a simple tracing collector that hashes every string it examines,
+and the tests expect the same answers from both, apart from `arena_bytes`.
+
+**Neither:** that the bytes which are really read never pass the work that's counted rests on the
+accounting in core/guessing.stet, since no test counts those bytes.
