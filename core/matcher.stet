@@ -15,6 +15,15 @@ pub type Outcome = equal(BodyId) | unique(u64) | paused
 
 type Progress = unstarted | hashing(xxh.Xxh64, Size) | comparing(Comparison)
 
+// How far into its bytes a paused search has come.
+fn Progress.position(self) -> Size {
+  match self {
+    :unstarted => 0
+    :hashing(_, hashed) => hashed
+    :comparing(comparison) => comparison.equal_bytes
+  }
+}
+
 // The earlier ways are ruled out, and the first `equal_bytes` of this way's body have matched.
 type Comparison { hash: u64, way: Size = 0, equal_bytes: Size = 0 }
 
@@ -27,6 +36,7 @@ pub fn Matcher.new(capacity: Capacity) -> Matcher {
 // Each byte that it hashes or compares takes 1 from the budget. After a pause, either call it again
 // with the same bytes, or call `abandon`.
 pub fn Matcher.search(edit self, bodies: Bodies, bytes: [u8], edit budget: Size) -> Outcome {
+  require @progress.position() <= bytes.size
   claim budget <= old budget
   claim if result is :paused { budget == 0 }
 
