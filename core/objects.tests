@@ -1,3 +1,7 @@
+import random
+
+import ./object { hold_batch }
+
 fn Objects.add_numbered(edit self, number: u32) -> Ref { @add_string(0, () => :own(number)) }
 
 // Returns the numbers of the strings that were freed.
@@ -136,4 +140,105 @@ test "a record's size and a string's site can be too wide for their objects" {
 
   objects.release(record)
   expect objects.collect_numbers() == [1] and objects.wide_details.is_empty()
+}
+
+// Counts each object's holds again from the roots and the live records' fields, and expects the
+// stored counts to be just those.
+fn Objects.audit(self) {
+  var holds = List.filled_by(@objects.size, slot => Int(@kept.has(u32(slot))))
+  var field_count = 0
+  for slot, object in @objects {
+    if not object.is_record() { continue }
+    record = @ref_to(u32(slot))
+    field_count += @field_count(record)
+    for index in 0..@field_count(record) {
+      if @field(record, index) is some(held) { holds[held.slot] += 1 }
+    }
+  }
+
+  for slot, object in @objects {
+    batches = @extra_holds.get(u32(slot)) else 0
+    expect object.holds() + batches * hold_batch == holds[slot]
+    expect object.is_held() == (holds[slot] > 0)
+    expect not object.is_vacant() or holds[slot] == 0
+  }
+
+  expect field_count == @fields.size - @dead_fields
+  expect @record_count == @objects.count(object => object.is_record())
+  expect @string_count == @objects.count(object => object.is_string())
+}
+
+// Traces from the roots, and takes no notice of the counts.
+fn Objects.reachable(self, refs: [Ref]) -> List<Ref> {
+  var reached = Set<Slot>(), to_visit = refs.filter(ref => @kept.has(ref.slot))
+  while to_visit.pop() is some(ref) {
+    if not reached.add(ref.slot) or not @is_record(ref.slot) { continue }
+    for index in 0..@field_count(ref) {
+      if @field(ref, index) is some(held) { to_visit.push(held) }
+    }
+  }
+
+  refs.filter(ref => reached.has(ref.slot))
+}
+
+// Each u8 picks a live object or a field. `crowd` makes a record that holds one object many times.
+type Step =
+  | string
+  | record(u8, u8)
+  | crowd(u8, u8)
+  | set_field(u8, u8, u8?)
+  | keep(u8)
+  | release(u8)
+  | collect
+
+fn audit_run(steps: [Step]) {
+  var objects = Objects.new(), bodies = Bodies.new(), alive = List<Ref>()
+  for step in steps {
+    if alive.is_empty() or step is :string {
+      alive.push(objects.add_string(0, () => bodies.add(0, "text")))
+    }
+
+    picks = List.filled_by(256, pick => alive[pick % alive.size])
+    match step {
+      :string => {}
+      :record(a, b) => alive.push(objects.add_record([picks[a], picks[b]]))
+      :crowd(a, size) => alive.push(objects.add_record(List.filled(size % 70, picks[a])))
+      :set_field(a, index, value) => objects.set_field(
+        picks[a],
+        index % 2,
+        value.map(b => picks[b]),
+      ) catch _ {}
+      :keep(a) => objects.keep(picks[a])
+      :release(a) => objects.release(picks[a]) catch :not_kept {}
+      :collect => {
+        reachable = objects.reachable(alive)
+        objects.collect(place => bodies.remove(place))
+        alive.retain(ref => objects.is_alive(ref))
+        expect alive == reachable
+      }
+    }
+
+    objects.audit()
+  }
+}
+
+test "each object's count is the fields and roots that hold it" (steps: List<Step>) {
+  audit_run(steps)
+}
+
+// Generated lists seldom close a cycle, and then leave it hanging from a live record.
+test "the counts stay exact through many searches for dead cycles" {
+  var rng = random.new(each(0..40))
+  audit_run(List.filled_by(400, _ => {
+    (a, b, c) = (u8(rng.below(256)), u8(rng.below(256)), u8(rng.below(256)))
+    match rng.below(20) {
+      0 => Step.string
+      1..=4 => :record(a, b)
+      5 | 6 => :crowd(a, b)
+      7..=11 => :set_field(a, b, if c < 32 { none } else { c })
+      12..=14 => :keep(a)
+      15..=17 => :release(a)
+      else => :collect
+    }
+  }))
 }
