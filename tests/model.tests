@@ -28,8 +28,30 @@ type Step =
   | deduplicate(u8)
 
 type Value = string(Text) | record(List<Int?>)
-type Plain { ref: Ref, value: Value, keeps: Int = 1, is_alive: Bool = true, age: Int = 0 }
-type Pair { heap: Collector, options: Options, model: List<Plain> = [], work: Int = 0 }
+
+type Plain {
+  ref: Ref,
+  value: Value,
+  site: Size,
+  keeps: Int = 1,
+  is_alive: Bool = true,
+  age: Int = 0,
+  round: Int = 0,                 // The round in which it came of age.
+  may_be_orphaned: Bool = false,  // Whether the string that first had its body may have gone.
+}
+
+type Pair {
+  heap: Collector,
+  options: Options,
+  model: List<Plain> = [],
+  work: Int = 0,
+
+  // A round ends whenever there's no work left. These runs are too short for a site to be sampled,
+  // so a string is examined before any that comes of age in a later round.
+  round: Int = 0,
+}
+
+const site_count = 3
 
 fn word(pick: u8) -> Text { words[Int(pick) % words.size] }
 
@@ -38,17 +60,17 @@ fn Pair.pick_alive(self, pick: u8) -> Int? {
   if alive.is_empty() { none } else { alive[Int(pick) % alive.size] }
 }
 
-fn Pair.add(edit self, ref: Ref, take value: Value) {
+fn Pair.add(edit self, ref: Ref, take value: Value, site: Size = 0) {
   expect @model.all(plain => plain.ref != ref)
   @heap.keep(ref)
-  @model.push(Plain { ref, value })
+  @model.push(Plain { ref, value, site })
 }
 
 fn Pair.apply(edit self, step: Step) {
   match step {
     :new_string(site_pick, pick) => {
-      site = @heap.site("site {site_pick % 3}")
-      @add(@heap.new_string(site, word(pick)), :string(word(pick)))
+      site = Int(site_pick) % site_count
+      @add(@heap.new_string(@heap.site("{site}"), word(pick)), :string(word(pick)), site)
     }
     :new_record(first, second) => {
       a = @pick_alive(first) else return
@@ -76,20 +98,22 @@ fn Pair.apply(edit self, step: Step) {
     :set_text(pick, word_pick) => {
       index = @pick_alive(pick) else return
       if @model[index].value is :record(_) { return }
+      @leave_body(index)
       @heap.set_text(@model[index].ref, word(word_pick))
       @model[index].value = :string(word(word_pick))
       @model[index].age = 0
     }
     :append(pick, word_pick) => {
       index = @pick_alive(pick) else return
-      :string(text) = @model[index].value else return
+      :string(text) = copy @model[index].value else return
+      @leave_body(index)
       @heap.append(@model[index].ref, word(word_pick))
       @model[index].value = :string(text + word(word_pick))
       @model[index].age = 0
     }
     :collect => {
-      @spend(@heap.collect(), @options.budget)
       @collect_model()
+      @spend(@heap.collect(), @options.budget)
     }
     :deduplicate(budget) => @spend(@heap.deduplicate(budget), budget)
   }
@@ -98,6 +122,33 @@ fn Pair.apply(edit self, step: Step) {
 fn Pair.spend(edit self, work: Int, budget: Int) {
   expect work <= budget
   @work += work
+  if work < budget { @round += 1 }
+}
+
+// Returns the live strings that use a string's body, by their positions in the model.
+fn Pair.users_with(self, index: Int) -> List<Int> {
+  List.filled_by(@model.size, other => other).filter(other => {
+    @model[other].is_alive
+      and @model[other].value is :string(_)
+      and @heap.shares_body(@model[index].ref, @model[other].ref)
+  })
+}
+
+// Returns those of a body's users that may be the one that isn't counted as saved. That's the first
+// to have been examined, or any of them once that one has gone.
+fn Pair.possible_payers(self, users: [Int]) -> List<Int> {
+  if users.any(user => @model[user].may_be_orphaned) { return copy users }
+  users.filter(user => users.all(other => @model[user].round <= @model[other].round))
+}
+
+// Call this just before a string is edited or collected.
+fn Pair.leave_body(edit self, index: Int) {
+  users = @users_with(index)
+  if @possible_payers(users).has(index) {
+    for user in users { @model[user].may_be_orphaned = true }
+  }
+
+  @model[index].may_be_orphaned = false
 }
 
 fn Pair.collect_model(edit self) {
@@ -114,9 +165,14 @@ fn Pair.collect_model(edit self) {
     if reached.size == size_before { break }
   }
 
-  for index, edit plain in @model {
+  for index in 0..@model.size {
+    is_dying = @model[index].is_alive and not reached.has(index)
+    if is_dying and @model[index].value is :string(_) { @leave_body(index) }
+
+    edit plain = @model[index]
     plain.is_alive = reached.has(index)
     plain.age += 1
+    if plain.age == @options.min_age { plain.round = @round }
   }
 }
 
@@ -158,6 +214,37 @@ fn Pair.expect_true_report(self) {
   expect report.table_entries <= min(old_bodies, @options.table_capacity)
 }
 
+// A site saves all its strings' bytes, less the bodies that they pay for. The spec doesn't say
+// which of two waiting strings is examined first, so the report has to match one of the ways to
+// pay.
+fn Pair.expect_true_sites(self) {
+  var strings = [0; site_count], bytes = [0; site_count], ways_to_pay = Set.of([[0; site_count]])
+  for index, plain in @model {
+    if not plain.is_alive { continue }
+    :string(text) = plain.value else continue
+    strings[plain.site] += 1
+    bytes[plain.site] += text.size
+
+    users = @users_with(index)
+    if users[0] != index { continue }
+    payers = @possible_payers(users)
+    ways_to_pay = Set.of(ways_to_pay.keys().flat_map(way => payers.map(payer => {
+      var paid = way
+      paid[@model[payer].site] += text.size
+      paid
+    })))
+  }
+
+  var paid = [0; site_count]
+  for reported in @heap.report().sites {
+    site = reported.name.to_int() else panic("each site is named by its number")
+    expect reported.strings == strings[site] and reported.bytes == bytes[site]
+    paid[site] = reported.bytes - reported.bytes_saved
+  }
+
+  expect ways_to_pay.has(paid)
+}
+
 // Calls `visit` with each pair of live strings, and whether the spec lets them share a body.
 fn Pair.each_two_strings(self, visit: fn(Ref, Ref, Bool)) {
   strings = @model.filter(plain => plain.is_alive and plain.value is :string(_))
@@ -176,6 +263,7 @@ fn run(steps: [Step], options: Options) -> Pair {
     pair.apply(step)
     pair.expect_same_contents()
     pair.expect_true_report()
+    pair.expect_true_sites()
     pair.each_two_strings((a, b, may_share) => expect may_share or not pair.heap.shares_body(a, b))
   }
 
