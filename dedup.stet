@@ -141,9 +141,9 @@ pub fn Collector.collect(edit self) -> ignorable Size {
 
 // Moves the strings out of the chunks that have many gaps.
 fn Collector.compact(edit self) {
-  is_sparse = @bodies.chunks.close_sparse()
+  is_sparse = @bodies.close_sparse()
   @objects.update_pieces(piece => {
-    if is_sparse[piece.chunk] { @bodies.chunks.move(piece) } else { piece }
+    if is_sparse[piece.chunk] { @bodies.move(piece) } else { :packed(piece) }
   })
 }
 

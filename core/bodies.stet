@@ -4,6 +4,8 @@
 // listed in the lookup table, and may edit that in place until it's sealed. After that the bytes
 // never change again, and only then may other strings share them.
 
+part bodies_rules
+
 import ./chunks { Chunks, Piece }
 import ./sites { SiteId }
 
@@ -36,7 +38,7 @@ type Removal { id: BodyId, is_owner: Bool }
 const removal_batch = 256
 
 pub type Bodies {
-  pub chunks: Chunks = Chunks.new(),
+  pub readonly chunks: Chunks = Chunks.new(),
   bodies: List<Body> = [],
   unused: List<BodyId> = [],
 
@@ -46,7 +48,11 @@ pub type Bodies {
   own_bytes: Size = 0,
 }
 
-pub fn Bodies.new() -> Bodies { Bodies {} }
+pub fn Bodies.new() -> Bodies {
+  claim result.serves([]) and result.is_settled()
+
+  Bodies {}
+}
 
 pub inline fn Bodies.bytes(self, place: Place) -> [u8] {
   match place {
@@ -89,26 +95,9 @@ pub fn Bodies.arena_size(self) -> Size { @own_bytes + @chunks.held_bytes() }
 // Says whether there's an id for another body. The calls that may need one require it.
 pub fn Bodies.has_room(self) -> Bool { @bodies.size < no_body or not @unused.is_empty() }
 
-// Says whether a place that was in use before a call has the same bytes after it.
-spec fn Bodies.keeps(self, before: Bodies, place: Place) -> Bool {
-  match place {
-    :packed(piece) => @chunks.keeps(before.chunks, piece)
-    :own(id) | :joined(id) =>
-      id >= before.bodies.size or not before.is_live(id) or @bytes(place) == before.bytes(place)
-  }
-}
-
-// Says whether `other` has no bytes once a string has left `place`, going by the counts of users.
-spec fn Bodies.would_free(self, place: Place, other: Place) -> Bool {
-  match place {
-    :packed(piece) => other is :packed(other_piece) and @chunks.would_free(piece, other_piece)
-    :own(id) | :joined(id) => other.is_same_memory(place) and @bodies[id].users == 1
-  }
-}
-
 pub inline fn Bodies.add(edit self, site: SiteId, text: Str) -> Place {
-  claim @bytes(result) == text.bytes
-  claim every other: Place { @keeps(old self, other) }
+  claim @bytes(result) == text.bytes and not @is_sealed(result)
+  claim @follows(old self, from: none, to: result) and @seals_nothing(old self)
 
   if @chunks.add(site, text) is some(piece) { :packed(piece) } else { :own(@add_body(text)) }
 }
@@ -130,9 +119,7 @@ fn Bodies.add_body(edit self, take text: Text) -> BodyId {
 // Makes a string's bytes fit to be shared, and returns the body that it owns from now on.
 pub fn Bodies.seal(edit self, place: Place, hash: u64) -> BodyId {
   claim @bytes(:own(result)) == (old self).bytes(place)
-  claim every other: Place {
-    (old self).would_free(place, other) or @keeps(old self, other)
-  }
+  claim @follows(old self, from: place, to: :own(result))
 
   id = match place {
     :packed(piece) => {
@@ -150,11 +137,19 @@ pub fn Bodies.seal(edit self, place: Place, hash: u64) -> BodyId {
 }
 
 // Gives back the spare room that edits have left in a body.
-pub fn Bodies.trim(edit self, id: BodyId) { @bodies[id].text.shrink_to_fit() }
+pub fn Bodies.trim(edit self, id: BodyId) {
+  claim identical(self, old self)
+
+  @bodies[id].text.shrink_to_fit()
+}
 
 // Has a string give up its bytes for a body that's equal to them.
 pub inline fn Bodies.join(edit self, place: Place, id: BodyId) -> Place {
   require @is_live(id), @bodies[id].is_sealed
+  claim result == :joined(id) and @follows(old self, from: place, to: result)
+  claim if (old self).is_tidy() and (old self).holds(place) {
+    @bytes(result) == (old self).bytes(result)
+  }
 
   @bodies[id].users += 1
   @remove(place)
@@ -163,6 +158,8 @@ pub inline fn Bodies.join(edit self, place: Place, id: BodyId) -> Place {
 
 // Call this when a string no longer uses its place.
 pub inline fn Bodies.remove(edit self, place: Place) {
+  claim @follows(old self, from: place, to: none) and @seals_nothing(old self)
+
   match place {
     :packed(piece) => @chunks.remove(piece)
     :own(id) | :joined(id) => @remove_user(Removal { id, is_owner: place is :own(_) })
@@ -172,6 +169,8 @@ pub inline fn Bodies.remove(edit self, place: Place) {
 // Removing many places is faster this way, since each body is fetched while others are removed.
 // Call `finish_removals` after the last.
 pub inline fn Bodies.remove_soon(edit self, place: Place) {
+  claim @follows(old self, from: place, to: none) and @seals_nothing(old self)
+
   match place {
     :packed(piece) => @chunks.remove(piece)
     :own(id) | :joined(id) => {
@@ -183,7 +182,24 @@ pub inline fn Bodies.remove_soon(edit self, place: Place) {
 }
 
 pub fn Bodies.finish_removals(edit self) {
-  for index in 0..@removals.size { @remove_user(@removals[index]) }
+  claim @follows(old self, from: none, to: none) and @seals_nothing(old self) and @is_settled()
+
+  spec before = self
+  for index in 0..@removals.size {
+    invariant @removals == before.removals and @bodies.size == before.bodies.size
+    invariant identical(@chunks, before.chunks)
+    invariant if before.is_tidy() { @are_bodies_tidy() }
+    invariant every id in 0..@bodies.size {
+      @bodies[id].users == before.bodies[id].users - removals_of(@removals[..index], id)
+        and @bodies[id].is_sealed == before.bodies[id].is_sealed
+        and (@bodies[id].users == 0 or @bodies[id].text == before.bodies[id].text)
+    }
+
+    invariant every removal in @removals[..index] { removal.id < @bodies.size }
+
+    @remove_user(@removals[index])
+  }
+
   @removals.clear()
 }
 
@@ -213,11 +229,8 @@ pub fn Bodies.splice(edit self, place: Place, start: Size, end: Size, text: Str)
   spec old_bytes = (old self).bytes(place)
 
   claim @bytes(result) == old_bytes[..start] + text.bytes + old_bytes[end..]
-
-  // No other string's bytes change, even if they were shared with this one.
-  claim every other: Place {
-    (old self).would_free(place, other) or @keeps(old self, other)
-  }
+  claim result is :own(_) and not @is_sealed(result)
+  claim @follows(old self, from: place, to: result) and @seals_nothing(old self)
 
   if place is :own(id) and not @bodies[id].is_sealed {
     if @bodies[id].users != 1 { panic("only a sealed body is shared") }
@@ -236,6 +249,21 @@ pub fn Bodies.splice(edit self, place: Place, start: Size, end: Size, text: Str)
   edited.add(before[end..])
   @remove(place)
   :own(@add_body(edited))
+}
+
+// Says of each chunk whether a compaction should move its pieces.
+pub fn Bodies.close_sparse(edit self) -> List<Bool> {
+  claim @follows(old self, from: none, to: none) and @seals_nothing(old self)
+
+  @chunks.close_sparse()
+}
+
+pub inline fn Bodies.move(edit self, piece: Piece) -> Place {
+  claim result is :packed(_)
+  claim if (old self).holds(:packed(piece)) { @bytes(result) == (old self).bytes(:packed(piece)) }
+  claim @follows(old self, from: :packed(piece), to: result) and @seals_nothing(old self)
+
+  :packed(@chunks.move(piece))
 }
 
 // Waiting until an eighth of the memory is wasted spreads a compaction's cost over what it frees.

@@ -18,6 +18,14 @@ const no_chunk: ChunkId = 0xffff
 // Where a text is. Its bytes never change.
 pub data Piece { chunk: ChunkId, start: u16, size: u16 }
 
+pub spec fn Piece.size_in(self, chunk: Int) -> Int {
+  if @chunk == chunk { @size } else { 0 }
+}
+
+pub spec fn Piece.overlaps(self, other: Piece) -> Bool {
+  @chunk == other.chunk and @start < other.start + other.size and other.start < @start + @size
+}
+
 // It's a Text so that a piece can be borrowed as a Str without reading it.
 type Chunk { text: Text = "", live_bytes: u32 = 0, site: SiteId }
 
@@ -27,7 +35,11 @@ pub type Chunks {
   open: List<ChunkId> = [],  // For each site, the chunk that it's filling, or `no_chunk`.
 }
 
-pub fn Chunks.new() -> Chunks { Chunks {} }
+pub fn Chunks.new() -> Chunks {
+  claim result.is_tidy() and every chunk: Int { result.count_in(chunk) == 0 }
+
+  Chunks {}
+}
 
 pub fn Chunks.live_bytes(self) -> Size { @chunks.sum(chunk => Int(chunk.live_bytes)) }
 
@@ -54,7 +66,17 @@ pub inline fn Chunks.prefetch_all(self, piece: Piece) {
 }
 
 pub spec fn Chunks.holds(self, piece: Piece) -> Bool {
-  piece.chunk < @chunks.size and piece.start + piece.size <= @chunks[piece.chunk].text.size
+  piece.size > 0
+    and piece.chunk < @chunks.size
+    and piece.start + piece.size <= @chunks[piece.chunk].text.size
+}
+
+// The bytes that a chunk has counted as being in use.
+pub spec fn Chunks.count_in(self, chunk: Int) -> Int { @chunks.get(chunk)?.live_bytes else 0 }
+
+// A chunk that's not in use holds no bytes.
+pub spec fn Chunks.is_tidy(self) -> Bool {
+  every chunk in @chunks { chunk.live_bytes > 0 or chunk.text.size == 0 }
 }
 
 pub spec fn Chunks.keeps(self, before: Chunks, piece: Piece) -> Bool {
@@ -63,7 +85,7 @@ pub spec fn Chunks.keeps(self, before: Chunks, piece: Piece) -> Bool {
 
 // Says whether removing a piece would free the chunk that another is in.
 pub spec fn Chunks.would_free(self, removed: Piece, other: Piece) -> Bool {
-  other.chunk == removed.chunk and @chunks[removed.chunk].live_bytes <= removed.size
+  other.chunk == removed.chunk and @count_in(removed.chunk) <= removed.size
 }
 
 pub fn Chunks.site_of(self, piece: Piece) -> SiteId { @chunks[piece.chunk].site }
@@ -72,6 +94,15 @@ pub fn Chunks.site_of(self, piece: Piece) -> SiteId { @chunks[piece.chunk].site 
 pub inline fn Chunks.add(edit self, site: SiteId, text: Str) -> Piece? {
   claim if result is some(piece) { @holds(piece) and @bytes(piece) == text.bytes }
   claim every other: Piece { @keeps(old self, other) }
+  claim every other: Piece {
+    if result is some(piece) and (old self).holds(other) { not piece.overlaps(other) }
+  }
+
+  claim every chunk: Int {
+    @count_in(chunk) == (old self).count_in(chunk) + (result?.size_in(chunk) else 0)
+  }
+
+  claim if (old self).is_tidy() { @is_tidy() }
 
   if not 1 <= text.size <= max_piece_size { return none }
   var id = @open.get(site) else no_chunk
@@ -105,6 +136,12 @@ pub inline fn Chunks.remove(edit self, piece: Piece) {
     (old self).would_free(piece, other) or @keeps(old self, other)
   }
 
+  claim every chunk: Int {
+    @count_in(chunk) == (old self).count_in(chunk) - piece.size_in(chunk)
+  }
+
+  claim if (old self).is_tidy() { @is_tidy() }
+
   @chunks[piece.chunk].live_bytes -= piece.size
   if @chunks[piece.chunk].live_bytes == 0 { @free_chunk(piece.chunk) }
 }
@@ -119,6 +156,8 @@ fn Chunks.free_chunk(edit self, id: ChunkId) {
 // Says of each chunk whether over a sixteenth of it is wasted. Those get no more pieces, so they're
 // freed once their pieces have been moved.
 pub fn Chunks.close_sparse(edit self) -> List<Bool> {
+  claim identical(@chunks, old @chunks)
+
   is_sparse = @chunks.map(chunk => chunk.text.size - chunk.live_bytes > chunk.text.size / 16)
   for edit id in @open {
     if id != no_chunk and is_sparse[id] { id = no_chunk }
@@ -130,7 +169,16 @@ pub fn Chunks.close_sparse(edit self) -> List<Bool> {
 // Returns where the piece is now, which is where it was if every chunk is in use.
 pub fn Chunks.move(edit self, piece: Piece) -> Piece {
   require @chunks[piece.chunk].live_bytes >= piece.size
-  claim @bytes(result) == (old self).bytes(piece)
+  claim if (old self).holds(piece) { @holds(result) and @bytes(result) == (old self).bytes(piece) }
+  claim every other: Piece {
+    if result != piece and (old self).holds(other) { not result.overlaps(other) }
+  }
+
+  claim every chunk: Int {
+    @count_in(chunk) == (old self).count_in(chunk) - piece.size_in(chunk) + result.size_in(chunk)
+  }
+
+  claim if (old self).is_tidy() { @is_tidy() }
   claim every other: Piece {
     (old self).would_free(piece, other) or @keeps(old self, other)
   }

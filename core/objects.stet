@@ -133,11 +133,9 @@ pub inline fn Objects.each_string(self, bodies: Bodies, visit: fn(Slot, Place, S
 }
 
 // Points each string that's in a chunk at the piece that `new_piece` returns.
-pub fn Objects.update_pieces(edit self, new_piece: fn(Piece) -> Piece) {
+pub fn Objects.update_pieces(edit self, new_piece: fn(Piece) -> Place) {
   for slot in 0..@objects.size {
-    if @piece(u32(slot)) is some(piece) {
-      @set_place(u32(slot), :packed(new_piece(piece)), site: 0)
-    }
+    if @piece(u32(slot)) is some(piece) { @set_place(u32(slot), new_piece(piece), site: 0) }
   }
 }
 

@@ -1,0 +1,177 @@
+// What it means for the store of bodies to be right about the strings that use it.
+//
+// The strings are given as a list of places, by slot, with none for a slot that has no string.
+
+part of bodies
+
+// The store's counts are just those of these strings, it has bytes for each of them, and it has no
+// other bytes but the gaps in their chunks.
+pub spec fn Bodies.serves(self, places: [Place?]) -> Bool {
+  opaque
+
+  @is_tidy()
+    and (every slot in 0..places.size {
+      if places[slot] is some(place) { @holds(place) }
+    })
+    and (every id: BodyId { @users_of(id) == places.count(place => uses_body(place, id)) })
+    and (every chunk: Int {
+      @chunks.count_in(chunk) == places.sum(place => size_in(place, chunk))
+    })
+    and are_apart(places)
+}
+
+// No two strings' pieces overlap.
+spec fn are_apart(places: [Place?]) -> Bool {
+  every a in 0..places.size {
+    every b in 0..places.size { a == b or not pieces_overlap(places[a], places[b]) }
+  }
+}
+
+pub spec fn pieces_overlap(a: Place?, b: Place?) -> Bool {
+  a is some(:packed(first)) and b is some(:packed(second)) and first.overlaps(second)
+}
+
+pub spec fn uses_body(place: Place?, id: Int) -> Bool {
+  place is some(:own(used) | :joined(used)) and used == id
+}
+
+spec fn size_in(place: Place?, chunk: Int) -> Int {
+  if place is some(:packed(piece)) { piece.size_in(chunk) } else { 0 }
+}
+
+spec fn removals_of(removals: [Removal], id: Int) -> Int {
+  removals.count(removal => removal.id == id)
+}
+
+// A user that's about to be removed doesn't count.
+pub spec fn Bodies.users_of(self, id: BodyId) -> Int {
+  (@bodies.get(id)?.users else 0) - removals_of(@removals, id)
+}
+
+pub spec fn Bodies.is_settled(self) -> Bool { @removals.size == 0 }
+
+pub spec fn Bodies.holds(self, place: Place) -> Bool {
+  match place {
+    :packed(piece) => @chunks.holds(piece)
+    :own(id) => @users_of(id) > 0
+    :joined(id) => @users_of(id) > 0 and @is_sealed(place)
+  }
+}
+
+pub spec fn Bodies.is_sealed(self, place: Place) -> Bool {
+  place is :own(id) | :joined(id) and id < @bodies.size and @bodies[id].is_sealed
+}
+
+// Says whether a body is one that a string may be compared with, and may join.
+pub spec fn Bodies.is_shareable(self, id: BodyId) -> Bool {
+  id < @bodies.size and @bodies[id].is_sealed and @bodies[id].users > 0
+}
+
+pub spec fn Bodies.is_tidy(self) -> Bool {
+  @chunks.is_tidy() and @are_bodies_tidy() and every id: BodyId { @users_of(id) >= 0 }
+}
+
+// A body with no users has no bytes, and only a sealed one has several users.
+spec fn Bodies.are_bodies_tidy(self) -> Bool {
+  @own_bytes == @bodies.sum(body => body.text.size) and every body in @bodies {
+    (body.users > 0 or body.text.size == 0) and (body.users <= 1 or body.is_sealed)
+  }
+}
+
+// Says whether the store has followed one string from a place to another, and done nothing else.
+// A string that's new comes from none, and one that's freed goes to none.
+pub spec fn Bodies.follows(self, before: Bodies, from: Place?, to: Place?) -> Bool {
+  if not before.is_tidy() or (from is some(left) and not before.holds(left)) { return true }
+
+  @is_tidy()
+    and (every id: BodyId {
+      @users_of(id) == before.users_of(id) - Int(uses_body(from, id)) + Int(uses_body(to, id))
+    })
+    and (every chunk: Int {
+      @chunks.count_in(chunk)
+        == before.chunks.count_in(chunk) - size_in(from, chunk) + size_in(to, chunk)
+    })
+    and (if to is some(reached) { @holds(reached) } else { true })
+    and every other: Place {
+      if before.holds(other) {
+        (to == from or not pieces_overlap(to, other))
+          and (before.would_free(from, other) or @keeps(before, other))
+      }
+    }
+}
+
+// Says whether a place has the bytes that it had, and is still as fit to be shared.
+pub spec fn Bodies.keeps(self, before: Bodies, place: Place) -> Bool {
+  before.holds(place)
+    and @holds(place)
+    and @bytes(place) == before.bytes(place)
+    and @is_sealed(place) == before.is_sealed(place)
+}
+
+// Says whether `other` has no bytes once a string has left `from`, going by the counts. The lemmas
+// below show that this is never another string's place.
+spec fn Bodies.would_free(self, from: Place?, other: Place) -> Bool {
+  match other {
+    :packed(piece) => from is some(:packed(left)) and @chunks.would_free(left, piece)
+    :own(id) | :joined(id) => uses_body(from, id) and @users_of(id) == 1
+  }
+}
+
+// No body has become fit to be shared, and those that still are have the same bytes.
+pub spec fn Bodies.seals_nothing(self, before: Bodies) -> Bool {
+  every id: BodyId {
+    if @is_shareable(id) {
+      before.is_shareable(id) and @bytes(:own(id)) == before.bytes(:own(id))
+    }
+  }
+}
+
+// When the store follows one string, its counts stay right and every other string keeps its bytes.
+pub proof fn others_are_kept(
+  before: Bodies,
+  after: Bodies,
+  places: [Place?],
+  slot: Int,
+  to: Place?,
+) {
+  require 0 <= slot < places.size, before.serves(places), after.follows(before, places[slot], to)
+  claim after.serves(places.with_item_at(slot, to))
+  claim every other in 0..places.size {
+    if other != slot and places[other] is some(place) { after.keeps(before, place) }
+  }
+
+  unfold before.serves(places)
+  unfold after.serves(places.with_item_at(slot, to))
+  prove every other in 0..places.size {
+    if other != slot and places[other] is some(place) { not before.would_free(places[slot], place) }
+  } by {
+    both_are_counted(places, slot, other)
+  }
+}
+
+pub proof fn all_are_kept(before: Bodies, after: Bodies, places: [Place?]) {
+  require before.serves(places), after.follows(before, none, none)
+  claim after.serves(places)
+  claim every slot in 0..places.size {
+    if places[slot] is some(place) { after.keeps(before, place) }
+  }
+
+  unfold before.serves(places)
+  unfold after.serves(places)
+}
+
+proof fn both_are_counted(places: [Place?], a: Int, b: Int) {
+  require 0 <= a < places.size, 0 <= b < places.size
+  claim every id: BodyId {
+    if a != b and uses_body(places[a], id) and uses_body(places[b], id) {
+      places.count(place => uses_body(place, id)) >= 2
+    }
+  }
+
+  claim every chunk: Int {
+    if a != b {
+      places.sum(place => size_in(place, chunk))
+        >= size_in(places[a], chunk) + size_in(places[b], chunk)
+    }
+  }
+}
