@@ -135,16 +135,8 @@ pub fn Collector.collect(edit self) -> ignorable Size {
   @sharing.matcher.forget_dead(edit @bodies)
   @sharing.age_survivors(changes, @objects, edit @bodies)
   work = @deduplicate(@sharing.options.budget)
-  if @bodies.is_worth_compacting(@objects.slot_count()) { @compact() }
+  if @bodies.is_worth_compacting(@objects.slot_count()) { @objects.compact_strings(edit @bodies) }
   work
-}
-
-// Moves the strings out of the chunks that have many gaps.
-fn Collector.compact(edit self) {
-  is_sparse = @bodies.close_sparse()
-  @objects.update_pieces(piece => {
-    if is_sparse[piece.chunk] { @bodies.move(piece) } else { :packed(piece) }
-  })
 }
 
 // Works on the queued strings between collections, as a program might when it's idle. Returns the

@@ -9,6 +9,12 @@ part of bodies
 pub spec fn Bodies.serves(self, places: [Place?]) -> Bool {
   opaque
 
+  claim if result {
+    @is_tidy() and every slot in 0..places.size {
+      if places[slot] is some(place) { @holds(place) }
+    }
+  }
+
   @is_tidy()
     and (every slot in 0..places.size {
       if places[slot] is some(place) { @holds(place) }

@@ -149,10 +149,15 @@ fn Objects.are_fields_worth_compacting(self) -> Bool {
 }
 
 fn Objects.compact_fields(edit self) {
+  claim @is_like(old self)
+
+  spec before = self
   var packed = List<Slot>()
   packed.reserve(@fields.size - @dead_fields)
   var records_left = @record_count
   for slot in 0..@objects.size {
+    invariant @is_like(before)
+
     if records_left == 0 { break }
     if not @is_record(u32(slot)) { continue }
     span = @span_at(u32(slot))

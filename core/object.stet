@@ -45,6 +45,24 @@ pub inline fn Object.place(self) -> Place {
   if @kind() == own { :own(@position) } else { :joined(@position) }
 }
 
+// Is none unless it's a string.
+pub spec fn Object.string_place(self) -> Place? {
+  opaque
+
+  claim (result is not none) == @is_string()
+
+  if @is_string() { @place() } else { none }
+}
+
+// Says whether it differs from another in nothing but its holds.
+pub spec fn Object.is_like(self, other: Object) -> Bool {
+  @kind() == other.kind()
+    and @position == other.position
+    and @detail == other.detail
+    and @low_generation == other.low_generation
+    and @string_place() == other.string_place()
+}
+
 pub inline fn Object.piece(self) -> Piece? {
   if @kind() != packed { return none }
   Piece { chunk: u16(@position >> 16), start: u16.wrap(@position), size: @detail }
@@ -54,6 +72,8 @@ pub inline fn Object.piece(self) -> Piece? {
 pub fn Object.body_or_zero(self) -> BodyId { @position * u32(Int(@kind() >= own)) }
 
 pub inline fn Object.set_place(edit self, place: Place, site: u32) {
+  claim @string_place() == place and @holds() == (old self).holds()
+
   match place {
     :packed(piece) => @set(packed, (u32(piece.chunk) << 16) | piece.start, piece.size)
     :own(body) => @set(own, body, site)
@@ -80,6 +100,8 @@ pub fn Object.holds(self) -> Size { @state / kinds }
 
 // Returns true if it had no room, and has given up `hold_batch` holds for the caller to count.
 pub inline fn Object.add_hold(edit self) -> ignorable Bool {
+  claim @is_like(old self) and @holds() + Int(result) * hold_batch == (old self).holds() + 1
+
   if @holds() < 2 * hold_batch - 1 {
     @state += kinds
     return false

@@ -2,9 +2,9 @@
 //
 // An object is a string or a record. It stays in one slot for life, and that's its identity.
 
-part freeing
+part freeing, objects_rules
 
-import ./bodies { Bodies, Place }
+import ./bodies { Bodies, Place, all_are_kept, others_are_kept }
 import ./chunks { Chunks, Piece }
 import ./object { Object, max_detail }
 import ./problem { Problem }
@@ -19,6 +19,9 @@ pub type Ref { slot: Slot, generation: u32 }
 
 pub Ref is Equal
 
+// The part of a generation that doesn't fit in an Object.
+type HighGeneration = u32 where it & 0xff == 0
+
 // Where a record's fields are in the list of all fields.
 type Span { start: Size, size: Size }
 
@@ -31,7 +34,7 @@ pub type Objects {
   fields_at_collection: Size = 0,  // The size of `fields` when the last collection ended.
 
   // These hold what doesn't fit in an Object. The list stops at the last slot that needs it.
-  high_generations: List<u32> = [],
+  high_generations: List<HighGeneration> = [],
   wide_details: Map<Slot, u32> = Map(),
   extra_holds: Map<Slot, Size> = Map(),  // These are counted in batches.
 
@@ -48,7 +51,11 @@ pub type Objects {
   pub readonly record_count: Size = 0,
 }
 
-pub fn Objects.new() -> Objects { Objects {} }
+pub fn Objects.new() -> Objects {
+  claim result.places() == [] and result.slot_count() == 0
+
+  Objects {}
+}
 
 pub fn Objects.slot_count(self) -> Size { @objects.size }
 
@@ -87,15 +94,26 @@ fn Objects.is_record(self, slot: Slot) -> Bool { @objects[slot].is_record() }
 
 pub inline fn Objects.prefetch(self, slot: Slot) { @objects.prefetch(slot) }
 
-pub inline fn Objects.place(self, string: Slot) -> Place { @objects[string].place() }
+pub inline fn Objects.place(self, string: Slot) -> Place {
+  claim @string_at(string) == result
 
-pub inline fn Objects.piece(self, slot: Slot) -> Piece? { @objects[slot].piece() }
+  @objects[string].place()
+}
+
+pub inline fn Objects.piece(self, slot: Slot) -> Piece? {
+  claim if result is some(piece) { @string_at(slot) == :packed(piece) }
+
+  @objects[slot].piece()
+}
 
 pub inline fn Objects.site(self, string: Slot, chunks: Chunks) -> SiteId {
   if @piece(string) is some(piece) { chunks.site_of(piece) } else { @detail(string) }
 }
 
 pub inline fn Objects.set_place(edit self, string: Slot, place: Place, site: SiteId) {
+  claim string < old @objects.size and @places() == (old self).places().with_item_at(string, place)
+  claim if (old self).string_at(string) is not none { @has_same_refs(old self) }
+
   @objects[string].set_place(place, site)
   if place is not :packed(_) and site >= max_detail { @wide_details[string] = site }
 }
@@ -132,23 +150,54 @@ pub inline fn Objects.each_string(self, bodies: Bodies, visit: fn(Slot, Place, S
   }
 }
 
-// Points each string that's in a chunk at the piece that `new_piece` returns.
-pub fn Objects.update_pieces(edit self, new_piece: fn(Piece) -> Place) {
-  for slot in 0..@objects.size {
-    if @piece(u32(slot)) is some(piece) { @set_place(u32(slot), new_piece(piece), site: 0) }
+// Moves the strings out of the chunks that have many gaps.
+pub fn Objects.compact_strings(edit self, edit bodies: Bodies) {
+  spec was_served = (old bodies).serves((old self).places())
+
+  claim @has_same_refs(old self) and bodies.seals_nothing(old bodies)
+  claim if was_served { bodies.serves(@places()) }
+  claim every slot: Slot {
+    if was_served { @has_same_string(bodies, old self, old bodies, slot) }
+  }
+
+  spec (start, start_bodies) = (self, bodies)
+  is_sparse = bodies.close_sparse()
+  proof if was_served { all_are_kept(start_bodies, bodies, @places()) }
+  for index in 0..@objects.size {
+    invariant @has_same_refs(start) and bodies.seals_nothing(start_bodies)
+    invariant if was_served { bodies.serves(@places()) }
+    invariant every slot: Slot {
+      if was_served { @has_same_string(bodies, start, start_bodies, slot) }
+    }
+
+    piece = @piece(u32(index)) else continue
+    if not is_sparse[piece.chunk] { continue }
+    spec (places, before) = (@places(), bodies)
+    moved = bodies.move(piece)
+    proof if was_served { others_are_kept(before, bodies, places, index, moved) }
+    @set_place(u32(index), moved, site: 0)
   }
 }
 
 pub fn Objects.add_empty_record(edit self, size: Size) -> Ref fails Problem {
+  claim @has_same_strings(old self)
+  claim if succeeds { @has_added(old self, result) } else { @has_same_refs(old self) }
+
   ref = @start_record(size)
   @fields.grow_by(size, no_slot)
   ref
 }
 
 pub fn Objects.add_record(edit self, fields: [Ref]) -> Ref fails Problem {
+  claim @has_same_strings(old self)
+  claim if succeeds { @has_added(old self, result) } else { @has_same_refs(old self) }
+
   if not fields.all(field => @is_alive(field)) { fail :collected }
   ref = @start_record(fields.size)
+  spec started = self
   for field in fields {
+    invariant @is_like(started)
+
     @fields.push(field.slot)
     @hold(field.slot)
   }
@@ -158,6 +207,9 @@ pub fn Objects.add_record(edit self, fields: [Ref]) -> Ref fails Problem {
 
 // The caller adds the fields.
 inline fn Objects.start_record(edit self, size: Size) -> Ref fails Problem {
+  claim @has_same_strings(old self)
+  claim if succeeds { @has_added(old self, result) } else { @has_same_refs(old self) }
+
   if size > Int(u32.max_value()) - @fields.size {
     if size > Int(u32.max_value()) - (@fields.size - @dead_fields) { fail :full }
     @compact_fields()
@@ -174,6 +226,7 @@ inline fn Objects.start_record(edit self, size: Size) -> Ref fails Problem {
 inline fn Objects.occupy(edit self) -> Ref fails Problem {
   slot = @supply.next() else fail :full
   if slot == @objects.size { @objects.push(Object.new()) }
+  if not @objects[slot].is_vacant() { panic("a slot that's handed out is vacant") }
   @ref_to(slot)
 }
 
@@ -202,6 +255,8 @@ pub fn Objects.field(self, record: Ref, index: Int) -> Ref? fails Problem {
 }
 
 pub fn Objects.set_field(edit self, record: Ref, index: Int, value: Ref?) fails Problem {
+  claim @is_like(old self)
+
   position = @field_position(record, index)
   slot = if value is some(ref) { @slot_of(ref) } else { no_slot }
   if slot != no_slot {
@@ -217,11 +272,15 @@ pub fn Objects.set_field(edit self, record: Ref, index: Int, value: Ref?) fails 
 }
 
 pub fn Objects.keep(edit self, ref: Ref) fails Problem {
+  claim @is_like(old self)
+
   slot = @slot_of(ref)
   if @kept.add(slot) { @hold(slot) } else { @extra_keeps.get_or_insert(slot, 0) += 1 }
 }
 
 pub fn Objects.release(edit self, ref: Ref) fails Problem {
+  claim @is_like(old self)
+
   slot = @slot_of(ref)
   if not @extra_keeps.is_empty() and take_one(edit @extra_keeps, slot) { return }
   if not @kept.remove(slot) { fail :not_kept }
@@ -230,10 +289,14 @@ pub fn Objects.release(edit self, ref: Ref) fails Problem {
 }
 
 inline fn Objects.hold(edit self, slot: Slot) {
+  claim @is_like(old self)
+
   if @objects[slot].add_hold() { @extra_holds.get_or_insert(slot, 0) += 1 }
 }
 
 inline fn Objects.drop_hold(edit self, slot: Slot) {
+  claim @is_like(old self)
+
   @objects[slot].drop_hold(() => take_one(edit @extra_holds, slot))
 }
 

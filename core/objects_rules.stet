@@ -1,0 +1,69 @@
+// How claims speak of the objects.
+
+part of objects
+
+// Each slot's string, or none if it has a record or is vacant.
+pub spec fn Objects.places(self) -> [Place?] { @objects.map(object => object.string_place()) }
+
+pub spec fn Objects.string_at(self, slot: Slot) -> Place? {
+  if slot < @places().size { @places()[slot] } else { none }
+}
+
+pub spec fn Objects.text_at(self, bodies: Bodies, slot: Slot) -> [u8]? {
+  if @string_at(slot) is some(place) and bodies.holds(place) { bodies.bytes(place) } else { none }
+}
+
+pub spec fn Objects.is_sealed_at(self, bodies: Bodies, slot: Slot) -> Bool {
+  @string_at(slot) is some(place) and bodies.is_sealed(place)
+}
+
+pub spec fn slot_in(ref: Ref) -> Slot { ref.slot }
+
+// Says whether a Ref's object has been freed, which is for good.
+pub spec fn Objects.is_collected(self, ref: Ref) -> Bool {
+  ref.slot < @objects.size and ref.generation < @ref_to(ref.slot).generation
+}
+
+// Says whether a slot has been filled since the last collection.
+pub spec fn Objects.is_new(self, slot: Slot) -> Bool { @supply.is_new(slot) }
+
+// No object has been made or freed.
+pub spec fn Objects.has_same_refs(self, before: Objects) -> Bool {
+  identical(@supply, before.supply) and every ref: Ref {
+    @is_alive(ref) == before.is_alive(ref) and @is_collected(ref) == before.is_collected(ref)
+  }
+}
+
+// One object has been made, with a Ref that no other has ever had, and none has been freed.
+pub spec fn Objects.has_added(self, before: Objects, added: Ref) -> Bool {
+  not before.is_alive(added)
+    and not before.is_collected(added)
+    and (every slot: Slot { @is_new(slot) == (before.is_new(slot) or slot == added.slot) })
+    and every ref: Ref {
+      @is_alive(ref) == (before.is_alive(ref) or ref == added)
+        and (@is_collected(ref) or not before.is_collected(ref))
+    }
+}
+
+// No string has been made, moved or freed, though there may be another slot.
+pub spec fn Objects.has_same_strings(self, before: Objects) -> Bool {
+  @places() == before.places() or @places() == before.places() + [none]
+}
+
+// Only holds and fields have changed.
+pub spec fn Objects.is_like(self, before: Objects) -> Bool {
+  @places() == before.places() and @has_same_refs(before)
+}
+
+// A slot has a string if it had one, with the same text, and as fit to be shared.
+pub spec fn Objects.has_same_string(
+  self,
+  bodies: Bodies,
+  before: Objects,
+  bodies_before: Bodies,
+  slot: Slot,
+) -> Bool {
+  (@string_at(slot) is none) == (before.string_at(slot) is none)
+    and @text_at(bodies, slot) == before.text_at(bodies_before, slot)
+    and @is_sealed_at(bodies, slot) == before.is_sealed_at(bodies_before, slot)
+}
