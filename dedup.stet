@@ -130,8 +130,7 @@ pub fn Collector.is_alive(self, object: Ref) -> Bool { @objects.is_alive(object)
 pub fn Collector.collect(edit self) -> ignorable Size {
   claim result <= old @sharing.options.budget
 
-  changes = @objects.collect(place => @bodies.remove_soon(place))
-  @bodies.finish_removals()
+  changes = @objects.collect(edit @bodies)
   @sharing.matcher.forget_dead(edit @bodies)
   @sharing.age_survivors(changes, @objects, edit @bodies)
   work = @deduplicate(@sharing.options.budget)

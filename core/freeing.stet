@@ -8,34 +8,85 @@ type Sweep {
   freed: SlotLog,
   unheld_records: List<Slot> = [],
   doubtful_records: List<Slot> = [],  // These are still held, but perhaps only by a dead cycle.
+  start: ProofOnly<Snapshot>,
+}
+
+spec data Snapshot { objects: Objects, bodies: Bodies }
+
+spec fn Sweep.is_true(self, objects: Objects, bodies: Bodies) -> Bool {
+  objects.has_only_freed(@start.objects)
+    and bodies.seals_nothing(@start.bodies)
+    and (every slot: Slot { not objects.is_new(slot) })
+    and if @start.bodies.serves(@start.objects.places()) {
+      bodies.serves(objects.places()) and every slot: Slot {
+        objects.has_same_string(bodies, @start.objects, @start.bodies, slot)
+          or (objects.string_at(slot) is none and @freed.has(slot))
+      }
+    } else {
+      true
+    }
 }
 
 // The slots that were filled since the last collection and those that this one freed, each in
 // ascending order.
 pub data Changes { made: List<Group>, freed: List<Group> }
 
-// Frees every object that no root leads to, and calls `on_freed` with each string among them.
-pub fn Objects.collect(edit self, on_freed: fn(Place)) -> ignorable Changes {
+// Frees every object that no root leads to, and takes the strings among them out of `bodies`.
+pub fn Objects.collect(edit self, edit bodies: Bodies) -> ignorable Changes {
+  spec was_served = (old bodies).serves((old self).places())
+
+  claim @has_only_freed(old self) and bodies.seals_nothing(old bodies) and bodies.is_settled()
+  claim if was_served { bodies.serves(@places()) }
+
+  // Each string is either as it was, or gone and listed as freed.
+  claim every slot: Slot {
+    if was_served {
+      @has_same_string(bodies, old self, old bodies, slot)
+        or (@string_at(slot) is none and slots.any_has(result.freed, slot))
+    }
+  }
+
+  claim every slot: Slot { slots.any_has(result.made, slot) == (old self).is_new(slot) }
+  claim every slot: Slot { not @is_new(slot) }
+  claim slots.is_ascending(result.freed)
+
+  spec start = Snapshot { objects: self, bodies }
   made = @supply.take_handed_out()
   for group in made {
     @suspects.add_group(if @may_have_cycles { group } else { @unheld_among(group) })
   }
 
   suspects = @suspects.drain()
-  var sweep = Sweep { freed: replace(edit @suspects, SlotLog.new()) }  // This reuses its memory.
+  var sweep = Sweep {
+    freed: replace(edit @suspects, SlotLog.new()),  // This reuses its memory.
+    start: proof_only(start),
+  }
+
   for group in suspects {
+    invariant sweep.is_true(self, bodies) and identical(sweep.start, start)
+
     group.each(suspect => {
-      @consider(suspect, edit sweep, on_freed)
+      invariant sweep.is_true(self, bodies) and identical(sweep.start, start)
+
+      @consider(suspect, edit sweep, edit bodies)
       while sweep.unheld_records.pop() is some(record) {
-        @free_record(record, edit sweep, on_freed)
+        invariant sweep.is_true(self, bodies) and identical(sweep.start, start)
+
+        @free_record(record, edit sweep, edit bodies)
       }
     })
   }
 
-  if not sweep.doubtful_records.is_empty() { @free_cycles(edit sweep, on_freed) }
+  if not sweep.doubtful_records.is_empty() { @free_cycles(edit sweep, edit bodies) }
+  spec swept = bodies
+  bodies.finish_removals()
+  proof if was_served { all_are_kept(swept, bodies, @places()) }
+
   freed = sweep.freed.drain()
   @suspects = take sweep.freed
   for group in freed {
+    invariant every slot: Slot { not @is_new(slot) }
+
     @supply.give_back(Group { ..group, bits: group.bits & ~@retired.remove_group(group) })
   }
 
@@ -55,12 +106,17 @@ fn Objects.unheld_among(self, group: Group) -> Group {
 }
 
 // Call this for an object that's new or has lost a hold.
-inline fn Objects.consider(edit self, slot: Slot, edit sweep: Sweep, on_freed: fn(Place)) {
+inline fn Objects.consider(edit self, slot: Slot, edit sweep: Sweep, edit bodies: Bodies) {
+  proved require sweep.is_true(self, bodies)
+  claim sweep.is_true(self, bodies) and identical(sweep.start, old sweep.start)
+
   object = @objects[slot]
   if object.is_held() {
     if @may_have_cycles and object.is_record() { sweep.doubtful_records.push(slot) }
   } else if object.is_string() {
-    on_freed(object.place())
+    spec (places, before) = (@places(), bodies)
+    bodies.remove_soon(@place(slot))
+    proof if before.serves(places) { others_are_kept(before, bodies, places, slot, none) }
     @string_count -= 1
     @vacate(slot, edit sweep)
   } else if object.is_record() {  // It's vacant if an earlier suspect led to it.
@@ -68,20 +124,35 @@ inline fn Objects.consider(edit self, slot: Slot, edit sweep: Sweep, on_freed: f
   }
 }
 
-inline fn Objects.free_record(edit self, record: Slot, edit sweep: Sweep, on_freed: fn(Place)) {
+inline fn Objects.free_record(edit self, record: Slot, edit sweep: Sweep, edit bodies: Bodies) {
+  require @is_record(record)
+  proved require sweep.is_true(self, bodies)
+  claim sweep.is_true(self, bodies) and identical(sweep.start, old sweep.start)
+
+  spec start = sweep.start
   span = @span_at(record)
   @record_count -= 1
   @dead_fields += span.size
   @vacate(record, edit sweep)
   for position in span.start..span.start + span.size {
+    invariant sweep.is_true(self, bodies) and identical(sweep.start, start)
+
     slot = @fields[position]
     if slot == no_slot { continue }
     @drop_hold(slot)
-    @consider(slot, edit sweep, on_freed)
+    @consider(slot, edit sweep, edit bodies)
   }
 }
 
 inline fn Objects.vacate(edit self, slot: Slot, edit sweep: Sweep) {
+  claim slot < old @objects.size and @places() == (old self).places().with_item_at(slot, none)
+  claim @has_only_freed(old self) and identical(@supply, old @supply)
+  claim every other: Slot {
+    sweep.freed.has(other) == ((old sweep).freed.has(other) or other == slot)
+  }
+
+  claim identical(sweep.start, old sweep.start)
+
   edit object = @objects[slot]
   if object.detail == max_detail { @wide_details.swap_remove(slot) }
   object.vacate()
@@ -90,6 +161,11 @@ inline fn Objects.vacate(edit self, slot: Slot, edit sweep: Sweep) {
 }
 
 fn Objects.advance_generation(edit self, slot: Slot) {
+  claim @generation(slot) == (old self).generation(slot) + 1
+  claim every other: Slot {
+    other == slot or @generation(other) == (old self).generation(other)
+  }
+
   generation = @ref_to(slot).generation + 1
   @set_generation(slot, generation)
   if generation == last_generation { @retired.add(slot) }
@@ -97,9 +173,15 @@ fn Objects.advance_generation(edit self, slot: Slot) {
 
 // This is trial deletion. It takes away the holds that the doubtful records, and those that they
 // lead to, have on each other. Any that's still held is alive, along with all that it leads to.
-fn Objects.free_cycles(edit self, edit sweep: Sweep, on_freed: fn(Place)) {
+fn Objects.free_cycles(edit self, edit sweep: Sweep, edit bodies: Bodies) {
+  proved require sweep.is_true(self, bodies)
+  claim sweep.is_true(self, bodies) and identical(sweep.start, old sweep.start)
+
+  spec (before, start) = (self, sweep.start)
   var on_trial = SlotSet.new(), tried = List<Slot>(), to_visit = sweep.doubtful_records.take()
   while to_visit.pop() is some(record) {
+    invariant @is_like(before)
+
     if not @is_record(record) or @kept.has(record) or not on_trial.add(record) { continue }
     tried.push(record)
     @each_inner_record(record, (edit objects, inner) => {
@@ -109,8 +191,12 @@ fn Objects.free_cycles(edit self, edit sweep: Sweep, on_freed: fn(Place)) {
   }
 
   for candidate in tried {
+    invariant @is_like(before)
+
     if @objects[candidate].is_held() { to_visit.push(candidate) }
     while to_visit.pop() is some(record) {
+      invariant @is_like(before)
+
       if not on_trial.remove(record) { continue }
       @each_inner_record(record, (edit objects, inner) => {
         objects.hold(inner)
@@ -122,12 +208,14 @@ fn Objects.free_cycles(edit self, edit sweep: Sweep, on_freed: fn(Place)) {
   // The dead records' holds on other records are gone already, so just their strings are left.
   tried.retain(record => on_trial.has(record))
   for record in tried {
+    invariant sweep.is_true(self, bodies) and identical(sweep.start, start)
+
     span = @span_at(record)
     for edit slot in @fields[span.start..span.start + span.size] {
       if slot != no_slot and not @objects[slot].is_string() { slot = no_slot }
     }
 
-    @free_record(record, edit sweep, on_freed)
+    @free_record(record, edit sweep, edit bodies)
   }
 }
 

@@ -64,6 +64,8 @@ pub inline fn Objects.is_alive(self, ref: Ref) -> Bool {
 }
 
 inline fn Objects.ref_to(self, slot: Slot) -> Ref {
+  claim result.slot == slot and result.generation == @generation(slot)
+
   var generation = u32(@objects[slot].low_generation)
   if slot < @high_generations.size { generation |= @high_generations[slot] }
   Ref { slot, generation }

@@ -4,11 +4,12 @@ import ./object { hold_batch }
 
 fn Objects.add_numbered(edit self, number: u32) -> Ref { @add_string(0, () => :own(number)) }
 
-// Returns the numbers of the strings that were freed.
+// Returns the numbers of the strings that were freed. A string's number is its body's id.
 fn Objects.collect_numbers(edit self) -> List<u32> {
-  var freed = List<u32>()
-  @collect(place => if place is :own(number) { freed.push(number) })
-  freed
+  var bodies = Bodies.new()
+  numbers = List.filled_by(4, _ => bodies.seal(bodies.add(0, "text"), hash: 0))
+  @collect(edit bodies)
+  numbers.filter(number => not bodies.is_live(number))
 }
 
 test "a cycle lives while it has a root, and no longer" {
@@ -212,7 +213,7 @@ fn audit_run(steps: [Step]) {
       :release(a) => objects.release(picks[a]) catch :not_kept {}
       :collect => {
         reachable = objects.reachable(alive)
-        objects.collect(place => bodies.remove(place))
+        objects.collect(edit bodies)
         alive.retain(ref => objects.is_alive(ref))
         expect alive == reachable
       }

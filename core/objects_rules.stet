@@ -21,7 +21,11 @@ pub spec fn slot_in(ref: Ref) -> Slot { ref.slot }
 
 // Says whether a Ref's object has been freed, which is for good.
 pub spec fn Objects.is_collected(self, ref: Ref) -> Bool {
-  ref.slot < @objects.size and ref.generation < @ref_to(ref.slot).generation
+  ref.slot < @objects.size and ref.generation < @generation(ref.slot)
+}
+
+spec fn Objects.generation(self, slot: Slot) -> Int {
+  (@objects.get(slot)?.low_generation else 0) + (@high_generations.get(slot) else 0)
 }
 
 // Says whether a slot has been filled since the last collection.
@@ -43,6 +47,15 @@ pub spec fn Objects.has_added(self, before: Objects, added: Ref) -> Bool {
       @is_alive(ref) == (before.is_alive(ref) or ref == added)
         and (@is_collected(ref) or not before.is_collected(ref))
     }
+}
+
+// Some objects may have been freed, and none has been made or brought back.
+pub spec fn Objects.has_only_freed(self, before: Objects) -> Bool {
+  every ref: Ref {
+    (before.is_alive(ref) or not @is_alive(ref))
+      and (@is_collected(ref) or not before.is_collected(ref))
+      and (@is_alive(ref) or @is_collected(ref) or not before.is_alive(ref))
+  }
 }
 
 // No string has been made, moved or freed, though there may be another slot.
