@@ -131,7 +131,6 @@ pub fn Collector.collect(edit self) -> ignorable Size {
   claim result <= old @sharing.options.budget
 
   changes = @objects.collect(edit @bodies)
-  @sharing.matcher.forget_dead(edit @bodies)
   @sharing.age_survivors(changes, @objects, edit @bodies)
   work = @deduplicate(@sharing.options.budget)
   if @bodies.is_worth_compacting(@objects.slot_count()) { @objects.compact_strings(edit @bodies) }

@@ -14,9 +14,13 @@ pub const key_size = 40
 pub type Key = u64
 
 pub type Guesses { entries: List<BodyId> } where entries.size > 0
+  claim every pub method { @size() == (old self).size() }
+
+pub spec fn Guesses.size(self) -> Int { @entries.size }
 
 pub fn Guesses.new(size: Size) -> Guesses {
   require size > 0
+  claim result.size() == size
 
   Guesses { entries: List.filled(size, no_body) }
 }

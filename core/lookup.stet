@@ -20,6 +20,8 @@ pub type Lookup { tags: List<u16>, bodies: List<BodyId>, credits: List<u8>, hand
   where bodies.size >= ways and tags.size == bodies.size and credits.size == bodies.size
   claim every pub method { @bodies.size == old @bodies.size }
 
+pub spec fn Lookup.size(self) -> Int { @bodies.size }
+
 pub data Candidate { way: Way, body: BodyId }
 
 pub fn Lookup.new(capacity: Capacity) -> Lookup {

@@ -7,7 +7,7 @@
 import xxh
 
 import ./bodies { Bodies, BodyId, no_body }
-import ./guesses { Guesses }
+import ./guesses { Guesses, Key }
 import ./lookup { Capacity, Lookup, ways }
 
 // `unique` means that the table has no equal body, and gives the hash to list these bytes under.
@@ -27,9 +27,16 @@ fn Progress.position(self) -> Size {
 // The earlier ways are ruled out, and the first `equal_bytes` of this way's body have matched.
 type Comparison { hash: u64, way: Size = 0, equal_bytes: Size = 0 }
 
-pub type Matcher { lookup: Lookup, pub guesses: Guesses, progress: Progress = :unstarted }
+pub type Matcher { lookup: Lookup, pub readonly guesses: Guesses, progress: Progress = :unstarted }
+  claim @guesses.size() == @lookup.size()
+  claim every method { @capacity() == (old self).capacity() }
+
+// How many entries the table has, and so how many guesses there are.
+pub spec fn Matcher.capacity(self) -> Int { @lookup.size() }
 
 pub fn Matcher.new(capacity: Capacity) -> Matcher {
+  claim result.capacity() == capacity
+
   Matcher { lookup: Lookup.new(capacity), guesses: Guesses.new(capacity) }
 }
 
@@ -103,6 +110,8 @@ pub inline fn Matcher.prefetch(self, bodies: Bodies, guess: BodyId) {
 
 // Lists the sealed body of the bytes that the last search found to be unique.
 pub fn Matcher.list(edit self, hash: u64, body: BodyId) { @lookup.insert(hash, body) }
+
+pub fn Matcher.remember(edit self, key: Key, body: BodyId) { @guesses.put(key, body) }
 
 // If a comparison is paused, the bytes that it has passed are still equal.
 pub spec fn Matcher.can_resume(self, bodies: Bodies, bytes: [u8]) -> Bool {

@@ -20,7 +20,7 @@ type Cohort { collections_before: Size, groups: List<Group> }
 
 pub type Sharing {
   pub readonly options: Options,
-  pub matcher: Matcher,
+  pub readonly matcher: Matcher,
   pub sites: Sites,
   collections: Size = 0,
   edited: SlotLog = SlotLog.new(),  // The strings that were edited since the last collection.
@@ -34,8 +34,13 @@ pub type Sharing {
 
   paused: Job? = none,
 }
+  // The table and its guesses are always the size that was chosen.
+  claim @matcher.capacity() == @options.table_capacity
+  claim every method { @options == old @options }
 
 pub fn Sharing.new(options: Options) -> Sharing {
+  claim result.options == options
+
   Sharing {
     options,
     matcher: Matcher.new(options.table_capacity),
@@ -60,6 +65,7 @@ pub fn Sharing.is_waiting(self, slot: Slot) -> Bool {
 
 // Call this once in each collection, after the sweep.
 pub fn Sharing.age_survivors(edit self, changes: Changes, objects: Objects, edit bodies: Bodies) {
+  @matcher.forget_dead(edit bodies)
   if @paused is some(job) and not objects.is_string(job.slot) { @abandon() }
 
   for group in changes.made { @edited.add_group(group) }
@@ -167,14 +173,14 @@ fn Sharing.examine_next(
       return
     }
     :equal(body) => {
-      if ahead.key_of_miss(job.slot) is some(key) { @matcher.guesses.put(key, body) }
+      if ahead.key_of_miss(job.slot) is some(key) { @matcher.remember(key, body) }
       objects.set_place(job.slot, bodies.join(place, body), site)
     }
     :unique(hash) => if bodies.has_room() {
       body = bodies.seal(place, hash)
       objects.set_place(job.slot, :own(body), site)
       @matcher.list(hash, body)
-      if ahead.key_of_miss(job.slot) is some(key) { @matcher.guesses.put(key, body) }
+      if ahead.key_of_miss(job.slot) is some(key) { @matcher.remember(key, body) }
     }
   }
 
