@@ -116,10 +116,17 @@ fn evict(edit credits: [u8], edit hand: Way) -> Way {
 
 // Forgets a body, if it's still listed. No other entry changes its place.
 pub fn Lookup.remove(edit self, hash: u64, body: BodyId) {
+  claim @has_only_forgotten(old self)
+
   first = @first_position(hash)
   for edit listed in @bodies[first..first + ways] {
     if listed == body { listed = no_body }
   }
+}
+
+pub spec fn Lookup.has_only_forgotten(self, before: Lookup) -> Bool {
+  @tags == before.tags
+    and every at in 0..@bodies.size { @bodies[at] == before.bodies[at] or @bodies[at] == no_body }
 }
 
 pub fn Lookup.count(self, is_counted: fn(BodyId) -> Bool) -> Int {

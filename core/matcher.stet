@@ -35,7 +35,7 @@ pub type Matcher { lookup: Lookup, pub readonly guesses: Guesses, progress: Prog
 pub spec fn Matcher.capacity(self) -> Int { @lookup.size() }
 
 pub fn Matcher.new(capacity: Capacity) -> Matcher {
-  claim result.capacity() == capacity
+  claim result.capacity() == capacity and result.is_idle()
 
   Matcher { lookup: Lookup.new(capacity), guesses: Guesses.new(capacity) }
 }
@@ -45,13 +45,13 @@ pub fn Matcher.new(capacity: Capacity) -> Matcher {
 pub fn Matcher.search(edit self, bodies: Bodies, bytes: [u8], edit budget: Size) -> Outcome {
   require @progress.position() <= bytes.size
   claim budget <= old budget
-  claim if result is :paused { budget == 0 }
+  claim if result is :paused { budget == 0 } else { @is_idle() }
 
   // Only a live body with identical bytes is called equal, however the hashes collide.
   claim if (old self).can_resume(bodies, bytes) {
     @can_resume(bodies, bytes)
       and if result is :equal(other) {
-        bodies.is_live(other) and bodies.bytes(:own(other)) == bytes
+        bodies.is_shareable(other) and bodies.bytes(:own(other)) == bytes
       }
   }
 
@@ -66,7 +66,8 @@ pub fn Matcher.search(edit self, bodies: Bodies, bytes: [u8], edit budget: Size)
     invariant if (old self).can_resume(bodies, bytes) { comparison.is_true(@lookup, bodies, bytes) }
 
     start = if candidate.way == comparison.way { comparison.equal_bytes } else { 0 }
-    if bodies.is_live(candidate.body) and bodies.size_of(:own(candidate.body)) == bytes.size {
+    if bodies.hash_of(candidate.body) is not none
+        and bodies.size_of(:own(candidate.body)) == bytes.size {
       end = min(bytes.size, start + budget)
       budget -= end - start
       if bytes[start..end] == bodies.bytes(:own(candidate.body))[start..end] {
@@ -89,7 +90,9 @@ pub fn Matcher.search(edit self, bodies: Bodies, bytes: [u8], edit budget: Size)
 // Returns true only if a search for these bytes would hash them, compare them with this body alone,
 // and match it. It then has that search's effect, though it has only compared them.
 pub inline fn Matcher.confirm(edit self, bodies: Bodies, bytes: [u8], guess: BodyId) -> Bool {
-  claim if result { bodies.is_live(guess) and bodies.bytes(:own(guess)) == bytes }
+  claim if result {
+    bodies.is_shareable(guess) and bodies.bytes(:own(guess)) == bytes
+  }
 
   hash = bodies.hash_of(guess) else return false
   first = @lookup.candidate(hash, 0) else return false
@@ -113,6 +116,8 @@ pub fn Matcher.list(edit self, hash: u64, body: BodyId) { @lookup.insert(hash, b
 
 pub fn Matcher.remember(edit self, key: Key, body: BodyId) { @guesses.put(key, body) }
 
+pub spec fn Matcher.is_idle(self) -> Bool { @progress is :unstarted }
+
 // If a comparison is paused, the bytes that it has passed are still equal.
 pub spec fn Matcher.can_resume(self, bodies: Bodies, bytes: [u8]) -> Bool {
   :comparing(paused) = @progress else return true
@@ -122,8 +127,27 @@ pub spec fn Matcher.can_resume(self, bodies: Bodies, bytes: [u8]) -> Bool {
 spec fn Comparison.is_true(self, lookup: Lookup, bodies: Bodies, bytes: [u8]) -> Bool {
   if @equal_bytes == 0 or @way >= ways or not lookup.may_hold(@hash, @way) { return true }
   other = lookup.body_at(@hash, @way)
-  if not bodies.is_live(other) { return true }
+  if not bodies.is_shareable(other) { return true }
   bodies.bytes(:own(other)).first_items(@equal_bytes) == bytes.first_items(@equal_bytes)
+}
+
+// Nothing has changed but that the table may have forgotten some bodies.
+pub spec fn Matcher.has_only_forgotten(self, before: Matcher) -> Bool {
+  identical(@progress, before.progress) and @lookup.has_only_forgotten(before.lookup)
+}
+
+// What a paused search has compared stays true when bodies die, are forgotten, or have their ids
+// reused.
+pub proof fn pause_is_safe(
+  before: Matcher,
+  bodies_before: Bodies,
+  after: Matcher,
+  bodies: Bodies,
+  bytes: [u8],
+) {
+  require before.can_resume(bodies_before, bytes)
+  require after.has_only_forgotten(before), bodies.seals_nothing(bodies_before)
+  claim after.can_resume(bodies, bytes)
 }
 
 // Returns none if the budget ran out first.
@@ -147,7 +171,15 @@ pub fn Matcher.abandon(edit self) { @progress = :unstarted }
 
 // A search skips dead bodies anyway. This frees their entries and their ids for others.
 pub fn Matcher.forget_dead(edit self, edit bodies: Bodies) {
-  bodies.reuse_dead((body, hash) => @lookup.remove(hash, body))
+  claim @has_only_forgotten(old self)
+  claim bodies.follows(old bodies, from: none, to: none) and bodies.seals_nothing(old bodies)
+
+  spec before = self
+  bodies.reuse_dead((body, hash) => {
+    invariant @has_only_forgotten(before)
+
+    @lookup.remove(hash, body)
+  })
 }
 
 // Returns how many live bodies the table lists.
