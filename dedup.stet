@@ -3,9 +3,9 @@
 
 pub module
 
-import ./core/bodies { Bodies, Place }
+import ./core/bodies { Bodies, Place, others_are_kept, vacant_slot_is_served }
 import ./core/lookup
-import ./core/objects { Objects }
+import ./core/objects { Objects, slot_in }
 import ./core/options
 import ./core/problem
 import ./core/report
@@ -35,6 +35,12 @@ pub type Site { id: SiteId }
 pub Site is Equal
 
 pub type Collector { objects: Objects, bodies: Bodies, sharing: Sharing }
+  // Each string's bytes are there, no two overlap unless they share a sealed body, and nothing but
+  // a string keeps a body alive.
+  claim @bodies.serves(@objects.places()) and @bodies.is_settled()
+
+  // What a paused search has compared is still equal.
+  claim @sharing.can_resume(@objects, @bodies)
 
 pub fn Collector.new(options: Options = Options {}) -> Collector {
   Collector { objects: Objects.new(), bodies: Bodies.new(), sharing: Sharing.new(options) }
@@ -50,7 +56,21 @@ pub fn Collector.site(edit self, name: Str) -> Site fails Problem {
 pub fn Collector.new_string(edit self, site: Site, text: Str) -> Ref fails Problem {
   if site.id >= @sharing.sites.states.size { fail :unknown_site }
   if not @bodies.has_room() { fail :full }
-  @objects.add_string(site.id, () => @bodies.add(site.id, text))
+  spec (places, before) = (@objects.places(), @bodies)
+  string = @objects.add_string(site.id, () => @bodies.add(site.id, text))
+  proof {
+    slot = slot_in(string)
+    vacant_slot_is_served(before, places)
+    others_are_kept(
+      before,
+      @bodies,
+      if slot < places.size { places } else { places + [none] },
+      slot,
+      @objects.string_at(slot),
+    )
+  }
+
+  string
 }
 
 // Borrows a string's UTF-8 bytes, in constant time.
@@ -79,7 +99,10 @@ pub fn Collector.splice(edit self, string: Ref, start: Int, end: Int, text: Str)
   if not @bodies.has_room() { fail :full }
 
   site = @objects.site(slot, @bodies.chunks)
-  @objects.set_place(slot, @bodies.splice(place, start, end, text), site)
+  spec before = @bodies
+  edited = @bodies.splice(place, start, end, text)
+  proof others_are_kept(before, @bodies, @objects.places(), slot, edited)
+  @objects.set_place(slot, edited, site)
   @sharing.note_edited(slot)
 }
 
@@ -96,11 +119,13 @@ pub fn Collector.set_text(edit self, string: Ref, text: Str) fails Problem {
 
 // Makes a record, which keeps the objects in its fields alive for as long as it's alive itself.
 pub fn Collector.new_record(edit self, fields: [Ref]) -> Ref fails Problem {
+  proof vacant_slot_is_served(@bodies, @objects.places())
   @objects.add_record(fields)
 }
 
 // Makes a record whose fields are all none.
 pub fn Collector.new_empty_record(edit self, field_count: Size) -> Ref fails Problem {
+  proof vacant_slot_is_served(@bodies, @objects.places())
   @objects.add_empty_record(field_count)
 }
 

@@ -166,6 +166,14 @@ pub proof fn all_are_kept(before: Bodies, after: Bodies, places: [Place?]) {
   unfold after.serves(places)
 }
 
+pub proof fn vacant_slot_is_served(bodies: Bodies, places: [Place?]) {
+  require bodies.serves(places)
+  claim bodies.serves(places + [none])
+
+  unfold bodies.serves(places)
+  unfold bodies.serves(places + [none])
+}
+
 proof fn both_are_counted(places: [Place?], a: Int, b: Int) {
   require 0 <= a < places.size, 0 <= b < places.size
   claim every id: BodyId {

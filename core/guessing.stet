@@ -35,11 +35,26 @@ type Lookahead {
   savings: Size = 0,
 }
 
+// A string that's still queued is where its guess says that it is.
+spec fn Lookahead.is_true(self, queued: SlotSet, objects: Objects) -> Bool {
+  @end <= batch_size and every i in 0..@end {
+    if queued.has(@guesses[i].slot) { @guesses[i].is_true(objects) }
+  }
+}
+
+spec fn Guess.is_true(self, objects: Objects) -> Bool {
+  objects.string_at(@slot) == :packed(@piece)
+}
+
 // Makes guesses for as many of the run's first strings as it can pay for. It stops at one that
 // isn't packed, which includes any that has been edited since it was queued.
 fn Lookahead.fill(edit self, run: Run, matcher: Matcher, objects: Objects, bodies: Bodies) {
+  claim @end <= batch_size and every i in 0..@end { @guesses[i].is_true(objects) }
+
   var count: Size = 0, time = 0, unpromised = @savings, key_bytes: Size = 0
   while count < min(run.slots.size, batch_size) and time < run.time_left {
+    invariant count <= batch_size and every i in 0..count { @guesses[i].is_true(objects) }
+
     if run.slots.get(count + object_distance) is some(later) { objects.prefetch(later) }
     piece = objects.piece(run.slots[count]) else break
     size = Int(piece.size)
@@ -86,7 +101,10 @@ fn Sharing.join_run(
   edit bodies: Bodies,
   edit budget: Size,
 ) -> Bool {
-  claim budget <= old budget
+  proved require bodies.serves(objects.places()), ahead.is_true(@queued, objects)
+  claim budget <= old budget and @matcher.is_idle() == (old @matcher).is_idle()
+  claim has_only_shared(objects, bodies, old objects, old bodies)
+    and ahead.is_true(@queued, objects)
 
   run = @sites.current_run()
   first = run.slots.first() else return false
@@ -95,8 +113,12 @@ fn Sharing.join_run(
     if ahead.end == 0 { return false }
   }
 
+  spec (start, start_bodies) = (objects, bodies)
   var count: Size = 0, work: Size = 0, has_missed = false
   for guess in ahead.guesses[ahead.next..ahead.end] {
+    invariant has_only_shared(objects, bodies, start, start_bodies)
+      and ahead.is_true(@queued, objects)
+
     if work >= run.time_left { break }
     size = Int(guess.piece.size)
     cost = 1 + 2 * size
@@ -113,7 +135,7 @@ fn Sharing.join_run(
 
     has_missed = false
     if not @queued.remove(guess.slot) { panic("only a string that has come of age is examined") }
-    objects.set_place(guess.slot, bodies.join(:packed(guess.piece), guess.body), run.site)
+    join(edit objects, edit bodies, guess.slot, :packed(guess.piece), guess.body, run.site)
     ahead.savings += cost
     work += cost
     count += 1

@@ -1,9 +1,9 @@
 // Ages the strings that survive, queues those that are old enough, and points equal ones at one
 // body.
 
-part guessing
+part guessing, sharing_rules
 
-import ./bodies { Bodies, BodyId, no_body }
+import ./bodies { Bodies, BodyId, Place, all_are_kept, no_body, others_are_kept }
 import ./chunks { Piece }
 import ./guesses
 import ./matcher { Matcher }
@@ -65,7 +65,12 @@ pub fn Sharing.is_waiting(self, slot: Slot) -> Bool {
 
 // Call this once in each collection, after the sweep.
 pub fn Sharing.age_survivors(edit self, changes: Changes, objects: Objects, edit bodies: Bodies) {
+  proved require bodies.serves(objects.places()), @can_resume_if_alive(objects, bodies)
+  claim @can_resume(objects, bodies) and has_only_shared(objects, bodies, objects, old bodies)
+
+  spec before = bodies
   @matcher.forget_dead(edit bodies)
+  proof all_are_kept(before, bodies, objects.places())
   if @paused is some(job) and not objects.is_string(job.slot) { @abandon() }
 
   for group in changes.made { @edited.add_group(group) }
@@ -96,6 +101,8 @@ fn Sharing.withdraw(edit self, groups: [Group]) {
 }
 
 fn Sharing.enqueue(edit self, groups: [Group], objects: Objects, edit bodies: Bodies) {
+  claim identical(bodies, old bodies)
+
   if @stale_count > @queued_count {
     @sites.drop_stale((slot, site) => is_queued_at(@queued, objects, bodies, slot, site))
     @stale_count = 0
@@ -134,10 +141,17 @@ fn is_queued_at(
 
 // Examines waiting strings until there are no more, or the budget is 0.
 pub fn Sharing.examine(edit self, edit objects: Objects, edit bodies: Bodies, edit budget: Size) {
+  proved require bodies.serves(objects.places()), bodies.is_settled(), @can_resume(objects, bodies)
   claim budget <= old budget
+  claim has_only_shared(objects, bodies, old objects, old bodies) and @can_resume(objects, bodies)
 
+  spec (start, start_bodies) = (objects, bodies)
   var ahead = Lookahead {}
   while budget > 0 {
+    invariant has_only_shared(objects, bodies, start, start_bodies) and @can_resume(objects, bodies)
+    invariant ahead.is_true(@queued, objects)
+    invariant @paused is none or budget == 0 or ahead.end == 0
+
     if @paused is none {
       if not @sites.find_turn((slot, site) => is_queued_at(@queued, objects, bodies, slot, site)) {
         return
@@ -157,7 +171,11 @@ fn Sharing.examine_next(
   edit bodies: Bodies,
   edit budget: Size,
 ) {
-  claim budget <= old budget
+  proved require bodies.serves(objects.places()), bodies.is_settled(), @can_resume(objects, bodies)
+  proved require ahead.is_true(@queued, objects), @paused is none or ahead.end == 0
+  claim budget <= old budget and (@paused is none or budget == 0)
+  claim has_only_shared(objects, bodies, old objects, old bodies) and @can_resume(objects, bodies)
+  claim ahead.is_true(@queued, objects)
 
   var job = @paused.take() else @next_job(edit ahead, objects, bodies, edit budget) else return
   place = objects.place(job.slot)
@@ -174,17 +192,58 @@ fn Sharing.examine_next(
     }
     :equal(body) => {
       if ahead.key_of_miss(job.slot) is some(key) { @matcher.remember(key, body) }
-      objects.set_place(job.slot, bodies.join(place, body), site)
+      join(edit objects, edit bodies, job.slot, place, body, site)
     }
     :unique(hash) => if bodies.has_room() {
-      body = bodies.seal(place, hash)
-      objects.set_place(job.slot, :own(body), site)
+      body = seal(edit objects, edit bodies, job.slot, place, hash, site)
       @matcher.list(hash, body)
       if ahead.key_of_miss(job.slot) is some(key) { @matcher.remember(key, body) }
     }
   }
 
   @sites.learn(outcome is :equal(_), job.bytes_read)
+}
+
+// Points a string at a body in place of its own bytes.
+inline fn join(
+  edit objects: Objects,
+  edit bodies: Bodies,
+  slot: Slot,
+  place: Place,
+  body: BodyId,
+  site: SiteId,
+) {
+  proved require bodies.serves(objects.places()), objects.string_at(slot) == place
+  claim objects.places() == (old objects).places().with_item_at(slot, :joined(body))
+  claim has_only_shared(objects, bodies, old objects, old bodies)
+
+  // A string only ever joins a body whose bytes are identical to its own.
+  proved require bodies.is_shareable(body) and bodies.bytes(:own(body)) == bodies.bytes(place)
+
+  spec before = bodies
+  joined = bodies.join(place, body)
+  proof others_are_kept(before, bodies, objects.places(), slot, joined)
+  objects.set_place(slot, joined, site)
+}
+
+// Gives a string a body that others may join.
+inline fn seal(
+  edit objects: Objects,
+  edit bodies: Bodies,
+  slot: Slot,
+  place: Place,
+  hash: u64,
+  site: SiteId,
+) -> BodyId {
+  proved require bodies.serves(objects.places()), objects.string_at(slot) == place
+  claim objects.places() == (old objects).places().with_item_at(slot, :own(result))
+  claim has_only_shared(objects, bodies, old objects, old bodies)
+
+  spec before = bodies
+  body = bodies.seal(place, hash)
+  proof others_are_kept(before, bodies, objects.places(), slot, :own(body))
+  objects.set_place(slot, :own(body), site)
+  body
 }
 
 // Returns none if the string that it takes has been edited, or the work or the budget runs out.
@@ -196,6 +255,9 @@ inline fn Sharing.next_job(
   edit budget: Size,
 ) -> Job? {
   claim budget <= old budget
+  claim every slot: Slot {
+    if @queued.has(slot) { (old @queued).has(slot) and result?.slot != slot }
+  }
 
   slot = try @sites.next(
     edit budget,
