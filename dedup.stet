@@ -42,6 +42,50 @@ pub type Collector { objects: Objects, bodies: Bodies, sharing: Sharing }
   // What a paused search has compared is still equal.
   claim @sharing.can_resume(@objects, @bodies)
 
+  // Only these calls change what a Ref reads, and each says how. Sharing never does.
+  claim every pub method except [new_string, splice, append, set_text, collect] {
+    every ref: Ref { @text_of(ref) == (old self).text_of(ref) }
+  }
+
+  // Only a collection frees an object, and its Ref then never leads to another.
+  claim every pub method except [collect] {
+    every ref: Ref {
+      if (old self).is_alive(ref) { @is_alive(ref) }
+    }
+  }
+
+  claim every pub method {
+    every ref: Ref {
+      if (old self).is_collected(ref) { @is_collected(ref) and not @is_alive(ref) }
+    }
+  }
+
+  // A call that's refused changes no text, and makes no object.
+  claim every pub method except [collect, deduplicate] {
+    every ref: Ref {
+      if fails {
+        @text_of(ref) == (old self).text_of(ref) and @is_alive(ref) == (old self).is_alive(ref)
+      }
+    }
+  }
+
+// What a Ref reads, which is none unless it's a live string.
+pub spec fn Collector.text_of(self, ref: Ref) -> [u8]? {
+  if @is_alive(ref) { @objects.text_at(@bodies, slot_in(ref)) } else { none }
+}
+
+pub spec fn Collector.is_collected(self, ref: Ref) -> Bool { @objects.is_collected(ref) }
+
+// Says whether a Ref is unlike that of any object that's alive or has been collected.
+pub spec fn Collector.is_unused(self, ref: Ref) -> Bool {
+  not @is_alive(ref) and not @is_collected(ref)
+}
+
+// Says whether all the strings but one read as they did.
+pub spec fn Collector.keeps_others(self, before: Collector, string: Ref) -> Bool {
+  every other: Ref { other == string or @text_of(other) == before.text_of(other) }
+}
+
 pub fn Collector.new(options: Options = Options {}) -> Collector {
   Collector { objects: Objects.new(), bodies: Bodies.new(), sharing: Sharing.new(options) }
 }
@@ -54,6 +98,12 @@ pub fn Collector.site(edit self, name: Str) -> Site fails Problem {
 
 // Makes a string. Like any object, it lasts until a collection finds that no root leads to it.
 pub fn Collector.new_string(edit self, site: Site, text: Str) -> Ref fails Problem {
+  claim if succeeds {
+    (old self).is_unused(result)
+      and @text_of(result) == text.bytes
+      and @keeps_others(old self, result)
+  }
+
   if site.id >= @sharing.sites.states.size { fail :unknown_site }
   if not @bodies.has_room() { fail :full }
   spec (places, before) = (@objects.places(), @bodies)
@@ -74,13 +124,23 @@ pub fn Collector.new_string(edit self, site: Site, text: Str) -> Ref fails Probl
 }
 
 // Borrows a string's UTF-8 bytes, in constant time.
-pub fn Collector.bytes(self, string: Ref) -> [u8] fails Problem { @bodies.bytes(@place_of(string)) }
+pub fn Collector.bytes(self, string: Ref) -> [u8] fails Problem {
+  claim if succeeds { @text_of(string) == result } else { @text_of(string) is none }
+
+  @bodies.bytes(@place_of(string))
+}
 
 // Borrows a string's text, in constant time.
-pub fn Collector.text(self, string: Ref) -> Str fails Problem { @bodies.text(@place_of(string)) }
+pub fn Collector.text(self, string: Ref) -> Str fails Problem {
+  claim if succeeds { @text_of(string) == result.bytes } else { @text_of(string) is none }
+
+  @bodies.text(@place_of(string))
+}
 
 // Says whether two strings' bytes are in the same memory.
 pub fn Collector.shares_body(self, a: Ref, b: Ref) -> Bool fails Problem {
+  claim if succeeds and result { @text_of(a) == @text_of(b) }
+
   @place_of(a).is_same_memory(@place_of(b))
 }
 
@@ -91,6 +151,19 @@ fn Collector.place_of(self, string: Ref) -> Place fails Problem {
 // Replaces the bytes from `start` up to `end` with `text`. Neither may be inside a character.
 // The string stops sharing its body, and its age starts again.
 pub fn Collector.splice(edit self, string: Ref, start: Int, end: Int, text: Str) fails Problem {
+  claim if (old self).text_of(string) is some(was) and 0 <= start <= end <= was.size {
+    if succeeds {
+      @text_of(string) == was[..start] + text.bytes + was[end..]
+    } else {
+      fails :splits_character or fails :full
+    }
+  } else {
+    fails
+  }
+
+  // Editing one string never changes another.
+  claim @keeps_others(old self, string)
+
   slot = @objects.string_slot(string)
   place = @objects.place(slot)
   bytes = @bodies.bytes(place)
@@ -109,22 +182,35 @@ pub fn Collector.splice(edit self, string: Ref, start: Int, end: Int, text: Str)
 fn is_inside_character(utf8: [u8], at: Size) -> Bool { utf8.get(at) is some(0x80..=0xbf) }
 
 pub fn Collector.append(edit self, string: Ref, text: Str) fails Problem {
+  claim if succeeds and (old self).text_of(string) is some(was) {
+    @text_of(string) == was + text.bytes
+  }
+
+  claim @keeps_others(old self, string)
+
   size = @bytes(string).size
   @splice(string, size, size, text)
 }
 
 pub fn Collector.set_text(edit self, string: Ref, text: Str) fails Problem {
+  claim if succeeds { @text_of(string) == text.bytes }
+  claim @keeps_others(old self, string)
+
   @splice(string, 0, @bytes(string).size, text)
 }
 
 // Makes a record, which keeps the objects in its fields alive for as long as it's alive itself.
 pub fn Collector.new_record(edit self, fields: [Ref]) -> Ref fails Problem {
+  claim if succeeds { (old self).is_unused(result) and @is_alive(result) }
+
   proof vacant_slot_is_served(@bodies, @objects.places())
   @objects.add_record(fields)
 }
 
 // Makes a record whose fields are all none.
 pub fn Collector.new_empty_record(edit self, field_count: Size) -> Ref fails Problem {
+  claim if succeeds { (old self).is_unused(result) and @is_alive(result) }
+
   proof vacant_slot_is_served(@bodies, @objects.places())
   @objects.add_empty_record(field_count)
 }
@@ -154,6 +240,15 @@ pub fn Collector.is_alive(self, object: Ref) -> Bool { @objects.is_alive(object)
 // Returns the work that it spent on deduplicating.
 pub fn Collector.collect(edit self) -> ignorable Size {
   claim result <= old @sharing.options.budget
+
+  // Whatever it frees, shares or moves, each string that survives reads as it did.
+  claim every ref: Ref {
+    if @is_alive(ref) {
+      (old self).is_alive(ref) and @text_of(ref) == (old self).text_of(ref)
+    } else {
+      @is_collected(ref) or not (old self).is_alive(ref)
+    }
+  }
 
   changes = @objects.collect(edit @bodies)
   @sharing.age_survivors(changes, @objects, edit @bodies)

@@ -52,9 +52,11 @@ pub spec fn Objects.has_added(self, before: Objects, added: Ref) -> Bool {
 // Some objects may have been freed, and none has been made or brought back.
 pub spec fn Objects.has_only_freed(self, before: Objects) -> Bool {
   every ref: Ref {
-    (before.is_alive(ref) or not @is_alive(ref))
-      and (@is_collected(ref) or not before.is_collected(ref))
-      and (@is_alive(ref) or @is_collected(ref) or not before.is_alive(ref))
+    if @is_alive(ref) {
+      before.is_alive(ref) and @string_at(ref.slot) == before.string_at(ref.slot)
+    } else {
+      @is_collected(ref) or not (before.is_alive(ref) or before.is_collected(ref))
+    }
   }
 }
 
