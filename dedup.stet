@@ -3,7 +3,9 @@
 
 pub module
 
-import ./core/bodies { Bodies, Place, others_are_kept, vacant_slot_is_served }
+import ./core/bodies {
+  Bodies, Place, only_sealed_is_shared, others_are_kept, vacant_slot_is_served,
+}
 import ./core/lookup
 import ./core/objects { Objects, slot_in }
 import ./core/options
@@ -42,9 +44,15 @@ pub type Collector { objects: Objects, bodies: Bodies, sharing: Sharing }
   // What a paused search has compared is still equal.
   claim @sharing.can_resume(@objects, @bodies)
 
+  // A string that's too young is never compared, and its body is never one that others are
+  // compared with.
+  claim @sharing.keeps_young_out(@objects, @bodies)
+
   // Only these calls change what a Ref reads, and each says how. Sharing never does.
   claim every pub method except [new_string, splice, append, set_text, collect] {
-    every ref: Ref { @text_of(ref) == (old self).text_of(ref) }
+    every ref: Ref {
+      @text_of(ref) == (old self).text_of(ref) and @age_of(ref) == (old self).age_of(ref)
+    }
   }
 
   // Only a collection frees an object, and its Ref then never leads to another.
@@ -74,6 +82,9 @@ pub spec fn Collector.text_of(self, ref: Ref) -> [u8]? {
   if @is_alive(ref) { @objects.text_at(@bodies, slot_in(ref)) } else { none }
 }
 
+// How many collections a live string has survived since it was made or last edited.
+pub spec fn Collector.age_of(self, string: Ref) -> Int { @sharing.ages.age_of(slot_in(string)) }
+
 pub spec fn Collector.is_collected(self, ref: Ref) -> Bool { @objects.is_collected(ref) }
 
 // Says whether a Ref is unlike that of any object that's alive or has been collected.
@@ -81,9 +92,14 @@ pub spec fn Collector.is_unused(self, ref: Ref) -> Bool {
   not @is_alive(ref) and not @is_collected(ref)
 }
 
-// Says whether all the strings but one read as they did.
+// Says whether all the strings but one read as they did, and are as old as they were.
 pub spec fn Collector.keeps_others(self, before: Collector, string: Ref) -> Bool {
-  every other: Ref { other == string or @text_of(other) == before.text_of(other) }
+  every other: Ref {
+    if other != string {
+      @text_of(other) == before.text_of(other)
+        and (@text_of(other) is none or @age_of(other) == before.age_of(other))
+    }
+  }
 }
 
 pub fn Collector.new(options: Options = Options {}) -> Collector {
@@ -104,10 +120,13 @@ pub fn Collector.new_string(edit self, site: Site, text: Str) -> Ref fails Probl
       and @keeps_others(old self, result)
   }
 
+  claim if succeeds { @age_of(result) == 0 }
+
   if site.id >= @sharing.sites.states.size { fail :unknown_site }
   if not @bodies.has_room() { fail :full }
   spec (places, before) = (@objects.places(), @bodies)
   string = @objects.add_string(site.id, () => @bodies.add(site.id, text))
+  @sharing.note_made(slot_in(string))
   proof {
     slot = slot_in(string)
     vacant_slot_is_served(before, places)
@@ -140,6 +159,11 @@ pub fn Collector.text(self, string: Ref) -> Str fails Problem {
 // Says whether two strings' bytes are in the same memory.
 pub fn Collector.shares_body(self, a: Ref, b: Ref) -> Bool fails Problem {
   claim if succeeds and result { @text_of(a) == @text_of(b) }
+  claim if succeeds and result and a != b { @age_of(a) >= @sharing.options.min_age }
+
+  proof if @text_of(a) is not none and @text_of(b) is not none {
+    only_sealed_is_shared(@bodies, @objects.places(), slot_in(a), slot_in(b))
+  }
 
   @place_of(a).is_same_memory(@place_of(b))
 }
@@ -153,7 +177,7 @@ fn Collector.place_of(self, string: Ref) -> Place fails Problem {
 pub fn Collector.splice(edit self, string: Ref, start: Int, end: Int, text: Str) fails Problem {
   claim if (old self).text_of(string) is some(was) and 0 <= start <= end <= was.size {
     if succeeds {
-      @text_of(string) == was[..start] + text.bytes + was[end..]
+      @text_of(string) == was[..start] + text.bytes + was[end..] and @age_of(string) == 0
     } else {
       fails :splits_character or fails :full
     }
@@ -240,6 +264,8 @@ pub fn Collector.is_alive(self, object: Ref) -> Bool { @objects.is_alive(object)
 // Returns the work that it spent on deduplicating.
 pub fn Collector.collect(edit self) -> ignorable Size {
   claim result <= old @sharing.options.budget
+
+  claim every ref: Ref { @age_of(ref) == (old self).age_of(ref) + 1 }
 
   // Whatever it frees, shares or moves, each string that survives reads as it did.
   claim every ref: Ref {

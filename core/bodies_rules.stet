@@ -166,6 +166,18 @@ pub proof fn all_are_kept(before: Bodies, after: Bodies, places: [Place?]) {
   unfold after.serves(places)
 }
 
+// Two strings' bytes never overlap, unless they share a body that can no longer be edited.
+pub proof fn only_sealed_is_shared(bodies: Bodies, places: [Place?], a: Int, b: Int) {
+  require bodies.serves(places), 0 <= a < places.size, 0 <= b < places.size
+  claim if a != b and places[a] is some(first) and places[b] is some(second) {
+    not pieces_overlap(first, second)
+      and (bodies.is_sealed(first) or not first.is_same_memory(second))
+  }
+
+  unfold bodies.serves(places)
+  both_are_counted(places, a, b)
+}
+
 pub proof fn vacant_slot_is_served(bodies: Bodies, places: [Place?]) {
   require bodies.serves(places)
   claim bodies.serves(places + [none])

@@ -46,14 +46,23 @@ spec fn Guess.is_true(self, objects: Objects) -> Bool {
   objects.string_at(@slot) == :packed(@piece)
 }
 
+inline fn Guess.bytes(self, ages: Ages, objects: Objects, bodies: Bodies) -> [u8] {
+  proved require @is_true(objects) and ages.is_old(@slot)
+
+  ages.bytes_to_compare(objects, bodies, @slot, :packed(@piece))
+}
+
 // Makes guesses for as many of the run's first strings as it can pay for. It stops at one that
 // isn't packed, which includes any that has been edited since it was queued.
-fn Lookahead.fill(edit self, run: Run, matcher: Matcher, objects: Objects, bodies: Bodies) {
+fn Lookahead.fill(edit self, run: Run, sharing: Sharing, objects: Objects, bodies: Bodies) {
+  proved require sharing.keeps_young_out(objects, bodies)
   claim @end <= batch_size and every i in 0..@end { @guesses[i].is_true(objects) }
 
   var count: Size = 0, time = 0, unpromised = @savings, key_bytes: Size = 0
   while count < min(run.slots.size, batch_size) and time < run.time_left {
-    invariant count <= batch_size and every i in 0..count { @guesses[i].is_true(objects) }
+    invariant count <= batch_size and every i in 0..count {
+      @guesses[i].is_true(objects) and sharing.ages.is_old(@guesses[i].slot)
+    }
 
     if run.slots.get(count + object_distance) is some(later) { objects.prefetch(later) }
     piece = objects.piece(run.slots[count]) else break
@@ -62,6 +71,7 @@ fn Lookahead.fill(edit self, run: Run, matcher: Matcher, objects: Objects, bodie
     reserve = long_string_reserve * Int(size < 2 * guesses.key_size)
     if size < guesses.min_size or unpromised < key_size + size + reserve { break }
 
+    sharing.check_queued(run.slots[count])
     bodies.chunks.prefetch_ends(piece)
     @guesses[count].slot = run.slots[count]
     @guesses[count].piece = piece
@@ -75,16 +85,16 @@ fn Lookahead.fill(edit self, run: Run, matcher: Matcher, objects: Objects, bodie
   (@next, @end) = (0, count)
   edit batch = @guesses[..count]
   for edit guess in batch {
-    guess.key = guesses.key_of(bodies.chunks.bytes(guess.piece))
-    matcher.guesses.prefetch(guess.key)
+    guess.key = guesses.key_of(guess.bytes(sharing.ages, objects, bodies))
+    sharing.matcher.guesses.prefetch(guess.key)
   }
 
   for edit guess in batch {
-    guess.body = matcher.guesses.get(guess.key)
+    guess.body = sharing.matcher.guesses.get(guess.key)
     bodies.prefetch_body(guess.body)
   }
 
-  for guess in batch { matcher.prefetch(bodies, guess.body) }
+  for guess in batch { sharing.matcher.prefetch(bodies, guess.body) }
 }
 
 // Returns a string's key, if its guess was the last to be tried.
@@ -102,6 +112,8 @@ fn Sharing.join_run(
   edit budget: Size,
 ) -> Bool {
   proved require bodies.serves(objects.places()), ahead.is_true(@queued, objects)
+  proved require @keeps_young_out(objects, bodies)
+  claim @keeps_young_out(objects, bodies)
   claim budget <= old budget and @matcher.is_idle() == (old @matcher).is_idle()
   claim has_only_shared(objects, bodies, old objects, old bodies)
     and ahead.is_true(@queued, objects)
@@ -109,7 +121,7 @@ fn Sharing.join_run(
   run = @sites.current_run()
   first = run.slots.first() else return false
   if ahead.next == ahead.end or ahead.guesses[ahead.next].slot != first {
-    ahead.fill(run, @matcher, objects, bodies)
+    ahead.fill(run, self, objects, bodies)
     if ahead.end == 0 { return false }
   }
 
@@ -118,6 +130,8 @@ fn Sharing.join_run(
   for guess in ahead.guesses[ahead.next..ahead.end] {
     invariant has_only_shared(objects, bodies, start, start_bodies)
       and ahead.is_true(@queued, objects)
+
+    invariant @keeps_young_out(objects, bodies)
 
     if work >= run.time_left { break }
     size = Int(guess.piece.size)
@@ -131,10 +145,11 @@ fn Sharing.join_run(
     has_missed = true
     if guess.body == no_body or work + cost > budget { break }
     ahead.savings -= size
-    if not @matcher.confirm(bodies, bodies.chunks.bytes(guess.piece), guess.body) { break }
+    @check_queued(guess.slot)
+    if not @matcher.confirm(bodies, guess.bytes(@ages, objects, bodies), guess.body) { break }
 
     has_missed = false
-    if not @queued.remove(guess.slot) { panic("only a string that has come of age is examined") }
+    @queued.remove(guess.slot)
     join(edit objects, edit bodies, guess.slot, :packed(guess.piece), guess.body, run.site)
     ahead.savings += cost
     work += cost

@@ -19,6 +19,8 @@ pub type Ref { slot: Slot, generation: u32 }
 
 pub Ref is Equal
 
+pub fn slot_in(ref: Ref) -> Slot { ref.slot }
+
 // The part of a generation that doesn't fit in an Object.
 type HighGeneration = u32 where it & 0xff == 0
 

@@ -17,8 +17,6 @@ pub spec fn Objects.is_sealed_at(self, bodies: Bodies, slot: Slot) -> Bool {
   @string_at(slot) is some(place) and bodies.is_sealed(place)
 }
 
-pub spec fn slot_in(ref: Ref) -> Slot { ref.slot }
-
 // Says whether a Ref's object has been freed, which is for good.
 pub spec fn Objects.is_collected(self, ref: Ref) -> Bool {
   ref.slot < @objects.size and ref.generation < @generation(ref.slot)
@@ -51,13 +49,16 @@ pub spec fn Objects.has_added(self, before: Objects, added: Ref) -> Bool {
 
 // Some objects may have been freed, and none has been made or brought back.
 pub spec fn Objects.has_only_freed(self, before: Objects) -> Bool {
-  every ref: Ref {
-    if @is_alive(ref) {
-      before.is_alive(ref) and @string_at(ref.slot) == before.string_at(ref.slot)
-    } else {
-      @is_collected(ref) or not (before.is_alive(ref) or before.is_collected(ref))
+  (every slot: Slot {
+    @string_at(slot) is none or @string_at(slot) == before.string_at(slot)
+  })
+    and every ref: Ref {
+      if @is_alive(ref) {
+        before.is_alive(ref) and @string_at(ref.slot) == before.string_at(ref.slot)
+      } else {
+        @is_collected(ref) or not (before.is_alive(ref) or before.is_collected(ref))
+      }
     }
-  }
 }
 
 // No string has been made, moved or freed, though there may be another slot.

@@ -3,6 +3,7 @@
 
 part guessing, sharing_rules
 
+import ./ages { Ages }
 import ./bodies { Bodies, BodyId, Place, all_are_kept, no_body, others_are_kept }
 import ./chunks { Piece }
 import ./guesses
@@ -17,12 +18,13 @@ type Job { slot: Slot, bytes_read: Size = 0 }
 
 // The objects that were made or edited between two collections, and not edited or freed since.
 type Cohort { collections_before: Size, groups: List<Group> }
+  claim slots.is_ascending(@groups)
 
 pub type Sharing {
   pub readonly options: Options,
   pub readonly matcher: Matcher,
   pub sites: Sites,
-  collections: Size = 0,
+  pub readonly ages: Ages,
   edited: SlotLog = SlotLog.new(),  // The strings that were edited since the last collection.
   cohorts: List<Cohort> = [],       // The young strings that have survived one, oldest first.
 
@@ -36,6 +38,7 @@ pub type Sharing {
 }
   // The table and its guesses are always the size that was chosen.
   claim @matcher.capacity() == @options.table_capacity
+  claim @ages.min_age == @options.min_age
   claim every method { @options == old @options }
 
 pub fn Sharing.new(options: Options) -> Sharing {
@@ -45,10 +48,14 @@ pub fn Sharing.new(options: Options) -> Sharing {
     options,
     matcher: Matcher.new(options.table_capacity),
     sites: Sites.new(options.sample_every),
+    ages: Ages.new(options.min_age),
   }
 }
 
+pub inline fn Sharing.note_made(edit self, slot: Slot) { @ages.restart(slot) }
+
 pub fn Sharing.note_edited(edit self, slot: Slot) {
+  @ages.restart(slot)
   @edited.add(slot)
   if @paused?.slot == slot { @abandon() }
 }
@@ -66,33 +73,81 @@ pub fn Sharing.is_waiting(self, slot: Slot) -> Bool {
 // Call this once in each collection, after the sweep.
 pub fn Sharing.age_survivors(edit self, changes: Changes, objects: Objects, edit bodies: Bodies) {
   proved require bodies.serves(objects.places()), @can_resume_if_alive(objects, bodies)
+  proved require @keeps_young_out_after(objects, bodies, changes.made, changes.freed)
+  proved require slots.is_ascending(changes.freed), every slot: Slot { not objects.is_new(slot) }
   claim @can_resume(objects, bodies) and has_only_shared(objects, bodies, objects, old bodies)
+  claim @keeps_young_out(objects, bodies)
+  claim every slot: Slot {
+    @ages.age_of(slot) == (old @ages).age_of(slot) + 1 and not @edited.has(slot)
+  }
 
   spec before = bodies
   @matcher.forget_dead(edit bodies)
   proof all_are_kept(before, bodies, objects.places())
   if @paused is some(job) and not objects.is_string(job.slot) { @abandon() }
 
-  for group in changes.made { @edited.add_group(group) }
+  spec edited = @edited
+  for done, group in changes.made {
+    invariant every slot: Slot {
+      @edited.has(slot) == (edited.has(slot) or slots.any_has(changes.made[..done], slot))
+    }
+
+    @edited.add_group(group)
+  }
+
   written = @edited.drain()
   @withdraw(written)
-  @cohorts.push(Cohort { collections_before: @collections, groups: written })
+  @cohorts.push(Cohort { collections_before: @ages.collections, groups: written })
   @withdraw(changes.freed)
   @cohorts.retain(cohort => not cohort.groups.is_empty())
 
-  @collections += 1
+  prove every slot: Slot { not @is_misfiled(slot) }
+
+  @ages.count_collection()
   if @cohorts.first() is some(oldest)
-      and @collections - oldest.collections_before >= @options.min_age {
+      and @ages.collections - oldest.collections_before >= @options.min_age {
     @enqueue(@cohorts.remove(0).groups, objects, edit bodies)
   }
 }
 
 // Takes slots out of the cohorts and the queues.
 fn Sharing.withdraw(edit self, groups: [Group]) {
-  if groups.is_empty() { return }
-  for edit cohort in @cohorts { slots.subtract(edit cohort.groups, groups) }
+  proved require slots.is_ascending(groups)
+  claim every slot: Slot {
+    if @is_misfiled(slot) {
+      (old self).is_misfiled(slot) and not slots.any_has(groups, slot)
+    }
+  }
 
-  count = groups.sum(group => Int(@queued.remove_group(group).count_ones()))
+  claim every slot: Slot {
+    @queued.has(slot) == ((old @queued).has(slot) and not slots.any_has(groups, slot))
+  }
+
+  if groups.is_empty() { return }
+  spec before = self
+  for done, edit cohort in @cohorts {
+    invariant @cohorts.size == before.cohorts.size
+    invariant every i in done..@cohorts.size { @cohorts[i] == before.cohorts[i] }
+    invariant every i in 0..done {
+      @cohorts[i].collections_before == before.cohorts[i].collections_before and every slot: Slot {
+        if slots.any_has(@cohorts[i].groups, slot) {
+          slots.any_has(before.cohorts[i].groups, slot) and not slots.any_has(groups, slot)
+        }
+      }
+    }
+
+    slots.subtract(edit cohort.groups, groups)
+  }
+
+  var count = 0
+  for done, group in groups {
+    invariant every slot: Slot {
+      @queued.has(slot) == (before.queued.has(slot) and not slots.any_has(groups[..done], slot))
+    }
+
+    count += @queued.remove_group(group).count_ones()
+  }
+
   if count > 0 {
     @queued_count -= count
     @stale_count += count
@@ -102,15 +157,33 @@ fn Sharing.withdraw(edit self, groups: [Group]) {
 
 fn Sharing.enqueue(edit self, groups: [Group], objects: Objects, edit bodies: Bodies) {
   claim identical(bodies, old bodies)
+  claim every slot: Slot {
+    if @queued.has(slot) and not (old @queued).has(slot) {
+      slots.any_has(groups, slot) and objects.string_at(slot) is not none
+    }
+  }
 
   if @stale_count > @queued_count {
     @sites.drop_stale((slot, site) => is_queued_at(@queued, objects, bodies, slot, site))
     @stale_count = 0
   }
 
+  spec queued = @queued
   for group in groups {
+    invariant every slot: Slot {
+      if @queued.has(slot) and not queued.has(slot) {
+        slots.any_has(groups, slot) and objects.string_at(slot) is not none
+      }
+    }
+
     var bits: u64 = 0
     group.each(slot => {
+      invariant every added: Slot {
+        if added / 64 == group.index and slots.has_bit(bits, added) {
+          objects.string_at(added) is not none
+        }
+      }
+
       if objects.piece(slot) is some(piece) {
         @sites.push(bodies.chunks.site_of(piece), slot)
       } else {
@@ -124,7 +197,7 @@ fn Sharing.enqueue(edit self, groups: [Group], objects: Objects, edit bodies: Bo
       bits |= slots.bit_of(slot)
     })
 
-    @queued.add_group(Group { index: group.index, bits })
+    @queued.add_group(Group { ..group, bits: group.bits & bits })
     @queued_count += bits.count_ones()
   }
 }
@@ -142,14 +215,15 @@ fn is_queued_at(
 // Examines waiting strings until there are no more, or the budget is 0.
 pub fn Sharing.examine(edit self, edit objects: Objects, edit bodies: Bodies, edit budget: Size) {
   proved require bodies.serves(objects.places()), bodies.is_settled(), @can_resume(objects, bodies)
-  claim budget <= old budget
+  proved require @keeps_young_out(objects, bodies)
+  claim budget <= old budget and @keeps_young_out(objects, bodies)
   claim has_only_shared(objects, bodies, old objects, old bodies) and @can_resume(objects, bodies)
 
   spec (start, start_bodies) = (objects, bodies)
   var ahead = Lookahead {}
   while budget > 0 {
     invariant has_only_shared(objects, bodies, start, start_bodies) and @can_resume(objects, bodies)
-    invariant ahead.is_true(@queued, objects)
+    invariant ahead.is_true(@queued, objects) and @keeps_young_out(objects, bodies)
     invariant @paused is none or budget == 0 or ahead.end == 0
 
     if @paused is none {
@@ -173,14 +247,15 @@ fn Sharing.examine_next(
 ) {
   proved require bodies.serves(objects.places()), bodies.is_settled(), @can_resume(objects, bodies)
   proved require ahead.is_true(@queued, objects), @paused is none or ahead.end == 0
+  proved require @keeps_young_out(objects, bodies)
   claim budget <= old budget and (@paused is none or budget == 0)
   claim has_only_shared(objects, bodies, old objects, old bodies) and @can_resume(objects, bodies)
-  claim ahead.is_true(@queued, objects)
+  claim ahead.is_true(@queued, objects) and @keeps_young_out(objects, bodies)
 
   var job = @paused.take() else @next_job(edit ahead, objects, bodies, edit budget) else return
   place = objects.place(job.slot)
   site = objects.site(job.slot, bodies.chunks)
-  bytes = bodies.bytes(place)
+  bytes = @ages.bytes_to_compare(objects, bodies, job.slot, place)
   budget_before = budget
   outcome = @matcher.search(bodies, bytes, edit budget)
   job.bytes_read += budget_before - budget
@@ -204,6 +279,11 @@ fn Sharing.examine_next(
   @sites.learn(outcome is :equal(_), job.bytes_read)
 }
 
+// The sites' queues are outside the proofs, so each string that comes from one is checked.
+inline fn Sharing.check_queued(self, slot: Slot) {
+  if not @queued.has(slot) { panic("only a string that has come of age is examined") }
+}
+
 // Points a string at a body in place of its own bytes.
 inline fn join(
   edit objects: Objects,
@@ -216,6 +296,7 @@ inline fn join(
   proved require bodies.serves(objects.places()), objects.string_at(slot) == place
   claim objects.places() == (old objects).places().with_item_at(slot, :joined(body))
   claim has_only_shared(objects, bodies, old objects, old bodies)
+  claim seals_only(slot, objects, bodies, old objects, old bodies)
 
   // A string only ever joins a body whose bytes are identical to its own.
   proved require bodies.is_shareable(body) and bodies.bytes(:own(body)) == bodies.bytes(place)
@@ -238,6 +319,7 @@ inline fn seal(
   proved require bodies.serves(objects.places()), objects.string_at(slot) == place
   claim objects.places() == (old objects).places().with_item_at(slot, :own(result))
   claim has_only_shared(objects, bodies, old objects, old bodies)
+  claim seals_only(slot, objects, bodies, old objects, old bodies)
 
   spec before = bodies
   body = bodies.seal(place, hash)
@@ -254,6 +336,7 @@ inline fn Sharing.next_job(
   bodies: Bodies,
   edit budget: Size,
 ) -> Job? {
+  claim if result is some(job) { (old @queued).has(job.slot) and not @edited.has(job.slot) }
   claim budget <= old budget
   claim every slot: Slot {
     if @queued.has(slot) { (old @queued).has(slot) and result?.slot != slot }
@@ -263,7 +346,8 @@ inline fn Sharing.next_job(
     edit budget,
     (queued, site) => is_queued_at(@queued, objects, bodies, queued, site),
   )
-  if not @queued.remove(slot) { panic("only a string that has come of age is examined") }
+  @check_queued(slot)
+  @queued.remove(slot)
   @queued_count -= 1
   ahead.savings += 1
   if @edited.has(slot) { none } else { Job { slot } }

@@ -1,0 +1,43 @@
+// How many collections each string has survived since it was made or edited.
+//
+// Only proofs keep that for each string. The code goes by cohorts, which are proved to agree.
+
+import ./bodies { Bodies, Place }
+import ./objects { Objects }
+import ./options { Age }
+import ./slots { Slot }
+
+pub type Ages {
+  pub readonly min_age: Age,
+  pub readonly collections: Size = 0,
+  written: ProofOnly<SpecMap<Slot, Size>> = proof_only(SpecMap<Slot, Size>()),
+}
+  claim every slot: Slot { (@written.get(slot) else 0) <= @collections }
+
+pub fn Ages.new(min_age: Age) -> Ages { Ages { min_age } }
+
+// How many collections there had been when a slot's string was made or last edited.
+pub spec fn Ages.written_at(self, slot: Slot) -> Int { @written.get(slot) else 0 }
+
+pub spec fn Ages.age_of(self, slot: Slot) -> Int { @collections - @written_at(slot) }
+
+pub spec fn Ages.is_old(self, slot: Slot) -> Bool { @age_of(slot) >= @min_age }
+
+pub inline fn Ages.restart(edit self, _slot: Slot) {
+  @written = proof_only(@written.with_entry(_slot, @collections))
+}
+
+pub fn Ages.count_collection(edit self) { @collections += 1 }
+
+// A search or a guess gets a string's bytes here, so it has to prove that the string is old enough.
+pub inline fn Ages.bytes_to_compare(
+  self,
+  _objects: Objects,
+  bodies: Bodies,
+  _slot: Slot,
+  place: Place,
+) -> [u8] {
+  proved require _objects.string_at(_slot) == place and @is_old(_slot)
+
+  bodies.bytes(place)
+}
