@@ -3,10 +3,13 @@
 
 pub module
 
+import ./core/ages { Ages }
 import ./core/bodies {
   Bodies, Place, only_sealed_is_shared, others_are_kept, vacant_slot_is_served,
 }
+import ./core/chunks { Chunks }
 import ./core/lookup
+import ./core/matcher
 import ./core/objects { Objects, slot_in }
 import ./core/options
 import ./core/problem
@@ -84,6 +87,9 @@ pub spec fn Collector.text_of(self, ref: Ref) -> [u8]? {
 
 // How many collections a live string has survived since it was made or last edited.
 pub spec fn Collector.age_of(self, string: Ref) -> Int { @sharing.ages.age_of(slot_in(string)) }
+
+// All the bytes that have been hashed, compared or read for a guess.
+pub spec fn Collector.bytes_read(self) -> Int { @sharing.matcher.bytes_read() }
 
 pub spec fn Collector.is_collected(self, ref: Ref) -> Bool { @objects.is_collected(ref) }
 
@@ -263,7 +269,7 @@ pub fn Collector.is_alive(self, object: Ref) -> Bool { @objects.is_alive(object)
 // It compacts the bodies if much of their memory is wasted. No object is freed at any other time.
 // Returns the work that it spent on deduplicating.
 pub fn Collector.collect(edit self) -> ignorable Size {
-  claim result <= old @sharing.options.budget
+  claim @bytes_read() - (old self).bytes_read() <= result <= old @sharing.options.budget
 
   claim every ref: Ref { @age_of(ref) == (old self).age_of(ref) + 1 }
 
@@ -276,6 +282,12 @@ pub fn Collector.collect(edit self) -> ignorable Size {
     }
   }
 
+  // It only gets at bytes to copy them, or by the two calls that rule out young strings.
+  claim never uses Bodies.bytes except [Ages.bytes_to_compare, matcher.body_to_compare]
+  claim never uses Bodies.text
+  claim never uses Chunks.bytes except [Bodies.bytes]
+  claim never uses Chunks.text except [Bodies.seal, Bodies.move]
+
   changes = @objects.collect(edit @bodies)
   @sharing.age_survivors(changes, @objects, edit @bodies)
   work = @deduplicate(@sharing.options.budget)
@@ -287,7 +299,7 @@ pub fn Collector.collect(edit self) -> ignorable Size {
 // work that it spent, which is less than the budget only if there's nothing more to do. New strings
 // can use the memory once a chunk of it has been emptied or compacted.
 pub fn Collector.deduplicate(edit self, budget: Size) -> ignorable Size {
-  claim result <= budget
+  claim @bytes_read() - (old self).bytes_read() <= result <= budget
 
   var left = budget
   @sharing.examine(edit @objects, edit @bodies, edit left)

@@ -5,6 +5,7 @@
 import ./bodies { Bodies, Place }
 import ./objects { Objects }
 import ./options { Age }
+import ./reading { Unread }
 import ./slots { Slot }
 
 pub type Ages {
@@ -36,8 +37,8 @@ pub inline fn Ages.bytes_to_compare(
   bodies: Bodies,
   _slot: Slot,
   place: Place,
-) -> [u8] {
+) -> Unread {
   proved require _objects.string_at(_slot) == place and @is_old(_slot)
 
-  bodies.bytes(place)
+  Unread.of(bodies.bytes(place))
 }

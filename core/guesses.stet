@@ -43,6 +43,13 @@ pub inline fn key_of(bytes: [u8]) -> Key {
     ^ mix(word_from_end(bytes, 24), word_from_end(bytes, 32), 0x85eb_ca77_c2b2_ae63)
 }
 
+// So `key_size` is enough to count for a key.
+pub proof fn key_ignores_the_middle(a: [u8], b: [u8]) {
+  require a.size == b.size, a.size > key_size
+  require a[..8] == b[..8], a.last_items(key_size - 8) == b.last_items(key_size - 8)
+  claim key_of(a) == key_of(b)
+}
+
 inline fn word_from_end(bytes: [u8], distance: Size) -> u64 {
   bytes.load_le64(max(bytes.size - distance, 0))
 }

@@ -46,7 +46,7 @@ spec fn Guess.is_true(self, objects: Objects) -> Bool {
   objects.string_at(@slot) == :packed(@piece)
 }
 
-inline fn Guess.bytes(self, ages: Ages, objects: Objects, bodies: Bodies) -> [u8] {
+inline fn Guess.bytes(self, ages: Ages, objects: Objects, bodies: Bodies) -> Unread {
   proved require @is_true(objects) and ages.is_old(@slot)
 
   ages.bytes_to_compare(objects, bodies, @slot, :packed(@piece))
@@ -54,14 +54,28 @@ inline fn Guess.bytes(self, ages: Ages, objects: Objects, bodies: Bodies) -> [u8
 
 // Makes guesses for as many of the run's first strings as it can pay for. It stops at one that
 // isn't packed, which includes any that has been edited since it was queued.
-fn Lookahead.fill(edit self, run: Run, sharing: Sharing, objects: Objects, bodies: Bodies) {
-  proved require sharing.keeps_young_out(objects, bodies)
+fn Lookahead.fill(
+  edit self,
+  run: Run,
+  edit matcher: Matcher,
+  queued: SlotSet,
+  ages: Ages,
+  objects: Objects,
+  bodies: Bodies,
+) {
+  proved require every slot: Slot {
+    if queued.has(slot) and objects.string_at(slot) is some(:packed(_)) { ages.is_old(slot) }
+  }
+
+  claim matcher.bytes_read() + @savings == (old matcher).bytes_read() + old @savings
+  claim matcher.capacity() == (old matcher).capacity()
+    and matcher.is_idle() == (old matcher).is_idle()
   claim @end <= batch_size and every i in 0..@end { @guesses[i].is_true(objects) }
 
-  var count: Size = 0, time = 0, unpromised = @savings, key_bytes: Size = 0
+  var count: Size = 0, time = 0, unpromised = @savings
   while count < min(run.slots.size, batch_size) and time < run.time_left {
     invariant count <= batch_size and every i in 0..count {
-      @guesses[i].is_true(objects) and sharing.ages.is_old(@guesses[i].slot)
+      @guesses[i].is_true(objects) and ages.is_old(@guesses[i].slot)
     }
 
     if run.slots.get(count + object_distance) is some(later) { objects.prefetch(later) }
@@ -71,30 +85,31 @@ fn Lookahead.fill(edit self, run: Run, sharing: Sharing, objects: Objects, bodie
     reserve = long_string_reserve * Int(size < 2 * guesses.key_size)
     if size < guesses.min_size or unpromised < key_size + size + reserve { break }
 
-    sharing.check_queued(run.slots[count])
+    check_queued(queued, run.slots[count])
     bodies.chunks.prefetch_ends(piece)
     @guesses[count].slot = run.slots[count]
     @guesses[count].piece = piece
     unpromised -= key_size + size
-    key_bytes += key_size
     time += 2 * size
     count += 1
   }
 
-  @savings -= key_bytes
   (@next, @end) = (0, count)
   edit batch = @guesses[..count]
   for edit guess in batch {
-    guess.key = guesses.key_of(guess.bytes(sharing.ages, objects, bodies))
-    sharing.matcher.guesses.prefetch(guess.key)
+    invariant matcher.bytes_read() + @savings == (old matcher).bytes_read() + old @savings
+
+    @savings -= min(guess.piece.size, guesses.key_size)
+    guess.key = matcher.key_of(guess.bytes(ages, objects, bodies))
+    matcher.guesses.prefetch(guess.key)
   }
 
   for edit guess in batch {
-    guess.body = sharing.matcher.guesses.get(guess.key)
+    guess.body = matcher.guesses.get(guess.key)
     bodies.prefetch_body(guess.body)
   }
 
-  for guess in batch { sharing.matcher.prefetch(bodies, guess.body) }
+  for guess in batch { matcher.prefetch(bodies, guess.body) }
 }
 
 // Returns a string's key, if its guess was the last to be tried.
@@ -114,6 +129,8 @@ fn Sharing.join_run(
   proved require bodies.serves(objects.places()), ahead.is_true(@queued, objects)
   proved require @keeps_young_out(objects, bodies)
   claim @keeps_young_out(objects, bodies)
+  claim @matcher.bytes_read() + ahead.savings + budget
+    <= (old @matcher).bytes_read() + old ahead.savings + old budget
   claim budget <= old budget and @matcher.is_idle() == (old @matcher).is_idle()
   claim has_only_shared(objects, bodies, old objects, old bodies)
     and ahead.is_true(@queued, objects)
@@ -121,7 +138,7 @@ fn Sharing.join_run(
   run = @sites.current_run()
   first = run.slots.first() else return false
   if ahead.next == ahead.end or ahead.guesses[ahead.next].slot != first {
-    ahead.fill(run, self, objects, bodies)
+    ahead.fill(run, edit @matcher, @queued, @ages, objects, bodies)
     if ahead.end == 0 { return false }
   }
 
@@ -132,6 +149,8 @@ fn Sharing.join_run(
       and ahead.is_true(@queued, objects)
 
     invariant @keeps_young_out(objects, bodies)
+    invariant @matcher.bytes_read() + ahead.savings
+      <= (old @matcher).bytes_read() + old ahead.savings + work
 
     if work >= run.time_left { break }
     size = Int(guess.piece.size)
@@ -145,7 +164,7 @@ fn Sharing.join_run(
     has_missed = true
     if guess.body == no_body or work + cost > budget { break }
     ahead.savings -= size
-    @check_queued(guess.slot)
+    check_queued(@queued, guess.slot)
     if not @matcher.confirm(bodies, guess.bytes(@ages, objects, bodies), guess.body) { break }
 
     has_missed = false

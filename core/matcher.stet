@@ -9,6 +9,7 @@ import xxh
 import ./bodies { Bodies, BodyId, no_body }
 import ./guesses { Guesses, Key }
 import ./lookup { Capacity, Lookup, ways }
+import ./reading { Meter, Unread }
 
 // `unique` means that the table has no equal body, and gives the hash to list these bytes under.
 pub type Outcome = equal(BodyId) | unique(u64) | paused
@@ -27,12 +28,19 @@ fn Progress.position(self) -> Size {
 // The earlier ways are ruled out, and the first `equal_bytes` of this way's body have matched.
 type Comparison { hash: u64, way: Size = 0, equal_bytes: Size = 0 }
 
-pub type Matcher { lookup: Lookup, pub readonly guesses: Guesses, progress: Progress = :unstarted }
+pub type Matcher {
+  lookup: Lookup,
+  pub readonly guesses: Guesses,
+  progress: Progress = :unstarted,
+  meter: Meter = Meter.new(),
+}
   claim @guesses.size() == @lookup.size()
   claim every method { @capacity() == (old self).capacity() }
 
 // How many entries the table has, and so how many guesses there are.
 pub spec fn Matcher.capacity(self) -> Int { @lookup.size() }
+
+pub spec fn Matcher.bytes_read(self) -> Int { @meter.bytes_read() }
 
 pub fn Matcher.new(capacity: Capacity) -> Matcher {
   claim result.capacity() == capacity and result.is_idle()
@@ -42,9 +50,11 @@ pub fn Matcher.new(capacity: Capacity) -> Matcher {
 
 // Each byte that it hashes or compares takes 1 from the budget. After a pause, either call it again
 // with the same bytes, or call `abandon`.
-pub fn Matcher.search(edit self, bodies: Bodies, bytes: [u8], edit budget: Size) -> Outcome {
-  require @progress.position() <= bytes.size
-  claim budget <= old budget
+pub fn Matcher.search(edit self, bodies: Bodies, text: Unread, edit budget: Size) -> Outcome {
+  require @progress.position() <= text.size()
+  spec bytes = text.contents()
+
+  claim budget <= old budget and @bytes_read() + budget == (old self).bytes_read() + old budget
   claim if result is :paused { budget == 0 } else { @is_idle() }
 
   // Only a live body with identical bytes is called equal, however the hashes collide.
@@ -57,21 +67,22 @@ pub fn Matcher.search(edit self, bodies: Bodies, bytes: [u8], edit budget: Size)
 
   var comparison = match @progress {
     :comparing(paused) => paused
-    else => Comparison { hash: @hash(bytes, edit budget) else return :paused }
+    else => Comparison { hash: @hash(text, edit budget) else return :paused }
   }
 
   @progress = :unstarted
   while @lookup.candidate(comparison.hash, comparison.way) is some(candidate) {
     decreases ways - comparison.way
+    invariant @bytes_read() + budget == (old self).bytes_read() + old budget
     invariant if (old self).can_resume(bodies, bytes) { comparison.is_true(@lookup, bodies, bytes) }
 
     start = if candidate.way == comparison.way { comparison.equal_bytes } else { 0 }
     if bodies.hash_of(candidate.body) is not none
-        and bodies.size_of(:own(candidate.body)) == bytes.size {
-      end = min(bytes.size, start + budget)
+        and bodies.size_of(:own(candidate.body)) == text.size() {
+      end = min(text.size(), start + budget)
       budget -= end - start
-      if bytes[start..end] == bodies.bytes(:own(candidate.body))[start..end] {
-        if end < bytes.size {
+      if @meter.are_equal(text, body_to_compare(bodies, candidate.body), start, end) {
+        if end < text.size() {
           @progress = :comparing(Comparison { ..comparison, way: candidate.way, equal_bytes: end })
           return :paused
         }
@@ -89,25 +100,35 @@ pub fn Matcher.search(edit self, bodies: Bodies, bytes: [u8], edit budget: Size)
 
 // Returns true only if a search for these bytes would hash them, compare them with this body alone,
 // and match it. It then has that search's effect, though it has only compared them.
-pub inline fn Matcher.confirm(edit self, bodies: Bodies, bytes: [u8], guess: BodyId) -> Bool {
+pub inline fn Matcher.confirm(edit self, bodies: Bodies, text: Unread, guess: BodyId) -> Bool {
   claim if result {
-    bodies.is_shareable(guess) and bodies.bytes(:own(guess)) == bytes
+    bodies.is_shareable(guess) and bodies.bytes(:own(guess)) == text.contents()
   }
+
+  claim @bytes_read() <= (old self).bytes_read() + text.size()
 
   hash = bodies.hash_of(guess) else return false
   first = @lookup.candidate(hash, 0) else return false
-  if first.body != guess or bodies.bytes(:own(guess)) != bytes { return false }
+  if first.body != guess or bodies.size_of(:own(guess)) != text.size() { return false }
+  if not @meter.are_equal(text, body_to_compare(bodies, guess), 0, text.size()) { return false }
   @lookup.reward(hash, first.way)
   true
 }
+
+// A body is only sealed once its string is old enough.
+inline fn body_to_compare(bodies: Bodies, id: BodyId) -> Unread {
+  proved require bodies.is_shareable(id)
+
+  Unread.of(bodies.bytes(:own(id)))
+}
+
+pub inline fn Matcher.key_of(edit self, text: Unread) -> Key { @meter.key_of(text) }
 
 // Fetches what `confirm` will read.
 pub inline fn Matcher.prefetch(self, bodies: Bodies, guess: BodyId) {
   if guess != no_body and bodies.hash_of(guess) is some(hash) {
     @lookup.prefetch(hash)
-    bytes = bodies.bytes(:own(guess))
-    bytes.prefetch(0)
-    bytes.prefetch(bytes.size - 1)
+    body_to_compare(bodies, guess).prefetch_ends()
   }
 }
 
@@ -151,18 +172,18 @@ pub proof fn pause_is_safe(
 }
 
 // Returns none if the budget ran out first.
-fn Matcher.hash(edit self, bytes: [u8], edit budget: Size) -> u64? {
-  if @progress is :unstarted and bytes.size <= budget {
-    budget -= bytes.size
-    return xxh.xxh64(bytes)
+fn Matcher.hash(edit self, text: Unread, edit budget: Size) -> u64? {
+  if @progress is :unstarted and text.size() <= budget {
+    budget -= text.size()
+    return @meter.hash(text)
   }
 
   var hasher = xxh.Xxh64.new(), start = 0
   if @progress is :hashing(paused, hashed) { (hasher, start) = (paused, hashed) }
-  end = min(bytes.size, start + budget)
+  end = min(text.size(), start + budget)
   budget -= end - start
-  hasher.add(bytes[start..end])
-  if end == bytes.size { return hasher.digest() }
+  @meter.hash_part(edit hasher, text, start, end)
+  if end == text.size() { return hasher.digest() }
   @progress = :hashing(hasher, end)
   none
 }

@@ -18,7 +18,7 @@ type Found = equal(BodyId) | unique | paused
 // Lists the body if it's unique.
 fn Bench.search(edit self, body: BodyId, budget: Size) -> Found {
   var left = budget
-  match @matcher.search(@bodies, @bodies.bytes(:own(body)), edit left) {
+  match @matcher.search(@bodies, Unread.of(@bodies.bytes(:own(body))), edit left) {
     :equal(other) => :equal(other)
     :paused => :paused
     :unique(hash) => {
@@ -104,20 +104,20 @@ test "a paused search carries on after a dead body's id is reused" {
 test "a guess is only confirmed if a search would have matched it first" {
   var bench = Bench {}
   unlisted = bench.add("aaaabbbb")
-  expect not bench.matcher.confirm(bench.bodies, "aaaabbbb", unlisted)
+  expect not bench.matcher.confirm(bench.bodies, Unread.of("aaaabbbb"), unlisted)
 
   rival = bench.add_colliding("aaaaxxxx", "aaaabbbb")
   listed = bench.add_colliding("aaaabbbb", "aaaabbbb")
   for guess in [unlisted, rival, listed] {
-    expect not bench.matcher.confirm(bench.bodies, "aaaabbbb", guess)
+    expect not bench.matcher.confirm(bench.bodies, Unread.of("aaaabbbb"), guess)
   }
 
   bench.bodies.remove(:own(rival))
   bench.matcher.forget_dead(edit bench.bodies)
-  expect bench.matcher.confirm(bench.bodies, "aaaabbbb", listed)
+  expect bench.matcher.confirm(bench.bodies, Unread.of("aaaabbbb"), listed)
 
   bench.bodies.remove(:own(listed))
-  expect not bench.matcher.confirm(bench.bodies, "", listed)
+  expect not bench.matcher.confirm(bench.bodies, Unread.of(""), listed)
 }
 
 // What can happen while a search is paused. A u8 picks a body or is a budget.

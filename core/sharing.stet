@@ -10,6 +10,7 @@ import ./guesses
 import ./matcher { Matcher }
 import ./objects { Changes, Objects }
 import ./options { Options }
+import ./reading { Unread }
 import ./sites { Run, SiteId, Sites }
 import ./slots { Group, Slot, SlotLog, SlotSet }
 
@@ -217,6 +218,7 @@ pub fn Sharing.examine(edit self, edit objects: Objects, edit bodies: Bodies, ed
   proved require bodies.serves(objects.places()), bodies.is_settled(), @can_resume(objects, bodies)
   proved require @keeps_young_out(objects, bodies)
   claim budget <= old budget and @keeps_young_out(objects, bodies)
+  claim @matcher.bytes_read() - (old @matcher).bytes_read() <= old budget - budget
   claim has_only_shared(objects, bodies, old objects, old bodies) and @can_resume(objects, bodies)
 
   spec (start, start_bodies) = (objects, bodies)
@@ -224,6 +226,8 @@ pub fn Sharing.examine(edit self, edit objects: Objects, edit bodies: Bodies, ed
   while budget > 0 {
     invariant has_only_shared(objects, bodies, start, start_bodies) and @can_resume(objects, bodies)
     invariant ahead.is_true(@queued, objects) and @keeps_young_out(objects, bodies)
+    invariant @matcher.bytes_read() + ahead.savings + budget
+      <= (old @matcher).bytes_read() + old budget
     invariant @paused is none or budget == 0 or ahead.end == 0
 
     if @paused is none {
@@ -251,6 +255,8 @@ fn Sharing.examine_next(
   claim budget <= old budget and (@paused is none or budget == 0)
   claim has_only_shared(objects, bodies, old objects, old bodies) and @can_resume(objects, bodies)
   claim ahead.is_true(@queued, objects) and @keeps_young_out(objects, bodies)
+  claim @matcher.bytes_read() + ahead.savings + budget
+    <= (old @matcher).bytes_read() + old ahead.savings + old budget
 
   var job = @paused.take() else @next_job(edit ahead, objects, bodies, edit budget) else return
   place = objects.place(job.slot)
@@ -280,8 +286,8 @@ fn Sharing.examine_next(
 }
 
 // The sites' queues are outside the proofs, so each string that comes from one is checked.
-inline fn Sharing.check_queued(self, slot: Slot) {
-  if not @queued.has(slot) { panic("only a string that has come of age is examined") }
+inline fn check_queued(queued: SlotSet, slot: Slot) {
+  if not queued.has(slot) { panic("only a string that has come of age is examined") }
 }
 
 // Points a string at a body in place of its own bytes.
@@ -337,7 +343,7 @@ inline fn Sharing.next_job(
   edit budget: Size,
 ) -> Job? {
   claim if result is some(job) { (old @queued).has(job.slot) and not @edited.has(job.slot) }
-  claim budget <= old budget
+  claim budget <= old budget and ahead.savings + budget <= old ahead.savings + old budget
   claim every slot: Slot {
     if @queued.has(slot) { (old @queued).has(slot) and result?.slot != slot }
   }
@@ -346,7 +352,7 @@ inline fn Sharing.next_job(
     edit budget,
     (queued, site) => is_queued_at(@queued, objects, bodies, queued, site),
   )
-  @check_queued(slot)
+  check_queued(@queued, slot)
   @queued.remove(slot)
   @queued_count -= 1
   ahead.savings += 1

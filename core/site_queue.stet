@@ -96,7 +96,7 @@ pub inline fn SiteQueue.has_work(edit self, is_queued: fn(Slot) -> Bool) -> Bool
 // Returns the next string to examine, unless the work or the budget runs out first. That string,
 // and each one that's passed over, takes 1 from the budget.
 pub inline fn SiteQueue.next(edit self, edit budget: Size, is_queued: fn(Slot) -> Bool) -> Slot? {
-  claim budget <= old budget
+  claim budget + Int(result is not none) <= old budget
 
   while budget > 0 and @has_work(is_queued) {
     @is_second_look = @taken == @fresh.size

@@ -74,7 +74,7 @@ pub fn Sites.drop_stale(edit self, is_queued: fn(Slot, SiteId) -> Bool) {
 
 // Returns the next string to examine, unless the work or the budget runs out first.
 pub fn Sites.next(edit self, edit budget: Size, is_queued: fn(Slot, SiteId) -> Bool) -> Slot? {
-  claim budget <= old budget
+  claim budget + Int(result is not none) <= old budget
 
   while budget > 0 and @find_turn(is_queued) {
     id = @current_turn().site
