@@ -15,6 +15,7 @@ spec data Snapshot { objects: Objects, bodies: Bodies }
 
 spec fn Sweep.is_true(self, objects: Objects, bodies: Bodies) -> Bool {
   objects.has_only_freed(@start.objects)
+    and objects.is_laid_out()
     and bodies.seals_nothing(@start.bodies)
     and (every slot: Slot { not objects.is_new(slot) })
     and if @start.bodies.serves(@start.objects.places()) {
@@ -35,6 +36,8 @@ pub data Changes { made: List<Group>, freed: List<Group> }
 pub fn Objects.collect(edit self, edit bodies: Bodies) -> ignorable Changes {
   spec was_served = (old bodies).serves((old self).places())
 
+  proved require @is_laid_out()
+  claim @survivors_have_same_fields(old self)
   claim @has_only_freed(old self) and bodies.seals_nothing(old bodies) and bodies.is_settled()
   claim if was_served { bodies.serves(@places()) }
 
@@ -64,13 +67,16 @@ pub fn Objects.collect(edit self, edit bodies: Bodies) -> ignorable Changes {
 
   for group in suspects {
     invariant sweep.is_true(self, bodies) and identical(sweep.start, start)
+    invariant @survivors_have_same_fields(start.objects)
 
     group.each(suspect => {
       invariant sweep.is_true(self, bodies) and identical(sweep.start, start)
+      invariant @survivors_have_same_fields(start.objects)
 
       @consider(suspect, edit sweep, edit bodies)
       while sweep.unheld_records.pop() is some(record) {
         invariant sweep.is_true(self, bodies) and identical(sweep.start, start)
+        invariant @survivors_have_same_fields(start.objects)
 
         @free_record(record, edit sweep, edit bodies)
       }
@@ -109,6 +115,7 @@ fn Objects.unheld_among(self, group: Group) -> Group {
 inline fn Objects.consider(edit self, slot: Slot, edit sweep: Sweep, edit bodies: Bodies) {
   proved require sweep.is_true(self, bodies)
   claim sweep.is_true(self, bodies) and identical(sweep.start, old sweep.start)
+  claim @has_same_spans(old self) and @fields == old @fields and @has_only_freed(old self)
 
   object = @objects[slot]
   if object.is_held() {
@@ -117,7 +124,6 @@ inline fn Objects.consider(edit self, slot: Slot, edit sweep: Sweep, edit bodies
     spec (places, before) = (@places(), bodies)
     bodies.remove_soon(@place(slot))
     proof if before.serves(places) { others_are_kept(before, bodies, places, slot, none) }
-    @string_count -= 1
     @vacate(slot, edit sweep)
   } else if object.is_record() {  // It's vacant if an earlier suspect led to it.
     sweep.unheld_records.push(slot)
@@ -128,14 +134,18 @@ inline fn Objects.free_record(edit self, record: Slot, edit sweep: Sweep, edit b
   require @is_record(record)
   proved require sweep.is_true(self, bodies)
   claim sweep.is_true(self, bodies) and identical(sweep.start, old sweep.start)
+  claim @has_same_fields_but(record, old self)
+    and @has_only_freed(old self)
+    and not @is_filled(record)
 
   spec start = sweep.start
   span = @span_at(record)
-  @record_count -= 1
   @dead_fields += span.size
   @vacate(record, edit sweep)
+  spec vacated = self
   for position in span.start..span.start + span.size {
     invariant sweep.is_true(self, bodies) and identical(sweep.start, start)
+    invariant @has_same_spans(vacated) and @fields == vacated.fields and @has_only_freed(vacated)
 
     slot = @fields[position]
     if slot == no_slot { continue }
@@ -152,8 +162,11 @@ inline fn Objects.vacate(edit self, slot: Slot, edit sweep: Sweep) {
   }
 
   claim identical(sweep.start, old sweep.start)
+  claim not @is_filled(slot) and (@is_laid_out() or not (old self).is_laid_out())
+  claim every other: Slot { other == slot or @has_same_span(old self, other) }
 
   edit object = @objects[slot]
+  if object.is_record() { @record_count -= 1 } else { @string_count -= 1 }
   if object.detail == max_detail { @wide_details.swap_remove(slot) }
   object.vacate()
   if object.low_generation < 0xfe { object.low_generation += 1 } else { @advance_generation(slot) }
@@ -176,11 +189,13 @@ fn Objects.advance_generation(edit self, slot: Slot) {
 fn Objects.free_cycles(edit self, edit sweep: Sweep, edit bodies: Bodies) {
   proved require sweep.is_true(self, bodies)
   claim sweep.is_true(self, bodies) and identical(sweep.start, old sweep.start)
+  proved require @survivors_have_same_fields(sweep.start.objects)
+  claim @survivors_have_same_fields(sweep.start.objects)
 
   spec (before, start) = (self, sweep.start)
   var on_trial = SlotSet.new(), tried = List<Slot>(), to_visit = sweep.doubtful_records.take()
   while to_visit.pop() is some(record) {
-    invariant @is_like(before)
+    invariant @is_like(before) and @has_same_spans(before)
 
     if not @is_record(record) or @kept.has(record) or not on_trial.add(record) { continue }
     tried.push(record)
@@ -191,11 +206,11 @@ fn Objects.free_cycles(edit self, edit sweep: Sweep, edit bodies: Bodies) {
   }
 
   for candidate in tried {
-    invariant @is_like(before)
+    invariant @is_like(before) and @has_same_spans(before)
 
     if @objects[candidate].is_held() { to_visit.push(candidate) }
     while to_visit.pop() is some(record) {
-      invariant @is_like(before)
+      invariant @is_like(before) and @has_same_spans(before)
 
       if not on_trial.remove(record) { continue }
       @each_inner_record(record, (edit objects, inner) => {
@@ -209,13 +224,25 @@ fn Objects.free_cycles(edit self, edit sweep: Sweep, edit bodies: Bodies) {
   tried.retain(record => on_trial.has(record))
   for record in tried {
     invariant sweep.is_true(self, bodies) and identical(sweep.start, start)
+    invariant @survivors_have_same_fields(start.objects)
 
-    span = @span_at(record)
-    for edit slot in @fields[span.start..span.start + span.size] {
-      if slot != no_slot and not @objects[slot].is_string() { slot = no_slot }
-    }
-
+    @clear_inner_records(record)
     @free_record(record, edit sweep, edit bodies)
+  }
+}
+
+inline fn Objects.clear_inner_records(edit self, record: Slot) {
+  require @is_record(record)
+  proved require @is_laid_out()
+  claim @has_same_spans(old self) and @has_same_fields_but(record, old self)
+
+  spec before = self
+  span = @span_at(record)
+  for index in 0..span.size {
+    invariant @has_same_spans(before) and @has_same_fields_but(record, before)
+
+    slot = @fields[span.start + index]
+    if slot != no_slot and not @is_string(slot) { @write_field(record, index, no_slot) }
   }
 }
 
@@ -237,14 +264,41 @@ fn Objects.are_fields_worth_compacting(self) -> Bool {
 }
 
 fn Objects.compact_fields(edit self) {
-  claim @is_like(old self)
+  proved require @is_laid_out()
+  claim @is_like(old self) and @has_same_fields(old self)
 
   spec before = self
+  proof unfold before.is_laid_out()
   var packed = List<Slot>()
   packed.reserve(@fields.size - @dead_fields)
   var records_left = @record_count
   for slot in 0..@objects.size {
-    invariant @is_like(before)
+    invariant @is_like(before) and @objects.size == before.objects.size
+    invariant records_left == before.objects[slot..].count(object => object.is_record())
+    invariant @objects.count(object => object.is_record()) == @record_count
+    invariant every r: Slot {
+      @is_record_at(r) == before.is_record_at(r)
+        and @size_at(r) == before.size_at(r)
+        and if r < slot {
+          @start_at(r) + @size_at(r) <= packed.size
+        } else {
+          @start_at(r) == before.start_at(r)
+        }
+    }
+
+    invariant every a: Slot {
+      every b: Slot {
+        if a < b < slot and @is_record_at(b) { @ends_before(a, b) }
+      }
+    }
+
+    invariant every r: Slot {
+      every index: Int {
+        if r < slot and 0 <= index < @size_at(r) {
+          packed.get(@start_at(r) + index) == before.field_at(r, index)
+        }
+      }
+    }
 
     if records_left == 0 { break }
     if not @is_record(u32(slot)) { continue }

@@ -2,7 +2,7 @@
 //
 // An object is a string or a record. It stays in one slot for life, and that's its identity.
 
-part freeing, objects_rules
+part freeing, holding, objects_rules
 
 import ./bodies { Bodies, Place, all_are_kept, others_are_kept }
 import ./chunks { Chunks, Piece }
@@ -54,7 +54,7 @@ pub type Objects {
 }
 
 pub fn Objects.new() -> Objects {
-  claim result.places() == [] and result.slot_count() == 0
+  claim result.places() == [] and result.slot_count() == 0 and result.is_laid_out()
 
   Objects {}
 }
@@ -117,6 +117,7 @@ pub inline fn Objects.site(self, string: Slot, chunks: Chunks) -> SiteId {
 pub inline fn Objects.set_place(edit self, string: Slot, place: Place, site: SiteId) {
   claim string < old @objects.size and @places() == (old self).places().with_item_at(string, place)
   claim if (old self).string_at(string) is not none { @has_same_refs(old self) }
+  claim if not (old self).is_record_at(string) { @has_same_spans(old self) }
 
   @objects[string].set_place(place, site)
   if place is not :packed(_) and site >= max_detail { @wide_details[string] = site }
@@ -160,6 +161,7 @@ pub fn Objects.compact_strings(edit self, edit bodies: Bodies) {
 
   claim @has_same_refs(old self) and bodies.seals_nothing(old bodies)
   claim if was_served { bodies.serves(@places()) }
+  claim if (old self).is_laid_out() { @has_same_fields(old self) }
   claim every slot: Slot {
     if was_served { @has_same_string(bodies, old self, old bodies, slot) }
   }
@@ -170,6 +172,7 @@ pub fn Objects.compact_strings(edit self, edit bodies: Bodies) {
   for index in 0..@objects.size {
     invariant @has_same_refs(start) and bodies.seals_nothing(start_bodies)
     invariant if was_served { bodies.serves(@places()) }
+    invariant @has_same_spans(start)
     invariant every slot: Slot {
       if was_served { @has_same_string(bodies, start, start_bodies, slot) }
     }
@@ -183,36 +186,11 @@ pub fn Objects.compact_strings(edit self, edit bodies: Bodies) {
   }
 }
 
-pub fn Objects.add_empty_record(edit self, size: Size) -> Ref fails Problem {
-  claim @has_same_strings(old self)
+pub inline fn Objects.add_empty_record(edit self, size: Size) -> Ref fails Problem {
+  proved require @is_laid_out()
+  claim @has_same_strings(old self) and @has_same_fields(old self)
   claim if succeeds { @has_added(old self, result) } else { @has_same_refs(old self) }
-
-  ref = @start_record(size)
-  @fields.grow_by(size, no_slot)
-  ref
-}
-
-pub fn Objects.add_record(edit self, fields: [Ref]) -> Ref fails Problem {
-  claim @has_same_strings(old self)
-  claim if succeeds { @has_added(old self, result) } else { @has_same_refs(old self) }
-
-  if not fields.all(field => @is_alive(field)) { fail :collected }
-  ref = @start_record(fields.size)
-  spec started = self
-  for field in fields {
-    invariant @is_like(started)
-
-    @fields.push(field.slot)
-    @hold(field.slot)
-  }
-
-  ref
-}
-
-// The caller adds the fields.
-inline fn Objects.start_record(edit self, size: Size) -> Ref fails Problem {
-  claim @has_same_strings(old self)
-  claim if succeeds { @has_added(old self, result) } else { @has_same_refs(old self) }
+  claim if succeeds { @is_record_at(result.slot) and @size_at(result.slot) == size }
 
   if size > Int(u32.max_value()) - @fields.size {
     if size > Int(u32.max_value()) - (@fields.size - @dead_fields) { fail :full }
@@ -220,18 +198,79 @@ inline fn Objects.start_record(edit self, size: Size) -> Ref fails Problem {
   }
 
   ref = @occupy()
+  spec before = self
   @objects[ref.slot].set_record(u32(@fields.size), u32(size))
   if size >= max_detail { @wide_details[ref.slot] = u32(size) }
+  @fields.grow_by(size, no_slot)
   @record_count += 1
+  proof unfold before.is_laid_out()
+  prove every other: Slot {
+    other == ref.slot
+      or (@start_at(other) == before.start_at(other) and @size_at(other) == before.size_at(other))
+  }
+
+  prove @is_laid_out() by { unfold @is_laid_out() }
+  ref
+}
+
+pub fn Objects.add_record(edit self, fields: [Ref]) -> Ref fails Problem {
+  proved require @is_laid_out()
+  claim @has_same_strings(old self)
+  claim if succeeds {
+    @has_added(old self, result)
+      and @has_same_fields_but(result.slot, old self)
+      and every index: Int {
+        @field_at(result.slot, index) == (fields.get(index)?.slot else no_slot)
+      }
+  } else {
+    @has_same_refs(old self) and @has_same_fields(old self)
+  }
+
+  if not fields.all(field => @is_alive(field)) { fail :collected }
+  ref = @add_empty_record(fields.size)
+  spec started = self
+  for done, field in fields {
+    invariant @is_like(started)
+      and @has_same_spans(started)
+      and @has_same_fields_but(ref.slot, started)
+    invariant every index: Int {
+      @field_at(ref.slot, index) == (fields[..done].get(index)?.slot else no_slot)
+    }
+
+    @write_field(ref.slot, done, field.slot)
+    @hold(field.slot)
+  }
+
   ref
 }
 
 // The caller fills the slot.
 inline fn Objects.occupy(edit self) -> Ref fails Problem {
+  claim @has_same_spans(old self)
+  claim if succeeds {
+    result.slot < @objects.size
+      and not @is_filled(result.slot)
+      and result.generation == @generation(result.slot)
+  }
+
   slot = @supply.next() else fail :full
-  if slot == @objects.size { @objects.push(Object.new()) }
+  if slot == @objects.size and slot != no_slot { @objects.push(Object.new()) }
   if not @objects[slot].is_vacant() { panic("a slot that's handed out is vacant") }
   @ref_to(slot)
+}
+
+// Returns what the field held. The caller sees to the holds.
+inline fn Objects.write_field(edit self, record: Slot, index: Size, slot: Slot) -> ignorable Slot {
+  proved require @is_laid_out() and index < @size_at(record)
+  claim result == (old self).field_at(record, index)
+  claim @has_same_spans(old self) and @has_same_fields_but(record, old self)
+  claim every other: Int {
+    @field_at(record, other)
+      == if other == index { slot } else { (old self).field_at(record, other) }
+  }
+
+  proof unfold @is_laid_out()
+  replace(edit @fields[@objects[record].position + index], slot)
 }
 
 inline fn Objects.span(self, record: Ref) -> Span fails Problem {
@@ -241,6 +280,10 @@ inline fn Objects.span(self, record: Ref) -> Span fails Problem {
 }
 
 inline fn Objects.span_at(self, record: Slot) -> Span {
+  claim if @is_record_at(record) {
+    result.start == @start_at(record) and result.size == @size_at(record)
+  }
+
   Span { start: @objects[record].position, size: @detail(record) }
 }
 
@@ -259,31 +302,40 @@ pub fn Objects.field(self, record: Ref, index: Int) -> Ref? fails Problem {
 }
 
 pub fn Objects.set_field(edit self, record: Ref, index: Int, value: Ref?) fails Problem {
-  claim @is_like(old self)
-
-  position = @field_position(record, index)
-  slot = if value is some(ref) { @slot_of(ref) } else { no_slot }
-  if slot != no_slot {
-    @hold(slot)
-    if @is_record(slot) { @may_have_cycles = true }
+  proved require @is_laid_out()
+  claim @is_like(old self) and @has_same_fields_but(record.slot, old self)
+  claim every other: Int {
+    @field_at(record.slot, other)
+      == if succeeds and other == index {
+        value?.slot else no_slot
+      } else {
+        (old self).field_at(record.slot, other)
+      }
   }
 
-  former = replace(edit @fields[position], slot)
+  if not 0 <= index < @field_count(record) { fail :out_of_range }
+  slot = if value is some(ref) { @slot_of(ref) } else { no_slot }
+  former = @write_field(record.slot, index, slot)
   if former != no_slot {
     @drop_hold(former)
     @suspects.add(former)
   }
+
+  if slot != no_slot {
+    @hold(slot)
+    if @is_record(slot) { @may_have_cycles = true }
+  }
 }
 
 pub fn Objects.keep(edit self, ref: Ref) fails Problem {
-  claim @is_like(old self)
+  claim @is_like(old self) and @has_same_spans(old self)
 
   slot = @slot_of(ref)
   if @kept.add(slot) { @hold(slot) } else { @extra_keeps.get_or_insert(slot, 0) += 1 }
 }
 
 pub fn Objects.release(edit self, ref: Ref) fails Problem {
-  claim @is_like(old self)
+  claim @is_like(old self) and @has_same_spans(old self)
 
   slot = @slot_of(ref)
   if not @extra_keeps.is_empty() and take_one(edit @extra_keeps, slot) { return }
@@ -293,13 +345,13 @@ pub fn Objects.release(edit self, ref: Ref) fails Problem {
 }
 
 inline fn Objects.hold(edit self, slot: Slot) {
-  claim @is_like(old self)
+  claim @is_like(old self) and @has_same_spans(old self)
 
   if @objects[slot].add_hold() { @extra_holds.get_or_insert(slot, 0) += 1 }
 }
 
 inline fn Objects.drop_hold(edit self, slot: Slot) {
-  claim @is_like(old self)
+  claim @is_like(old self) and @has_same_spans(old self)
 
   @objects[slot].drop_hold(() => take_one(edit @extra_holds, slot))
 }

@@ -49,9 +49,10 @@ pub spec fn Objects.has_added(self, before: Objects, added: Ref) -> Bool {
 
 // Some objects may have been freed, and none has been made or brought back.
 pub spec fn Objects.has_only_freed(self, before: Objects) -> Bool {
-  (every slot: Slot {
-    @string_at(slot) is none or @string_at(slot) == before.string_at(slot)
-  })
+  (every slot: Slot { before.is_filled(slot) or not @is_filled(slot) })
+    and (every slot: Slot {
+      @string_at(slot) is none or @string_at(slot) == before.string_at(slot)
+    })
     and every ref: Ref {
       if @is_alive(ref) {
         before.is_alive(ref) and @string_at(ref.slot) == before.string_at(ref.slot)

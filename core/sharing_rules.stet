@@ -59,6 +59,7 @@ pub spec fn has_only_shared(
   bodies.serves(objects.places())
     and bodies.is_settled() == bodies_before.is_settled()
     and objects.has_same_refs(objects_before)
+    and (objects.has_same_fields(objects_before) or not objects_before.is_laid_out())
     and every slot: Slot {
       objects.text_at(bodies, slot) == objects_before.text_at(bodies_before, slot)
     }
