@@ -44,8 +44,9 @@ pub type Collector { objects: Objects, bodies: Bodies, sharing: Sharing }
   // a string keeps a body alive.
   claim @bodies.serves(@objects.places()) and @bodies.is_settled()
 
-  // Each record has fields of its own.
-  claim @objects.is_laid_out()
+  // Each record has fields of its own, and each object's count is the roots and fields that hold
+  // it.
+  claim @objects.is_laid_out() and @objects.counts_its_holders()
 
   // What a paused search has compared is still equal.
   claim @sharing.can_resume(@objects, @bodies)

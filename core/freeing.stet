@@ -16,6 +16,7 @@ spec data Snapshot { objects: Objects, bodies: Bodies }
 spec fn Sweep.is_true(self, objects: Objects, bodies: Bodies) -> Bool {
   objects.has_only_freed(@start.objects)
     and objects.is_laid_out()
+    and (every record in @unheld_records { not objects.is_held_at(record) })
     and bodies.seals_nothing(@start.bodies)
     and (every slot: Slot { not objects.is_new(slot) })
     and if @start.bodies.serves(@start.objects.places()) {
@@ -36,8 +37,8 @@ pub data Changes { made: List<Group>, freed: List<Group> }
 pub fn Objects.collect(edit self, edit bodies: Bodies) -> ignorable Changes {
   spec was_served = (old bodies).serves((old self).places())
 
-  proved require @is_laid_out()
-  claim @survivors_have_same_fields(old self)
+  proved require @is_laid_out() and @counts_its_holders()
+  claim @survivors_have_same_fields(old self) and @counts_its_holders()
   claim @has_only_freed(old self) and bodies.seals_nothing(old bodies) and bodies.is_settled()
   claim if was_served { bodies.serves(@places()) }
 
@@ -67,16 +68,18 @@ pub fn Objects.collect(edit self, edit bodies: Bodies) -> ignorable Changes {
 
   for group in suspects {
     invariant sweep.is_true(self, bodies) and identical(sweep.start, start)
-    invariant @survivors_have_same_fields(start.objects)
+    invariant @survivors_have_same_fields(start.objects) and @counts_its_holders()
+    invariant sweep.unheld_records.size == 0
 
     group.each(suspect => {
+      invariant sweep.unheld_records.size == 0
       invariant sweep.is_true(self, bodies) and identical(sweep.start, start)
-      invariant @survivors_have_same_fields(start.objects)
+      invariant @survivors_have_same_fields(start.objects) and @counts_its_holders()
 
       @consider(suspect, edit sweep, edit bodies)
       while sweep.unheld_records.pop() is some(record) {
         invariant sweep.is_true(self, bodies) and identical(sweep.start, start)
-        invariant @survivors_have_same_fields(start.objects)
+        invariant @survivors_have_same_fields(start.objects) and @counts_its_holders()
 
         @free_record(record, edit sweep, edit bodies)
       }
@@ -138,23 +141,34 @@ inline fn Objects.free_record(edit self, record: Slot, edit sweep: Sweep, edit b
     and @has_only_freed(old self)
     and not @is_filled(record)
 
-  spec start = sweep.start
+  // Just its own holds go, and only a string that has none is freed with it.
+  proved require not @is_held_at(record) and every slot: Slot {
+    every holder: Holder {
+      if @is_among(holder, slot, record, @size_at(record)) { @is_counted(holder, slot) }
+    }
+  }
+
+  claim @has_dropped(old self, record, (old self).size_at(record))
+
+  spec (before, start) = (self, sweep.start)
   span = @span_at(record)
   @dead_fields += span.size
   @vacate(record, edit sweep)
   spec vacated = self
-  for position in span.start..span.start + span.size {
+  for index in 0..span.size {
+    invariant @has_dropped(before, record, index)
     invariant sweep.is_true(self, bodies) and identical(sweep.start, start)
     invariant @has_same_spans(vacated) and @fields == vacated.fields and @has_only_freed(vacated)
 
-    slot = @fields[position]
+    slot = @fields[span.start + index]
     if slot == no_slot { continue }
-    @drop_hold(slot)
+    @drop_hold(slot, :field(record, index))
     @consider(slot, edit sweep, edit bodies)
   }
 }
 
 inline fn Objects.vacate(edit self, slot: Slot, edit sweep: Sweep) {
+  proved require not @is_held_at(slot)
   claim slot < old @objects.size and @places() == (old self).places().with_item_at(slot, none)
   claim @has_only_freed(old self) and identical(@supply, old @supply)
   claim every other: Slot {
@@ -165,6 +179,7 @@ inline fn Objects.vacate(edit self, slot: Slot, edit sweep: Sweep) {
   claim not @is_filled(slot) and (@is_laid_out() or not (old self).is_laid_out())
   claim every other: Slot { other == slot or @has_same_span(old self, other) }
 
+  prove if holders_of(@holders, slot).keys().first() is some(holder) { @is_counted(holder, slot) }
   edit object = @objects[slot]
   if object.is_record() { @record_count -= 1 } else { @string_count -= 1 }
   if object.detail == max_detail { @wide_details.swap_remove(slot) }
@@ -184,50 +199,153 @@ fn Objects.advance_generation(edit self, slot: Slot) {
   if generation == last_generation { @retired.add(slot) }
 }
 
-// This is trial deletion. It takes away the holds that the doubtful records, and those that they
-// lead to, have on each other. Any that's still held is alive, along with all that it leads to.
 fn Objects.free_cycles(edit self, edit sweep: Sweep, edit bodies: Bodies) {
-  proved require sweep.is_true(self, bodies)
+  proved require sweep.is_true(self, bodies) and sweep.unheld_records.size == 0
+  proved require @survivors_have_same_fields(sweep.start.objects) and @counts_its_holders()
   claim sweep.is_true(self, bodies) and identical(sweep.start, old sweep.start)
-  proved require @survivors_have_same_fields(sweep.start.objects)
-  claim @survivors_have_same_fields(sweep.start.objects)
+  claim @survivors_have_same_fields(sweep.start.objects) and @counts_its_holders()
 
-  spec (before, start) = (self, sweep.start)
-  var on_trial = SlotSet.new(), tried = List<Slot>(), to_visit = sweep.doubtful_records.take()
+  spec start = sweep.start
+  (dead, listed) = @find_dead(sweep.doubtful_records.take())
+
+  // The dead records' holds on other records are gone already, so just their strings are left.
+  for done, record in listed {
+    invariant sweep.is_true(self, bodies) and identical(sweep.start, start)
+    invariant @survivors_have_same_fields(start.objects) and @counts_its_holders_but(dead)
+    invariant every slot: Slot {
+      if dead.has(slot) {
+        not @is_held_at(slot) and (listed[done..].has(slot) or not @is_filled(slot))
+      }
+    }
+
+    @clear_inner_records(record)
+    spec cleared = self
+    prove cleared.counts_its_holders_but(dead)
+    @free_record(record, edit sweep, edit bodies)
+    prove every slot: Slot {
+      if @is_held_at(slot) {
+        @is_filled(slot) and @string_at(slot) == cleared.string_at(slot)
+      }
+    }
+  }
+}
+
+// This is trial deletion. It takes away the holds that the doubtful records, and those that they
+// lead to, have on each other. Any that's still held is alive, along with all that it leads to, and
+// gets its holds back. Returns the rest, as a set and as a list.
+fn Objects.find_dead(edit self, take doubtful: List<Slot>) -> (SlotSet, List<Slot>) {
+  proved require @is_laid_out() and @counts_its_holders()
+  claim @is_like(old self) and @has_same_spans(old self) and @counts_its_holders_but(result.0)
+  claim every slot: Slot { result.0.has(slot) == result.1.has(slot) }
+  claim every slot in result.1 { not @is_held_at(slot) }
+
+  spec before = self
+  var on_trial = SlotSet.new(), tried = List<Slot>(), to_visit = doubtful
   while to_visit.pop() is some(record) {
-    invariant @is_like(before) and @has_same_spans(before)
+    invariant @is_like(before) and @has_same_spans(before) and @counts_its_holders_but(on_trial)
+    invariant every slot: Slot {
+      if on_trial.has(slot) { tried.has(slot) }
+    }
 
     if not @is_record(record) or @kept.has(record) or not on_trial.add(record) { continue }
     tried.push(record)
-    @each_inner_record(record, (edit objects, inner) => {
-      objects.drop_hold(inner)
-      to_visit.push(inner)
-    })
+    @drop_inner_holds(record, edit to_visit)
   }
 
-  for candidate in tried {
-    invariant @is_like(before) and @has_same_spans(before)
+  for done, candidate in tried {
+    invariant @is_like(before) and @has_same_spans(before) and @counts_its_holders_but(on_trial)
+    invariant every slot: Slot {
+      if on_trial.has(slot) {
+        tried.has(slot) and (tried[done..].has(slot) or not @is_held_at(slot))
+      }
+    }
 
     if @objects[candidate].is_held() { to_visit.push(candidate) }
     while to_visit.pop() is some(record) {
-      invariant @is_like(before) and @has_same_spans(before)
+      invariant @is_like(before) and @has_same_spans(before) and @counts_its_holders_but(on_trial)
+      invariant every slot: Slot {
+        if on_trial.has(slot) {
+          tried.has(slot)
+            and (tried[done + 1..].has(slot) or to_visit.has(slot) or not @is_held_at(slot))
+        }
+      }
 
       if not on_trial.remove(record) { continue }
-      @each_inner_record(record, (edit objects, inner) => {
-        objects.hold(inner)
-        to_visit.push(inner)
-      })
+      prove every slot: Slot {
+        every holder: Holder {
+          if @really_holds(holder, slot) { before.is_counted(holder, slot) }
+        }
+      }
+
+      @restore_inner_holds(record, edit to_visit)
     }
   }
 
-  // The dead records' holds on other records are gone already, so just their strings are left.
   tried.retain(record => on_trial.has(record))
-  for record in tried {
-    invariant sweep.is_true(self, bodies) and identical(sweep.start, start)
-    invariant @survivors_have_same_fields(start.objects)
+  (on_trial, tried)
+}
 
-    @clear_inner_records(record)
-    @free_record(record, edit sweep, edit bodies)
+// Takes away a record's holds on other records, and adds those to `reached`.
+inline fn Objects.drop_inner_holds(edit self, record: Slot, edit reached: List<Slot>) {
+  require @is_record(record)
+  proved require @is_laid_out() and every slot: Slot {
+    every holder: Holder {
+      if @is_inner(holder, slot, record, @size_at(record)) { @is_counted(holder, slot) }
+    }
+  }
+
+  claim @is_like(old self) and @has_same_spans(old self)
+  claim @has_dropped_inner(old self, record, @size_at(record))
+
+  spec before = self
+  span = @span_at(record)
+  for index in 0..span.size {
+    invariant @is_like(before)
+      and @has_same_spans(before)
+      and @has_dropped_inner(before, record, index)
+
+    slot = @fields[span.start + index]
+    if slot == no_slot or @is_string(slot) { continue }
+    @drop_hold(slot, :field(record, index))
+    reached.push(slot)
+  }
+}
+
+// Undoes `drop_inner_holds`.
+inline fn Objects.restore_inner_holds(edit self, record: Slot, edit reached: List<Slot>) {
+  require @is_record(record)
+  proved require @is_laid_out() and every slot: Slot {
+    every holder: Holder {
+      if @is_inner(holder, slot, record, @size_at(record)) {
+        @is_filled(slot) and not @is_counted(holder, slot)
+      }
+    }
+  }
+
+  claim @is_like(old self) and @has_same_spans(old self)
+  claim (old self).has_dropped_inner(self, record, @size_at(record))
+  claim every slot: Slot {
+    if (old reached).has(slot) or (@is_held_at(slot) and not (old self).is_held_at(slot)) {
+      reached.has(slot)
+    }
+  }
+
+  spec before = self
+  span = @span_at(record)
+  for index in 0..span.size {
+    invariant @is_like(before)
+      and @has_same_spans(before)
+      and before.has_dropped_inner(self, record, index)
+    invariant every slot: Slot {
+      if (old reached).has(slot) or (@is_held_at(slot) and not before.is_held_at(slot)) {
+        reached.has(slot)
+      }
+    }
+
+    slot = @fields[span.start + index]
+    if slot == no_slot or @is_string(slot) { continue }
+    @hold(slot, :field(record, index))
+    reached.push(slot)
   }
 }
 
@@ -235,22 +353,16 @@ inline fn Objects.clear_inner_records(edit self, record: Slot) {
   require @is_record(record)
   proved require @is_laid_out()
   claim @has_same_spans(old self) and @has_same_fields_but(record, old self)
+  claim @has_cleared_inner(old self, record, @size_at(record))
 
   spec before = self
   span = @span_at(record)
   for index in 0..span.size {
     invariant @has_same_spans(before) and @has_same_fields_but(record, before)
+    invariant @has_cleared_inner(before, record, index)
 
     slot = @fields[span.start + index]
     if slot != no_slot and not @is_string(slot) { @write_field(record, index, no_slot) }
-  }
-}
-
-inline fn Objects.each_inner_record(edit self, record: Slot, visit: fn(edit Objects, Slot)) {
-  span = @span_at(record)
-  for position in span.start..span.start + span.size {
-    slot = @fields[position]
-    if slot != no_slot and @is_record(slot) { visit(edit self, slot) }
   }
 }
 

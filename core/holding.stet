@@ -2,6 +2,107 @@
 
 part of objects
 
+// Each root, and each field of a record, holds an object once.
+type Holder = root | field(Slot, Size)
+
+// For each object, the holders that its count stands for.
+type Holders = SpecMap<Slot, SpecSet<Holder>>
+
+spec fn holders_of(holders: Holders, slot: Slot) -> SpecSet<Holder> {
+  holders.get(slot) else SpecSet<Holder>()
+}
+
+// An object's count, with its batches, is the number of its holders. A vacant slot has none.
+spec fn is_count_right(object: Object?, batches: Size?, holders: SpecSet<Holder>) -> Bool {
+  if object is some(filled) and not filled.is_vacant() {
+    filled.holds() + (batches else 0) * hold_batch == holders.size()
+      and (batches is none or (batches != 0 and filled.holds() >= hold_batch))
+  } else {
+    holders.size() == 0 and batches is none and (object?.holds() else 0) == 0
+  }
+}
+
+spec fn Objects.is_counted(self, holder: Holder, slot: Slot) -> Bool {
+  holders_of(@holders, slot).has(holder)
+}
+
+spec fn Objects.is_held_at(self, slot: Slot) -> Bool {
+  any holder: Holder { @is_counted(holder, slot) }
+}
+
+spec fn Objects.really_holds(self, holder: Holder, slot: Slot) -> Bool {
+  slot != no_slot and match holder {
+    :root => @kept.has(slot)
+    :field(record, index) => @field_at(record, index) == slot
+  }
+}
+
+// The holders that are counted are just the roots and fields that hold each object.
+pub spec fn Objects.counts_its_holders(self) -> Bool {
+  every slot: Slot {
+    every holder: Holder { @is_counted(holder, slot) == @really_holds(holder, slot) }
+  }
+}
+
+// The same, but the records on trial aren't counted as holding any other records.
+spec fn Objects.counts_its_holders_but(self, on_trial: SlotSet) -> Bool {
+  every slot: Slot {
+    every holder: Holder {
+      is_discounted =
+        holder is :field(record, _) and on_trial.has(record) and @string_at(slot) is none
+      @is_counted(holder, slot) == (@really_holds(holder, slot) and not is_discounted)
+    }
+  }
+}
+
+// Says whether a holder is one of a record's first fields, and holds the slot.
+spec fn Objects.is_among(self, holder: Holder, slot: Slot, record: Slot, count: Int) -> Bool {
+  holder is :field(owner, index)
+    and owner == record
+    and index < count
+    and @really_holds(holder, slot)
+}
+
+// The holds of a record's first fields have gone, and no others.
+spec fn Objects.has_dropped(self, before: Objects, record: Slot, count: Int) -> Bool {
+  every slot: Slot {
+    every holder: Holder {
+      @is_counted(holder, slot)
+        == (before.is_counted(holder, slot) and not before.is_among(holder, slot, record, count))
+    }
+  }
+}
+
+// Those of a record's first fields that held other records are empty, and the rest are as they
+// were.
+spec fn Objects.has_cleared_inner(self, before: Objects, record: Slot, count: Int) -> Bool {
+  every index: Int {
+    was = before.field_at(record, index)
+    @field_at(record, index)
+      == if index < count and @string_at(was) is none { no_slot } else { was }
+  }
+}
+
+// The same, and the slot isn't a string's.
+spec fn Objects.is_inner(self, holder: Holder, slot: Slot, record: Slot, count: Int) -> Bool {
+  @is_among(holder, slot, record, count) and @string_at(slot) is none
+}
+
+// The holds that a record's first fields had on other records have gone, and no others.
+spec fn Objects.has_dropped_inner(self, before: Objects, record: Slot, count: Int) -> Bool {
+  every slot: Slot {
+    every holder: Holder {
+      if @is_inner(holder, slot, record, count) {
+        before.is_counted(holder, slot) and not @is_counted(holder, slot)
+      } else {
+        @is_counted(holder, slot) == before.is_counted(holder, slot)
+      }
+    }
+  }
+}
+
+pub spec fn Objects.is_kept(self, ref: Ref) -> Bool { @is_alive(ref) and @kept.has(ref.slot) }
+
 pub spec fn Objects.is_record_at(self, slot: Slot) -> Bool {
   slot < @objects.size and @objects[slot].is_record()
 }

@@ -6,7 +6,7 @@ part freeing, holding, objects_rules
 
 import ./bodies { Bodies, Place, all_are_kept, others_are_kept }
 import ./chunks { Chunks, Piece }
-import ./object { Object, max_detail }
+import ./object { Object, hold_batch, max_detail }
 import ./problem { Problem }
 import ./sites { SiteId }
 import ./slots { Group, Slot, SlotLog, SlotSet, Supply, no_slot }
@@ -51,10 +51,15 @@ pub type Objects {
   may_have_cycles: Bool = false,
   pub readonly string_count: Size = 0,
   pub readonly record_count: Size = 0,
+  holders: ProofOnly<Holders> = proof_only(SpecMap<Slot, SpecSet<Holder>>()),
 }
+  claim every slot: Slot {
+    is_count_right(@objects.get(slot), @extra_holds.get(slot), holders_of(@holders, slot))
+  }
 
 pub fn Objects.new() -> Objects {
   claim result.places() == [] and result.slot_count() == 0 and result.is_laid_out()
+  claim result.counts_its_holders()
 
   Objects {}
 }
@@ -214,7 +219,8 @@ pub inline fn Objects.add_empty_record(edit self, size: Size) -> Ref fails Probl
 }
 
 pub fn Objects.add_record(edit self, fields: [Ref]) -> Ref fails Problem {
-  proved require @is_laid_out()
+  proved require @is_laid_out() and @counts_its_holders()
+  claim @counts_its_holders()
   claim @has_same_strings(old self)
   claim if succeeds {
     @has_added(old self, result)
@@ -233,12 +239,13 @@ pub fn Objects.add_record(edit self, fields: [Ref]) -> Ref fails Problem {
     invariant @is_like(started)
       and @has_same_spans(started)
       and @has_same_fields_but(ref.slot, started)
+    invariant @counts_its_holders()
     invariant every index: Int {
       @field_at(ref.slot, index) == (fields[..done].get(index)?.slot else no_slot)
     }
 
     @write_field(ref.slot, done, field.slot)
-    @hold(field.slot)
+    @hold(field.slot, :field(ref.slot, done))
   }
 
   ref
@@ -302,7 +309,8 @@ pub fn Objects.field(self, record: Ref, index: Int) -> Ref? fails Problem {
 }
 
 pub fn Objects.set_field(edit self, record: Ref, index: Int, value: Ref?) fails Problem {
-  proved require @is_laid_out()
+  proved require @is_laid_out() and @counts_its_holders()
+  claim @counts_its_holders()
   claim @is_like(old self) and @has_same_fields_but(record.slot, old self)
   claim every other: Int {
     @field_at(record.slot, other)
@@ -317,43 +325,65 @@ pub fn Objects.set_field(edit self, record: Ref, index: Int, value: Ref?) fails 
   slot = if value is some(ref) { @slot_of(ref) } else { no_slot }
   former = @write_field(record.slot, index, slot)
   if former != no_slot {
-    @drop_hold(former)
+    @drop_hold(former, :field(record.slot, index))
     @suspects.add(former)
   }
 
   if slot != no_slot {
-    @hold(slot)
+    @hold(slot, :field(record.slot, index))
     if @is_record(slot) { @may_have_cycles = true }
   }
 }
 
 pub fn Objects.keep(edit self, ref: Ref) fails Problem {
+  proved require @is_laid_out() and @counts_its_holders()
+  claim @counts_its_holders()
   claim @is_like(old self) and @has_same_spans(old self)
 
   slot = @slot_of(ref)
-  if @kept.add(slot) { @hold(slot) } else { @extra_keeps.get_or_insert(slot, 0) += 1 }
+  if @kept.add(slot) { @hold(slot, :root) } else { @extra_keeps.get_or_insert(slot, 0) += 1 }
 }
 
 pub fn Objects.release(edit self, ref: Ref) fails Problem {
+  proved require @is_laid_out() and @counts_its_holders()
+  claim @counts_its_holders()
   claim @is_like(old self) and @has_same_spans(old self)
 
   slot = @slot_of(ref)
   if not @extra_keeps.is_empty() and take_one(edit @extra_keeps, slot) { return }
   if not @kept.remove(slot) { fail :not_kept }
-  @drop_hold(slot)
+  @drop_hold(slot, :root)
   @suspects.add(slot)
 }
 
-inline fn Objects.hold(edit self, slot: Slot) {
+inline fn Objects.hold(edit self, slot: Slot, _holder: Holder) {
+  proved require @is_filled(slot) and not @is_counted(_holder, slot)
+  claim every other: Slot {
+    every holder: Holder {
+      @is_counted(holder, other)
+        == ((old self).is_counted(holder, other) or (holder, other) == (_holder, slot))
+    }
+  }
+
   claim @is_like(old self) and @has_same_spans(old self)
 
   if @objects[slot].add_hold() { @extra_holds.get_or_insert(slot, 0) += 1 }
+  @holders = proof_only(@holders.with_entry(slot, holders_of(@holders, slot).with_key(_holder)))
 }
 
-inline fn Objects.drop_hold(edit self, slot: Slot) {
+inline fn Objects.drop_hold(edit self, slot: Slot, _holder: Holder) {
+  proved require @is_counted(_holder, slot)
+  claim every other: Slot {
+    every holder: Holder {
+      @is_counted(holder, other)
+        == ((old self).is_counted(holder, other) and (holder, other) != (_holder, slot))
+    }
+  }
+
   claim @is_like(old self) and @has_same_spans(old self)
 
   @objects[slot].drop_hold(() => take_one(edit @extra_holds, slot))
+  @holders = proof_only(@holders.with_entry(slot, holders_of(@holders, slot).without(_holder)))
 }
 
 // Lowers a slot's count, and returns false if it has none.

@@ -1,7 +1,5 @@
 import random
 
-import ./object { hold_batch }
-
 fn Objects.add_numbered(edit self, number: u32) -> Ref { @add_string(0, () => :own(number)) }
 
 // Returns the numbers of the strings that were freed. A string's number is its body's id.
@@ -101,7 +99,7 @@ test "a dead cycle lets go of a record that a root still leads to" {
   expect objects.collect_numbers().sorted() == [2, 3]
   expect objects.is_alive(survivor)
 
-  objects.drop_hold(survivor.slot)
+  objects.drop_hold(survivor.slot, :root)
   expect not objects.objects[survivor.slot].is_held()
 }
 

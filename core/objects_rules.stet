@@ -49,13 +49,14 @@ pub spec fn Objects.has_added(self, before: Objects, added: Ref) -> Bool {
 
 // Some objects may have been freed, and none has been made or brought back.
 pub spec fn Objects.has_only_freed(self, before: Objects) -> Bool {
-  (every slot: Slot { before.is_filled(slot) or not @is_filled(slot) })
-    and (every slot: Slot {
-      @string_at(slot) is none or @string_at(slot) == before.string_at(slot)
-    })
+  (every slot: Slot {
+    if @is_filled(slot) {
+      before.is_filled(slot) and @string_at(slot) == before.string_at(slot)
+    }
+  })
     and every ref: Ref {
       if @is_alive(ref) {
-        before.is_alive(ref) and @string_at(ref.slot) == before.string_at(ref.slot)
+        before.is_alive(ref)
       } else {
         @is_collected(ref) or not (before.is_alive(ref) or before.is_collected(ref))
       }
@@ -69,7 +70,9 @@ pub spec fn Objects.has_same_strings(self, before: Objects) -> Bool {
 
 // Only holds and fields have changed.
 pub spec fn Objects.is_like(self, before: Objects) -> Bool {
-  @places() == before.places() and @has_same_refs(before)
+  @places() == before.places()
+    and @has_same_refs(before)
+    and every slot: Slot { @is_filled(slot) == before.is_filled(slot) }
 }
 
 // A slot has a string if it had one, with the same text, and as fit to be shared.
