@@ -10,7 +10,7 @@ import ./core/bodies {
 import ./core/chunks { Chunks }
 import ./core/lookup
 import ./core/matcher
-import ./core/objects { Objects, slot_in }
+import ./core/objects { Objects, held_is_alive, links_are_kept, path_survives, slot_in }
 import ./core/options
 import ./core/problem
 import ./core/report
@@ -62,6 +62,21 @@ pub type Collector { objects: Objects, bodies: Bodies, sharing: Sharing }
     }
   }
 
+  // Only these calls change a field, and only `release` lets go of a root.
+  claim every pub method except [new_record, set_field, collect] {
+    every record: Ref {
+      every index: Int {
+        @field_of(record, index) == (old self).field_of(record, index)
+      }
+    }
+  }
+
+  claim every pub method except [release] {
+    every ref: Ref {
+      if (old self).is_kept(ref) { @is_kept(ref) }
+    }
+  }
+
   // Only a collection frees an object, and its Ref then never leads to another.
   claim every pub method except [collect] {
     every ref: Ref {
@@ -94,6 +109,13 @@ pub spec fn Collector.age_of(self, string: Ref) -> Int { @sharing.ages.age_of(sl
 
 // All the bytes that have been hashed, compared or read for a guess.
 pub spec fn Collector.bytes_read(self) -> Int { @sharing.matcher.bytes_read() }
+
+// Is none if the field is empty, or there's no such field.
+pub spec fn Collector.field_of(self, record: Ref, index: Int) -> Ref? {
+  @objects.field_of(record, index)
+}
+
+pub spec fn Collector.is_kept(self, ref: Ref) -> Bool { @objects.is_kept(ref) }
 
 pub spec fn Collector.is_collected(self, ref: Ref) -> Bool { @objects.is_collected(ref) }
 
@@ -134,6 +156,7 @@ pub fn Collector.new_string(edit self, site: Site, text: Str) -> Ref fails Probl
 
   if site.id >= @sharing.sites.states.size { fail :unknown_site }
   if not @bodies.has_room() { fail :full }
+  proof held_is_alive(@objects)
   spec (places, before) = (@objects.places(), @bodies)
   string = @objects.add_string(site.id, () => @bodies.add(site.id, text))
   @sharing.note_made(slot_in(string))
@@ -236,8 +259,19 @@ pub fn Collector.set_text(edit self, string: Ref, text: Str) fails Problem {
 // Makes a record, which keeps the objects in its fields alive for as long as it's alive itself.
 pub fn Collector.new_record(edit self, fields: [Ref]) -> Ref fails Problem {
   claim if succeeds { (old self).is_unused(result) and @is_alive(result) }
+  claim every record: Ref {
+    every index: Int {
+      @field_of(record, index)
+        == if succeeds and record == result {
+          fields.get(index)
+        } else {
+          (old self).field_of(record, index)
+        }
+    }
+  }
 
   proof vacant_slot_is_served(@bodies, @objects.places())
+  proof held_is_alive(@objects)
   @objects.add_record(fields)
 }
 
@@ -246,6 +280,7 @@ pub fn Collector.new_empty_record(edit self, field_count: Size) -> Ref fails Pro
   claim if succeeds { (old self).is_unused(result) and @is_alive(result) }
 
   proof vacant_slot_is_served(@bodies, @objects.places())
+  proof held_is_alive(@objects)
   @objects.add_empty_record(field_count)
 }
 
@@ -254,17 +289,40 @@ pub fn Collector.field_count(self, record: Ref) -> Size fails Problem {
 }
 
 pub fn Collector.field(self, record: Ref, index: Int) -> Ref? fails Problem {
+  claim if succeeds { result == @field_of(record, index) }
+
   @objects.field(record, index)
 }
 
 pub fn Collector.set_field(edit self, record: Ref, index: Int, value: Ref?) fails Problem {
+  claim every other: Ref {
+    every at: Int {
+      @field_of(other, at)
+        == if succeeds and other == record and at == index {
+          value
+        } else {
+          (old self).field_of(other, at)
+        }
+    }
+  }
+
   @objects.set_field(record, index, value)
 }
 
 // Makes an object a root, until it has been released as often as it was kept.
-pub fn Collector.keep(edit self, object: Ref) fails Problem { @objects.keep(object) }
+pub fn Collector.keep(edit self, object: Ref) fails Problem {
+  claim if (old self).is_alive(object) { succeeds and @is_kept(object) } else { fails :collected }
 
-pub fn Collector.release(edit self, object: Ref) fails Problem { @objects.release(object) }
+  @objects.keep(object)
+}
+
+pub fn Collector.release(edit self, object: Ref) fails Problem {
+  claim every other: Ref {
+    other == object or @is_kept(other) == (old self).is_kept(other)
+  }
+
+  @objects.release(object)
+}
 
 // Returns false once a collection has freed the object.
 pub fn Collector.is_alive(self, object: Ref) -> Bool { @objects.is_alive(object) }
@@ -276,6 +334,14 @@ pub fn Collector.collect(edit self) -> ignorable Size {
   claim @bytes_read() - (old self).bytes_read() <= result <= old @sharing.options.budget
 
   claim every ref: Ref { @age_of(ref) == (old self).age_of(ref) + 1 }
+
+  // Nothing that a root leads to is freed.
+  claim @objects.keeps_links(old @objects)
+  claim every path: List<Ref> {
+    if (old @objects).is_path_from_root(path) { @is_alive(path[path.size - 1]) }
+  } by {
+    path_survives(old @objects, @objects, path)
+  }
 
   // Whatever it frees, shares or moves, each string that survives reads as it did.
   claim every ref: Ref {
@@ -292,10 +358,12 @@ pub fn Collector.collect(edit self) -> ignorable Size {
   claim never uses Chunks.bytes except [Bodies.bytes]
   claim never uses Chunks.text except [Bodies.seal, Bodies.move]
 
+  spec before = @objects
   changes = @objects.collect(edit @bodies)
   @sharing.age_survivors(changes, @objects, edit @bodies)
   work = @deduplicate(@sharing.options.budget)
   if @bodies.is_worth_compacting(@objects.slot_count()) { @objects.compact_strings(edit @bodies) }
+  proof links_are_kept(before, @objects)
   work
 }
 
@@ -304,6 +372,7 @@ pub fn Collector.collect(edit self) -> ignorable Size {
 // can use the memory once a chunk of it has been emptied or compacted.
 pub fn Collector.deduplicate(edit self, budget: Size) -> ignorable Size {
   claim @bytes_read() - (old self).bytes_read() <= result <= budget
+  claim @objects.has_same_refs(old @objects) and @objects.has_same_fields(old @objects)
 
   var left = budget
   @sharing.examine(edit @objects, edit @bodies, edit left)

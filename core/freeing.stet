@@ -38,7 +38,9 @@ pub fn Objects.collect(edit self, edit bodies: Bodies) -> ignorable Changes {
   spec was_served = (old bodies).serves((old self).places())
 
   proved require @is_laid_out() and @counts_its_holders()
-  claim @survivors_have_same_fields(old self) and @counts_its_holders()
+  claim @survivors_have_same_fields(old self)
+    and @counts_its_holders()
+    and @has_same_roots(old self)
   claim @has_only_freed(old self) and bodies.seals_nothing(old bodies) and bodies.is_settled()
   claim if was_served { bodies.serves(@places()) }
 

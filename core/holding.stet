@@ -103,6 +103,83 @@ spec fn Objects.has_dropped_inner(self, before: Objects, record: Slot, count: In
 
 pub spec fn Objects.is_kept(self, ref: Ref) -> Bool { @is_alive(ref) and @kept.has(ref.slot) }
 
+pub spec fn Objects.field_of(self, record: Ref, index: Int) -> Ref? {
+  slot = @field_at(record.slot, index)
+  if not @is_alive(record) or slot == no_slot { return none }
+  Ref { slot, generation: u32(@generation(slot)) }
+}
+
+// Each object but the first is in a field of the one before it, and the first is kept.
+pub spec fn Objects.is_path_from_root(self, path: [Ref]) -> Bool {
+  opaque
+
+  claim if result { path.size > 0 }
+
+  path.size > 0 and @is_kept(path[0]) and every i in 1..path.size {
+    any index: Int { @field_of(path[i - 1], index) == path[i] }
+  }
+}
+
+// Nothing that a root or a field holds is missing.
+pub proof fn held_is_alive(objects: Objects) {
+  require objects.counts_its_holders()
+  claim every record: Slot {
+    every index: Int {
+      objects.field_at(record, index) == no_slot
+        or objects.is_filled(objects.field_at(record, index))
+    }
+  }
+
+  claim every record: Ref {
+    every index: Int {
+      if objects.field_of(record, index) is some(held) { objects.is_alive(held) }
+    }
+  }
+
+  prove every record: Slot {
+    every index: Size {
+      objects.field_at(record, index) == no_slot
+        or objects.is_counted(:field(record, index), objects.field_at(record, index))
+    }
+  }
+}
+
+// Each root is still a root, and each record that's left holds the same objects.
+pub spec fn Objects.keeps_links(self, before: Objects) -> Bool {
+  every ref: Ref {
+    @is_kept(ref) == before.is_kept(ref) and every index: Int {
+      @field_of(ref, index) == before.field_of(ref, index) or not @is_alive(ref)
+    }
+  }
+}
+
+// With the counts right, a call can't free what's held without letting go of it first.
+pub proof fn links_are_kept(before: Objects, after: Objects) {
+  require before.is_laid_out(), before.counts_its_holders(), after.counts_its_holders()
+  require after.has_same_roots(before), after.survivors_have_same_fields(before)
+  require every slot: Slot {
+    if after.is_filled(slot) { after.has_same_object(before, slot) }
+  }
+
+  claim after.keeps_links(before)
+
+  held_is_alive(after)
+  unfold before.is_laid_out()
+  prove every ref: Ref {
+    if before.is_kept(ref) { after.is_counted(:root, ref.slot) }
+  }
+}
+
+pub spec fn Objects.has_same_roots(self, before: Objects) -> Bool { identical(@kept, before.kept) }
+
+pub proof fn path_survives(before: Objects, after: Objects, path: [Ref]) {
+  require after.counts_its_holders(), after.keeps_links(before), before.is_path_from_root(path)
+  claim after.is_alive(path[path.size - 1])
+
+  held_is_alive(after)
+  if path.size > 1 { path_survives(before, after, path[..path.size - 1]) }
+}
+
 pub spec fn Objects.is_record_at(self, slot: Slot) -> Bool {
   slot < @objects.size and @objects[slot].is_record()
 }

@@ -223,6 +223,10 @@ pub fn Objects.add_record(edit self, fields: [Ref]) -> Ref fails Problem {
   claim @counts_its_holders()
   claim @has_same_strings(old self)
   claim if succeeds {
+    every field in fields { (old self).is_alive(field) }
+  }
+
+  claim if succeeds {
     @has_added(old self, result)
       and @has_same_fields_but(result.slot, old self)
       and every index: Int {

@@ -29,17 +29,28 @@ spec fn Objects.generation(self, slot: Slot) -> Int {
 // Says whether a slot has been filled since the last collection.
 pub spec fn Objects.is_new(self, slot: Slot) -> Bool { @supply.is_new(slot) }
 
+spec fn Objects.has_same_object(self, before: Objects, slot: Slot) -> Bool {
+  @is_filled(slot) and before.is_filled(slot) and @generation(slot) == before.generation(slot)
+}
+
 // No object has been made or freed.
 pub spec fn Objects.has_same_refs(self, before: Objects) -> Bool {
-  identical(@supply, before.supply) and every ref: Ref {
-    @is_alive(ref) == before.is_alive(ref) and @is_collected(ref) == before.is_collected(ref)
-  }
+  identical(@supply, before.supply)
+    and (every slot: Slot {
+      if @is_filled(slot) or before.is_filled(slot) { @has_same_object(before, slot) }
+    })
+    and every ref: Ref {
+      @is_alive(ref) == before.is_alive(ref) and @is_collected(ref) == before.is_collected(ref)
+    }
 }
 
 // One object has been made, with a Ref that no other has ever had, and none has been freed.
 pub spec fn Objects.has_added(self, before: Objects, added: Ref) -> Bool {
   not before.is_alive(added)
     and not before.is_collected(added)
+    and (every slot: Slot {
+      if before.is_filled(slot) { @has_same_object(before, slot) }
+    })
     and (every slot: Slot { @is_new(slot) == (before.is_new(slot) or slot == added.slot) })
     and every ref: Ref {
       @is_alive(ref) == (before.is_alive(ref) or ref == added)
@@ -51,7 +62,7 @@ pub spec fn Objects.has_added(self, before: Objects, added: Ref) -> Bool {
 pub spec fn Objects.has_only_freed(self, before: Objects) -> Bool {
   (every slot: Slot {
     if @is_filled(slot) {
-      before.is_filled(slot) and @string_at(slot) == before.string_at(slot)
+      @has_same_object(before, slot) and @string_at(slot) == before.string_at(slot)
     }
   })
     and every ref: Ref {
@@ -70,9 +81,7 @@ pub spec fn Objects.has_same_strings(self, before: Objects) -> Bool {
 
 // Only holds and fields have changed.
 pub spec fn Objects.is_like(self, before: Objects) -> Bool {
-  @places() == before.places()
-    and @has_same_refs(before)
-    and every slot: Slot { @is_filled(slot) == before.is_filled(slot) }
+  @places() == before.places() and @has_same_refs(before)
 }
 
 // A slot has a string if it had one, with the same text, and as fit to be shared.
