@@ -44,8 +44,7 @@ pub type Collector { objects: Objects, bodies: Bodies, sharing: Sharing }
   // a string keeps a body alive.
   claim @bodies.serves(@objects.places()) and @bodies.is_settled()
 
-  // Each record has fields of its own, and each object's count is the roots and fields that hold
-  // it.
+  // Each record has its own fields, and each object's count is the roots and fields that hold it.
   claim @objects.is_laid_out() and @objects.counts_its_holders()
 
   // What a paused search has compared is still equal.
@@ -54,6 +53,8 @@ pub type Collector { objects: Objects, bodies: Bodies, sharing: Sharing }
   // A string that's too young is never compared, and its body is never one that others are
   // compared with.
   claim @sharing.keeps_young_out(@objects, @bodies)
+
+  claim every pub method { @sharing.options == old @sharing.options }
 
   // Only these calls change what a Ref reads, and each says how. Sharing never does.
   claim every pub method except [new_string, splice, append, set_text, collect] {
@@ -99,42 +100,9 @@ pub type Collector { objects: Objects, bodies: Bodies, sharing: Sharing }
     }
   }
 
-// What a Ref reads, which is none unless it's a live string.
-pub spec fn Collector.text_of(self, ref: Ref) -> [u8]? {
-  if @is_alive(ref) { @objects.text_at(@bodies, slot_in(ref)) } else { none }
-}
-
-// How many collections a live string has survived since it was made or last edited.
-pub spec fn Collector.age_of(self, string: Ref) -> Int { @sharing.ages.age_of(slot_in(string)) }
-
-// All the bytes that have been hashed, compared or read for a guess.
-pub spec fn Collector.bytes_read(self) -> Int { @sharing.matcher.bytes_read() }
-
-// Is none if the field is empty, or there's no such field.
-pub spec fn Collector.field_of(self, record: Ref, index: Int) -> Ref? {
-  @objects.field_of(record, index)
-}
-
-pub spec fn Collector.is_kept(self, ref: Ref) -> Bool { @objects.is_kept(ref) }
-
-pub spec fn Collector.is_collected(self, ref: Ref) -> Bool { @objects.is_collected(ref) }
-
-// Says whether a Ref is unlike that of any object that's alive or has been collected.
-pub spec fn Collector.is_unused(self, ref: Ref) -> Bool {
-  not @is_alive(ref) and not @is_collected(ref)
-}
-
-// Says whether all the strings but one read as they did, and are as old as they were.
-pub spec fn Collector.keeps_others(self, before: Collector, string: Ref) -> Bool {
-  every other: Ref {
-    if other != string {
-      @text_of(other) == before.text_of(other)
-        and (@text_of(other) is none or @age_of(other) == before.age_of(other))
-    }
-  }
-}
-
 pub fn Collector.new(options: Options = Options {}) -> Collector {
+  claim result.sharing.options == options and every ref: Ref { result.is_unused(ref) }
+
   Collector { objects: Objects.new(), bodies: Bodies.new(), sharing: Sharing.new(options) }
 }
 
@@ -211,8 +179,10 @@ pub fn Collector.splice(edit self, string: Ref, start: Int, end: Int, text: Str)
   claim if (old self).text_of(string) is some(was) and 0 <= start <= end <= was.size {
     if succeeds {
       @text_of(string) == was[..start] + text.bytes + was[end..] and @age_of(string) == 0
+    } else if fails :full {
+      not (old @bodies).has_room()
     } else {
-      fails :splits_character or fails :full
+      was.get(start) is some(0x80..=0xbf) or was.get(end) is some(0x80..=0xbf)
     }
   } else {
     fails
@@ -240,7 +210,7 @@ fn is_inside_character(utf8: [u8], at: Size) -> Bool { utf8.get(at) is some(0x80
 
 pub fn Collector.append(edit self, string: Ref, text: Str) fails Problem {
   claim if succeeds and (old self).text_of(string) is some(was) {
-    @text_of(string) == was + text.bytes
+    @text_of(string) == was + text.bytes and @age_of(string) == 0
   }
 
   claim @keeps_others(old self, string)
@@ -250,7 +220,7 @@ pub fn Collector.append(edit self, string: Ref, text: Str) fails Problem {
 }
 
 pub fn Collector.set_text(edit self, string: Ref, text: Str) fails Problem {
-  claim if succeeds { @text_of(string) == text.bytes }
+  claim if succeeds { @text_of(string) == text.bytes and @age_of(string) == 0 }
   claim @keeps_others(old self, string)
 
   @splice(string, 0, @bytes(string).size, text)
@@ -381,3 +351,40 @@ pub fn Collector.deduplicate(edit self, budget: Size) -> ignorable Size {
 
 // Says what sharing is saving now, and what each site has cost. It visits every string.
 pub fn Collector.report(self) -> Report { report.make(@objects, @bodies, @sharing) }
+
+// The rest is the words that the claims above are written in.
+
+// What a Ref reads, which is none unless it's a live string.
+pub spec fn Collector.text_of(self, ref: Ref) -> [u8]? {
+  if @is_alive(ref) { @objects.text_at(@bodies, slot_in(ref)) } else { none }
+}
+
+// How many collections a live string has survived since it was made or last edited.
+pub spec fn Collector.age_of(self, string: Ref) -> Int { @sharing.ages.age_of(slot_in(string)) }
+
+// All the bytes that have been hashed, compared or read for a guess.
+pub spec fn Collector.bytes_read(self) -> Int { @sharing.matcher.bytes_read() }
+
+// Is none if the field is empty, or there's no such field.
+pub spec fn Collector.field_of(self, record: Ref, index: Int) -> Ref? {
+  @objects.field_of(record, index)
+}
+
+pub spec fn Collector.is_kept(self, ref: Ref) -> Bool { @objects.is_kept(ref) }
+
+pub spec fn Collector.is_collected(self, ref: Ref) -> Bool { @objects.is_collected(ref) }
+
+// Says whether a Ref is unlike that of any object that's alive or has been collected.
+pub spec fn Collector.is_unused(self, ref: Ref) -> Bool {
+  not @is_alive(ref) and not @is_collected(ref)
+}
+
+// Says whether all the strings but one read as they did, and are as old as they were.
+pub spec fn Collector.keeps_others(self, before: Collector, string: Ref) -> Bool {
+  every other: Ref {
+    if other != string {
+      @text_of(other) == before.text_of(other)
+        and (@text_of(other) is none or @age_of(other) == before.age_of(other))
+    }
+  }
+}

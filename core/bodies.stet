@@ -55,6 +55,8 @@ pub fn Bodies.new() -> Bodies {
 }
 
 pub inline fn Bodies.bytes(self, place: Place) -> [u8] {
+  claim result == @contents(place)
+
   match place {
     :packed(piece) => @chunks.bytes(piece)
     :own(id) | :joined(id) => @bodies[id].text.bytes
@@ -96,7 +98,7 @@ pub fn Bodies.arena_size(self) -> Size { @own_bytes + @chunks.held_bytes() }
 pub fn Bodies.has_room(self) -> Bool { @bodies.size < no_body or not @unused.is_empty() }
 
 pub inline fn Bodies.add(edit self, site: SiteId, text: Str) -> Place {
-  claim @bytes(result) == text.bytes and not @is_sealed(result)
+  claim @contents(result) == text.bytes and not @is_sealed(result)
   claim @follows(old self, from: none, to: result) and @seals_nothing(old self)
 
   if @chunks.add(site, text) is some(piece) { :packed(piece) } else { :own(@add_body(text)) }
@@ -118,7 +120,7 @@ fn Bodies.add_body(edit self, take text: Text) -> BodyId {
 
 // Makes a string's bytes fit to be shared, and returns the body that it owns from now on.
 pub fn Bodies.seal(edit self, place: Place, hash: u64) -> BodyId {
-  claim @bytes(:own(result)) == (old self).bytes(place)
+  claim @contents(:own(result)) == (old self).contents(place)
   claim @follows(old self, from: place, to: :own(result))
 
   id = match place {
@@ -148,7 +150,7 @@ pub inline fn Bodies.join(edit self, place: Place, id: BodyId) -> Place {
   require @is_live(id), @bodies[id].is_sealed
   claim result == :joined(id) and @follows(old self, from: place, to: result)
   claim if (old self).is_tidy() and (old self).holds(place) {
-    @bytes(result) == (old self).bytes(result)
+    @contents(result) == (old self).contents(result)
   }
 
   @bodies[id].users += 1
@@ -226,9 +228,9 @@ pub fn Bodies.reuse_dead(edit self, forget: fn(BodyId, u64)) {
 // shared its body keep the old bytes.
 pub fn Bodies.splice(edit self, place: Place, start: Size, end: Size, text: Str) -> Place {
   require start <= end <= @size_of(place)
-  spec old_bytes = (old self).bytes(place)
+  spec old_bytes = (old self).contents(place)
 
-  claim @bytes(result) == old_bytes[..start] + text.bytes + old_bytes[end..]
+  claim @contents(result) == old_bytes[..start] + text.bytes + old_bytes[end..]
   claim result is :own(_) and not @is_sealed(result)
   claim @follows(old self, from: place, to: result) and @seals_nothing(old self)
 
@@ -260,7 +262,10 @@ pub fn Bodies.close_sparse(edit self) -> List<Bool> {
 
 pub inline fn Bodies.move(edit self, piece: Piece) -> Place {
   claim result is :packed(_)
-  claim if (old self).holds(:packed(piece)) { @bytes(result) == (old self).bytes(:packed(piece)) }
+  claim if (old self).holds(:packed(piece)) {
+    @contents(result) == (old self).contents(:packed(piece))
+  }
+
   claim @follows(old self, from: :packed(piece), to: result) and @seals_nothing(old self)
 
   :packed(@chunks.move(piece))

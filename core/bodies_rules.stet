@@ -54,6 +54,14 @@ pub spec fn Bodies.users_of(self, id: BodyId) -> Int {
   (@bodies.get(id)?.users else 0) - removals_of(@removals, id)
 }
 
+// This is `bytes`, but it's empty for a place that doesn't exist.
+pub spec fn Bodies.contents(self, place: Place) -> [u8] {
+  match place {
+    :packed(piece) => @chunks.contents(piece)
+    :own(id) | :joined(id) => if id < @bodies.size { @bodies[id].text.bytes } else { [] }
+  }
+}
+
 pub spec fn Bodies.is_settled(self) -> Bool { @removals.size == 0 }
 
 pub spec fn Bodies.holds(self, place: Place) -> Bool {
@@ -110,7 +118,7 @@ pub spec fn Bodies.follows(self, before: Bodies, from: Place?, to: Place?) -> Bo
 pub spec fn Bodies.keeps(self, before: Bodies, place: Place) -> Bool {
   before.holds(place)
     and @holds(place)
-    and @bytes(place) == before.bytes(place)
+    and @contents(place) == before.contents(place)
     and @is_sealed(place) == before.is_sealed(place)
 }
 
@@ -127,7 +135,7 @@ spec fn Bodies.would_free(self, from: Place?, other: Place) -> Bool {
 pub spec fn Bodies.seals_nothing(self, before: Bodies) -> Bool {
   every id: BodyId {
     if @is_shareable(id) {
-      before.is_shareable(id) and @bytes(:own(id)) == before.bytes(:own(id))
+      before.is_shareable(id) and @contents(:own(id)) == before.contents(:own(id))
     }
   }
 }
@@ -176,6 +184,20 @@ pub proof fn only_sealed_is_shared(bodies: Bodies, places: [Place?], a: Int, b: 
 
   unfold bodies.serves(places)
   both_are_counted(places, a, b)
+}
+
+// Whatever the table and the guesses name, memory that no string uses holds no bytes.
+pub proof fn only_strings_keep_bytes(bodies: Bodies, places: [Place?]) {
+  require bodies.serves(places), bodies.is_settled()
+  claim every id: BodyId {
+    (any place in places { uses_body(place, id) }) or bodies.contents(:own(id)).size == 0
+  }
+
+  claim every chunk: Int {
+    (any place in places { size_in(place, chunk) > 0 }) or bodies.chunks.held_in(chunk) == 0
+  }
+
+  unfold bodies.serves(places)
 }
 
 pub proof fn vacant_slot_is_served(bodies: Bodies, places: [Place?]) {

@@ -74,6 +74,13 @@ pub spec fn Chunks.holds(self, piece: Piece) -> Bool {
 // The bytes that a chunk has counted as being in use.
 pub spec fn Chunks.count_in(self, chunk: Int) -> Int { @chunks.get(chunk)?.live_bytes else 0 }
 
+pub spec fn Chunks.held_in(self, chunk: Int) -> Int { @chunks.get(chunk)?.text.size else 0 }
+
+pub spec fn Chunks.contents(self, piece: Piece) -> [u8] {
+  if not @holds(piece) { return [] }
+  @chunks[piece.chunk].text.bytes[piece.start..piece.start + piece.size]
+}
+
 // A chunk that's not in use holds no bytes.
 pub spec fn Chunks.is_tidy(self) -> Bool {
   every chunk in @chunks { chunk.live_bytes > 0 or chunk.text.size == 0 }

@@ -61,7 +61,7 @@ pub fn Matcher.search(edit self, bodies: Bodies, text: Unread, edit budget: Size
   claim if (old self).can_resume(bodies, bytes) {
     @can_resume(bodies, bytes)
       and if result is :equal(other) {
-        bodies.is_shareable(other) and bodies.bytes(:own(other)) == bytes
+        bodies.is_shareable(other) and bodies.contents(:own(other)) == bytes
       }
   }
 
@@ -102,7 +102,7 @@ pub fn Matcher.search(edit self, bodies: Bodies, text: Unread, edit budget: Size
 // and match it. It then has that search's effect, though it has only compared them.
 pub inline fn Matcher.confirm(edit self, bodies: Bodies, text: Unread, guess: BodyId) -> Bool {
   claim if result {
-    bodies.is_shareable(guess) and bodies.bytes(:own(guess)) == text.contents()
+    bodies.is_shareable(guess) and bodies.contents(:own(guess)) == text.contents()
   }
 
   claim @bytes_read() <= (old self).bytes_read() + text.size()
@@ -149,7 +149,7 @@ spec fn Comparison.is_true(self, lookup: Lookup, bodies: Bodies, bytes: [u8]) ->
   if @equal_bytes == 0 or @way >= ways or not lookup.may_hold(@hash, @way) { return true }
   other = lookup.body_at(@hash, @way)
   if not bodies.is_shareable(other) { return true }
-  bodies.bytes(:own(other)).first_items(@equal_bytes) == bytes.first_items(@equal_bytes)
+  bodies.contents(:own(other)).first_items(@equal_bytes) == bytes.first_items(@equal_bytes)
 }
 
 // Nothing has changed but that the table may have forgotten some bodies.

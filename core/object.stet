@@ -40,6 +40,8 @@ pub fn Object.is_record(self) -> Bool { @kind() == record }
 pub fn Object.is_string(self) -> Bool { @kind() >= packed }
 
 pub inline fn Object.place(self) -> Place {
+  claim @string_place() == result
+
   if @piece() is some(piece) { return :packed(piece) }
   if not @is_string() { panic("not a string's slot") }
   if @kind() == own { :own(@position) } else { :joined(@position) }
@@ -51,7 +53,9 @@ pub spec fn Object.string_place(self) -> Place? {
 
   claim (result is not none) == @is_string()
 
-  if @is_string() { @place() } else { none }
+  if @piece() is some(piece) { return :packed(piece) }
+  if not @is_string() { return none }
+  if @kind() == own { :own(@position) } else { :joined(@position) }
 }
 
 // Says whether it differs from another in nothing but its holds.

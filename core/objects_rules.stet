@@ -10,7 +10,11 @@ pub spec fn Objects.string_at(self, slot: Slot) -> Place? {
 }
 
 pub spec fn Objects.text_at(self, bodies: Bodies, slot: Slot) -> [u8]? {
-  if @string_at(slot) is some(place) and bodies.holds(place) { bodies.bytes(place) } else { none }
+  if @string_at(slot) is some(place) and bodies.holds(place) {
+    bodies.contents(place)
+  } else {
+    none
+  }
 }
 
 pub spec fn Objects.is_sealed_at(self, bodies: Bodies, slot: Slot) -> Bool {

@@ -305,7 +305,7 @@ inline fn join(
   claim seals_only(slot, objects, bodies, old objects, old bodies)
 
   // A string only ever joins a body whose bytes are identical to its own.
-  proved require bodies.is_shareable(body) and bodies.bytes(:own(body)) == bodies.bytes(place)
+  proved require bodies.is_shareable(body) and bodies.contents(:own(body)) == bodies.contents(place)
 
   spec before = bodies
   joined = bodies.join(place, body)
