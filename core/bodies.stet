@@ -188,16 +188,12 @@ pub fn Bodies.finish_removals(edit self) {
 
   spec before = self
   for index in 0..@removals.size {
-    invariant @removals == before.removals and @bodies.size == before.bodies.size
-    invariant identical(@chunks, before.chunks)
     invariant if before.is_tidy() { @are_bodies_tidy() }
     invariant every id in 0..@bodies.size {
       @bodies[id].users == before.bodies[id].users - removals_of(@removals[..index], id)
         and @bodies[id].is_sealed == before.bodies[id].is_sealed
         and (@bodies[id].users == 0 or @bodies[id].text == before.bodies[id].text)
     }
-
-    invariant every removal in @removals[..index] { removal.id < @bodies.size }
 
     @remove_user(@removals[index])
   }

@@ -154,8 +154,6 @@ pub proof fn others_are_kept(
     if other != slot and places[other] is some(place) { after.keeps(before, place) }
   }
 
-  unfold before.serves(places)
-  unfold after.serves(places.with_item_at(slot, to))
   prove every other in 0..places.size {
     if other != slot and places[other] is some(place) { not before.would_free(places[slot], place) }
   } by {
@@ -169,9 +167,6 @@ pub proof fn all_are_kept(before: Bodies, after: Bodies, places: [Place?]) {
   claim every slot in 0..places.size {
     if places[slot] is some(place) { after.keeps(before, place) }
   }
-
-  unfold before.serves(places)
-  unfold after.serves(places)
 }
 
 // Two strings' bytes never overlap, unless they share a body that can no longer be edited.
@@ -181,9 +176,6 @@ pub proof fn only_sealed_is_shared(bodies: Bodies, places: [Place?], a: Int, b: 
     not pieces_overlap(first, second)
       and (bodies.is_sealed(first) or not first.is_same_memory(second))
   }
-
-  unfold bodies.serves(places)
-  both_are_counted(places, a, b)
 }
 
 // Whatever the table and the guesses name, memory that no string uses holds no bytes.
@@ -196,16 +188,11 @@ pub proof fn only_strings_keep_bytes(bodies: Bodies, places: [Place?]) {
   claim every chunk: Int {
     (any place in places { size_in(place, chunk) > 0 }) or bodies.chunks.held_in(chunk) == 0
   }
-
-  unfold bodies.serves(places)
 }
 
 pub proof fn vacant_slot_is_served(bodies: Bodies, places: [Place?]) {
   require bodies.serves(places)
   claim bodies.serves(places + [none])
-
-  unfold bodies.serves(places)
-  unfold bodies.serves(places + [none])
 }
 
 proof fn both_are_counted(places: [Place?], a: Int, b: Int) {

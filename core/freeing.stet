@@ -338,11 +338,6 @@ inline fn Objects.restore_inner_holds(edit self, record: Slot, edit reached: Lis
     invariant @is_like(before)
       and @has_same_spans(before)
       and before.has_dropped_inner(self, record, index)
-    invariant every slot: Slot {
-      if (old reached).has(slot) or (@is_held_at(slot) and not before.is_held_at(slot)) {
-        reached.has(slot)
-      }
-    }
 
     slot = @fields[span.start + index]
     if slot == no_slot or @is_string(slot) { continue }
@@ -360,7 +355,6 @@ inline fn Objects.clear_inner_records(edit self, record: Slot) {
   spec before = self
   span = @span_at(record)
   for index in 0..span.size {
-    invariant @has_same_spans(before) and @has_same_fields_but(record, before)
     invariant @has_cleared_inner(before, record, index)
 
     slot = @fields[span.start + index]
@@ -382,7 +376,6 @@ fn Objects.compact_fields(edit self) {
   claim @is_like(old self) and @has_same_fields(old self)
 
   spec before = self
-  proof unfold before.is_laid_out()
   var packed = List<Slot>()
   packed.reserve(@fields.size - @dead_fields)
   var records_left = @record_count

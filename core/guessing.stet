@@ -149,6 +149,8 @@ fn Sharing.join_run(
       and ahead.is_true(@queued, objects)
 
     invariant @keeps_young_out(objects, bodies)
+
+    // Each byte that's read, even for a wrong guess, comes out of the savings or the counted work.
     invariant @matcher.bytes_read() + ahead.savings
       <= (old @matcher).bytes_read() + old ahead.savings + work
 

@@ -83,7 +83,7 @@ spec fn Objects.has_cleared_inner(self, before: Objects, record: Slot, count: In
   }
 }
 
-// The same, and the slot isn't a string's.
+// This is `is_among`, for a slot that isn't a string's.
 spec fn Objects.is_inner(self, holder: Holder, slot: Slot, record: Slot, count: Int) -> Bool {
   @is_among(holder, slot, record, count) and @string_at(slot) is none
 }

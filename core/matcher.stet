@@ -73,7 +73,6 @@ pub fn Matcher.search(edit self, bodies: Bodies, text: Unread, edit budget: Size
   @progress = :unstarted
   while @lookup.candidate(comparison.hash, comparison.way) is some(candidate) {
     decreases ways - comparison.way
-    invariant @bytes_read() + budget == (old self).bytes_read() + old budget
     invariant if (old self).can_resume(bodies, bytes) { comparison.is_true(@lookup, bodies, bytes) }
 
     start = if candidate.way == comparison.way { comparison.equal_bytes } else { 0 }
@@ -195,12 +194,7 @@ pub fn Matcher.forget_dead(edit self, edit bodies: Bodies) {
   claim @has_only_forgotten(old self)
   claim bodies.follows(old bodies, from: none, to: none) and bodies.seals_nothing(old bodies)
 
-  spec before = self
-  bodies.reuse_dead((body, hash) => {
-    invariant @has_only_forgotten(before)
-
-    @lookup.remove(hash, body)
-  })
+  bodies.reuse_dead((body, hash) => @lookup.remove(hash, body))
 }
 
 // Returns how many live bodies the table lists.

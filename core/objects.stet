@@ -238,11 +238,7 @@ pub fn Objects.add_record(edit self, fields: [Ref]) -> Ref fails Problem {
 
   if not fields.all(field => @is_alive(field)) { fail :collected }
   ref = @add_empty_record(fields.size)
-  spec started = self
   for done, field in fields {
-    invariant @is_like(started)
-      and @has_same_spans(started)
-      and @has_same_fields_but(ref.slot, started)
     invariant @counts_its_holders()
     invariant every index: Int {
       @field_at(ref.slot, index) == (fields[..done].get(index)?.slot else no_slot)
@@ -280,7 +276,6 @@ inline fn Objects.write_field(edit self, record: Slot, index: Size, slot: Slot) 
       == if other == index { slot } else { (old self).field_at(record, other) }
   }
 
-  proof unfold @is_laid_out()
   replace(edit @fields[@objects[record].position + index], slot)
 }
 

@@ -127,8 +127,6 @@ fn Sharing.withdraw(edit self, groups: [Group]) {
   if groups.is_empty() { return }
   spec before = self
   for done, edit cohort in @cohorts {
-    invariant @cohorts.size == before.cohorts.size
-    invariant every i in done..@cohorts.size { @cohorts[i] == before.cohorts[i] }
     invariant every i in 0..done {
       @cohorts[i].collections_before == before.cohorts[i].collections_before and every slot: Slot {
         if slots.any_has(@cohorts[i].groups, slot) {
@@ -169,14 +167,7 @@ fn Sharing.enqueue(edit self, groups: [Group], objects: Objects, edit bodies: Bo
     @stale_count = 0
   }
 
-  spec queued = @queued
   for group in groups {
-    invariant every slot: Slot {
-      if @queued.has(slot) and not queued.has(slot) {
-        slots.any_has(groups, slot) and objects.string_at(slot) is not none
-      }
-    }
-
     var bits: u64 = 0
     group.each(slot => {
       invariant every added: Slot {

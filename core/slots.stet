@@ -57,9 +57,6 @@ pub fn subtract(edit groups: List<Group>, removed: [Group]) {
   var next: Size = 0
   spec before = groups
   for at, edit group in groups {
-    invariant groups.size == before.size and next <= removed.size
-    invariant every i in 0..groups.size { groups[i].index == before[i].index }
-    invariant every i in at..groups.size { groups[i] == before[i] }
     invariant if are_ascending and at < groups.size {
       every i in 0..next { removed[i].index < before[at].index }
     }
@@ -249,7 +246,6 @@ pub fn Supply.take_handed_out(edit self) -> List<Group> {
   spec before = self
   @finish_group()
   while @logged_count < @slot_count {
-    invariant @logged_count <= @slot_count
     invariant every slot: Slot {
       before.is_new(slot) == (@handed_out.has(slot) or @logged_count <= slot < @slot_count)
     }
