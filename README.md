@@ -94,25 +94,44 @@ huge cyclic structure whose root keeps moving, and a flood of records that die y
 
 ## What's proved, and what's tested
 
-**Proved,** for calls that return:
-- In the store of bodies, a new string and an edit get exactly the bytes that were asked for, and a
-  string that's sealed for sharing or moved by a compaction keeps its bytes. None of those changes
-  any other bytes in use, going by the store's counts of what's in use. That the counts are right,
-  that each string points at the right bytes, and that joining or freeing a body harms no other
-  string, is only tested.
-- A search or a guess calls two bodies equal only if their bytes are identical, whatever their
-  hashes. For a search that was paused, this assumes that the part already compared still matches,
-  which is only tested.
-- The lookup table stays the size that it was made. Its list of guesses is outside that proof.
+**Proved** of the Collector's own calls, in any order, for those that return. Most of the claims are in
+dedup.stet.
+- **A string reads back exactly as it was last written.** Making or editing one gives it just the
+  bytes that were asked for, and never changes another. Nor does sharing, freeing other strings or a
+  whole compaction. A refused call changes no text.
+- **Strings share a body only when their bytes are identical,** whatever their hashes, and even if
+  the comparison was paused while strings were edited, freed or moved. Otherwise no two strings'
+  bytes overlap.
+- **Each object keeps its identity.** A new `Ref` is unlike every earlier one, and one whose object
+  has been collected never leads to another.
+- **A collection frees nothing that a root leads to,** and changes no field of a record that's left.
+  Each object's count is exactly the roots and fields that hold it, also after a search for dead
+  cycles.
+- **Only strings keep a body alive.** Each body's and chunk's count is exactly the strings that use
+  it, and one that no string uses holds no bytes, whatever the table and the guesses name. Both of
+  those stay the size that you chose.
+- **A string below `min_age` is never hashed, compared or read for a guess,** on either side of a
+  comparison. The proof follows each string's true age, which the code doesn't store.
+- **The bytes that are really hashed, compared or read for a guess,** wrong guesses included, never
+  pass the work that a call returns. Copying a string to seal or move it isn't counted, and nor is
+  prefetching.
 
-**Checked on every call:** a string that's examined was queued, only a body that can no longer be
-edited in place is shared, and the work that's counted never passes the budget.
+The last two cover the reads that go through core/reading.stet. The compiler checks that a collection
+uses none of the store's other ways to read bytes, but a new one would have to be added to the list in
+`collect`.
 
-**Only tested,** with examples, against a plain model and on 500,000 messages: that just the
-unreachable objects are freed, strings keep their identity, the table keeps no body alive, young
-strings stay out of the queues and the table, duplicates are found, sites are learned and sampled, and
-the report is right. tests/plain has a simple tracing collector that hashes every string it examines,
-and the tests expect the same answers from both, apart from `arena_bytes`.
+**Checked on every call,** so that a slip would panic before it could break a rule above:
+- The work that's counted never passes the budget, and a guess is paid for before it's read.
+- A string that comes from a site's queue is among those that have come of age and are waiting.
+- A slot or a body's id is free when it's reused, and a record is only freed once.
 
-**Neither:** that the bytes which are really read never pass the work that's counted rests on the
-accounting in core/guessing.stet, since no test counts those bytes.
+**Only tested,** with examples, against a plain model and on 500,000 messages:
+- Everything that's unreachable is freed, and a root lasts until it's released as often as it was kept.
+- Duplicates are found, sites are learned and sampled, and a compaction gives memory back.
+- The report is right. The model checks each site's strings, bytes and bytes saved. Where the spec
+  leaves it open which string gave up its body, it accepts either.
+- No call panics, and no valid call is refused. It's proved that `keep`, `text` and `bytes` never
+  refuse one, and that `splice` only does when the collector is full.
+
+tests/plain has a simple tracing collector that hashes every string it examines, and the tests expect
+the same answers from both, apart from `arena_bytes`.
