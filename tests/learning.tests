@@ -19,6 +19,20 @@ test "a small budget reaches the footers, though unique strings were queued firs
   expect heap.sharing_with_first(footers) == 1000
 }
 
+test "attachments that are sent before they've been read through don't shut the footers out" {
+  var heap = Collector.new(Options { min_age: 1, budget: 10_000 }), footers = List<Ref>()
+  attachments = heap.site("attachment")
+  for n in 0..20 {
+    attachment = heap.new_string(attachments, n.zero_pad(50_000))
+    heap.keep(attachment)
+    footers.append(heap.make("footer", 10, _ => "f".repeat(100)))
+    heap.collect()
+    heap.release(attachment)
+  }
+
+  expect heap.sharing_with_first(footers) == 200
+}
+
 test "a site of unique strings costs a small part of what reading them would" {
   var heap = Collector.new(Options { min_age: 1 })
   _ = heap.make("token", 10_000, n => n.zero_pad(100))
