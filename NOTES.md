@@ -26,7 +26,7 @@
 - A string is examined once for each time that it comes of age. If the table had forgotten its twin
   by then, the two keep separate bodies.
 - One string is examined at a time, so one that's larger than the budget holds up the other sites
-  until it's done, edited or freed.
+  until it's done, edited or freed. Work on one that's never finished counts as finding nothing.
 - If the string that first had a body goes, one of those that joined it stops counting as saved.
 - Bytes saved count text only, and no bookkeeping.
 - A duplicate is counted as hashed and compared, even where a good guess saved hashing it. The bytes

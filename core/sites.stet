@@ -138,13 +138,19 @@ pub fn Sites.learn(edit self, is_duplicate: Bool, bytes_read: Size) {
   edit site = @current_site()
   site.queue.learn(is_duplicate)
   site.examined += 1
-  if is_duplicate { site.duplicates += 1 }
-  site.clock += if is_duplicate { bytes_read } else { bytes_read * fruitless_work_price }
+  if is_duplicate {
+    site.duplicates += 1
+    site.clock -= bytes_read * (fruitless_work_price - 1)
+  }
 }
 
-// Counts bytes that were read for the string that `next` last returned, even if it's never
-// finished.
-pub fn Sites.count_work(edit self, bytes_read: Size) { @current_site().work += bytes_read }
+// Counts bytes that were read for the string that `next` last returned. It may be edited or freed
+// before it's finished, so they're priced as fruitless until `learn` hears otherwise.
+pub fn Sites.count_work(edit self, bytes_read: Size) {
+  edit site = @current_site()
+  site.work += bytes_read
+  site.clock += bytes_read * fruitless_work_price
+}
 
 fn Sites.current_site(self) -> edit SiteState { @states[@current_turn().site] }
 

@@ -15,6 +15,7 @@ fn Sites.spend(edit self, strings: Int, is_duplicate: [Bool], sizes: [Size]) -> 
   var spent = List.filled(@states.size, 0), budget: Size = 1 << 30
   for _ in 0..strings {
     id = @next(edit budget, (_, _) => true) else panic("there are strings left")
+    @count_work(sizes[id])
     @learn(is_duplicate[id], sizes[id])
     spent[id] += sizes[id]
   }

@@ -50,7 +50,8 @@ pub fn Sharing.is_waiting(self, slot: Slot) -> Bool { @waiting.has(slot) }
 fn Sharing.stop_waiting(edit self, slot: Slot) {
   if not @waiting.remove(slot) { return }
   @has_stale_entries = true
-  if @paused?.slot == slot {
+  if @paused is some(job) and job.slot == slot {
+    @sites.give_up(job.bytes_read)
     @paused = none
     @matcher.abandon()
   }

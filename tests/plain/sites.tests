@@ -97,6 +97,11 @@ pub fn Sites.learn(edit self, is_duplicate: Bool, bytes_read: Size) {
   site.clock += if is_duplicate { bytes_read } else { bytes_read * fruitless_work_price }
 }
 
+// The string that `next` last returned was edited or freed part way, so its work found nothing.
+pub fn Sites.give_up(edit self, bytes_read: Size) {
+  @current_site().clock += bytes_read * fruitless_work_price
+}
+
 // Counts bytes that were read for the string that `next` last returned, even if it's never
 // finished.
 pub fn Sites.count_work(edit self, bytes_read: Size) { @current_site().work += bytes_read }
