@@ -89,10 +89,10 @@ pub inline fn Bodies.hash_of(self, id: BodyId) -> u64? {
 
 pub fn Bodies.has_owner(self, id: BodyId) -> Bool { @bodies[id].has_owner }
 
-pub fn Bodies.live_bytes(self) -> Size { @own_bytes + @chunks.live_bytes() }
+pub fn Bodies.live_bytes(self) -> Size { @own_bytes + @chunks.live_bytes }
 
 // Counts the gaps in the chunks too.
-pub fn Bodies.arena_size(self) -> Size { @own_bytes + @chunks.held_bytes() }
+pub fn Bodies.arena_size(self) -> Size { @own_bytes + @chunks.held_bytes }
 
 // Says whether there's an id for another body. The calls that may need one require it.
 pub fn Bodies.has_room(self) -> Bool { @bodies.size < no_body or not @unused.is_empty() }
@@ -270,5 +270,5 @@ pub inline fn Bodies.move(edit self, piece: Piece) -> Place {
 // Waiting until an eighth of the memory is wasted spreads a compaction's cost over what it frees.
 // It visits every slot, so it has to free a byte for each of those too.
 pub fn Bodies.is_worth_compacting(self, slot_count: Size) -> Bool {
-  @chunks.held_bytes() - @chunks.live_bytes() > max(@arena_size() / 8, slot_count)
+  @chunks.held_bytes - @chunks.live_bytes > max(@arena_size() / 8, slot_count)
 }

@@ -33,18 +33,17 @@ pub type Chunks {
   chunks: List<Chunk> = [],
   unused: List<ChunkId> = [],
   open: List<ChunkId> = [],  // For each site, the chunk that it's filling, or `no_chunk`.
+  pub readonly live_bytes: Size = 0,
+  pub readonly held_bytes: Size = 0,  // This counts the pieces that have been removed too.
 }
+  claim @live_bytes == @chunks.sum(chunk => Int(chunk.live_bytes))
+  claim @held_bytes == @chunks.sum(chunk => chunk.text.size)
 
 pub fn Chunks.new() -> Chunks {
   claim result.is_tidy() and every chunk: Int { result.count_in(chunk) == 0 }
 
   Chunks {}
 }
-
-pub fn Chunks.live_bytes(self) -> Size { @chunks.sum(chunk => Int(chunk.live_bytes)) }
-
-// Counts the pieces that have been removed too.
-pub fn Chunks.held_bytes(self) -> Size { @chunks.sum(chunk => chunk.text.size) }
 
 pub inline fn Chunks.bytes(self, piece: Piece) -> [u8] {
   @chunks[piece.chunk].text.bytes[piece.start..Int(piece.start) + piece.size]
@@ -119,6 +118,8 @@ pub inline fn Chunks.add(edit self, site: SiteId, text: Str) -> Piece? {
   piece = Piece { chunk: id, start: u16(chunk.text.size), size: u16(text.size) }
   chunk.text.add(text)
   chunk.live_bytes += piece.size
+  @live_bytes += piece.size
+  @held_bytes += piece.size
   piece
 }
 
@@ -150,12 +151,13 @@ pub inline fn Chunks.remove(edit self, piece: Piece) {
   claim if (old self).is_tidy() { @is_tidy() }
 
   @chunks[piece.chunk].live_bytes -= piece.size
+  @live_bytes -= piece.size
   if @chunks[piece.chunk].live_bytes == 0 { @free_chunk(piece.chunk) }
 }
 
 fn Chunks.free_chunk(edit self, id: ChunkId) {
   edit chunk = @chunks[id]
-  chunk.text = ""
+  @held_bytes -= replace(edit chunk.text, "").size
   if @open[chunk.site] == id { @open[chunk.site] = no_chunk }
   @unused.push(id)
 }

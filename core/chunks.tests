@@ -5,7 +5,7 @@ test "pieces fill a chunk to its last byte, and each chunk is freed with its las
   expect pieces.map(piece => copy chunks.text(piece)) == texts and chunks.chunks.size == 3
 
   for piece in pieces[..17] { chunks.remove(piece) }
-  expect chunks.held_bytes() == 24 * max_piece_size and chunks.live_bytes() == 23 * max_piece_size
+  expect chunks.held_bytes == 24 * max_piece_size and chunks.live_bytes == 23 * max_piece_size
   expect (try chunks.add(2, "another site")).chunk == pieces[0].chunk
 }
 
