@@ -77,9 +77,13 @@ To run it: `stet build bench/mailings.stet -o tmp/mailings && tmp/mailings 10 50
 | 100 collections that free them | 34 ms |
 
 - **A collection visits what has changed,** since each object counts what holds it. The budget
-  limits comparing, and not that. There are two exceptions. Once `set_field` has put a record in a
-  record, a collection looks for dead cycles among the unkept records that the changed ones lead to.
-  And it visits every slot when it compacts, once enough memory is wasted.
+  limits comparing, and not that. There are three exceptions:
+  - Once `set_field` has put a record in a record, a collection looks for dead cycles among the
+    unkept records that the changed ones lead to.
+  - It looks over the objects that are below `min_age`, 64 at a time. That only shows if `min_age`
+    is in the thousands.
+  - Now and then, once enough has been freed or edited, it visits every slot to compact, or every
+    waiting string to tidy the queues.
 - **Each site packs its strings in chunks of 64 KB,** which are freed whole as their strings are
   shared or collected. So give the fields of a template a site each.
 - **Most duplicates aren't hashed.** Their body is guessed from their size and ends, and then

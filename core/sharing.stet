@@ -33,7 +33,7 @@ pub type Sharing {
   // is skipped if its turn comes first.
   queued: SlotSet = SlotSet.new(),
   queued_count: Size = 0,
-  stale_count: Size = 0,  // The queues have at most this many stale entries.
+  stale_count: Size = 0,  // At most this many of the passed-over entries are stale.
 
   paused: Job? = none,
 }
@@ -138,20 +138,18 @@ fn Sharing.withdraw(edit self, groups: [Group]) {
     slots.subtract(edit cohort.groups, groups)
   }
 
-  var count = 0
   for done, group in groups {
     invariant every slot: Slot {
       @queued.has(slot) == (before.queued.has(slot) and not slots.any_has(groups[..done], slot))
     }
 
-    count += @queued.remove_group(group).count_ones()
+    bits = @queued.remove_group(group)
+    @queued_count -= bits.count_ones()
+    @stale_count += bits.count_ones()
+    @sites.withdraw(Group { ..group, bits })
   }
 
-  if count > 0 {
-    @queued_count -= count
-    @stale_count += count
-    @sites.retain_fresh(slot => @queued.has(slot))
-  }
+  @sites.sweep_if_due()
 }
 
 fn Sharing.enqueue(edit self, groups: [Group], objects: Objects, edit bodies: Bodies) {
@@ -162,7 +160,8 @@ fn Sharing.enqueue(edit self, groups: [Group], objects: Objects, edit bodies: Bo
     }
   }
 
-  if @stale_count > @queued_count {
+  // Dropping them visits each queued string, each site, and a word for each 64 slots.
+  if @stale_count > @queued_count + @sites.states.size + objects.slot_count() / 64 {
     @sites.drop_stale((slot, site) => is_queued_at(@queued, objects, bodies, slot, site))
     @stale_count = 0
   }

@@ -6,7 +6,9 @@
 
 import splitmix
 
+import ./sites { SiteId }
 import ./slots { Slot, SlotSet }
+import ./withdrawn { Entry, Withdrawn }
 
 // A new site starts with this much, and no past success buys more.
 const max_credit = 256
@@ -15,19 +17,24 @@ const credit_per_duplicate = 16
 // A sample is a few strings in a row, since duplicates are often made one after another.
 const sample_size = 4
 
+// How far `upcoming` looks, when some entries may be stale.
+const stale_check_distance = 32
+
 pub type SampleInterval = u32 where it >= 1
 
 // A site is on trial until it yields its first duplicate, or uses up its first credit.
 pub type Standing = on_trial | productive | sampled
 
 pub type SiteQueue {
+  site: SiteId,
   sample_every: SampleInterval,
   random_state: u64,
   pub readonly standing: Standing = :on_trial,
   credit: Int = max_credit,
   fresh: List<Slot> = [],
-  taken: Size = 0,    // How many at the start of `fresh` have left the queue.
-  to_skip: Size = 0,  // How many fresh strings to pass over before the next sample.
+  taken: Size = 0,      // How many at the start of `fresh` have left the queue.
+  forgotten: Size = 0,  // How many of those have been removed from it since.
+  to_skip: Size = 0,    // How many fresh strings to pass over before the next sample.
 
   // Strings that were passed over get a second look, newest first, if duplicates turn up later.
   // That has its own credit, so that a site's past can't spoil its standing.
@@ -38,28 +45,53 @@ pub type SiteQueue {
   is_second_look: Bool = false,  // Whether the last string that was taken had been passed over.
 } where 1 <= credit <= max_credit
 
-pub fn SiteQueue.new(sample_every: SampleInterval, seed: u64) -> SiteQueue {
-  SiteQueue { sample_every, random_state: seed }
+pub fn SiteQueue.new(sample_every: SampleInterval, site: SiteId) -> SiteQueue {
+  SiteQueue { site, sample_every, random_state: site }
 }
 
-pub inline fn SiteQueue.push(edit self, slot: Slot) { @fresh.push(slot) }
+pub inline fn SiteQueue.push(edit self, slot: Slot, edit withdrawn: Withdrawn) {
+  withdrawn.note_queued(slot, @entry_at(@fresh.size))
+  @fresh.push(slot)
+}
+
+inline fn SiteQueue.entry_at(self, index: Size) -> Entry {
+  Entry { site: @site, position: @forgotten + index }
+}
+
+inline fn SiteQueue.is_stale(self, index: Size, withdrawn: Withdrawn) -> Bool {
+  withdrawn.is_stale(@fresh[index], @entry_at(index))
+}
 
 // Call this now and then, so that the room of the strings that were taken is used again.
 pub fn SiteQueue.tidy(edit self) {
   if @taken > @fresh.size / 2 { @forget_taken() }
 }
 
-fn SiteQueue.forget_taken(edit self) { @fresh.remove_range(0, replace(edit @taken, 0)) }
+fn SiteQueue.forget_taken(edit self) {
+  @forgotten += @taken
+  @fresh.remove_range(0, replace(edit @taken, 0))
+}
 
-// At a productive site, returns the strings that are examined next, for as long as they turn out to
-// be duplicates.
-pub inline fn SiteQueue.upcoming(self) -> [Slot] {
-  @fresh[@taken..if @standing is :productive { @fresh.size } else { @taken }]
+// At a productive site, returns some of the strings that are examined next, for as long as they
+// turn out to be duplicates.
+pub inline fn SiteQueue.upcoming(self, withdrawn: Withdrawn) -> [Slot] {
+  @fresh[@taken..if @standing is :productive { @run_end(withdrawn) } else { @taken }]
+}
+
+// Returns where a run of the next fresh strings ends, in which no entry is stale.
+inline fn SiteQueue.run_end(self, withdrawn: Withdrawn) -> Size {
+  if withdrawn.count == 0 { return @fresh.size }
+  end = min(@taken + stale_check_distance, @fresh.size)
+  for index in @taken..end {
+    if @is_stale(index, withdrawn) { return index }
+  }
+
+  end
 }
 
 // Has the effect of `next` and `learn` for that many duplicates at the start of `upcoming`.
-pub inline fn SiteQueue.take_duplicates(edit self, count: Size) {
-  require 1 <= count <= @upcoming().size
+pub inline fn SiteQueue.take_duplicates(edit self, count: Size, withdrawn: Withdrawn) {
+  require 1 <= count <= @upcoming(withdrawn).size
 
   @taken += count
   @learn_duplicates(count)
@@ -72,9 +104,18 @@ inline fn SiteQueue.learn_duplicates(edit self, count: Size) {
   @second_look_credit = min(@second_look_credit + count * credit_per_duplicate, max_credit)
 }
 
-pub fn SiteQueue.retain_fresh(edit self, is_queued: fn(Slot) -> Bool) {
-  @forget_taken()
-  @fresh.retain(slot => is_queued(slot))
+// Removes the stale entries from the fresh strings, and returns how many strings are left.
+pub fn SiteQueue.sweep_fresh(edit self, withdrawn: Withdrawn) -> Size {
+  var left = 0
+  for index in @taken..@fresh.size {
+    if @is_stale(index, withdrawn) { continue }
+    @fresh[left] = @fresh[index]
+    left += 1
+  }
+
+  @fresh.truncate(left)
+  (@taken, @forgotten) = (0, 0)
+  left
 }
 
 // A string that was queued again can have several entries, of which only the newest counts.
@@ -85,8 +126,14 @@ pub fn SiteQueue.drop_stale(edit self, is_queued: fn(Slot) -> Bool, edit seen: S
 }
 
 // `is_queued` says whether a slot holds a string that's still in this site's queue. A stale entry
-// can't pass for one, since that string's newer entry is either fresh or nearer the top.
-pub inline fn SiteQueue.has_work(edit self, is_queued: fn(Slot) -> Bool) -> Bool {
+// among those that were passed over can't pass for one, since that string's newer entry is either
+// fresh or nearer the top.
+pub inline fn SiteQueue.has_work(
+  edit self,
+  withdrawn: Withdrawn,
+  is_queued: fn(Slot) -> Bool,
+) -> Bool {
+  while @taken < @fresh.size and @is_stale(@taken, withdrawn) { @taken += 1 }
   if @taken < @fresh.size { return true }
   if @second_look_credit == 0 { return false }
   while @passed_over.last() is some(slot) and not is_queued(slot) { @passed_over.pop() }
@@ -95,10 +142,15 @@ pub inline fn SiteQueue.has_work(edit self, is_queued: fn(Slot) -> Bool) -> Bool
 
 // Returns the next string to examine, unless the work or the budget runs out first. That string,
 // and each one that's passed over, takes 1 from the budget.
-pub inline fn SiteQueue.next(edit self, edit budget: Size, is_queued: fn(Slot) -> Bool) -> Slot? {
+pub inline fn SiteQueue.next(
+  edit self,
+  edit budget: Size,
+  withdrawn: Withdrawn,
+  is_queued: fn(Slot) -> Bool,
+) -> Slot? {
   claim budget + Int(result is not none) <= old budget
 
-  while budget > 0 and @has_work(is_queued) {
+  while budget > 0 and @has_work(withdrawn, is_queued) {
     @is_second_look = @taken == @fresh.size
     if @is_second_look {
       budget -= 1
@@ -111,7 +163,7 @@ pub inline fn SiteQueue.next(edit self, edit budget: Size, is_queued: fn(Slot) -
       return @fresh[@taken - 1]
     }
 
-    count = min(min(@to_skip, budget), @fresh.size - @taken)
+    count = min(min(@to_skip, budget), @run_end(withdrawn) - @taken)
     @passed_over.extend(@fresh[@taken..@taken + count])
     @taken += count
     @to_skip -= count

@@ -1,8 +1,9 @@
 // Queues a range of slots, and returns all those that the site then has examined.
 fn SiteQueue.run(edit self, first: Int, end: Int, is_duplicate: fn(Slot) -> Bool) -> List<Slot> {
-  for slot in first..end { @push(u32(slot)) }
+  var withdrawn = Withdrawn.new()
+  for slot in first..end { @push(u32(slot), edit withdrawn) }
   var examined = List<Slot>(), budget: Size = 1 << 30
-  while @next(edit budget, _ => true) is some(slot) {
+  while @next(edit budget, withdrawn, _ => true) is some(slot) {
     examined.push(slot)
     @learn(is_duplicate(slot))
   }
@@ -22,7 +23,7 @@ test "a site with no duplicates is sampled at the chosen interval, after its tri
   expect site.run(255, 256, _ => false).size == 1 and site.standing == :sampled
 
   samples = site.run(256, 256 + 400 * Int(sample_every), _ => false)
-  expect 370 <= samples.size <= 430 and not site.has_work(_ => true)
+  expect 370 <= samples.size <= 430 and not site.has_work(Withdrawn.new(), _ => true)
 }
 
 test "a site that stops making duplicates is soon only sampled" {
@@ -52,9 +53,12 @@ test "samples find duplicates that come at regular intervals" {
 test "passing over strings is paid for from the budget" {
   var site = SiteQueue.new(32, 0)
   _ = site.run(0, 256, _ => false)
-  for slot in 256..1000 { site.push(u32(slot)) }
+  var withdrawn = Withdrawn.new()
+  for slot in 256..1000 { site.push(u32(slot), edit withdrawn) }
   var budget: Size = 10
-  expect site.next(edit budget, _ => true) is none and budget == 0 and site.passed_over.size == 10
+  expect site.next(edit budget, withdrawn, _ => true) is none
+    and budget == 0
+    and site.passed_over.size == 10
 }
 
 test "stale entries cost nothing, and only a string's newest entry is kept" {
@@ -64,5 +68,5 @@ test "stale entries cost nothing, and only a string's newest entry is kept" {
   expect site.passed_over == [2, 1, 4, 5]
 
   site.learn(true)
-  expect site.next(edit budget, slot => slot < 4) == 1 and budget == 9
+  expect site.next(edit budget, Withdrawn.new(), slot => slot < 4) == 1 and budget == 9
 }

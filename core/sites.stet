@@ -6,12 +6,16 @@
 
 import ./problem { Problem }
 import ./site_queue { SampleInterval, SiteQueue }
-import ./slots { Slot, SlotSet }
+import ./slots { Group, Slot, SlotSet }
+import ./withdrawn { Withdrawn }
 
 const fruitless_work_price = 16
 
 // How far a site's clock moves before another site gets a turn.
 const turn_length = 16_384
+
+// A sweep of the fresh strings waits until it would visit about this many for each one withdrawn.
+const visits_per_withdrawal = 8
 
 pub type SiteId = u32
 
@@ -36,6 +40,8 @@ pub type Sites {
   line: Heap<Turn> = Heap(),
   current: Turn? = none,
   now: Int = 0,  // When the latest turn started.
+  withdrawn: Withdrawn = Withdrawn.new(),
+  left_by_sweep: Size = 0,  // The sites in line and their fresh strings, after the last sweep.
 }
 
 pub fn Sites.new(sample_every: SampleInterval) -> Sites { Sites { sample_every } }
@@ -44,13 +50,13 @@ pub fn Sites.new(sample_every: SampleInterval) -> Sites { Sites { sample_every }
 pub fn Sites.id_of(edit self, name: Str) -> SiteId fails Problem {
   if @ids.get(name) is some(known) { return known }
   id = u32.of(@states.size) else fail :full
-  @states.push(SiteState { name, queue: SiteQueue.new(@sample_every, seed: id) })
+  @states.push(SiteState { name, queue: SiteQueue.new(@sample_every, id) })
   @ids[name] = id
   id
 }
 
 pub inline fn Sites.push(edit self, id: SiteId, slot: Slot) {
-  @states[id].queue.push(slot)
+  @states[id].queue.push(slot, edit @withdrawn)
   if not @states[id].is_in_line { @join_line(id) }
 }
 
@@ -61,8 +67,21 @@ fn Sites.join_line(edit self, id: SiteId) {
   @line.push(Turn { start: site.clock, site: id }, is_earlier)
 }
 
-pub fn Sites.retain_fresh(edit self, is_queued: fn(Slot) -> Bool) {
-  for edit site in @states { site.queue.retain_fresh(is_queued) }
+// Call this with the queued strings that have been edited or freed, and then call `sweep_if_due`.
+pub fn Sites.withdraw(edit self, group: Group) { @withdrawn.add_group(group) }
+
+// A sweep visits what the last one left, and what has been queued since. Only the sites that are in
+// line have fresh strings.
+pub fn Sites.sweep_if_due(edit self) {
+  if @withdrawn.count * visits_per_withdrawal <= @left_by_sweep { return }
+  @left_by_sweep = 0
+  if @current is some(turn) { @sweep(turn.site) }
+  for index in 0..@line.size { @sweep(@line.unordered()[index].site) }
+  @withdrawn.clear()
+}
+
+fn Sites.sweep(edit self, id: SiteId) {
+  @left_by_sweep += 1 + @states[id].queue.sweep_fresh(@withdrawn)
 }
 
 pub fn Sites.drop_stale(edit self, is_queued: fn(Slot, SiteId) -> Bool) {
@@ -80,7 +99,7 @@ pub fn Sites.next(edit self, edit budget: Size, is_queued: fn(Slot, SiteId) -> B
     id = @current_turn().site
     edit site = @states[id]
     budget_before = budget
-    slot = site.queue.next(edit budget, queued => is_queued(queued, id))
+    slot = site.queue.next(edit budget, @withdrawn, queued => is_queued(queued, id))
     site.clock += budget_before - budget
     site.work += budget_before - budget
     if slot is not none { return slot }
@@ -96,7 +115,7 @@ pub inline fn Sites.find_turn(edit self, is_queued: fn(Slot, SiteId) -> Bool) ->
     @current = turn
     @now = turn.start
     edit site = @states[turn.site]
-    if not site.queue.has_work(slot => is_queued(slot, turn.site)) {
+    if not site.queue.has_work(@withdrawn, slot => is_queued(slot, turn.site)) {
       site.is_in_line = false
     } else if site.clock - turn.start >= turn_length {
       @line.push(Turn { start: site.clock, site: turn.site }, is_earlier)
@@ -117,7 +136,7 @@ pub inline fn Sites.current_run(self) -> Run {
   site = @states[turn.site]
   Run {
     site: turn.site,
-    slots: site.queue.upcoming(),
+    slots: site.queue.upcoming(@withdrawn),
     time_left: turn.start + turn_length - site.clock,
   }
 }
@@ -125,8 +144,10 @@ pub inline fn Sites.current_run(self) -> Run {
 // Has the effect of `next`, `count_work` and `learn` for that many duplicates at the run's start.
 pub inline fn Sites.take_duplicates(edit self, count: Size, work: Size) {
   if count == 0 { return }
-  edit site = @current_site()
-  site.queue.take_duplicates(count)
+  edit site = @states[@current_turn().site]
+
+  // allow(slow-guard): it looks at a few entries at most, once for each batch of duplicates.
+  site.queue.take_duplicates(count, @withdrawn)
   site.examined += count
   site.duplicates += count
   site.work += work

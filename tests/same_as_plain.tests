@@ -223,6 +223,40 @@ test "sites that take turns with a mix of duplicates and unique strings get the 
   twins.expect_same_objects()
 }
 
+// Each collection withdraws too few strings for a sweep, so their entries are met in the queues,
+// often when their slots have been queued again.
+test "a long queue whose strings are edited and replaced gets the same answers" {
+  var rng = random.new(each(0..4))
+  var twins = Twins.new(Options { min_age: each(1, 2), budget: each(0, 300), sample_every: 4 })
+
+  // This site uses up its trial, so that it passes over strings.
+  for n in 0..300 { twins.keep(twins.new_string("site 1", "token {n}")) }
+  for _ in 0..2 { twins.collect() }
+  expect twins.fast.deduplicate(30_000) == twins.plain.deduplicate(30_000)
+
+  for n in 0..1500 {
+    twins.keep(twins.new_string("site {n % 3}", any_text(edit rng, n % 3)))
+  }
+
+  for round in 0..150 {
+    for _ in 0..4 {
+      (twin, site) = (twins.objects[rng.below(twins.objects.size)], rng.below(3))
+      if rng.below(2) == 0 {
+        twins.set_text(twin, any_text(edit rng, site))
+      } else {
+        twins.release(twin)
+        twins.keep(twins.new_string("site {site}", any_text(edit rng, site)))
+      }
+    }
+
+    twins.collect()
+    budget = if round % 50 == 49 { 30_000 } else { rng.below(50) }
+    expect twins.fast.deduplicate(budget) == twins.plain.deduplicate(budget)
+  }
+
+  twins.expect_same_objects()
+}
+
 test "small mailings get the same answers" {
   set_time_limit(120s)
   texts = Template.new()

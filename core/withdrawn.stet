@@ -1,0 +1,41 @@
+// Tells which entries of the sites' fresh strings are stale.
+//
+// A string that's edited or freed leaves its queue, but finding its entry would take a search of
+// them all. So the entry stays until it's reached or swept out, and its slot may be queued again
+// meanwhile.
+
+import ./sites { SiteId }
+import ./slots { Group, Slot, SlotLog }
+
+// Where an entry is, counting from the first that its site had after the last sweep.
+pub data Entry { site: SiteId, position: Size }
+
+// The strings that have left the queues since the last sweep.
+pub type Withdrawn {
+  pub readonly count: Size = 0,
+  slots: SlotLog = SlotLog.new(),
+  requeued: Map<Slot, Entry> = Map(),  // For those of the slots that are queued again, the entry.
+}
+
+pub fn Withdrawn.new() -> Withdrawn { Withdrawn {} }
+
+pub fn Withdrawn.add_group(edit self, group: Group) {
+  @count += group.bits.count_ones()
+  @slots.add_group(group)
+  if not @requeued.is_empty() { group.each(slot => @requeued.swap_remove(slot)) }
+}
+
+pub inline fn Withdrawn.note_queued(edit self, slot: Slot, entry: Entry) {
+  if @count > 0 and @slots.has(slot) { @requeued[slot] = entry }
+}
+
+pub inline fn Withdrawn.is_stale(self, slot: Slot, entry: Entry) -> Bool {
+  @count > 0 and @slots.has(slot) and @requeued.get(slot) != entry
+}
+
+// Call this once every stale entry has been swept out.
+pub fn Withdrawn.clear(edit self) {
+  @count = 0
+  _ = @slots.drain()
+  @requeued = Map()
+}
