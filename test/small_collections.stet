@@ -20,7 +20,7 @@ fn Load.site(self, edit heap: Collector, n: Int) -> Site {
 }
 
 fn Load.text(self, n: Int) -> Text {
-  if @has_duplicates { "Kind regards" } else { "order {n}" }
+  (if @has_duplicates { 0 } else { n }).zero_pad(100)
 }
 
 fn Load.make(self, edit heap: Collector, site: Int, n: Int) -> Ref {
@@ -59,7 +59,8 @@ fn main() -> u8 {
   var status: u8 = 0
   for has_many_sites in [false, true] {
     for has_duplicates in [false, true] {
-      for budget in [0, 10, 32 << 20] {
+      // The short budget never gets through the small heap, so both heaps do the same work.
+      for budget in [0, 4, 32 << 20] {
         for change in Change.all {
           load = Load { has_many_sites, has_duplicates, budget, change }
           (quick, slow) = (load.time(small), load.time(large))
