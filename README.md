@@ -91,7 +91,7 @@ To run it: `stet build bench/mailings.stet -o tmp/mailings && tmp/mailings 10 50
 
 Each object takes 8 bytes, or 12 once its slot has been reused 256 times, and each field takes 4. A
 string that's edited, listed in the table, empty or over 4 KB has a body of its own, which takes 40
-bytes and an allocation. The slots of freed objects and bodies are reused, but aren't given back.
+bytes and an allocation. So does one that's made or moved while all 65,535 chunks are in use. The slots of freed objects and bodies are reused, but aren't given back.
 
 bench/unusual.stet times other loads. Two of them are about half as fast as they'd be with tracing: a
 huge cyclic structure whose root keeps moving, and a flood of records that die young.

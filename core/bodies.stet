@@ -256,15 +256,19 @@ pub fn Bodies.close_sparse(edit self) -> List<Bool> {
   @chunks.close_sparse()
 }
 
-pub inline fn Bodies.move(edit self, piece: Piece) -> Place {
-  claim result is :packed(_)
+// Takes a piece out of its chunk. Like a new string, it gets a body if every chunk is in use.
+pub fn Bodies.move(edit self, piece: Piece) -> Place {
+  require @chunks.live_bytes_in(piece.chunk) >= piece.size
+  claim not @is_sealed(result)
   claim if (old self).holds(:packed(piece)) {
     @contents(result) == (old self).contents(:packed(piece))
   }
 
   claim @follows(old self, from: :packed(piece), to: result) and @seals_nothing(old self)
 
-  :packed(@chunks.move(piece))
+  moved = @add(@chunks.site_of(piece), copy @chunks.text(piece))
+  @chunks.remove(piece)
+  moved
 }
 
 // Waiting until an eighth of the memory is wasted spreads a compaction's cost over what it frees.

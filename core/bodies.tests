@@ -48,7 +48,7 @@ test "each user reads what it would from a text of its own" (steps: List<Step>) 
         is_sparse = bodies.chunks.close_sparse()
         for edit user in users {
           if user.place is :packed(piece) and is_sparse[piece.chunk] {
-            user.place = :packed(bodies.chunks.move(piece))
+            user.place = bodies.move(piece)
           }
         }
 

@@ -96,6 +96,8 @@ pub spec fn Chunks.would_free(self, removed: Piece, other: Piece) -> Bool {
 
 pub fn Chunks.site_of(self, piece: Piece) -> SiteId { @chunks[piece.chunk].site }
 
+pub fn Chunks.live_bytes_in(self, id: ChunkId) -> Size { @chunks[id].live_bytes }
+
 // Returns none if the text is empty or too long, or if every chunk is in use.
 pub inline fn Chunks.add(edit self, site: SiteId, text: Str) -> Piece? {
   claim if result is some(piece) { @holds(piece) and @bytes(piece) == text.bytes }
@@ -173,26 +175,4 @@ pub fn Chunks.close_sparse(edit self) -> List<Bool> {
   }
 
   is_sparse
-}
-
-// Returns where the piece is now, which is where it was if every chunk is in use.
-pub fn Chunks.move(edit self, piece: Piece) -> Piece {
-  require @chunks[piece.chunk].live_bytes >= piece.size
-  claim if (old self).holds(piece) { @holds(result) and @bytes(result) == (old self).bytes(piece) }
-  claim every other: Piece {
-    if result != piece and (old self).holds(other) { not result.overlaps(other) }
-  }
-
-  claim every chunk: Int {
-    @count_in(chunk) == (old self).count_in(chunk) - piece.size_in(chunk) + result.size_in(chunk)
-  }
-
-  claim if (old self).is_tidy() { @is_tidy() }
-  claim every other: Piece {
-    (old self).would_free(piece, other) or @keeps(old self, other)
-  }
-
-  moved = @add(@site_of(piece), copy @text(piece)) else return piece
-  @remove(piece)
-  moved
 }

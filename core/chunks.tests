@@ -17,5 +17,5 @@ test "when every chunk is in use, nothing more is packed, and nothing is lost" {
   piece = try chunks.add(0, "b")
   chunks.remove(try pieces[0])
   expect chunks.close_sparse()[piece.chunk]
-  expect chunks.text(chunks.move(piece)) == "b"
+  expect chunks.add(0, "c") is none and chunks.text(piece) == "b"
 }

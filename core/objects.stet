@@ -184,10 +184,12 @@ pub fn Objects.compact_strings(edit self, edit bodies: Bodies) {
 
     piece = @piece(u32(index)) else continue
     if not is_sparse[piece.chunk] { continue }
+    if not bodies.has_room() { return }
+    site = bodies.chunks.site_of(piece)
     spec (places, before) = (@places(), bodies)
     moved = bodies.move(piece)
     proof if was_served { others_are_kept(before, bodies, places, index, moved) }
-    @set_place(u32(index), moved, site: 0)
+    @set_place(u32(index), moved, site)
   }
 }
 
