@@ -117,8 +117,8 @@ dedup.stet.
 - **A string below `min_age` is never hashed, compared or read for a guess,** on either side of a
   comparison. The proof follows each string's true age, which the code doesn't store.
 - **The bytes that are really hashed, compared or read for a guess,** wrong guesses included, never
-  pass the work that a call returns. Copying a string to seal or move it isn't counted, and nor is
-  prefetching.
+  pass the work that `collect` or `deduplicate` returns, and no other call reads any. Copying a
+  string to seal or move it isn't counted, and nor is prefetching.
 
 The last two cover the reads that go through core/reading.stet. The compiler checks that a collection
 uses none of the store's other ways to read bytes, but a new one would have to be added to the list in

@@ -63,6 +63,9 @@ pub type Collector { objects: Objects, bodies: Bodies, sharing: Sharing }
     }
   }
 
+  // Only the calls that have a budget look for duplicates.
+  claim every pub method except [collect, deduplicate] { @bytes_read() == (old self).bytes_read() }
+
   // Only these calls change a field, and only `release` lets go of a root.
   claim every pub method except [new_record, set_field, collect] {
     every record: Ref {
