@@ -7,6 +7,27 @@
   falls when a string that shares a body is edited or collected.
 - **Which site gets the credit when two sites share a body?** Here it's the site of the string that
   gave up its own body.
+- **Should a string that was examined and never shared go back to a chunk?** Here it keeps its own
+  body, even once the table has forgotten it. So short strings with few duplicates can cost more
+  than they save: 2 million of 24 bytes, one in ten a duplicate, take 145 MB, and 72 MB with no
+  deduplicating, while the report says that 4.8 MB is saved. Repacking them would need each body to
+  know its string.
+- **Should a short budget go to the oldest waiting strings?** Here it does, though they may be the
+  next to die. With footers that last 50 collections and half the budget that they need, 1% of their
+  bytes end up saved. Taking the newest first would save more there, but could leave an old string
+  waiting for good.
+- **Should a list that's sent twice be shared?** Here its site looks unique the first time and is
+  sampled, so the second copies find few twins. For 10,000 greetings, 5% of the duplicates are
+  found, and 98% after a third mailing. `sample_every: 1` finds 97%, by hashing every string.
+- **May one huge string hold up the other sites?** Here it does: 20 MB, with a budget of 100,000,
+  delays them by 200 collections. Avoiding that takes a paused search for each site.
+- **May one `set_field` slow every later collection?** Here, once any record has been put in a
+  record that way, a long list whose root moves is searched for cycles each time. Building one of
+  300,000 records, with a collection after each 100, takes 11 s in place of 35 ms. Marking just the
+  records that could be in a cycle would take a bit in each object.
+- **Should another collector's `Ref` or `Site` be refused?** Here it's taken for whatever has that
+  position, so it can read or edit the wrong string. Refusing it takes a larger `Ref`, and an id
+  for each collector.
 
 ## Rules that must always hold
 1. A string that I can still reach reads back exactly as I last wrote it, and a reference to a

@@ -58,8 +58,14 @@ or a `Site` only with the collector that made it, since another can't always tel
 A new site has 256 strings examined on trial. It stays `productive` while more than about one in 17
 is a duplicate, and otherwise is `sampled`. A duplicate in a sample makes it productive again, and
 the strings that were passed over get a second look. When the budget is short, a site that finds
-nothing gets a sixteenth of the work of one that always does. So some duplicates can be missed: rare
-ones at a sampled site, and those that the table has forgotten.
+nothing gets a sixteenth of the work of one that always does. Each site's oldest strings go first.
+
+So duplicates can be missed:
+- At a sampled site, rare ones are, and so are most of those whose text only comes twice, far apart.
+  If you send the same list twice, set `sample_every` to 1.
+- So are those whose twin the table has forgotten.
+- If the budget can't keep up, strings may die before their turn, and little is saved. The report's
+  `waiting` then stays high at a productive site.
 
 ## Speed and memory
 
@@ -90,8 +96,10 @@ To run it: `stet build bench/mailings.stet -o tmp/mailings && tmp/mailings 10 50
   compared in full. The work is counted as if they had been hashed, which pays for the wrong guesses.
 
 Each object takes 8 bytes, or 12 once its slot has been reused 256 times, and each field takes 4. A
-string that's edited, listed in the table, empty or over 4 KB has a body of its own, which takes 40
-bytes and an allocation. So does one that's made or moved while all 65,535 chunks are in use. The slots of freed objects and bodies are reused, but aren't given back.
+string that's edited, empty, over 4 KB, or examined and found to have no twin gets a body of its own,
+which takes 40 bytes and an allocation. So does one that's made or moved while all 65,535 chunks are
+in use. The report doesn't count that, so short strings with few duplicates can cost more than they
+save. The slots of freed objects and bodies are reused, but aren't given back.
 
 bench/unusual.stet times other loads. Two of them are about half as fast as they'd be with tracing: a
 huge cyclic structure whose root keeps moving, and a flood of records that die young.
@@ -113,7 +121,8 @@ dedup.stet.
   cycles.
 - **Only strings keep a body alive.** Each body's and chunk's count is exactly the strings that use
   it, and one that no string uses holds no bytes, whatever the table and the guesses name. Both of
-  those stay the size that you chose.
+  those stay the size that you chose. That an emptied body's memory goes back to the allocator is
+  only measured, by the benchmark.
 - **A string below `min_age` is never hashed, compared or read for a guess,** on either side of a
   comparison. The proof follows each string's true age, which the code doesn't store.
 - **The bytes that are really hashed, compared or read for a guess,** wrong guesses included, never
@@ -131,7 +140,8 @@ uses none of the store's other ways to read bytes, but a new one would have to b
 
 **Only tested,** with examples, against a plain model and on 500,000 messages:
 - Everything that's unreachable is freed, and a root lasts until it's released as often as it was kept.
-- Duplicates are found, sites are learned and sampled, and a compaction gives memory back.
+- Duplicates are found, sites are learned and sampled, and a short budget is divided as above.
+- A compaction closes the gaps, and a small collection is as quick in a large heap.
 - The report is right. The model checks each site's strings, bytes and bytes saved. Where the spec
   leaves it open which string gave up its body, it accepts either.
 - No call panics, and no valid call is refused. It's proved that `keep`, `text` and `bytes` never
