@@ -58,3 +58,56 @@ test "footers that last 50 collections go on being saved under a short budget" {
     expect least <= mailer.heap.report().bytes_saved <= 47_999_000
   }
 }
+
+type Count = Int where 1 <= it <= 12
+type Percent = Int where 1 <= it <= 100
+
+// `rounds_of_age` is how many more collections a footer survives once it has come of age.
+type Load { dozens: Count, words: Count, min_age: Count, rounds_of_age: Count, share: Percent }
+
+test "a steady share of the budget keeps that share of the saving" (load: Load) {
+  set_time_limit(120s)
+  (footers, size) = (12 * load.dozens, 8 * load.words)
+  cost = 1 + 2 * size
+  budget = footers * cost * load.share / 100
+  lifetime = load.min_age + load.rounds_of_age
+  heap = Collector.new(Options { min_age: u16(load.min_age), budget })
+  var mailer = Mailer { heap, footers, size, lifetime }
+  for _ in 0..6 {
+    mailer.run(lifetime)
+
+    // One footer pays for the body, and one may be part way through.
+    share_of_footers = (load.rounds_of_age + 1) * budget / cost
+    expect mailer.heap.report().bytes_saved >= (share_of_footers - 2) * size
+  }
+}
+
+// Some strings that come of age together, and the work that's done before the next ones do.
+type Round { strings: Count, budget: u8 }
+
+test "strings are finished one at a time, from the start of the newest round" (
+  rounds: List<Round>,
+) {
+  var heap = Collector.new(Options { min_age: 1, budget: 0 })
+  original = heap.kept("footer")
+  heap.collect()
+  heap.deduplicate(1000)
+
+  var waiting = List<Ref>(), finished = List<Ref>(), started: Ref? = none, work_left = 0
+  for round in rounds {
+    waiting = List.filled_by(round.strings, _ => heap.kept("footer")) + waiting
+    heap.collect()
+    heap.deduplicate(round.budget)
+    for _ in 0..round.budget {
+      if started is none and not waiting.is_empty() {
+        (started, work_left) = (waiting.remove(0), 13)
+      }
+
+      work_left -= 1
+      if work_left == 0 and started.take() is some(string) { finished.push(string) }
+    }
+
+    expect finished.all(string => heap.shares_body(string, original))
+    expect heap.report().bytes_saved == 6 * finished.size
+  }
+}
