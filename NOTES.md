@@ -12,10 +12,6 @@
   than they save: 2 million of 24 bytes, one in ten a duplicate, take 145 MB, and 72 MB with no
   deduplicating, while the report says that 4.8 MB is saved. Repacking them would need each body to
   know its string.
-- **Should a short budget go to the oldest waiting strings?** Here it does, though they may be the
-  next to die. With footers that last 50 collections and half the budget that they need, 1% of their
-  bytes end up saved. Taking the newest first would save more there, but could leave an old string
-  waiting for good.
 - **Should a list that's sent twice be shared?** Here its site looks unique the first time and is
   sampled, so the second copies find few twins. For 10,000 greetings, 5% of the duplicates are
   found, and 98% after a third mailing. `sample_every: 1` finds 97%, by hashing every string.
@@ -46,6 +42,10 @@
 - Empty strings are never queued or shared, since they have no bytes to save.
 - A string is examined once for each time that it comes of age. If the table had forgotten its twin
   by then, the two keep separate bodies.
+- Strings that came of age together are examined in the order of their slots, which is the order
+  that they were made in until slots are reused.
+- A string that sampling passed over has had its turn. Second looks wait until the site has no other
+  string queued, however old, and start with the last one that was passed over.
 - One string is examined at a time, so one that's larger than the budget holds up the other sites
   until it's done, edited or freed. Work on one that's never finished counts as finding nothing.
 - If the string that first had a body goes, one of those that joined it stops counting as saved.

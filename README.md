@@ -58,14 +58,18 @@ or a `Site` only with the collector that made it, since another can't always tel
 A new site has 256 strings examined on trial. It stays `productive` while more than about one in 17
 is a duplicate, and otherwise is `sampled`. A duplicate in a sample makes it productive again, and
 the strings that were passed over get a second look. When the budget is short, a site that finds
-nothing gets a sixteenth of the work of one that always does. Each site's oldest strings go first.
+nothing gets a sixteenth of the work of one that always does.
+
+Within a site, a string that's part way through is finished first. Then come those that came of age
+most recently, since they're likely to last longest, and older ones get any work that's left over. So
+a steady share of the budget that's needed keeps about that share of the saving.
 
 So duplicates can be missed:
 - At a sampled site, rare ones are, and so are most of those whose text only comes twice, far apart.
   If you send the same list twice, set `sample_every` to 1.
 - So are those whose twin the table has forgotten.
-- If the budget can't keep up, strings may die before their turn, and little is saved. The report's
-  `waiting` then stays high at a productive site.
+- For as long as the budget stays short, older strings wait, and may die before their turn. The
+  report's `waiting` then stays high at a productive site.
 
 ## Speed and memory
 

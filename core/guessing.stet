@@ -73,21 +73,22 @@ fn Lookahead.fill(
   claim @end <= batch_size and every i in 0..@end { @guesses[i].is_true(objects) }
 
   var count: Size = 0, time = 0, unpromised = @savings
-  while count < min(run.slots.size, batch_size) and time < run.time_left {
+  while count < batch_size and time < run.time_left {
     invariant count <= batch_size and every i in 0..count {
       @guesses[i].is_true(objects) and ages.is_old(@guesses[i].slot)
     }
 
-    if run.slots.get(count + object_distance) is some(later) { objects.prefetch(later) }
-    piece = objects.piece(run.slots[count]) else break
+    if run.get(count + object_distance) is some(later) { objects.prefetch(later) }
+    slot = run.get(count) else break
+    piece = objects.piece(slot) else break
     size = Int(piece.size)
     key_size = min(size, guesses.key_size)
     reserve = long_string_reserve * Int(size < 2 * guesses.key_size)
     if size < guesses.min_size or unpromised < key_size + size + reserve { break }
 
-    check_queued(queued, run.slots[count])
+    check_queued(queued, slot)
     bodies.chunks.prefetch_ends(piece)
-    @guesses[count].slot = run.slots[count]
+    @guesses[count].slot = slot
     @guesses[count].piece = piece
     unpromised -= key_size + size
     time += 2 * size
@@ -136,7 +137,7 @@ fn Sharing.join_run(
     and ahead.is_true(@queued, objects)
 
   run = @sites.current_run()
-  first = run.slots.first() else return false
+  first = run.get(0) else return false
   if ahead.next == ahead.end or ahead.guesses[ahead.next].slot != first {
     ahead.fill(run, edit @matcher, @queued, @ages, objects, bodies)
     if ahead.end == 0 { return false }
@@ -158,7 +159,7 @@ fn Sharing.join_run(
     size = Int(guess.piece.size)
     cost = 1 + 2 * size
     if size > long_size
-        and run.slots.get(count + bytes_distance) is some(soon)
+        and run.get(count + bytes_distance) is some(soon)
         and objects.piece(soon) is some(piece) {
       bodies.chunks.prefetch_all(piece)
     }

@@ -166,9 +166,10 @@ fn Sharing.enqueue(edit self, groups: [Group], objects: Objects, edit bodies: Bo
     @stale_count = 0
   }
 
-  for group in groups {
+  // The last that's pushed goes first, so these are examined in the order of their slots.
+  for group in reverse groups {
     var bits: u64 = 0
-    group.each(slot => {
+    group.each_in_reverse(slot => {
       invariant every added: Slot {
         if added / 64 == group.index and slots.has_bit(bits, added) {
           objects.string_at(added) is not none

@@ -31,12 +31,13 @@ pub type SiteQueue {
   random_state: u64,
   pub readonly standing: Standing = :on_trial,
   credit: Int = max_credit,
-  fresh: List<Slot> = [],
-  taken: Size = 0,      // How many at the start of `fresh` have left the queue.
-  forgotten: Size = 0,  // How many of those have been removed from it since.
-  to_skip: Size = 0,    // How many fresh strings to pass over before the next sample.
 
-  // Strings that were passed over get a second look, newest first, if duplicates turn up later.
+  // This is a stack, so the strings that came of age last go first. Under a short budget, the
+  // oldest would be examined just before they died.
+  fresh: List<Slot> = [],
+  to_skip: Size = 0,  // How many fresh strings to pass over before the next sample.
+
+  // Strings that were passed over get a second look, last first, if duplicates turn up later.
   // That has its own credit, so that a site's past can't spoil its standing.
   // This list can be as long as the heap, so strings that leave the queue aren't looked for in it.
   // Their entries go stale, and are dropped when they reach the top, or by `drop_stale`.
@@ -49,51 +50,38 @@ pub fn SiteQueue.new(sample_every: SampleInterval, site: SiteId) -> SiteQueue {
   SiteQueue { site, sample_every, random_state: site }
 }
 
+// The string goes before all those that are waiting.
 pub inline fn SiteQueue.push(edit self, slot: Slot, edit withdrawn: Withdrawn) {
-  withdrawn.note_queued(slot, @entry_at(@fresh.size))
+  withdrawn.note_queued(slot, Entry { site: @site, position: @fresh.size })
   @fresh.push(slot)
 }
 
-inline fn SiteQueue.entry_at(self, index: Size) -> Entry {
-  Entry { site: @site, position: @forgotten + index }
+inline fn SiteQueue.is_stale(self, position: Size, withdrawn: Withdrawn) -> Bool {
+  withdrawn.is_stale(@fresh[position], Entry { site: @site, position })
 }
 
-inline fn SiteQueue.is_stale(self, index: Size, withdrawn: Withdrawn) -> Bool {
-  withdrawn.is_stale(@fresh[index], @entry_at(index))
-}
-
-// Call this now and then, so that the room of the strings that were taken is used again.
-pub fn SiteQueue.tidy(edit self) {
-  if @taken > @fresh.size / 2 { @forget_taken() }
-}
-
-fn SiteQueue.forget_taken(edit self) {
-  @forgotten += @taken
-  @fresh.remove_range(0, replace(edit @taken, 0))
-}
-
-// At a productive site, returns some of the strings that are examined next, for as long as they
-// turn out to be duplicates.
+// At a productive site, returns some of the strings that are examined next, from the last one back,
+// for as long as they turn out to be duplicates.
 pub inline fn SiteQueue.upcoming(self, withdrawn: Withdrawn) -> [Slot] {
-  @fresh[@taken..if @standing is :productive { @run_end(withdrawn) } else { @taken }]
+  @fresh[if @standing is :productive { @run_start(withdrawn) } else { @fresh.size }..]
 }
 
-// Returns where a run of the next fresh strings ends, in which no entry is stale.
-inline fn SiteQueue.run_end(self, withdrawn: Withdrawn) -> Size {
-  if withdrawn.count == 0 { return @fresh.size }
-  end = min(@taken + stale_check_distance, @fresh.size)
-  for index in @taken..end {
-    if @is_stale(index, withdrawn) { return index }
+// Returns where a run at the top of the fresh strings starts, in which no entry is stale.
+inline fn SiteQueue.run_start(self, withdrawn: Withdrawn) -> Size {
+  if withdrawn.count == 0 { return 0 }
+  start = max(@fresh.size - stale_check_distance, 0)
+  for position in reverse start..@fresh.size {
+    if @is_stale(position, withdrawn) { return position + 1 }
   }
 
-  end
+  start
 }
 
-// Has the effect of `next` and `learn` for that many duplicates at the start of `upcoming`.
+// Has the effect of `next` and `learn` for that many duplicates at the end of `upcoming`.
 pub inline fn SiteQueue.take_duplicates(edit self, count: Size, withdrawn: Withdrawn) {
   require 1 <= count <= @upcoming(withdrawn).size
 
-  @taken += count
+  @fresh.truncate(@fresh.size - count)
   @learn_duplicates(count)
 }
 
@@ -107,14 +95,13 @@ inline fn SiteQueue.learn_duplicates(edit self, count: Size) {
 // Removes the stale entries from the fresh strings, and returns how many strings are left.
 pub fn SiteQueue.sweep_fresh(edit self, withdrawn: Withdrawn) -> Size {
   var left = 0
-  for index in @taken..@fresh.size {
+  for index in 0..@fresh.size {
     if @is_stale(index, withdrawn) { continue }
     @fresh[left] = @fresh[index]
     left += 1
   }
 
   @fresh.truncate(left)
-  (@taken, @forgotten) = (0, 0)
   left
 }
 
@@ -133,8 +120,8 @@ pub inline fn SiteQueue.has_work(
   withdrawn: Withdrawn,
   is_queued: fn(Slot) -> Bool,
 ) -> Bool {
-  while @taken < @fresh.size and @is_stale(@taken, withdrawn) { @taken += 1 }
-  if @taken < @fresh.size { return true }
+  while not @fresh.is_empty() and @is_stale(@fresh.size - 1, withdrawn) { @fresh.pop() }
+  if not @fresh.is_empty() { return true }
   if @second_look_credit == 0 { return false }
   while @passed_over.last() is some(slot) and not is_queued(slot) { @passed_over.pop() }
   not @passed_over.is_empty()
@@ -151,7 +138,7 @@ pub inline fn SiteQueue.next(
   claim budget + Int(result is not none) <= old budget
 
   while budget > 0 and @has_work(withdrawn, is_queued) {
-    @is_second_look = @taken == @fresh.size
+    @is_second_look = @fresh.is_empty()
     if @is_second_look {
       budget -= 1
       return @passed_over.pop()
@@ -159,13 +146,13 @@ pub inline fn SiteQueue.next(
 
     if @to_skip == 0 {
       budget -= 1
-      @taken += 1
-      return @fresh[@taken - 1]
+      return @fresh.pop()
     }
 
-    count = min(min(@to_skip, budget), @run_end(withdrawn) - @taken)
-    @passed_over.extend(@fresh[@taken..@taken + count])
-    @taken += count
+    count = min(min(@to_skip, budget), @fresh.size - @run_start(withdrawn))
+    @passed_over.extend(@fresh.last_items(count))
+    @passed_over[@passed_over.size - count..].reverse()
+    @fresh.truncate(@fresh.size - count)
     @to_skip -= count
     budget -= count
   }

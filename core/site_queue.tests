@@ -1,7 +1,7 @@
 // Queues a range of slots, and returns all those that the site then has examined.
 fn SiteQueue.run(edit self, first: Int, end: Int, is_duplicate: fn(Slot) -> Bool) -> List<Slot> {
   var withdrawn = Withdrawn.new()
-  for slot in first..end { @push(u32(slot), edit withdrawn) }
+  for slot in reverse first..end { @push(u32(slot), edit withdrawn) }
   var examined = List<Slot>(), budget: Size = 1 << 30
   while @next(edit budget, withdrawn, _ => true) is some(slot) {
     examined.push(slot)
@@ -54,7 +54,7 @@ test "passing over strings is paid for from the budget" {
   var site = SiteQueue.new(32, 0)
   _ = site.run(0, 256, _ => false)
   var withdrawn = Withdrawn.new()
-  for slot in 256..1000 { site.push(u32(slot), edit withdrawn) }
+  for slot in reverse 256..1000 { site.push(u32(slot), edit withdrawn) }
   var budget: Size = 10
   expect site.next(edit budget, withdrawn, _ => true) is none
     and budget == 0

@@ -55,6 +55,7 @@ pub fn Sites.id_of(edit self, name: Str) -> SiteId fails Problem {
   id
 }
 
+// The string goes before all those that are waiting at its site.
 pub inline fn Sites.push(edit self, id: SiteId, slot: Slot) {
   @states[id].queue.push(slot, edit @withdrawn)
   if not @states[id].is_in_line { @join_line(id) }
@@ -123,13 +124,15 @@ pub inline fn Sites.find_turn(edit self, is_queued: fn(Slot, SiteId) -> Bool) ->
       return true
     }
 
-    site.queue.tidy()
     @current = none
   }
 }
 
 // The strings that `next` would return while they're duplicates, until their work uses up the time.
-pub data Run { site: SiteId, slots: [Slot], time_left: Int }
+pub type Run { pub readonly site: SiteId, slots: [Slot], pub readonly time_left: Int }
+
+// Returns the string that has this many before it.
+pub inline fn Run.get(self, index: Size) -> Slot? { @slots.get(@slots.size - 1 - index) }
 
 pub inline fn Sites.current_run(self) -> Run {
   turn = @current_turn()

@@ -34,6 +34,11 @@ pub inline fn Group.each(self, visit: fn(Slot)) {
   }
 }
 
+pub inline fn Group.each_in_reverse(self, visit: fn(Slot)) {
+  var left = self
+  while left.bits != 0 { visit(left.pop_last()) }
+}
+
 pub inline fn Group.pop_last(edit self) -> Slot {
   require @bits != 0
   claim (old self).has(result) and @index == old @index and @bits == old @bits & ~bit_of(result)

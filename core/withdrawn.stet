@@ -7,7 +7,7 @@
 import ./sites { SiteId }
 import ./slots { Group, Slot, SlotLog }
 
-// Where an entry is, counting from the first that its site had after the last sweep.
+// Where an entry is among its site's fresh strings.
 pub data Entry { site: SiteId, position: Size }
 
 // The strings that have left the queues since the last sweep.

@@ -17,6 +17,7 @@ pub type Sharing {
   pub matcher: Matcher,
   pub sites: Sites,
   young: BitSet = BitSet.new(),
+  collections: Size = 0,
 
   // The strings that are old enough, and haven't been examined. The sites' queues may also hold
   // strings that have since been edited or freed, but they lose those before any more are added.
@@ -61,6 +62,7 @@ fn Sharing.stop_waiting(edit self, slot: Slot) {
 pub fn Sharing.age_survivors(edit self, edit objects: Objects, edit bodies: Bodies) {
   if replace(edit @has_stale_entries, false) { @sites.retain(slot => @waiting.has(slot)) }
 
+  @collections += 1
   var still_young = BitSet.new()
   for position in @young.iter() {
     slot = u32(position)
@@ -71,7 +73,7 @@ pub fn Sharing.age_survivors(edit self, edit objects: Objects, edit bodies: Bodi
     } else if bodies.size_of(header.body) > 0 {  // An empty string has no bytes to save.
       bodies.seal(header.body)
       @waiting.add(slot)
-      @sites.push(header.site, slot)
+      @sites.push(header.site, slot, came_of_age: @collections)
     }
   }
 

@@ -19,15 +19,18 @@ const sample_size = 4
 
 pub type SampleInterval = u32 where it >= 1
 
+// A string that hasn't had its turn, and the collection in which it came of age.
+type Fresh { slot: Slot, came_of_age: Size }
+
 pub type SiteQueue {
   sample_every: SampleInterval,
   random_state: u64,
   pub readonly standing: Standing = :on_trial,
   credit: Int = max_credit,
-  fresh: Deque<Slot> = Deque(),
+  fresh: List<Fresh> = [],
   to_skip: Size = 0,  // How many fresh strings to pass over before the next sample.
 
-  // Strings that were passed over get a second look, newest first, if duplicates turn up later.
+  // Strings that were passed over get a second look, last first, if duplicates turn up later.
   // That has its own credit, so that a site's past can't spoil its standing.
   passed_over: List<Slot> = [],
   second_look_credit: Size = 0,
@@ -38,10 +41,16 @@ pub fn SiteQueue.new(sample_every: SampleInterval, seed: u64) -> SiteQueue {
   SiteQueue { sample_every, random_state: seed }
 }
 
-pub fn SiteQueue.push(edit self, slot: Slot) { @fresh.push_back(slot) }
+// It goes behind those that came of age with it, and before all that did so earlier.
+pub fn SiteQueue.push(edit self, slot: Slot, came_of_age: Size) {
+  @fresh.insert(@fresh.partition_point(other => other.came_of_age == came_of_age), Fresh {
+    slot,
+    came_of_age,
+  })
+}
 
 pub fn SiteQueue.retain(edit self, is_waiting: fn(Slot) -> Bool) {
-  @fresh.retain(slot => is_waiting(slot))
+  @fresh.retain(fresh => is_waiting(fresh.slot))
   @passed_over.retain(slot => is_waiting(slot))
 }
 
@@ -55,7 +64,8 @@ pub fn SiteQueue.next(edit self, edit budget: Size) -> Slot? {
   while budget > 0 and @has_work() {
     budget -= 1
     @is_second_look = @fresh.is_empty()
-    slot = @fresh.pop_front() else return @passed_over.pop()
+    if @is_second_look { return @passed_over.pop() }
+    slot = @fresh.remove(0).slot
     if @to_skip == 0 { return slot }
     @to_skip -= 1
     @passed_over.push(slot)

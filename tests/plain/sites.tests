@@ -49,9 +49,9 @@ pub fn Sites.id_of(edit self, name: Str) -> SiteId fails Problem {
   id
 }
 
-pub fn Sites.push(edit self, id: SiteId, slot: Slot) {
+pub fn Sites.push(edit self, id: SiteId, slot: Slot, came_of_age: Size) {
   edit site = @states[id]
-  site.queue.push(slot)
+  site.queue.push(slot, came_of_age)
   if not site.is_in_line {
     site.is_in_line = true
     site.clock = max(site.clock, @now)  // A site can't save up turns by being idle.
