@@ -17,10 +17,6 @@
   found, and 98% after a third mailing. `sample_every: 1` finds 97%, by hashing every string.
 - **May one huge string hold up the other sites?** Here it does: 20 MB, with a budget of 100,000,
   delays them by 200 collections. Avoiding that takes a paused search for each site.
-- **May one `set_field` slow every later collection?** Here, once any record has been put in a
-  record that way, a long list whose root moves is searched for cycles each time. Building one of
-  300,000 records, with a collection after each 100, takes 11 s in place of 35 ms. Marking just the
-  records that could be in a cycle would take a bit in each object.
 - **Should another collector's `Ref` or `Site` be refused?** Here it's taken for whatever has that
   position, so it can read or edit the wrong string. Refusing it takes a larger `Ref`, and an id
   for each collector.

@@ -88,8 +88,11 @@ To run it: `stet build bench/mailings.stet -o tmp/mailings && tmp/mailings 10 50
 
 - **A collection visits what has changed,** since each object counts what holds it. The budget
   limits comparing, and not that. There are three exceptions:
-  - Once `set_field` has put a record in a record, a collection looks for dead cycles among the
-    unkept records that the changed ones lead to.
+  - A record that `set_field` has put in a field might be in a cycle, and so might any that it has
+    ever led to. When one of those is new or loses a hold, the next collection visits all the unkept
+    records that it leads to. So if you store each new head of a long list by `set_field`, every
+    collection visits the whole list. Use `keep` and `release` for that. Other records are
+    collected as quickly as if `set_field` had never been called.
   - It looks over the objects that are below `min_age`, 64 at a time. That only shows if `min_age`
     is in the thousands.
   - Now and then, once enough has been freed or edited, it visits every slot to compact, or every

@@ -57,9 +57,10 @@ pub fn Objects.collect(edit self, edit bodies: Bodies) -> ignorable Changes {
   claim slots.is_ascending(result.freed)
 
   spec start = Snapshot { objects: self, bodies }
+  @follow_links()
   made = @supply.take_handed_out()
   for group in made {
-    @suspects.add_group(if @may_have_cycles { group } else { @unheld_among(group) })
+    @suspects.add_group(if @linked.has_any(group) { group } else { @unheld_among(group) })
   }
 
   suspects = @suspects.drain()
@@ -98,13 +99,23 @@ pub fn Objects.collect(edit self, edit bodies: Bodies) -> ignorable Changes {
   for group in freed {
     invariant every slot: Slot { not @is_new(slot) }
 
+    @linked.remove_group(group)
     @supply.give_back(Group { ..group, bits: group.bits & ~@retired.remove_group(group) })
   }
 
-  if @record_count == 0 { @may_have_cycles = false }
   if @are_fields_worth_compacting() { @compact_fields() }
   @fields_at_collection = @fields.size
   Changes { made, freed }
+}
+
+// Each record is followed once in its life, since `set_field` notes whatever it's given later.
+fn Objects.follow_links(edit self) {
+  while @unfollowed.pop() is some(record) {
+    span = @span_at(record)
+    for position in span.start..span.start + span.size {
+      if @fields[position] != no_slot { @note_linked(@fields[position]) }
+    }
+  }
 }
 
 fn Objects.unheld_among(self, group: Group) -> Group {
@@ -124,7 +135,7 @@ inline fn Objects.consider(edit self, slot: Slot, edit sweep: Sweep, edit bodies
 
   object = @objects[slot]
   if object.is_held() {
-    if @may_have_cycles and object.is_record() { sweep.doubtful_records.push(slot) }
+    if object.is_record() and @linked.has(slot) { sweep.doubtful_records.push(slot) }
   } else if object.is_string() {
     spec (places, before) = (@places(), bodies)
     bodies.remove_soon(@place(slot))

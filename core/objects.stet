@@ -47,8 +47,12 @@ pub type Objects {
   // that they lead to can have become garbage.
   suspects: SlotLog = SlotLog.new(),
 
-  // A new record can only refer to older objects, so it takes `set_field` to close a cycle.
-  may_have_cycles: Bool = false,
+  // A new record can only refer to older objects, so it takes `set_field` to close a cycle. These
+  // are the records that it has put in a field, and all that those have led to, so only these can
+  // be in one. A collection starts by following the fields of those that are still `unfollowed`.
+  linked: SlotSet = SlotSet.new(),
+  unfollowed: List<Slot> = [],
+
   pub readonly string_count: Size = 0,
   pub readonly record_count: Size = 0,
   holders: ProofOnly<Holders> = proof_only(SpecMap<Slot, SpecSet<Holder>>()),
@@ -332,8 +336,12 @@ pub fn Objects.set_field(edit self, record: Ref, index: Int, value: Ref?) fails 
 
   if slot != no_slot {
     @hold(slot, :field(record.slot, index))
-    if @is_record(slot) { @may_have_cycles = true }
+    @note_linked(slot)
   }
+}
+
+inline fn Objects.note_linked(edit self, slot: Slot) {
+  if @is_record(slot) and @linked.add(slot) { @unfollowed.push(slot) }
 }
 
 pub fn Objects.keep(edit self, ref: Ref) fails Problem {

@@ -23,6 +23,22 @@ test "a cycle lives while it has a root, and no longer" {
   expect objects.record_count == 0 and objects.fields.is_empty()
 }
 
+test "a cycle that's closed through old records is freed with its last root" {
+  var objects = Objects.new()
+  a = objects.add_empty_record(1)
+  b = objects.add_record([a])
+  c = objects.add_record([b])
+  objects.keep(c)
+  _ = objects.collect_numbers()
+  objects.set_field(a, 0, c)
+  _ = objects.collect_numbers()
+  expect [a, b, c].all(record => objects.is_alive(record))
+
+  objects.release(c)
+  _ = objects.collect_numbers()
+  expect not [a, b, c].any(record => objects.is_alive(record))
+}
+
 test "a root has to be released as often as it was kept" {
   var objects = Objects.new()
   string = objects.add_numbered(1)

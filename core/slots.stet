@@ -93,6 +93,8 @@ pub fn SlotSet.new() -> SlotSet { SlotSet {} }
 
 pub fn SlotSet.has(self, slot: Slot) -> Bool { @word(slot / 64) & bit_of(slot) != 0 }
 
+pub fn SlotSet.has_any(self, group: Group) -> Bool { @word(group.index) & group.bits != 0 }
+
 // Returns false if it was there already.
 pub inline fn SlotSet.add(edit self, slot: Slot) -> ignorable Bool {
   claim result == not (old self).has(slot)
