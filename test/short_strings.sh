@@ -19,4 +19,12 @@ check() {
 
 check 4799976 $default_budget 2000000 24 10 10000 32
 check 19999900 $default_budget 2000000 100 10 10000 32
+
+# Here all of them are examined in one collection, and then in very small ones.
+check 4799976 1000000000 2000000 24 10 2000000 32
+check 0 $default_budget 2000000 24 2000000 100 1
+
+# These sites are sampled, the first only some of the time.
+check 3838200 $default_budget 2000000 100 20 10000 32
+check 0 $default_budget 200000 1000 200000 1000 8
 exit $status

@@ -1,0 +1,69 @@
+// Checks what the strings that found no twin go on costing. The report doesn't count the bodies, so
+// this looks inside the collector.
+
+import random
+
+type Scale = Int where 0 <= it <= 7
+
+// Strings of one size, which all last. The duplicates among them are all of one text. Each Scale
+// picks from a range that `expect_bounded_extra` gives.
+type Greetings {
+  seed: u64,
+  size: Scale,
+  twin_every: Scale,
+  batch_size: Scale,
+  sites: Scale,
+  sample_every: Scale,
+  table_capacity: Scale,
+  is_budget_short: Bool,
+}
+
+const count = 6000
+
+fn Collector.body_count(self) -> Size {
+  var ids = Set<u32>()
+  @objects.each_string(@bodies, (_, place, _) => {
+    if place is :own(id) | :joined(id) { ids.add(id) }
+  })
+
+  ids.size
+}
+
+fn Greetings.expect_bounded_extra(self) {
+  (size, batch_size, capacity) = (16 << @size, 12 << @batch_size, 8 + 20 * @table_capacity)
+  var heap = Collector.new(Options {
+    min_age: 2,
+    budget: if @is_budget_short { batch_size * size / 2 } else { 1 << 30 },
+    table_capacity: capacity,
+    sample_every: u32(1 + 2 * @sample_every),
+  })
+
+  var rng = random.new(@seed), written = List<(Ref, Int)>()
+  sites = List.filled_by(1 + @sites, n => heap.site("greeting {n}"))
+  padding = "-".repeat(size - 8)
+  for n in 1..=count {
+    number = if rng.below(2 << @twin_every) == 0 { 0 } else { n }
+    string = heap.new_string(sites[rng.below(sites.size)], padding + number.zero_pad(8))
+    heap.keep(string)
+    written.push((string, number))
+    if n % batch_size == 0 { heap.collect() }
+  }
+
+  expect written.all(((string, number)) => heap.text(string) == padding + number.zero_pad(8))
+
+  // The duplicates need another body each time that the table forgets theirs.
+  report = heap.report()
+  twins = written.filter(((_, number)) => number == 0).map(((string, _)) => string)
+  twin_bodies = twins.size - report.bytes_saved / size
+  expect heap.body_count() <= capacity + twin_bodies
+
+  // With a budget of 0, the arena would hold each string once.
+  expect report.arena_bytes <= (count + capacity + twin_bodies) * size
+}
+
+test "strings that found no twin cost no more than they did, unless the table lists them" (
+  greetings: Greetings,
+) {
+  set_time_limit(120s)
+  greetings.expect_bounded_extra()
+}
