@@ -2,12 +2,14 @@
 //
 // A small string starts out as a piece of a chunk. It gets a body of its own if it's edited or
 // listed in the lookup table, and may edit that in place until it's sealed. After that the bytes
-// never change again, and only then may other strings share them.
+// never change again, and only then may other strings share them. If none does by the time that the
+// table forgets it, the string goes back to a chunk.
 
 part bodies_rules
 
 import ./chunks { Chunks, Piece }
 import ./sites { SiteId }
+import ./slots { Slot }
 
 // A position in the list of bodies.
 pub type BodyId = u32
@@ -45,6 +47,10 @@ pub type Bodies {
   // Sealed bodies that have died. The lookup table may list them, so their ids can't be reused yet.
   dead: List<BodyId> = [],
   removals: List<Removal> = [],
+
+  // For each live body that was sealed from a piece, the string that had it first. An entry goes
+  // when the table forgets its body, so there are no more of them than the table has.
+  origins: Map<BodyId, Slot> = Map(),
   own_bytes: Size = 0,
 }
 
@@ -119,7 +125,7 @@ fn Bodies.add_body(edit self, take text: Text) -> BodyId {
 }
 
 // Makes a string's bytes fit to be shared, and returns the body that it owns from now on.
-pub fn Bodies.seal(edit self, place: Place, hash: u64) -> BodyId {
+pub fn Bodies.seal(edit self, place: Place, hash: u64, string: Slot) -> BodyId {
   claim @contents(:own(result)) == (old self).contents(place)
   claim @follows(old self, from: place, to: :own(result))
 
@@ -127,6 +133,7 @@ pub fn Bodies.seal(edit self, place: Place, hash: u64) -> BodyId {
     :packed(piece) => {
       copied = @add_body(@chunks.text(piece))
       @chunks.remove(piece)
+      @origins[copied] = string
       copied
     }
     :own(owned) => owned
@@ -136,6 +143,33 @@ pub fn Bodies.seal(edit self, place: Place, hash: u64) -> BodyId {
   @bodies[id].hash = hash
   @bodies[id].is_sealed = true
   id
+}
+
+// Returns the string that a body was sealed for, if it came from a chunk and no other uses the
+// body.
+pub fn Bodies.lone_string(self, id: BodyId) -> Slot? {
+  if @bodies[id].users == 1 and @bodies[id].has_owner { @origins.get(id) } else { none }
+}
+
+// Call this or `repack` when the table forgets a body.
+pub fn Bodies.forget_origin(edit self, id: BodyId) {
+  claim @follows(old self, from: none, to: none) and @seals_nothing(old self)
+
+  @origins.swap_remove(id)
+}
+
+// Puts a body's only string back in a chunk, and returns its place from now on. It keeps the body
+// if every chunk is in use.
+pub fn Bodies.repack(edit self, id: BodyId, site: SiteId) -> Place {
+  require @bodies[id].users == 1
+  claim @contents(result) == (old self).contents(:own(id))
+  claim @follows(old self, from: :own(id), to: result) and @seals_nothing(old self)
+
+  @origins.swap_remove(id)
+  piece = @chunks.add(site, @bodies[id].text, :examined) else return :own(id)
+  @bodies[id].is_sealed = false  // The table doesn't list it, so its id can be reused at once.
+  @remove(:own(id))
+  :packed(piece)
 }
 
 // Gives back the spare room that edits have left in a body.
@@ -210,7 +244,12 @@ inline fn Bodies.remove_user(edit self, removal: Removal) {
 
 fn Bodies.free_body(edit self, id: BodyId) {
   @own_bytes -= replace(edit @bodies[id].text, "").size
-  if @bodies[id].is_sealed { @dead.push(id) } else { @unused.push(id) }
+  if @bodies[id].is_sealed {
+    @origins.swap_remove(id)
+    @dead.push(id)
+  } else {
+    @unused.push(id)
+  }
 }
 
 // Calls `forget` with the id and hash of each sealed body that has died, and then reuses those ids.

@@ -1,6 +1,6 @@
 test "an edit to a shared body leaves the other user's bytes alone" {
   var bodies = Bodies.new()
-  shared_id = bodies.seal(bodies.add(0, "Dear Ann"), hash: 0)
+  shared_id = bodies.seal(bodies.add(0, "Dear Ann"), hash: 0, string: 0)
   users = [Place.own(shared_id), bodies.join(bodies.add(0, "Dear Ann"), shared_id)]
   editor = each(0, 1)
   edited = bodies.splice(users[editor], 5, 8, "Bo")
@@ -27,7 +27,10 @@ test "each user reads what it would from a text of its own" (steps: List<Step>) 
       :add(site, text) => users.push(User { place: bodies.add(u32(Int(site)), text), text })
       :share(pick) => if not users.is_empty() {
         edit user = users[Int(pick) % users.size]
-        if user.place is not :joined(_) { user.place = :own(bodies.seal(user.place, hash: 0)) }
+        if user.place is not :joined(_) {
+          user.place = :own(bodies.seal(user.place, hash: 0, string: 0))
+        }
+
         :own(id) | :joined(id) = user.place else panic("it has been sealed")
         users.push(User { place: bodies.join(bodies.add(0, user.text), id), text: user.text })
       }

@@ -26,13 +26,17 @@ pub spec fn Piece.overlaps(self, other: Piece) -> Bool {
   @chunk == other.chunk and @start < other.start + other.size and other.start < @start + @size
 }
 
+// Strings that have been examined fill chunks of their own, or they'd keep those of new duplicates
+// from being emptied.
+pub type Stage = new | examined
+
 // It's a Text so that a piece can be borrowed as a Str without reading it.
 type Chunk { text: Text = "", live_bytes: u32 = 0, site: SiteId }
 
 pub type Chunks {
   chunks: List<Chunk> = [],
   unused: List<ChunkId> = [],
-  open: List<ChunkId> = [],  // For each site, the chunk that it's filling, or `no_chunk`.
+  open: List<ChunkId> = [],  // For each site and stage, the chunk that it's filling, or `no_chunk`.
   pub readonly live_bytes: Size = 0,
   pub readonly held_bytes: Size = 0,  // This counts the pieces that have been removed too.
 }
@@ -99,7 +103,7 @@ pub fn Chunks.site_of(self, piece: Piece) -> SiteId { @chunks[piece.chunk].site 
 pub fn Chunks.live_bytes_in(self, id: ChunkId) -> Size { @chunks[id].live_bytes }
 
 // Returns none if the text is empty or too long, or if every chunk is in use.
-pub inline fn Chunks.add(edit self, site: SiteId, text: Str) -> Piece? {
+pub inline fn Chunks.add(edit self, site: SiteId, text: Str, stage: Stage = :new) -> Piece? {
   claim if result is some(piece) { @holds(piece) and @bytes(piece) == text.bytes }
   claim every other: Piece { @keeps(old self, other) }
   claim every other: Piece {
@@ -113,8 +117,10 @@ pub inline fn Chunks.add(edit self, site: SiteId, text: Str) -> Piece? {
   claim if (old self).is_tidy() { @is_tidy() }
 
   if not 1 <= text.size <= max_piece_size { return none }
-  var id = @open.get(site) else no_chunk
-  if id == no_chunk or @chunks[id].text.size + text.size > chunk_size { id = try @open_chunk(site) }
+  var id = @open.get(open_index(site, stage)) else no_chunk
+  if id == no_chunk or @chunks[id].text.size + text.size > chunk_size {
+    id = try @open_chunk(site, stage)
+  }
 
   edit chunk = @chunks[id]
   piece = Piece { chunk: id, start: u16(chunk.text.size), size: u16(text.size) }
@@ -125,7 +131,9 @@ pub inline fn Chunks.add(edit self, site: SiteId, text: Str) -> Piece? {
   piece
 }
 
-fn Chunks.open_chunk(edit self, site: SiteId) -> ChunkId? {
+fn open_index(site: SiteId, stage: Stage) -> Size { 2 * Int(site) + Int(stage) }
+
+fn Chunks.open_chunk(edit self, site: SiteId, stage: Stage) -> ChunkId? {
   if @unused.is_empty() {
     if @chunks.size >= no_chunk { return none }
     @unused.push(u16(@chunks.size))
@@ -134,10 +142,13 @@ fn Chunks.open_chunk(edit self, site: SiteId) -> ChunkId? {
 
   id = try @unused.pop()
   @chunks[id].site = site
-  @open.grow_to(Int(site) + 1, no_chunk)
+  @open.grow_to(2 * (Int(site) + 1), no_chunk)
 
   // A site's first chunk starts small, since there may be many sites with a few strings each.
-  if replace(edit @open[site], id) != no_chunk { @chunks[id].text.reserve(chunk_size) }
+  if replace(edit @open[open_index(site, stage)], id) != no_chunk {
+    @chunks[id].text.reserve(chunk_size)
+  }
+
   id
 }
 
@@ -160,7 +171,11 @@ pub inline fn Chunks.remove(edit self, piece: Piece) {
 fn Chunks.free_chunk(edit self, id: ChunkId) {
   edit chunk = @chunks[id]
   @held_bytes -= replace(edit chunk.text, "").size
-  if @open[chunk.site] == id { @open[chunk.site] = no_chunk }
+  for stage in Stage.all {
+    edit open = @open[open_index(chunk.site, stage)]
+    if open == id { open = no_chunk }
+  }
+
   @unused.push(id)
 }
 

@@ -94,13 +94,15 @@ pub inline fn Lookup.reward(edit self, hash: u64, way: Way) {
   credit = min(credit + 1, max_credit)
 }
 
-pub fn Lookup.insert(edit self, hash: u64, body: BodyId) {
+// Returns the body that it forgot to make room, if any.
+pub fn Lookup.insert(edit self, hash: u64, body: BodyId) -> ignorable BodyId? {
   first = @first_position(hash)
   way = @bodies[first..first + ways].find(no_body)
     else evict(edit @credits[first..first + ways], edit @hand)
   @tags[first + way] = u16.wrap(hash)
-  @bodies[first + way] = body
   @credits[first + way] = 0
+  forgotten = replace(edit @bodies[first + way], body)
+  if forgotten == no_body { none } else { forgotten }
 }
 
 // Goes round the window, taking a credit from each entry, until it finds one that has none.

@@ -131,8 +131,11 @@ pub inline fn Matcher.prefetch(self, bodies: Bodies, guess: BodyId) {
   }
 }
 
-// Lists the sealed body of the bytes that the last search found to be unique.
-pub fn Matcher.list(edit self, hash: u64, body: BodyId) { @lookup.insert(hash, body) }
+// Lists the sealed body of the bytes that the last search found to be unique. Returns the body
+// that the table forgot to make room, if any.
+pub fn Matcher.list(edit self, hash: u64, body: BodyId) -> ignorable BodyId? {
+  @lookup.insert(hash, body)
+}
 
 pub fn Matcher.remember(edit self, key: Key, body: BodyId) { @guesses.put(key, body) }
 

@@ -3,7 +3,7 @@ type Bench { bodies: Bodies = Bodies.new(), matcher: Matcher = Matcher.new(ways)
 fn Bench.add(edit self, text: Str) -> BodyId { @add_with_hash(text, xxh.xxh64(text)) }
 
 fn Bench.add_with_hash(edit self, text: Str, hash: u64) -> BodyId {
-  @bodies.seal(@bodies.add(0, text), hash)
+  @bodies.seal(@bodies.add(0, text), hash, string: 0)
 }
 
 // Lists a body under the hash of another text, as a collision would.

@@ -5,7 +5,7 @@ fn Objects.add_numbered(edit self, number: u32) -> Ref { @add_string(0, () => :o
 // Returns the numbers of the strings that were freed. A string's number is its body's id.
 fn Objects.collect_numbers(edit self) -> List<u32> {
   var bodies = Bodies.new()
-  numbers = List.filled_by(4, _ => bodies.seal(bodies.add(0, "text"), hash: 0))
+  numbers = List.filled_by(4, _ => bodies.seal(bodies.add(0, "text"), hash: 0, string: 0))
   @collect(edit bodies)
   numbers.filter(number => not bodies.is_live(number))
 }

@@ -268,7 +268,10 @@ fn Sharing.examine_next(
     }
     :unique(hash) => if bodies.has_room() {
       body = seal(edit objects, edit bodies, job.slot, place, hash, site)
-      @matcher.list(hash, body)
+      if @matcher.list(hash, body) is some(forgotten) {
+        repack(edit objects, edit bodies, forgotten)
+      }
+
       if ahead.key_of_miss(job.slot) is some(key) { @matcher.remember(key, body) }
     }
   }
@@ -319,10 +322,25 @@ inline fn seal(
   claim seals_only(slot, objects, bodies, old objects, old bodies)
 
   spec before = bodies
-  body = bodies.seal(place, hash)
+  body = bodies.seal(place, hash, slot)
   proof others_are_kept(before, bodies, objects.places(), slot, :own(body))
   objects.set_place(slot, :own(body), site)
   body
+}
+
+// Call this when the table forgets a body. Nothing can join it now, so if it isn't shared, its
+// string goes back to a chunk.
+fn repack(edit objects: Objects, edit bodies: Bodies, body: BodyId) {
+  slot = bodies.lone_string(body) else return bodies.forget_origin(body)
+  if objects.place(slot) != :own(body) {
+    panic("a body's owner is the string that it was sealed for")
+  }
+
+  site = objects.site(slot, bodies.chunks)
+  spec before = bodies
+  place = bodies.repack(body, site)
+  proof others_are_kept(before, bodies, objects.places(), slot, place)
+  objects.set_place(slot, place, site)
 }
 
 // Returns none if the string that it takes has been edited, or the work or the budget runs out.
