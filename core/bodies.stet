@@ -7,7 +7,7 @@
 
 part bodies_rules
 
-import ./chunks { Chunks, Piece }
+import ./chunks { Chunks, Gap, Piece }
 import ./sites { SiteId }
 import ./slots { Slot }
 
@@ -35,6 +35,9 @@ type Body {
   has_owner: Bool = true,  // Whether the string that had it first still uses it.
 }
 
+// The string that a body was sealed for, and where its bytes were.
+type Origin { string: Slot, gap: Gap }
+
 type Removal { id: BodyId, is_owner: Bool }
 
 const removal_batch = 256
@@ -50,7 +53,7 @@ pub type Bodies {
 
   // For each live body that was sealed from a piece, the string that had it first. An entry goes
   // when the table forgets its body, so there are no more of them than the table has.
-  origins: Map<BodyId, Slot> = Map(),
+  origins: Map<BodyId, Origin> = Map(),
   own_bytes: Size = 0,
 }
 
@@ -132,8 +135,8 @@ pub fn Bodies.seal(edit self, place: Place, hash: u64, string: Slot) -> BodyId {
   id = match place {
     :packed(piece) => {
       copied = @add_body(@chunks.text(piece))
+      @origins[copied] = Origin { string, gap: @chunks.gap_for(piece) }
       @chunks.remove(piece)
-      @origins[copied] = string
       copied
     }
     :own(owned) => owned
@@ -148,7 +151,7 @@ pub fn Bodies.seal(edit self, place: Place, hash: u64, string: Slot) -> BodyId {
 // Returns the string that a body was sealed for, if it came from a chunk and no other uses the
 // body.
 pub fn Bodies.lone_string(self, id: BodyId) -> Slot? {
-  if @bodies[id].users == 1 and @bodies[id].has_owner { @origins.get(id) } else { none }
+  if @bodies[id].users == 1 and @bodies[id].has_owner { @origins.get(id)?.string } else { none }
 }
 
 // Call this or `repack` when the table forgets a body.
@@ -165,8 +168,14 @@ pub fn Bodies.repack(edit self, id: BodyId, site: SiteId) -> Place {
   claim @contents(result) == (old self).contents(:own(id))
   claim @follows(old self, from: :own(id), to: result) and @seals_nothing(old self)
 
-  @origins.swap_remove(id)
-  piece = @chunks.add(site, @bodies[id].text, :examined) else return :own(id)
+  origin = @origins.swap_remove(id) else panic("only a string that came from a chunk goes back")
+  piece = if @chunks.has_gap(origin.gap) {
+    @chunks.refill(origin.gap)
+    origin.gap.piece
+  } else {
+    @chunks.add(site, @bodies[id].text, :examined) else return :own(id)
+  }
+
   @bodies[id].is_sealed = false  // The table doesn't list it, so its id can be reused at once.
   @remove(:own(id))
   :packed(piece)

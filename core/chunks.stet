@@ -31,7 +31,15 @@ pub spec fn Piece.overlaps(self, other: Piece) -> Bool {
 pub type Stage = new | examined
 
 // It's a Text so that a piece can be borrowed as a Str without reading it.
-type Chunk { text: Text = "", live_bytes: u32 = 0, site: SiteId }
+type Chunk {
+  text: Text = "",
+  live_bytes: u32 = 0,
+  site: SiteId,
+  generation: Size = 0,  // How many times it has been freed.
+}
+
+// Where a piece was. Its bytes stay there until its chunk is freed.
+pub data Gap { piece: Piece, generation: Size }
 
 pub type Chunks {
   chunks: List<Chunk> = [],
@@ -168,9 +176,27 @@ pub inline fn Chunks.remove(edit self, piece: Piece) {
   if @chunks[piece.chunk].live_bytes == 0 { @free_chunk(piece.chunk) }
 }
 
+// Call this just before the piece is removed.
+pub fn Chunks.gap_for(self, piece: Piece) -> Gap {
+  Gap { piece, generation: @chunks[piece.chunk].generation }
+}
+
+pub fn Chunks.has_gap(self, gap: Gap) -> Bool {
+  @chunks.get(gap.piece.chunk)?.generation == gap.generation
+}
+
+// Undoes the removal of a piece.
+pub fn Chunks.refill(edit self, gap: Gap) {
+  require @has_gap(gap)
+
+  @chunks[gap.piece.chunk].live_bytes += gap.piece.size
+  @live_bytes += gap.piece.size
+}
+
 fn Chunks.free_chunk(edit self, id: ChunkId) {
   edit chunk = @chunks[id]
   @held_bytes -= replace(edit chunk.text, "").size
+  chunk.generation += 1
   for stage in Stage.all {
     edit open = @open[open_index(chunk.site, stage)]
     if open == id { open = no_chunk }
