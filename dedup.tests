@@ -55,13 +55,16 @@ fn Greetings.expect_bounded_extra(self) {
   report = heap.report()
   twins = written.filter(((_, number)) => number == 0).map(((string, _)) => string)
   twin_bodies = twins.size - report.bytes_saved / size
-  expect heap.body_count() <= capacity + twin_bodies
+
+  // Some that the table has forgotten are still waiting to be repacked.
+  allowed_bodies = capacity + capacity / 4 + twin_bodies
+  expect heap.body_count() <= allowed_bodies
 
   // With a budget of 0, the arena would hold each string once.
-  expect report.arena_bytes <= (count + capacity + twin_bodies) * size
+  expect report.arena_bytes <= (count + allowed_bodies) * size
 }
 
-test "strings that found no twin cost no more than they did, unless the table lists them" (
+test "strings that found no twin cost no extra but what the table's size bounds" (
   greetings: Greetings,
 ) {
   set_time_limit(120s)

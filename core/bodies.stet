@@ -51,8 +51,8 @@ pub type Bodies {
   dead: List<BodyId> = [],
   removals: List<Removal> = [],
 
-  // For each live body that was sealed from a piece, the string that had it first. An entry goes
-  // when the table forgets its body, so there are no more of them than the table has.
+  // This has the live bodies that were sealed from a piece, until soon after the table forgets
+  // them.
   origins: Map<BodyId, Origin> = Map(),
   own_bytes: Size = 0,
 }
@@ -154,7 +154,7 @@ pub fn Bodies.lone_string(self, id: BodyId) -> Slot? {
   if @bodies[id].users == 1 and @bodies[id].has_owner { @origins.get(id)?.string } else { none }
 }
 
-// Call this or `repack` when the table forgets a body.
+// Call this or `repack` once the table has forgotten a body.
 pub fn Bodies.forget_origin(edit self, id: BodyId) {
   claim @follows(old self, from: none, to: none) and @seals_nothing(old self)
 

@@ -17,6 +17,21 @@ test "appending to two strings in turn takes room in proportion to their size" {
   expect bodies.live_bytes() == 4000 and bodies.arena_size() <= 5 * 4000
 }
 
+test "a repacked string refills its own gap, unless its chunk has been freed since" {
+  var bodies = Bodies.new()
+  (place, neighbor) = (bodies.add(0, "Dear Ann"), bodies.add(0, "Dear Bo"))
+  id = bodies.seal(place, hash: 0, string: 7)
+  is_chunk_freed = each(false, true)
+  if is_chunk_freed { bodies.remove(neighbor) }
+  newcomer = bodies.add(0, "Dear Kim")  // This may be just where the gap was.
+  expect bodies.lone_string(id) == 7
+
+  repacked = bodies.repack(id, 0)
+  expect (repacked == place) != is_chunk_freed and repacked is :packed(_) and not bodies.is_live(id)
+  expect bodies.text(repacked) == "Dear Ann" and bodies.text(newcomer) == "Dear Kim"
+  expect bodies.arena_size() == bodies.live_bytes()
+}
+
 type Step = add(Bool, Text) | share(u8) | drop(u8) | splice(u8, u8, u8, Text) | compact
 type User { place: Place, text: Text }
 

@@ -116,6 +116,11 @@ fn evict(edit credits: [u8], edit hand: Way) -> Way {
   }
 }
 
+pub fn Lookup.has(self, hash: u64, body: BodyId) -> Bool {
+  first = @first_position(hash)
+  @bodies[first..first + ways].has(body)
+}
+
 // Forgets a body, if it's still listed. No other entry changes its place.
 pub fn Lookup.remove(edit self, hash: u64, body: BodyId) {
   claim @has_only_forgotten(old self)

@@ -49,6 +49,13 @@ test "bodies that are no longer matched make way for new ones" {
   for body in 0..ways { expect not lookup.lists(body) }
 }
 
+test "an insertion says which body it forgot" {
+  var lookup = Lookup.new(ways)
+  for body in 0..ways { expect lookup.insert(5, u32(body)) is none }
+  forgotten = try lookup.insert(5, ways)
+  for body in 0..=ways { expect lookup.has(5, u32(body)) == (body != forgotten) }
+}
+
 test "a forgotten body leaves the others in their places" {
   var lookup = Lookup.new(ways)
   lookup.insert(5, 1)

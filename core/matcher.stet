@@ -137,6 +137,10 @@ pub fn Matcher.list(edit self, hash: u64, body: BodyId) -> ignorable BodyId? {
   @lookup.insert(hash, body)
 }
 
+pub fn Matcher.lists(self, bodies: Bodies, body: BodyId) -> Bool {
+  bodies.hash_of(body) is some(hash) and @lookup.has(hash, body)
+}
+
 pub fn Matcher.remember(edit self, key: Key, body: BodyId) { @guesses.put(key, body) }
 
 pub spec fn Matcher.is_idle(self) -> Bool { @progress is :unstarted }

@@ -36,6 +36,9 @@ pub type Sharing {
   stale_count: Size = 0,  // At most this many of the passed-over entries are stale.
 
   paused: Job? = none,
+
+  // Bodies that the table has forgotten, oldest first. An id here may have died or been reused.
+  forgotten: List<BodyId> = [],
 }
   // The table and its guesses are always the size that was chosen.
   claim @matcher.capacity() == @options.table_capacity
@@ -230,6 +233,7 @@ pub fn Sharing.examine(edit self, edit objects: Objects, edit bodies: Bodies, ed
     }
 
     @examine_next(edit ahead, edit objects, edit bodies, edit budget)
+    if @forgotten.size >= 2 * @repack_batch_size() { @repack_batch(edit objects, edit bodies) }
   }
 }
 
@@ -268,9 +272,7 @@ fn Sharing.examine_next(
     }
     :unique(hash) => if bodies.has_room() {
       body = seal(edit objects, edit bodies, job.slot, place, hash, site)
-      if @matcher.list(hash, body) is some(forgotten) {
-        repack(edit objects, edit bodies, forgotten)
-      }
+      if @matcher.list(hash, body) is some(forgotten) { @forgotten.push(forgotten) }
 
       if ahead.key_of_miss(job.slot) is some(key) { @matcher.remember(key, body) }
     }
@@ -328,8 +330,27 @@ inline fn seal(
   body
 }
 
-// Call this when the table forgets a body. Nothing can join it now, so if it isn't shared, its
-// string goes back to a chunk.
+fn Sharing.repack_batch_size(self) -> Size { @options.table_capacity / 8 }
+
+// Nothing can join a body that the table has forgotten, so unless it's shared, its string goes back
+// to a chunk. Those that were forgotten last wait for the next batch, since a string that refilled
+// its gap at once could keep a chunk of duplicates that was about to be emptied.
+fn Sharing.repack_batch(edit self, edit objects: Objects, edit bodies: Bodies) {
+  batch = @forgotten[..@repack_batch_size()]
+  for body in batch { bodies.prefetch_body(body) }
+  for body in batch {
+    slot = bodies.lone_string(body) else continue
+    objects.prefetch(slot)
+    @matcher.prefetch(bodies, body)
+  }
+
+  for body in batch {
+    if not @matcher.lists(bodies, body) { repack(edit objects, edit bodies, body) }
+  }
+
+  @forgotten.remove_range(0, @repack_batch_size())
+}
+
 fn repack(edit objects: Objects, edit bodies: Bodies, body: BodyId) {
   slot = bodies.lone_string(body) else return bodies.forget_origin(body)
   if objects.place(slot) != :own(body) {

@@ -26,5 +26,5 @@ check 0 $default_budget 2000000 24 2000000 100 1
 
 # These sites are sampled, the first only some of the time.
 check 3838200 $default_budget 2000000 100 20 10000 32
-check 0 $default_budget 200000 1000 200000 1000 8
+check 0 $default_budget 400000 1000 400000 1000 8
 exit $status
