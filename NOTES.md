@@ -7,11 +7,6 @@
   falls when a string that shares a body is edited or collected.
 - **Which site gets the credit when two sites share a body?** Here it's the site of the string that
   gave up its own body.
-- **Should a string that was examined and never shared go back to a chunk?** Here it keeps its own
-  body, even once the table has forgotten it. So short strings with few duplicates can cost more
-  than they save: 2 million of 24 bytes, one in ten a duplicate, take 145 MB, and 72 MB with no
-  deduplicating, while the report says that 4.8 MB is saved. Repacking them would need each body to
-  know its string.
 - **Should a list that's sent twice be shared?** Here its site looks unique the first time and is
   sampled, so the second copies find few twins. For 10,000 greetings, 5% of the duplicates are
   found, and 98% after a third mailing. `sample_every: 1` finds 97%, by hashing every string.
@@ -22,14 +17,17 @@
   for each collector.
 
 ## Rules that must always hold
-1. A string that I can still reach reads back exactly as I last wrote it, and a reference to a
-   collected one never leads to another.
+1. A string that I can still reach reads back exactly as I last wrote it, wherever its bytes are
+   moved, and a reference to a collected one never leads to another.
 2. Strings share a body only when their bytes are identical, and each keeps its own identity.
 3. Editing one string never changes another.
 4. The lookup table never keeps a body alive, and never outgrows the size that I chose.
 5. Strings below the age that I chose are never compared.
 6. Comparing never takes more work than my budget, and that work goes where duplicates turn up.
-7. The bytes that the report calls saved really are saved.
+7. The bytes that the report calls saved really are saved, and the memory of a body that no string
+   uses is given back.
+8. Strings that were examined and found no twin cost no extra in proportion to their number.
+9. A collection frees everything that no root leads to, cycles included, and nothing else.
 
 ## Other rules that a user would notice
 - A string is UTF-8 text. Nothing is normalized, so Thai or accented text that looks the same but

@@ -103,10 +103,18 @@ To run it: `stet build bench/mailings.stet -o tmp/mailings && tmp/mailings 10 50
   compared in full. The work is counted as if they had been hashed, which pays for the wrong guesses.
 
 Each object takes 8 bytes, or 12 once its slot has been reused 256 times, and each field takes 4. A
-string that's edited, empty, over 4 KB, or examined and found to have no twin gets a body of its own,
-which takes 40 bytes and an allocation. So does one that's made or moved while all 65,535 chunks are
-in use. The report doesn't count that, so short strings with few duplicates can cost more than they
-save. The slots of freed objects and bodies are reused, but aren't given back.
+string that's edited, empty or over 4 KB gets a body of its own, which takes 40 bytes and an
+allocation. So does one that's made or moved while all 65,535 chunks are in use. The slots of freed
+objects and bodies are reused, but aren't given back.
+
+A string that's examined and has no twin has a body while the table lists it, and goes back to a
+chunk soon after the table forgets it, if one is free. So that extra is bounded: at most 1.25 ×
+`table_capacity` strings each cost about 120 bytes and a second copy of their text. Two million
+strings of 24 bytes, one in ten a duplicate, take less memory than with a budget of 0.
+
+A body that's shared when the table forgets it stays a body for as long as any string uses it. The
+report counts text only, so a text of under about 50 bytes that has just one duplicate saves less
+than its body costs.
 
 bench/unusual.stet times other loads. Two of them are about half as fast as they'd be with tracing: a
 huge cyclic structure whose root keeps moving, and a flood of records that die young.

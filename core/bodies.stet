@@ -151,6 +151,8 @@ pub fn Bodies.seal(edit self, place: Place, hash: u64, string: Slot) -> BodyId {
 // Returns the string that a body was sealed for, if it came from a chunk and no other uses the
 // body.
 pub fn Bodies.lone_string(self, id: BodyId) -> Slot? {
+  claim if @is_tidy() and result is not none { @is_shareable(id) }
+
   if @bodies[id].users == 1 and @bodies[id].has_owner { @origins.get(id)?.string } else { none }
 }
 
@@ -165,20 +167,29 @@ pub fn Bodies.forget_origin(edit self, id: BodyId) {
 // if every chunk is in use.
 pub fn Bodies.repack(edit self, id: BodyId, site: SiteId) -> Place {
   require @bodies[id].users == 1
-  claim @contents(result) == (old self).contents(:own(id))
+  claim if (old self).is_tidy() { @contents(result) == (old self).contents(:own(id)) }
   claim @follows(old self, from: :own(id), to: result) and @seals_nothing(old self)
 
-  origin = @origins.swap_remove(id) else panic("only a string that came from a chunk goes back")
-  piece = if @chunks.has_gap(origin.gap) {
-    @chunks.refill(origin.gap)
-    origin.gap.piece
-  } else {
-    @chunks.add(site, @bodies[id].text, :examined) else return :own(id)
-  }
-
+  piece = @pack_again(id, site) else return :own(id)
   @bodies[id].is_sealed = false  // The table doesn't list it, so its id can be reused at once.
   @remove(:own(id))
   :packed(piece)
+}
+
+// Returns a piece with a body's bytes. Its own gap is best, since that would otherwise be wasted.
+fn Bodies.pack_again(edit self, id: BodyId, site: SiteId) -> Piece? {
+  claim not @origins.has(id)
+  claim if result is some(piece) {
+    @follows(old self, from: none, to: :packed(piece))
+      and (not (old self).is_tidy() or @contents(:packed(piece)) == @contents(:own(id)))
+  } else {
+    @follows(old self, from: none, to: none)
+  }
+
+  origin = @origins.swap_remove(id) else panic("only a string that came from a chunk goes back")
+  if not @chunks.has_gap(origin.gap) { return @chunks.add(site, @bodies[id].text, :examined) }
+  @chunks.refill(origin.gap)
+  origin.gap.piece
 }
 
 // Gives back the spare room that edits have left in a body.
@@ -231,7 +242,11 @@ pub fn Bodies.finish_removals(edit self) {
 
   spec before = self
   for index in 0..@removals.size {
-    invariant if before.is_tidy() { @are_bodies_tidy() }
+    invariant if before.is_tidy() { @are_bodies_tidy() and @are_origins_true() }
+    invariant every id: BodyId {
+      @origins.get(id) is none or @origins.get(id) == before.origins.get(id)
+    }
+
     invariant every id in 0..@bodies.size {
       @bodies[id].users == before.bodies[id].users - removals_of(@removals[..index], id)
         and @bodies[id].is_sealed == before.bodies[id].is_sealed

@@ -66,10 +66,43 @@ pub spec fn Bodies.is_settled(self) -> Bool { @removals.size == 0 }
 
 pub spec fn Bodies.holds(self, place: Place) -> Bool {
   match place {
-    :packed(piece) => @chunks.holds(piece)
+    :packed(piece) => @chunks.holds(piece) and every id: BodyId { not @gap_overlaps(id, piece) }
     :own(id) => @users_of(id) > 0
     :joined(id) => @users_of(id) > 0 and @is_sealed(place)
   }
+}
+
+// Where a body's bytes came from, if its string could still go back there.
+spec fn Bodies.gap_of(self, id: BodyId) -> Piece? {
+  origin = try @origins.get(id)
+  if @chunks.generation_of(origin.gap.piece.chunk) == origin.gap.generation {
+    origin.gap.piece
+  } else {
+    none
+  }
+}
+
+spec fn Bodies.gap_overlaps(self, id: BodyId, piece: Piece) -> Bool {
+  @gap_of(id) is some(gap) and gap.overlaps(piece)
+}
+
+// Each such gap still has its body's bytes, and no two overlap.
+spec fn Bodies.are_origins_true(self) -> Bool {
+  (every id: BodyId {
+    if @origins.get(id) is some(origin) {
+      @is_shareable(id) and origin.gap.generation <= @chunks.generation_of(origin.gap.piece.chunk)
+    }
+  })
+    and (every id: BodyId {
+      if @gap_of(id) is some(gap) {
+        @chunks.holds(gap) and @chunks.contents(gap) == @contents(:own(id))
+      }
+    })
+    and every id: BodyId {
+      every other: BodyId {
+        if other != id and @gap_of(id) is some(gap) { not @gap_overlaps(other, gap) }
+      }
+    }
 }
 
 pub spec fn Bodies.is_sealed(self, place: Place) -> Bool {
@@ -82,7 +115,10 @@ pub spec fn Bodies.is_shareable(self, id: BodyId) -> Bool {
 }
 
 pub spec fn Bodies.is_tidy(self) -> Bool {
-  @chunks.is_tidy() and @are_bodies_tidy() and every id: BodyId { @users_of(id) >= 0 }
+  @chunks.is_tidy()
+    and @are_bodies_tidy()
+    and @are_origins_true()
+    and every id: BodyId { @users_of(id) >= 0 }
 }
 
 // A body with no users has no bytes, and only a sealed one has several users.
@@ -126,7 +162,8 @@ pub spec fn Bodies.keeps(self, before: Bodies, place: Place) -> Bool {
 // below show that this is never another string's place.
 spec fn Bodies.would_free(self, from: Place?, other: Place) -> Bool {
   match other {
-    :packed(piece) => from is some(:packed(left)) and @chunks.would_free(left, piece)
+    :packed(piece) =>
+      from is some(:packed(left)) and (left.overlaps(piece) or @chunks.would_free(left, piece))
     :own(id) | :joined(id) => uses_body(from, id) and @users_of(id) == 1
   }
 }

@@ -87,6 +87,8 @@ pub spec fn Chunks.count_in(self, chunk: Int) -> Int { @chunks.get(chunk)?.live_
 
 pub spec fn Chunks.held_in(self, chunk: Int) -> Int { @chunks.get(chunk)?.text.size else 0 }
 
+pub spec fn Chunks.generation_of(self, chunk: Int) -> Int { @chunks.get(chunk)?.generation else 0 }
+
 pub spec fn Chunks.contents(self, piece: Piece) -> [u8] {
   if not @holds(piece) { return [] }
   @chunks[piece.chunk].text.bytes[piece.start..piece.start + piece.size]
@@ -99,6 +101,14 @@ pub spec fn Chunks.is_tidy(self) -> Bool {
 
 pub spec fn Chunks.keeps(self, before: Chunks, piece: Piece) -> Bool {
   if before.holds(piece) { @holds(piece) and @bytes(piece) == before.bytes(piece) } else { true }
+}
+
+// Each chunk has either been freed, or has the bytes that it had, even in its gaps.
+pub spec fn Chunks.keeps_gaps(self, before: Chunks) -> Bool {
+  (every chunk: Int { @generation_of(chunk) >= before.generation_of(chunk) })
+    and every piece: Piece {
+      @generation_of(piece.chunk) > before.generation_of(piece.chunk) or @keeps(before, piece)
+    }
 }
 
 // Says whether removing a piece would free the chunk that another is in.
@@ -123,6 +133,7 @@ pub inline fn Chunks.add(edit self, site: SiteId, text: Str, stage: Stage = :new
   }
 
   claim if (old self).is_tidy() { @is_tidy() }
+  claim every chunk: Int { @generation_of(chunk) == (old self).generation_of(chunk) }
 
   if not 1 <= text.size <= max_piece_size { return none }
   var id = @open.get(open_index(site, stage)) else no_chunk
@@ -170,6 +181,7 @@ pub inline fn Chunks.remove(edit self, piece: Piece) {
   }
 
   claim if (old self).is_tidy() { @is_tidy() }
+  claim @keeps_gaps(old self)
 
   @chunks[piece.chunk].live_bytes -= piece.size
   @live_bytes -= piece.size
@@ -182,12 +194,19 @@ pub fn Chunks.gap_for(self, piece: Piece) -> Gap {
 }
 
 pub fn Chunks.has_gap(self, gap: Gap) -> Bool {
-  @chunks.get(gap.piece.chunk)?.generation == gap.generation
+  @chunks[gap.piece.chunk].generation == gap.generation
 }
 
 // Undoes the removal of a piece.
 pub fn Chunks.refill(edit self, gap: Gap) {
   require @has_gap(gap)
+  claim every other: Piece { @keeps(old self, other) }
+  claim every chunk: Int {
+    @count_in(chunk) == (old self).count_in(chunk) + gap.piece.size_in(chunk)
+      and @generation_of(chunk) == (old self).generation_of(chunk)
+  }
+
+  claim if (old self).is_tidy() { @is_tidy() }
 
   @chunks[gap.piece.chunk].live_bytes += gap.piece.size
   @live_bytes += gap.piece.size

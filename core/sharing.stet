@@ -336,6 +336,12 @@ fn Sharing.repack_batch_size(self) -> Size { @options.table_capacity / 8 }
 // to a chunk. Those that were forgotten last wait for the next batch, since a string that refilled
 // its gap at once could keep a chunk of duplicates that was about to be emptied.
 fn Sharing.repack_batch(edit self, edit objects: Objects, edit bodies: Bodies) {
+  proved require bodies.serves(objects.places())
+  claim has_only_shared(objects, bodies, old objects, old bodies)
+    and bodies.seals_nothing(old bodies)
+  claim moves_only_sealed(objects, bodies, old objects, old bodies)
+
+  spec (start, start_bodies) = (objects, bodies)
   batch = @forgotten[..@repack_batch_size()]
   for body in batch { bodies.prefetch_body(body) }
   for body in batch {
@@ -345,6 +351,10 @@ fn Sharing.repack_batch(edit self, edit objects: Objects, edit bodies: Bodies) {
   }
 
   for body in batch {
+    invariant has_only_shared(objects, bodies, start, start_bodies)
+      and bodies.seals_nothing(start_bodies)
+    invariant moves_only_sealed(objects, bodies, start, start_bodies)
+
     if not @matcher.lists(bodies, body) { repack(edit objects, edit bodies, body) }
   }
 
@@ -352,13 +362,23 @@ fn Sharing.repack_batch(edit self, edit objects: Objects, edit bodies: Bodies) {
 }
 
 fn repack(edit objects: Objects, edit bodies: Bodies, body: BodyId) {
-  slot = bodies.lone_string(body) else return bodies.forget_origin(body)
+  proved require bodies.serves(objects.places())
+  claim has_only_shared(objects, bodies, old objects, old bodies)
+    and bodies.seals_nothing(old bodies)
+  claim moves_only_sealed(objects, bodies, old objects, old bodies)
+
+  spec before = bodies
+  slot = bodies.lone_string(body) else {
+    bodies.forget_origin(body)
+    proof all_are_kept(before, bodies, objects.places())
+    return
+  }
+
   if objects.place(slot) != :own(body) {
     panic("a body's owner is the string that it was sealed for")
   }
 
   site = objects.site(slot, bodies.chunks)
-  spec before = bodies
   place = bodies.repack(body, site)
   proof others_are_kept(before, bodies, objects.places(), slot, place)
   objects.set_place(slot, place, site)

@@ -42,6 +42,7 @@ spec fn Sharing.keeps_young_out_after(
 
     (not @queued.has(slot)
         or ((place is not none or is_gone) and (is_edited or @ages.is_old(slot))))
+      and (not is_edited or not @ages.is_old(slot))
       and (not is_edited or is_gone or place is some(:own(_) | :joined(_)))
       and (not @is_misfiled(slot) or is_edited or objects.is_new(slot) or slots.any_has(made, slot))
       and (@paused?.slot != slot or @ages.is_old(slot))
@@ -63,6 +64,21 @@ pub spec fn has_only_shared(
     and every slot: Slot {
       objects.text_at(bodies, slot) == objects_before.text_at(bodies_before, slot)
     }
+}
+
+// A string that wasn't sealed is where it was, and still isn't.
+spec fn moves_only_sealed(
+  objects: Objects,
+  bodies: Bodies,
+  objects_before: Objects,
+  bodies_before: Bodies,
+) -> Bool {
+  every slot: Slot {
+    if not objects_before.is_sealed_at(bodies_before, slot) {
+      objects.string_at(slot) == objects_before.string_at(slot)
+        and not objects.is_sealed_at(bodies, slot)
+    }
+  }
 }
 
 spec fn seals_only(
