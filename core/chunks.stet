@@ -27,7 +27,7 @@ pub spec fn Piece.overlaps(self, other: Piece) -> Bool {
 }
 
 // Strings that have been examined fill chunks of their own, or they'd keep those of new duplicates
-// from being emptied.
+// from being emptied. A site only mixes the two when every chunk is in use.
 pub type Stage = new | examined
 
 // It's a Text so that a piece can be borrowed as a Str without reading it.
@@ -120,7 +120,8 @@ pub fn Chunks.site_of(self, piece: Piece) -> SiteId { @chunks[piece.chunk].site 
 
 pub fn Chunks.live_bytes_in(self, id: ChunkId) -> Size { @chunks[id].live_bytes }
 
-// Returns none if the text is empty or too long, or if every chunk is in use.
+// Returns none if the text is empty or too long, or if the site has no room and every chunk is in
+// use.
 pub inline fn Chunks.add(edit self, site: SiteId, text: Str, stage: Stage = :new) -> Piece? {
   claim if result is some(piece) { @holds(piece) and @bytes(piece) == text.bytes }
   claim every other: Piece { @keeps(old self, other) }
@@ -136,10 +137,9 @@ pub inline fn Chunks.add(edit self, site: SiteId, text: Str, stage: Stage = :new
   claim every chunk: Int { @generation_of(chunk) == (old self).generation_of(chunk) }
 
   if not 1 <= text.size <= max_piece_size { return none }
-  var id = @open.get(open_index(site, stage)) else no_chunk
-  if id == no_chunk or @chunks[id].text.size + text.size > chunk_size {
-    id = try @open_chunk(site, stage)
-  }
+  id = @open_with_room(site, stage, text.size)
+    else @open_chunk(site, stage)
+    else try @open_with_room(site, if stage is :new { :examined } else { :new }, text.size)
 
   edit chunk = @chunks[id]
   piece = Piece { chunk: id, start: u16(chunk.text.size), size: u16(text.size) }
@@ -151,6 +151,11 @@ pub inline fn Chunks.add(edit self, site: SiteId, text: Str, stage: Stage = :new
 }
 
 fn open_index(site: SiteId, stage: Stage) -> Size { 2 * Int(site) + Int(stage) }
+
+inline fn Chunks.open_with_room(self, site: SiteId, stage: Stage, size: Size) -> ChunkId? {
+  id = @open.get(open_index(site, stage)) else no_chunk
+  if id != no_chunk and @chunks[id].text.size + size <= chunk_size { id } else { none }
+}
 
 fn Chunks.open_chunk(edit self, site: SiteId, stage: Stage) -> ChunkId? {
   if @unused.is_empty() {

@@ -19,3 +19,13 @@ test "when every chunk is in use, nothing more is packed, and nothing is lost" {
   expect chunks.close_sparse()[piece.chunk]
   expect chunks.add(0, "c") is none and chunks.text(piece) == "b"
 }
+
+test "a site's new and examined pieces only share a chunk when there's no other" {
+  var chunks = Chunks.new()
+  (first, second) = each((Stage.new, Stage.examined), (Stage.examined, Stage.new))
+  expect (try chunks.add(0, "a", first)).chunk != (try chunks.add(0, "b", second)).chunk
+
+  piece = try chunks.add(1, "a", first)
+  for site in 2..no_chunk { _ = chunks.add(u32(site), "a") }
+  expect (try chunks.add(1, "b", second)).chunk == piece.chunk
+}
