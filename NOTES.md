@@ -1,21 +1,5 @@
 # Notes
 
-## Open questions about the spec
-- **Does an edited string keep its age?** The spec doesn't say. Here its age starts again at 0, since
-  its bytes are new and may well change again.
-- **Are "bytes saved" the bytes saved now, or ever?** Here they're the bytes saved now, so the figure
-  falls when a string that shares a body is edited or collected.
-- **Which site gets the credit when two sites share a body?** Here it's the site of the string that
-  gave up its own body.
-- **Should a list that's sent twice be shared?** Here its site looks unique the first time and is
-  sampled, so the second copies find few twins. For 10,000 greetings, 5% of the duplicates are
-  found, and 98% after a third mailing. `sample_every: 1` finds 97%, by hashing every string.
-- **May one huge string hold up the other sites?** Here it does: 20 MB, with a budget of 100,000,
-  delays them by 200 collections. Avoiding that takes a paused search for each site.
-- **Should another collector's `Ref` or `Site` be refused?** Here it's taken for whatever has that
-  position, so it can read or edit the wrong string. Refusing it takes a larger `Ref`, and an id
-  for each collector.
-
 ## Rules that must always hold
 1. A string that I can still reach reads back exactly as I last wrote it, wherever its bytes are
    moved, and a reference to a collected one never leads to another.
@@ -43,7 +27,9 @@
 - One string is examined at a time, so one that's larger than the budget holds up the other sites
   until it's done, edited or freed. Work on one that's never finished counts as finding nothing.
 - If the string that first had a body goes, one of those that joined it stops counting as saved.
-- Bytes saved count text only, and no bookkeeping.
+- Bytes saved count text only, and no bookkeeping. They're what's saved now, so the figure falls when
+  a string that shares a body is edited or collected.
+- The credit for a saving goes to the site of the string that gave up its own body.
 - A duplicate is counted as hashed and compared, even where a good guess saved hashing it. The bytes
   that a call really hashes, compares or reads for a guess, wrong guesses included, are never more
   than its counted work. Copying a string to seal or move it isn't work.

@@ -43,8 +43,9 @@ To see the demo, run `stet build demo/main.stet -o tmp/demo && tmp/demo`.
 | `deduplicate(budget)` | Does more of the queued work, as when the program is idle. |
 | `report()` | Gives each site's bytes saved, work and standing, as fields or as a table. |
 
-A call that's refused fails with a `Problem`, such as `:collected`, and changes nothing. Use a `Ref`
-or a `Site` only with the collector that made it, since another can't always tell.
+A call that's refused fails with a `Problem`, such as `:collected`, and changes nothing. Using a `Ref`
+or a `Site` with a collector that didn't make it is your mistake, and may read or edit the wrong
+string, since 8 bytes leave no room to tell.
 
 | Option | Default | Meaning |
 |-|-|-|
@@ -63,8 +64,10 @@ nothing gets a sixteenth of the work of one that always does.
 Within a site, a string that's part way through is finished first. Then come those that came of age
 most recently, since they're likely to last longest, and older ones get any work that's left over. So
 a steady share of the budget that's needed keeps about that share of the saving.
+One huge string holds up the other sites until it's done: 20 MB, with a budget of 100,000, delays them
+by 200 collections.
 
-So duplicates can be missed:
+Duplicates can be missed:
 - At a sampled site, rare ones are, and so are most of those whose text only comes twice, far apart.
   If you send the same list twice, set `sample_every` to 1.
 - So are those whose twin the table has forgotten.
@@ -104,7 +107,8 @@ To run it: `stet build bench/mailings.stet -o tmp/mailings && tmp/mailings 10 50
 
 Each object takes 8 bytes, or 12 once its slot has been reused 256 times, and each field takes 4. A
 string that's edited, empty or over 4 KB gets a body of its own, which takes 40 bytes and an
-allocation. So does one that's made or moved while all 65,535 chunks are in use. The slots of freed
+allocation. So does one that's made or moved while all 65,535 chunks are in use, and its site's
+are full. The slots of freed
 objects and bodies are reused, but aren't given back.
 
 A string that's examined and has no twin has a body while the table lists it, and goes back to a
@@ -124,8 +128,8 @@ huge cyclic structure whose root keeps moving, and a flood of records that die y
 **Proved** of the Collector's own calls, in any order, for those that return. Most of the claims are in
 dedup.stet.
 - **A string reads back exactly as it was last written.** Making or editing one gives it just the
-  bytes that were asked for, and never changes another. Nor does sharing, freeing other strings or a
-  whole compaction. A refused call changes no text.
+  bytes that were asked for, and never changes another. Nor does sharing, freeing other strings,
+  putting one back in a chunk or a whole compaction. A refused call changes no text.
 - **Strings share a body only when their bytes are identical,** whatever their hashes, and even if
   the comparison was paused while strings were edited, freed or moved. Otherwise no two strings'
   bytes overlap.
@@ -136,8 +140,8 @@ dedup.stet.
   cycles.
 - **Only strings keep a body alive.** Each body's and chunk's count is exactly the strings that use
   it, and one that no string uses holds no bytes, whatever the table and the guesses name. Both of
-  those stay the size that you chose. That an emptied body's memory goes back to the allocator is
-  only measured, by the benchmark.
+  those stay the size that you chose. That an emptied body's or chunk's memory goes back to the
+  allocator is only tested, by the process's peak.
 - **A string below `min_age` is never hashed, compared or read for a guess,** on either side of a
   comparison. The proof follows each string's true age, which the code doesn't store.
 - **The bytes that are really hashed, compared or read for a guess,** wrong guesses included, never
@@ -152,11 +156,16 @@ uses none of the store's other ways to read bytes, but a new one would have to b
 - The work that's counted never passes the budget, and a guess is paid for before it's read.
 - A string that comes from a site's queue is among those that have come of age and are waiting.
 - A slot or a body's id is free when it's reused, and a record is only freed once.
+- A string that goes back to a chunk is the one that had the body.
 
 **Only tested,** with examples, against a plain model and on 500,000 messages:
 - Everything that's unreachable is freed, and a root lasts until it's released as often as it was kept.
-- Duplicates are found, sites are learned and sampled, and a short budget is divided as above.
-- A compaction closes the gaps, and a small collection is as quick in a large heap.
+- Duplicates are found, sites are learned and sampled, and a short budget is divided as above, among
+  the sites and within each.
+- Strings with no twin cost no more than the extra above, and memory that no string uses is given
+  back.
+- A compaction closes the gaps, a small collection is as quick in a large heap, and `set_field`
+  doesn't slow unrelated records.
 - The report is right. The model checks each site's strings, bytes and bytes saved. Where the spec
   leaves it open which string gave up its body, it accepts either.
 - No call panics, and no valid call is refused. It's proved that `keep`, `text` and `bytes` never
