@@ -72,13 +72,8 @@ pub fn Objects.collect(edit self, edit bodies: Bodies) -> ignorable Changes {
   for group in suspects {
     invariant sweep.is_true(self, bodies) and identical(sweep.start, start)
     invariant @survivors_have_same_fields(start.objects) and @counts_its_holders()
-    invariant sweep.unheld_records.size == 0
 
     group.each(suspect => {
-      invariant sweep.unheld_records.size == 0
-      invariant sweep.is_true(self, bodies) and identical(sweep.start, start)
-      invariant @survivors_have_same_fields(start.objects) and @counts_its_holders()
-
       @consider(suspect, edit sweep, edit bodies)
       while sweep.unheld_records.pop() is some(record) {
         invariant sweep.is_true(self, bodies) and identical(sweep.start, start)

@@ -177,11 +177,8 @@ pub fn Objects.compact_strings(edit self, edit bodies: Bodies) {
 
   spec (start, start_bodies) = (self, bodies)
   is_sparse = bodies.close_sparse()
-  proof if was_served { all_are_kept(start_bodies, bodies, @places()) }
   for index in 0..@objects.size {
-    invariant @has_same_refs(start) and bodies.seals_nothing(start_bodies)
     invariant if was_served { bodies.serves(@places()) }
-    invariant @has_same_spans(start)
     invariant every slot: Slot {
       if was_served { @has_same_string(bodies, start, start_bodies, slot) }
     }

@@ -141,11 +141,7 @@ fn Sharing.withdraw(edit self, groups: [Group]) {
     slots.subtract(edit cohort.groups, groups)
   }
 
-  for done, group in groups {
-    invariant every slot: Slot {
-      @queued.has(slot) == (before.queued.has(slot) and not slots.any_has(groups[..done], slot))
-    }
-
+  for group in groups {
     bits = @queued.remove_group(group)
     @queued_count -= bits.count_ones()
     @stale_count += bits.count_ones()
@@ -222,7 +218,6 @@ pub fn Sharing.examine(edit self, edit objects: Objects, edit bodies: Bodies, ed
     invariant ahead.is_true(@queued, objects) and @keeps_young_out(objects, bodies)
     invariant @matcher.bytes_read() + ahead.savings + budget
       <= (old @matcher).bytes_read() + old budget
-    invariant @paused is none or budget == 0 or ahead.end == 0
 
     if @paused is none {
       if not @sites.find_turn((slot, site) => is_queued_at(@queued, objects, bodies, slot, site)) {
@@ -273,7 +268,6 @@ fn Sharing.examine_next(
     :unique(hash) => if bodies.has_room() {
       body = seal(edit objects, edit bodies, job.slot, place, hash, site)
       if @matcher.list(hash, body) is some(forgotten) { @forgotten.push(forgotten) }
-
       if ahead.key_of_miss(job.slot) is some(key) { @matcher.remember(key, body) }
     }
   }
@@ -341,7 +335,6 @@ fn Sharing.repack_batch(edit self, edit objects: Objects, edit bodies: Bodies) {
     and bodies.seals_nothing(old bodies)
   claim moves_only_sealed(objects, bodies, old objects, old bodies)
 
-  spec (start, start_bodies) = (objects, bodies)
   batch = @forgotten[..@repack_batch_size()]
   for body in batch { bodies.prefetch_body(body) }
   for body in batch {
@@ -351,10 +344,6 @@ fn Sharing.repack_batch(edit self, edit objects: Objects, edit bodies: Bodies) {
   }
 
   for body in batch {
-    invariant has_only_shared(objects, bodies, start, start_bodies)
-      and bodies.seals_nothing(start_bodies)
-    invariant moves_only_sealed(objects, bodies, start, start_bodies)
-
     if not @matcher.lists(bodies, body) { repack(edit objects, edit bodies, body) }
   }
 
@@ -370,7 +359,6 @@ fn repack(edit objects: Objects, edit bodies: Bodies, body: BodyId) {
   spec before = bodies
   slot = bodies.lone_string(body) else {
     bodies.forget_origin(body)
-    proof all_are_kept(before, bodies, objects.places())
     return
   }
 
