@@ -33,7 +33,7 @@
 - A duplicate is counted as hashed and compared, even where a good guess saved hashing it. The bytes
   that a call really hashes, compares or reads for a guess, wrong guesses included, are never more
   than its counted work. Copying a string to seal or move it isn't work.
-- The report's `arena_bytes` counts the gaps that freed strings have left in chunks, and not room
+- The report's `arena_bytes` counts the gaps that strings have left in chunks, and not room
   that's reserved for growth. Gaps are closed once they pass both an eighth of `arena_bytes` and one
   byte for each object's slot.
 - The same calls always give the same sharing and the same report.

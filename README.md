@@ -64,6 +64,7 @@ nothing gets a sixteenth of the work of one that always does.
 Within a site, a string that's part way through is finished first. Then come those that came of age
 most recently, since they're likely to last longest, and older ones get any work that's left over. So
 a steady share of the budget that's needed keeps about that share of the saving.
+
 One huge string holds up the other sites until it's done: 20 MB, with a budget of 100,000, delays them
 by 200 collections.
 
@@ -78,13 +79,13 @@ Duplicates can be missed:
 
 bench/mailings.stet builds 500,000 messages of five strings (560 MB of text), with a collection after
 each 5,000 and one string in 50 edited. It then makes a report, and reads and releases them all.
-Ten such mailings on one collector take about **4.6 s and 155 MB**, the caller's own work included.
+Ten such mailings on one collector take about **4.7 s and 155 MB**, the caller's own work included.
 To run it: `stet build bench/mailings.stet -o tmp/mailings && tmp/mailings 10 500000`.
 
 | For one mailing | Time |
 |-|-:|
 | Formatting and making the messages, and editing | 170 ms |
-| 100 collections that deduplicate them | 160 ms |
+| 100 collections that deduplicate them | 175 ms |
 | The report | 18 ms |
 | Reading them back into a buffer, and releasing them | 80 ms |
 | 100 collections that free them | 34 ms |
@@ -107,17 +108,17 @@ To run it: `stet build bench/mailings.stet -o tmp/mailings && tmp/mailings 10 50
 
 Each object takes 8 bytes, or 12 once its slot has been reused 256 times, and each field takes 4. A
 string that's edited, empty or over 4 KB gets a body of its own, which takes 40 bytes and an
-allocation. So does one that's made or moved while all 65,535 chunks are in use, and its site's
-are full. The slots of freed
-objects and bodies are reused, but aren't given back.
+allocation. So does one that's made or moved while its site's chunks are full and all 65,535 are in
+use. The slots of freed objects and bodies are reused, but aren't given back.
 
-A string that's examined and has no twin has a body while the table lists it, and goes back to a
-chunk soon after the table forgets it, if one is free. So that extra is bounded: at most 1.25 ×
-`table_capacity` strings each cost about 120 bytes and a second copy of their text. Two million
-strings of 24 bytes, one in ten a duplicate, take less memory than with a budget of 0.
+A string that's examined and has no twin has a body while the table lists it. Soon after the table
+forgets it, it goes back to a chunk, if there's room in one. So that extra is bounded: at most 1.25 ×
+`table_capacity` strings each cost about 100 bytes and a second copy of their text. Two million
+strings of 24 bytes, one in ten a duplicate, take less memory than with a budget of 0
+(bench/short_strings.stet).
 
 A body that's shared when the table forgets it stays a body for as long as any string uses it. The
-report counts text only, so a text of under about 50 bytes that has just one duplicate saves less
+report counts text only, so a text of under about 40 bytes that has just one duplicate saves less
 than its body costs.
 
 bench/unusual.stet times other loads. Two of them are about half as fast as they'd be with tracing: a
