@@ -12,16 +12,30 @@
    uses is given back.
 8. Strings that were examined and found no twin cost no extra in proportion to their number.
 9. A collection frees everything that no root leads to, cycles included, and nothing else.
+10. A message reads back exactly as I made and edited it, and editing one message or string never
+    changes another.
+11. An edit leaves each part that it doesn't cut or cover with its age, its place in the queue and
+    its sharing.
+12. Every rule for strings holds for parts. A part has no reference of its own, is never empty and
+    is never merged with another, and it goes when its message does.
 
 ## Other rules that a user would notice
 - A string is UTF-8 text. Nothing is normalized, so Thai or accented text that looks the same but
   has other bytes isn't shared.
-- Any edit restarts a string's age and ends its sharing, even one that leaves the same bytes.
+- Any edit restarts a string's age and ends its sharing, even one that leaves the same bytes. The
+  same goes for a part that an edit starts or ends strictly inside.
+- A part that an edit cuts or covers leaves the report and its site's queue at once, and costs no
+  more work. Its slot is the next to be reused.
+- A message is refused if any of its sites is unknown, even that of an empty part.
+- A range that's both out of range and inside a character is refused as out of range.
+- A problem's wording says what the object isn't, as in "the object isn't a string", and not what it
+  is.
+- The report's count of messages is only a field. Like the count of records, it isn't in the table.
 - Empty strings are never queued or shared, since they have no bytes to save.
 - A string is examined once for each time that it comes of age. If the table had forgotten its twin
   by then, the two keep separate bodies.
 - Strings that came of age together are examined in the order of their slots, which is the order
-  that they were made in until slots are reused.
+  that they were made in until slots are reused. A message's parts are made from first to last.
 - A string that sampling passed over has had its turn. Second looks wait until the site has no other
   string queued, however old, and start with the last one that was passed over.
 - One string is examined at a time, so one that's larger than the budget holds up the other sites
@@ -38,4 +52,5 @@
   byte for each object's slot.
 - The same calls always give the same sharing and the same report.
 - A collector holds at most 2^32 - 1 each of objects, bodies and record fields, and then fails with
-  `:full`. `min_age` is from 1 to 65,535, and `table_capacity` is at least 8.
+  `:full`. Each part counts as an object, and an edit of a message needs room for three more.
+- `min_age` is from 1 to 65,535, and `table_capacity` is at least 8.
