@@ -1,7 +1,9 @@
-// A garbage collector for strings and the records that hold them, which makes equal strings share
-// one body once they've survived a few collections.
+// A garbage collector for strings, messages and the records that hold them, which makes equal
+// strings and parts share one body once they've survived a few collections.
 
 pub module
+
+part messages
 
 import ./core/ages { Ages }
 import ./core/bodies {
@@ -17,9 +19,11 @@ import ./core/report
 import ./core/sharing { Sharing }
 import ./core/site_queue
 import ./core/sites { SiteId }
+import ./core/slots { Slot }
 
-// Refers to a string or a record. Two Refs are equal only if they're the same object, whatever it
-// holds. Nothing ties a Ref to its collector, so use it only with the one that it came from.
+// Refers to a string, a record or a message. Two Refs are equal only if they're the same object,
+// whatever it holds. Nothing ties a Ref to its collector, so use it only with the one that it came
+// from.
 pub type Ref = objects.Ref
 
 pub type Options = options.Options
@@ -115,6 +119,8 @@ pub fn Collector.site(edit self, name: Str) -> Site fails Problem {
   Site { id: @sharing.sites.id_of(name) }
 }
 
+fn Collector.knows(self, site: Site) -> Bool { site.id < @sharing.sites.states.size }
+
 // Makes a string. Like any object, it lasts until a collection finds that no root leads to it.
 pub fn Collector.new_string(edit self, site: Site, text: Str) -> Ref fails Problem {
   claim if succeeds {
@@ -125,7 +131,7 @@ pub fn Collector.new_string(edit self, site: Site, text: Str) -> Ref fails Probl
 
   claim if succeeds { @age_of(result) == 0 }
 
-  if site.id >= @sharing.sites.states.size { fail :unknown_site }
+  if not @knows(site) { fail :unknown_site }
   if not @bodies.has_room() { fail :full }
   proof held_is_alive(@objects)
   spec (places, before) = (@objects.places(), @bodies)

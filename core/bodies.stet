@@ -106,6 +106,10 @@ pub fn Bodies.arena_size(self) -> Size { @own_bytes + @chunks.held_bytes }
 // Says whether there's an id for another body. The calls that may need one require it.
 pub fn Bodies.has_room(self) -> Bool { @bodies.size < no_body or not @unused.is_empty() }
 
+pub fn Bodies.has_room_for(self, count: Size) -> Bool {
+  count <= Int(no_body) - @bodies.size + @unused.size
+}
+
 pub inline fn Bodies.add(edit self, site: SiteId, text: Str) -> Place {
   claim @contents(result) == text.bytes and not @is_sealed(result)
   claim @follows(old self, from: none, to: result) and @seals_nothing(old self)

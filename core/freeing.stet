@@ -132,13 +132,19 @@ inline fn Objects.consider(edit self, slot: Slot, edit sweep: Sweep, edit bodies
   if object.is_held() {
     if object.is_record() and @linked.has(slot) { sweep.doubtful_records.push(slot) }
   } else if object.is_string() {
-    spec (places, before) = (@places(), bodies)
-    bodies.remove_soon(@place(slot))
-    proof if before.serves(places) { others_are_kept(before, bodies, places, slot, none) }
-    @vacate(slot, edit sweep)
-  } else if object.is_record() {  // It's vacant if an earlier suspect led to it.
+    if not @part_lists.is_part(slot) { @free_string(slot, edit sweep, edit bodies) }
+  } else if object.is_record() {
     sweep.unheld_records.push(slot)
+  } else if object.is_message() {  // It's vacant if an earlier suspect led to it.
+    @free_message(slot, edit sweep, edit bodies)
   }
+}
+
+inline fn Objects.free_string(edit self, slot: Slot, edit sweep: Sweep, edit bodies: Bodies) {
+  spec (places, before) = (@places(), bodies)
+  bodies.remove_soon(@place(slot))
+  proof if before.serves(places) { others_are_kept(before, bodies, places, slot, none) }
+  @vacate(slot, edit sweep)
 }
 
 inline fn Objects.free_record(edit self, record: Slot, edit sweep: Sweep, edit bodies: Bodies) {
@@ -149,7 +155,7 @@ inline fn Objects.free_record(edit self, record: Slot, edit sweep: Sweep, edit b
     and @has_only_freed(old self)
     and not @is_filled(record)
 
-  // Just its own holds go, and only a string that has none is freed with it.
+  // Just its own holds go, and only a string or a message that has none is freed with it.
   proved require not @is_held_at(record) and every slot: Slot {
     every holder: Holder {
       if @is_among(holder, slot, record, @size_at(record)) { @is_counted(holder, slot) }
@@ -189,7 +195,7 @@ inline fn Objects.vacate(edit self, slot: Slot, edit sweep: Sweep) {
 
   prove if holders_of(@holders, slot).keys().first() is some(holder) { @is_counted(holder, slot) }
   edit object = @objects[slot]
-  if object.is_record() { @record_count -= 1 } else { @string_count -= 1 }
+  if object.is_record() { @record_count -= 1 } else if object.is_string() { @string_count -= 1 }
   if object.detail == max_detail { @wide_details.swap_remove(slot) }
   object.vacate()
   if object.low_generation < 0xfe { object.low_generation += 1 } else { @advance_generation(slot) }
@@ -216,7 +222,7 @@ fn Objects.free_cycles(edit self, edit sweep: Sweep, edit bodies: Bodies) {
   spec start = sweep.start
   (dead, listed) = @find_dead(sweep.doubtful_records.take())
 
-  // The dead records' holds on other records are gone already, so just their strings are left.
+  // The dead records' holds on other records are gone already, so just their leaves are left.
   for done, record in listed {
     invariant sweep.is_true(self, bodies) and identical(sweep.start, start)
     invariant @survivors_have_same_fields(start.objects) and @counts_its_holders_but(dead)
@@ -313,7 +319,7 @@ inline fn Objects.drop_inner_holds(edit self, record: Slot, edit reached: List<S
       and @has_dropped_inner(before, record, index)
 
     slot = @fields[span.start + index]
-    if slot == no_slot or @is_string(slot) { continue }
+    if slot == no_slot or @is_leaf(slot) { continue }
     @drop_hold(slot, :field(record, index))
     reached.push(slot)
   }
@@ -346,7 +352,7 @@ inline fn Objects.restore_inner_holds(edit self, record: Slot, edit reached: Lis
       and before.has_dropped_inner(self, record, index)
 
     slot = @fields[span.start + index]
-    if slot == no_slot or @is_string(slot) { continue }
+    if slot == no_slot or @is_leaf(slot) { continue }
     @hold(slot, :field(record, index))
     reached.push(slot)
   }
@@ -364,7 +370,7 @@ inline fn Objects.clear_inner_records(edit self, record: Slot) {
     invariant @has_cleared_inner(before, record, index)
 
     slot = @fields[span.start + index]
-    if slot != no_slot and not @is_string(slot) { @write_field(record, index, no_slot) }
+    if slot != no_slot and not @is_leaf(slot) { @write_field(record, index, no_slot) }
   }
 }
 

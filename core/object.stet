@@ -2,20 +2,23 @@
 
 import ./bodies { BodyId, Place }
 import ./chunks { Piece }
+import ./part_lists { ListId }
 
 // A string's kind says which case of `Place` it has.
 //
-//     kind           position          detail
-//     record         its first field   its number of fields
-//     packed         chunk and start   its size (the chunk knows its site)
-//     own, joined    its body          its site
+//     kind           position            detail
+//     record         its first field     its number of fields
+//     message        its list of parts   its own site
+//     packed         chunk and start     its size (the chunk knows its site)
+//     own, joined    its body            its site
 type Kind = u8 where it < kinds
 
 const vacant: Kind = 0
 const record: Kind = 1
-const packed: Kind = 2
-const own: Kind = 3
-const joined: Kind = 4
+const message: Kind = 2
+const packed: Kind = 3
+const own: Kind = 4
+const joined: Kind = 5
 const kinds = 8
 
 // The parts of an object are narrow, so `Objects` keeps what's beyond these limits.
@@ -37,7 +40,12 @@ pub fn Object.is_vacant(self) -> Bool { @kind() == vacant }
 
 pub fn Object.is_record(self) -> Bool { @kind() == record }
 
+pub fn Object.is_message(self) -> Bool { @kind() == message }
+
 pub fn Object.is_string(self) -> Bool { @kind() >= packed }
+
+// A leaf is a string or a message. It has no fields, so it's never in a cycle.
+pub fn Object.is_leaf(self) -> Bool { @kind() >= message }
 
 pub inline fn Object.place(self) -> Place {
   claim @string_place() == result
@@ -88,6 +96,8 @@ pub inline fn Object.set_place(edit self, place: Place, site: u32) {
 pub inline fn Object.set_record(edit self, first_field: u32, size: u32) {
   @set(record, first_field, size)
 }
+
+pub inline fn Object.set_message(edit self, parts: ListId, site: u32) { @set(message, parts, site) }
 
 inline fn Object.set(edit self, kind: Kind, position: u32, detail: u32) {
   @position = position

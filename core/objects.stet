@@ -1,12 +1,14 @@
 // The collector's objects, and how many roots and fields hold each of them.
 //
-// An object is a string or a record. It stays in one slot for life, and that's its identity.
+// An object is a string, a record or a message. It stays in one slot for life, and that's its
+// identity.
 
-part freeing, holding, objects_rules
+part freeing, holding, objects_rules, parts
 
 import ./bodies { Bodies, Place, all_are_kept, others_are_kept }
 import ./chunks { Chunks, Piece }
 import ./object { Object, hold_batch, max_detail }
+import ./part_lists { PartLists }
 import ./problem { Problem }
 import ./sites { SiteId }
 import ./slots { Group, Slot, SlotLog, SlotSet, Supply, no_slot }
@@ -34,6 +36,7 @@ pub type Objects {
   fields: List<Slot> = [],
   dead_fields: Size = 0,
   fields_at_collection: Size = 0,  // The size of `fields` when the last collection ended.
+  part_lists: PartLists = PartLists.new(),
 
   // These hold what doesn't fit in an Object. The list stops at the last slot that needs it.
   high_generations: List<HighGeneration> = [],
@@ -71,7 +74,10 @@ pub fn Objects.new() -> Objects {
 pub fn Objects.slot_count(self) -> Size { @objects.size }
 
 pub inline fn Objects.is_alive(self, ref: Ref) -> Bool {
-  ref.slot < @objects.size and @ref_to(ref.slot) == ref and not @objects[ref.slot].is_vacant()
+  ref.slot < @objects.size
+    and @ref_to(ref.slot) == ref
+    and not @objects[ref.slot].is_vacant()
+    and not @part_lists.is_part(ref.slot)
 }
 
 inline fn Objects.ref_to(self, slot: Slot) -> Ref {
@@ -104,6 +110,8 @@ pub inline fn Objects.string_slot(self, ref: Ref) -> Slot fails Problem {
 pub fn Objects.is_string(self, slot: Slot) -> Bool { @objects[slot].is_string() }
 
 fn Objects.is_record(self, slot: Slot) -> Bool { @objects[slot].is_record() }
+
+fn Objects.is_leaf(self, slot: Slot) -> Bool { @objects[slot].is_leaf() }
 
 pub inline fn Objects.prefetch(self, slot: Slot) { @objects.prefetch(slot) }
 

@@ -3,6 +3,7 @@ pub type Problem =
   | collected
   | not_a_string
   | not_a_record
+  | not_a_message
   | not_kept
   | out_of_range
   | splits_character
@@ -13,8 +14,9 @@ pub Problem is Shown {
   fn text(self) -> Text {
     match self {
       :collected => "the object has been collected"
-      :not_a_string => "the object is a record, not a string"
-      :not_a_record => "the object is a string, not a record"
+      :not_a_string => "the object isn't a string"
+      :not_a_record => "the object isn't a record"
+      :not_a_message => "the object isn't a message"
       :not_kept => "the object has been released as often as it was kept"
       :out_of_range => "the position is out of range"
       :splits_character => "the position is inside a character"

@@ -26,8 +26,9 @@ pub data SiteReport {
 
 pub data Report {
   sites: List<SiteReport>,  // The site that saves most comes first.
-  strings: Size,
+  strings: Size,            // Here and in every other figure, each part counts as one string.
   records: Size,
+  messages: Size = 0,
   bytes_saved: Size,
   body_bytes: Size,   // The size of all the bodies that strings use, counting each once.
   arena_bytes: Size,  // The same, with the gaps between bodies that await a compaction.
@@ -61,6 +62,7 @@ pub fn make(objects: Objects, bodies: Bodies, sharing: Sharing) -> Report {
   Report {
     strings: objects.string_count,
     records: objects.record_count,
+    messages: objects.message_count(),
     bytes_saved: sites.sum(site => site.bytes_saved),
     body_bytes: bodies.live_bytes(),
     arena_bytes: bodies.arena_size(),

@@ -209,6 +209,13 @@ pub spec fn Supply.is_new(self, slot: Slot) -> Bool {
     or @logged_count <= slot < @slot_count
 }
 
+// It only has to count the vacant slots once nearly every slot has been made.
+pub fn Supply.has_room_for(self, count: Size) -> Bool {
+  unmade = Int(no_slot) - @slot_count
+  count <= unmade
+    or count <= unmade + @current.bits.count_ones() + @vacant.sum(group => group.bits.count_ones())
+}
+
 // Returns none if there are no more slots.
 pub inline fn Supply.next(edit self) -> Slot? {
   claim every slot: Slot { @is_new(slot) == ((old self).is_new(slot) or result == slot) }

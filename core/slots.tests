@@ -62,3 +62,13 @@ test "a supply ends before the slot that stands for none" {
   var supply = Supply { slot_count: no_slot - 1 }
   expect supply.next() == no_slot - 1 and supply.next() is none
 }
+
+test "a supply that's nearly used up has room for just the slots that it can hand out" {
+  var supply = Supply { slot_count: no_slot - 1 }
+  supply.give_back(Group { index: 0, bits: 0b111 })
+  supply.give_back(Group { index: 1, bits: 0b11 })
+  for left in reverse 0..=6 {
+    expect supply.has_room_for(left) and not supply.has_room_for(left + 1)
+    expect (supply.next() is none) == (left == 0)
+  }
+}

@@ -1,0 +1,55 @@
+// Messages and their parts, as objects.
+//
+// A part is a string that no Ref leads to and nothing holds. It lasts until its message lets it go.
+
+part of objects
+
+pub fn Objects.is_message(self, slot: Slot) -> Bool { @objects[slot].is_message() }
+
+pub inline fn Objects.message_slot(self, ref: Ref) -> Slot fails Problem {
+  slot = @slot_of(ref)
+  if not @is_message(slot) { fail :not_a_message }
+  slot
+}
+
+pub fn Objects.message_count(self) -> Size { @part_lists.count() }
+
+pub inline fn Objects.parts(self, message: Slot) -> [Slot] {
+  @part_lists.get(@objects[message].position)
+}
+
+pub fn Objects.has_room_for(self, count: Size) -> Bool { @supply.has_room_for(count) }
+
+// The message has no parts yet, and room for `capacity` of them.
+pub fn Objects.add_message(edit self, site: SiteId, capacity: Size) -> Ref fails Problem {
+  ref = @occupy()
+  @objects[ref.slot].set_message(@part_lists.add(capacity), site)
+  if site >= max_detail { @wide_details[ref.slot] = site }
+  ref
+}
+
+// Makes a string, and puts it among a message's parts at `index`. The caller has checked for room.
+pub fn Objects.add_part(
+  edit self,
+  edit bodies: Bodies,
+  message: Slot,
+  index: Size,
+  site: SiteId,
+  text: Str,
+) -> Slot {
+  string = @add_string(site, () => bodies.add(site, text)) catch _ {
+    panic("there's a slot for each new part")
+  }
+
+  @part_lists.insert(@objects[message].position, index, string.slot)
+  string.slot
+}
+
+fn Objects.free_message(edit self, message: Slot, edit sweep: Sweep, edit bodies: Bodies) {
+  id = @objects[message].position
+  @vacate(message, edit sweep)
+  for slot in @part_lists.remove(id) {
+    @part_lists.forget(slot)
+    @free_string(slot, edit sweep, edit bodies)
+  }
+}
