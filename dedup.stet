@@ -202,9 +202,7 @@ pub fn Collector.splice(edit self, string: Ref, start: Int, end: Int, text: Str)
 
   slot = @objects.string_slot(string)
   place = @objects.place(slot)
-  bytes = @bodies.bytes(place)
-  if not 0 <= start <= end <= bytes.size { fail :out_of_range }
-  if is_inside_character(bytes, start) or is_inside_character(bytes, end) { fail :splits_character }
+  check_range(@bodies.bytes(place), start, end)
   if not @bodies.has_room() { fail :full }
 
   site = @objects.site(slot, @bodies.chunks)
@@ -213,6 +211,11 @@ pub fn Collector.splice(edit self, string: Ref, start: Int, end: Int, text: Str)
   proof others_are_kept(before, @bodies, @objects.places(), slot, edited)
   @objects.set_place(slot, edited, site)
   @sharing.note_edited(slot)
+}
+
+inline fn check_range(utf8: [u8], start: Int, end: Int) fails Problem {
+  if not 0 <= start <= end <= utf8.size { fail :out_of_range }
+  if is_inside_character(utf8, start) or is_inside_character(utf8, end) { fail :splits_character }
 }
 
 fn is_inside_character(utf8: [u8], at: Size) -> Bool { utf8.get(at) is some(0x80..=0xbf) }

@@ -34,5 +34,73 @@ pub fn Collector.part_count(self, message: Ref) -> Size fails Problem {
 // Borrows one part's text, in constant time.
 pub fn Collector.part_text(self, message: Ref, index: Int) -> Str fails Problem {
   slot = @objects.parts(@objects.message_slot(message)).get(index) else fail :out_of_range
-  @bodies.text(@objects.place(slot))
+  @text_at(slot)
 }
+
+// The number of bytes in a message's or a string's text.
+pub fn Collector.size(self, object: Ref) -> Size fails Problem {
+  message = @objects.as_message(object) else return @bytes(object).size
+  @objects.parts(message).sum(slot => @size_at(slot))
+}
+
+// Adds a message's or a string's text to the end of `buffer`.
+pub fn Collector.read(self, object: Ref, edit buffer: Text) fails Problem {
+  message = @objects.as_message(object) else return buffer.add(@text(object))
+  for slot in @objects.parts(message) { buffer.add(@text_at(slot)) }
+}
+
+// Adds the bytes from `start` up to `end` to `buffer`. Neither may be inside a character.
+pub fn Collector.read_range(self, object: Ref, start: Int, end: Int, edit buffer: Text)
+    fails Problem {
+  message = @objects.as_message(object) else {
+    check_range(@bytes(object), start, end)
+    return buffer.add(@text(object)[start..end])
+  }
+
+  (from, to) = @find_range(message, start, end)
+  parts = @objects.parts(message)
+  for index in from.index..to.parts_begun() {
+    text = @text_at(parts[index])
+    first = if index == from.index { from.offset } else { 0 }
+    buffer.add(if index == to.index { text[first..to.offset] } else { text[first..] })
+  }
+}
+
+// A place in a message's text, which is `offset` bytes into a part. One that's between two parts is
+// at the start of the later one, and the text's end is just past the last part.
+type Position { index: Size, offset: Size }
+
+// Counts the parts that start before it.
+fn Position.parts_begun(self) -> Size { @index + Int(@offset > 0) }
+
+// Refuses just what `check_range` would of the message's whole text.
+fn Collector.find_range(self, message: Slot, start: Int, end: Int) -> (Position, Position)
+    fails Problem {
+  if not 0 <= start <= end { fail :out_of_range }
+  parts = @objects.parts(message)
+  (from, to) = (@find_position(parts, start), @find_position(parts, end))
+  if @splits_character(parts, from) or @splits_character(parts, to) { fail :splits_character }
+  (from, to)
+}
+
+fn Collector.find_position(self, parts: [Slot], at: Int) -> Position fails Problem {
+  require at >= 0
+
+  var offset = at
+  for index, slot in parts {
+    size = @size_at(slot)
+    if offset < size { return Position { index, offset } }
+    offset -= size
+  }
+
+  if offset > 0 { fail :out_of_range }
+  Position { index: parts.size, offset: 0 }
+}
+
+fn Collector.splits_character(self, parts: [Slot], at: Position) -> Bool {
+  at.offset > 0 and is_inside_character(@text_at(parts[at.index]), at.offset)
+}
+
+inline fn Collector.text_at(self, string: Slot) -> Str { @bodies.text(@objects.place(string)) }
+
+inline fn Collector.size_at(self, string: Slot) -> Size { @bodies.size_of(@objects.place(string)) }

@@ -4,12 +4,16 @@
 
 part of objects
 
-pub fn Objects.is_message(self, slot: Slot) -> Bool { @objects[slot].is_message() }
-
 pub inline fn Objects.message_slot(self, ref: Ref) -> Slot fails Problem {
   slot = @slot_of(ref)
-  if not @is_message(slot) { fail :not_a_message }
+  if not @objects[slot].is_message() { fail :not_a_message }
   slot
+}
+
+// Returns none unless it's a live message.
+pub inline fn Objects.as_message(self, ref: Ref) -> Slot? {
+  is_message = @objects.get(ref.slot) is some(object) and object.is_message()
+  if is_message and @is_alive(ref) { ref.slot } else { none }
 }
 
 pub fn Objects.message_count(self) -> Size { @part_lists.count() }

@@ -16,6 +16,12 @@ pub fn parts_of(heap: Collector, message: Ref) -> List<Text> {
   List.filled_by(heap.part_count(message), index => copy heap.part_text(message, index))
 }
 
+pub fn whole_text(heap: Collector, object: Ref) -> Text {
+  var buffer = ""
+  heap.read(object, edit buffer)
+  buffer
+}
+
 pub fn site_report(heap: Collector, name: Str) -> SiteReport {
   heap.report().sites.first_where(site => site.name == name) else panic("there's no such site")
 }
