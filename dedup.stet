@@ -182,8 +182,11 @@ fn Collector.place_of(self, string: Ref) -> Place fails Problem {
   @objects.place(@objects.string_slot(string))
 }
 
-// Replaces the bytes from `start` up to `end` with `text`. Neither may be inside a character.
-// The string stops sharing its body, and its age starts again.
+// Replaces the bytes from `start` up to `end` with `text`. Neither may be inside a character. Like
+// `append` and `set_text`, it takes a string or a message.
+//
+// A string stops sharing its body, and its age starts again. In a message, that only goes for
+// what's left of a part that `start` or `end` is strictly inside, and `text` becomes a new part.
 pub fn Collector.splice(edit self, string: Ref, start: Int, end: Int, text: Str) fails Problem {
   claim if (old self).text_of(string) is some(was) and 0 <= start <= end <= was.size {
     if succeeds {
@@ -199,6 +202,10 @@ pub fn Collector.splice(edit self, string: Ref, start: Int, end: Int, text: Str)
 
   // Editing one string never changes another.
   claim @keeps_others(old self, string)
+
+  if @objects.as_message(string) is some(message) {
+    return @splice_message(message, start, end, text)
+  }
 
   slot = @objects.string_slot(string)
   place = @objects.place(slot)
@@ -227,6 +234,7 @@ pub fn Collector.append(edit self, string: Ref, text: Str) fails Problem {
 
   claim @keeps_others(old self, string)
 
+  if @objects.as_message(string) is some(message) { return @append_to_message(message, text) }
   size = @bytes(string).size
   @splice(string, size, size, text)
 }
@@ -235,7 +243,7 @@ pub fn Collector.set_text(edit self, string: Ref, text: Str) fails Problem {
   claim if succeeds { @text_of(string) == text.bytes and @age_of(string) == 0 }
   claim @keeps_others(old self, string)
 
-  @splice(string, 0, @bytes(string).size, text)
+  @splice(string, 0, @size(string), text)
 }
 
 // Makes a record, which keeps the objects in its fields alive for as long as it's alive itself.

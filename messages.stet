@@ -66,6 +66,57 @@ pub fn Collector.read_range(self, object: Ref, start: Int, end: Int, edit buffer
   }
 }
 
+fn Collector.splice_message(edit self, message: Slot, start: Int, end: Int, text: Str)
+    fails Problem {
+  (from, to) = @find_range(message, start, end)
+  @replace_range(message, from, to, text)
+}
+
+// There's no need to search for the end, so a long run of appends takes linear time.
+fn Collector.append_to_message(edit self, message: Slot, text: Str) fails Problem {
+  end = Position { index: @objects.parts(message).size, offset: 0 }
+  @replace_range(message, end, end, text)
+}
+
+// Replaces the parts that a range cuts or covers with what's left of them, and the new text.
+fn Collector.replace_range(edit self, message: Slot, from: Position, to: Position, text: Str)
+    fails Problem {
+  if not @objects.has_room_for(3) or not @bodies.has_room_for(3) { fail :full }
+
+  site = Site { id: @objects.message_site(message) }
+  parts = @objects.parts(message)
+  var head = Remnant { site, text: "" }, tail = Remnant { site, text: "" }
+  if from.offset > 0 { head = @remnant(parts[from.index], 0, from.offset) }
+  if to.offset > 0 {
+    tail = @remnant(parts[to.index], to.offset, @size_at(parts[to.index]))
+  }
+
+  @remove_parts(message, from.index, to.parts_begun())
+  @insert_parts(message, from.index, [
+    Part { site: head.site, text: head.text },
+    Part { site, text },
+    Part { site: tail.site, text: tail.text },
+  ])
+}
+
+// What's left of a part on one side of a cut. It's a copy, since the part's bytes go first.
+type Remnant { site: Site, text: Text }
+
+fn Collector.remnant(self, slot: Slot, start: Size, end: Size) -> Remnant {
+  Remnant {
+    site: Site { id: @objects.site(slot, @bodies.chunks) },
+    text: @text_at(slot)[start..end],
+  }
+}
+
+// The last goes first, so that new parts take their slots in the same order.
+fn Collector.remove_parts(edit self, message: Slot, first: Size, end: Size) {
+  for slot in reverse @objects.unlist_parts(message, first, end) {
+    @objects.remove_part(edit @bodies, slot)
+    @sharing.note_removed(slot)
+  }
+}
+
 // A place in a message's text, which is `offset` bytes into a part. One that's between two parts is
 // at the start of the later one, and the text's end is just past the last part.
 type Position { index: Size, offset: Size }

@@ -38,6 +38,15 @@ pub fn PartLists.insert(edit self, id: ListId, index: Size, slot: Slot) {
   @parts.add(slot)
 }
 
+// Returns the parts that it took out. Call `forget` for each.
+pub fn PartLists.remove_range(edit self, id: ListId, first: Size, end: Size) -> List<Slot> {
+  edit list = @lists[id]
+  removed = copy list[first..end]
+  list.remove_range(first, end)
+  if removed.size > max(list.size, 4) { list.shrink_to_fit() }  // It has lost over half of them.
+  removed
+}
+
 // Returns what the list held. Call `forget` for each.
 pub fn PartLists.remove(edit self, id: ListId) -> List<Slot> {
   @unused.push(id)

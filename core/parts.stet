@@ -22,6 +22,8 @@ pub inline fn Objects.parts(self, message: Slot) -> [Slot] {
   @part_lists.get(@objects[message].position)
 }
 
+pub fn Objects.message_site(self, message: Slot) -> SiteId { @detail(message) }
+
 pub fn Objects.has_room_for(self, count: Size) -> Bool { @supply.has_room_for(count) }
 
 // The message has no parts yet, and room for `capacity` of them.
@@ -47,6 +49,22 @@ pub fn Objects.add_part(
 
   @part_lists.insert(@objects[message].position, index, string.slot)
   string.slot
+}
+
+// Takes some parts out of a message, and returns them. Call `remove_part` for each.
+pub fn Objects.unlist_parts(edit self, message: Slot, first: Size, end: Size) -> List<Slot> {
+  @part_lists.remove_range(@objects[message].position, first, end)
+}
+
+// No Ref has led to the part, so its slot needs no new generation, and can be reused at once.
+pub fn Objects.remove_part(edit self, edit bodies: Bodies, slot: Slot) {
+  bodies.remove(@place(slot))
+  @part_lists.forget(slot)
+  edit object = @objects[slot]
+  if object.detail == max_detail { @wide_details.swap_remove(slot) }
+  object.vacate()
+  @string_count -= 1
+  @supply.give_back_now(slot)
 }
 
 fn Objects.free_message(edit self, message: Slot, edit sweep: Sweep, edit bodies: Bodies) {

@@ -26,7 +26,7 @@ pub type Sharing {
   pub readonly matcher: Matcher,
   pub sites: Sites,
   pub readonly ages: Ages,
-  edited: SlotLog = SlotLog.new(),  // The strings that were edited since the last collection.
+  edited: SlotLog = SlotLog.new(),  // The strings edited or removed since the last collection.
   cohorts: List<Cohort> = [],       // The young strings that have survived one, oldest first.
 
   // The strings in the sites' queues. One that's edited stays there until the next collection, and
@@ -62,6 +62,13 @@ pub fn Sharing.note_edited(edit self, slot: Slot) {
   @ages.restart(slot)
   @edited.add(slot)
   if @paused?.slot == slot { @abandon() }
+}
+
+// Call this when an edit removes a part. Its slot may be reused before the next collection, so it
+// has to leave its queue now. It leaves its cohort then, as an edited string does.
+pub fn Sharing.note_removed(edit self, slot: Slot) {
+  @note_edited(slot)
+  @leave_queues(Group.of(slot))
 }
 
 fn Sharing.abandon(edit self) {
@@ -141,14 +148,15 @@ fn Sharing.withdraw(edit self, groups: [Group]) {
     slots.subtract(edit cohort.groups, groups)
   }
 
-  for group in groups {
-    bits = @queued.remove_group(group)
-    @queued_count -= bits.count_ones()
-    @stale_count += bits.count_ones()
-    @sites.withdraw(Group { ..group, bits })
-  }
-
+  for group in groups { @leave_queues(group) }
   @sites.sweep_if_due()
+}
+
+inline fn Sharing.leave_queues(edit self, group: Group) {
+  bits = @queued.remove_group(group)
+  @queued_count -= bits.count_ones()
+  @stale_count += bits.count_ones()
+  @sites.withdraw(Group { ..group, bits })
 }
 
 fn Sharing.enqueue(edit self, groups: [Group], objects: Objects, edit bodies: Bodies) {

@@ -12,6 +12,8 @@ pub const no_slot: Slot = 0xffff_ffff
 // Some of the 64 slots that start at `64 * index`.
 pub data Group { index: u32, bits: u64 }
 
+pub inline fn Group.of(slot: Slot) -> Group { Group { index: slot / 64, bits: bit_of(slot) } }
+
 pub spec fn Group.has(self, slot: Slot) -> Bool { slot / 64 == @index and has_bit(@bits, slot) }
 
 pub spec fn has_bit(bits: u64, slot: Slot) -> Bool { bits & bit_of(slot) != 0 }
@@ -108,7 +110,7 @@ pub inline fn SlotSet.remove(edit self, slot: Slot) -> ignorable Bool {
   claim result == (old self).has(slot)
   claim every other: Slot { @has(other) == ((old self).has(other) and other != slot) }
 
-  @remove_group(Group { index: slot / 64, bits: bit_of(slot) }) != 0
+  @remove_group(Group.of(slot)) != 0
 }
 
 pub fn SlotSet.add_group(edit self, group: Group) {
@@ -277,4 +279,10 @@ pub fn Supply.take_handed_out(edit self) -> List<Group> {
 // Call this just after `take_handed_out`.
 pub fn Supply.give_back(edit self, group: Group) {
   if group.bits != 0 { @vacant.push(group) }
+}
+
+// This may be called at any time. The slot is the next to be handed out.
+pub fn Supply.give_back_now(edit self, slot: Slot) {
+  @finish_group()
+  @give_back(Group.of(slot))
 }
