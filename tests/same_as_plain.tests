@@ -3,9 +3,10 @@
 
 import random
 
-import dedup { Collector, Options, Problem, Ref, Report }
+import dedup { Collector, Options, Part, Problem, Ref, Report }
 
 import ../bench/template { Template }
+import ./letters { parts_of, whole_text }
 import ./plain/collector as plain
 
 // One object, as each of the two collectors knows it.
@@ -32,6 +33,23 @@ fn Twins.new_string(edit self, site: Str, text: Str) -> Twin {
   twin = Twin {
     fast: @fast.new_string(@fast.site(site), text),
     plain: @plain.new_string(@plain.site(site), text),
+  }
+
+  @objects.push(twin)
+  twin
+}
+
+// Each part is a site's name and a text.
+fn Twins.new_message(edit self, site: Str, parts: [(Text, Text)]) -> Twin {
+  twin = Twin {
+    fast: @fast.new_message(
+      @fast.site(site),
+      parts.map(((name, text)) => Part { site: @fast.site(name), text }),
+    ),
+    plain: @plain.new_message(
+      @plain.site(site),
+      parts.map(((name, text)) => (@plain.site(name), text)),
+    ),
   }
 
   @objects.push(twin)
@@ -99,6 +117,8 @@ fn Twins.expect_same_objects(self) {
     expect text == answer(() => copy @plain.text(twin.plain))
     expect answer(() => @fast.field_count(twin.fast))
       == answer(() => @plain.field_count(twin.plain))
+    expect answer(() => parts_of(@fast, twin.fast)) == answer(() => @plain.parts(twin.plain))
+    expect answer(() => whole_text(@fast, twin.fast)) == answer(() => @plain.whole_text(twin.plain))
     :given(key) = text else continue
     edit equals = earlier.get_or_insert(key, [twin, twin])
     for other in equals {
@@ -159,7 +179,35 @@ fn Twins.take_step(edit self, edit rng: random.Rng) {
   }
 }
 
-fn compare_run(seed: u64) {
+// Makes a message, or reads or edits a range of an object. Half of the range's ends are between two
+// parts, or near there.
+fn Twins.take_message_step(edit self, edit rng: random.Rng) {
+  if rng.below(3) == 0 {
+    sites = List.filled_by(rng.below(1 << rng.below(7)), _ => rng.below(5))
+    parts = sites.map(site => ("site {site}", any_text(edit rng, site)))
+    message = @new_message("site {rng.below(5)}", parts)
+    if rng.below(4) > 0 { @keep(message) }
+    return
+  }
+
+  twin = @pick(edit rng)
+  parts = @plain.parts(twin.plain) catch _ { List<Text>() }
+  ends = List.filled_by(2, _ => {
+    parts[..rng.below(parts.size + 1)].sum(text => text.size) + rng.below(2) * (rng.below(8) - 1)
+  })
+
+  (start, end) = (ends[0], if rng.below(4) == 0 { ends[0] } else { max(ends[0], ends[1]) })
+  var buffer = ""
+  read = answer(() => {
+    @fast.read_range(twin.fast, start, end, edit buffer)
+    copy buffer
+  })
+
+  expect read == answer(() => @plain.range(twin.plain, start, end))
+  @splice(twin, start, end, any_text(edit rng, rng.below(5)))
+}
+
+fn compare_run(seed: u64, has_messages: Bool = false) {
   var rng = random.new(seed)
   var twins = Twins.new(Options {
     min_age: u16(1 + rng.below(3)),
@@ -170,7 +218,14 @@ fn compare_run(seed: u64) {
 
   _ = twins.new_string("site 0", "")
   for _ in 0..3 {
-    for _ in 0..250 { twins.take_step(edit rng) }
+    for _ in 0..250 {
+      if has_messages and rng.below(3) == 0 {
+        twins.take_message_step(edit rng)
+      } else {
+        twins.take_step(edit rng)
+      }
+    }
+
     twins.expect_same_objects()
 
     // Freeing a good part of the heap leaves holes, and slots for the next round.
@@ -186,6 +241,41 @@ fn compare_run(seed: u64) {
 test "generated calls get the same answers" (seed: u64) { compare_run(seed) }
 
 test "some fixed runs get the same answers" { compare_run(u64(each(0..12))) }
+
+test "generated calls with messages get the same answers" (seed: u64) {
+  set_time_limit(120s)
+  compare_run(seed, has_messages: true)
+}
+
+// The removed parts' entries are met in the queues before any collection, and their slots are taken
+// by new parts and strings.
+test "a long queue whose parts are cut and covered gets the same answers" {
+  var rng = random.new(each(0..4))
+  var twins = Twins.new(Options { min_age: each(1, 2), budget: each(0, 300), sample_every: 4 })
+  messages = List.filled_by(400, _ => {
+    twins.new_message("site 0", [
+      ("site 1", "token {rng.below(1 << 30)}"),
+      ("site 2", rng.below(3).zero_pad(40)),
+      ("site 1", "token {rng.below(1 << 30)}"),
+    ])
+  })
+
+  for message in messages { twins.keep(message) }
+  for round in 0..100 {
+    for _ in 0..6 {
+      start = rng.below(30)
+      text = rng.below(3).zero_pad(40)
+      twins.splice(messages[rng.below(messages.size)], start, start + rng.below(50), text)
+      if rng.below(3) == 0 { twins.keep(twins.new_string("site {rng.below(3)}", text)) }
+      budget = if round % 25 == 24 { 3000 } else { rng.below(100) }
+      expect twins.fast.deduplicate(budget) == twins.plain.deduplicate(budget)
+    }
+
+    twins.collect()
+  }
+
+  twins.expect_same_objects()
+}
 
 // A guess only looks at a string's ends, so these all look the same to it.
 test "long runs of duplicates that differ in the middle get the same answers" {

@@ -5,7 +5,7 @@
 import dedup { Options, Problem, Report }
 
 import ./bodies { Bodies, BodyId }
-import ./objects { Objects, StringHeader }
+import ./objects { Objects, Slot, StringHeader }
 import ./report
 import ./sharing { Sharing }
 import ./sites { SiteId }
@@ -47,13 +47,73 @@ fn Collector.body_of(self, string: Ref) -> BodyId fails Problem {
   @objects.header(@objects.string_slot(string)).body
 }
 
+pub fn Collector.new_message(edit self, site: Site, parts: [(Site, Text)]) -> Ref fails Problem {
+  message = @objects.add_message(site.id)
+  @objects.set_parts(message, @add_parts(parts))
+  message
+}
+
+fn Collector.add_parts(edit self, parts: [(Site, Text)]) -> List<Slot> fails Problem {
+  parts.filter(((_, text)) => text != "").map(((site, text)) => {
+    string = @new_string(site, text)
+    @objects.string_slot(string)
+  })
+}
+
+fn Collector.text_at(self, slot: Slot) -> Text {
+  @bodies.bytes(@objects.header(slot).body).utf8() else panic("an edit never splits a character")
+}
+
+pub fn Collector.parts(self, message: Ref) -> List<Text> fails Problem {
+  @objects.message(message).parts.map(slot => @text_at(slot))
+}
+
+pub fn Collector.whole_text(self, object: Ref) -> Text fails Problem {
+  if @objects.is_message(object) { @parts(object).join("") } else { @text(object) }
+}
+
+pub fn Collector.range(self, object: Ref, start: Int, end: Int) -> Text fails Problem {
+  whole = @whole_text(object)
+  if not 0 <= start <= end <= whole.size { fail :out_of_range }
+  if is_inside_character(whole, start) or is_inside_character(whole, end) { fail :splits_character }
+  whole[start..end]
+}
+
+fn Collector.splice_message(edit self, ref: Ref, start: Int, end: Int, text: Str) fails Problem {
+  message = @objects.message(ref)
+  var before = List<Slot>(), gone = List<Slot>(), after = List<Slot>(), part_start = 0
+  var added: List<(Site, Text)> = [(Site { id: message.site }, text)]
+  for slot in message.parts {
+    (site, was) = (Site { id: @objects.header(slot).site }, @text_at(slot))
+    part_end = part_start + was.size
+    if part_start < start < part_end { added.insert(0, (site, was[..start - part_start])) }
+    if part_start < end < part_end { added.push((site, was[end - part_start..])) }
+    if part_end <= start {
+      before.push(slot)
+    } else if part_start >= end {
+      after.push(slot)
+    } else {
+      gone.push(slot)
+    }
+
+    part_start = part_end
+  }
+
+  for slot in reverse gone {
+    @bodies.remove_user(@objects.header(slot).body)
+    @objects.remove_part(slot)
+    @sharing.note_removed(slot)
+  }
+
+  @objects.set_parts(ref, before + @add_parts(added) + after)
+}
+
 pub fn Collector.splice(edit self, string: Ref, start: Int, end: Int, text: Str) fails Problem {
+  _ = @range(string, start, end)
+  if @objects.is_message(string) { return @splice_message(string, start, end, text) }
+
   slot = @objects.string_slot(string)
   edit header = @objects.header(slot)
-  bytes = @bodies.bytes(header.body)
-  if not 0 <= start <= end <= bytes.size { fail :out_of_range }
-  if is_inside_character(bytes, start) or is_inside_character(bytes, end) { fail :splits_character }
-
   header = StringHeader { body: @bodies.splice(header.body, start, end, text), site: header.site }
   @sharing.note_written(slot)
 }
@@ -61,12 +121,12 @@ pub fn Collector.splice(edit self, string: Ref, start: Int, end: Int, text: Str)
 fn is_inside_character(utf8: [u8], at: Size) -> Bool { utf8.get(at) is some(0x80..=0xbf) }
 
 pub fn Collector.append(edit self, string: Ref, text: Str) fails Problem {
-  size = @bytes(string).size
+  size = @whole_text(string).size
   @splice(string, size, size, text)
 }
 
 pub fn Collector.set_text(edit self, string: Ref, text: Str) fails Problem {
-  @splice(string, 0, @bytes(string).size, text)
+  @splice(string, 0, @whole_text(string).size, text)
 }
 
 pub fn Collector.new_record(edit self, fields: [Ref]) -> Ref fails Problem {

@@ -1,6 +1,7 @@
 // The collector's objects, and the mark and sweep that frees those that no root leads to.
 //
-// An object is a string or a record. It stays in one slot for life, and that's its identity.
+// An object is a string, a record or a message. It stays in one slot for life, and that's its
+// identity. A message's parts are strings in slots of their own.
 
 import bitset { BitSet }
 
@@ -29,7 +30,10 @@ pub data StringHeader {
 
 // Where a record's fields are in the list of all fields.
 type Span { start: u32, size: u32 }
-type Contents = vacant | string(StringHeader) | record(Span)
+
+pub data Message { site: u32, parts: List<Slot> = [] }
+
+type Contents = vacant | string(StringHeader) | record(Span) | message(Message)
 type Object { generation: u32, contents: Contents }
 
 pub type Objects {
@@ -43,6 +47,7 @@ pub type Objects {
   records: BitSet = BitSet.new(),
   pub readonly string_count: Size = 0,
   pub readonly record_count: Size = 0,
+  pub readonly message_count: Size = 0,
 }
 
 pub fn Objects.new() -> Objects { Objects {} }
@@ -87,6 +92,32 @@ pub fn Objects.each_string(self, visit: fn(Slot, StringHeader)) {
   }
 }
 
+pub fn Objects.add_message(edit self, site: u32) -> Ref fails Problem {
+  @make_room()
+  @message_count += 1
+  @occupy(:message(Message { site }))
+}
+
+pub fn Objects.is_message(self, ref: Ref) -> Bool {
+  @is_alive(ref) and @objects[ref.slot].contents is :message(_)
+}
+
+pub fn Objects.message(self, ref: Ref) -> Message fails Problem {
+  :message(message) = @objects[@slot_of(ref)].contents else fail :not_a_message
+  message
+}
+
+pub fn Objects.set_parts(edit self, ref: Ref, take parts: List<Slot>) {
+  if edit @objects[ref.slot].contents is :message(message) { message.parts = parts }
+}
+
+pub fn Objects.remove_part(edit self, slot: Slot) {
+  @objects[slot].contents = :vacant
+  @occupied.remove(slot)
+  @string_count -= 1
+  @vacant.push(slot)
+}
+
 pub fn Objects.add_empty_record(edit self, size: Size) -> Ref fails Problem {
   if size > Int(u32.max_value()) - @fields.size { fail :full }
   @make_room()
@@ -113,7 +144,7 @@ fn Objects.make_room(edit self) fails Problem {
   @objects.push(Object { generation: 0, contents: :vacant })
 }
 
-fn Objects.occupy(edit self, contents: Contents) -> Ref {
+fn Objects.occupy(edit self, take contents: Contents) -> Ref {
   slot = @vacant.pop() else panic("make_room comes first")
   @objects[slot].contents = contents
   @occupied.add(slot)
@@ -169,6 +200,7 @@ pub fn Objects.collect(edit self, on_freed: fn(Slot, StringHeader)) {
         on_freed(slot, header)
       }
       :record(_) => @record_count -= 1
+      :message(_) => @message_count -= 1
       :vacant => panic("an occupied slot holds an object")
     }
 
@@ -187,6 +219,12 @@ fn Objects.mark(self) -> BitSet {
       for slot in @fields[span.start..Int(span.start) + span.size] {
         if slot != no_slot and reached.add(slot) and @records.has(slot) { to_visit.push(slot) }
       }
+    }
+  }
+
+  for slot, object in @objects {
+    if object.contents is :message(message) and reached.has(slot) {
+      for each in message.parts { reached.add(each) }
     }
   }
 

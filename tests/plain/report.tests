@@ -33,6 +33,7 @@ pub fn make(objects: Objects, bodies: Bodies, sharing: Sharing) -> Report {
   Report {
     strings: objects.string_count,
     records: objects.record_count,
+    messages: objects.message_count,
     bytes_saved: sites.sum(site => site.bytes_saved),
     body_bytes: bodies.live_bytes,
     arena_bytes: bodies.live_bytes,

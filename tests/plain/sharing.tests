@@ -46,6 +46,13 @@ pub fn Sharing.note_freed(edit self, slot: Slot) {
   @young.remove(slot)
 }
 
+// Call this when an edit has removed a part.
+pub fn Sharing.note_removed(edit self, slot: Slot) {
+  was_waiting = @waiting.has(slot)
+  @note_freed(slot)
+  if was_waiting { @sites.retain(other => other != slot) }
+}
+
 pub fn Sharing.is_waiting(self, slot: Slot) -> Bool { @waiting.has(slot) }
 
 fn Sharing.stop_waiting(edit self, slot: Slot) {
