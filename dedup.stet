@@ -203,11 +203,13 @@ pub fn Collector.splice(edit self, string: Ref, start: Int, end: Int, text: Str)
   // Editing one string never changes another.
   claim @keeps_others(old self, string)
 
-  if @objects.as_message(string) is some(message) {
-    return @splice_message(message, start, end, text)
-  }
+  slot = @objects.text_slot(string)
+  if not @objects.is_string(slot) { return @splice_message(slot, start, end, text) }
+  @splice_string(slot, start, end, text)
+}
 
-  slot = @objects.string_slot(string)
+inline fn Collector.splice_string(edit self, slot: Slot, start: Int, end: Int, text: Str)
+    fails Problem {
   place = @objects.place(slot)
   check_range(@bodies.bytes(place), start, end)
   if not @bodies.has_room() { fail :full }
@@ -234,9 +236,10 @@ pub fn Collector.append(edit self, string: Ref, text: Str) fails Problem {
 
   claim @keeps_others(old self, string)
 
-  if @objects.as_message(string) is some(message) { return @append_to_message(message, text) }
-  size = @bytes(string).size
-  @splice(string, size, size, text)
+  slot = @objects.text_slot(string)
+  if not @objects.is_string(slot) { return @append_to_message(slot, text) }
+  size = @size_at(slot)
+  @splice_string(slot, size, size, text)
 }
 
 pub fn Collector.set_text(edit self, string: Ref, text: Str) fails Problem {

@@ -39,26 +39,29 @@ pub fn Collector.part_text(self, message: Ref, index: Int) -> Str fails Problem 
 
 // The number of bytes in a message's or a string's text.
 pub fn Collector.size(self, object: Ref) -> Size fails Problem {
-  message = @objects.as_message(object) else return @bytes(object).size
-  @objects.parts(message).sum(slot => @size_at(slot))
+  slot = @objects.text_slot(object)
+  if @objects.is_string(slot) { return @size_at(slot) }
+  @objects.parts(slot).sum(each => @size_at(each))
 }
 
 // Adds a message's or a string's text to the end of `buffer`.
 pub fn Collector.read(self, object: Ref, edit buffer: Text) fails Problem {
-  message = @objects.as_message(object) else return buffer.add(@text(object))
-  for slot in @objects.parts(message) { buffer.add(@text_at(slot)) }
+  slot = @objects.text_slot(object)
+  if @objects.is_string(slot) { return buffer.add(@text_at(slot)) }
+  for each in @objects.parts(slot) { buffer.add(@text_at(each)) }
 }
 
 // Adds the bytes from `start` up to `end` to `buffer`. Neither may be inside a character.
 pub fn Collector.read_range(self, object: Ref, start: Int, end: Int, edit buffer: Text)
     fails Problem {
-  message = @objects.as_message(object) else {
-    check_range(@bytes(object), start, end)
-    return buffer.add(@text(object)[start..end])
+  slot = @objects.text_slot(object)
+  if @objects.is_string(slot) {
+    check_range(@text_at(slot), start, end)
+    return buffer.add(@text_at(slot)[start..end])
   }
 
-  (from, to) = @find_range(message, start, end)
-  parts = @objects.parts(message)
+  (from, to) = @find_range(slot, start, end)
+  parts = @objects.parts(slot)
   for index in from.index..to.parts_begun() {
     text = @text_at(parts[index])
     first = if index == from.index { from.offset } else { 0 }

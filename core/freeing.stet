@@ -7,6 +7,7 @@ part of objects
 type Sweep {
   freed: SlotLog,
   unheld_records: List<Slot> = [],
+  unheld_messages: List<Slot> = [],   // These are freed last, and one may be listed twice.
   doubtful_records: List<Slot> = [],  // These are still held, but perhaps only by a dead cycle.
   start: ProofOnly<Snapshot>,
 }
@@ -85,6 +86,10 @@ pub fn Objects.collect(edit self, edit bodies: Bodies) -> ignorable Changes {
   }
 
   if not sweep.doubtful_records.is_empty() { @free_cycles(edit sweep, edit bodies) }
+  for message in sweep.unheld_messages.take() {
+    if @objects[message].is_message() { @free_message(message, edit sweep, edit bodies) }
+  }
+
   spec swept = bodies
   bodies.finish_removals()
   proof if was_served { all_are_kept(swept, bodies, @places()) }
@@ -132,11 +137,11 @@ inline fn Objects.consider(edit self, slot: Slot, edit sweep: Sweep, edit bodies
   if object.is_held() {
     if object.is_record() and @linked.has(slot) { sweep.doubtful_records.push(slot) }
   } else if object.is_string() {
-    if not @part_lists.is_part(slot) { @free_string(slot, edit sweep, edit bodies) }
+    @free_string(slot, edit sweep, edit bodies)
   } else if object.is_record() {
     sweep.unheld_records.push(slot)
   } else if object.is_message() {  // It's vacant if an earlier suspect led to it.
-    @free_message(slot, edit sweep, edit bodies)
+    sweep.unheld_messages.push(slot)
   }
 }
 
@@ -155,7 +160,7 @@ inline fn Objects.free_record(edit self, record: Slot, edit sweep: Sweep, edit b
     and @has_only_freed(old self)
     and not @is_filled(record)
 
-  // Just its own holds go, and only a string or a message that has none is freed with it.
+  // Just its own holds go, and only a string that has none is freed with it.
   proved require not @is_held_at(record) and every slot: Slot {
     every holder: Holder {
       if @is_among(holder, slot, record, @size_at(record)) { @is_counted(holder, slot) }

@@ -22,8 +22,12 @@ const joined: Kind = 5
 const kinds = 8
 
 // The parts of an object are narrow, so `Objects` keeps what's beyond these limits.
-pub const hold_batch = 16
+pub const hold_batch = 15
 pub const max_detail: u16 = 0xffff
+
+// Nothing holds a message's part, so it's marked by more holds than any other object can have. That
+// way, a collection and `is_visible` need no other test for one.
+const part_mark: u8 = 31 * kinds
 
 pub type Object {
   pub position: u32 = 0,
@@ -37,6 +41,11 @@ pub fn Object.new() -> Object { Object {} }
 fn Object.kind(self) -> Kind { @state % kinds }
 
 pub fn Object.is_vacant(self) -> Bool { @kind() == vacant }
+
+pub fn Object.is_part(self) -> Bool { @state >= part_mark }
+
+// Says whether a Ref may lead to it.
+pub inline fn Object.is_visible(self) -> Bool { vacant < @state < part_mark }
 
 pub fn Object.is_record(self) -> Bool { @kind() == record }
 
@@ -104,6 +113,8 @@ inline fn Object.set(edit self, kind: Kind, position: u32, detail: u32) {
   @detail = u16(min(detail, max_detail))
   @state = @state - @kind() + kind
 }
+
+pub fn Object.mark_as_part(edit self) { @state = part_mark + @kind() }
 
 pub fn Object.vacate(edit self) { @state = vacant }
 

@@ -74,10 +74,7 @@ pub fn Objects.new() -> Objects {
 pub fn Objects.slot_count(self) -> Size { @objects.size }
 
 pub inline fn Objects.is_alive(self, ref: Ref) -> Bool {
-  ref.slot < @objects.size
-    and @ref_to(ref.slot) == ref
-    and not @objects[ref.slot].is_vacant()
-    and not @part_lists.is_part(ref.slot)
+  ref.slot < @objects.size and @ref_to(ref.slot) == ref and @objects[ref.slot].is_visible()
 }
 
 inline fn Objects.ref_to(self, slot: Slot) -> Ref {

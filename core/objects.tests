@@ -123,7 +123,7 @@ test "an object with many holds lives until the last has gone" {
   var objects = Objects.new()
   popular = objects.add_record([objects.add_numbered(1), objects.add_numbered(2)])
   if each(false, true) { objects.set_field(popular, 1, popular) }
-  holders = List.filled_by(each(30, 31, 32, 600), _ => objects.add_record([popular]))
+  holders = List.filled_by(each(28, 29, 30, 31, 32, 600), _ => objects.add_record([popular]))
   for holder in holders { objects.keep(holder) }
   for holder in holders {
     expect not objects.collect_numbers().has(1)

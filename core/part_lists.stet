@@ -2,16 +2,12 @@
 //
 // Each message has a list to itself, since an edit can change how many parts it has.
 
-import ./slots { Slot, SlotSet }
+import ./slots { Slot }
 
 // A position among the lists.
 pub type ListId = u32
 
-pub type PartLists {
-  lists: List<List<Slot>> = [],
-  unused: List<ListId> = [],
-  parts: SlotSet = SlotSet.new(),
-}
+pub type PartLists { lists: List<List<Slot>> = [], unused: List<ListId> = [] }
 
 pub fn PartLists.new() -> PartLists { PartLists {} }
 
@@ -19,8 +15,6 @@ pub fn PartLists.new() -> PartLists { PartLists {} }
 pub fn PartLists.count(self) -> Size { @lists.size - @unused.size }
 
 pub inline fn PartLists.get(self, id: ListId) -> [Slot] { @lists[id] }
-
-pub inline fn PartLists.is_part(self, slot: Slot) -> Bool { @parts.has(slot) }
 
 // Adds an empty list, with room for that many parts.
 pub fn PartLists.add(edit self, capacity: Size) -> ListId {
@@ -35,10 +29,9 @@ pub fn PartLists.add(edit self, capacity: Size) -> ListId {
 
 pub fn PartLists.insert(edit self, id: ListId, index: Size, slot: Slot) {
   @lists[id].insert(index, slot)
-  @parts.add(slot)
 }
 
-// Returns the parts that it took out. Call `forget` for each.
+// Returns the parts that it took out.
 pub fn PartLists.remove_range(edit self, id: ListId, first: Size, end: Size) -> List<Slot> {
   edit list = @lists[id]
   removed = copy list[first..end]
@@ -47,11 +40,8 @@ pub fn PartLists.remove_range(edit self, id: ListId, first: Size, end: Size) -> 
   removed
 }
 
-// Returns what the list held. Call `forget` for each.
+// Returns what the list held.
 pub fn PartLists.remove(edit self, id: ListId) -> List<Slot> {
   @unused.push(id)
   @lists[id].take()
 }
-
-// Call this for a part that's no longer in a list, as its slot is vacated.
-pub inline fn PartLists.forget(edit self, slot: Slot) { @parts.remove(slot) }

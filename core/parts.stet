@@ -10,10 +10,11 @@ pub inline fn Objects.message_slot(self, ref: Ref) -> Slot fails Problem {
   slot
 }
 
-// Returns none unless it's a live message.
-pub inline fn Objects.as_message(self, ref: Ref) -> Slot? {
-  is_message = @objects.get(ref.slot) is some(object) and object.is_message()
-  if is_message and @is_alive(ref) { ref.slot } else { none }
+// Returns the slot of a string or a message.
+pub inline fn Objects.text_slot(self, ref: Ref) -> Slot fails Problem {
+  slot = @slot_of(ref)
+  if not @is_leaf(slot) { fail :not_a_string }
+  slot
 }
 
 pub fn Objects.message_count(self) -> Size { @part_lists.count() }
@@ -47,6 +48,7 @@ pub fn Objects.add_part(
     panic("there's a slot for each new part")
   }
 
+  @objects[string.slot].mark_as_part()
   @part_lists.insert(@objects[message].position, index, string.slot)
   string.slot
 }
@@ -59,7 +61,6 @@ pub fn Objects.unlist_parts(edit self, message: Slot, first: Size, end: Size) ->
 // No Ref has led to the part, so its slot needs no new generation, and can be reused at once.
 pub fn Objects.remove_part(edit self, edit bodies: Bodies, slot: Slot) {
   bodies.remove(@place(slot))
-  @part_lists.forget(slot)
   edit object = @objects[slot]
   if object.detail == max_detail { @wide_details.swap_remove(slot) }
   object.vacate()
@@ -70,8 +71,5 @@ pub fn Objects.remove_part(edit self, edit bodies: Bodies, slot: Slot) {
 fn Objects.free_message(edit self, message: Slot, edit sweep: Sweep, edit bodies: Bodies) {
   id = @objects[message].position
   @vacate(message, edit sweep)
-  for slot in @part_lists.remove(id) {
-    @part_lists.forget(slot)
-    @free_string(slot, edit sweep, edit bodies)
-  }
+  for slot in @part_lists.remove(id) { @free_string(slot, edit sweep, edit bodies) }
 }

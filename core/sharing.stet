@@ -58,7 +58,7 @@ pub fn Sharing.new(options: Options) -> Sharing {
 
 pub inline fn Sharing.note_made(edit self, slot: Slot) { @ages.restart(slot) }
 
-pub fn Sharing.note_edited(edit self, slot: Slot) {
+pub inline fn Sharing.note_edited(edit self, slot: Slot) {
   @ages.restart(slot)
   @edited.add(slot)
   if @paused?.slot == slot { @abandon() }
