@@ -3,7 +3,7 @@
 
 pub module
 
-part messages
+part messages, messages_rules
 
 import ./core/ages { Ages }
 import ./core/bodies {
@@ -12,7 +12,9 @@ import ./core/bodies {
 import ./core/chunks { Chunks }
 import ./core/lookup
 import ./core/matcher
-import ./core/objects { Objects, held_is_alive, links_are_kept, path_survives, slot_in }
+import ./core/objects {
+  Objects, held_is_alive, links_are_kept, parts_are_apart, path_survives, slot_in,
+}
 import ./core/options
 import ./core/problem
 import ./core/report
@@ -58,13 +60,24 @@ pub type Collector { objects: Objects, bodies: Bodies, sharing: Sharing }
   // compared with.
   claim @sharing.keeps_young_out(@objects, @bodies)
 
+  // No part is empty.
+  claim every slot: Slot {
+    if @objects.is_part_at(slot) {
+      @objects.text_at(@bodies, slot) is some(text) and text.size > 0
+    }
+  }
+
   claim every pub method { @sharing.options == old @sharing.options }
 
   // Only these calls change what a Ref reads, and each says how. Sharing never does.
-  claim every pub method except [new_string, splice, append, set_text, collect] {
+  claim every pub method except [new_string, new_message, splice, append, set_text, collect] {
     every ref: Ref {
       @text_of(ref) == (old self).text_of(ref) and @age_of(ref) == (old self).age_of(ref)
     }
+  }
+
+  claim every pub method except [new_message, splice, append, set_text, collect] {
+    every ref: Ref { @has_same_parts(old self, ref) }
   }
 
   // Only the calls that have a budget look for duplicates.
@@ -102,7 +115,9 @@ pub type Collector { objects: Objects, bodies: Bodies, sharing: Sharing }
   claim every pub method except [collect, deduplicate] {
     every ref: Ref {
       if fails {
-        @text_of(ref) == (old self).text_of(ref) and @is_alive(ref) == (old self).is_alive(ref)
+        @text_of(ref) == (old self).text_of(ref)
+          and @has_same_parts(old self, ref)
+          and @is_alive(ref) == (old self).is_alive(ref)
       }
     }
   }
@@ -188,38 +203,61 @@ fn Collector.place_of(self, string: Ref) -> Place fails Problem {
 // A string stops sharing its body, and its age starts again. In a message, that only goes for
 // what's left of a part that `start` or `end` is strictly inside, and `text` becomes a new part.
 pub fn Collector.splice(edit self, string: Ref, start: Int, end: Int, text: Str) fails Problem {
-  claim if (old self).text_of(string) is some(was) and 0 <= start <= end <= was.size {
+  claim if (old self).whole_text_of(string) is some(was) and 0 <= start <= end <= was.size {
     if succeeds {
-      @text_of(string) == was[..start] + text.bytes + was[end..] and @age_of(string) == 0
+      @has_edited(old self, string, start, end, text)
     } else if fails :full {
-      not (old @bodies).has_room()
+      not (old self).has_room_to_edit(string)
     } else {
-      was.get(start) is some(0x80..=0xbf) or was.get(end) is some(0x80..=0xbf)
+      splits_character(was, start, end)
     }
   } else {
     fails
   }
 
-  // Editing one string never changes another.
+  // Editing one string or message never changes another.
   claim @keeps_others(old self, string)
 
   slot = @objects.text_slot(string)
-  if not @objects.is_string(slot) { return @splice_message(slot, start, end, text) }
-  @splice_string(slot, start, end, text)
+  if not @objects.is_string(slot) { return @splice_message(string, start, end, text) }
+  @splice_string(string, start, end, text)
 }
 
-inline fn Collector.splice_string(edit self, slot: Slot, start: Int, end: Int, text: Str)
+inline fn Collector.splice_string(edit self, string: Ref, start: Int, end: Int, text: Str)
     fails Problem {
+  spec was = (old self).bytes_at(slot_in(string))
+
+  proved require @text_of(string) is not none
+  claim if not 0 <= start <= end <= was.size {
+    fails
+  } else if succeeds {
+    @text_of(string) == was[..start] + text.bytes + was[end..] and @age_of(string) == 0
+  } else if fails :full {
+    not (old @bodies).has_room()
+  } else {
+    splits_character(was, start, end)
+  }
+
+  claim if fails { identical(self, old self) }
+  claim @objects.has_same_refs(old @objects) and @objects.has_same_fields(old @objects)
+  claim @keeps_others(old self, string) and @bytes_read() == (old self).bytes_read()
+
+  slot = slot_in(string)
   place = @objects.place(slot)
   check_range(@bodies.bytes(place), start, end)
   if not @bodies.has_room() { fail :full }
 
   site = @objects.site(slot, @bodies.chunks)
-  spec before = @bodies
+  spec before = self
   edited = @bodies.splice(place, start, end, text)
-  proof others_are_kept(before, @bodies, @objects.places(), slot, edited)
+  proof others_are_kept(before.bodies, @bodies, @objects.places(), slot, edited)
   @objects.set_place(slot, edited, site)
   @sharing.note_edited(slot)
+  proof sharing.can_still_resume(
+    before.sharing, @sharing, before.objects, @objects, before.bodies, @bodies, slot,
+  )
+  prove every other: Slot { other == slot or @is_untouched(before, other) }
+  proof parts_are_apart(before.objects)
 }
 
 inline fn check_range(utf8: [u8], start: Int, end: Int) fails Problem {
@@ -230,20 +268,26 @@ inline fn check_range(utf8: [u8], start: Int, end: Int) fails Problem {
 fn is_inside_character(utf8: [u8], at: Size) -> Bool { utf8.get(at) is some(0x80..=0xbf) }
 
 pub fn Collector.append(edit self, string: Ref, text: Str) fails Problem {
-  claim if succeeds and (old self).text_of(string) is some(was) {
-    @text_of(string) == was + text.bytes and @age_of(string) == 0
+  claim if succeeds and (old self).whole_text_of(string) is some(was) {
+    @whole_text_of(string) == was + text.bytes
+      and @has_edited(old self, string, was.size, was.size, text)
   }
 
   claim @keeps_others(old self, string)
 
   slot = @objects.text_slot(string)
-  if not @objects.is_string(slot) { return @append_to_message(slot, text) }
+  if not @objects.is_string(slot) { return @append_to_message(string, text) }
   size = @size_at(slot)
-  @splice_string(slot, size, size, text)
+  @splice_string(string, size, size, text)
 }
 
 pub fn Collector.set_text(edit self, string: Ref, text: Str) fails Problem {
-  claim if succeeds { @text_of(string) == text.bytes and @age_of(string) == 0 }
+  claim if succeeds {
+    @whole_text_of(string) == text.bytes
+      and (old self).whole_text_of(string) is some(was)
+      and @has_edited(old self, string, 0, was.size, text)
+  }
+
   claim @keeps_others(old self, string)
 
   @splice(string, 0, @size(string), text)
@@ -336,10 +380,12 @@ pub fn Collector.collect(edit self) -> ignorable Size {
     path_survives(old @objects, @objects, path)
   }
 
-  // Whatever it frees, shares or moves, each string that survives reads as it did.
+  // Whatever it frees, shares or moves, each string or message that survives reads as it did.
   claim every ref: Ref {
     if @is_alive(ref) {
-      (old self).is_alive(ref) and @text_of(ref) == (old self).text_of(ref)
+      (old self).is_alive(ref)
+        and @text_of(ref) == (old self).text_of(ref)
+        and @has_same_parts(old self, ref)
     } else {
       @is_collected(ref) or not (old self).is_alive(ref)
     }
@@ -351,12 +397,13 @@ pub fn Collector.collect(edit self) -> ignorable Size {
   claim never uses Chunks.bytes except [Bodies.bytes]
   claim never uses Chunks.text except [Bodies.seal, Bodies.move]
 
-  spec before = @objects
+  spec (start, before) = (self, @objects)
   changes = @objects.collect(edit @bodies)
   @sharing.age_survivors(changes, @objects, edit @bodies)
   work = @deduplicate(@sharing.options.budget)
   if @bodies.is_worth_compacting(@objects.slot_count()) { @objects.compact_strings(edit @bodies) }
   proof links_are_kept(before, @objects)
+  proof survivors_keep_their_parts(start, self)
   work
 }
 
@@ -366,6 +413,9 @@ pub fn Collector.collect(edit self) -> ignorable Size {
 pub fn Collector.deduplicate(edit self, budget: Size) -> ignorable Size {
   claim @bytes_read() - (old self).bytes_read() <= result <= budget
   claim @objects.has_same_refs(old @objects) and @objects.has_same_fields(old @objects)
+  claim every slot: Slot {
+    @objects.text_at(@bodies, slot) == (old @objects).text_at(old @bodies, slot)
+  }
 
   var left = budget
   @sharing.examine(edit @objects, edit @bodies, edit left)
@@ -402,12 +452,43 @@ pub spec fn Collector.is_unused(self, ref: Ref) -> Bool {
   not @is_alive(ref) and not @is_collected(ref)
 }
 
-// Says whether all the strings but one read as they did, and are as old as they were.
+// Says whether a string or a message reads as it did with `text` in place of a range. A string's
+// age has started again, and a message's parts outside the range are as they were.
+pub spec fn Collector.has_edited(
+  self,
+  before: Collector,
+  ref: Ref,
+  start: Int,
+  end: Int,
+  text: Str,
+) -> Bool {
+  was = before.whole_text_of(ref) else return false
+  0 <= start <= end <= was.size
+    and @whole_text_of(ref) == was[..start] + text.bytes + was[end..]
+    and @is_message(ref) == before.is_message(ref)
+    and if before.is_message(ref) {
+      @keeps_parts_outside(before, slot_in(ref), start, end)
+    } else {
+      @age_of(ref) == 0
+    }
+}
+
+pub spec fn Collector.has_room_to_edit(self, ref: Ref) -> Bool {
+  if @is_message(ref) { @has_room_for_parts(max_new_parts) } else { @bodies.has_room() }
+}
+
+pub spec fn splits_character(utf8: [u8], start: Int, end: Int) -> Bool {
+  utf8.get(start) is some(0x80..=0xbf) or utf8.get(end) is some(0x80..=0xbf)
+}
+
+// Says whether all the strings and messages but one read as they did, and are as old as they were.
 pub spec fn Collector.keeps_others(self, before: Collector, string: Ref) -> Bool {
   every other: Ref {
     if other != string {
       @text_of(other) == before.text_of(other)
         and (@text_of(other) is none or @age_of(other) == before.age_of(other))
+        and @has_same_parts(before, other)
+        and every slot in before.parts_of(other) { @is_untouched(before, slot) }
     }
   }
 }

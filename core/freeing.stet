@@ -18,6 +18,7 @@ spec fn Sweep.is_true(self, objects: Objects, bodies: Bodies) -> Bool {
   objects.has_only_freed(@start.objects)
     and objects.is_laid_out()
     and (every record in @unheld_records { not objects.is_held_at(record) })
+    and (every message in @unheld_messages { not objects.is_held_at(message) })
     and bodies.seals_nothing(@start.bodies)
     and (every slot: Slot { not objects.is_new(slot) })
     and if @start.bodies.serves(@start.objects.places()) {
@@ -55,6 +56,7 @@ pub fn Objects.collect(edit self, edit bodies: Bodies) -> ignorable Changes {
 
   claim every slot: Slot { slots.any_has(result.made, slot) == (old self).is_new(slot) }
   claim every slot: Slot { not @is_new(slot) }
+  claim @survivors_have_same_parts(old self)
   claim slots.is_ascending(result.freed)
 
   spec start = Snapshot { objects: self, bodies }
@@ -86,10 +88,7 @@ pub fn Objects.collect(edit self, edit bodies: Bodies) -> ignorable Changes {
   }
 
   if not sweep.doubtful_records.is_empty() { @free_cycles(edit sweep, edit bodies) }
-  for message in sweep.unheld_messages.take() {
-    if @objects[message].is_message() { @free_message(message, edit sweep, edit bodies) }
-  }
-
+  @free_messages(edit sweep, edit bodies)
   spec swept = bodies
   bodies.finish_removals()
   proof if was_served { all_are_kept(swept, bodies, @places()) }
@@ -146,6 +145,13 @@ inline fn Objects.consider(edit self, slot: Slot, edit sweep: Sweep, edit bodies
 }
 
 inline fn Objects.free_string(edit self, slot: Slot, edit sweep: Sweep, edit bodies: Bodies) {
+  proved require sweep.is_true(self, bodies) and not @is_held_at(slot) and not @part_lists.has(slot)
+  claim sweep.is_true(self, bodies) and identical(sweep.start, old sweep.start)
+  claim @has_same_spans(old self) and @has_only_freed(old self)
+  claim every other: Slot {
+    other == slot or @is_filled(other) == (old self).is_filled(other)
+  }
+
   spec (places, before) = (@places(), bodies)
   bodies.remove_soon(@place(slot))
   proof if before.serves(places) { others_are_kept(before, bodies, places, slot, none) }
@@ -187,7 +193,7 @@ inline fn Objects.free_record(edit self, record: Slot, edit sweep: Sweep, edit b
 }
 
 inline fn Objects.vacate(edit self, slot: Slot, edit sweep: Sweep) {
-  proved require not @is_held_at(slot)
+  proved require not @is_held_at(slot) and not @part_lists.has(slot)
   claim slot < old @objects.size and @places() == (old self).places().with_item_at(slot, none)
   claim @has_only_freed(old self) and identical(@supply, old @supply)
   claim every other: Slot {
@@ -243,7 +249,7 @@ fn Objects.free_cycles(edit self, edit sweep: Sweep, edit bodies: Bodies) {
     @free_record(record, edit sweep, edit bodies)
     prove every slot: Slot {
       if @is_held_at(slot) {
-        @is_filled(slot) and @string_at(slot) == cleared.string_at(slot)
+        @is_filled(slot) and @is_leaf_at(slot) == cleared.is_leaf_at(slot)
       }
     }
   }
@@ -336,7 +342,7 @@ inline fn Objects.restore_inner_holds(edit self, record: Slot, edit reached: Lis
   proved require @is_laid_out() and every slot: Slot {
     every holder: Holder {
       if @is_inner(holder, slot, record, @size_at(record)) {
-        @is_filled(slot) and not @is_counted(holder, slot)
+        @is_visible_at(slot) and not @is_counted(holder, slot)
       }
     }
   }

@@ -12,9 +12,12 @@ spec fn holders_of(holders: Holders, slot: Slot) -> SpecSet<Holder> {
   holders.get(slot) else SpecSet<Holder>()
 }
 
-// An object's count, with its batches, is the number of its holders. A vacant slot has none.
+// An object's count, with its batches, is the number of its holders. A part or a vacant slot has
+// none.
 spec fn is_count_right(object: Object?, batches: Size?, holders: SpecSet<Holder>) -> Bool {
-  if object is some(filled) and not filled.is_vacant() {
+  if object is some(marked) and marked.is_part() {
+    marked.is_string() and holders.size() == 0 and batches is none
+  } else if object is some(filled) and not filled.is_vacant() {
     filled.holds() + (batches else 0) * hold_batch == holders.size()
       and (batches is none or (batches != 0 and filled.holds() >= hold_batch))
   } else {
@@ -48,8 +51,7 @@ pub spec fn Objects.counts_its_holders(self) -> Bool {
 spec fn Objects.counts_its_holders_but(self, on_trial: SlotSet) -> Bool {
   every slot: Slot {
     every holder: Holder {
-      is_discounted =
-        holder is :field(record, _) and on_trial.has(record) and @string_at(slot) is none
+      is_discounted = holder is :field(record, _) and on_trial.has(record) and not @is_leaf_at(slot)
       @is_counted(holder, slot) == (@really_holds(holder, slot) and not is_discounted)
     }
   }
@@ -78,14 +80,13 @@ spec fn Objects.has_dropped(self, before: Objects, record: Slot, count: Int) -> 
 spec fn Objects.has_cleared_inner(self, before: Objects, record: Slot, count: Int) -> Bool {
   every index: Int {
     was = before.field_at(record, index)
-    @field_at(record, index)
-      == if index < count and @string_at(was) is none { no_slot } else { was }
+    @field_at(record, index) == if index < count and not @is_leaf_at(was) { no_slot } else { was }
   }
 }
 
-// This is `is_among`, for a slot that isn't a string's.
+// This is `is_among`, for a slot that isn't a leaf's.
 spec fn Objects.is_inner(self, holder: Holder, slot: Slot, record: Slot, count: Int) -> Bool {
-  @is_among(holder, slot, record, count) and @string_at(slot) is none
+  @is_among(holder, slot, record, count) and not @is_leaf_at(slot)
 }
 
 // The holds that a record's first fields had on other records have gone, and no others.
@@ -126,7 +127,7 @@ pub proof fn held_is_alive(objects: Objects) {
   claim every record: Slot {
     every index: Int {
       objects.field_at(record, index) == no_slot
-        or objects.is_filled(objects.field_at(record, index))
+        or objects.is_visible_at(objects.field_at(record, index))
     }
   }
 
@@ -248,6 +249,15 @@ pub spec fn Objects.survivors_have_same_fields(self, before: Objects) -> Bool {
 
 pub spec fn Objects.is_filled(self, slot: Slot) -> Bool {
   slot < @objects.size and not @objects[slot].is_vacant()
+}
+
+// Says whether a slot has an object that a Ref leads to.
+spec fn Objects.is_visible_at(self, slot: Slot) -> Bool {
+  @is_filled(slot) and not @is_part_at(slot)
+}
+
+spec fn Objects.is_leaf_at(self, slot: Slot) -> Bool {
+  @string_at(slot) is not none or @list_at(slot) is not none
 }
 
 pub spec fn Objects.has_same_fields_but(self, changed: Slot, before: Objects) -> Bool {

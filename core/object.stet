@@ -82,6 +82,7 @@ pub spec fn Object.is_like(self, other: Object) -> Bool {
     and @detail == other.detail
     and @low_generation == other.low_generation
     and @string_place() == other.string_place()
+    and @is_part() == other.is_part()
 }
 
 pub inline fn Object.piece(self) -> Piece? {
@@ -125,7 +126,9 @@ pub fn Object.holds(self) -> Size { @state / kinds }
 
 // Returns true if it had no room, and has given up `hold_batch` holds for the caller to count.
 pub inline fn Object.add_hold(edit self) -> ignorable Bool {
-  claim @is_like(old self) and @holds() + Int(result) * hold_batch == (old self).holds() + 1
+  claim if not (old self).is_part() {
+    @is_like(old self) and @holds() + Int(result) * hold_batch == (old self).holds() + 1
+  }
 
   if @holds() < 2 * hold_batch - 1 {
     @state += kinds

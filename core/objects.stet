@@ -5,10 +5,10 @@
 
 part freeing, holding, objects_rules, parts
 
-import ./bodies { Bodies, Place, all_are_kept, others_are_kept }
+import ./bodies { Bodies, Place, all_are_kept, others_are_kept, vacant_slot_is_served }
 import ./chunks { Chunks, Piece }
 import ./object { Object, hold_batch, max_detail }
-import ./part_lists { PartLists }
+import ./part_lists { ListId, PartLists }
 import ./problem { Problem }
 import ./sites { SiteId }
 import ./slots { Group, Slot, SlotLog, SlotSet, Supply, no_slot }
@@ -63,6 +63,8 @@ pub type Objects {
   claim every slot: Slot {
     is_count_right(@objects.get(slot), @extra_holds.get(slot), holders_of(@holders, slot))
   }
+
+  claim every slot: Slot { is_listed_right(@objects.get(slot), slot, @part_lists) }
 
 pub fn Objects.new() -> Objects {
   claim result.places() == [] and result.slot_count() == 0 and result.is_laid_out()
@@ -236,6 +238,7 @@ pub fn Objects.add_record(edit self, fields: [Ref]) -> Ref fails Problem {
 
   claim if succeeds {
     @has_added(old self, result)
+      and @is_record_at(result.slot)
       and @has_same_fields_but(result.slot, old self)
       and every index: Int {
         @field_at(result.slot, index) == (fields.get(index)?.slot else no_slot)
@@ -368,7 +371,7 @@ pub fn Objects.release(edit self, ref: Ref) fails Problem {
 }
 
 inline fn Objects.hold(edit self, slot: Slot, _holder: Holder) {
-  proved require @is_filled(slot) and not @is_counted(_holder, slot)
+  proved require @is_visible_at(slot) and not @is_counted(_holder, slot)
   claim every other: Slot {
     every holder: Holder {
       @is_counted(holder, other)

@@ -20,6 +20,8 @@ pub inline fn Objects.text_slot(self, ref: Ref) -> Slot fails Problem {
 pub fn Objects.message_count(self) -> Size { @part_lists.count() }
 
 pub inline fn Objects.parts(self, message: Slot) -> [Slot] {
+  claim if @list_at(message) is not none { result == @parts_at(message) }
+
   @part_lists.get(@objects[message].position)
 }
 
@@ -29,8 +31,16 @@ pub fn Objects.has_room_for(self, count: Size) -> Bool { @supply.has_room_for(co
 
 // The message has no parts yet, and room for `capacity` of them.
 pub fn Objects.add_message(edit self, site: SiteId, capacity: Size) -> Ref fails Problem {
+  claim @has_same_strings(old self) and @has_same_spans(old self)
+  claim if succeeds { @has_added(old self, result) } else { @has_same_refs(old self) }
+  claim if succeeds {
+    @list_at(result.slot) is not none and @parts_at(result.slot).size == 0
+  }
+
+  claim every slot: Slot { @parts_at(slot) == (old self).parts_at(slot) }
+
   ref = @occupy()
-  @objects[ref.slot].set_message(@part_lists.add(capacity), site)
+  @objects[ref.slot].set_message(@part_lists.add(ref.slot, capacity), site)
   if site >= max_detail { @wide_details[ref.slot] = site }
   ref
 }
@@ -44,8 +54,32 @@ pub fn Objects.add_part(
   site: SiteId,
   text: Str,
 ) -> Slot {
+  spec was = (old self).parts_at(message)
+
+  proved require @list_at(message) is not none and bodies.serves(@places())
+  claim not (old self).is_filled(result) and @is_part_at(result) and @is_new(result)
+  claim index <= was.size and @parts_at(message) == was[..index] + [result] + was[index..]
+  claim @keeps_refs(old self) and @has_same_lists_but(message, old self)
+  claim bodies.serves(@places()) and bodies.seals_nothing(old bodies)
+  claim @text_at(bodies, result) == text.bytes and not @is_sealed_at(bodies, result)
+  claim every slot: Slot {
+    slot == result or @keeps_string(bodies, old self, old bodies, slot)
+  }
+
+  spec (places, before) = (@places(), bodies)
   string = @add_string(site, () => bodies.add(site, text)) catch _ {
     panic("there's a slot for each new part")
+  }
+
+  proof {
+    vacant_slot_is_served(before, places)
+    others_are_kept(
+      before,
+      bodies,
+      if string.slot < places.size { places } else { places + [none] },
+      string.slot,
+      @string_at(string.slot),
+    )
   }
 
   @objects[string.slot].mark_as_part()
@@ -55,12 +89,31 @@ pub fn Objects.add_part(
 
 // Takes some parts out of a message, and returns them. Call `remove_part` for each.
 pub fn Objects.unlist_parts(edit self, message: Slot, first: Size, end: Size) -> List<Slot> {
+  spec was = (old self).parts_at(message)
+
+  proved require @list_at(message) is not none
+  claim first <= end <= was.size and result == was[first..end]
+  claim @parts_at(message) == was[..first] + was[end..] and @has_same_lists_but(message, old self)
+  claim every slot in result { @is_part_at(slot) and not @is_listed(slot) }
+  claim every i in 0..result.size {
+    every j in 0..i { result[i] != result[j] }
+  }
+
   @part_lists.remove_range(@objects[message].position, first, end)
 }
 
 // No Ref has led to the part, so its slot needs no new generation, and can be reused at once.
 pub fn Objects.remove_part(edit self, edit bodies: Bodies, slot: Slot) {
+  proved require bodies.serves(@places()) and @is_part_at(slot) and not @is_listed(slot)
+  claim not @is_filled(slot) and @keeps_refs(old self)
+  claim bodies.serves(@places()) and bodies.seals_nothing(old bodies)
+  claim every other: Slot {
+    other == slot or @keeps_string(bodies, old self, old bodies, other)
+  }
+
+  spec (places, before) = (@places(), bodies)
   bodies.remove(@place(slot))
+  proof others_are_kept(before, bodies, places, slot, none)
   edit object = @objects[slot]
   if object.detail == max_detail { @wide_details.swap_remove(slot) }
   object.vacate()
@@ -68,8 +121,43 @@ pub fn Objects.remove_part(edit self, edit bodies: Bodies, slot: Slot) {
   @supply.give_back_now(slot)
 }
 
+// They go in the order that records would, so their parts' bodies are reused as strings' would be.
+fn Objects.free_messages(edit self, edit sweep: Sweep, edit bodies: Bodies) {
+  proved require sweep.is_true(self, bodies)
+  claim sweep.is_true(self, bodies) and identical(sweep.start, old sweep.start)
+  claim @has_same_spans(old self) and @has_only_freed(old self)
+  claim @survivors_have_same_parts(old self)
+
+  spec (before, start) = (self, sweep.start)
+  messages = sweep.unheld_messages.take()
+  for message in messages {
+    invariant every listed in messages { not @is_held_at(listed) }
+    invariant sweep.is_true(self, bodies) and identical(sweep.start, start)
+    invariant @has_same_spans(before) and @has_only_freed(before)
+    invariant @survivors_have_same_parts(before)
+
+    if @objects[message].is_message() { @free_message(message, edit sweep, edit bodies) }
+  }
+}
+
 fn Objects.free_message(edit self, message: Slot, edit sweep: Sweep, edit bodies: Bodies) {
+  proved require sweep.is_true(self, bodies), not @is_held_at(message)
+  proved require @list_at(message) is not none
+  claim sweep.is_true(self, bodies) and identical(sweep.start, old sweep.start)
+  claim @has_same_spans(old self) and @has_only_freed(old self)
+  claim @survivors_have_same_parts(old self)
+
+  spec (before, start) = (self, sweep.start)
   id = @objects[message].position
   @vacate(message, edit sweep)
-  for slot in @part_lists.remove(id) { @free_string(slot, edit sweep, edit bodies) }
+  parts = @part_lists.remove(id)
+  for slot in parts {
+    invariant sweep.is_true(self, bodies) and identical(sweep.start, start)
+    invariant @has_same_spans(before) and @has_only_freed(before) and not @is_filled(message)
+    invariant every index in 0..parts.size {
+      not @is_held_at(parts[index]) and not @part_lists.has(parts[index])
+    }
+
+    @free_string(slot, edit sweep, edit bodies)
+  }
 }

@@ -67,6 +67,15 @@ pub inline fn Sharing.note_edited(edit self, slot: Slot) {
 // Call this when an edit removes a part. Its slot may be reused before the next collection, so it
 // has to leave its queue now. It leaves its cohort then, as an edited string does.
 pub fn Sharing.note_removed(edit self, slot: Slot) {
+  claim every other: Slot {
+    @queued.has(other) == ((old @queued).has(other) and other != slot)
+      and @edited.has(other) == ((old @edited).has(other) or other == slot)
+      and @ages.age_of(other) == if other == slot { 0 } else { (old @ages).age_of(other) }
+  }
+
+  claim @matcher.bytes_read() == (old @matcher).bytes_read()
+  claim @has_dropped_search(old self, slot)
+
   @note_edited(slot)
   @leave_queues(Group.of(slot))
 }

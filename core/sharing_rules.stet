@@ -43,7 +43,7 @@ spec fn Sharing.keeps_young_out_after(
     (not @queued.has(slot)
         or ((place is not none or is_gone) and (is_edited or @ages.is_old(slot))))
       and (not is_edited or not @ages.is_old(slot))
-      and (not is_edited or is_gone or place is some(:own(_) | :joined(_)))
+      and (not is_edited or not @queued.has(slot) or is_gone or place is some(:own(_) | :joined(_)))
       and (not @is_misfiled(slot) or is_edited or objects.is_new(slot) or slots.any_has(made, slot))
       and (@paused?.slot != slot or @ages.is_old(slot))
       and (not objects.is_sealed_at(bodies, slot) or @ages.is_old(slot))
@@ -91,5 +91,33 @@ spec fn seals_only(
   every other: Slot {
     other == slot
       or objects.is_sealed_at(bodies, other) == objects_before.is_sealed_at(bodies_before, other)
+  }
+}
+
+// Changing one string only ends a paused search if it was for that string.
+pub proof fn can_still_resume(
+  before: Sharing,
+  after: Sharing,
+  objects_before: Objects,
+  objects: Objects,
+  bodies_before: Bodies,
+  bodies: Bodies,
+  slot: Slot,
+) {
+  require before.can_resume(objects_before, bodies_before), bodies.seals_nothing(bodies_before)
+  require every other: Slot {
+    other == slot or objects.text_at(bodies, other) == objects_before.text_at(bodies_before, other)
+  }
+
+  require after.has_dropped_search(before, slot)
+  claim after.can_resume(objects, bodies)
+}
+
+// Any paused search for that slot's string has been given up, and any other is as it was.
+spec fn Sharing.has_dropped_search(self, before: Sharing, slot: Slot) -> Bool {
+  if before.paused?.slot == slot {
+    @paused is none and @matcher.is_idle()
+  } else {
+    @paused == before.paused and identical(@matcher, before.matcher)
   }
 }

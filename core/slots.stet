@@ -283,6 +283,8 @@ pub fn Supply.give_back(edit self, group: Group) {
 
 // This may be called at any time. The slot is the next to be handed out.
 pub fn Supply.give_back_now(edit self, slot: Slot) {
+  claim every other: Slot { @is_new(other) == (old self).is_new(other) }
+
   @finish_group()
   @give_back(Group.of(slot))
 }

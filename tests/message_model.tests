@@ -183,7 +183,7 @@ test "messages agree with the model over long runs" {
 }
 
 // This covers short budgets, small tables and sampling, which the model leaves out.
-test "parts get the same work and the same report as strings in records" (seed: u64) {
+fn compare_with_records(seed: u64) {
   var rng = random.new(seed)
   options = Options {
     min_age: u16(1 + rng.below(3)),
@@ -217,3 +217,10 @@ test "parts get the same work and the same report as strings in records" (seed: 
     expect messages.report() == Report { ..records.report(), records: 0, messages: kept.size }
   }
 }
+
+test "parts get the same work and the same report as strings in records" (seed: u64) {
+  compare_with_records(seed)
+}
+
+// In this run, the order that bodies are freed in decides when a string is repacked.
+test "parts leave the same gaps as strings in records" { compare_with_records(113) }
