@@ -4,7 +4,7 @@
 
 import unix { Process }
 
-import dedup { Collector, Options, Ref }
+import dedup { Collector, Options, Part, Ref }
 
 const text_bytes = 20_000_000
 const collectors = 8
@@ -12,8 +12,8 @@ const collectors = 8
 // Keeping the memory would take `collectors` times the text.
 const allowed_peak = 4 * text_bytes
 
-// Where the strings' bytes are.
-type Home = chunks | edited_bodies | large_bodies
+// Where the strings' bytes are. Those in parts are each a message's only part.
+type Home = chunks | edited_bodies | large_bodies | small_parts | large_parts
 
 // How the strings come to leave them. When most are collected, a compaction moves the rest.
 type Fate =
@@ -29,9 +29,15 @@ data Load { home: Home, fate: Fate }
 fn Load.fill_and_empty(self) -> Collector {
   var heap = Collector.new(Options { min_age: 1, budget: 0, table_capacity: 1024, sample_every: 1 })
   site = heap.site("attachment")
-  size = if @home is :large_bodies { 100_000 } else { 4000 }
+  size = if @home is :large_bodies | :large_parts { 100_000 } else { 4000 }
   strings = List.filled_by(text_bytes / size, n => {
-    string = heap.new_string(site, (if @fate is :shared { 0 } else { n }).zero_pad(size))
+    text = (if @fate is :shared { 0 } else { n }).zero_pad(size)
+    string = if @home is :small_parts | :large_parts {
+      heap.new_message(site, [Part { site, text }])
+    } else {
+      heap.new_string(site, text)
+    }
+
     if @home is :edited_bodies { heap.append(string, "!") }
     heap.keep(string)
     string
