@@ -1,8 +1,8 @@
 # dedup
 
-A garbage collector for strings and the records that hold them. It notices equal strings among the
-long-lived ones and points them at one body, spending a fixed budget where duplicates have been
-turning up. In the demo's 300,000 emails in Thai and English, 171 MB of text becomes 36 MB.
+A garbage collector for strings, messages and the records that hold them. It notices equal strings
+among the long-lived ones and points them at one body, spending a fixed budget where duplicates have
+been turning up. In the demo's 300,000 emails in Thai and English, 171 MB of text becomes 36 MB.
 
 Add it to a program with `stet add PATH/TO/dedup agency/dedup`, and then:
 
@@ -30,18 +30,71 @@ fn main() {
 
 To see the demo, run `stet build demo/main.stet -o tmp/demo && tmp/demo`.
 
+## Messages
+
+Emails that each have a name before the same footer are all different, so as strings they share
+nothing. A message is one text made of parts, and each part is shared as a string at its site would be.
+
+```stet
+import agency/dedup { Collector, Options, Part }
+
+fn main() {
+  var heap = Collector.new(Options { min_age: 1 })
+  (edits, greetings, footers) = (heap.site("edits"), heap.site("greeting"), heap.site("footer"))
+
+  emails = ["Ann", "Bo"].map(name => heap.new_message(edits, [
+    Part { site: greetings, text: "Dear {name}, " },
+    Part { site: footers, text: "ขอบคุณค่ะ" },
+  ]))
+
+  for email in emails { heap.keep(email) }
+  heap.collect()
+
+  heap.splice(emails[0], 5, 8, "มาลี")  // Positions count the bytes of the whole text.
+  heap.append(emails[0], " P.S.")
+  Console.print("{heap.report().bytes_saved}")  // 27, since the footers are still shared.
+
+  var outgoing = ""
+  for email in emails {
+    outgoing.clear()
+    heap.read(email, edit outgoing)
+    Console.print(outgoing)  // Send it here. The first is "Dear มาลี, ขอบคุณค่ะ P.S.".
+    heap.release(email)
+  }
+}
+```
+
+An edit removes the parts that its range covers, and cuts one that it starts or ends strictly inside.
+What's left on each side of a cut is a new part at the same site, and the new text is a new part at
+the message's own site. All the other parts keep their age, their place in the queue and their sharing.
+
+**A part costs 12 bytes** and its text, which is stored as a new string's is. So it's only worth making
+a part of a text that's longer than that. A message costs 32 bytes more, and an allocation for its list
+of parts, where 4 of each part's 12 bytes are. That list has room for at least four, and edits can
+leave it with spare room.
+
+Parts are never merged, so each `append` adds one, and `set_text` replaces them all with one. `size`,
+a read and an edit take time for each of the message's parts, though `append` doesn't. A cut copies
+what's left of the part, and the gap that it leaves in a chunk may stay until a collection.
+
+In test/many_messages.stet, 100,000 emails with 123 MB of text are made, edited and read back in
+0.1 s, with a peak of 32 MB.
+
 ## Calls
 
 | Call | What it does |
 |-|-|
 | `site(name)`, `new_string(site, text)` | Makes a string, and returns a `Ref` of 8 bytes, which is its identity. |
-| `text(s)`, `bytes(s)`, `shares_body(a, b)` | Reads in constant time, without copying. |
-| `append`, `set_text`, `splice(s, start, end, text)` | Edits one string. Positions count bytes, and can't be inside a character. |
+| `text(s)`, `bytes(s)`, `shares_body(a, b)` | Reads a string in constant time, without copying. |
+| `new_message(site, parts)` | Makes a message. Empty parts are dropped. |
+| `part_count(m)`, `part_text(m, index)` | Reads a message's parts in constant time, without copying. |
+| `size(x)`, `read(x, edit buffer)`, `read_range(x, start, end, edit buffer)` | Gives a string's or a message's size in bytes, or adds its text to the end of a `Text`. |
+| `append`, `set_text`, `splice(x, start, end, text)` | Edits one string or message. Positions count bytes, and can't be inside a character. |
 | `new_record(refs)`, `new_empty_record(n)`, `field`, `set_field`, `field_count` | Holds other objects. Cycles are fine. |
 | `keep(ref)`, `release(ref)`, `is_alive(ref)` | Adds and removes a root. Keeps are counted. |
 | `collect()` | Frees what can't be reached, and deduplicates within the budget. It only runs when you call it. |
 | `deduplicate(budget)` | Does more of the queued work, as when the program is idle. |
-| `report()` | Gives each site's bytes saved, work and standing, as fields or as a table. |
+| `report()` | Gives each site's bytes saved, work and standing, as fields or as a table. Each part counts as a string. |
 
 A call that's refused fails with a `Problem`, such as `:collected`, and changes nothing. Using a `Ref`
 or a `Site` with a collector that didn't make it is your mistake, and may read or edit the wrong
@@ -77,14 +130,14 @@ Duplicates can be missed:
 
 ## Speed and memory
 
-bench/mailings.stet builds 500,000 messages of five strings (560 MB of text), with a collection after
+bench/mailings.stet builds 500,000 records of five strings (560 MB of text), with a collection after
 each 5,000 and one string in 50 edited. It then makes a report, and reads and releases them all.
 Ten such mailings on one collector take about **4.7 s and 155 MB**, the caller's own work included.
 To run it: `stet build bench/mailings.stet -o tmp/mailings && tmp/mailings 10 500000`.
 
 | For one mailing | Time |
 |-|-:|
-| Formatting and making the messages, and editing | 170 ms |
+| Formatting and making the emails, and editing | 170 ms |
 | 100 collections that deduplicate them | 175 ms |
 | The report | 18 ms |
 | Reading them back into a buffer, and releasing them | 80 ms |
@@ -127,10 +180,16 @@ huge cyclic structure whose root keeps moving, and a flood of records that die y
 ## What's proved, and what's tested
 
 **Proved** of the Collector's own calls, in any order, for those that return. Most of the claims are in
-dedup.stet.
+dedup.stet and messages.stet. What's said of a string's bytes, age and sharing goes for a part's too.
 - **A string reads back exactly as it was last written.** Making or editing one gives it just the
   bytes that were asked for, and never changes another. Nor does sharing, freeing other strings,
   putting one back in a chunk or a whole compaction. A refused call changes no text.
+- **A message reads back exactly as it was made and edited,** whole, by range or part by part, and
+  its size is right. Making or editing one never changes another message or string, and nor does a
+  collection. No part is empty, or is in two messages, and no `Ref` leads to one. A refused read leaves
+  the buffer as it was.
+- **An edit leaves each part that it doesn't cut or cover** in the message, as old as it was, with its
+  bytes in the same memory, and waiting if it was. That it keeps its place in the queue is only tested.
 - **Strings share a body only when their bytes are identical,** whatever their hashes, and even if
   the comparison was paused while strings were edited, freed or moved. Otherwise no two strings'
   bytes overlap.
@@ -157,10 +216,13 @@ uses none of the store's other ways to read bytes, but a new one would have to b
 - The work that's counted never passes the budget, and a guess is paid for before it's read.
 - A string that comes from a site's queue is among those that have come of age and are waiting.
 - A slot or a body's id is free when it's reused, and a record is only freed once.
+- There's a slot for each new message and part, once the call has found that there's room.
 - A string that goes back to a chunk is the one that had the body.
 
-**Only tested,** with examples, against a plain model and on 500,000 messages:
+**Only tested,** with examples, against a plain model and on 500,000 emails:
 - Everything that's unreachable is freed, and a root lasts until it's released as often as it was kept.
+- A message's parts go when it does, and when an edit covers them. Each new part has just the text and
+  the site that it should, and gets the work and the report that a string there would.
 - Duplicates are found, sites are learned and sampled, and a short budget is divided as above, among
   the sites and within each.
 - Strings with no twin cost no more than the extra above, and memory that no string uses is given
@@ -169,8 +231,9 @@ uses none of the store's other ways to read bytes, but a new one would have to b
   doesn't slow unrelated records.
 - The report is right. The model checks each site's strings, bytes and bytes saved. Where the spec
   leaves it open which string gave up its body, it accepts either.
-- No call panics, and no valid call is refused. It's proved that `keep`, `text` and `bytes` never
-  refuse one, and that `splice` only does when the collector is full.
+- No call panics, and no valid call is refused. It's proved that `keep`, `text`, `bytes` and the calls
+  that size or read a message never refuse one, and that `splice` only does when the collector is
+  full. Which `Problem` a refusal gives is tested.
 
 tests/plain has a simple tracing collector that hashes every string it examines, and the tests expect
 the same answers from both, apart from `arena_bytes`.
