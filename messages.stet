@@ -63,7 +63,6 @@ fn Collector.insert_parts(edit self, message: Slot, index: Size, parts: [Part]) 
     invariant next == index + count_given(parts[..done])
     invariant @has_inserted(start, message, index, parts[..done])
 
-    prove parts[..done + 1][..done] == parts[..done]
     if each.text.is_empty() { continue }
     spec before = self
     @insert_part(message, next, each)
@@ -108,7 +107,6 @@ pub fn Collector.size(self, object: Ref) -> Size fails Problem {
   for done, each in parts {
     invariant size == @text_in(parts[..done]).size
 
-    proof part_is_in_text(self, parts, done)
     size += @size_at(each)
   }
 
@@ -129,7 +127,6 @@ pub fn Collector.read(self, object: Ref, edit buffer: Text) fails Problem {
   for done, each in parts {
     invariant buffer.bytes == (old buffer).bytes + @text_in(parts[..done])
 
-    proof part_is_in_text(self, parts, done)
     buffer.add(@text_at(each))
   }
 }
@@ -310,7 +307,6 @@ fn Collector.find_range(self, message: Slot, start: Int, end: Int) -> (Position,
   proof {
     text_is_divided(self, parts, from, start)
     text_is_divided(self, parts, to, end)
-    parts_are_divided(self, parts, from, start)
     parts_are_divided(self, parts, to, end)
   }
 
@@ -330,7 +326,6 @@ fn Collector.find_position(self, parts: [Slot], at: Int) -> Position fails Probl
   for index, slot in parts {
     invariant offset >= 0 and offset + @text_in(parts[..index]).size == at
 
-    proof part_is_in_text(self, parts, index)
     size = @size_at(slot)
     if offset < size { return Position { index, offset } }
     offset -= size

@@ -233,10 +233,7 @@ proof fn same_text_in(before: Collector, after: Collector, parts: [Slot]) {
 proof fn text_is_joined(heap: Collector, first: [Slot], rest: [Slot]) {
   claim heap.text_in(first + rest) == heap.text_in(first) + heap.text_in(rest)
 
-  if rest.size > 0 {
-    text_is_joined(heap, first, rest[..rest.size - 1])
-    prove (first + rest)[..first.size + rest.size - 1] == first + rest[..rest.size - 1]
-  }
+  if rest.size > 0 { text_is_joined(heap, first, rest[..rest.size - 1]) }
 }
 
 // One part's bytes come between those of the parts before it and those after it.
@@ -245,18 +242,11 @@ proof fn part_is_in_text(heap: Collector, parts: [Slot], index: Int) {
   claim heap.text_in(parts[..index + 1])
     == heap.text_in(parts[..index]) + heap.bytes_at(parts[index])
   claim heap.text_in(parts) == heap.text_in(parts[..index + 1]) + heap.text_in(parts[index + 1..])
-
-  text_is_joined(heap, parts[..index + 1], parts[index + 1..])
-  prove parts[..index + 1] + parts[index + 1..] == parts
-  prove parts[..index + 1][..index] == parts[..index]
 }
 
 proof fn later_parts_start_later(heap: Collector, parts: [Slot], a: Int, b: Int) {
   require 0 <= a <= b <= parts.size
   claim heap.text_in(parts[..a]).size <= heap.text_in(parts[..b]).size
-
-  text_is_joined(heap, parts[..a], parts[a..b])
-  prove parts[..a] + parts[a..b] == parts[..b]
 }
 
 // What's left of a part before a Position that's inside it, and after.
@@ -295,19 +285,13 @@ proof fn parts_are_divided(heap: Collector, parts: [Slot], position: Position, a
   claim every i in 0..parts.size {
     (heap.text_in(parts[..i + 1]).size <= at) == (i < position.index)
   } by {
-    if i < position.index {
-      later_parts_start_later(heap, parts, i + 1, position.index)
-    } else {
-      part_is_in_text(heap, parts, position.index)
-      later_parts_start_later(heap, parts, position.index + 1, i + 1)
-    }
+    if i < position.index { later_parts_start_later(heap, parts, i + 1, position.index) }
   }
 
   claim every i in 0..position.parts_begun() {
     heap.text_in(parts[..i]).size < at or heap.bytes_at(parts[i]).size == 0
   } by {
     part_is_in_text(heap, parts, i)
-    later_parts_start_later(heap, parts, min(i + 1, position.index), position.index)
   }
 }
 

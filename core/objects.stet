@@ -218,13 +218,12 @@ pub inline fn Objects.add_empty_record(edit self, size: Size) -> Ref fails Probl
   if size >= max_detail { @wide_details[ref.slot] = u32(size) }
   @fields.grow_by(size, no_slot)
   @record_count += 1
-  proof unfold before.is_laid_out()
   prove every other: Slot {
     other == ref.slot
       or (@start_at(other) == before.start_at(other) and @size_at(other) == before.size_at(other))
   }
 
-  prove @is_laid_out() by { unfold @is_laid_out() }
+  prove @is_laid_out()
   ref
 }
 

@@ -128,13 +128,9 @@ fn Objects.free_messages(edit self, edit sweep: Sweep, edit bodies: Bodies) {
   claim @has_same_spans(old self) and @has_only_freed(old self)
   claim @survivors_have_same_parts(old self)
 
-  spec (before, start) = (self, sweep.start)
-  messages = sweep.unheld_messages.take()
-  for message in messages {
-    invariant every listed in messages { not @is_held_at(listed) }
-    invariant sweep.is_true(self, bodies) and identical(sweep.start, start)
+  spec before = self
+  for message in sweep.unheld_messages.take() {
     invariant @has_same_spans(before) and @has_only_freed(before)
-    invariant @survivors_have_same_parts(before)
 
     if @objects[message].is_message() { @free_message(message, edit sweep, edit bodies) }
   }
@@ -147,13 +143,12 @@ fn Objects.free_message(edit self, message: Slot, edit sweep: Sweep, edit bodies
   claim @has_same_spans(old self) and @has_only_freed(old self)
   claim @survivors_have_same_parts(old self)
 
-  spec (before, start) = (self, sweep.start)
+  spec start = sweep.start
   id = @objects[message].position
   @vacate(message, edit sweep)
   parts = @part_lists.remove(id)
   for slot in parts {
     invariant sweep.is_true(self, bodies) and identical(sweep.start, start)
-    invariant @has_same_spans(before) and @has_only_freed(before) and not @is_filled(message)
     invariant every index in 0..parts.size {
       not @is_held_at(parts[index]) and not @part_lists.has(parts[index])
     }
