@@ -1,7 +1,6 @@
 // Runs messages beside a model that has no slots, queues or bodies. The budget and the table are
 // ample, so the parts' ages alone say what each collection costs and saves.
 
-import arrays
 import random
 
 import dedup { Collector, Options, Part, Ref, Report }
@@ -167,7 +166,7 @@ test "messages agree with the model" (steps: List<Step>, age: u8) { run(steps, u
 test "messages agree with the model over long runs" {
   var rng = random.new(each(0..12))
   steps = List.filled_by(300, _ => {
-    [a, b, c, d] = arrays.map([0; 4], _ => u8(rng.below(256)))
+    (a, b, c, d) = (u8(rng.below(256)), u8(rng.below(256)), u8(rng.below(256)), u8(rng.below(256)))
     match rng.below(16) {
       0 => Step.new_string(a, b)
       1..=3 => :new_message(a, List.filled_by(b % 6, _ => (u8(rng.below(3)), u8(rng.below(256)))))
