@@ -1,5 +1,13 @@
 # Notes
 
+## Open questions
+- **How old is a copy?** The ticket doesn't say, and rule 5 depends on it. A copy counts as being as
+  old as its original, since they have the same bytes. So a body that's in the table stays there,
+  and is compared with, even when only new copies are left to use it.
+- **Is a copy ever examined later?** The ticket only says that copying isn't work. If copies never
+  were, one whose original had gone would never meet its twins. So a body that copies share is
+  examined once for them all, as the rules below say.
+
 ## Rules that must always hold
 1. A string that I can still reach reads back exactly as I last wrote it, wherever its bytes are
    moved, and a reference to a collected one never leads to another.
@@ -18,6 +26,10 @@
     its sharing.
 12. Every rule for strings holds for parts. A part has no reference of its own, is never empty and
     is never merged with another, and it goes when its message does.
+13. A copy reads exactly as its original did when it was copied, until I edit the copy.
+14. A copy's text takes no memory of its own when it's made.
+15. Copying isn't an edit, and isn't work. The original keeps its age, its place in the queue and
+    its sharing, and the copy doesn't keep it alive.
 
 ## Other rules that a user would notice
 - A string is UTF-8 text. Nothing is normalized, so Thai or accented text that looks the same but
@@ -34,6 +46,12 @@
 - Empty strings are never queued or shared, since they have no bytes to save.
 - A string is examined once for each time that it comes of age. If the table had forgotten its twin
   by then, the two keep separate bodies.
+- A copy is queued once it has survived `min_age` collections itself, unless the table lists its
+  body by then.
+- A queued string whose body was examined for a copy, or for its original, costs 1 and isn't counted
+  as examined or as a duplicate. It stays if the table lists that body, and otherwise moves to the
+  twin that was found. It's only examined if the table has forgotten the body, or the twin has gone.
+- So when a twin is found, a string and its copies move to it one by one, each in its turn.
 - Strings that came of age together are examined in the order of their slots, which is the order
   that they were made in until slots are reused. A message's parts are made from first to last.
 - A string that sampling passed over has had its turn. Second looks wait until the site has no other
@@ -41,6 +59,7 @@
 - One string is examined at a time, so one that's larger than the budget holds up the other sites
   until it's done, edited or freed. Work on one that's never finished counts as finding nothing.
 - If the string that first had a body goes, one of those that joined it stops counting as saved.
+  Making a copy never changes the site that this falls on.
 - Bytes saved count text only, and no bookkeeping. They're what's saved now, so the figure falls when
   a string that shares a body is edited or collected.
 - The credit for a saving goes to the site of the string that gave up its own body.
@@ -52,5 +71,6 @@
   byte for each object's slot.
 - The same calls always give the same sharing and the same report.
 - A collector holds at most 2^32 - 1 each of objects, bodies and record fields, and then fails with
-  `:full`. Each part counts as an object, and an edit of a message needs room for three more.
+  `:full`. Each part counts as an object, and an edit of a message needs room for three more. A copy
+  needs room for a body for each string that it makes.
 - `min_age` is from 1 to 65,535, and `table_capacity` is at least 8.
