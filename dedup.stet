@@ -3,7 +3,7 @@
 
 pub module
 
-part messages, messages_rules
+part copies, messages, messages_rules
 
 import ./core/ages { Ages }
 import ./core/bodies {

@@ -4,6 +4,9 @@
 // listed in the lookup table, and may edit that in place until it's sealed. After that the bytes
 // never change again, and only then may other strings share them. If none does by the time that the
 // table forgets it, the string goes back to a chunk.
+//
+// A copy shares a body at any age. That body's bytes never change again either, but it isn't sealed
+// until it's examined, so nothing is compared with it before then.
 
 part bodies_rules
 
@@ -17,8 +20,13 @@ pub type BodyId = u32
 // This is never a body's id.
 pub const no_body: BodyId = 0xffff_ffff
 
-// Where a string's bytes are. A string has `joined` a body if it gave up its own bytes for it.
+// Where a string's bytes are. A string has `joined` a body if it gave up its own bytes for it, or
+// is a copy.
 pub type Place = packed(Piece) | own(BodyId) | joined(BodyId)
+
+pub inline fn Place.body(self) -> BodyId? {
+  if self is :own(id) | :joined(id) { id } else { none }
+}
 
 pub fn Place.is_same_memory(self, other: Place) -> Bool {
   match (self, other) {
@@ -32,10 +40,11 @@ type Body {
   hash: u64 = 0,  // This is only known once it's sealed.
   users: u32 = 1,
   is_sealed: Bool = false,
-  has_owner: Bool = true,  // Whether the string that had it first still uses it.
+  is_copied: Bool = false,  // Whether a copy has ever shared it.
+  has_owner: Bool = true,   // Whether the string that had it first still uses it.
 }
 
-// The string that a body was sealed for, and where its bytes were.
+// The string that a body was made for, and where its bytes were.
 type Origin { string: Slot, gap: Gap }
 
 type Removal { id: BodyId, is_owner: Bool }
@@ -51,8 +60,7 @@ pub type Bodies {
   dead: List<BodyId> = [],
   removals: List<Removal> = [],
 
-  // This has the live bodies that were sealed from a piece, until soon after the table forgets
-  // them.
+  // This has the live bodies that were made from a piece, until soon after the table forgets them.
   origins: Map<BodyId, Origin> = Map(),
   own_bytes: Size = 0,
 }
@@ -98,6 +106,8 @@ pub inline fn Bodies.hash_of(self, id: BodyId) -> u64? {
 
 pub fn Bodies.has_owner(self, id: BodyId) -> Bool { @bodies[id].has_owner }
 
+pub fn Bodies.is_copied(self, id: BodyId) -> Bool { @bodies[id].is_copied }
+
 pub fn Bodies.live_bytes(self) -> Size { @own_bytes + @chunks.live_bytes }
 
 // Counts the gaps in the chunks too.
@@ -137,12 +147,7 @@ pub fn Bodies.seal(edit self, place: Place, hash: u64, string: Slot) -> BodyId {
   claim @follows(old self, from: place, to: :own(result))
 
   id = match place {
-    :packed(piece) => {
-      copied = @add_body(@chunks.text(piece))
-      @origins[copied] = Origin { string, gap: @chunks.gap_for(piece) }
-      @chunks.remove(piece)
-      copied
-    }
+    :packed(piece) => @unpack(piece, string)
     :own(owned) => owned
     :joined(_) => panic("a string is only examined once")
   }
@@ -152,7 +157,40 @@ pub fn Bodies.seal(edit self, place: Place, hash: u64, string: Slot) -> BodyId {
   id
 }
 
-// Returns the string that a body was sealed for, if it came from a chunk and no other uses the
+// Gives a string a body in place of its piece.
+inline fn Bodies.unpack(edit self, piece: Piece, string: Slot) -> BodyId {
+  id = @add_body(@chunks.text(piece))
+  @origins[id] = Origin { string, gap: @chunks.gap_for(piece) }
+  @chunks.remove(piece)
+  id
+}
+
+// Makes a string's bytes fit for copies to share, and returns the body that it uses from now on.
+pub fn Bodies.mark_copied(edit self, place: Place, string: Slot) -> BodyId {
+  id = match place {
+    :packed(piece) => @unpack(piece, string)
+    :own(used) | :joined(used) => used
+  }
+
+  @bodies[id].is_copied = true
+  id
+}
+
+// Returns the place of a new copy.
+pub fn Bodies.add_copy(edit self, id: BodyId) -> Place {
+  require @is_live(id), @is_copied(id)
+
+  @bodies[id].users += 1
+  :joined(id)
+}
+
+// This is `seal`, for a body that copies may share.
+pub fn Bodies.seal_copied(edit self, id: BodyId, hash: u64) {
+  @bodies[id].hash = hash
+  @bodies[id].is_sealed = true
+}
+
+// Returns the string that a body was made for, if it came from a chunk and no other uses the
 // body.
 pub fn Bodies.lone_string(self, id: BodyId) -> Slot? {
   claim if @is_tidy() and result is not none { @is_shareable(id) }
@@ -272,12 +310,8 @@ inline fn Bodies.remove_user(edit self, removal: Removal) {
 
 fn Bodies.free_body(edit self, id: BodyId) {
   @own_bytes -= replace(edit @bodies[id].text, "").size
-  if @bodies[id].is_sealed {
-    @origins.swap_remove(id)
-    @dead.push(id)
-  } else {
-    @unused.push(id)
-  }
+  if @bodies[id].is_sealed or @is_copied(id) { @origins.swap_remove(id) }
+  if @bodies[id].is_sealed { @dead.push(id) } else { @unused.push(id) }
 }
 
 // Calls `forget` with the id and hash of each sealed body that has died, and then reuses those ids.
@@ -297,8 +331,8 @@ pub fn Bodies.splice(edit self, place: Place, start: Size, end: Size, text: Str)
   claim result is :own(_) and not @is_sealed(result)
   claim @follows(old self, from: place, to: result) and @seals_nothing(old self)
 
-  if place is :own(id) and not @bodies[id].is_sealed {
-    if @bodies[id].users != 1 { panic("only a sealed body is shared") }
+  if place is :own(id) and not @bodies[id].is_sealed and not @is_copied(id) {
+    if @bodies[id].users != 1 { panic("only a sealed or copied body is shared") }
     @bodies[id].text.replace_range(start, end, text)
     growth = text.size - (end - start)
     if -growth > @size_of(place) { @trim(id) }  // It has lost over half of its bytes.

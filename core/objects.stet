@@ -3,9 +3,9 @@
 // An object is a string, a record or a message. It stays in one slot for life, and that's its
 // identity.
 
-part freeing, holding, objects_rules, parts
+part copying, freeing, holding, objects_rules, parts
 
-import ./bodies { Bodies, Place, all_are_kept, others_are_kept, vacant_slot_is_served }
+import ./bodies { Bodies, BodyId, Place, all_are_kept, others_are_kept, vacant_slot_is_served }
 import ./chunks { Chunks, Piece }
 import ./object { Object, hold_batch, max_detail }
 import ./part_lists { ListId, PartLists }

@@ -196,7 +196,8 @@ fn Sharing.enqueue(edit self, groups: [Group], objects: Objects, edit bodies: Bo
         @sites.push(bodies.chunks.site_of(piece), slot)
       } else {
         if not objects.is_string(slot) { return }
-        :own(body) = objects.place(slot) else panic("a young string hasn't joined a body")
+        body = objects.place(slot).body() else panic("a string that isn't packed has a body")
+        if @matcher.lists(bodies, body) { return }  // It shares a body that has been examined.
         bodies.trim(body)
         if bodies.size_of(:own(body)) == 0 { return }  // An empty string has no bytes to save.
         @sites.push(objects.site(slot, bodies.chunks), slot)
@@ -283,7 +284,13 @@ fn Sharing.examine_next(
       join(edit objects, edit bodies, job.slot, place, body, site)
     }
     :unique(hash) => if bodies.has_room() {
-      body = seal(edit objects, edit bodies, job.slot, place, hash, site)
+      body = if place.body() is some(copied) and bodies.is_copied(copied) {
+        bodies.seal_copied(copied, hash)
+        copied
+      } else {
+        seal(edit objects, edit bodies, job.slot, place, hash, site)
+      }
+
       if @matcher.list(hash, body) is some(forgotten) { @forgotten.push(forgotten) }
       if ahead.key_of_miss(job.slot) is some(key) { @matcher.remember(key, body) }
     }
@@ -361,7 +368,9 @@ fn Sharing.repack_batch(edit self, edit objects: Objects, edit bodies: Bodies) {
   }
 
   for body in batch {
-    if not @matcher.lists(bodies, body) { repack(edit objects, edit bodies, body) }
+    if bodies.hash_of(body) is not none and not @matcher.lists(bodies, body) {
+      repack(edit objects, edit bodies, body)
+    }
   }
 
   @forgotten.remove_range(0, @repack_batch_size())
@@ -380,7 +389,7 @@ fn repack(edit objects: Objects, edit bodies: Bodies, body: BodyId) {
   }
 
   if objects.place(slot) != :own(body) {
-    panic("a body's owner is the string that it was sealed for")
+    panic("a body's owner is the string that it was made for")
   }
 
   site = objects.site(slot, bodies.chunks)
@@ -389,7 +398,8 @@ fn repack(edit objects: Objects, edit bodies: Bodies, body: BodyId) {
   objects.set_place(slot, place, site)
 }
 
-// Returns none if the string that it takes has been edited, or the work or the budget runs out.
+// Returns none if the work or the budget runs out. It also does if the string that it takes has
+// been edited, or shares a body that has been listed since it was queued.
 inline fn Sharing.next_job(
   edit self,
   edit ahead: Lookahead,
@@ -411,5 +421,7 @@ inline fn Sharing.next_job(
   @queued.remove(slot)
   @queued_count -= 1
   ahead.savings += 1
-  if @edited.has(slot) { none } else { Job { slot } }
+  if @edited.has(slot) { return none }
+  if objects.place(slot).body() is some(body) and @matcher.lists(bodies, body) { return none }
+  Job { slot }
 }

@@ -12,6 +12,18 @@ pub fn kept_message(edit heap: Collector, parts: [(Str, Str)]) -> ignorable Ref 
   message
 }
 
+pub fn kept_string(edit heap: Collector, site: Str, text: Str) -> ignorable Ref {
+  string = heap.new_string(heap.site(site), text)
+  heap.keep(string)
+  string
+}
+
+pub fn kept_copy(edit heap: Collector, original: Ref) -> ignorable Ref {
+  copied = heap.new_copy(original)
+  heap.keep(copied)
+  copied
+}
+
 pub fn parts_of(heap: Collector, message: Ref) -> List<Text> {
   List.filled_by(heap.part_count(message), index => copy heap.part_text(message, index))
 }

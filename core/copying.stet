@@ -1,0 +1,16 @@
+// Strings that share another's body from the moment that they're made.
+
+part of objects
+
+// Returns the body that a string's copies can share. The caller has checked for room.
+pub fn Objects.mark_copied(edit self, edit bodies: Bodies, original: Slot) -> BodyId {
+  (place, site) = (@place(original), @site(original, bodies.chunks))
+  body = bodies.mark_copied(place, original)
+  if place is :packed(_) { @set_place(original, :own(body), site) }
+  body
+}
+
+// The caller has checked for room.
+pub fn Objects.add_copy(edit self, edit bodies: Bodies, site: SiteId, body: BodyId) -> Ref {
+  @add_string(site, () => bodies.add_copy(body)) catch _ { panic("there's a slot for each copy") }
+}

@@ -1,0 +1,70 @@
+// Making copies, and reading, editing and collecting them.
+
+import dedup { Collector, Options }
+
+import ./letters { footer, kept_copy, kept_string, site_report }
+
+test "a string's copies share its body at once, and don't keep it alive" {
+  var heap = Collector.new()
+  original = kept_string(edit heap, "footer", footer)
+  first = heap.new_copy(original)
+  expect heap.text(first) == footer and first != original and heap.shares_body(first, original)
+  var report = heap.report()
+  expect (report.strings, report.body_bytes, report.bytes_saved) == (2, 27, 27)
+  site = site_report(heap, "footer")
+  expect (site.strings, site.bytes_saved, site.examined, site.work) == (2, 27, 0, 0)
+
+  second = heap.new_copy(first)
+  expect heap.shares_body(second, original)
+  expect (heap.report().body_bytes, heap.report().bytes_saved) == (27, 54)
+
+  heap.keep(first)
+  heap.release(original)
+  heap.collect()
+  gone = each(original, second)
+  expect heap.text(gone) fails :collected
+  expect heap.new_copy(gone) fails :collected
+  expect heap.text(first) == footer
+  report = heap.report()
+  expect (report.strings, report.body_bytes, report.bytes_saved) == (1, 27, 0)
+}
+
+test "the copy of a duplicate shares with its twin too, for no work" {
+  var heap = Collector.new(Options { min_age: 1 })
+  twins = List.filled_by(2, _ => kept_string(edit heap, "footer", footer))
+  expect heap.collect() == 83
+  copied = heap.new_copy(twins[1])
+  expect twins.all(twin => heap.shares_body(copied, twin)) and heap.report().bytes_saved == 54
+  site = site_report(heap, "footer")
+  expect (site.examined, site.duplicates, site.work) == (2, 1, 83)
+}
+
+test "the copy of an empty string shares nothing" {
+  var heap = Collector.new()
+  empty = kept_string(edit heap, "footer", "")
+  copied = heap.new_copy(empty)
+  expect heap.size(copied) == 0 and not heap.shares_body(copied, empty)
+  expect heap.report().bytes_saved == 0 and site_report(heap, "footer").strings == 2
+}
+
+test "a record isn't copied" {
+  var heap = Collector.new()
+  record = heap.new_record([kept_string(edit heap, "footer", footer)])
+  report = heap.report()
+  expect heap.new_copy(record) fails :not_a_string
+  expect heap.report() == report
+}
+
+// A string that's large or has been edited would otherwise be edited in place.
+test "editing a string or its copy never changes the other" {
+  var heap = Collector.new(Options { min_age: 1 })
+  text = footer.repeat(each(1, 200))
+  original = kept_string(edit heap, "footer", text)
+  if each(false, true) { heap.append(original, "") }
+  if each(false, true) { heap.collect() }
+  pair = [original, kept_copy(edit heap, original)]
+  edited = each(0, 1)
+  heap.splice(pair[edited], 0, 3, "!")
+  expect heap.text(pair[edited]) == "!{text[3..]}" and heap.text(pair[1 - edited]) == text
+  expect heap.report().bytes_saved == 0
+}

@@ -1,0 +1,57 @@
+// What happens to copies and their originals as they come of age.
+
+import dedup { Collector, Options }
+
+import ./letters { footer, kept_copy, kept_string, site_report }
+
+test "an original keeps its age, and its later copies cost no work" {
+  var heap = Collector.new()
+  original = kept_string(edit heap, "footer", footer)
+  works = List.filled_by(7, _ => {
+    work = heap.collect()
+    kept_copy(edit heap, original)
+    work
+  })
+
+  expect works == [0, 0, 28, 0, 0, 0, 0] and heap.report().bytes_saved == 7 * 27
+}
+
+test "a body is examined once for the strings that come of age with it" {
+  var heap = Collector.new(Options { min_age: 1 })
+  original = kept_string(edit heap, "footer", footer)
+  for _ in 0..5 { kept_copy(edit heap, original) }
+  expect heap.collect() == 28 + 5
+  site = site_report(heap, "footer")
+  expect (site.examined, site.duplicates, site.waiting, site.bytes_saved) == (1, 0, 0, 5 * 27)
+}
+
+test "an original keeps its place in the queue, even part way through its search" {
+  var heap = Collector.new(Options { min_age: 1, budget: 0 })
+  strings = List.filled_by(3, _ => kept_string(edit heap, "footer", footer))
+  heap.collect()
+  spent = heap.deduplicate(each(0, 10, 28, 40, 70))
+  kept_copy(edit heap, strings[each(0, 1)])
+  expect heap.deduplicate(83 - spent) == 83 - spent
+  expect heap.shares_body(strings[0], strings[1]) and not heap.shares_body(strings[0], strings[2])
+  expect site_report(heap, "footer").waiting == 1
+}
+
+test "nothing is compared with a young body that copies share" {
+  var heap = Collector.new(Options { min_age: 2 })
+  older = kept_string(edit heap, "footer", footer)
+  heap.collect()
+  copied = kept_copy(edit heap, kept_string(edit heap, "footer", footer))
+  expect heap.collect() == 28 and not heap.shares_body(older, copied)
+}
+
+test "a copy meets its twin, even if its original has gone or been edited" {
+  var heap = Collector.new(Options { min_age: 2 })
+  original = kept_string(edit heap, "footer", footer)
+  heap.collect()
+  copied = kept_copy(edit heap, original)
+  if each(false, true) { heap.release(original) } else { heap.set_text(original, "") }
+  expect heap.collect() == 0
+  twin = kept_string(edit heap, "footer", footer)
+  for _ in 0..2 { heap.collect() }
+  expect heap.shares_body(copied, twin) and heap.report().body_bytes == 27
+}
