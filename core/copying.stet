@@ -14,3 +14,16 @@ pub fn Objects.mark_copied(edit self, edit bodies: Bodies, original: Slot) -> Bo
 pub fn Objects.add_copy(edit self, edit bodies: Bodies, site: SiteId, body: BodyId) -> Ref {
   @add_string(site, () => bodies.add_copy(body)) catch _ { panic("there's a slot for each copy") }
 }
+
+// The same, but the copy is a message's last part.
+pub fn Objects.add_copied_part(
+  edit self,
+  edit bodies: Bodies,
+  message: Slot,
+  site: SiteId,
+  body: BodyId,
+) -> Slot {
+  string = @add_copy(edit bodies, site, body)
+  @list_part(message, @parts(message).size, string.slot)
+  string.slot
+}

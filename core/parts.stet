@@ -82,9 +82,14 @@ pub fn Objects.add_part(
     )
   }
 
-  @objects[string.slot].mark_as_part()
-  @part_lists.insert(@objects[message].position, index, string.slot)
+  @list_part(message, index, string.slot)
   string.slot
+}
+
+// Makes a part of a new string, whose Ref hasn't been given out.
+inline fn Objects.list_part(edit self, message: Slot, index: Size, string: Slot) {
+  @objects[string].mark_as_part()
+  @part_lists.insert(@objects[message].position, index, string)
 }
 
 // Takes some parts out of a message, and returns them. Call `remove_part` for each.

@@ -2,7 +2,7 @@
 
 import dedup { Collector, Options }
 
-import ./letters { footer, kept_copy, kept_string, site_report }
+import ./letters { Letters, footer, kept_copy, kept_message, kept_string, parts_of, site_report }
 
 test "a string's copies share its body at once, and don't keep it alive" {
   var heap = Collector.new()
@@ -67,4 +67,57 @@ test "editing a string or its copy never changes the other" {
   heap.splice(pair[edited], 0, 3, "!")
   expect heap.text(pair[edited]) == "!{text[3..]}" and heap.text(pair[1 - edited]) == text
   expect heap.report().bytes_saved == 0
+}
+
+test "a message's copy shares each part, and only loses those that are edited" {
+  var heap = Collector.new()
+  original =
+    kept_message(edit heap, [("greeting", "Dear "), ("greeting", "NAME"), ("footer", footer)])
+  copied = heap.new_copy(original)
+  expect copied != original and parts_of(heap, copied) == ["Dear ", "NAME", footer]
+  report = heap.report()
+  expect (report.messages, report.strings, report.body_bytes, report.bytes_saved) == (2, 6, 36, 36)
+  expect site_report(heap, "greeting").bytes_saved == 9
+  expect site_report(heap, "footer").bytes_saved == 27
+
+  heap.splice(copied, 5, 9, "มาลี")
+  expect parts_of(heap, copied) == ["Dear ", "มาลี", footer]
+  expect parts_of(heap, original) == ["Dear ", "NAME", footer]
+  expect site_report(heap, "edits").strings == 1
+  expect (heap.report().bytes_saved, heap.report().body_bytes) == (32, 48)
+}
+
+test "a message with no parts is copied" {
+  var heap = Collector.new()
+  copied = heap.new_copy(kept_message(edit heap, []))
+  expect heap.part_count(copied) == 0 and heap.report().messages == 2
+}
+
+test "a message's copy outlives it in a field, and takes its own parts when it goes" {
+  var letters = Letters.new()
+  edit heap = letters.heap
+  copied = heap.new_copy(heap.new_copy(letters.to_ann))
+  record = heap.new_record([copied])
+  heap.keep(record)
+  heap.set_text(letters.to_ann, "")
+  for object in [letters.to_ann, letters.to_bo, letters.string] { heap.release(object) }
+  heap.collect()
+  expect heap.new_copy(letters.to_ann) fails :collected
+  expect parts_of(heap, copied) == ["Dear Ann, ", footer]
+  var report = heap.report()
+  expect (report.messages, report.strings, report.body_bytes, report.bytes_saved) == (1, 2, 37, 0)
+
+  heap.release(record)
+  heap.collect()
+  report = heap.report()
+  expect (report.messages, report.strings, report.arena_bytes, report.table_entries) == (0, 0, 0, 0)
+}
+
+// An object only has room for the first 65,535 sites.
+test "a copy has its original's sites, however many sites there are" {
+  var heap = Collector.new()
+  for n in 0..66_000 { _ = heap.site("site {n}") }
+  kept_copy(edit heap, kept_string(edit heap, "footer", footer))
+  heap.append(kept_copy(edit heap, kept_message(edit heap, [("footer", footer)])), "!")
+  expect site_report(heap, "footer").strings == 4 and site_report(heap, "edits").strings == 1
 }
