@@ -59,10 +59,20 @@ fn Twins.new_message(edit self, site: Str, parts: [(Text, Text)]) -> Twin {
 fn Twins.new_record(edit self, fields: [Twin]) -> ignorable Twin? {
   fast = answer(() => @fast.new_record(fields.map(field => field.fast)))
   slow = answer(() => @plain.new_record(fields.map(field => field.plain)))
+  @add(fast, slow)
+}
+
+fn Twins.new_copy(edit self, original: Twin) -> Twin? {
+  fast = answer(() => @fast.new_copy(original.fast))
+  slow = answer(() => @plain.new_copy(original.plain))
+  @add(fast, slow)
+}
+
+fn Twins.add(edit self, fast: Answer<Ref>, slow: Answer<plain.Ref>) -> Twin? {
   match (fast, slow) {
     (:given(a), :given(b)) => @objects.push(Twin { fast: a, plain: b })
     (:refused(a), :refused(b)) if a == b => return none
-    else => panic("only one of them refused a record")
+    else => panic("only one of them refused to make an object")
   }
 
   @objects.last()
@@ -207,7 +217,17 @@ fn Twins.take_message_step(edit self, edit rng: random.Rng) {
   @splice(twin, start, end, any_text(edit rng, rng.below(5)))
 }
 
-fn compare_run(seed: u64, has_messages: Bool = false) {
+// Makes a few copies of an object, which may be of any age, and sometimes lets the original go.
+fn Twins.take_copy_step(edit self, edit rng: random.Rng) {
+  original = @pick(edit rng)
+  for _ in 0..1 << rng.below(3) {
+    if @new_copy(original) is some(copied) and rng.below(4) > 0 { @keep(copied) }
+  }
+
+  if rng.below(3) == 0 { @release(original) }
+}
+
+fn compare_run(seed: u64, has_messages: Bool = false, has_copies: Bool = false) {
   var rng = random.new(seed)
   var twins = Twins.new(Options {
     min_age: u16(1 + rng.below(3)),
@@ -219,7 +239,9 @@ fn compare_run(seed: u64, has_messages: Bool = false) {
   _ = twins.new_string("site 0", "")
   for _ in 0..3 {
     for _ in 0..250 {
-      if has_messages and rng.below(3) == 0 {
+      if has_copies and rng.below(4) == 0 {
+        twins.take_copy_step(edit rng)
+      } else if has_messages and rng.below(3) == 0 {
         twins.take_message_step(edit rng)
       } else {
         twins.take_step(edit rng)
@@ -245,6 +267,43 @@ test "some fixed runs get the same answers" { compare_run(u64(each(0..12))) }
 test "generated calls with messages get the same answers" (seed: u64) {
   set_time_limit(120s)
   compare_run(seed, has_messages: true)
+}
+
+test "generated calls with copies get the same answers" (seed: u64, has_messages: Bool) {
+  set_time_limit(120s)
+  compare_run(seed, has_messages, has_copies: true)
+}
+
+// There are few texts and the table is small, so a body is often forgotten, repacked, matched or
+// freed while its copies are waiting.
+test "copies that outlast their table entries get the same answers" (seed: u64) {
+  set_time_limit(120s)
+  var rng = random.new(seed)
+  var twins = Twins.new(Options {
+    min_age: u16(1 + rng.below(3)),
+    budget: rng.below(1 << (6 + rng.below(8))),
+    table_capacity: 8,
+    sample_every: 2,
+  })
+
+  var kept = List<Twin>()
+  for _ in 0..1000 {
+    match if kept.is_empty() { 0 } else { rng.below(12) } {
+      0..=2 => {
+        kept.push(twins.new_string("site {rng.below(3)}", rng.below(24).zero_pad(20)))
+        twins.keep(kept[kept.size - 1])
+      }
+      3..=5 => {
+        kept.push(try twins.new_copy(kept[rng.below(kept.size)]))
+        twins.keep(kept[kept.size - 1])
+      }
+      6..=9 => twins.release(kept.swap_remove(rng.below(kept.size)))
+      10 => twins.append(kept[rng.below(kept.size)], "")
+      else => twins.collect()
+    }
+  }
+
+  twins.expect_same_objects()
 }
 
 // The removed parts' entries are met in the queues before any collection, and their slots are taken

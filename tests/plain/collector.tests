@@ -129,6 +129,28 @@ pub fn Collector.set_text(edit self, string: Ref, text: Str) fails Problem {
   @splice(string, 0, @whole_text(string).size, text)
 }
 
+pub fn Collector.new_copy(edit self, original: Ref) -> Ref fails Problem {
+  if not @objects.is_message(original) { return @copy_string(@objects.string_slot(original)) }
+  message = @objects.message(original)
+  copied = @objects.add_message(message.site)
+  parts = message.parts.map(slot => {
+    string = @copy_string(slot)
+    @objects.string_slot(string)
+  })
+
+  @objects.set_parts(copied, parts)
+  copied
+}
+
+fn Collector.copy_string(edit self, original: Slot) -> Ref fails Problem {
+  (body, site) = (@objects.header(original).body, @objects.header(original).site)
+  if @bodies.size_of(body) == 0 { return @new_string(Site { id: site }, "") }
+  @bodies.add_user(body)
+  string = @objects.add_string(() => StringHeader { body, site, has_joined: true })
+  @sharing.note_written(@objects.string_slot(string))
+  string
+}
+
 pub fn Collector.new_record(edit self, fields: [Ref]) -> Ref fails Problem {
   @objects.add_record(fields)
 }

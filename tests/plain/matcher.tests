@@ -84,3 +84,5 @@ pub fn Matcher.forget_dead(edit self, bodies: Bodies) {
 
 // Returns how many live bodies the table lists.
 pub fn Matcher.listed(self, bodies: Bodies) -> Int { @lookup.count(body => bodies.is_live(body)) }
+
+pub fn Matcher.lists(self, body: BodyId) -> Bool { @lookup.count(listed => listed == body) > 0 }

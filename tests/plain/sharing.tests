@@ -77,7 +77,8 @@ pub fn Sharing.age_survivors(edit self, edit objects: Objects, edit bodies: Bodi
     header.age += 1
     if header.age < @options.min_age {
       still_young.add(slot)
-    } else if bodies.size_of(header.body) > 0 {  // An empty string has no bytes to save.
+    } else if bodies.size_of(header.body) > 0 and not @matcher.lists(header.body) {
+      // An empty string has no bytes to save, and nor has a copy whose body is listed.
       bodies.seal(header.body)
       @waiting.add(slot)
       @sites.push(header.site, slot, came_of_age: @collections)
@@ -90,7 +91,7 @@ pub fn Sharing.age_survivors(edit self, edit objects: Objects, edit bodies: Bodi
 // Examines waiting strings until there are no more, or the budget is 0.
 pub fn Sharing.examine(edit self, edit objects: Objects, edit bodies: Bodies, edit budget: Size) {
   while budget > 0 {
-    var job = @paused.take() else @next_job(edit budget) else return
+    var job = @paused.take() else @next_job(objects, edit budget) else return
     edit header = objects.header(job.slot)
     if header.age < @options.min_age { panic("a waiting string is old enough") }
 
@@ -117,9 +118,11 @@ pub fn Sharing.examine(edit self, edit objects: Objects, edit bodies: Bodies, ed
   }
 }
 
-fn Sharing.next_job(edit self, edit budget: Size) -> Job? {
+fn Sharing.next_job(edit self, objects: Objects, edit budget: Size) -> Job? {
   while @sites.next(edit budget) is some(slot) {
-    if @waiting.has(slot) { return Job { slot } }
+    if not @waiting.has(slot) { continue }
+    if not @matcher.lists(objects.header(slot).body) { return Job { slot } }
+    @waiting.remove(slot)
   }
 
   none
