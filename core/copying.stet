@@ -12,10 +12,18 @@ pub fn Objects.mark_copied(edit self, edit bodies: Bodies, original: Slot) -> Bo
 
 // The caller has checked for room.
 pub fn Objects.add_copy(edit self, edit bodies: Bodies, site: SiteId, body: BodyId) -> Ref {
-  @add_string(site, () => bodies.add_copy(body)) catch _ { panic("there's a slot for each copy") }
+  string = @add_string(site, () => bodies.add_copy(body)) catch _ {
+    panic("there's a slot for each copy")
+  }
+
+  if not bodies.has_owner(body) { @objects[string.slot].mark_as_late_copy() }
+  string
 }
 
-// The same, but the copy is a message's last part.
+// Says whether a string is a copy that was made when its body had no owner.
+pub fn Objects.is_late_copy(self, string: Slot) -> Bool { @objects[string].is_late_copy() }
+
+// Adds a copy as a message's last part. The caller has checked for room.
 pub fn Objects.add_copied_part(
   edit self,
   edit bodies: Bodies,

@@ -11,6 +11,8 @@ import ./part_lists { ListId }
 //     message        its list of parts   its own site
 //     packed         chunk and start     its size (the chunk knows its site)
 //     own, joined    its body            its site
+//
+// A late copy has joined its body like any other copy, but was made when the body had no owner.
 type Kind = u8 where it < kinds
 
 const vacant: Kind = 0
@@ -19,6 +21,7 @@ const message: Kind = 2
 const packed: Kind = 3
 const own: Kind = 4
 const joined: Kind = 5
+const late_copy: Kind = 6
 const kinds = 8
 
 // The parts of an object are narrow, so `Objects` keeps what's beyond these limits.
@@ -52,6 +55,8 @@ pub fn Object.is_record(self) -> Bool { @kind() == record }
 pub fn Object.is_message(self) -> Bool { @kind() == message }
 
 pub fn Object.is_string(self) -> Bool { @kind() >= packed }
+
+pub fn Object.is_late_copy(self) -> Bool { @kind() == late_copy }
 
 // A leaf is a string or a message. It has no fields, so it's never in a cycle.
 pub fn Object.is_leaf(self) -> Bool { @kind() >= message }
@@ -116,6 +121,13 @@ inline fn Object.set(edit self, kind: Kind, position: u32, detail: u32) {
 }
 
 pub fn Object.mark_as_part(edit self) { @state = part_mark + @kind() }
+
+// The mark lasts until its place is set again.
+pub fn Object.mark_as_late_copy(edit self) {
+  require @kind() == joined
+
+  @state += late_copy - joined
+}
 
 pub fn Object.vacate(edit self) { @state = vacant }
 

@@ -1,8 +1,12 @@
 // Making copies, and reading, editing and collecting them.
 
-import dedup { Collector, Options }
+import random
 
-import ./letters { Letters, footer, kept_copy, kept_message, kept_string, parts_of, site_report }
+import dedup { Collector, Options, Ref }
+
+import ./letters {
+  Letters, footer, kept_copy, kept_message, kept_string, parts_of, site_report, whole_text,
+}
 
 test "a string's copies share its body at once, and don't keep it alive" {
   var heap = Collector.new()
@@ -120,4 +124,54 @@ test "a copy has its original's sites, however many sites there are" {
   kept_copy(edit heap, kept_string(edit heap, "footer", footer))
   heap.append(kept_copy(edit heap, kept_message(edit heap, [("footer", footer)])), "!")
   expect site_report(heap, "footer").strings == 4 and site_report(heap, "edits").strings == 1
+}
+
+// The copy takes the slot of the string that first had the body, so the report comes to it first.
+test "a copy's saving goes to its own site, even once the body's first string has gone" {
+  var heap = Collector.new(Options { min_age: 1 })
+  first = kept_string(edit heap, "first", footer)
+  heap.collect()
+  kept_string(edit heap, "second", footer)
+  third = kept_string(edit heap, "third", footer)
+  heap.collect()
+  heap.release(first)
+  heap.collect()
+  expect ["second", "third"].map(name => site_report(heap, name).bytes_saved) == [0, 27]
+  kept_copy(edit heap, third)
+  expect ["second", "third"].map(name => site_report(heap, name).bytes_saved) == [0, 54]
+}
+
+// Each site's saving grows by just the bytes that it gains, and nothing else about it changes.
+fn checked_copy(edit heap: Collector, original: Ref) -> Ref {
+  (before, text) = (heap.report(), whole_text(heap, original))
+  copied = kept_copy(edit heap, original)
+  expect whole_text(heap, copied) == text and whole_text(heap, original) == text
+
+  after = heap.report()
+  expect after.body_bytes == before.body_bytes and after.table_entries == before.table_entries
+  expect after.bytes_saved == before.bytes_saved + text.size
+  for was in before.sites {
+    now = site_report(heap, was.name)
+    expect now.bytes_saved - was.bytes_saved == now.bytes - was.bytes
+    expect (now.standing, now.waiting, now.examined, now.duplicates, now.work)
+      == (was.standing, was.waiting, was.examined, was.duplicates, was.work)
+  }
+
+  copied
+}
+
+test "whatever came before, a copy only adds its bytes to its sites' savings" (seed: u64) {
+  var rng = random.new(seed), kept = List<Ref>()
+  var heap = Collector.new(Options { min_age: 1, budget: rng.below(400), table_capacity: 8 })
+  for _ in 0..400 {
+    (site, text) = ("site {rng.below(3)}", footer.repeat(rng.below(3)))
+    match if kept.is_empty() { 0 } else { rng.below(14) } {
+      0 | 1 => kept.push(kept_string(edit heap, site, text))
+      2 => kept.push(kept_message(edit heap, [(site, text), ("site {rng.below(3)}", footer)]))
+      3..=5 => kept.push(checked_copy(edit heap, kept[rng.below(kept.size)]))
+      6..=10 => heap.release(kept.swap_remove(rng.below(kept.size)))
+      11 => heap.set_text(kept[rng.below(kept.size)], text)
+      else => heap.collect()
+    }
+  }
 }

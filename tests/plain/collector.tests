@@ -146,7 +146,8 @@ fn Collector.copy_string(edit self, original: Slot) -> Ref fails Problem {
   (body, site) = (@objects.header(original).body, @objects.header(original).site)
   if @bodies.size_of(body) == 0 { return @new_string(Site { id: site }, "") }
   @bodies.add_user(body)
-  string = @objects.add_string(() => StringHeader { body, site, has_joined: true })
+  is_late_copy = not @objects.has_owner(body)
+  string = @objects.add_string(() => StringHeader { body, site, has_joined: true, is_late_copy })
   @sharing.note_written(@objects.string_slot(string))
   string
 }

@@ -109,6 +109,7 @@ pub fn Sharing.examine(edit self, edit objects: Objects, edit bodies: Bodies, ed
         bodies.remove_user(header.body)
         header.body = body
         header.has_joined = true
+        header.is_late_copy = false
       }
       :unique => {}
     }
