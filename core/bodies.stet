@@ -11,6 +11,7 @@
 part bodies_rules
 
 import ./chunks { Chunks, Gap, Piece }
+import ./matches { Matches }
 import ./sites { SiteId }
 import ./slots { Slot }
 
@@ -62,6 +63,7 @@ pub type Bodies {
 
   // This has the live bodies that were made from a piece, until soon after the table forgets them.
   origins: Map<BodyId, Origin> = Map(),
+  matches: Matches = Matches.new(),
   own_bytes: Size = 0,
 }
 
@@ -190,6 +192,19 @@ pub fn Bodies.seal_copied(edit self, id: BodyId, hash: u64) {
   @bodies[id].is_sealed = true
 }
 
+// Call this before a string leaves a body for an equal one, so that any others can follow it.
+pub fn Bodies.note_twin(edit self, id: BodyId, twin: BodyId) {
+  if @bodies[id].users == 1 { return }
+  @matches.add(id, twin)
+
+  // Repacking either would lose the match, and then the work would depend on when that happened.
+  @origins.swap_remove(id)
+  @origins.swap_remove(twin)
+}
+
+// Returns a live body that this one has been found to equal.
+pub fn Bodies.twin_of(self, id: BodyId) -> BodyId? { @matches.twin_of(id) }
+
 // Returns the string that a body was made for, if it came from a chunk and no other uses the
 // body.
 pub fn Bodies.lone_string(self, id: BodyId) -> Slot? {
@@ -310,6 +325,7 @@ inline fn Bodies.remove_user(edit self, removal: Removal) {
 
 fn Bodies.free_body(edit self, id: BodyId) {
   @own_bytes -= replace(edit @bodies[id].text, "").size
+  @matches.forget(id)
   if @bodies[id].is_sealed or @is_copied(id) { @origins.swap_remove(id) }
   if @bodies[id].is_sealed { @dead.push(id) } else { @unused.push(id) }
 }

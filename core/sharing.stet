@@ -266,7 +266,12 @@ fn Sharing.examine_next(
   claim @matcher.bytes_read() + ahead.savings + budget
     <= (old @matcher).bytes_read() + old ahead.savings + old budget
 
-  var job = @paused.take() else @next_job(edit ahead, objects, bodies, edit budget) else return
+  var job = @paused.take() else {
+    next = @next_job(edit ahead, objects, bodies, edit budget) else return
+    if @reuse_search(next.slot, edit objects, edit bodies) { return }
+    next
+  }
+
   place = objects.place(job.slot)
   site = objects.site(job.slot, bodies.chunks)
   bytes = @ages.bytes_to_compare(objects, bodies, job.slot, place)
@@ -281,6 +286,7 @@ fn Sharing.examine_next(
     }
     :equal(body) => {
       if ahead.key_of_miss(job.slot) is some(key) { @matcher.remember(key, body) }
+      if place.body() is some(left) { bodies.note_twin(left, body) }
       join(edit objects, edit bodies, job.slot, place, body, site)
     }
     :unique(hash) => if bodies.has_room() {
@@ -297,6 +303,22 @@ fn Sharing.examine_next(
   }
 
   @sites.learn(outcome is :equal(_), job.bytes_read)
+}
+
+// A body that copies share is only examined for one of its strings, and the rest go by what was
+// found. Returns false if this string needs a search of its own.
+inline fn Sharing.reuse_search(
+  self,
+  slot: Slot,
+  edit objects: Objects,
+  edit bodies: Bodies,
+) -> Bool {
+  place = objects.place(slot)
+  body = place.body() else return false
+  if not bodies.is_copied(body) { return false }
+  twin = bodies.twin_of(body) else return @matcher.lists(bodies, body)
+  join(edit objects, edit bodies, slot, place, twin, objects.site(slot, bodies.chunks))
+  true
 }
 
 // The sites' queues are outside the proofs, so each string that comes from one is checked.
@@ -398,8 +420,7 @@ fn repack(edit objects: Objects, edit bodies: Bodies, body: BodyId) {
   objects.set_place(slot, place, site)
 }
 
-// Returns none if the work or the budget runs out. It also does if the string that it takes has
-// been edited, or shares a body that has been listed since it was queued.
+// Returns none if the string that it takes has been edited, or the work or the budget runs out.
 inline fn Sharing.next_job(
   edit self,
   edit ahead: Lookahead,
@@ -421,7 +442,5 @@ inline fn Sharing.next_job(
   @queued.remove(slot)
   @queued_count -= 1
   ahead.savings += 1
-  if @edited.has(slot) { return none }
-  if objects.place(slot).body() is some(body) and @matcher.lists(bodies, body) { return none }
-  Job { slot }
+  if @edited.has(slot) { none } else { Job { slot } }
 }

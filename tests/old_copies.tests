@@ -55,3 +55,33 @@ test "a copy meets its twin, even if its original has gone or been edited" {
   for _ in 0..2 { heap.collect() }
   expect heap.shares_body(copied, twin) and heap.report().body_bytes == 27
 }
+
+test "copies follow their original to its twin, without being compared" {
+  var heap = Collector.new(Options { min_age: 2 })
+  twin = kept_string(edit heap, "footer", footer)
+  original = kept_string(edit heap, "footer", footer)
+  early = kept_copy(edit heap, original)
+  heap.collect()
+  late = kept_copy(edit heap, original)
+  expect heap.collect() == 83 + 1
+  expect heap.shares_body(early, twin) and not heap.shares_body(late, twin)
+  expect heap.collect() == 1 and heap.shares_body(late, twin)
+  site = site_report(heap, "footer")
+  expect (site.examined, site.duplicates, site.bytes_saved) == (2, 1, 3 * 27)
+}
+
+test "a twin isn't kept alive for a copy, which doesn't take the next body with its id for it" {
+  var heap = Collector.new(Options { min_age: 1, budget: 0 })
+  (twin, original) = (kept_string(edit heap, "a", footer), kept_string(edit heap, "a", footer))
+  copied = kept_copy(edit heap, original)
+  heap.collect()
+  expect heap.deduplicate(83) == 83 and heap.shares_body(original, twin)
+  heap.release(twin)
+  heap.release(original)
+  heap.collect()
+  expect heap.report().body_bytes == 27
+
+  kept_string(edit heap, "a", "x".repeat(27))
+  heap.collect()
+  expect heap.deduplicate(1000) == 2 * 28 and heap.text(copied) == footer
+}

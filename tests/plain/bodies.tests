@@ -4,7 +4,7 @@ pub type BodyId = u32
 
 pub const no_body: BodyId = 0xffff_ffff
 
-type Body { bytes: List<u8>, users: Size = 1, is_sealed: Bool = false }
+type Body { bytes: List<u8>, users: Size = 1, is_sealed: Bool = false, twin: BodyId? = none }
 
 pub type Bodies { bodies: List<Body> = [], pub readonly live_bytes: Size = 0 }
 
@@ -25,6 +25,13 @@ pub fn Bodies.add(edit self, take bytes: List<u8>) -> BodyId {
 }
 
 pub fn Bodies.seal(edit self, id: BodyId) { @bodies[id].is_sealed = true }
+
+pub fn Bodies.note_twin(edit self, id: BodyId, twin: BodyId) { @bodies[id].twin = twin }
+
+pub fn Bodies.twin_of(self, id: BodyId) -> BodyId? {
+  twin = try @bodies[id].twin
+  if @is_live(twin) { twin } else { none }
+}
 
 pub fn Bodies.add_user(edit self, id: BodyId) { @bodies[id].users += 1 }
 

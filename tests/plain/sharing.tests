@@ -4,9 +4,9 @@
 import bitset { BitSet }
 
 import dedup { Options }
-import ./bodies { Bodies }
+import ./bodies { Bodies, BodyId }
 import ./matcher { Matcher }
-import ./objects { Objects, Slot }
+import ./objects { Objects, Slot, StringHeader }
 import ./sites { Sites }
 
 // A string that's being examined, and how many bytes have been read for it so far.
@@ -91,7 +91,7 @@ pub fn Sharing.age_survivors(edit self, edit objects: Objects, edit bodies: Bodi
 // Examines waiting strings until there are no more, or the budget is 0.
 pub fn Sharing.examine(edit self, edit objects: Objects, edit bodies: Bodies, edit budget: Size) {
   while budget > 0 {
-    var job = @paused.take() else @next_job(objects, edit budget) else return
+    var job = @paused.take() else @next_job(edit objects, edit bodies, edit budget) else return
     edit header = objects.header(job.slot)
     if header.age < @options.min_age { panic("a waiting string is old enough") }
 
@@ -105,11 +105,8 @@ pub fn Sharing.examine(edit self, edit objects: Objects, edit bodies: Bodies, ed
         return
       }
       :equal(body) => {
-        bodies.add_user(body)
-        bodies.remove_user(header.body)
-        header.body = body
-        header.has_joined = true
-        header.is_late_copy = false
+        bodies.note_twin(header.body, body)
+        join(edit header, edit bodies, body)
       }
       :unique => {}
     }
@@ -119,10 +116,26 @@ pub fn Sharing.examine(edit self, edit objects: Objects, edit bodies: Bodies, ed
   }
 }
 
-fn Sharing.next_job(edit self, objects: Objects, edit budget: Size) -> Job? {
+fn join(edit header: StringHeader, edit bodies: Bodies, body: BodyId) {
+  bodies.add_user(body)
+  bodies.remove_user(header.body)
+  header = StringHeader { ..header, body, has_joined: true, is_late_copy: false }
+}
+
+fn Sharing.next_job(
+  edit self,
+  edit objects: Objects,
+  edit bodies: Bodies,
+  edit budget: Size,
+) -> Job? {
   while @sites.next(edit budget) is some(slot) {
     if not @waiting.has(slot) { continue }
-    if not @matcher.lists(objects.header(slot).body) { return Job { slot } }
+    edit header = objects.header(slot)
+    if not @matcher.lists(header.body) {
+      twin = bodies.twin_of(header.body) else return Job { slot }
+      join(edit header, edit bodies, twin)
+    }
+
     @waiting.remove(slot)
   }
 

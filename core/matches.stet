@@ -1,0 +1,34 @@
+// Remembers the twin that was found for a body that copies share, so that its other strings can
+// move there without being compared.
+//
+// Like the lookup table, this isn't a user of the bodies that it names.
+
+import ./bodies { BodyId }
+
+type Twin { id: BodyId, generation: Size }
+
+pub type Matches {
+  twins: Map<BodyId, Twin> = Map(),
+
+  // Many bodies can have one twin, so their entries aren't looked for when it dies. Its id's
+  // generation goes up instead.
+  generations: Map<BodyId, Size> = Map(),
+}
+
+pub fn Matches.new() -> Matches { Matches {} }
+
+pub fn Matches.twin_of(self, id: BodyId) -> BodyId? {
+  twin = try @twins.get(id)
+  if @generations.get(twin.id) == twin.generation { twin.id } else { none }
+}
+
+pub fn Matches.add(edit self, id: BodyId, twin: BodyId) {
+  @twins[id] = Twin { id: twin, generation: @generations.get_or_insert(twin, 0) }
+}
+
+// Call this when any body dies.
+pub inline fn Matches.forget(edit self, id: BodyId) {
+  if @twins.is_empty() { return }
+  @twins.swap_remove(id)
+  if edit @generations.get(id) is some(generation) { generation += 1 }
+}
