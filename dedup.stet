@@ -400,6 +400,7 @@ pub fn Collector.collect(edit self) -> ignorable Size {
   spec (start, before) = (self, @objects)
   changes = @objects.collect(edit @bodies)
   @sharing.age_survivors(changes, @objects, edit @bodies)
+  @sharing.repack_deserted(edit @objects, edit @bodies)
   work = @deduplicate(@sharing.options.budget)
   if @bodies.is_worth_compacting(@objects.slot_count()) { @objects.compact_strings(edit @bodies) }
   proof links_are_kept(before, @objects)

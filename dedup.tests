@@ -70,3 +70,32 @@ test "strings that found no twin cost no extra but what the table's size bounds"
   set_time_limit(120s)
   greetings.expect_bounded_extra()
 }
+
+// When each string is copied, and which of the two is released.
+type Parting = copy_at_once | original_at_once | copy_once_old | copy_made_once_old
+
+test "nor do they once a copy or its original has gone" {
+  (parting, capacity) = (each(Parting.all), 16)
+  var heap = Collector.new(Options { min_age: 1, table_capacity: capacity, sample_every: 1 })
+  site = heap.site("greeting")
+  originals = List.filled_by(1000, n => heap.new_string(site, n.zero_pad(24)))
+  for string in originals { heap.keep(string) }
+  if parting is :copy_made_once_old { heap.collect() }
+  copies = originals.map(string => heap.new_copy(string))
+  for string in copies { heap.keep(string) }
+  if parting is :copy_once_old { heap.collect() }
+
+  (gone, left) = if parting is :original_at_once {
+    (originals, copies)
+  } else {
+    (copies, originals)
+  }
+
+  for string in gone { heap.release(string) }
+  heap.collect()
+
+  // Where both come of age, the table has forgotten each body by the time of its copy's turn.
+  expect heap.report().sites[0].examined == if parting is :copy_once_old { 2000 } else { 1000 }
+  expect heap.body_count() <= capacity + capacity / 4
+  for n, string in left { expect heap.text(string) == n.zero_pad(24) }
+}

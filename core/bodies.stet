@@ -6,14 +6,15 @@
 // table forgets it, the string goes back to a chunk.
 //
 // A copy shares a body at any age. That body's bytes never change again either, but it isn't sealed
-// until it's examined, so nothing is compared with it before then.
+// until it's examined, so nothing is compared with it before then. Once its copies have gone, its
+// string goes back to a chunk too.
 
 part bodies_rules
 
 import ./chunks { Chunks, Gap, Piece }
 import ./matches { Matches }
 import ./sites { SiteId }
-import ./slots { Slot }
+import ./slots { Group, Slot, SlotLog }
 
 // A position in the list of bodies.
 pub type BodyId = u32
@@ -62,8 +63,10 @@ pub type Bodies {
   removals: List<Removal> = [],
 
   // This has the live bodies that were made from a piece, until soon after the table forgets them.
+  // Those that have been copied stay for longer, since their copies may go.
   origins: Map<BodyId, Origin> = Map(),
   matches: Matches = Matches.new(),
+  deserted: SlotLog = SlotLog.new(),  // Copied bodies that have just been left with one user.
   own_bytes: Size = 0,
 }
 
@@ -186,11 +189,20 @@ pub fn Bodies.add_copy(edit self, id: BodyId) -> Place {
   :joined(id)
 }
 
-// This is `seal`, for a body that copies may share.
-pub fn Bodies.seal_copied(edit self, id: BodyId, hash: u64) {
+// This is `seal`, for a body that copies may share. If its owner has gone, the string takes it
+// over, and this returns true.
+pub fn Bodies.seal_copied(edit self, id: BodyId, hash: u64, string: Slot) -> Bool {
   @bodies[id].hash = hash
   @bodies[id].is_sealed = true
+  if @has_owner(id) { return false }
+  @bodies[id].has_owner = true
+  if edit @origins.get(id) is some(origin) { origin.string = string }
+  true
 }
+
+// Returns the copied bodies that have been left with one user since the last call. An id here may
+// have died or been reused.
+pub fn Bodies.take_deserted(edit self) -> List<Group> { @deserted.drain() }
 
 // Call this before a string leaves a body for an equal one, so that any others can follow it.
 pub fn Bodies.note_twin(edit self, id: BodyId, twin: BodyId) {
@@ -217,7 +229,7 @@ pub fn Bodies.lone_string(self, id: BodyId) -> Slot? {
 pub fn Bodies.forget_origin(edit self, id: BodyId) {
   claim @follows(old self, from: none, to: none) and @seals_nothing(old self)
 
-  @origins.swap_remove(id)
+  if not @is_copied(id) { @origins.swap_remove(id) }
 }
 
 // Puts a body's only string back in a chunk, and returns its place from now on. It keeps the body
@@ -320,7 +332,11 @@ inline fn Bodies.remove_user(edit self, removal: Removal) {
   edit body = @bodies[removal.id]
   body.has_owner = body.has_owner & (not removal.is_owner)
   body.users -= 1
-  if body.users == 0 { @free_body(removal.id) }
+  if body.users == 0 {
+    @free_body(removal.id)
+  } else if body.is_copied and body.users == 1 {
+    @deserted.add(removal.id)
+  }
 }
 
 fn Bodies.free_body(edit self, id: BodyId) {

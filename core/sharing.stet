@@ -291,7 +291,7 @@ fn Sharing.examine_next(
     }
     :unique(hash) => if bodies.has_room() {
       body = if place.body() is some(copied) and bodies.is_copied(copied) {
-        bodies.seal_copied(copied, hash)
+        seal_copied(edit objects, edit bodies, job.slot, copied, hash, site)
         copied
       } else {
         seal(edit objects, edit bodies, job.slot, place, hash, site)
@@ -370,6 +370,18 @@ inline fn seal(
   body
 }
 
+// Lets others join a body that copies may share already.
+fn seal_copied(
+  edit objects: Objects,
+  edit bodies: Bodies,
+  slot: Slot,
+  body: BodyId,
+  hash: u64,
+  site: SiteId,
+) {
+  if bodies.seal_copied(body, hash, slot) { objects.set_place(slot, :own(body), site) }
+}
+
 fn Sharing.repack_batch_size(self) -> Size { @options.table_capacity / 8 }
 
 // Nothing can join a body that the table has forgotten, so unless it's shared, its string goes back
@@ -396,6 +408,16 @@ fn Sharing.repack_batch(edit self, edit objects: Objects, edit bodies: Bodies) {
   }
 
   @forgotten.remove_range(0, @repack_batch_size())
+}
+
+// Call this in each collection. A string whose copies have gone only needs its body while the table
+// lists it.
+pub fn Sharing.repack_deserted(self, edit objects: Objects, edit bodies: Bodies) {
+  for group in bodies.take_deserted() {
+    group.each(body => if not @matcher.lists(bodies, body) {
+      repack(edit objects, edit bodies, body)
+    })
+  }
 }
 
 fn repack(edit objects: Objects, edit bodies: Bodies, body: BodyId) {

@@ -92,6 +92,8 @@ pub fn Sharing.age_survivors(edit self, edit objects: Objects, edit bodies: Bodi
 pub fn Sharing.examine(edit self, edit objects: Objects, edit bodies: Bodies, edit budget: Size) {
   while budget > 0 {
     var job = @paused.take() else @next_job(edit objects, edit bodies, edit budget) else return
+    is_orphan =
+      objects.header(job.slot).has_joined and not objects.has_owner(objects.header(job.slot).body)
     edit header = objects.header(job.slot)
     if header.age < @options.min_age { panic("a waiting string is old enough") }
 
@@ -108,7 +110,9 @@ pub fn Sharing.examine(edit self, edit objects: Objects, edit bodies: Bodies, ed
         bodies.note_twin(header.body, body)
         join(edit header, edit bodies, body)
       }
-      :unique => {}
+      :unique => if is_orphan {
+        header = StringHeader { ..header, has_joined: false, is_late_copy: false }
+      }
     }
 
     @waiting.remove(job.slot)
