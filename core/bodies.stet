@@ -11,6 +11,8 @@
 
 part bodies_rules
 
+import hint
+
 import ./chunks { Chunks, Gap, Piece }
 import ./matches { Matches }
 import ./sites { SiteId }
@@ -335,8 +337,13 @@ inline fn Bodies.remove_user(edit self, removal: Removal) {
   if body.users == 0 {
     @free_body(removal.id)
   } else if body.is_copied and body.users == 1 {
-    @deserted.add(removal.id)
+    @note_deserted(removal.id)
   }
+}
+
+fn Bodies.note_deserted(edit self, id: BodyId) {
+  hint.no_inline()  // Every collection is slower with this inside its loop.
+  @deserted.add(id)
 }
 
 fn Bodies.free_body(edit self, id: BodyId) {
