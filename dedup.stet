@@ -7,7 +7,7 @@ part copies, messages, messages_rules
 
 import ./core/ages { Ages }
 import ./core/bodies {
-  Bodies, Place, only_sealed_is_shared, others_are_kept, vacant_slot_is_served,
+  Bodies, BodyId, Place, only_frozen_is_shared, others_are_kept, uses_body, vacant_slot_is_served,
 }
 import ./core/chunks { Chunks }
 import ./core/lookup
@@ -46,7 +46,7 @@ pub type Site { id: SiteId }
 pub Site is Equal
 
 pub type Collector { objects: Objects, bodies: Bodies, sharing: Sharing }
-  // Each string's bytes are there, no two overlap unless they share a sealed body, and nothing but
+  // Each string's bytes are there, no two overlap unless they share a frozen body, and nothing but
   // a string keeps a body alive.
   claim @bodies.serves(@objects.places()) and @bodies.is_settled()
 
@@ -70,13 +70,21 @@ pub type Collector { objects: Objects, bodies: Bodies, sharing: Sharing }
   claim every pub method { @sharing.options == old @sharing.options }
 
   // Only these calls change what a Ref reads, and each says how. Sharing never does.
-  claim every pub method except [new_string, new_message, splice, append, set_text, collect] {
+  claim every pub method except [
+    new_string,
+    new_message,
+    new_copy,
+    splice,
+    append,
+    set_text,
+    collect,
+  ] {
     every ref: Ref {
       @text_of(ref) == (old self).text_of(ref) and @age_of(ref) == (old self).age_of(ref)
     }
   }
 
-  claim every pub method except [new_message, splice, append, set_text, collect] {
+  claim every pub method except [new_message, new_copy, splice, append, set_text, collect] {
     every ref: Ref { @has_same_parts(old self, ref) }
   }
 
@@ -184,10 +192,12 @@ pub fn Collector.text(self, string: Ref) -> Str fails Problem {
 // Says whether two strings' bytes are in the same memory.
 pub fn Collector.shares_body(self, a: Ref, b: Ref) -> Bool fails Problem {
   claim if succeeds and result { @text_of(a) == @text_of(b) }
-  claim if succeeds and result and a != b { @age_of(a) >= @sharing.options.min_age }
+  claim if succeeds and result and a != b {
+    @age_of(a) >= @sharing.options.min_age or (@is_copied(a) and @age_of(a) == @age_of(b))
+  }
 
   proof if @text_of(a) is not none and @text_of(b) is not none {
-    only_sealed_is_shared(@bodies, @objects.places(), slot_in(a), slot_in(b))
+    only_frozen_is_shared(@bodies, @objects.places(), slot_in(a), slot_in(b))
   }
 
   @place_of(a).is_same_memory(@place_of(b))
@@ -433,7 +443,13 @@ pub spec fn Collector.text_of(self, ref: Ref) -> [u8]? {
   if @is_alive(ref) { @objects.text_at(@bodies, slot_in(ref)) } else { none }
 }
 
-// How many collections a live string has survived since it was made or last edited.
+// Says whether a string's body has been shared with a copy, and hasn't been examined since.
+pub spec fn Collector.is_copied(self, string: Ref) -> Bool {
+  @is_alive(string) and @objects.copied_body_at(@bodies, slot_in(string)) is not none
+}
+
+// How many collections a live string has survived since it was made or last edited. A copy starts
+// out as old as its original.
 pub spec fn Collector.age_of(self, string: Ref) -> Int { @sharing.ages.age_of(slot_in(string)) }
 
 // All the bytes that have been hashed, compared or read for a guess.

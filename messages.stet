@@ -75,7 +75,12 @@ inline fn Collector.insert_part(edit self, message: Slot, index: Size, given: Pa
   proved require @objects.list_at(message) is not none and given.text.size > 0
   claim @has_inserted_one(old self, message, index, given.text.bytes)
 
-  @sharing.note_made(@objects.add_part(edit @bodies, message, index, given.site.id, given.text))
+  spec before = self
+  slot = @objects.add_part(edit @bodies, message, index, given.site.id, given.text)
+  @sharing.note_made(slot)
+  proof sharing.young_are_still_out(
+    before.sharing, @sharing, before.objects, @objects, before.bodies, @bodies, slot,
+  )
 }
 
 pub fn Collector.part_count(self, message: Ref) -> Size fails Problem {

@@ -128,7 +128,7 @@ pub fn Bodies.has_room_for(self, count: Size) -> Bool {
 }
 
 pub inline fn Bodies.add(edit self, site: SiteId, text: Str) -> Place {
-  claim @contents(result) == text.bytes and not @is_sealed(result)
+  claim @contents(result) == text.bytes and @is_private(result)
   claim @follows(old self, from: none, to: result) and @seals_nothing(old self)
 
   if @chunks.add(site, text) is some(piece) { :packed(piece) } else { :own(@add_body(text)) }
@@ -150,7 +150,8 @@ fn Bodies.add_body(edit self, take text: Text) -> BodyId {
 
 // Makes a string's bytes fit to be shared, and returns the body that it owns from now on.
 pub fn Bodies.seal(edit self, place: Place, hash: u64, string: Slot) -> BodyId {
-  claim @contents(:own(result)) == (old self).contents(place)
+  proved require @copied_body(place) is none
+  claim @contents(:own(result)) == (old self).contents(place) and @is_sealed(:own(result))
   claim @follows(old self, from: place, to: :own(result))
 
   id = match place {
@@ -174,6 +175,14 @@ inline fn Bodies.unpack(edit self, piece: Piece, string: Slot) -> BodyId {
 
 // Makes a string's bytes fit for copies to share, and returns the body that it uses from now on.
 pub fn Bodies.mark_copied(edit self, place: Place, string: Slot) -> BodyId {
+  spec reached = if place is :packed(_) { Place.own(result) } else { place }
+
+  claim uses_body(reached, result) and @contents(reached) == (old self).contents(place)
+  claim @is_copied(result) and @is_sealed(reached) == (old self).is_sealed(place)
+  claim @follows(old self, from: place, to: reached) and @seals_nothing(old self)
+  claim @live_bytes() == (old self).live_bytes()
+  claim if place is :packed(_) { (old self).users_of(result) <= 0 }
+
   id = match place {
     :packed(piece) => @unpack(piece, string)
     :own(used) | :joined(used) => used
@@ -186,6 +195,8 @@ pub fn Bodies.mark_copied(edit self, place: Place, string: Slot) -> BodyId {
 // Returns the place of a new copy.
 pub fn Bodies.add_copy(edit self, id: BodyId) -> Place {
   require @is_live(id), @is_copied(id)
+  claim result == :joined(id) and @live_bytes() == (old self).live_bytes()
+  claim @follows(old self, from: none, to: result) and @seals_nothing(old self)
 
   @bodies[id].users += 1
   :joined(id)
@@ -194,6 +205,9 @@ pub fn Bodies.add_copy(edit self, id: BodyId) -> Place {
 // This is `seal`, for a body that copies may share. If its owner has gone, the string takes it
 // over, and this returns true.
 pub fn Bodies.seal_copied(edit self, id: BodyId, hash: u64, string: Slot) -> Bool {
+  proved require @is_tidy() and @holds(:own(id))
+  claim @has_only_sealed(old self, id)
+
   @bodies[id].hash = hash
   @bodies[id].is_sealed = true
   if @has_owner(id) { return false }
@@ -204,10 +218,18 @@ pub fn Bodies.seal_copied(edit self, id: BodyId, hash: u64, string: Slot) -> Boo
 
 // Returns the copied bodies that have been left with one user since the last call. An id here may
 // have died or been reused.
-pub fn Bodies.take_deserted(edit self) -> List<Group> { @deserted.drain() }
+pub fn Bodies.take_deserted(edit self) -> List<Group> {
+  claim @follows(old self, from: none, to: none) and @seals_nothing(old self)
+
+  @deserted.drain()
+}
 
 // Call this before a string leaves a body for an equal one, so that any others can follow it.
 pub fn Bodies.note_twin(edit self, id: BodyId, twin: BodyId) {
+  proved require @is_shareable(twin) and @holds(:own(id))
+  proved require @contents(:own(id)) == @contents(:own(twin))
+  claim @follows(old self, from: none, to: none) and identical(@bodies, old @bodies)
+
   if @bodies[id].users == 1 { return }
   @matches.add(id, twin)
 
@@ -217,12 +239,18 @@ pub fn Bodies.note_twin(edit self, id: BodyId, twin: BodyId) {
 }
 
 // Returns a live body that this one has been found to equal.
-pub fn Bodies.twin_of(self, id: BodyId) -> BodyId? { @matches.twin_of(id) }
+pub fn Bodies.twin_of(self, id: BodyId) -> BodyId? {
+  claim if @is_tidy() and result is some(twin) {
+    @is_shareable(twin) and @contents(:own(twin)) == @contents(:own(id))
+  }
+
+  @matches.twin_of(id)
+}
 
 // Returns the string that a body was made for, if it came from a chunk and no other uses the
 // body.
 pub fn Bodies.lone_string(self, id: BodyId) -> Slot? {
-  claim if @is_tidy() and result is not none { @is_shareable(id) }
+  claim if @is_tidy() and result is not none { @is_frozen(id) }
 
   if @bodies[id].users == 1 and @bodies[id].has_owner { @origins.get(id)?.string } else { none }
 }
@@ -240,6 +268,7 @@ pub fn Bodies.repack(edit self, id: BodyId, site: SiteId) -> Place {
   require @bodies[id].users == 1
   claim if (old self).is_tidy() { @contents(result) == (old self).contents(:own(id)) }
   claim @follows(old self, from: :own(id), to: result) and @seals_nothing(old self)
+  claim result is :packed(_) or (result == :own(id) and identical(@bodies, old @bodies))
 
   piece = @pack_again(id, site) else return :own(id)
   @bodies[id].is_sealed = false  // The table doesn't list it, so its id can be reused at once.
@@ -273,7 +302,7 @@ pub fn Bodies.trim(edit self, id: BodyId) {
 // Has a string give up its bytes for a body that's equal to them.
 pub inline fn Bodies.join(edit self, place: Place, id: BodyId) -> Place {
   require @is_live(id), @bodies[id].is_sealed
-  claim result == :joined(id) and @follows(old self, from: place, to: result)
+  claim result == :joined(id) and @follows(old self, from: place, to: result) and @is_sealed(result)
   claim if (old self).is_tidy() and (old self).holds(place) {
     @contents(result) == (old self).contents(result)
   }
@@ -313,7 +342,10 @@ pub fn Bodies.finish_removals(edit self) {
 
   spec before = self
   for index in 0..@removals.size {
-    invariant if before.is_tidy() { @are_bodies_tidy() and @are_origins_true() }
+    invariant if before.is_tidy() {
+      @are_bodies_tidy() and @are_origins_true() and @are_matches_true()
+    }
+
     invariant every id: BodyId {
       @origins.get(id) is none or @origins.get(id) == before.origins.get(id)
     }
@@ -321,6 +353,7 @@ pub fn Bodies.finish_removals(edit self) {
     invariant every id in 0..@bodies.size {
       @bodies[id].users == before.bodies[id].users - removals_of(@removals[..index], id)
         and @bodies[id].is_sealed == before.bodies[id].is_sealed
+        and @bodies[id].is_copied == before.bodies[id].is_copied
         and (@bodies[id].users == 0 or @bodies[id].text == before.bodies[id].text)
     }
 
@@ -367,7 +400,7 @@ pub fn Bodies.splice(edit self, place: Place, start: Size, end: Size, text: Str)
   spec old_bytes = (old self).contents(place)
 
   claim @contents(result) == old_bytes[..start] + text.bytes + old_bytes[end..]
-  claim result is :own(_) and not @is_sealed(result)
+  claim result is :own(_) and @is_private(result)
   claim @follows(old self, from: place, to: result) and @seals_nothing(old self)
 
   if place is :own(id) and not @bodies[id].is_sealed and not @is_copied(id) {
@@ -399,7 +432,7 @@ pub fn Bodies.close_sparse(edit self) -> List<Bool> {
 // Takes a piece out of its chunk. Like a new string, it gets a body if every chunk is in use.
 pub fn Bodies.move(edit self, piece: Piece) -> Place {
   require @chunks.live_bytes_in(piece.chunk) >= piece.size
-  claim not @is_sealed(result)
+  claim @is_private(result)
   claim if (old self).holds(:packed(piece)) {
     @contents(result) == (old self).contents(:packed(piece))
   }

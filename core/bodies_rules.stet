@@ -68,7 +68,7 @@ pub spec fn Bodies.holds(self, place: Place) -> Bool {
   match place {
     :packed(piece) => @chunks.holds(piece) and every id: BodyId { not @gap_overlaps(id, piece) }
     :own(id) => @users_of(id) > 0
-    :joined(id) => @users_of(id) > 0 and @is_sealed(place)
+    :joined(id) => @users_of(id) > 0 and @is_frozen(id)
   }
 }
 
@@ -90,7 +90,7 @@ spec fn Bodies.gap_overlaps(self, id: BodyId, piece: Piece) -> Bool {
 spec fn Bodies.are_origins_true(self) -> Bool {
   (every id: BodyId {
     if @origins.get(id) is some(origin) {
-      @is_shareable(id) and origin.gap.generation <= @chunks.generation_of(origin.gap.piece.chunk)
+      @is_frozen(id) and origin.gap.generation <= @chunks.generation_of(origin.gap.piece.chunk)
     }
   })
     and (every id: BodyId {
@@ -109,6 +109,31 @@ pub spec fn Bodies.is_sealed(self, place: Place) -> Bool {
   place is :own(id) | :joined(id) and id < @bodies.size and @bodies[id].is_sealed
 }
 
+// Returns a place's body if it has been copied, and hasn't been sealed yet.
+pub spec fn Bodies.copied_body(self, place: Place) -> BodyId? {
+  id = try place.body()
+  if id < @bodies.size and @bodies[id].is_copied and not @bodies[id].is_sealed { id } else { none }
+}
+
+// Says whether a place is one that no other string can share.
+pub spec fn Bodies.is_private(self, place: Place) -> Bool {
+  not @is_sealed(place) and @copied_body(place) is none
+}
+
+// Says whether a body is alive, and can no longer be edited.
+pub spec fn Bodies.is_frozen(self, id: BodyId) -> Bool {
+  id < @bodies.size and @bodies[id].users > 0 and (@bodies[id].is_sealed or @bodies[id].is_copied)
+}
+
+// A body's twin is alive, and has the same bytes.
+spec fn Bodies.are_matches_true(self) -> Bool {
+  every id: BodyId {
+    if @matches.twin_of(id) is some(twin) {
+      @is_frozen(id) and @is_shareable(twin) and @contents(:own(id)) == @contents(:own(twin))
+    }
+  }
+}
+
 // Says whether a body is one that a string may be compared with, and may join.
 pub spec fn Bodies.is_shareable(self, id: BodyId) -> Bool {
   id < @bodies.size and @bodies[id].is_sealed and @bodies[id].users > 0
@@ -118,13 +143,15 @@ pub spec fn Bodies.is_tidy(self) -> Bool {
   @chunks.is_tidy()
     and @are_bodies_tidy()
     and @are_origins_true()
+    and @are_matches_true()
     and every id: BodyId { @users_of(id) >= 0 }
 }
 
-// A body with no users has no bytes, and only a sealed one has several users.
+// A body with no users has no bytes, and only a sealed or copied one has several users.
 spec fn Bodies.are_bodies_tidy(self) -> Bool {
   @own_bytes == @bodies.sum(body => body.text.size) and every body in @bodies {
-    (body.users > 0 or body.text.size == 0) and (body.users <= 1 or body.is_sealed)
+    (body.users > 0 or body.text.size == 0)
+      and (body.users <= 1 or body.is_sealed or body.is_copied)
   }
 }
 
@@ -156,6 +183,7 @@ pub spec fn Bodies.keeps(self, before: Bodies, place: Place) -> Bool {
     and @holds(place)
     and @contents(place) == before.contents(place)
     and @is_sealed(place) == before.is_sealed(place)
+    and @copied_body(place) == before.copied_body(place)
 }
 
 // Says whether `other` has no bytes once a string has left `from`, going by the counts. The lemmas
@@ -175,6 +203,33 @@ pub spec fn Bodies.seals_nothing(self, before: Bodies) -> Bool {
       before.is_shareable(id) and @contents(:own(id)) == before.contents(:own(id))
     }
   }
+}
+
+// One body is sealed, if it wasn't already, and nothing else has changed.
+pub spec fn Bodies.has_only_sealed(self, before: Bodies, sealed: BodyId) -> Bool {
+  @is_tidy()
+    and identical(@chunks, before.chunks)
+    and (every id: BodyId { @users_of(id) == before.users_of(id) })
+    and every place: Place {
+      if uses_body(place, sealed) {
+        @is_sealed(place) and @holds(place) and @contents(place) == before.contents(place)
+      } else {
+        @keeps(before, place) or not before.holds(place)
+      }
+    }
+}
+
+// The counts are the same whichever of a body's strings is its owner.
+pub proof fn sealed_is_served(
+  before: Bodies,
+  after: Bodies,
+  places: [Place?],
+  slot: Int,
+  id: BodyId,
+) {
+  require 0 <= slot < places.size, uses_body(places[slot], id)
+  require before.serves(places), after.has_only_sealed(before, id)
+  claim after.serves(places) and after.serves(places.with_item_at(slot, :own(id)))
 }
 
 // When the store follows one string, its counts stay right and every other string keeps its bytes.
@@ -207,11 +262,11 @@ pub proof fn all_are_kept(before: Bodies, after: Bodies, places: [Place?]) {
 }
 
 // Two strings' bytes never overlap, unless they share a body that can no longer be edited.
-pub proof fn only_sealed_is_shared(bodies: Bodies, places: [Place?], a: Int, b: Int) {
+pub proof fn only_frozen_is_shared(bodies: Bodies, places: [Place?], a: Int, b: Int) {
   require bodies.serves(places), 0 <= a < places.size, 0 <= b < places.size
   claim if a != b and places[a] is some(first) and places[b] is some(second) {
     not pieces_overlap(first, second)
-      and (bodies.is_sealed(first) or not first.is_same_memory(second))
+      and (not bodies.is_private(first) or not first.is_same_memory(second))
   }
 }
 

@@ -14,8 +14,17 @@ pub type Matches {
   // generation goes up instead.
   generations: Map<BodyId, Size> = Map(),
 }
+  claim every id: BodyId {
+    if @twins.get(id) is some(twin) {
+      @generations.get(twin.id) is some(generation) and twin.generation <= generation
+    }
+  }
 
-pub fn Matches.new() -> Matches { Matches {} }
+pub fn Matches.new() -> Matches {
+  claim every id: BodyId { result.twin_of(id) is none }
+
+  Matches {}
+}
 
 pub fn Matches.twin_of(self, id: BodyId) -> BodyId? {
   twin = try @twins.get(id)
@@ -23,11 +32,20 @@ pub fn Matches.twin_of(self, id: BodyId) -> BodyId? {
 }
 
 pub fn Matches.add(edit self, id: BodyId, twin: BodyId) {
+  claim every other: BodyId {
+    @twin_of(other) == if other == id { twin } else { (old self).twin_of(other) }
+  }
+
   @twins[id] = Twin { id: twin, generation: @generations.get_or_insert(twin, 0) }
 }
 
 // Call this when any body dies.
 pub inline fn Matches.forget(edit self, id: BodyId) {
+  claim every other: BodyId {
+    was = (old self).twin_of(other)
+    @twin_of(other) == if other == id or was == id { none } else { was }
+  }
+
   if @twins.is_empty() { return }
   @twins.swap_remove(id)
   if edit @generations.get(id) is some(generation) { generation += 1 }

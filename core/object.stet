@@ -125,6 +125,7 @@ pub fn Object.mark_as_part(edit self) { @state = part_mark + @kind() }
 // The mark lasts until its place is set again.
 pub fn Object.mark_as_late_copy(edit self) {
   require @kind() == joined
+  claim @string_place() == (old self).string_place() and @holds() == (old self).holds()
 
   @state += late_copy - joined
 }

@@ -5,7 +5,9 @@
 
 part copying, freeing, holding, objects_rules, parts
 
-import ./bodies { Bodies, BodyId, Place, all_are_kept, others_are_kept, vacant_slot_is_served }
+import ./bodies {
+  Bodies, BodyId, Place, all_are_kept, others_are_kept, uses_body, vacant_slot_is_served,
+}
 import ./chunks { Chunks, Piece }
 import ./object { Object, hold_batch, max_detail }
 import ./part_lists { ListId, PartLists }

@@ -21,6 +21,10 @@ pub spec fn Objects.is_sealed_at(self, bodies: Bodies, slot: Slot) -> Bool {
   @string_at(slot) is some(place) and bodies.is_sealed(place)
 }
 
+pub spec fn Objects.copied_body_at(self, bodies: Bodies, slot: Slot) -> BodyId? {
+  bodies.copied_body(try @string_at(slot))
+}
+
 pub spec fn Objects.is_part_at(self, slot: Slot) -> Bool {
   slot < @objects.size and @objects[slot].is_part()
 }
@@ -183,4 +187,21 @@ pub spec fn Objects.has_same_string(
   (@string_at(slot) is none) == (before.string_at(slot) is none)
     and @text_at(bodies, slot) == before.text_at(bodies_before, slot)
     and @is_sealed_at(bodies, slot) == before.is_sealed_at(bodies_before, slot)
+    and @copied_body_at(bodies, slot) == before.copied_body_at(bodies_before, slot)
+}
+
+// The store's counts are right, it has no more bytes in use, and the other strings haven't changed.
+pub spec fn Objects.has_only_added_copy(
+  self,
+  bodies: Bodies,
+  before: Objects,
+  bodies_before: Bodies,
+  added: Slot,
+) -> Bool {
+  bodies.serves(@places())
+    and bodies.seals_nothing(bodies_before)
+    and bodies.live_bytes() == bodies_before.live_bytes()
+    and every slot: Slot {
+      slot == added or @keeps_string(bodies, before, bodies_before, slot)
+    }
 }

@@ -62,6 +62,7 @@ pub fn Objects.add_part(
   claim @keeps_refs(old self) and @has_same_lists_but(message, old self)
   claim bodies.serves(@places()) and bodies.seals_nothing(old bodies)
   claim @text_at(bodies, result) == text.bytes and not @is_sealed_at(bodies, result)
+  claim @copied_body_at(bodies, result) is none
   claim every slot: Slot {
     slot == result or @keeps_string(bodies, old self, old bodies, slot)
   }
@@ -88,6 +89,9 @@ pub fn Objects.add_part(
 
 // Makes a part of a new string, whose Ref hasn't been given out.
 inline fn Objects.list_part(edit self, message: Slot, index: Size, string: Slot) {
+  proved require @list_at(message) is not none and @string_at(string) is not none
+  proved require not @objects[string].is_held() and not @is_listed(string)
+
   @objects[string].mark_as_part()
   @part_lists.insert(@objects[message].position, index, string)
 }

@@ -4,7 +4,9 @@
 part guessing, sharing_rules
 
 import ./ages { Ages }
-import ./bodies { Bodies, BodyId, Place, all_are_kept, no_body, others_are_kept }
+import ./bodies {
+  Bodies, BodyId, Place, all_are_kept, no_body, others_are_kept, sealed_is_served, uses_body,
+}
 import ./chunks { Piece }
 import ./guesses
 import ./matcher { Matcher }
@@ -57,6 +59,19 @@ pub fn Sharing.new(options: Options) -> Sharing {
 }
 
 pub inline fn Sharing.note_made(edit self, slot: Slot) { @ages.restart(slot) }
+
+// These two only matter to proofs. Call the first before a body's copies are made, and then the
+// second for each, in place of `note_made`.
+pub inline fn Sharing.note_shared(edit self, original: Slot, body: BodyId) {
+  @ages.pass_to_body(original, body)
+}
+
+pub inline fn Sharing.note_copied(edit self, original: Slot, copied: Slot) {
+  claim @has_only_dated(old self, copied) and identical(@matcher, old @matcher)
+  claim @ages.written_at(copied) == (old @ages).written_at(original)
+
+  @ages.pass_to_copy(original, copied)
+}
 
 pub inline fn Sharing.note_edited(edit self, slot: Slot) {
   @ages.restart(slot)
@@ -286,7 +301,12 @@ fn Sharing.examine_next(
     }
     :equal(body) => {
       if ahead.key_of_miss(job.slot) is some(key) { @matcher.remember(key, body) }
-      if place.body() is some(left) { bodies.note_twin(left, body) }
+      if place.body() is some(left) {
+        spec before = bodies
+        bodies.note_twin(left, body)
+        proof all_are_kept(before, bodies, objects.places())
+      }
+
       join(edit objects, edit bodies, job.slot, place, body, site)
     }
     :unique(hash) => if bodies.has_room() {
@@ -313,6 +333,11 @@ inline fn Sharing.reuse_search(
   edit objects: Objects,
   edit bodies: Bodies,
 ) -> Bool {
+  proved require bodies.serves(objects.places())
+  claim has_only_shared(objects, bodies, old objects, old bodies)
+  claim (identical(objects, old objects) and identical(bodies, old bodies))
+    or (result and has_followed(slot, objects, bodies, old objects, old bodies))
+
   place = objects.place(slot)
   body = place.body() else return false
   if not bodies.is_copied(body) { return false }
@@ -359,6 +384,7 @@ inline fn seal(
   site: SiteId,
 ) -> BodyId {
   proved require bodies.serves(objects.places()), objects.string_at(slot) == place
+  proved require bodies.copied_body(place) is none
   claim objects.places() == (old objects).places().with_item_at(slot, :own(result))
   claim has_only_shared(objects, bodies, old objects, old bodies)
   claim seals_only(slot, objects, bodies, old objects, old bodies)
@@ -379,7 +405,21 @@ fn seal_copied(
   hash: u64,
   site: SiteId,
 ) {
-  if bodies.seal_copied(body, hash, slot) { objects.set_place(slot, :own(body), site) }
+  proved require bodies.serves(objects.places()), uses_body(objects.string_at(slot), body)
+  claim has_only_shared(objects, bodies, old objects, old bodies)
+  claim every other: Slot {
+    (other == slot or objects.string_at(other) == (old objects).string_at(other))
+      and if uses_body((old objects).string_at(other), body) {
+        objects.is_sealed_at(bodies, other)
+      } else {
+        objects.has_same_string(bodies, old objects, old bodies, other)
+      }
+  }
+
+  spec before = bodies
+  is_new_owner = bodies.seal_copied(body, hash, slot)
+  proof sealed_is_served(before, bodies, objects.places(), slot, body)
+  if is_new_owner { objects.set_place(slot, :own(body), site) }
 }
 
 fn Sharing.repack_batch_size(self) -> Size { @options.table_capacity / 8 }
@@ -391,7 +431,8 @@ fn Sharing.repack_batch(edit self, edit objects: Objects, edit bodies: Bodies) {
   proved require bodies.serves(objects.places())
   claim has_only_shared(objects, bodies, old objects, old bodies)
     and bodies.seals_nothing(old bodies)
-  claim moves_only_sealed(objects, bodies, old objects, old bodies)
+  claim freezes_nothing(objects, bodies, old objects, old bodies)
+  claim moves_only_sealed(objects, old objects, old bodies)
 
   batch = @forgotten[..@repack_batch_size()]
   for body in batch { bodies.prefetch_body(body) }
@@ -413,6 +454,11 @@ fn Sharing.repack_batch(edit self, edit objects: Objects, edit bodies: Bodies) {
 // Call this in each collection. A string whose copies have gone only needs its body while the table
 // lists it.
 pub fn Sharing.repack_deserted(self, edit objects: Objects, edit bodies: Bodies) {
+  proved require bodies.serves(objects.places())
+  claim has_only_shared(objects, bodies, old objects, old bodies)
+    and bodies.seals_nothing(old bodies)
+  claim freezes_nothing(objects, bodies, old objects, old bodies)
+
   for group in bodies.take_deserted() {
     group.each(body => if not @matcher.lists(bodies, body) {
       repack(edit objects, edit bodies, body)
@@ -424,7 +470,8 @@ fn repack(edit objects: Objects, edit bodies: Bodies, body: BodyId) {
   proved require bodies.serves(objects.places())
   claim has_only_shared(objects, bodies, old objects, old bodies)
     and bodies.seals_nothing(old bodies)
-  claim moves_only_sealed(objects, bodies, old objects, old bodies)
+  claim freezes_nothing(objects, bodies, old objects, old bodies)
+  claim if (old bodies).is_shareable(body) { moves_only_sealed(objects, old objects, old bodies) }
 
   spec before = bodies
   slot = bodies.lone_string(body) else {

@@ -42,11 +42,14 @@ spec fn Sharing.keeps_young_out_after(
 
     (not @queued.has(slot)
         or ((place is not none or is_gone) and (is_edited or @ages.is_old(slot))))
-      and (not is_edited or not @ages.is_old(slot))
+      and (not is_edited or not @queued.has(slot) or is_gone or not @ages.is_old(slot))
       and (not is_edited or not @queued.has(slot) or is_gone or place is some(:own(_) | :joined(_)))
       and (not @is_misfiled(slot) or is_edited or objects.is_new(slot) or slots.any_has(made, slot))
       and (@paused?.slot != slot or @ages.is_old(slot))
       and (not objects.is_sealed_at(bodies, slot) or @ages.is_old(slot))
+      and if objects.copied_body_at(bodies, slot) is some(body) {
+        @ages.written_at(slot) == @ages.body_written_at(body)
+      }
   }
 }
 
@@ -66,17 +69,29 @@ pub spec fn has_only_shared(
     }
 }
 
-// A string that wasn't sealed is where it was, and still isn't.
-spec fn moves_only_sealed(
+// No string has come to use a body that's sealed or copied.
+spec fn freezes_nothing(
   objects: Objects,
   bodies: Bodies,
   objects_before: Objects,
   bodies_before: Bodies,
 ) -> Bool {
   every slot: Slot {
+    copied = objects.copied_body_at(bodies, slot)
+    (objects_before.is_sealed_at(bodies_before, slot) or not objects.is_sealed_at(bodies, slot))
+      and (copied is none or copied == objects_before.copied_body_at(bodies_before, slot))
+  }
+}
+
+// A string that wasn't sealed is where it was.
+spec fn moves_only_sealed(
+  objects: Objects,
+  objects_before: Objects,
+  bodies_before: Bodies,
+) -> Bool {
+  every slot: Slot {
     if not objects_before.is_sealed_at(bodies_before, slot) {
       objects.string_at(slot) == objects_before.string_at(slot)
-        and not objects.is_sealed_at(bodies, slot)
     }
   }
 }
@@ -88,10 +103,64 @@ spec fn seals_only(
   objects_before: Objects,
   bodies_before: Bodies,
 ) -> Bool {
-  every other: Slot {
-    other == slot
-      or objects.is_sealed_at(bodies, other) == objects_before.is_sealed_at(bodies_before, other)
+  objects.is_sealed_at(bodies, slot) and every other: Slot {
+    other == slot or objects.has_same_string(bodies, objects_before, bodies_before, other)
   }
+}
+
+// One string has gone from a body to a sealed one, and the others are where they were.
+spec fn has_followed(
+  slot: Slot,
+  objects: Objects,
+  bodies: Bodies,
+  objects_before: Objects,
+  bodies_before: Bodies,
+) -> Bool {
+  seals_only(slot, objects, bodies, objects_before, bodies_before) and every other: Slot {
+    other == slot or objects.string_at(other) == objects_before.string_at(other)
+  }
+}
+
+// A new string may be of any age, so long as that's right for its body.
+pub proof fn young_are_still_out(
+  before: Sharing,
+  after: Sharing,
+  objects_before: Objects,
+  objects: Objects,
+  bodies_before: Bodies,
+  bodies: Bodies,
+  added: Slot,
+) {
+  require before.keeps_young_out(objects_before, bodies_before)
+  require before.can_resume(objects_before, bodies_before), after.has_only_dated(before, added)
+  require objects_before.string_at(added) is none, objects.is_new(added)
+  require every slot: Slot {
+    (objects.is_new(slot) or not objects_before.is_new(slot))
+      and (slot == added or objects.keeps_string(bodies, objects_before, bodies_before, slot))
+  }
+
+  require after.ages.is_old(added) or not objects.is_sealed_at(bodies, added)
+  require if objects.copied_body_at(bodies, added) is some(body) {
+    after.ages.written_at(added) == after.ages.body_written_at(body)
+  }
+
+  claim after.keeps_young_out(objects, bodies)
+}
+
+// The queues and the cohorts are as they were, and so is every age but one.
+spec fn Sharing.has_only_dated(self, before: Sharing, slot: Slot) -> Bool {
+  identical(@queued, before.queued)
+    and identical(@edited, before.edited)
+    and identical(@cohorts, before.cohorts)
+    and @paused == before.paused
+    and @ages.min_age == before.ages.min_age
+    and @ages.collections == before.ages.collections
+    and (every other: Slot {
+      other == slot or @ages.written_at(other) == before.ages.written_at(other)
+    })
+    and every body: BodyId {
+      @ages.body_written_at(body) == before.ages.body_written_at(body)
+    }
 }
 
 // Changing one string only ends a paused search if it was for that string.
