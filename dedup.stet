@@ -88,6 +88,9 @@ pub type Collector { objects: Objects, bodies: Bodies, sharing: Sharing }
     every ref: Ref { @has_same_parts(old self, ref) }
   }
 
+  // Only copying has a string share a body that hasn't been examined.
+  claim every pub method except [new_copy] { @has_copied_nothing(old self) }
+
   // Only the calls that have a budget look for duplicates.
   claim every pub method except [collect, deduplicate] { @bytes_read() == (old self).bytes_read() }
 
@@ -426,6 +429,7 @@ pub fn Collector.deduplicate(edit self, budget: Size) -> ignorable Size {
   claim @objects.has_same_refs(old @objects) and @objects.has_same_fields(old @objects)
   claim every slot: Slot {
     @objects.text_at(@bodies, slot) == (old @objects).text_at(old @bodies, slot)
+      and sharing.is_not_newly_copied(slot, @objects, @bodies, old @objects, old @bodies)
   }
 
   var left = budget
@@ -446,6 +450,12 @@ pub spec fn Collector.text_of(self, ref: Ref) -> [u8]? {
 // Says whether a string's body has been shared with a copy, and hasn't been examined since.
 pub spec fn Collector.is_copied(self, string: Ref) -> Bool {
   @is_alive(string) and @objects.copied_body_at(@bodies, slot_in(string)) is not none
+}
+
+pub spec fn Collector.has_copied_nothing(self, before: Collector) -> Bool {
+  every ref: Ref {
+    if @is_copied(ref) { before.is_copied(ref) }
+  }
 }
 
 // How many collections a live string has survived since it was made or last edited. A copy starts

@@ -205,7 +205,7 @@ fn Collector.replace_range(edit self, message: Ref, from: Position, to: Position
 
   proved require @is_message(message) and @is_range(@parts_of(message), from, to)
   claim @has_only_edited(old self, slot_in(message)) and @keeps_others(old self, message)
-  claim @objects.keeps_links(old @objects)
+  claim @objects.keeps_links(old @objects) and @has_copied_nothing(old self)
   claim if succeeds {
     @has_replaced(old self, slot_in(message), start, end, text)
   } else {

@@ -197,7 +197,7 @@ proof fn others_are_untouched(before: Collector, after: Collector, changed: Ref)
   }
 
   require after.has_only_removed(before, before.parts_of(changed))
-  claim after.keeps_others(before, changed)
+  claim after.keeps_others(before, changed) and after.has_copied_nothing(before)
 
   parts_are_apart(before.objects)
 }

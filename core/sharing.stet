@@ -431,7 +431,7 @@ fn Sharing.repack_batch(edit self, edit objects: Objects, edit bodies: Bodies) {
   proved require bodies.serves(objects.places())
   claim has_only_shared(objects, bodies, old objects, old bodies)
     and bodies.seals_nothing(old bodies)
-  claim freezes_nothing(objects, bodies, old objects, old bodies)
+  claim seals_no_string(objects, bodies, old objects, old bodies)
   claim moves_only_sealed(objects, old objects, old bodies)
 
   batch = @forgotten[..@repack_batch_size()]
@@ -457,7 +457,7 @@ pub fn Sharing.repack_deserted(self, edit objects: Objects, edit bodies: Bodies)
   proved require bodies.serves(objects.places())
   claim has_only_shared(objects, bodies, old objects, old bodies)
     and bodies.seals_nothing(old bodies)
-  claim freezes_nothing(objects, bodies, old objects, old bodies)
+  claim seals_no_string(objects, bodies, old objects, old bodies)
 
   for group in bodies.take_deserted() {
     group.each(body => if not @matcher.lists(bodies, body) {
@@ -470,7 +470,7 @@ fn repack(edit objects: Objects, edit bodies: Bodies, body: BodyId) {
   proved require bodies.serves(objects.places())
   claim has_only_shared(objects, bodies, old objects, old bodies)
     and bodies.seals_nothing(old bodies)
-  claim freezes_nothing(objects, bodies, old objects, old bodies)
+  claim seals_no_string(objects, bodies, old objects, old bodies)
   claim if (old bodies).is_shareable(body) { moves_only_sealed(objects, old objects, old bodies) }
 
   spec before = bodies

@@ -66,20 +66,30 @@ pub spec fn has_only_shared(
     and (objects.has_same_fields(objects_before) or not objects_before.is_laid_out())
     and every slot: Slot {
       objects.text_at(bodies, slot) == objects_before.text_at(bodies_before, slot)
+        and is_not_newly_copied(slot, objects, bodies, objects_before, bodies_before)
     }
 }
 
-// No string has come to use a body that's sealed or copied.
-spec fn freezes_nothing(
+pub spec fn is_not_newly_copied(
+  slot: Slot,
+  objects: Objects,
+  bodies: Bodies,
+  objects_before: Objects,
+  bodies_before: Bodies,
+) -> Bool {
+  copied = objects.copied_body_at(bodies, slot)
+  copied is none or copied == objects_before.copied_body_at(bodies_before, slot)
+}
+
+// No string has come to use a sealed body.
+spec fn seals_no_string(
   objects: Objects,
   bodies: Bodies,
   objects_before: Objects,
   bodies_before: Bodies,
 ) -> Bool {
   every slot: Slot {
-    copied = objects.copied_body_at(bodies, slot)
-    (objects_before.is_sealed_at(bodies_before, slot) or not objects.is_sealed_at(bodies, slot))
-      and (copied is none or copied == objects_before.copied_body_at(bodies_before, slot))
+    objects_before.is_sealed_at(bodies_before, slot) or not objects.is_sealed_at(bodies, slot)
   }
 }
 
