@@ -212,6 +212,7 @@ pub fn Bodies.seal_copied(edit self, id: BodyId, hash: u64, string: Slot) -> Boo
   @bodies[id].is_sealed = true
   if @has_owner(id) { return false }
   @bodies[id].has_owner = true
+  @trim(id)
   if edit @origins.get(id) is some(origin) { origin.string = string }
   true
 }
