@@ -6,7 +6,7 @@
   and is compared with, even when only new copies are left to use it.
 - **Is a copy ever examined later?** The ticket only says that copying isn't work. If copies never
   were, one whose original had gone would never meet its twins. So a body that copies share is
-  examined once for them all, as the rules below say.
+  examined, usually once for them all, as the rules below say.
 
 ## Rules that must always hold
 1. A string that I can still reach reads back exactly as I last wrote it, wherever its bytes are
@@ -70,6 +70,8 @@
 - The report's `arena_bytes` counts the gaps that strings have left in chunks, and not room
   that's reserved for growth. Gaps are closed once they pass both an eighth of `arena_bytes` and one
   byte for each object's slot.
+- Copying a string that's in a chunk moves it to a body. The gap that it leaves counts in
+  `arena_bytes`, like any other, though the bytes in use stay the same.
 - The same calls always give the same sharing and the same report.
 - A collector holds at most 2^32 - 1 each of objects, bodies and record fields, and then fails with
   `:full`. Each part counts as an object, and an edit of a message needs room for three more. A copy

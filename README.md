@@ -80,6 +80,54 @@ what's left of the part, and the gap that it leaves in a chunk may stay until a 
 In test/many_messages.stet, 100,000 emails with 123 MB of text are made, edited and read back in
 0.1 s, with a peak of 32 MB.
 
+## Copies
+
+When each email starts as the same template, copy it and fill it in. A copy shares its original's text
+at once, so it doesn't have to come of age or be compared first.
+
+```stet
+import agency/dedup { Collector, Part }
+
+fn main() {
+  var heap = Collector.new()
+  (names, fixed) = (heap.site("name"), heap.site("template"))
+  template = heap.new_message(names, [
+    Part { site: fixed, text: "Dear " },
+    Part { site: fixed, text: "NAME" },  // Give each blank a part, so that filling it cuts no other.
+    Part { site: fixed, text: ", ขอบคุณค่ะ" },
+  ])
+
+  heap.keep(template)  // Its copies don't keep it alive.
+  emails = ["Ann", "มาลี"].map(name => {
+    email = heap.new_copy(template)
+    heap.keep(email)
+    heap.splice(email, 5, 9, name)
+    email
+  })
+
+  Console.print("{heap.report().bytes_saved}")  // 68, with no collection.
+
+  var outgoing = ""
+  heap.read(emails[1], edit outgoing)
+  Console.print(outgoing)  // Dear มาลี, ขอบคุณค่ะ
+}
+```
+
+A copy costs what a string or a message does, less its text, and takes time for each part. An edit of
+a copied string writes all of its text anew, so make a template a message.
+
+A string or a part that's in a chunk moves to a body when it's first copied, which costs about 100
+bytes, and the gap that it leaves may stay until a collection. Once its copies have gone, a collection
+puts it back, unless the table lists it or it has a twin. A copy that outlives its original keeps the
+body, unless it's examined, finds no twin and is then forgotten.
+
+A copy is queued after `min_age` collections, unless the table lists its body by then. One search then
+does for all the strings that share the body, and the rest cost 1 each, for as long as the table lists
+it or the twin that was found lives.
+
+In test/many_copies.stet, 100,000 copies of a template with 12 KB of text are made and filled in, in
+under 0.1 s and with a peak of 11 MB.
+
 ## Calls
 
 | Call | What it does |
@@ -88,6 +136,7 @@ In test/many_messages.stet, 100,000 emails with 123 MB of text are made, edited 
 | `text(s)`, `bytes(s)`, `shares_body(a, b)` | Reads a string in constant time, without copying. |
 | `new_message(site, parts)` | Makes a message. Empty parts are dropped. |
 | `part_count(m)`, `part_text(m, index)` | Reads a message's parts in constant time, without copying. |
+| `new_copy(x)` | Makes a string or a message with the same text and sites, which shares the original's bodies. It isn't kept. |
 | `size(x)`, `read(x, edit buffer)`, `read_range(x, start, end, edit buffer)` | Gives a string's or a message's size in bytes, or adds its text to the end of a `Text`. |
 | `append`, `set_text`, `splice(x, start, end, text)` | Edits one string or message. Positions count bytes, and can't be inside a character. |
 | `new_record(refs)`, `new_empty_record(n)`, `field`, `set_field`, `field_count` | Holds other objects. Cycles are fine. |
@@ -102,7 +151,7 @@ string, since 8 bytes leave no room to tell.
 
 | Option | Default | Meaning |
 |-|-|-|
-| `min_age` | 3 | The collections that a string has to survive, unedited, before it's compared. |
+| `min_age` | 3 | The collections that a string has to survive, unedited, before it's compared. A copy counts as being as old as its original. |
 | `budget` | 32 × 2^20 | One collection's work: 1 for each byte hashed or compared, and 1 for each string taken from a queue. A duplicate is counted as about twice its size. A larger string is done in pieces. |
 | `table_capacity` | 16,384 | The lookup table's entries, of 11 bytes each. Raise it if more texts than that keep recurring. |
 | `sample_every` | 32 | A site without duplicates has about one string in this many examined. With 1, all are. |
@@ -170,9 +219,9 @@ forgets it, it goes back to a chunk, if there's room in one. So that extra is bo
 strings of 24 bytes, one in ten a duplicate, take less memory than with a budget of 0
 (bench/short_strings.stet).
 
-A body that's shared when the table forgets it stays a body for as long as any string uses it. The
-report counts text only, so a text of under about 40 bytes that has just one duplicate saves less
-than its body costs.
+Unless it has been copied, a body that's shared when the table forgets it stays a body for as long as
+any string uses it. The report counts text only, so a text of under about 40 bytes that has just one
+duplicate saves less than its body costs.
 
 bench/unusual.stet times other loads. Two of them are about half as fast as they'd be with tracing: a
 huge cyclic structure whose root keeps moving, and a flood of records that die young.
@@ -180,7 +229,8 @@ huge cyclic structure whose root keeps moving, and a flood of records that die y
 ## What's proved, and what's tested
 
 **Proved** of the Collector's own calls, in any order, for those that return. Most of the claims are in
-dedup.stet and messages.stet. What's said of a string's bytes, age and sharing goes for a part's too.
+dedup.stet, messages.stet and copies.stet. What's said of a string's bytes, age and sharing goes for a
+part's too.
 - **A string reads back exactly as it was last written.** Making or editing one gives it just the
   bytes that were asked for, and never changes another. Nor does sharing, freeing other strings,
   putting one back in a chunk or a whole compaction. A refused call changes no text.
@@ -190,6 +240,10 @@ dedup.stet and messages.stet. What's said of a string's bytes, age and sharing g
   the buffer as it was.
 - **An edit leaves each part that it doesn't cut or cover** in the message, as old as it was, with its
   bytes in the same memory, and waiting if it was. That it keeps its place in the queue is only tested.
+- **A copy reads exactly as its original did,** and is a new object of the same kind. Unless it's an
+  empty string, it or each of its parts shares its original's body, and the bytes in use stay the same.
+  Every other string and part has the bytes and the age that it had, is waiting if it was, and keeps
+  any body that it had. Copying reads nothing for a comparison, and a refused copy changes nothing.
 - **Strings share a body only when their bytes are identical,** whatever their hashes, and even if
   the comparison was paused while strings were edited, freed or moved. Otherwise no two strings'
   bytes overlap.
@@ -203,7 +257,8 @@ dedup.stet and messages.stet. What's said of a string's bytes, age and sharing g
   those stay the size that you chose. That an emptied body's or chunk's memory goes back to the
   allocator is only tested, by the process's peak.
 - **A string below `min_age` is never hashed, compared or read for a guess,** on either side of a
-  comparison. The proof follows each string's true age, which the code doesn't store.
+  comparison. The proof follows each string's true age, which the code doesn't store. A copy starts at
+  its original's age, and only copying has young strings share a body.
 - **The bytes that are really hashed, compared or read for a guess,** wrong guesses included, never
   pass the work that `collect` or `deduplicate` returns, and no other call reads any. Copying a
   string to seal or move it isn't counted, and nor is prefetching.
@@ -216,13 +271,17 @@ uses none of the store's other ways to read bytes, but a new one would have to b
 - The work that's counted never passes the budget, and a guess is paid for before it's read.
 - A string that comes from a site's queue is among those that have come of age and are waiting.
 - A slot or a body's id is free when it's reused, and a record is only freed once.
-- There's a slot for each new message and part, once the call has found that there's room.
+- There's a slot for each new message and part, once the call has found that there's room. The same
+  goes for a copy.
 - A string that goes back to a chunk is the one that had the body.
 
 **Only tested,** with examples, against a plain model and on 500,000 emails:
 - Everything that's unreachable is freed, and a root lasts until it's released as often as it was kept.
 - A message's parts go when it does, and when an edit covers them. Each new part has just the text and
   the site that it should, and gets the work and the report that a string there would.
+- A copy has its original's sites, isn't kept, and adds just its bytes to those sites' savings. Its
+  original keeps its place in the queue, and one search does for both. The time and the peak memory
+  don't grow with the text that's shared.
 - Duplicates are found, sites are learned and sampled, and a short budget is divided as above, among
   the sites and within each.
 - Strings with no twin cost no more than the extra above, and memory that no string uses is given
@@ -232,8 +291,8 @@ uses none of the store's other ways to read bytes, but a new one would have to b
 - The report is right. The model checks each site's strings, bytes and bytes saved. Where the spec
   leaves it open which string gave up its body, it accepts either.
 - No call panics, and no valid call is refused. It's proved that `keep`, `text`, `bytes` and the calls
-  that size or read a message never refuse one, and that `splice` only does when the collector is
-  full. Which `Problem` a refusal gives is tested.
+  that size or read a message never refuse one, and that `splice` and `new_copy` only do when the
+  collector is full. Which `Problem` a refusal gives is tested.
 
 tests/plain has a simple tracing collector that hashes every string it examines, and the tests expect
 the same answers from both, apart from `arena_bytes`.
