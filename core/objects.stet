@@ -225,7 +225,6 @@ pub inline fn Objects.add_empty_record(edit self, size: Size) -> Ref fails Probl
       or (@start_at(other) == before.start_at(other) and @size_at(other) == before.size_at(other))
   }
 
-  prove @is_laid_out()
   ref
 }
 

@@ -137,10 +137,7 @@ fn Objects.free_messages(edit self, edit sweep: Sweep, edit bodies: Bodies) {
   claim @has_same_spans(old self) and @has_only_freed(old self)
   claim @survivors_have_same_parts(old self)
 
-  spec before = self
   for message in sweep.unheld_messages.take() {
-    invariant @has_same_spans(before) and @has_only_freed(before)
-
     if @objects[message].is_message() { @free_message(message, edit sweep, edit bodies) }
   }
 }

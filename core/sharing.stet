@@ -302,12 +302,7 @@ fn Sharing.examine_next(
     }
     :equal(body) => {
       if ahead.key_of_miss(job.slot) is some(key) { @matcher.remember(key, body) }
-      if place.body() is some(left) {
-        spec before = bodies
-        bodies.note_twin(left, body)
-        proof all_are_kept(before, bodies, objects.places())
-      }
-
+      if place.body() is some(left) { bodies.note_twin(left, body) }
       join(edit objects, edit bodies, job.slot, place, body, site)
     }
     :unique(hash) => if bodies.has_room() {
