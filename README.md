@@ -242,8 +242,8 @@ part's too.
   bytes in the same memory, and waiting if it was. That it keeps its place in the queue is only tested.
 - **A copy reads exactly as its original did,** and is a new object of the same kind. Unless it's an
   empty string, it or each of its parts shares its original's body, and the bytes in use stay the same.
-  Every other string and part has the bytes and the age that it had, is waiting if it was, and keeps
-  any body that it had. Copying reads nothing for a comparison, and a refused copy changes nothing.
+  Every other string and part then has the bytes and the age that it had, is waiting if it was, and
+  keeps any body that it had. Copying compares nothing, and a refused copy changes nothing.
 - **Strings share a body only when their bytes are identical,** whatever their hashes, and even if
   the comparison was paused while strings were edited, freed or moved. Otherwise no two strings'
   bytes overlap.
