@@ -11,8 +11,6 @@
 
 part bodies_rules
 
-import hint
-
 import ./chunks { Chunks, Gap, Piece }
 import ./matches { Matches }
 import ./sites { SiteId }
@@ -368,19 +366,13 @@ inline fn Bodies.remove_user(edit self, removal: Removal) {
   edit body = @bodies[removal.id]
   body.has_owner = body.has_owner & (not removal.is_owner)
   body.users -= 1
-  if body.users == 0 {
-    @free_body(removal.id)
-  } else if body.is_copied and body.users == 1 {
-    @note_deserted(removal.id)
-  }
+  if body.users <= Int(body.is_copied) { @free_or_desert(removal.id) }
 }
 
-fn Bodies.note_deserted(edit self, id: BodyId) {
-  hint.no_inline()  // Every collection is slower with this inside its loop.
-  @deserted.add(id)
-}
-
-fn Bodies.free_body(edit self, id: BodyId) {
+// The body has no users, or has been copied and has one. A collection's loop is quicker with one
+// call for both.
+fn Bodies.free_or_desert(edit self, id: BodyId) {
+  if @is_live(id) { return @deserted.add(id) }
   @own_bytes -= replace(edit @bodies[id].text, "").size
   @matches.forget(id)
   if @bodies[id].is_sealed or @is_copied(id) { @origins.swap_remove(id) }
