@@ -228,44 +228,46 @@ huge cyclic structure whose root keeps moving, and a flood of records that die y
 
 ## What's proved, and what's tested
 
-**Proved** of the Collector's own calls, in any order, for those that return. Most of the claims are in
-dedup.stet, messages.stet and copies.stet. What's said of a string's bytes, age and sharing goes for a
-part's too.
+**Proved** of the Collector's own calls, in any order, so long as they don't panic. Most of the claims
+are in dedup.stet, messages.stet and copies.stet. What's said of a string's bytes, age and sharing goes
+for a part's too.
 - **A string reads back exactly as it was last written.** Making or editing one gives it just the
-  bytes that were asked for, and never changes another. Nor does sharing, freeing other strings,
-  putting one back in a chunk or a whole compaction. A refused call changes no text.
-- **A message reads back exactly as it was made and edited,** whole, by range or part by part, and
-  its size is right. Making or editing one never changes another message or string, and nor does a
-  collection. No part is empty, or is in two messages, and no `Ref` leads to one. A refused read leaves
-  the buffer as it was.
-- **An edit leaves each part that it doesn't cut or cover** in the message, as old as it was, with its
-  bytes in the same memory, and waiting if it was. That it keeps its place in the queue is only tested.
-- **A copy reads exactly as its original did,** and is a new object of the same kind. Unless it's an
-  empty string, it or each of its parts shares its original's body, and the bytes in use stay the same.
-  Every other string and part then has the bytes and the age that it had, is waiting if it was, and
-  keeps any body that it had. Copying compares nothing, and a refused copy changes nothing.
+  bytes that were asked for, and never changes another. Nor does a collection, whatever it frees,
+  shares or moves. A refused call changes no text.
+- **A message reads back exactly as it was made and edited,** whole, by range or as its parts joined
+  together, and its size is right. Making or editing one never changes another message or string, and
+  nor does a collection. No part is empty, or is in two messages, and no `Ref` leads to one. A refused
+  read leaves the buffer as it was.
+- **An edit doesn't disturb the parts that it doesn't cut or cover.** Each stays in the message, keeps
+  its age and its body, and is still waiting to be examined if it was.
+- **A copy reads exactly as its original did,** and is a new object of the same kind. Copying compares
+  nothing, and a refused copy changes nothing.
+- **A copy shares its original's bodies at once,** unless it's an empty string. The original and all
+  other strings keep their text, their age and any body that they had, and are still waiting if they
+  were. The bytes in use stay the same, but they count text only. The process can still grow by the
+  text's size at a first copy, until a collection.
 - **Strings share a body only when their bytes are identical,** whatever their hashes, and even if
   the comparison was paused while strings were edited, freed or moved. Otherwise no two strings'
   bytes overlap.
 - **Each object keeps its identity.** A new `Ref` is unlike every earlier one, and one whose object
   has been collected never leads to another.
 - **A collection frees nothing that a root leads to,** and changes no field of a record that's left.
-  Each object's count is exactly the roots and fields that hold it, also after a search for dead
-  cycles.
-- **Only strings keep a body alive.** Each body's and chunk's count is exactly the strings that use
-  it, and one that no string uses holds no bytes, whatever the table and the guesses name. Both of
-  those stay the size that you chose. That an emptied body's or chunk's memory goes back to the
-  allocator is only tested, by the process's peak.
+  Each object's count of the roots and fields that hold it is always right.
+- **Only strings keep a body alive.** A body or a chunk that no string uses is emptied, even if the
+  lookup table still lists it. The table stays the size that you chose.
 - **A string below `min_age` is never hashed, compared or read for a guess,** on either side of a
-  comparison. The proof follows each string's true age, which the code doesn't store. A copy starts at
-  its original's age, and only copying has young strings share a body.
-- **The bytes that are really hashed, compared or read for a guess,** wrong guesses included, never
-  pass the work that `collect` or `deduplicate` returns, and no other call reads any. Copying a
-  string to seal or move it isn't counted, and nor is prefetching.
+  comparison. A copy counts as being as old as its original, so a new copy of an old string may be
+  compared with. Young strings only share a body if they've been copied, or are copies.
+- **Looking for duplicates reads no more bytes than the work that's returned** by `collect` or
+  `deduplicate`, wrong guesses included, and no other call looks for them. Moving a string's bytes
+  isn't counted, and nor is prefetching.
 
 The last two cover the reads that go through core/reading.stet. The compiler checks that a collection
-uses none of the store's other ways to read bytes, but a new one would have to be added to the list in
-`collect`.
+reads strings in none of the other ways that exist today, but a new one would have to be added to the
+list in `collect`.
+
+**Nothing is proved about sites or the report:** not that a string, a part or a copy stays at its
+site, nor which site a saving goes to. REVIEWS.md has a case where each of those goes wrong.
 
 **Checked on every call,** so that a slip would panic before it could break a rule above:
 - The work that's counted never passes the budget, and a guess is paid for before it's read.
@@ -278,21 +280,23 @@ uses none of the store's other ways to read bytes, but a new one would have to b
 **Only tested,** with examples, against a plain model and on 500,000 emails:
 - Everything that's unreachable is freed, and a root lasts until it's released as often as it was kept.
 - A message's parts go when it does, and when an edit covers them. Each new part has just the text and
-  the site that it should, and gets the work and the report that a string there would.
+  the site that it should, and gets the work and the report that a string there would. The parts that
+  an edit leaves alone keep their places in the queue.
 - A copy has its original's sites, isn't kept, and adds just its bytes to those sites' savings. Its
   original keeps its place in the queue, and one search does for both. The time and the peak memory
   don't grow with the text that's shared.
 - Duplicates are found, sites are learned and sampled, and a short budget is divided as above, among
   the sites and within each.
-- Strings with no twin cost no more than the extra above, and memory that no string uses is given
-  back.
+- Strings with no twin cost no more than the extra above, and memory that no string uses goes back
+  to the allocator, as the process's peak shows.
 - A compaction closes the gaps, a small collection is as quick in a large heap, and `set_field`
   doesn't slow unrelated records.
-- The report is right. The model checks each site's strings, bytes and bytes saved. Where the spec
-  leaves it open which string gave up its body, it accepts either.
+- Each site's strings, bytes and bytes saved match the model's. One of the strings that share a body
+  saves nothing, and where it's open which one, the model accepts any.
 - No call panics, and no valid call is refused. It's proved that `keep`, `text`, `bytes` and the calls
   that size or read a message never refuse one, and that `splice` and `new_copy` only do when the
-  collector is full. Which `Problem` a refusal gives is tested.
+  collector finds itself full. That it only does so at 2^32 - 1 objects or bodies isn't proved. Which
+  `Problem` a refusal gives is tested.
 
 tests/plain has a simple tracing collector that hashes every string it examines, and the tests expect
 the same answers from both, apart from `arena_bytes`.
