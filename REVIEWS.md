@@ -101,3 +101,97 @@ README.md or NOTES.md names each of these gaps, but they could hurt.
   226, since the table has 16,384 entries. The advice in README.md needs `table_capacity` raised too.
 - **A list whose head is stored by `set_field` takes quadratic time.** 300,000 records, with a
   collection after each 100, take 9.6 s.
+
+## 2027-01-07, at dd1b883
+
+The code hasn't changed since the review above, so its two bugs are still open. I looked at long runs,
+and at how time and memory grow, and found three more. I saw no wrong text, lost object or panic.
+Options are the defaults unless given, and memory is the process's peak.
+
+### What I tried
+- 500 mailings on one collector, with the same sites and with new ones. That showed bug 3.
+- Small collections in heaps of up to 10 million objects, with and without `set_field` (bug 4).
+- Copies of strings that had been edited many times (bug 5).
+- Lists of 3,000 to 15,000 texts sent 2 to 20 times, in order and shuffled. From three times on, at
+  least 86% of the duplicates were found.
+- Messages with parts at four sites, under 10%, 50% and 90% of the budget that they need. Each kept
+  that share of the saving.
+- Three million random steps on strings, messages and copies, at sites on both sides of number 65,535,
+  with 40 keeps each and slots that were reused throughout. Texts, dead `Ref`s and totals were right.
+- The largest `min_age`, `budget` and `sample_every`, tables of 8 and 2^26 entries, and two 100 MB
+  strings under a budget of 1,000.
+
+### Bug 3: each site holds on to memory after all its strings have gone
+Each mailing has a site of its own, as it would to get its own line in the report. It's released in
+full before the next one starts:
+
+```stet
+var heap = Collector.new()
+for mailing in 0..500 {
+  site = heap.site("link {mailing}")
+  var links = List<Ref>()
+  for n in 0..200_000 {
+    link = heap.new_string(site, "/unsubscribe/{mailing}/{n}")
+    heap.keep(link)
+    links.push(link)
+    if n % 5000 == 4999 { heap.collect() }
+  }
+
+  for link in links { heap.release(link) }
+  heap.collect()
+}
+```
+
+**Right:** about the memory of one mailing, and a little for each site. With the one site "link" for
+them all, it's 11 MB. README.md advises a site for each field of a template, and only says that the
+slots of objects and bodies aren't given back, which are reused.
+
+**Seen:** 150 MB after 100 mailings and 752 MB after 500, while the report has 0 strings and an
+`arena_bytes` of 0. So a program that runs for long grows without limit. With two such fields in each
+email, it's 1,593 MB against 26 MB. With `sample_every: 1`, the loop above takes 29 MB.
+
+### Bug 4: after `set_field` stores a record, a collection's time grows with the whole heap
+Keep one `new_empty_record(n)` as an outbox. Then n times, make a record of five short strings, put it
+in the next field by `set_field`, and collect. There are no cycles, and no email leads to a record.
+
+**Right:** time in proportion to n, as when each email is held by `keep`. README.md says that a
+collection visits what has changed, and that a small one is as quick in a large heap. Its exception
+for `set_field` covers the unkept records that the new one leads to, and here there are none.
+
+**Seen:** the time is quadratic.
+
+| Emails | By `set_field` | By `keep` |
+|-:|-:|-:|
+| 500,000 | 3.0 s | 0.4 s |
+| 1,000,000 | 10.8 s | 0.5 s |
+| 2,000,000 | 42.4 s | 1.2 s |
+
+Unrelated objects slow it too. Replacing the record in a one-field outbox 100,000 times, with a
+collection each time, takes 0.03 s beside 100 kept strings, and 3.9 s beside 10 million. It only
+matters to a program that collects often.
+
+### Bug 5: a copy of an edited string can take many times the memory of its text
+1. Keep one string as a draft. For each n below 30,000, set its text to n, append 100 bytes 90 times,
+   and keep a copy of it. Collect after each 100.
+2. For each n below 10,000, make a string of n padded with zeros to 100,000 bytes, and remove its
+   first 1,000 bytes 99 times. Keep a copy, and not the string. Collect after each 100.
+
+**Right:** about what the same texts take without copying. That's 274 MB in the first, with
+`new_string` of the draft's text, and 41 MB in the second, keeping the string itself. The ticket says
+that a copy is collected like any other string, and README.md puts a body's extra at about 100 bytes.
+
+**Seen:** 484 MB for 270 MB of text, and 952 MB for 10 MB. `arena_bytes` shows only the text. With
+`sample_every: 1` they take 278 MB and 41 MB. NOTES.md says that `arena_bytes` leaves out room that's
+reserved for growth, but a copy's body can never grow. This is the least certain of the three, since
+nothing says outright that such room is given back.
+
+### For the owner to decide
+- **A string that keeps growing can make collections slow, whatever the budget.** Append 100 bytes to
+  one kept string 100,000 times, with three collections after each. That takes 54 s, and 46 s with a
+  budget of 0, where the work is 0. With two collections after each, it takes 0.03 s. With `min_age`
+  1, one collection is enough to show it. NOTES.md says that copying a string to seal or move it isn't
+  work, and README.md doesn't warn of this. Appending to a message, with one collection each time, took
+  0.07 s.
+- **The table forgets texts before it's full.** With 15,000 texts sent ten times, and 16,384 entries,
+  12% of the duplicates are missed. README.md only says to raise `table_capacity` once more texts than
+  that keep recurring.
