@@ -275,7 +275,7 @@ inline fn Collector.remove_part(edit self, slot: Slot) {
 
   spec before = self
   @objects.remove_part(edit @bodies, slot)
-  @sharing.note_removed(slot)
+  @sharing.note_removed(slot, @objects, @bodies.chunks)
   proof sharing.can_still_resume(
     before.sharing, @sharing, before.objects, @objects, before.bodies, @bodies, slot,
   )

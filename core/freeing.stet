@@ -153,9 +153,10 @@ inline fn Objects.free_string(edit self, slot: Slot, edit sweep: Sweep, edit bod
   }
 
   spec (places, before) = (@places(), bodies)
+  site = @site(slot, bodies.chunks)
   bodies.remove_soon(@place(slot))
   proof if before.serves(places) { others_are_kept(before, bodies, places, slot, none) }
-  @vacate(slot, edit sweep)
+  @vacate(slot, edit sweep, site)
 }
 
 inline fn Objects.free_record(edit self, record: Slot, edit sweep: Sweep, edit bodies: Bodies) {
@@ -192,7 +193,7 @@ inline fn Objects.free_record(edit self, record: Slot, edit sweep: Sweep, edit b
   }
 }
 
-inline fn Objects.vacate(edit self, slot: Slot, edit sweep: Sweep) {
+inline fn Objects.vacate(edit self, slot: Slot, edit sweep: Sweep, site: SiteId = 0) {
   proved require not @is_held_at(slot) and not @part_lists.has(slot)
   claim slot < old @objects.size and @places() == (old self).places().with_item_at(slot, none)
   claim @has_only_freed(old self) and identical(@supply, old @supply)
@@ -208,7 +209,7 @@ inline fn Objects.vacate(edit self, slot: Slot, edit sweep: Sweep) {
   edit object = @objects[slot]
   if object.is_record() { @record_count -= 1 } else if object.is_string() { @string_count -= 1 }
   if object.detail == max_detail { @wide_details.swap_remove(slot) }
-  object.vacate()
+  object.vacate(site)
   if object.low_generation < 0xfe { object.low_generation += 1 } else { @advance_generation(slot) }
   sweep.freed.add(slot)
 }

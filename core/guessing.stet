@@ -179,7 +179,6 @@ fn Sharing.join_run(
   }
 
   ahead.next += count + Int(has_missed)
-  @queued_count -= count
   @sites.take_duplicates(count, work)
   budget -= work
   not has_missed

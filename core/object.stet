@@ -7,6 +7,7 @@ import ./part_lists { ListId }
 // A string's kind says which case of `Place` it has.
 //
 //     kind           position            detail
+//     vacant         its string's site
 //     record         its first field     its number of fields
 //     message        its list of parts   its own site
 //     packed         chunk and start     its size (the chunk knows its site)
@@ -130,7 +131,8 @@ pub fn Object.mark_as_late_copy(edit self) {
   @state += late_copy - joined
 }
 
-pub fn Object.vacate(edit self) { @state = vacant }
+// A string that's freed may still have to leave its site's queue.
+pub fn Object.vacate(edit self, site: u32) { (@state, @position) = (vacant, site) }
 
 // An object is held once for each field that refers to it, and once more if it's kept.
 pub fn Object.is_held(self) -> Bool { @state >= kinds }

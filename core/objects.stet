@@ -132,6 +132,11 @@ pub inline fn Objects.site(self, string: Slot, chunks: Chunks) -> SiteId {
   if @piece(string) is some(piece) { chunks.site_of(piece) } else { @detail(string) }
 }
 
+// The same, but the string may have been freed, so long as its slot hasn't been reused.
+pub inline fn Objects.last_site(self, string: Slot, chunks: Chunks) -> SiteId {
+  if @objects[string].is_vacant() { @objects[string].position } else { @site(string, chunks) }
+}
+
 pub inline fn Objects.set_place(edit self, string: Slot, place: Place, site: SiteId) {
   claim string < old @objects.size and @places() == (old self).places().with_item_at(string, place)
   claim if (old self).string_at(string) is not none { @has_same_refs(old self) }

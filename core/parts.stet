@@ -121,11 +121,12 @@ pub fn Objects.remove_part(edit self, edit bodies: Bodies, slot: Slot) {
   }
 
   spec (places, before) = (@places(), bodies)
+  site = @site(slot, bodies.chunks)
   bodies.remove(@place(slot))
   proof others_are_kept(before, bodies, places, slot, none)
   edit object = @objects[slot]
   if object.detail == max_detail { @wide_details.swap_remove(slot) }
-  object.vacate()
+  object.vacate(site)
   @string_count -= 1
   @supply.give_back_now(slot)
 }

@@ -7,7 +7,7 @@ import ./ages { Ages }
 import ./bodies {
   Bodies, BodyId, Place, all_are_kept, no_body, others_are_kept, sealed_is_served, uses_body,
 }
-import ./chunks { Piece }
+import ./chunks { Chunks, Piece }
 import ./guesses
 import ./matcher { Matcher }
 import ./objects { Changes, Objects }
@@ -34,8 +34,6 @@ pub type Sharing {
   // The strings in the sites' queues. One that's edited stays there until the next collection, and
   // is skipped if its turn comes first.
   queued: SlotSet = SlotSet.new(),
-  queued_count: Size = 0,
-  stale_count: Size = 0,  // At most this many of the passed-over entries are stale.
 
   paused: Job? = none,
 
@@ -81,7 +79,7 @@ pub inline fn Sharing.note_edited(edit self, slot: Slot) {
 
 // Call this when an edit removes a part. Its slot may be reused before the next collection, so it
 // has to leave its queue now. It leaves its cohort then, as an edited string does.
-pub fn Sharing.note_removed(edit self, slot: Slot) {
+pub fn Sharing.note_removed(edit self, slot: Slot, objects: Objects, chunks: Chunks) {
   claim every other: Slot {
     @queued.has(other) == ((old @queued).has(other) and other != slot)
       and @edited.has(other) == ((old @edited).has(other) or other == slot)
@@ -92,7 +90,7 @@ pub fn Sharing.note_removed(edit self, slot: Slot) {
   claim @has_dropped_search(old self, slot)
 
   @note_edited(slot)
-  @leave_queues(Group.of(slot))
+  @leave_queues(Group.of(slot), objects, chunks)
 }
 
 fn Sharing.abandon(edit self) {
@@ -131,9 +129,9 @@ pub fn Sharing.age_survivors(edit self, changes: Changes, objects: Objects, edit
   }
 
   written = @edited.drain()
-  @withdraw(written)
+  @withdraw(written, objects, bodies.chunks)
   @cohorts.push(Cohort { collections_before: @ages.collections, groups: written })
-  @withdraw(changes.freed)
+  @withdraw(changes.freed, objects, bodies.chunks)
   @cohorts.retain(cohort => not cohort.groups.is_empty())
 
   prove every slot: Slot { not @is_misfiled(slot) }
@@ -146,7 +144,7 @@ pub fn Sharing.age_survivors(edit self, changes: Changes, objects: Objects, edit
 }
 
 // Takes slots out of the cohorts and the queues.
-fn Sharing.withdraw(edit self, groups: [Group]) {
+fn Sharing.withdraw(edit self, groups: [Group], objects: Objects, chunks: Chunks) {
   proved require slots.is_ascending(groups)
   claim every slot: Slot {
     if @is_misfiled(slot) {
@@ -172,15 +170,13 @@ fn Sharing.withdraw(edit self, groups: [Group]) {
     slots.subtract(edit cohort.groups, groups)
   }
 
-  for group in groups { @leave_queues(group) }
+  for group in groups { @leave_queues(group, objects, chunks) }
   @sites.sweep_if_due()
 }
 
-inline fn Sharing.leave_queues(edit self, group: Group) {
+inline fn Sharing.leave_queues(edit self, group: Group, objects: Objects, chunks: Chunks) {
   bits = @queued.remove_group(group)
-  @queued_count -= bits.count_ones()
-  @stale_count += bits.count_ones()
-  @sites.withdraw(Group { ..group, bits })
+  @sites.withdraw(Group { ..group, bits }, slot => objects.last_site(slot, chunks))
 }
 
 fn Sharing.enqueue(edit self, groups: [Group], objects: Objects, edit bodies: Bodies) {
@@ -189,12 +185,6 @@ fn Sharing.enqueue(edit self, groups: [Group], objects: Objects, edit bodies: Bo
     if @queued.has(slot) and not (old @queued).has(slot) {
       slots.any_has(groups, slot) and objects.string_at(slot) is not none
     }
-  }
-
-  // Dropping them visits each queued string, each site, and a word for each 64 slots.
-  if @stale_count > @queued_count + @sites.states.size + objects.slot_count() / 64 {
-    @sites.drop_stale((slot, site) => is_queued_at(@queued, objects, bodies, slot, site))
-    @stale_count = 0
   }
 
   // The last that's pushed goes first, so these are examined in the order of their slots.
@@ -223,7 +213,6 @@ fn Sharing.enqueue(edit self, groups: [Group], objects: Objects, edit bodies: Bo
     })
 
     @queued.add_group(Group { ..group, bits: group.bits & bits })
-    @queued_count += bits.count_ones()
   }
 }
 
@@ -255,7 +244,7 @@ pub fn Sharing.examine(edit self, edit objects: Objects, edit bodies: Bodies, ed
 
     if @paused is none {
       if not @sites.find_turn((slot, site) => is_queued_at(@queued, objects, bodies, slot, site)) {
-        return
+        break
       }
 
       if @join_run(edit ahead, edit objects, edit bodies, edit budget) { continue }
@@ -264,6 +253,8 @@ pub fn Sharing.examine(edit self, edit objects: Objects, edit bodies: Bodies, ed
     @examine_next(edit ahead, edit objects, edit bodies, edit budget)
     if @forgotten.size >= 2 * @repack_batch_size() { @repack_batch(edit objects, edit bodies) }
   }
+
+  @sites.tidy((slot, site) => is_queued_at(@queued, objects, bodies, slot, site))
 }
 
 fn Sharing.examine_next(
@@ -505,7 +496,6 @@ inline fn Sharing.next_job(
   )
   check_queued(@queued, slot)
   @queued.remove(slot)
-  @queued_count -= 1
   ahead.savings += 1
   if @edited.has(slot) { none } else { Job { slot } }
 }

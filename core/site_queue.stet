@@ -20,6 +20,9 @@ const sample_size = 4
 // How far `upcoming` looks, when some entries may be stale.
 const stale_check_distance = 32
 
+// A queue this short isn't worth tidying, so a site with no strings may keep room for as many.
+const idle_room = 16
+
 pub type SampleInterval = u32 where it >= 1
 
 // A site is on trial until it yields its first duplicate, or uses up its first credit.
@@ -44,6 +47,9 @@ pub type SiteQueue {
   passed_over: List<Slot> = [],
   second_look_credit: Size = 0,
   is_second_look: Bool = false,  // Whether the last string that was taken had been passed over.
+
+  room: Size = 0,  // The strings that it had when it was last tidied, and those queued since.
+  gone: Size = 0,  // How many of those have left it.
 } where 1 <= credit <= max_credit
 
 pub fn SiteQueue.new(sample_every: SampleInterval, site: SiteId) -> SiteQueue {
@@ -54,6 +60,32 @@ pub fn SiteQueue.new(sample_every: SampleInterval, site: SiteId) -> SiteQueue {
 pub inline fn SiteQueue.push(edit self, slot: Slot, edit withdrawn: Withdrawn) {
   withdrawn.note_queued(slot, Entry { site: @site, position: @fresh.size })
   @fresh.push(slot)
+  @room += 1
+}
+
+// Waiting until half of its strings have left spreads the cost of tidying over them.
+pub inline fn SiteQueue.is_worth_tidying(self) -> Bool { 2 * @gone > @room + idle_room }
+
+// Counts strings that have been taken, edited or freed. Returns true if they've made it worth
+// tidying.
+pub inline fn SiteQueue.count_gone(edit self, count: Size) -> Bool {
+  was_worth_tidying = @is_worth_tidying()
+  @gone += count
+  @is_worth_tidying() and not was_worth_tidying
+}
+
+// Gives back the memory of the strings that have left. `seen` is empty before and after.
+pub fn SiteQueue.tidy(
+  edit self,
+  edit withdrawn: Withdrawn,
+  is_queued: fn(Slot) -> Bool,
+  edit seen: SlotSet,
+) {
+  @sweep_fresh(edit withdrawn)
+  if not @passed_over.is_empty() { @drop_stale(is_queued, edit seen) }
+  @fresh.shrink_to_fit()
+  @passed_over.shrink_to_fit()
+  (@room, @gone) = (@fresh.size + @passed_over.size, 0)
 }
 
 inline fn SiteQueue.is_stale(self, position: Size, withdrawn: Withdrawn) -> Bool {
@@ -93,11 +125,12 @@ inline fn SiteQueue.learn_duplicates(edit self, count: Size) {
 }
 
 // Removes the stale entries from the fresh strings, and returns how many strings are left.
-pub fn SiteQueue.sweep_fresh(edit self, withdrawn: Withdrawn) -> Size {
+pub fn SiteQueue.sweep_fresh(edit self, edit withdrawn: Withdrawn) -> ignorable Size {
   var left = 0
   for index in 0..@fresh.size {
     if @is_stale(index, withdrawn) { continue }
     @fresh[left] = @fresh[index]
+    withdrawn.note_queued(@fresh[left], Entry { site: @site, position: left })
     left += 1
   }
 
@@ -106,10 +139,13 @@ pub fn SiteQueue.sweep_fresh(edit self, withdrawn: Withdrawn) -> Size {
 }
 
 // A string that was queued again can have several entries, of which only the newest counts.
-pub fn SiteQueue.drop_stale(edit self, is_queued: fn(Slot) -> Bool, edit seen: SlotSet) {
+fn SiteQueue.drop_stale(edit self, is_queued: fn(Slot) -> Bool, edit seen: SlotSet) {
+  for slot in @fresh { seen.add(slot) }
   @passed_over.reverse()
   @passed_over.retain(slot => is_queued(slot) and seen.add(slot))
   @passed_over.reverse()
+  for slot in @fresh { seen.remove(slot) }
+  for slot in @passed_over { seen.remove(slot) }
 }
 
 // `is_queued` says whether a slot holds a string that's still in this site's queue. A stale entry

@@ -42,6 +42,8 @@ pub type Sites {
   now: Int = 0,  // When the latest turn started.
   withdrawn: Withdrawn = Withdrawn.new(),
   left_by_sweep: Size = 0,  // The sites in line and their fresh strings, after the last sweep.
+  untidy: List<SiteId> = [],  // The sites whose queues have become worth tidying.
+  seen: SlotSet = SlotSet.new(),  // This is empty. A new one would take time for the whole heap.
 }
 
 pub fn Sites.new(sample_every: SampleInterval) -> Sites { Sites { sample_every } }
@@ -69,7 +71,14 @@ fn Sites.join_line(edit self, id: SiteId) {
 }
 
 // Call this with the queued strings that have been edited or freed, and then call `sweep_if_due`.
-pub fn Sites.withdraw(edit self, group: Group) { @withdrawn.add_group(group) }
+pub inline fn Sites.withdraw(edit self, group: Group, site_of: fn(Slot) -> SiteId) {
+  @withdrawn.add_group(group)
+  group.each(slot => @count_gone(site_of(slot), 1))
+}
+
+inline fn Sites.count_gone(edit self, id: SiteId, count: Size) {
+  if @states[id].queue.count_gone(count) { @untidy.push(id) }
+}
 
 // A sweep visits what the last one left, and what has been queued since. Only the sites that are in
 // line have fresh strings.
@@ -82,13 +91,16 @@ pub fn Sites.sweep_if_due(edit self) {
 }
 
 fn Sites.sweep(edit self, id: SiteId) {
-  @left_by_sweep += 1 + @states[id].queue.sweep_fresh(@withdrawn)
+  @left_by_sweep += 1 + @states[id].queue.sweep_fresh(edit @withdrawn)
 }
 
-pub fn Sites.drop_stale(edit self, is_queued: fn(Slot, SiteId) -> Bool) {
-  var seen = SlotSet.new()
-  for id, edit site in @states {
-    site.queue.drop_stale(slot => is_queued(slot, u32(id)), edit seen)
+// Keeps each queue's memory in proportion to the strings that are in it now.
+pub fn Sites.tidy(edit self, is_queued: fn(Slot, SiteId) -> Bool) {
+  while @untidy.pop() is some(id) {
+    edit queue = @states[id].queue
+    if queue.is_worth_tidying() {
+      queue.tidy(edit @withdrawn, slot => is_queued(slot, id), edit @seen)
+    }
   }
 }
 
@@ -103,7 +115,10 @@ pub fn Sites.next(edit self, edit budget: Size, is_queued: fn(Slot, SiteId) -> B
     slot = site.queue.next(edit budget, @withdrawn, queued => is_queued(queued, id))
     site.clock += budget_before - budget
     site.work += budget_before - budget
-    if slot is not none { return slot }
+    if slot is not none {
+      @count_gone(id, 1)
+      return slot
+    }
   }
 
   none
@@ -147,7 +162,9 @@ pub inline fn Sites.current_run(self) -> Run {
 // Has the effect of `next`, `count_work` and `learn` for that many duplicates at the run's start.
 pub inline fn Sites.take_duplicates(edit self, count: Size, work: Size) {
   if count == 0 { return }
-  edit site = @states[@current_turn().site]
+  id = @current_turn().site
+  @count_gone(id, count)
+  edit site = @states[id]
 
   // allow(slow-guard): it looks at a few entries at most, once for each batch of duplicates.
   site.queue.take_duplicates(count, @withdrawn)

@@ -25,6 +25,7 @@ pub fn Withdrawn.add_group(edit self, group: Group) {
   if not @requeued.is_empty() { group.each(slot => @requeued.swap_remove(slot)) }
 }
 
+// Call this when a string gets an entry, or its entry moves.
 pub inline fn Withdrawn.note_queued(edit self, slot: Slot, entry: Entry) {
   if @count > 0 and @slots.has(slot) { @requeued[slot] = entry }
 }
