@@ -99,3 +99,35 @@ test "nor do they once a copy or its original has gone" {
   expect heap.body_count() <= capacity + capacity / 4
   for n, string in left { expect heap.text(string) == n.zero_pad(24) }
 }
+
+// One site's spare room is too small to see in the peak memory of a large heap.
+test "each site's queue has room for about twice the strings that are waiting in it" (seed: u64) {
+  var rng = random.new(seed), kept = List<Ref>()
+  var heap = Collector.new(Options { min_age: 1, budget: rng.below(1 << rng.below(16)) })
+  for _ in 0..40 {
+    site = heap.site("site {rng.below(4)}")
+    for _ in 0..rng.below(1 << rng.below(9)) {
+      text = rng.below(1 << (2 + 7 * site.id)).zero_pad(20)
+      object = if rng.below(2) == 0 {
+        heap.new_string(site, text)
+      } else {
+        heap.new_message(site, [Part { site, text }])
+      }
+
+      heap.keep(object)
+      kept.push(object)
+    }
+
+    for _ in 0..min(rng.below(1 << rng.below(10)), kept.size) {
+      if rng.below(3) == 0 { heap.set_text(kept[kept.size - 1], "edited") }
+      if rng.below(8) > 0 { heap.release(try kept.pop()) }
+    }
+
+    heap.collect()
+    for reported in heap.report().sites {
+      id = heap.site(reported.name).id
+      room = heap.sharing.sites.states[id].queue.room
+      expect reported.waiting - 1 <= room <= 2 * reported.waiting + 16  // One may be paused.
+    }
+  }
+}

@@ -13,6 +13,9 @@ const measured = 500
 const bytes_per_site = 1000
 const allocator_slack = 1_000_000
 
+// A large heap is on pages of 2 MB, and where they fall differs from one run to the next.
+const huge_page_slack = 4 * (2 << 20)
+
 // What's done to the strings before they're released. Those that are covered are messages' parts.
 type Edit = untouched | appended | covered
 
@@ -101,6 +104,9 @@ fn main() -> u8 {
     if n % 10_000 == 0 { heap.collect() }
   }
 
+  // A short budget would go on passing them over, and their own site's list would grow meanwhile.
+  if kind.budget > 0 { heap.deduplicate(1 << 30) }
+
   for mailing in 0..warm_up { kind.send(edit heap, mailing) }
   before = peak()
   for mailing in warm_up..warm_up + measured { kind.send(edit heap, mailing) }
@@ -110,7 +116,8 @@ fn main() -> u8 {
   report = heap.report()
   left = if kind.survivor is :no_string { 0 } else { 2 * kind.size }
   gaps = max(report.body_bytes / 7, report.strings)
-  allowed = measured * (bytes_per_site + left) + gaps + allocator_slack
+  slack = allocator_slack + Int(kind.bystanders > 0) * huge_page_slack
+  allowed = measured * (bytes_per_site + left) + gaps + slack
   if growth <= allowed { return 0 }
   Console.print("{kind}: the peak grew by {growth} bytes, against {allowed}")
   1

@@ -45,6 +45,7 @@ pub type Chunks {
   chunks: List<Chunk> = [],
   unused: List<ChunkId> = [],
   open: List<ChunkId> = [],  // For each site and stage, the chunk that it's filling, or `no_chunk`.
+  counts: List<u16> = [],    // How many chunks each site has.
   pub readonly live_bytes: Size = 0,
   pub readonly held_bytes: Size = 0,  // This counts the pieces that have been removed too.
 }
@@ -167,6 +168,8 @@ fn Chunks.open_chunk(edit self, site: SiteId, stage: Stage) -> ChunkId? {
   id = try @unused.pop()
   @chunks[id].site = site
   @open.grow_to(2 * (Int(site) + 1), no_chunk)
+  @counts.grow_to(Int(site) + 1, 0)
+  @counts[site] += 1
 
   // A site's first chunk starts small, since there may be many sites with a few strings each.
   if replace(edit @open[open_index(site, stage)], id) != no_chunk {
@@ -227,6 +230,21 @@ fn Chunks.free_chunk(edit self, id: ChunkId) {
   }
 
   @unused.push(id)
+  site = chunk.site
+  @counts[site] -= 1
+  if @counts[site] <= Stage.all.size { @trim_open(site) }
+}
+
+// A site that may have no full chunk left gives back the room that it reserved when it was busy.
+fn Chunks.trim_open(edit self, site: SiteId) {
+  claim identical(self, old self)
+
+  for stage in Stage.all {
+    id = @open[open_index(site, stage)]
+    if id != no_chunk and @chunks[id].text.size < chunk_size / 4 {
+      @chunks[id].text.shrink_to_fit()
+    }
+  }
 }
 
 // Says of each chunk whether over a sixteenth of it is wasted. Those get no more pieces, so they're

@@ -48,8 +48,9 @@ pub type SiteQueue {
   second_look_credit: Size = 0,
   is_second_look: Bool = false,  // Whether the last string that was taken had been passed over.
 
-  room: Size = 0,  // The strings that it had when it was last tidied, and those queued since.
-  gone: Size = 0,  // How many of those have left it.
+  // The strings that it had when it was last tidied and those queued since, and how many have left.
+  pub readonly room: Size = 0,
+  gone: Size = 0,
 } where 1 <= credit <= max_credit
 
 pub fn SiteQueue.new(sample_every: SampleInterval, site: SiteId) -> SiteQueue {
