@@ -1,11 +1,10 @@
-// Runs a long load that holds on to little, checks its report, and prints the peak memory. Its
-// argument is the name of one.
+// Runs a long load, checks its report, and prints the peak memory. Its argument is the name of one.
 
 import unix { Process }
 
 import dedup { Collector, Ref }
 
-type Load = large_mailings | large_mailings_but_one | small_mailings
+type Load = large_mailings | large_mailings_but_one | small_mailings | drafts | cut_down
 
 fn main() -> u8 {
   load = (if Env.args() is [name] { Load.from_name("{name}") } else { none }) else {
@@ -17,6 +16,8 @@ fn main() -> u8 {
     :large_mailings => large_mailings(links_left: 0)
     :large_mailings_but_one => large_mailings(links_left: 1)
     :small_mailings => small_mailings()
+    :drafts => drafts()
+    :cut_down => cut_down()
   }
 
   :ok(_, _, peak) = Process.resource_usage() else panic("the peak memory is known")
@@ -64,4 +65,31 @@ fn small_mailings() {
 
   report = heap.report()
   check(report.sites.size == 10_000 and report.strings == 0, "just the mailings' lines are left")
+}
+
+// One string is rewritten many times, and each version is kept as a copy.
+fn drafts() {
+  var heap = Collector.new()
+  (draft, line) = (heap.new_string(heap.site("draft"), ""), "-".repeat(100))
+  heap.keep(draft)
+  for n in 0..30_000 {
+    heap.set_text(draft, "{n}")
+    for _ in 0..90 { heap.append(draft, line) }
+    heap.keep(heap.new_copy(draft))
+    if (n + 1) % 100 == 0 { heap.collect() }
+  }
+
+  check(heap.report().body_bytes == 270_138_890, "each version is in use")
+}
+
+fn cut_down() {
+  var heap = Collector.new()
+  for n in 0..10_000 {
+    string = heap.new_string(heap.site("draft"), n.zero_pad(100_000))
+    for _ in 0..99 { heap.splice(string, 0, 1000, "") }
+    heap.keep(heap.new_copy(string))
+    if (n + 1) % 100 == 0 { heap.collect() }
+  }
+
+  check(heap.report().body_bytes == 10_000_000, "just the copies are in use")
 }

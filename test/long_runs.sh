@@ -1,6 +1,5 @@
 #!/bin/sh
-# Checks the peak memory of long runs that hold on to little. Each is a process, so that it has a
-# peak of its own.
+# Checks the peak memory of long runs. Each is a process, so that it has a peak of its own.
 set -e
 stet build bench/long_runs.stet -o tmp/long_runs
 status=0
@@ -15,4 +14,6 @@ check() {
 check large_mailings 20
 check large_mailings_but_one 30
 check small_mailings 12
+check drafts 300
+check cut_down 50
 exit $status
