@@ -16,6 +16,7 @@ import ./core/objects {
   Objects, held_is_alive, links_are_kept, parts_are_apart, path_survives, slot_in,
 }
 import ./core/options
+import ./core/part_lists { max_new_parts }
 import ./core/problem
 import ./core/report
 import ./core/sharing { Sharing }

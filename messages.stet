@@ -2,9 +2,6 @@
 
 part of dedup
 
-// An edit can add its text, and what's left of a part on each side.
-const max_new_parts = 3
-
 // One part of a new message.
 pub data Part { site: Site, text: Str }
 

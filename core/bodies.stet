@@ -44,6 +44,10 @@ type Body {
   is_sealed: Bool = false,
   is_copied: Bool = false,  // Whether a copy has ever shared it.
   has_owner: Bool = true,   // Whether the string that had it first still uses it.
+
+  // The bit width of the largest size that it may have room for, or 0 if it was made to fit and
+  // hasn't been edited since. A whole size would make each body 8 bytes larger.
+  room_width: u8 = 0,
 }
 
 // The string that a body was made for, and where its bytes were.
@@ -186,6 +190,8 @@ pub fn Bodies.mark_copied(edit self, place: Place, string: Slot) -> BodyId {
     :own(used) | :joined(used) => used
   }
 
+  // It can never grow again. A sealed body was trimmed when it came of age.
+  if not @is_copied(id) and not @bodies[id].is_sealed { @trim(id) }
   @bodies[id].is_copied = true
   id
 }
@@ -210,7 +216,6 @@ pub fn Bodies.seal_copied(edit self, id: BodyId, hash: u64, string: Slot) -> Boo
   @bodies[id].is_sealed = true
   if @has_owner(id) { return false }
   @bodies[id].has_owner = true
-  @trim(id)
   if edit @origins.get(id) is some(origin) { origin.string = string }
   true
 }
@@ -291,11 +296,11 @@ fn Bodies.pack_again(edit self, id: BodyId, site: SiteId) -> Piece? {
   origin.gap.piece
 }
 
-// Gives back the spare room that edits have left in a body.
+// Gives back any spare room that edits have left in a body, by copying it.
 pub fn Bodies.trim(edit self, id: BodyId) {
   claim identical(self, old self)
 
-  @bodies[id].text.shrink_to_fit()
+  if @bodies[id].room_width > 0 { @bodies[id].text.shrink_to_fit() }
 }
 
 // Has a string give up its bytes for a body that's equal to them.
@@ -398,10 +403,8 @@ pub fn Bodies.splice(edit self, place: Place, start: Size, end: Size, text: Str)
 
   if place is :own(id) and not @bodies[id].is_sealed and not @is_copied(id) {
     if @bodies[id].users != 1 { panic("only a sealed or copied body is shared") }
-    @bodies[id].text.replace_range(start, end, text)
-    growth = text.size - (end - start)
-    if -growth > @size_of(place) { @trim(id) }  // It has lost over half of its bytes.
-    @own_bytes += growth
+    @bodies[id].splice(start, end, text)
+    @own_bytes += text.size - (end - start)
     return place
   }
 
@@ -413,6 +416,18 @@ pub fn Bodies.splice(edit self, place: Place, start: Size, end: Size, text: Str)
   edited.add(before[end..])
   @remove(place)
   :own(@add_body(edited))
+}
+
+// It gives back its spare room if this edit has taken over half of its bytes, or several have taken
+// more than that. Waiting so long spreads the cost of copying it over the bytes that were removed.
+inline fn Body.splice(edit self, start: Size, end: Size, text: Str) {
+  size_before = @text.size
+  @text.replace_range(start, end, text)
+  @room_width = max(@room_width, u8(max(size_before, @text.size).bit_width()))
+  if size_before > 2 * @text.size or @room_width > @text.size.bit_width() + 1 {
+    @text.shrink_to_fit()
+    @room_width = 0
+  }
 }
 
 // Says of each chunk whether a compaction should move its pieces.

@@ -4,6 +4,9 @@
 
 import ./slots { Slot }
 
+// An edit can add its text, and what's left of a part on each side.
+pub const max_new_parts = 3
+
 // A position among the lists.
 pub type ListId = u32
 
@@ -87,7 +90,16 @@ pub fn PartLists.remove_range(edit self, id: ListId, first: Size, end: Size) -> 
   edit list = @lists[id]
   removed = copy list[first..end]
   list.remove_range(first, end)
-  if removed.size > max(list.size, 4) { list.shrink_to_fit() }  // It has lost over half of them.
+
+  // It has lost over half of them, or is long and has fallen below a power of two. An edit takes
+  // time for each part anyway, so that may happen often.
+  if removed.size > max(list.size, 4) {
+    list.shrink_to_fit()
+  } else if list.size > 8 and list.size.bit_width() < (list.size + removed.size).bit_width() {
+    list.shrink_to_fit()
+    list.reserve_exact(max_new_parts)  // Otherwise the rest of the edit would double it again.
+  }
+
   removed
 }
 

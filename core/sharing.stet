@@ -201,10 +201,9 @@ fn Sharing.enqueue(edit self, groups: [Group], objects: Objects, edit bodies: Bo
         @sites.push(bodies.chunks.site_of(piece), slot)
       } else {
         if not objects.is_string(slot) { return }
-        place = objects.place(slot)
-        body = place.body() else panic("a string that isn't packed has a body")
-        if @matcher.lists(bodies, body) { return }     // It shares a body that has been examined.
-        if place is :own(_) { bodies.trim(body) }      // That copies it, so it's only done once.
+        body = objects.place(slot).body() else panic("a string that isn't packed has a body")
+        if @matcher.lists(bodies, body) { return }  // It shares a body that has been examined.
+        if not bodies.is_copied(body) { bodies.trim(body) }  // Copying has trimmed the others.
         if bodies.size_of(:own(body)) == 0 { return }  // An empty string has no bytes to save.
         @sites.push(objects.site(slot, bodies.chunks), slot)
       }
