@@ -85,3 +85,39 @@ test "a twin isn't kept alive for a copy, which doesn't take the next body with 
   heap.collect()
   expect heap.deduplicate(1000) == 2 * 28 and heap.text(copied) == footer
 }
+
+fn age(edit heap: Collector) {
+  for _ in 0..3 { heap.collect() }
+}
+
+// This has the table forget what it listed before.
+fn send_other_mail(edit heap: Collector, tag: Str) {
+  for n in 0..100_000 {
+    for _ in 0..1 + Int(n % 10 == 0) { kept_string(edit heap, "other", "{tag} {n}") }
+  }
+
+  age(edit heap)
+}
+
+test "a copy stays at its site when it's left with a body that was made at another" {
+  set_time_limit(120s)
+  var heap = Collector.new()
+  first = kept_string(edit heap, "header", footer)
+  for n in 0..10_000 { kept_string(edit heap, "header", "Subject {n}") }
+  age(edit heap)
+  twin = kept_string(edit heap, "footer", footer)
+  age(edit heap)
+  _ = heap.new_copy(twin)
+  send_other_mail(edit heap, "x")
+
+  copied = kept_copy(edit heap, twin)
+  heap.release(first)
+  heap.release(twin)
+  age(edit heap)
+  send_other_mail(edit heap, "y")
+
+  for _ in 0..1000 { kept_copy(edit heap, copied) }
+  (footers, headers) = (site_report(heap, "footer"), site_report(heap, "header"))
+  expect (footers.strings, footers.bytes, footers.bytes_saved) == (1001, 27_027, 27_000)
+  expect (headers.strings, headers.bytes, headers.bytes_saved) == (10_000, 118_890, 0)
+}
