@@ -280,7 +280,8 @@ pub fn Bodies.repack(edit self, id: BodyId, site: SiteId) -> Place {
   :packed(piece)
 }
 
-// Returns a piece with a body's bytes. Its own gap is best, since that would otherwise be wasted.
+// Returns a piece at this site with a body's bytes. Its own gap is best, since that would otherwise
+// be wasted, but that's at the site of the body's first string.
 fn Bodies.pack_again(edit self, id: BodyId, site: SiteId) -> Piece? {
   claim not @origins.has(id)
   claim if result is some(piece) {
@@ -291,7 +292,10 @@ fn Bodies.pack_again(edit self, id: BodyId, site: SiteId) -> Piece? {
   }
 
   origin = @origins.swap_remove(id) else panic("only a string that came from a chunk goes back")
-  if not @chunks.has_gap(origin.gap) { return @chunks.add(site, @bodies[id].text, :examined) }
+  if not @chunks.has_gap(origin.gap) or @chunks.site_of(origin.gap.piece) != site {
+    return @chunks.add(site, @bodies[id].text, :examined)
+  }
+
   @chunks.refill(origin.gap)
   origin.gap.piece
 }
