@@ -71,3 +71,30 @@ test "a report prints as a table, with the best site first" {
     1,782 bytes saved, 208 in use
     """
 }
+
+fn Collector.kept_and_aged(edit self, site_name: Str, times: Size = 1) -> ignorable List<Ref> {
+  strings = List.filled_by(100 * times, n => @kept(site_name, (n % 100).zero_pad(1000)))
+  for _ in 0..3 { @collect() }
+  strings
+}
+
+fn Collector.free(edit self, strings: [Ref]) {
+  for string in strings { @release(string) }
+  @collect()
+}
+
+test "the saving goes to the site that gave up its body, even once the first string has gone" {
+  var heap = Collector.new()
+  at_a = heap.kept_and_aged("a", times: 2)
+  heap.free(at_a[..100])
+  expect heap.report().sites[0].strings == 100 and heap.saved_by("a") == 0
+
+  heap.kept_and_aged("b")
+  expect heap.saved_by("b") == 100_000 and heap.saved_by("a") == 0
+
+  heap.free(at_a[100..])
+  expect heap.saved_by("b") == 0
+
+  heap.kept_and_aged("c")
+  expect heap.saved_by("c") == 100_000 and heap.saved_by("b") == 0
+}
