@@ -58,9 +58,9 @@
   string queued, however old, and start with the last one that was passed over.
 - One string is examined at a time, so one that's larger than the budget holds up the other sites
   until it's done, edited or freed. Work on one that's never finished counts as finding nothing.
-- If the string that first had a body goes, one of those that joined it stops counting as saved.
-  Making a copy never changes the site that this falls on. A copy that's examined and finds no twin
-  takes the place of a first string that has gone.
+- One of the strings that share a body saves nothing, and at first that's the one that had it. Only
+  when that one goes, is edited or moves to a twin does another take its place, which may be any of
+  those that share the body then.
 - Bytes saved count text only, and no bookkeeping. They're what's saved now, so the figure falls when
   a string that shares a body is edited or collected.
 - The credit for a saving goes to the site of the string that gave up its own body.

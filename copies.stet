@@ -200,7 +200,7 @@ spec fn Collector.has_only_shared_bodies(self, before: Collector) -> Bool {
 
 // Says whether a string or a part has joined another's body, and is as old.
 spec fn Collector.is_copy(self, copied: Slot, original: Slot) -> Bool {
-  @objects.string_at(copied) is some(:joined(body))
+  @objects.string_at(copied) is some(:joined(body, _))
     and uses_body(@objects.string_at(original), body)
     and @sharing.ages.age_of(copied) == @sharing.ages.age_of(original)
 }

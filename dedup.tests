@@ -23,7 +23,7 @@ const count = 6000
 fn Collector.body_count(self) -> Size {
   var ids = Set<u32>()
   @objects.each_string(@bodies, (_, place, _) => {
-    if place is :own(id) | :joined(id) { ids.add(id) }
+    if place is :own(id) | :joined(id, _) { ids.add(id) }
   })
 
   ids.size

@@ -8,6 +8,12 @@
 // A copy shares a body at any age. That body's bytes never change again either, but it isn't sealed
 // until it's examined, so nothing is compared with it before then. Once its copies have gone, its
 // string goes back to a chunk too.
+//
+// One of a body's strings pays for it in the report, and the rest save its size. They come in
+// waves, and the one that pays is in the oldest, which starts as just its first string. Strings
+// only join the next wave, so the payer doesn't change until it leaves. When a wave has all gone,
+// the next takes over. There are never more than two, so it's enough to know whether a wave is odd
+// or even.
 
 part bodies_rules
 
@@ -22,17 +28,27 @@ pub type BodyId = u32
 // This is never a body's id.
 pub const no_body: BodyId = 0xffff_ffff
 
+pub type Wave = even | odd
+
+fn Wave.next(self) -> Wave {
+  if self is :even { :odd } else { :even }
+}
+
 // Where a string's bytes are. A string has `joined` a body if it gave up its own bytes for it, or
 // is a copy.
-pub type Place = packed(Piece) | own(BodyId) | joined(BodyId)
+pub type Place = packed(Piece) | own(BodyId) | joined(BodyId, Wave)
 
 pub inline fn Place.body(self) -> BodyId? {
-  if self is :own(id) | :joined(id) { id } else { none }
+  if self is :own(id) | :joined(id, _) { id } else { none }
+}
+
+inline fn Place.wave(self) -> Wave {
+  if self is :joined(_, wave) { wave } else { :even }
 }
 
 pub fn Place.is_same_memory(self, other: Place) -> Bool {
   match (self, other) {
-    (:own(a) | :joined(a), :own(b) | :joined(b)) => a == b
+    (:own(a) | :joined(a, _), :own(b) | :joined(b, _)) => a == b
     else => self == other
   }
 }
@@ -43,17 +59,18 @@ type Body {
   users: u32 = 1,
   is_sealed: Bool = false,
   is_copied: Bool = false,  // Whether a copy has ever shared it.
-  has_owner: Bool = true,   // Whether the string that had it first still uses it.
+  paying_wave: Wave = :even,
 
   // The bit width of the largest size that it may have room for, or 0 if it was made to fit and
   // hasn't been edited since. A whole size would make each body 8 bytes larger.
   room_width: u8 = 0,
 }
 
-// The string that a body was made for, and where its bytes were.
+// Where a body's bytes were, and the string that may go back to a chunk. That's the one that it was
+// made for or a copy that took its place, and it may have left the body since.
 type Origin { string: Slot, gap: Gap }
 
-type Removal { id: BodyId, is_owner: Bool }
+type Removal { id: BodyId, wave: Wave }
 
 const removal_batch = 256
 
@@ -72,6 +89,9 @@ pub type Bodies {
   matches: Matches = Matches.new(),
   deserted: SlotLog = SlotLog.new(),  // Copied bodies that have just been left with one user.
   own_bytes: Size = 0,
+
+  // How many more strings than one each paying wave has. It stops at the last body that needs it.
+  extra_payers: List<u32> = [],
 }
 
 pub fn Bodies.new() -> Bodies {
@@ -85,21 +105,21 @@ pub inline fn Bodies.bytes(self, place: Place) -> [u8] {
 
   match place {
     :packed(piece) => @chunks.bytes(piece)
-    :own(id) | :joined(id) => @bodies[id].text.bytes
+    :own(id) | :joined(id, _) => @bodies[id].text.bytes
   }
 }
 
 pub inline fn Bodies.text(self, place: Place) -> Str {
   match place {
     :packed(piece) => @chunks.text(piece)
-    :own(id) | :joined(id) => @bodies[id].text
+    :own(id) | :joined(id, _) => @bodies[id].text
   }
 }
 
 pub inline fn Bodies.size_of(self, place: Place) -> Size {
   match place {
     :packed(piece) => piece.size
-    :own(id) | :joined(id) => @bodies[id].text.size
+    :own(id) | :joined(id, _) => @bodies[id].text.size
   }
 }
 
@@ -113,7 +133,7 @@ pub inline fn Bodies.hash_of(self, id: BodyId) -> u64? {
   if body.is_sealed and body.users > 0 { body.hash } else { none }
 }
 
-pub fn Bodies.has_owner(self, id: BodyId) -> Bool { @bodies[id].has_owner }
+pub fn Bodies.paying_wave(self, id: BodyId) -> Wave { @bodies[id].paying_wave }
 
 pub fn Bodies.is_copied(self, id: BodyId) -> Bool { @bodies[id].is_copied }
 
@@ -159,7 +179,7 @@ pub fn Bodies.seal(edit self, place: Place, hash: u64, string: Slot) -> BodyId {
   id = match place {
     :packed(piece) => @unpack(piece, string)
     :own(owned) => owned
-    :joined(_) => panic("a string is only examined once")
+    :joined(_, _) => panic("a string is only examined once")
   }
 
   @bodies[id].hash = hash
@@ -187,7 +207,7 @@ pub fn Bodies.mark_copied(edit self, place: Place, string: Slot) -> BodyId {
 
   id = match place {
     :packed(piece) => @unpack(piece, string)
-    :own(used) | :joined(used) => used
+    :own(used) | :joined(used, _) => used
   }
 
   // It can never grow again. A sealed body was trimmed when it came of age.
@@ -199,25 +219,32 @@ pub fn Bodies.mark_copied(edit self, place: Place, string: Slot) -> BodyId {
 // Returns the place of a new copy.
 pub fn Bodies.add_copy(edit self, id: BodyId) -> Place {
   require @is_live(id), @is_copied(id)
-  claim result == :joined(id) and @live_bytes() == (old self).live_bytes()
+  claim has_joined(result, id) and @live_bytes() == (old self).live_bytes()
   claim @follows(old self, from: none, to: result) and @seals_nothing(old self)
 
-  @bodies[id].users += 1
-  :joined(id)
+  @add_user(id)
 }
 
-// This is `seal`, for a body that copies may share. If its owner has gone, the string takes it
-// over, and this returns true.
-pub fn Bodies.seal_copied(edit self, id: BodyId, hash: u64, string: Slot) -> Bool {
+inline fn Bodies.add_user(edit self, id: BodyId) -> Place {
+  @bodies[id].users += 1
+  :joined(id, @bodies[id].paying_wave.next())
+}
+
+// This is `seal`, for a body that copies may share. If the string that would go back to a chunk has
+// left it, this one takes its place.
+pub fn Bodies.seal_copied(
+  edit self,
+  id: BodyId,
+  hash: u64,
+  string: Slot,
+  is_user: fn(Slot) -> Bool,
+) {
   proved require @is_tidy() and @holds(:own(id))
   claim @has_only_sealed(old self, id)
 
   @bodies[id].hash = hash
   @bodies[id].is_sealed = true
-  if @has_owner(id) { return false }
-  @bodies[id].has_owner = true
-  if edit @origins.get(id) is some(origin) { origin.string = string }
-  true
+  if edit @origins.get(id) is some(origin) and not is_user(origin.string) { origin.string = string }
 }
 
 // Returns the copied bodies that have been left with one user since the last call. An id here may
@@ -251,12 +278,12 @@ pub fn Bodies.twin_of(self, id: BodyId) -> BodyId? {
   @matches.twin_of(id)
 }
 
-// Returns the string that a body was made for, if it came from a chunk and no other uses the
-// body.
+// If a body came from a chunk and has one user, returns the string that may go back. The caller has
+// to check that it's that user.
 pub fn Bodies.lone_string(self, id: BodyId) -> Slot? {
   claim if @is_tidy() and result is not none { @is_frozen(id) }
 
-  if @bodies[id].users == 1 and @bodies[id].has_owner { @origins.get(id)?.string } else { none }
+  if @bodies[id].users == 1 { @origins.get(id)?.string } else { none }
 }
 
 // Call this or `repack` once the table has forgotten a body.
@@ -268,15 +295,16 @@ pub fn Bodies.forget_origin(edit self, id: BodyId) {
 
 // Puts a body's only string back in a chunk, and returns its place from now on. It keeps the body
 // if every chunk is in use.
-pub fn Bodies.repack(edit self, id: BodyId, site: SiteId) -> Place {
-  require @bodies[id].users == 1
-  claim if (old self).is_tidy() { @contents(result) == (old self).contents(:own(id)) }
-  claim @follows(old self, from: :own(id), to: result) and @seals_nothing(old self)
-  claim result is :packed(_) or (result == :own(id) and identical(@bodies, old @bodies))
+pub fn Bodies.repack(edit self, place: Place, site: SiteId) -> Place {
+  require place.body() is some(used) and @bodies[used].users == 1
+  claim if (old self).is_tidy() { @contents(result) == (old self).contents(place) }
+  claim @follows(old self, from: place, to: result) and @seals_nothing(old self)
+  claim result is :packed(_) or (result == place and identical(@bodies, old @bodies))
 
-  piece = @pack_again(id, site) else return :own(id)
+  id = place.body() else panic("it has a body")
+  piece = @pack_again(id, site) else return place
   @bodies[id].is_sealed = false  // The table doesn't list it, so its id can be reused at once.
-  @remove(:own(id))
+  @remove(place)
   :packed(piece)
 }
 
@@ -310,14 +338,15 @@ pub fn Bodies.trim(edit self, id: BodyId) {
 // Has a string give up its bytes for a body that's equal to them.
 pub inline fn Bodies.join(edit self, place: Place, id: BodyId) -> Place {
   require @is_live(id), @bodies[id].is_sealed
-  claim result == :joined(id) and @follows(old self, from: place, to: result) and @is_sealed(result)
+  claim has_joined(result, id) and @is_sealed(result)
+  claim @follows(old self, from: place, to: result)
   claim if (old self).is_tidy() and (old self).holds(place) {
     @contents(result) == (old self).contents(result)
   }
 
-  @bodies[id].users += 1
+  joined = @add_user(id)
   @remove(place)
-  :joined(id)
+  joined
 }
 
 // Call this when a string no longer uses its place.
@@ -326,7 +355,7 @@ pub inline fn Bodies.remove(edit self, place: Place) {
 
   match place {
     :packed(piece) => @chunks.remove(piece)
-    :own(id) | :joined(id) => @remove_user(Removal { id, is_owner: place is :own(_) })
+    :own(id) | :joined(id, _) => @remove_user(Removal { id, wave: place.wave() })
   }
 }
 
@@ -337,9 +366,9 @@ pub inline fn Bodies.remove_soon(edit self, place: Place) {
 
   match place {
     :packed(piece) => @chunks.remove(piece)
-    :own(id) | :joined(id) => {
+    :own(id) | :joined(id, _) => {
       @bodies.prefetch(id)
-      @removals.push(Removal { id, is_owner: place is :own(_) })
+      @removals.push(Removal { id, wave: place.wave() })
       if @removals.size == removal_batch { @finish_removals() }
     }
   }
@@ -373,9 +402,22 @@ pub fn Bodies.finish_removals(edit self) {
 
 inline fn Bodies.remove_user(edit self, removal: Removal) {
   edit body = @bodies[removal.id]
-  body.has_owner = body.has_owner & (not removal.is_owner)
   body.users -= 1
+  if removal.wave == body.paying_wave and body.users > 0 {
+    if edit @extra_payers.get(removal.id) is some(extra) and extra > 0 {
+      extra -= 1
+    } else {
+      body.paying_wave = body.paying_wave.next()
+      if body.users > 1 { set_count(edit @extra_payers, removal.id, body.users - 1) }
+    }
+  }
+
   if body.users <= Int(body.is_copied) { @free_or_desert(removal.id) }
+}
+
+fn set_count(edit counts: List<u32>, id: BodyId, count: u32) {
+  counts.grow_to(Int(id) + 1, 0)
+  counts[id] = count
 }
 
 // The body has no users, or has been copied and has one. A collection's loop is quicker with one

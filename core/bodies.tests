@@ -26,7 +26,7 @@ test "a repacked string refills its own gap, unless its chunk has been freed sin
   newcomer = bodies.add(0, "Dear Kim")  // This may be just where the gap was.
   expect bodies.lone_string(id) == 7
 
-  repacked = bodies.repack(id, 0)
+  repacked = bodies.repack(:own(id), 0)
   expect (repacked == place) != is_chunk_freed and repacked is :packed(_) and not bodies.is_live(id)
   expect bodies.text(repacked) == "Dear Ann" and bodies.text(newcomer) == "Dear Kim"
   expect bodies.arena_size() == bodies.live_bytes()
@@ -42,11 +42,11 @@ test "each user reads what it would from a text of its own" (steps: List<Step>) 
       :add(site, text) => users.push(User { place: bodies.add(u32(Int(site)), text), text })
       :share(pick) => if not users.is_empty() {
         edit user = users[Int(pick) % users.size]
-        if user.place is not :joined(_) {
+        if user.place is not :joined(_, _) {
           user.place = :own(bodies.seal(user.place, hash: 0, string: 0))
         }
 
-        :own(id) | :joined(id) = user.place else panic("it has been sealed")
+        :own(id) | :joined(id, _) = user.place else panic("it has been sealed")
         users.push(User { place: bodies.join(bodies.add(0, user.text), id), text: user.text })
       }
       :drop(pick) => if not users.is_empty() {

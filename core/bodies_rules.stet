@@ -38,7 +38,11 @@ pub spec fn pieces_overlap(a: Place?, b: Place?) -> Bool {
 }
 
 pub spec fn uses_body(place: Place?, id: Int) -> Bool {
-  place is some(:own(used) | :joined(used)) and used == id
+  place is some(:own(used) | :joined(used, _)) and used == id
+}
+
+pub spec fn has_joined(place: Place?, id: Int) -> Bool {
+  place is some(:joined(used, _)) and used == id
 }
 
 spec fn size_in(place: Place?, chunk: Int) -> Int {
@@ -58,7 +62,7 @@ pub spec fn Bodies.users_of(self, id: BodyId) -> Int {
 pub spec fn Bodies.contents(self, place: Place) -> [u8] {
   match place {
     :packed(piece) => @chunks.contents(piece)
-    :own(id) | :joined(id) => if id < @bodies.size { @bodies[id].text.bytes } else { [] }
+    :own(id) | :joined(id, _) => if id < @bodies.size { @bodies[id].text.bytes } else { [] }
   }
 }
 
@@ -68,7 +72,7 @@ pub spec fn Bodies.holds(self, place: Place) -> Bool {
   match place {
     :packed(piece) => @chunks.holds(piece) and every id: BodyId { not @gap_overlaps(id, piece) }
     :own(id) => @users_of(id) > 0
-    :joined(id) => @users_of(id) > 0 and @is_frozen(id)
+    :joined(id, _) => @users_of(id) > 0 and @is_frozen(id)
   }
 }
 
@@ -106,7 +110,7 @@ spec fn Bodies.are_origins_true(self) -> Bool {
 }
 
 pub spec fn Bodies.is_sealed(self, place: Place) -> Bool {
-  place is :own(id) | :joined(id) and id < @bodies.size and @bodies[id].is_sealed
+  place is :own(id) | :joined(id, _) and id < @bodies.size and @bodies[id].is_sealed
 }
 
 // Returns a place's body if it has been copied, and hasn't been sealed yet.
@@ -192,7 +196,7 @@ spec fn Bodies.would_free(self, from: Place?, other: Place) -> Bool {
   match other {
     :packed(piece) =>
       from is some(:packed(left)) and (left.overlaps(piece) or @chunks.would_free(left, piece))
-    :own(id) | :joined(id) => uses_body(from, id) and @users_of(id) == 1
+    :own(id) | :joined(id, _) => uses_body(from, id) and @users_of(id) == 1
   }
 }
 
@@ -219,17 +223,9 @@ pub spec fn Bodies.has_only_sealed(self, before: Bodies, sealed: BodyId) -> Bool
     }
 }
 
-// The counts are the same whichever of a body's strings is its owner.
-pub proof fn sealed_is_served(
-  before: Bodies,
-  after: Bodies,
-  places: [Place?],
-  slot: Int,
-  id: BodyId,
-) {
-  require 0 <= slot < places.size, uses_body(places[slot], id)
+pub proof fn sealed_is_served(before: Bodies, after: Bodies, places: [Place?], id: BodyId) {
   require before.serves(places), after.has_only_sealed(before, id)
-  claim after.serves(places) and after.serves(places.with_item_at(slot, :own(id)))
+  claim after.serves(places)
 }
 
 // When the store follows one string, its counts stay right and every other string keeps its bytes.

@@ -34,7 +34,7 @@ pub fn Objects.mark_copied(edit self, edit bodies: Bodies, original: Slot) -> Bo
 pub fn Objects.add_copy(edit self, edit bodies: Bodies, site: SiteId, body: BodyId) -> Ref {
   proved require bodies.serves(@places())
   claim @has_added(old self, result) and not (old self).is_filled(result.slot)
-  claim @has_same_spans(old self) and @string_at(result.slot) == :joined(body)
+  claim @has_same_spans(old self) and has_joined(@string_at(result.slot), body)
   claim every slot: Slot { @parts_at(slot) == (old self).parts_at(slot) }
   claim @has_only_added_copy(bodies, old self, old bodies, result.slot)
 
@@ -50,16 +50,12 @@ pub fn Objects.add_copy(edit self, edit bodies: Bodies, site: SiteId, body: Body
       bodies,
       if string.slot < places.size { places } else { places + [none] },
       string.slot,
-      :joined(body),
+      @string_at(string.slot),
     )
   }
 
-  if not bodies.has_owner(body) { @objects[string.slot].mark_as_late_copy() }
   string
 }
-
-// Says whether a string is a copy that was made when its body had no owner.
-pub fn Objects.is_late_copy(self, string: Slot) -> Bool { @objects[string].is_late_copy() }
 
 // Adds a copy as a message's last part. The caller has checked for room.
 pub fn Objects.add_copied_part(
@@ -73,7 +69,7 @@ pub fn Objects.add_copied_part(
   claim not (old self).is_filled(result) and @is_part_at(result) and @is_new(result)
   claim @parts_at(message) == (old self).parts_at(message) + [result]
   claim @keeps_refs(old self) and @has_same_lists_but(message, old self)
-  claim @string_at(result) == :joined(body)
+  claim has_joined(@string_at(result), body)
   claim @has_only_added_copy(bodies, old self, old bodies, result)
 
   string = @add_copy(edit bodies, site, body)

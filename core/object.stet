@@ -1,6 +1,6 @@
 // One object, in 8 bytes. A variant with the same parts would take 20.
 
-import ./bodies { BodyId, Place }
+import ./bodies { BodyId, Place, Wave }
 import ./chunks { Piece }
 import ./part_lists { ListId }
 
@@ -12,8 +12,6 @@ import ./part_lists { ListId }
 //     message        its list of parts   its own site
 //     packed         chunk and start     its size (the chunk knows its site)
 //     own, joined    its body            its site
-//
-// A late copy has joined its body like any other copy, but was made when the body had no owner.
 type Kind = u8 where it < kinds
 
 const vacant: Kind = 0
@@ -21,8 +19,8 @@ const record: Kind = 1
 const message: Kind = 2
 const packed: Kind = 3
 const own: Kind = 4
-const joined: Kind = 5
-const late_copy: Kind = 6
+const joined_even: Kind = 5
+const joined_odd: Kind = 6
 const kinds = 8
 
 // The parts of an object are narrow, so `Objects` keeps what's beyond these limits.
@@ -57,7 +55,9 @@ pub fn Object.is_message(self) -> Bool { @kind() == message }
 
 pub fn Object.is_string(self) -> Bool { @kind() >= packed }
 
-pub fn Object.is_late_copy(self) -> Bool { @kind() == late_copy }
+fn Object.wave(self) -> Wave {
+  if @kind() == joined_even { :even } else { :odd }
+}
 
 // A leaf is a string or a message. It has no fields, so it's never in a cycle.
 pub fn Object.is_leaf(self) -> Bool { @kind() >= message }
@@ -67,7 +67,7 @@ pub inline fn Object.place(self) -> Place {
 
   if @piece() is some(piece) { return :packed(piece) }
   if not @is_string() { panic("not a string's slot") }
-  if @kind() == own { :own(@position) } else { :joined(@position) }
+  if @kind() == own { :own(@position) } else { :joined(@position, @wave()) }
 }
 
 // Is none unless it's a string.
@@ -78,7 +78,7 @@ pub spec fn Object.string_place(self) -> Place? {
 
   if @piece() is some(piece) { return :packed(piece) }
   if not @is_string() { return none }
-  if @kind() == own { :own(@position) } else { :joined(@position) }
+  if @kind() == own { :own(@position) } else { :joined(@position, @wave()) }
 }
 
 // Says whether it differs from another in nothing but its holds.
@@ -105,7 +105,7 @@ pub inline fn Object.set_place(edit self, place: Place, site: u32) {
   match place {
     :packed(piece) => @set(packed, (u32(piece.chunk) << 16) | piece.start, piece.size)
     :own(body) => @set(own, body, site)
-    :joined(body) => @set(joined, body, site)
+    :joined(body, wave) => @set(if wave is :even { joined_even } else { joined_odd }, body, site)
   }
 }
 
@@ -122,14 +122,6 @@ inline fn Object.set(edit self, kind: Kind, position: u32, detail: u32) {
 }
 
 pub fn Object.mark_as_part(edit self) { @state = part_mark + @kind() }
-
-// The mark lasts until its place is set again.
-pub fn Object.mark_as_late_copy(edit self) {
-  require @kind() == joined
-  claim @string_place() == (old self).string_place() and @holds() == (old self).holds()
-
-  @state += late_copy - joined
-}
 
 // A string that's freed may still have to leave its site's queue.
 pub fn Object.vacate(edit self, site: u32) { (@state, @position) = (vacant, site) }

@@ -6,7 +6,8 @@
 part copying, freeing, holding, objects_rules, parts
 
 import ./bodies {
-  Bodies, BodyId, Place, all_are_kept, others_are_kept, uses_body, vacant_slot_is_served,
+  Bodies, BodyId, Place, all_are_kept, has_joined, others_are_kept, uses_body,
+  vacant_slot_is_served,
 }
 import ./chunks { Chunks, Piece }
 import ./object { Object, hold_batch, max_detail }
@@ -126,6 +127,12 @@ pub inline fn Objects.piece(self, slot: Slot) -> Piece? {
   claim if result is some(piece) { @string_at(slot) == :packed(piece) }
 
   @objects[slot].piece()
+}
+
+pub fn Objects.has_body(self, slot: Slot, body: BodyId) -> Bool {
+  claim result == uses_body(@string_at(slot), body)
+
+  @is_string(slot) and @place(slot).body() == body
 }
 
 pub inline fn Objects.site(self, string: Slot, chunks: Chunks) -> SiteId {

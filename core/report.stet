@@ -3,11 +3,10 @@
 import bitset { BitSet }
 import unicode
 
-import ./bodies { Bodies, BodyId }
+import ./bodies { Bodies }
 import ./objects { Objects }
 import ./sharing { Sharing }
 import ./site_queue { Standing }
-import ./sites { SiteId }
 
 pub data SiteReport {
   name: Text,
@@ -46,33 +45,18 @@ pub fn make(objects: Objects, bodies: Bodies, sharing: Sharing) -> Report {
   })
 
   // One string pays for each body, and the rest save its size. That's the string that had it first,
-  // or if that one has gone, the first of the others to be visited.
-  //
-  // A late copy may be visited before the string that was paying, and mustn't take its saving to
-  // that string's site. So late copies only pay when no other string is left, and then by the order
-  // of their sites, which one more copy can't change.
-  var paid_for = BitSet.new(), late_payers = Map<BodyId, SiteId>()
+  // or if that one has gone, the first to be visited of the oldest wave that's left.
+  var paid_for = BitSet.new()
   objects.each_string(bodies, (slot, place, id) => {
     edit site = sites[id]
     size = bodies.size_of(place)
     site.strings += 1
     site.bytes += size
     if sharing.is_waiting(slot) { site.waiting += 1 }
-    :joined(body) = place else return
-    if not bodies.has_owner(body) {
-      if objects.is_late_copy(slot) {
-        late_payers[body] = min(late_payers.get(body) else id, id)
-      } else if paid_for.add(body) {
-        return
-      }
-    }
-
+    :joined(body, wave) = place else return
+    if wave == bodies.paying_wave(body) and paid_for.add(body) { return }
     site.bytes_saved += size
   })
-
-  for body, id in late_payers {
-    if not paid_for.has(body) { sites[id].bytes_saved -= bodies.size_of(:own(body)) }
-  }
 
   sites.sort_by(site => -site.bytes_saved)
   Report {

@@ -5,7 +5,8 @@ part guessing, sharing_rules
 
 import ./ages { Ages }
 import ./bodies {
-  Bodies, BodyId, Place, all_are_kept, no_body, others_are_kept, sealed_is_served, uses_body,
+  Bodies, BodyId, Place, all_are_kept, has_joined, no_body, others_are_kept, sealed_is_served,
+  uses_body,
 }
 import ./chunks { Chunks, Piece }
 import ./guesses
@@ -297,7 +298,7 @@ fn Sharing.examine_next(
     }
     :unique(hash) => if bodies.has_room() {
       body = if place.body() is some(copied) and bodies.is_copied(copied) {
-        seal_copied(edit objects, edit bodies, job.slot, copied, hash, site)
+        seal_copied(objects, edit bodies, job.slot, copied, hash)
         copied
       } else {
         seal(edit objects, edit bodies, job.slot, place, hash, site)
@@ -347,7 +348,8 @@ inline fn join(
   site: SiteId,
 ) {
   proved require bodies.serves(objects.places()), objects.string_at(slot) == place
-  claim objects.places() == (old objects).places().with_item_at(slot, :joined(body))
+  claim has_joined(objects.string_at(slot), body)
+  claim objects.places() == (old objects).places().with_item_at(slot, objects.string_at(slot))
   claim has_only_shared(objects, bodies, old objects, old bodies)
   claim seals_only(slot, objects, bodies, old objects, old bodies)
 
@@ -383,29 +385,20 @@ inline fn seal(
 }
 
 // Lets others join a body that copies may share already.
-fn seal_copied(
-  edit objects: Objects,
-  edit bodies: Bodies,
-  slot: Slot,
-  body: BodyId,
-  hash: u64,
-  site: SiteId,
-) {
+fn seal_copied(objects: Objects, edit bodies: Bodies, slot: Slot, body: BodyId, hash: u64) {
   proved require bodies.serves(objects.places()), uses_body(objects.string_at(slot), body)
-  claim has_only_shared(objects, bodies, old objects, old bodies)
+  claim has_only_shared(objects, bodies, objects, old bodies)
   claim every other: Slot {
-    (other == slot or objects.string_at(other) == (old objects).string_at(other))
-      and if uses_body((old objects).string_at(other), body) {
-        objects.is_sealed_at(bodies, other)
-      } else {
-        objects.has_same_string(bodies, old objects, old bodies, other)
-      }
+    if uses_body(objects.string_at(other), body) {
+      objects.is_sealed_at(bodies, other)
+    } else {
+      objects.has_same_string(bodies, objects, old bodies, other)
+    }
   }
 
   spec before = bodies
-  is_new_owner = bodies.seal_copied(body, hash, slot)
-  proof sealed_is_served(before, bodies, objects.places(), slot, body)
-  if is_new_owner { objects.set_place(slot, :own(body), site) }
+  bodies.seal_copied(body, hash, slot, string => objects.has_body(string, body))
+  proof sealed_is_served(before, bodies, objects.places(), body)
 }
 
 fn Sharing.repack_batch_size(self) -> Size { @options.table_capacity / 8 }
@@ -460,19 +453,14 @@ fn repack(edit objects: Objects, edit bodies: Bodies, body: BodyId) {
   claim if (old bodies).is_shareable(body) { moves_only_sealed(objects, old objects, old bodies) }
 
   spec before = bodies
-  slot = bodies.lone_string(body) else {
+  if bodies.lone_string(body) is some(slot) and objects.has_body(slot, body) {
+    site = objects.site(slot, bodies.chunks)
+    place = bodies.repack(objects.place(slot), site)
+    proof others_are_kept(before, bodies, objects.places(), slot, place)
+    objects.set_place(slot, place, site)
+  } else {
     bodies.forget_origin(body)
-    return
   }
-
-  if objects.place(slot) != :own(body) {
-    panic("a body's owner is the string that it was made for")
-  }
-
-  site = objects.site(slot, bodies.chunks)
-  place = bodies.repack(body, site)
-  proof others_are_kept(before, bodies, objects.places(), slot, place)
-  objects.set_place(slot, place, site)
 }
 
 // Returns none if the string that it takes has been edited, or the work or the budget runs out.

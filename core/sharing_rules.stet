@@ -43,7 +43,10 @@ spec fn Sharing.keeps_young_out_after(
     (not @queued.has(slot)
         or ((place is not none or is_gone) and (is_edited or @ages.is_old(slot))))
       and (not is_edited or not @queued.has(slot) or is_gone or not @ages.is_old(slot))
-      and (not is_edited or not @queued.has(slot) or is_gone or place is some(:own(_) | :joined(_)))
+      and (not is_edited
+        or not @queued.has(slot)
+        or is_gone
+        or place is some(:own(_) | :joined(_, _)))
       and (not @is_misfiled(slot) or is_edited or objects.is_new(slot) or slots.any_has(made, slot))
       and (@paused?.slot != slot or @ages.is_old(slot))
       and (not objects.is_sealed_at(bodies, slot) or @ages.is_old(slot))

@@ -4,7 +4,13 @@ pub type BodyId = u32
 
 pub const no_body: BodyId = 0xffff_ffff
 
-type Body { bytes: List<u8>, users: Size = 1, is_sealed: Bool = false, twin: BodyId? = none }
+// `users` counts the strings of each rank.
+type Body {
+  bytes: List<u8>,
+  users: List<Size> = [1],
+  is_sealed: Bool = false,
+  twin: BodyId? = none,
+}
 
 pub type Bodies { bodies: List<Body> = [], pub readonly live_bytes: Size = 0 }
 
@@ -14,7 +20,11 @@ pub fn Bodies.bytes(self, id: BodyId) -> [u8] { @bodies[id].bytes }
 
 pub fn Bodies.size_of(self, id: BodyId) -> Size { @bodies[id].bytes.size }
 
-pub fn Bodies.is_live(self, id: BodyId) -> Bool { @bodies[id].users > 0 }
+pub fn Bodies.is_live(self, id: BodyId) -> Bool { @bodies[id].users.sum() > 0 }
+
+pub fn Bodies.lowest_rank(self, id: BodyId) -> Size {
+  @bodies[id].users.find_where(count => count > 0) else panic("the body is alive")
+}
 
 pub fn Bodies.is_sealed(self, id: BodyId) -> Bool { @bodies[id].is_sealed }
 
@@ -33,15 +43,28 @@ pub fn Bodies.twin_of(self, id: BodyId) -> BodyId? {
   if @is_live(twin) { twin } else { none }
 }
 
-pub fn Bodies.add_user(edit self, id: BodyId) { @bodies[id].users += 1 }
+// Returns its rank, which is just after that of the string that saves nothing now.
+pub fn Bodies.add_user(edit self, id: BodyId) -> Size {
+  rank = @lowest_rank(id) + 1
+  @bodies[id].users.grow_to(rank + 1, 0)
+  @bodies[id].users[rank] += 1
+  rank
+}
 
-pub fn Bodies.remove_user(edit self, id: BodyId) {
-  @bodies[id].users -= 1
+pub fn Bodies.remove_user(edit self, id: BodyId, rank: Size) {
+  @bodies[id].users[rank] -= 1
   if not @is_live(id) { @live_bytes -= @bodies[id].bytes.take().size }
 }
 
-pub fn Bodies.splice(edit self, id: BodyId, start: Size, end: Size, bytes: [u8]) -> BodyId {
+pub fn Bodies.splice(
+  edit self,
+  id: BodyId,
+  rank: Size,
+  start: Size,
+  end: Size,
+  bytes: [u8],
+) -> BodyId {
   edited = concat([@bytes(id)[..start], bytes, @bytes(id)[end..]])
-  @remove_user(id)
+  @remove_user(id, rank)
   @add(edited)
 }

@@ -100,7 +100,7 @@ fn Collector.splice_message(edit self, ref: Ref, start: Int, end: Int, text: Str
   }
 
   for slot in reverse gone {
-    @bodies.remove_user(@objects.header(slot).body)
+    @bodies.remove_user(@objects.header(slot).body, @objects.header(slot).rank)
     @objects.remove_part(slot)
     @sharing.note_removed(slot)
   }
@@ -114,7 +114,8 @@ pub fn Collector.splice(edit self, string: Ref, start: Int, end: Int, text: Str)
 
   slot = @objects.string_slot(string)
   edit header = @objects.header(slot)
-  header = StringHeader { body: @bodies.splice(header.body, start, end, text), site: header.site }
+  body = @bodies.splice(header.body, header.rank, start, end, text)
+  header = StringHeader { body, site: header.site }
   @sharing.note_written(slot)
 }
 
@@ -145,9 +146,8 @@ pub fn Collector.new_copy(edit self, original: Ref) -> Ref fails Problem {
 fn Collector.copy_string(edit self, original: Slot) -> Ref fails Problem {
   (body, site) = (@objects.header(original).body, @objects.header(original).site)
   if @bodies.size_of(body) == 0 { return @new_string(Site { id: site }, "") }
-  @bodies.add_user(body)
-  is_late_copy = not @objects.has_owner(body)
-  string = @objects.add_string(() => StringHeader { body, site, has_joined: true, is_late_copy })
+  rank = @bodies.add_user(body)
+  string = @objects.add_string(() => StringHeader { body, site, rank })
   @sharing.note_written(@objects.string_slot(string))
   string
 }
@@ -180,7 +180,7 @@ pub fn Collector.is_alive(self, object: Ref) -> Bool { @objects.is_alive(object)
 
 pub fn Collector.collect(edit self) -> ignorable Size {
   @objects.collect((slot, header) => {
-    @bodies.remove_user(header.body)
+    @bodies.remove_user(header.body, header.rank)
     @sharing.note_freed(slot)
   })
 

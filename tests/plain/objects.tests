@@ -24,9 +24,8 @@ pub Ref is Equal
 pub data StringHeader {
   body: BodyId,
   site: u32,
-  age: u16 = 0,  // The collections survived since it was last written, up to the minimum age.
-  has_joined: Bool = false,  // Whether it gave up its own body for an equal one, or is a copy.
-  is_late_copy: Bool = false,  // Whether it's a copy that was made when its body had no owner.
+  age: u16 = 0,    // The collections survived since it was last written, up to the minimum age.
+  rank: Size = 0,  // Of those that share a body, one with the lowest rank saves nothing.
 }
 
 // Where a record's fields are in the list of all fields.
@@ -91,12 +90,6 @@ pub fn Objects.each_string(self, visit: fn(Slot, StringHeader)) {
   for slot, object in @objects {
     if object.contents is :string(header) { visit(u32(slot), header) }
   }
-}
-
-pub fn Objects.has_owner(self, body: BodyId) -> Bool {
-  @objects.any(object => {
-    object.contents is :string(header) and header.body == body and not header.has_joined
-  })
 }
 
 pub fn Objects.add_message(edit self, site: u32) -> Ref fails Problem {

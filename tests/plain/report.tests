@@ -4,7 +4,7 @@ import bitset { BitSet }
 
 import dedup { Report, SiteReport }
 import ./bodies { Bodies }
-import ./objects { Objects, StringHeader }
+import ./objects { Objects }
 import ./sharing { Sharing }
 
 pub fn make(objects: Objects, bodies: Bodies, sharing: Sharing) -> Report {
@@ -16,26 +16,18 @@ pub fn make(objects: Objects, bodies: Bodies, sharing: Sharing) -> Report {
     work: site.work,
   })
 
-  // One string pays for each body, and the rest save its size. That's the string that had it first,
-  // or if that one has gone, the first of the others to be visited. Late copies come last, in the
-  // order of their sites.
-  var paid_for = BitSet.new(), joiners = List<StringHeader>()
-  objects.each_string((_, header) => if not header.has_joined { paid_for.add(header.body) })
+  // One string pays for each body, and the rest save its size. That's the first to be visited of
+  // those with the lowest rank.
+  var paid_for = BitSet.new()
   objects.each_string((slot, header) => {
     edit site = sites[header.site]
     size = bodies.size_of(header.body)
     site.strings += 1
     site.bytes += size
     if sharing.is_waiting(slot) { site.waiting += 1 }
-    if header.has_joined { joiners.push(header) }
+    is_paying = header.rank == bodies.lowest_rank(header.body) and paid_for.add(header.body)
+    if not is_paying { site.bytes_saved += size }
   })
-
-  joiners.sort_by(header => if header.is_late_copy { Int(header.site) } else { -1 })
-  for header in joiners {
-    if not paid_for.add(header.body) {
-      sites[header.site].bytes_saved += bodies.size_of(header.body)
-    }
-  }
 
   sites.sort_by(site => -site.bytes_saved)
   Report {

@@ -92,8 +92,6 @@ pub fn Sharing.age_survivors(edit self, edit objects: Objects, edit bodies: Bodi
 pub fn Sharing.examine(edit self, edit objects: Objects, edit bodies: Bodies, edit budget: Size) {
   while budget > 0 {
     var job = @paused.take() else @next_job(edit objects, edit bodies, edit budget) else return
-    is_orphan =
-      objects.header(job.slot).has_joined and not objects.has_owner(objects.header(job.slot).body)
     edit header = objects.header(job.slot)
     if header.age < @options.min_age { panic("a waiting string is old enough") }
 
@@ -110,9 +108,7 @@ pub fn Sharing.examine(edit self, edit objects: Objects, edit bodies: Bodies, ed
         bodies.note_twin(header.body, body)
         join(edit header, edit bodies, body)
       }
-      :unique => if is_orphan {
-        header = StringHeader { ..header, has_joined: false, is_late_copy: false }
-      }
+      :unique => {}
     }
 
     @waiting.remove(job.slot)
@@ -121,9 +117,9 @@ pub fn Sharing.examine(edit self, edit objects: Objects, edit bodies: Bodies, ed
 }
 
 fn join(edit header: StringHeader, edit bodies: Bodies, body: BodyId) {
-  bodies.add_user(body)
-  bodies.remove_user(header.body)
-  header = StringHeader { ..header, body, has_joined: true, is_late_copy: false }
+  rank = bodies.add_user(body)
+  bodies.remove_user(header.body, header.rank)
+  header = StringHeader { ..header, body, rank }
 }
 
 fn Sharing.next_job(
