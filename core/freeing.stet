@@ -254,6 +254,8 @@ fn Objects.free_cycles(edit self, edit sweep: Sweep, edit bodies: Bodies) {
       }
     }
   }
+
+  @spare.take_back(dead, listed)
 }
 
 // This is trial deletion. It takes away the holds that the doubtful records, and those that they
@@ -266,7 +268,7 @@ fn Objects.find_dead(edit self, take doubtful: List<Slot>) -> (SlotSet, List<Slo
   claim every slot in result.1 { not @is_held_at(slot) }
 
   spec before = self
-  var on_trial = SlotSet.new(), tried = List<Slot>(), to_visit = doubtful
+  var on_trial = @spare.lend(), tried = List<Slot>(), to_visit = doubtful
   while to_visit.pop() is some(record) {
     invariant @is_like(before) and @has_same_spans(before) and @counts_its_holders_but(on_trial)
     invariant every slot: Slot {

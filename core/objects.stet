@@ -14,7 +14,7 @@ import ./object { Object, hold_batch, max_detail }
 import ./part_lists { ListId, PartLists }
 import ./problem { Problem }
 import ./sites { SiteId }
-import ./slots { Group, Slot, SlotLog, SlotSet, Supply, no_slot }
+import ./slots { Group, Slot, SlotLog, SlotSet, SpareSet, Supply, no_slot }
 
 // A slot that reaches this generation isn't used again, since starting over would revive old Refs.
 const last_generation: u32 = 0xffff_ffff
@@ -58,6 +58,7 @@ pub type Objects {
   // be in one. A collection starts by following the fields of those that are still `unfollowed`.
   linked: SlotSet = SlotSet.new(),
   unfollowed: List<Slot> = [],
+  spare: SpareSet = SpareSet.new(),  // This is for the search for dead cycles.
 
   pub readonly string_count: Size = 0,
   pub readonly record_count: Size = 0,

@@ -140,6 +140,35 @@ inline fn SlotSet.add_bits(edit self, index: u32, bits: u64) -> u64 {
   replace(edit word, word | bits)
 }
 
+// An empty set that's kept for its memory. Adding a slot to a new one would take time for all the
+// slots before it.
+pub type SpareSet { set: SlotSet = SlotSet {} }
+  claim every slot: Slot { not @set.has(slot) }
+
+pub fn SpareSet.new() -> SpareSet { SpareSet {} }
+
+pub fn SpareSet.lend(edit self) -> SlotSet {
+  claim every slot: Slot { not result.has(slot) }
+
+  replace(edit @set, SlotSet {})
+}
+
+pub fn SpareSet.take_back(edit self, take set: SlotSet, members: [Slot]) {
+  proved require every slot: Slot {
+    if set.has(slot) { members.has(slot) }
+  }
+
+  for done, member in members {
+    invariant every slot: Slot {
+      if set.has(slot) { members[done..].has(slot) }
+    }
+
+    set.remove(member)
+  }
+
+  @set = set
+}
+
 // A set that can be listed and emptied in a time that depends on what it holds, and not on the size
 // of the heap.
 pub type SlotLog { set: SlotSet = SlotSet {}, used_words: List<u32> = [] }
