@@ -1,12 +1,10 @@
 # Notes
 
 ## Open questions
-- **How old is a copy?** The ticket doesn't say, and rule 5 depends on it. A copy counts as being as
-  old as its original, since they have the same bytes. So a body that's in the table stays there,
-  and is compared with, even when only new copies are left to use it.
-- **Is a copy ever examined later?** The ticket only says that copying isn't work. If copies never
-  were, one whose original had gone would never meet its twins. So a body that copies share is
-  examined, usually once for them all, as the rules below say.
+- **Should a short string that was edited go back to a chunk?** Its copy now has no spare room, but
+  like the string, it keeps its body: 40 bytes and an allocation. The copy of one that was never
+  edited costs more than that, unless it's examined and goes back. Packing edited strings would change
+  `arena_bytes`, so they stay as they are.
 
 ## Rules that must always hold
 1. A string that I can still reach reads back exactly as I last wrote it, wherever its bytes are
@@ -30,6 +28,10 @@
 14. A copy's text takes no memory of its own when it's made.
 15. Copying isn't an edit, and isn't work. The original keeps its age, its place in the queue and
     its sharing, and the copy doesn't keep it alive.
+16. Memory follows what I still hold, however many mailings or edits came before.
+17. The report counts each string at its own site, and credits a saving to the site whose string gave
+    up its body.
+18. A small collection is as quick in a large heap, even after I've stored a record in a field.
 
 ## Other rules that a user would notice
 - A string is UTF-8 text. Nothing is normalized, so Thai or accented text that looks the same but
@@ -46,6 +48,8 @@
 - Empty strings are never queued or shared, since they have no bytes to save.
 - A string is examined once for each time that it comes of age. If the table had forgotten its twin
   by then, the two keep separate bodies.
+- A body that's in the table stays there, and is compared with, even when only new copies are left
+  to use it, since a copy is as old as its original.
 - A copy is queued once it has survived `min_age` collections itself, unless the table lists its
   body by then.
 - A queued string whose body was examined for a copy, or for its original, costs 1 and isn't counted
@@ -63,7 +67,8 @@
   those that share the body then.
 - Bytes saved count text only, and no bookkeeping. They're what's saved now, so the figure falls when
   a string that shares a body is edited or collected.
-- The credit for a saving goes to the site of the string that gave up its own body.
+- When a string or a part gives up a body that it alone used, its site's saving grows by its size, and
+  no other site's changes.
 - A duplicate is counted as hashed and compared, even where a good guess saved hashing it. The bytes
   that a call really hashes, compares or reads for a guess, wrong guesses included, are never more
   than its counted work. Copying a string to seal or move it isn't work.
@@ -72,6 +77,8 @@
   byte for each object's slot.
 - Copying a string that's in a chunk moves it to a body. The gap that it leaves counts in
   `arena_bytes`, like any other, though the bytes in use stay the same.
+- A site's queue gives back its memory at the end of a `collect` or a `deduplicate`. A site with no
+  strings keeps its line in the report, its counts and its standing, and can be used again.
 - The same calls always give the same sharing and the same report.
 - A collector holds at most 2^32 - 1 each of objects, bodies and record fields, and then fails with
   `:full`. Each part counts as an object, and an edit of a message needs room for three more. A copy

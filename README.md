@@ -70,8 +70,8 @@ the message's own site. All the other parts keep their age, their place in the q
 
 **A part costs 12 bytes** and its text, which is stored as a new string's is. So it's only worth making
 a part of a text that's longer than that. A message costs 32 bytes more, and an allocation for its list
-of parts, where 4 of each part's 12 bytes are. That list has room for at least four, and edits can
-leave it with spare room.
+of parts, where 4 of each part's 12 bytes are. That list has room for at least four. Edits can
+leave it with spare room, but it shrinks as they remove parts.
 
 Parts are never merged, so each `append` adds one, and `set_text` replaces them all with one. `size`,
 a read and an edit take time for each of the message's parts, though `append` doesn't. A cut copies
@@ -119,7 +119,8 @@ a copied string writes all of its text anew, so make a template a message.
 A string or a part that's in a chunk moves to a body when it's first copied, which costs about 100
 bytes, and the gap that it leaves may stay until a collection. Once its copies have gone, a collection
 puts it back, unless the table lists it or it has a twin. A copy that outlives its original keeps the
-body, unless it's examined, finds no twin and is then forgotten.
+body, unless it's examined, finds no twin and is then forgotten. The first copy of an edited string
+moves its text too, to give back any spare room.
 
 A copy is queued after `min_age` collections, unless the table lists its body by then. One search then
 does for all the strings that share the body, and the rest cost 1 each, for as long as the table lists
@@ -198,20 +199,28 @@ To run it: `stet build bench/mailings.stet -o tmp/mailings && tmp/mailings 10 50
     ever led to. When one of those is new or loses a hold, the next collection visits all the unkept
     records that it leads to. So if you store each new head of a long list by `set_field`, every
     collection visits the whole list. Use `keep` and `release` for that. Other records are
-    collected as quickly as if `set_field` had never been called.
+    collected as quickly as if `set_field` had never been called. A kept record that it leads to
+    has its fields read once in its life, and the rest of the heap costs nothing.
   - It looks over the objects that are below `min_age`, 64 at a time. That only shows if `min_age`
     is in the thousands.
-  - Now and then, once enough has been freed or edited, it visits every slot to compact, or every
-    waiting string to tidy the queues.
+  - Now and then, once enough has been freed or edited, it visits every slot to compact, or the
+    waiting strings to tidy their queues.
 - **Each site packs its strings in chunks of 64 KB,** which are freed whole as their strings are
   shared or collected. So give the fields of a template a site each.
+- **A site's memory follows the strings that it has now,** and one with none costs under 1 KB and its
+  name. So each mailing can have its own sites too. 200 mailings of 200,000 links, each released before
+  the next, peak at 12 MB (bench/long_runs.stet).
 - **Most duplicates aren't hashed.** Their body is guessed from their size and ends, and then
   compared in full. The work is counted as if they had been hashed, which pays for the wrong guesses.
 
 Each object takes 8 bytes, or 12 once its slot has been reused 256 times, and each field takes 4. A
 string that's edited, empty or over 4 KB gets a body of its own, which takes 40 bytes and an
 allocation. So does one that's made or moved while its site's chunks are full and all 65,535 are in
-use. The slots of freed objects and bodies are reused, but aren't given back.
+use. A body may take 4 bytes more once strings have outlived the first to have it. The slots of freed
+objects and bodies are reused, but aren't given back.
+
+Edits can leave a string with room for several times its text. That's given back when it comes of
+age, when it's copied, and by the time that it has lost three quarters of its bytes.
 
 A string that's examined and has no twin has a body while the table lists it. Soon after the table
 forgets it, it goes back to a chunk, if there's room in one. So that extra is bounded: at most 1.25 ×
@@ -267,7 +276,7 @@ reads strings in none of the other ways that exist today, but a new one would ha
 list in `collect`.
 
 **Nothing is proved about sites or the report:** not that a string, a part or a copy stays at its
-site, nor which site a saving goes to. REVIEWS.md has a case where each of those goes wrong.
+site, nor which site a saving goes to. Both are tested, as below.
 
 **Checked on every call,** so that a slip would panic before it could break a rule above:
 - The work that's counted never passes the budget, and a guess is paid for before it's read.
@@ -275,7 +284,6 @@ site, nor which site a saving goes to. REVIEWS.md has a case where each of those
 - A slot or a body's id is free when it's reused, and a record is only freed once.
 - There's a slot for each new message and part, once the call has found that there's room. The same
   goes for a copy.
-- A string that goes back to a chunk is the one that had the body.
 
 **Only tested,** with examples, against a plain model and on 500,000 emails:
 - Everything that's unreachable is freed, and a root lasts until it's released as often as it was kept.
@@ -289,10 +297,13 @@ site, nor which site a saving goes to. REVIEWS.md has a case where each of those
   the sites and within each.
 - Strings with no twin cost no more than the extra above, and memory that no string uses goes back
   to the allocator, as the process's peak shows.
-- A compaction closes the gaps, a small collection is as quick in a large heap, and `set_field`
-  doesn't slow unrelated records.
-- Each site's strings, bytes and bytes saved match the model's. One of the strings that share a body
-  saves nothing, and where it's open which one, the model accepts any.
+- A finished mailing's site gives back its memory, and a copy costs about its text however that was
+  edited.
+- A compaction closes the gaps, a small collection is as quick in a large heap, with `set_field` or
+  without, and `set_field` doesn't slow unrelated records.
+- Each site's strings, bytes and bytes saved match the model's, and a string, a part or a copy stays
+  at its site. One of the strings that share a body saves nothing, and that only passes to another
+  site when a string leaves the body.
 - No call panics, and no valid call is refused. It's proved that `keep`, `text`, `bytes` and the calls
   that size or read a message never refuse one, and that `splice` and `new_copy` only do when the
   collector finds itself full. That it only does so at 2^32 - 1 objects or bodies isn't proved. Which
