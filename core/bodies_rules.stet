@@ -223,11 +223,6 @@ pub spec fn Bodies.has_only_sealed(self, before: Bodies, sealed: BodyId) -> Bool
     }
 }
 
-pub proof fn sealed_is_served(before: Bodies, after: Bodies, places: [Place?], id: BodyId) {
-  require before.serves(places), after.has_only_sealed(before, id)
-  claim after.serves(places)
-}
-
 // When the store follows one string, its counts stay right and every other string keeps its bytes.
 pub proof fn others_are_kept(
   before: Bodies,

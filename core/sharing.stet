@@ -5,8 +5,7 @@ part guessing, sharing_rules
 
 import ./ages { Ages }
 import ./bodies {
-  Bodies, BodyId, Place, all_are_kept, has_joined, no_body, others_are_kept, sealed_is_served,
-  uses_body,
+  Bodies, BodyId, Place, all_are_kept, has_joined, no_body, others_are_kept, uses_body,
 }
 import ./chunks { Chunks, Piece }
 import ./guesses
@@ -396,9 +395,7 @@ fn seal_copied(objects: Objects, edit bodies: Bodies, slot: Slot, body: BodyId, 
     }
   }
 
-  spec before = bodies
   bodies.seal_copied(body, hash, slot, string => objects.has_body(string, body))
-  proof sealed_is_served(before, bodies, objects.places(), body)
 }
 
 fn Sharing.repack_batch_size(self) -> Size { @options.table_capacity / 8 }
