@@ -1,5 +1,5 @@
-// Checks that what a text goes on costing doesn't depend on how it was edited. Each load holds
-// about as much as the others, so the process's peak only stays low if they all do.
+// Checks that what a text goes on costing doesn't depend on how it was edited. Its arguments
+// name one load.
 
 import random
 import unix { Process }
@@ -86,23 +86,21 @@ fn cut_messages(edit rng: random.Rng) {
   }
 }
 
-fn is_small_after(what: Str) -> Bool {
-  :ok(_, _, peak) = Process.resource_usage() else panic("the peak memory is known")
-  if peak > allowed_peak { Console.print("{what}: a peak of {peak} bytes") }
-  peak <= allowed_peak
-}
-
 fn main() -> u8 {
   var rng = random.new(0)
-  cut_messages(edit rng)
-  if not is_small_after("messages") { return 1 }
-  for history in History.all {
-    for holder in Holder.all {
-      load = Load { history, holder }
-      load.run(edit rng)
-      if not is_small_after("{load}") { return 1 }
-    }
+  args = Env.args().map(arg => "{arg}")
+  if args is ["messages"] {
+    cut_messages(edit rng)
+  } else if args is [first, second]
+      and History.from_name(first) is some(history)
+      and Holder.from_name(second) is some(holder) {
+    Load { history, holder }.run(edit rng)
+  } else {
+    Log.line("usage: edited_texts HISTORY HOLDER | messages")
+    return 2
   }
 
-  0
+  :ok(_, _, peak) = Process.resource_usage() else panic("the peak memory is known")
+  Console.print("{args.join(" ")}: a peak of {peak} bytes")
+  if peak <= allowed_peak { 0 } else { 1 }
 }
