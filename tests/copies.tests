@@ -2,7 +2,7 @@
 
 import random
 
-import dedup { Collector, Options, Ref }
+import dedup { Collector, Options, Problem, Ref }
 
 import ./letters {
   Letters, footer, kept_copy, kept_message, kept_string, parts_of, site_report, whole_text,
@@ -31,6 +31,22 @@ test "a string's copies share its body at once, and don't keep it alive" {
   expect heap.text(first) == footer
   report = heap.report()
   expect (report.strings, report.body_bytes, report.bytes_saved) == (1, 27, 0)
+}
+
+test "a copy's keeps are counted apart from its original's" {
+  var heap = Collector.new(Options { min_age: 1 })
+  original = kept_string(edit heap, "footer", footer)
+  heap.keep(original)
+  copied = kept_copy(edit heap, original)
+  heap.release(copied)
+  expect heap.release(copied) fails :not_kept
+  expect "{Problem.not_kept}" == "the object has been released as often as it was kept"
+
+  heap.release(original)
+  heap.collect()
+  expect heap.is_alive(original) and not heap.is_alive(copied)
+  expect heap.release(copied) fails :collected
+  expect "{Problem.collected}" == "the object has been collected"
 }
 
 test "the copy of a duplicate shares with its twin too, for no work" {

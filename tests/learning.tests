@@ -1,5 +1,7 @@
 import dedup { Collector, Options, Ref }
 
+import ./letters { kept_string, site_report }
+
 fn Collector.make(edit self, site_name: Str, count: Int, text: fn(Int) -> Text) -> List<Ref> {
   site = @site(site_name)
   strings = List.filled_by(count, n => @new_string(site, text(n)))
@@ -55,4 +57,22 @@ test "a mailing list that repeats only after a site's trial ends up fully shared
 test "a site that this collector doesn't have is refused" {
   var heap = Collector.new(), other = Collector.new()
   expect heap.new_string(other.site("footer"), "abc") fails :unknown_site
+}
+
+test "a site's trial ends at its 256th unique string, and what was learned outlasts its strings" {
+  var heap = Collector.new(Options { min_age: 1 })
+  var links = List.filled_by(255, n => kept_string(edit heap, "link", n.zero_pad(3)))
+  expect heap.collect() == 1020 and site_report(heap, "link").standing == :on_trial
+
+  links.push(kept_string(edit heap, "link", "255"))
+  expect heap.collect() == 4 and site_report(heap, "link").standing == :sampled
+
+  for link in links { heap.release(link) }
+  heap.collect()
+  var site = site_report(heap, "link")
+  expect (site.strings, site.standing, site.examined, site.work) == (0, :sampled, 256, 1024)
+
+  _ = heap.new_string(heap.site("link"), "new")
+  site = site_report(heap, "link")
+  expect (site.strings, site.bytes) == (1, 3)
 }

@@ -1,4 +1,6 @@
-import dedup { Collector, Options, Ref }
+import dedup { Collector, Options, Part, Ref }
+
+import ./letters { footer, kept_copy, kept_string, site_report }
 
 fn Collector.kept(edit self, site_name: Str, text: Str) -> Ref {
   string = @new_string(@site(site_name), text)
@@ -97,4 +99,47 @@ test "the saving goes to the site that gave up its body, even once the first str
 
   heap.kept_and_aged("c")
   expect heap.saved_by("c") == 100_000 and heap.saved_by("b") == 0
+}
+
+test "a new collector has no work, and its report is just the headings and the total" {
+  var heap = Collector.new(Options { min_age: 1 })
+  expect heap.collect() == 0 and heap.deduplicate(100) == 0
+  expect "{heap.report()}" == """
+    site  standing  strings  examined  duplicates  bytes  saved
+    0 bytes saved, 0 in use
+    """
+}
+
+test "a Thai mark in a site's name takes no column of the table" {
+  var heap = Collector.new(Options { min_age: 1 })
+  _ = heap.new_copy(heap.new_string(heap.site("ท้ายจดหมาย"), footer))
+  _ = heap.new_string(heap.site("link"), "/a")
+  expect "{heap.report()}" == """
+    site       standing  strings  examined  duplicates  bytes  saved
+    ท้ายจดหมาย  on_trial        2         0           0     54     27
+    link       on_trial        1         0           0      2      0
+    27 bytes saved, 29 in use
+    """
+}
+
+test "a replaced part's saving moves to the message's site, and ties go by the sites' order" {
+  var heap = Collector.new(Options { min_age: 1 })
+  (_, edits, b) = (heap.site("a"), heap.site("edits"), heap.site("b"))
+  kept_string(edit heap, "a", footer)
+  heap.collect()
+  message = heap.new_message(edits, [Part { site: b, text: footer }])
+  heap.keep(message)
+  heap.collect()
+  kept_copy(edit heap, message)
+  expect site_report(heap, "b").bytes_saved == 54
+
+  heap.set_text(message, footer)
+  expect site_report(heap, "b").bytes_saved == 27
+  expect site_report(heap, "edits").strings == 1 and site_report(heap, "edits").bytes_saved == 0
+
+  expect heap.collect() == 55
+  report = heap.report()
+  expect report.sites.map(site => (site.name, site.bytes_saved))
+    == [("edits", 27), ("b", 27), ("a", 0)]
+  expect report.body_bytes == 27
 }

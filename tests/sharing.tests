@@ -1,5 +1,7 @@
 import dedup { Collector, Options, Ref }
 
+import ./letters { footer, kept_string, site_report }
+
 fn Collector.kept(edit self, text: Str) -> Ref {
   string = @new_string(@site("test"), text)
   @keep(string)
@@ -63,6 +65,20 @@ test "an edited string has to come of age again" {
     heap.deduplicate(1000)
     expect heap.shares_body(a, b) == (age == 2)
   }
+}
+
+test "an edit that changes no byte still ends a string's sharing, and restarts its age" {
+  var heap = Collector.new(Options { min_age: 2 })
+  (a, b) = (kept_string(edit heap, "footer", footer), kept_string(edit heap, "footer", footer))
+  for _ in 0..2 { heap.collect() }
+  expect heap.shares_body(a, b)
+
+  heap.append(b, "")
+  expect not heap.shares_body(a, b) and heap.report().bytes_saved == 0
+  expect heap.collect() == 0 and not heap.shares_body(a, b)
+  expect heap.collect() == 55 and heap.shares_body(a, b)
+  site = site_report(heap, "footer")
+  expect (site.examined, site.duplicates, site.work, site.bytes_saved) == (3, 2, 138, 27)
 }
 
 test "strings that are larger than the budget are compared a piece at a time" {
