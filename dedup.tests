@@ -100,8 +100,10 @@ test "nor do they once a copy or its original has gone" {
   for n, string in left { expect heap.text(string) == n.zero_pad(24) }
 }
 
-// One site's spare room is too small to see in the peak memory of a large heap.
-test "each site's queue has room for about twice the strings that are waiting in it" (seed: u64) {
+// One site's spare capacity is too small to see in the peak memory of a large heap.
+test "each site's queue has capacity for about twice the strings that are waiting in it" (
+  seed: u64,
+) {
   var rng = random.new(seed), kept = List<Ref>()
   var heap = Collector.new(Options { min_age: 1, budget: rng.below(1 << rng.below(16)) })
   for _ in 0..40 {
@@ -126,8 +128,8 @@ test "each site's queue has room for about twice the strings that are waiting in
     heap.collect()
     for reported in heap.report().sites {
       id = heap.site(reported.name).id
-      room = heap.sharing.sites.states[id].queue.room
-      expect reported.waiting - 1 <= room <= 2 * reported.waiting + 16  // One may be paused.
+      arrivals = heap.sharing.sites.states[id].queue.arrivals
+      expect reported.waiting - 1 <= arrivals <= 2 * reported.waiting + 16  // One may be paused.
     }
   }
 }

@@ -171,7 +171,7 @@ fn Sharing.withdraw(edit self, groups: [Group], objects: Objects, chunks: Chunks
   }
 
   for group in groups { @leave_queues(group, objects, chunks) }
-  @sites.sweep_if_due()
+  @sites.purge_if_due()
 }
 
 inline fn Sharing.leave_queues(edit self, group: Group, objects: Objects, chunks: Chunks) {
@@ -253,7 +253,7 @@ pub fn Sharing.examine(edit self, edit objects: Objects, edit bodies: Bodies, ed
     if @forgotten.size >= 2 * @repack_batch_size() { @repack_batch(edit objects, edit bodies) }
   }
 
-  @sites.tidy((slot, site) => is_queued_at(@queued, objects, bodies, slot, site))
+  @sites.shrink_if_due((slot, site) => is_queued_at(@queued, objects, bodies, slot, site))
 }
 
 fn Sharing.examine_next(

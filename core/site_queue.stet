@@ -7,7 +7,7 @@
 import splitmix
 
 import ./sites { SiteId }
-import ./slots { Slot, SlotSet }
+import ./slots { Slot, SpareSet }
 import ./withdrawn { Entry, Withdrawn }
 
 // A new site starts with this much, and no past success buys more.
@@ -20,8 +20,8 @@ const sample_size = 4
 // How far `upcoming` looks, when some entries may be stale.
 const stale_check_distance = 32
 
-// A queue this short isn't worth tidying, so a site with no strings may keep room for as many.
-const idle_room = 16
+// A queue this short isn't worth shrinking, so even an empty one may keep this much capacity.
+const idle_capacity = 16
 
 pub type SampleInterval = u32 where it >= 1
 
@@ -43,14 +43,14 @@ pub type SiteQueue {
   // Strings that were passed over get a second look, last first, if duplicates turn up later.
   // That has its own credit, so that a site's past can't spoil its standing.
   // This list can be as long as the heap, so strings that leave the queue aren't looked for in it.
-  // Their entries go stale, and are dropped when they reach the top, or by `drop_stale`.
+  // Their entries go stale, and are dropped when they reach the top, or when the queue shrinks.
   passed_over: List<Slot> = [],
   second_look_credit: Size = 0,
   is_second_look: Bool = false,  // Whether the last string that was taken had been passed over.
 
-  // The strings that it had when it was last tidied and those queued since, and how many have left.
-  pub readonly room: Size = 0,
-  gone: Size = 0,
+  // The strings that it had when it last shrank and those queued since, and how many have left.
+  pub readonly arrivals: Size = 0,
+  departures: Size = 0,
 } where 1 <= credit <= max_credit
 
 pub fn SiteQueue.new(sample_every: SampleInterval, site: SiteId) -> SiteQueue {
@@ -61,32 +61,7 @@ pub fn SiteQueue.new(sample_every: SampleInterval, site: SiteId) -> SiteQueue {
 pub inline fn SiteQueue.push(edit self, slot: Slot, edit withdrawn: Withdrawn) {
   withdrawn.note_queued(slot, Entry { site: @site, position: @fresh.size })
   @fresh.push(slot)
-  @room += 1
-}
-
-// Waiting until half of its strings have left spreads the cost of tidying over them.
-pub inline fn SiteQueue.is_worth_tidying(self) -> Bool { 2 * @gone > @room + idle_room }
-
-// Counts strings that have been taken, edited or freed. Returns true if they've made it worth
-// tidying.
-pub inline fn SiteQueue.count_gone(edit self, count: Size) -> Bool {
-  was_worth_tidying = @is_worth_tidying()
-  @gone += count
-  @is_worth_tidying() and not was_worth_tidying
-}
-
-// Gives back the memory of the strings that have left. `seen` is empty before and after.
-pub fn SiteQueue.tidy(
-  edit self,
-  edit withdrawn: Withdrawn,
-  is_queued: fn(Slot) -> Bool,
-  edit seen: SlotSet,
-) {
-  @sweep_fresh(edit withdrawn)
-  if not @passed_over.is_empty() { @drop_stale(is_queued, edit seen) }
-  @fresh.shrink_to_fit()
-  @passed_over.shrink_to_fit()
-  (@room, @gone) = (@fresh.size + @passed_over.size, 0)
+  @arrivals += 1
 }
 
 inline fn SiteQueue.is_stale(self, position: Size, withdrawn: Withdrawn) -> Bool {
@@ -123,30 +98,6 @@ inline fn SiteQueue.learn_duplicates(edit self, count: Size) {
   @to_skip = 0
   @credit = min(@credit + count * credit_per_duplicate, max_credit)
   @second_look_credit = min(@second_look_credit + count * credit_per_duplicate, max_credit)
-}
-
-// Removes the stale entries from the fresh strings, and returns how many strings are left.
-pub fn SiteQueue.sweep_fresh(edit self, edit withdrawn: Withdrawn) -> ignorable Size {
-  var left = 0
-  for index in 0..@fresh.size {
-    if @is_stale(index, withdrawn) { continue }
-    @fresh[left] = @fresh[index]
-    withdrawn.note_queued(@fresh[left], Entry { site: @site, position: left })
-    left += 1
-  }
-
-  @fresh.truncate(left)
-  left
-}
-
-// A string that was queued again can have several entries, of which only the newest counts.
-fn SiteQueue.drop_stale(edit self, is_queued: fn(Slot) -> Bool, edit seen: SlotSet) {
-  for slot in @fresh { seen.add(slot) }
-  @passed_over.reverse()
-  @passed_over.retain(slot => is_queued(slot) and seen.add(slot))
-  @passed_over.reverse()
-  for slot in @fresh { seen.remove(slot) }
-  for slot in @passed_over { seen.remove(slot) }
 }
 
 // `is_queued` says whether a slot holds a string that's still in this site's queue. A stale entry
@@ -216,4 +167,68 @@ pub fn SiteQueue.learn(edit self, is_duplicate: Bool) {
 fn SiteQueue.next_gap(edit self) -> Size {
   mean = sample_size * (Int(@sample_every) - 1)
   mean / 2 + Int(splitmix.next(edit @random_state).mul_high(u64(mean + 1)))
+}
+
+// The rest cleans the queue. queue_cleaning.stet says when, and why.
+
+// Counts strings that have been taken, edited or freed. Returns true if they've made it worth
+// shrinking.
+pub inline fn SiteQueue.count_departures(edit self, count: Size) -> Bool {
+  was_worth_shrinking = @is_worth_shrinking()
+  @departures += count
+  @is_worth_shrinking() and not was_worth_shrinking
+}
+
+// Waiting until half of its strings have left spreads the cost of shrinking over them.
+pub inline fn SiteQueue.is_worth_shrinking(self) -> Bool {
+  2 * @departures > @arrivals + idle_capacity
+}
+
+// Gives back the memory of the strings that have left.
+pub fn SiteQueue.shrink(
+  edit self,
+  edit withdrawn: Withdrawn,
+  is_queued: fn(Slot) -> Bool,
+  edit spare: SpareSet,
+) {
+  @drop_stale_fresh(edit withdrawn)
+  if not @passed_over.is_empty() { @drop_stale_passed_over(is_queued, edit spare) }
+  @fresh.shrink_to_fit()
+  @passed_over.shrink_to_fit()
+  (@arrivals, @departures) = (@fresh.size + @passed_over.size, 0)
+}
+
+// Returns how many fresh strings are left.
+pub fn SiteQueue.drop_stale_fresh(edit self, edit withdrawn: Withdrawn) -> ignorable Size {
+  var left = 0
+  for index in 0..@fresh.size {
+    if @is_stale(index, withdrawn) { continue }
+    @fresh[left] = @fresh[index]
+    withdrawn.note_queued(@fresh[left], Entry { site: @site, position: left })
+    left += 1
+  }
+
+  @fresh.truncate(left)
+  left
+}
+
+// A string that was queued again can have several entries, of which only the newest counts.
+fn SiteQueue.drop_stale_passed_over(edit self, is_queued: fn(Slot) -> Bool, edit spare: SpareSet) {
+  var seen = spare.lend(), first_kept = @passed_over.size
+  seen.add_all(@fresh)
+  for index in reverse 0..@passed_over.size {
+    invariant index <= first_kept <= @passed_over.size and every slot: Slot {
+      if seen.has(slot) { @fresh.has(slot) or @passed_over[first_kept..].has(slot) }
+    }
+
+    slot = @passed_over[index]
+    if is_queued(slot) and seen.add(slot) {
+      first_kept -= 1
+      @passed_over[first_kept] = slot
+    }
+  }
+
+  @passed_over.remove_range(0, first_kept)
+  seen.remove_all(@fresh)
+  spare.take_back(seen, @passed_over)
 }

@@ -63,22 +63,23 @@ test "passing over strings is paid for from the budget" {
 
 test "stale entries cost nothing, and only a string's newest entry is kept" {
   var site = SiteQueue { ..SiteQueue.new(32, 0), passed_over: [1, 2, 3, 1, 4, 5] }
-  var seen = SlotSet.new(), budget: Size = 10
-  site.drop_stale(slot => slot != 3, edit seen)
+  var spare = SpareSet.new(), budget: Size = 10
+  site.drop_stale_passed_over(slot => slot != 3, edit spare)
   expect site.passed_over == [2, 1, 4, 5]
 
   site.learn(true)
   expect site.next(edit budget, Withdrawn.new(), slot => slot < 4) == 1 and budget == 9
 }
 
-test "tidying leaves one entry for each waiting string, in the same order" {
+test "shrinking leaves one entry for each waiting string, in the same order" {
   var site = SiteQueue { ..SiteQueue.new(32, 0), passed_over: [1, 2, 3] }
-  var withdrawn = Withdrawn.new(), seen = SlotSet.new(), budget: Size = 10
+  var withdrawn = Withdrawn.new(), spare = SpareSet.new(), budget: Size = 10
   for slot in 4..7 { site.push(u32(slot), edit withdrawn) }
   for slot in [2, 3, 4, 5] { withdrawn.add_group(slots.Group.of(u32(slot))) }
   for slot in [2, 4] { site.push(u32(slot), edit withdrawn) }
-  site.tidy(edit withdrawn, slot => slot != 3 and slot != 5, edit seen)
-  expect site.passed_over == [1] and site.room == 4
+  site.shrink(edit withdrawn, slot => slot != 3 and slot != 5, edit spare)
+  expect site.passed_over == [1] and site.arrivals == 4
+  seen = spare.lend()
   for slot in 0..7 { expect not seen.has(u32(slot)) }
 
   // The strings that were queued again have moved, and mustn't be taken for stale.

@@ -4,18 +4,17 @@
 // Work that finds nothing moves the clock 16 times as far, so a budget that's too small for
 // everyone goes mostly where duplicates are turning up, and yet no site is shut out.
 
+part queue_cleaning
+
 import ./problem { Problem }
 import ./site_queue { SampleInterval, SiteQueue }
-import ./slots { Group, Slot, SlotSet }
+import ./slots { Group, Slot, SpareSet }
 import ./withdrawn { Withdrawn }
 
 const fruitless_work_price = 16
 
 // How far a site's clock moves before another site gets a turn.
 const turn_length = 16_384
-
-// A sweep of the fresh strings waits until it would visit about this many for each one withdrawn.
-const visits_per_withdrawal = 8
 
 pub type SiteId = u32
 
@@ -40,10 +39,12 @@ pub type Sites {
   line: Heap<Turn> = Heap(),
   current: Turn? = none,
   now: Int = 0,  // When the latest turn started.
+
+  // The rest is for cleaning the queues.
   withdrawn: Withdrawn = Withdrawn.new(),
-  left_by_sweep: Size = 0,  // The sites in line and their fresh strings, after the last sweep.
-  untidy: List<SiteId> = [],  // The sites whose queues have become worth tidying.
-  seen: SlotSet = SlotSet.new(),  // This is empty. A new one would take time for the whole heap.
+  left_by_purge: Size = 0,       // The sites in line and their fresh strings, after the last purge.
+  to_shrink: List<SiteId> = [],  // The sites whose queues have become worth shrinking.
+  spare: SpareSet = SpareSet.new(),
 }
 
 pub fn Sites.new(sample_every: SampleInterval) -> Sites { Sites { sample_every } }
@@ -70,40 +71,6 @@ fn Sites.join_line(edit self, id: SiteId) {
   @line.push(Turn { start: site.clock, site: id }, is_earlier)
 }
 
-// Call this with the queued strings that have been edited or freed, and then call `sweep_if_due`.
-pub inline fn Sites.withdraw(edit self, group: Group, site_of: fn(Slot) -> SiteId) {
-  @withdrawn.add_group(group)
-  group.each(slot => @count_gone(site_of(slot), 1))
-}
-
-inline fn Sites.count_gone(edit self, id: SiteId, count: Size) {
-  if @states[id].queue.count_gone(count) { @untidy.push(id) }
-}
-
-// A sweep visits what the last one left, and what has been queued since. Only the sites that are in
-// line have fresh strings.
-pub fn Sites.sweep_if_due(edit self) {
-  if @withdrawn.count * visits_per_withdrawal <= @left_by_sweep { return }
-  @left_by_sweep = 0
-  if @current is some(turn) { @sweep(turn.site) }
-  for index in 0..@line.size { @sweep(@line.unordered()[index].site) }
-  @withdrawn.clear()
-}
-
-fn Sites.sweep(edit self, id: SiteId) {
-  @left_by_sweep += 1 + @states[id].queue.sweep_fresh(edit @withdrawn)
-}
-
-// Keeps each queue's memory in proportion to the strings that are in it now.
-pub fn Sites.tidy(edit self, is_queued: fn(Slot, SiteId) -> Bool) {
-  while @untidy.pop() is some(id) {
-    edit queue = @states[id].queue
-    if queue.is_worth_tidying() {
-      queue.tidy(edit @withdrawn, slot => is_queued(slot, id), edit @seen)
-    }
-  }
-}
-
 // Returns the next string to examine, unless the work or the budget runs out first.
 pub fn Sites.next(edit self, edit budget: Size, is_queued: fn(Slot, SiteId) -> Bool) -> Slot? {
   claim budget + Int(result is not none) <= old budget
@@ -116,7 +83,7 @@ pub fn Sites.next(edit self, edit budget: Size, is_queued: fn(Slot, SiteId) -> B
     site.clock += budget_before - budget
     site.work += budget_before - budget
     if slot is not none {
-      @count_gone(id, 1)
+      @count_departures(id, 1)
       return slot
     }
   }
@@ -163,7 +130,7 @@ pub inline fn Sites.current_run(self) -> Run {
 pub inline fn Sites.take_duplicates(edit self, count: Size, work: Size) {
   if count == 0 { return }
   id = @current_turn().site
-  @count_gone(id, count)
+  @count_departures(id, count)
   edit site = @states[id]
 
   // allow(slow-guard): it looks at a few entries at most, once for each batch of duplicates.

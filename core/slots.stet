@@ -113,6 +113,32 @@ pub inline fn SlotSet.remove(edit self, slot: Slot) -> ignorable Bool {
   @remove_group(Group.of(slot)) != 0
 }
 
+pub fn SlotSet.add_all(edit self, members: [Slot]) {
+  claim every slot: Slot { @has(slot) == ((old self).has(slot) or members.has(slot)) }
+
+  for done, member in members {
+    invariant every slot: Slot {
+      @has(slot) == ((old self).has(slot) or members[..done].has(slot))
+    }
+
+    @add(member)
+  }
+}
+
+pub fn SlotSet.remove_all(edit self, members: [Slot]) {
+  claim every slot: Slot {
+    @has(slot) == ((old self).has(slot) and not members.has(slot))
+  }
+
+  for done, member in members {
+    invariant every slot: Slot {
+      @has(slot) == ((old self).has(slot) and not members[..done].has(slot))
+    }
+
+    @remove(member)
+  }
+}
+
 pub fn SlotSet.add_group(edit self, group: Group) {
   claim every slot: Slot { @has(slot) == ((old self).has(slot) or group.has(slot)) }
 
@@ -158,14 +184,7 @@ pub fn SpareSet.take_back(edit self, take set: SlotSet, members: [Slot]) {
     if set.has(slot) { members.has(slot) }
   }
 
-  for done, member in members {
-    invariant every slot: Slot {
-      if set.has(slot) { members[done..].has(slot) }
-    }
-
-    set.remove(member)
-  }
-
+  set.remove_all(members)
   @set = set
 }
 

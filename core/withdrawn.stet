@@ -1,7 +1,7 @@
 // Tells which entries of the sites' fresh strings are stale.
 //
 // A string that's edited or freed leaves its queue, but finding its entry would take a search of
-// them all. So the entry stays until it's reached or swept out, and its slot may be queued again
+// them all. So the entry stays until it's reached or purged, and its slot may be queued again
 // meanwhile.
 
 import ./sites { SiteId }
@@ -10,7 +10,7 @@ import ./slots { Group, Slot, SlotLog }
 // Where an entry is among its site's fresh strings.
 pub data Entry { site: SiteId, position: Size }
 
-// The strings that have left the queues since the last sweep.
+// The strings that have left the queues since the last purge.
 pub type Withdrawn {
   pub readonly count: Size = 0,
   slots: SlotLog = SlotLog.new(),
@@ -34,7 +34,7 @@ pub inline fn Withdrawn.is_stale(self, slot: Slot, entry: Entry) -> Bool {
   @count > 0 and @slots.has(slot) and @requeued.get(slot) != entry
 }
 
-// Call this once every stale entry has been swept out.
+// Call this once every stale entry has been purged.
 pub fn Withdrawn.clear(edit self) {
   @count = 0
   _ = @slots.drain()

@@ -372,7 +372,7 @@ test "sites that take turns with a mix of duplicates and unique strings get the 
   twins.expect_same_objects()
 }
 
-// Each collection withdraws too few strings for a sweep, so their entries are met in the queues,
+// Each collection withdraws too few strings for a purge, so their entries are met in the queues,
 // often when their slots have been queued again.
 test "a long queue whose strings are edited and replaced gets the same answers" {
   var rng = random.new(each(0..4))
