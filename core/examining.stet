@@ -1,0 +1,174 @@
+// Looks for each waiting string's twin. The string joins that body, or else has its own listed.
+
+part of sharing
+
+// A string that's being examined, and how many bytes have been read for it so far.
+type Job { slot: Slot, bytes_read: Size = 0 }
+
+// Examines waiting strings until there are no more, or the budget is 0.
+pub fn Sharing.examine(edit self, edit objects: Objects, edit bodies: Bodies, edit budget: Size) {
+  proved require bodies.serves(objects.places()), bodies.is_settled(), @can_resume(objects, bodies)
+  proved require @keeps_young_out(objects, bodies)
+  claim budget <= old budget and @keeps_young_out(objects, bodies)
+  claim @matcher.bytes_read() - (old @matcher).bytes_read() <= old budget - budget
+  claim has_only_shared(objects, bodies, old objects, old bodies) and @can_resume(objects, bodies)
+
+  spec (start, start_bodies) = (objects, bodies)
+  var ahead = Lookahead {}
+  while budget > 0 {
+    invariant has_only_shared(objects, bodies, start, start_bodies) and @can_resume(objects, bodies)
+    invariant ahead.is_true(@queued, objects) and @keeps_young_out(objects, bodies)
+    invariant @matcher.bytes_read() + ahead.savings + budget
+      <= (old @matcher).bytes_read() + old budget
+
+    if @paused is none {
+      if not @sites.find_turn((slot, site) => is_queued_at(@queued, objects, bodies, slot, site)) {
+        break
+      }
+
+      if @join_run(edit ahead, edit objects, edit bodies, edit budget) { continue }
+    }
+
+    @examine_next(edit ahead, edit objects, edit bodies, edit budget)
+    if @forgotten.size >= 2 * @repack_batch_size() { @repack_batch(edit objects, edit bodies) }
+  }
+
+  @sites.shrink_if_due((slot, site) => is_queued_at(@queued, objects, bodies, slot, site))
+}
+
+fn Sharing.examine_next(
+  edit self,
+  edit ahead: Lookahead,
+  edit objects: Objects,
+  edit bodies: Bodies,
+  edit budget: Size,
+) {
+  proved require bodies.serves(objects.places()), bodies.is_settled(), @can_resume(objects, bodies)
+  proved require ahead.is_true(@queued, objects), @paused is none or ahead.end == 0
+  proved require @keeps_young_out(objects, bodies)
+  claim budget <= old budget and (@paused is none or budget == 0)
+  claim has_only_shared(objects, bodies, old objects, old bodies) and @can_resume(objects, bodies)
+  claim ahead.is_true(@queued, objects) and @keeps_young_out(objects, bodies)
+  claim @matcher.bytes_read() + ahead.savings + budget
+    <= (old @matcher).bytes_read() + old ahead.savings + old budget
+
+  var job = @paused.take() else {
+    next = @next_job(edit ahead, objects, bodies, edit budget) else return
+    if @reuse_search(next.slot, edit objects, edit bodies) { return }
+    next
+  }
+
+  place = objects.place(job.slot)
+  site = objects.site(job.slot, bodies.chunks)
+  bytes = @ages.bytes_to_compare(objects, bodies, job.slot, place)
+  budget_before = budget
+  outcome = @matcher.search(bodies, bytes, edit budget)
+  job.bytes_read += budget_before - budget
+  @sites.count_work(budget_before - budget)
+  match outcome {
+    :paused => {
+      @paused = job
+      return
+    }
+    :equal(body) => {
+      if ahead.key_of_miss(job.slot) is some(key) { @matcher.remember(key, body) }
+      if place.body() is some(left) { bodies.note_twin(left, body) }
+      join(edit objects, edit bodies, job.slot, place, body, site)
+    }
+    :unique(hash) => if bodies.has_room() {
+      body = if place.body() is some(copied) and bodies.is_copied(copied) {
+        seal_copied(objects, edit bodies, job.slot, copied, hash)
+        copied
+      } else {
+        seal(edit objects, edit bodies, job.slot, place, hash, site)
+      }
+
+      if @matcher.list(hash, body) is some(forgotten) { @forgotten.push(forgotten) }
+      if ahead.key_of_miss(job.slot) is some(key) { @matcher.remember(key, body) }
+    }
+  }
+
+  @sites.learn(outcome is :equal(_), job.bytes_read)
+}
+
+// A body that copies share is only examined for one of its strings, and the rest go by what was
+// found. Returns false if this string needs a search of its own.
+inline fn Sharing.reuse_search(
+  self,
+  slot: Slot,
+  edit objects: Objects,
+  edit bodies: Bodies,
+) -> Bool {
+  proved require bodies.serves(objects.places())
+  claim has_only_shared(objects, bodies, old objects, old bodies)
+  claim (identical(objects, old objects) and identical(bodies, old bodies))
+    or (result and has_followed(slot, objects, bodies, old objects, old bodies))
+
+  place = objects.place(slot)
+  body = place.body() else return false
+  if not bodies.is_copied(body) { return false }
+  twin = bodies.twin_of(body) else return @matcher.lists(bodies, body)
+  join(edit objects, edit bodies, slot, place, twin, objects.site(slot, bodies.chunks))
+  true
+}
+
+// Points a string at a body in place of its own bytes.
+inline fn join(
+  edit objects: Objects,
+  edit bodies: Bodies,
+  slot: Slot,
+  place: Place,
+  body: BodyId,
+  site: SiteId,
+) {
+  proved require bodies.serves(objects.places()), objects.string_at(slot) == place
+  claim has_joined(objects.string_at(slot), body)
+  claim objects.places() == (old objects).places().with_item_at(slot, objects.string_at(slot))
+  claim has_only_shared(objects, bodies, old objects, old bodies)
+  claim seals_only(slot, objects, bodies, old objects, old bodies)
+
+  // A string only ever joins a body whose bytes are identical to its own.
+  proved require bodies.is_shareable(body) and bodies.contents(:own(body)) == bodies.contents(place)
+
+  spec before = bodies
+  joined = bodies.join(place, body)
+  proof others_are_kept(before, bodies, objects.places(), slot, joined)
+  objects.set_place(slot, joined, site)
+}
+
+// Gives a string a body that others may join.
+inline fn seal(
+  edit objects: Objects,
+  edit bodies: Bodies,
+  slot: Slot,
+  place: Place,
+  hash: u64,
+  site: SiteId,
+) -> BodyId {
+  proved require bodies.serves(objects.places()), objects.string_at(slot) == place
+  proved require bodies.copied_body(place) is none
+  claim objects.places() == (old objects).places().with_item_at(slot, :own(result))
+  claim has_only_shared(objects, bodies, old objects, old bodies)
+  claim seals_only(slot, objects, bodies, old objects, old bodies)
+
+  spec before = bodies
+  body = bodies.seal(place, hash, slot)
+  proof others_are_kept(before, bodies, objects.places(), slot, :own(body))
+  objects.set_place(slot, :own(body), site)
+  body
+}
+
+// Lets others join a body that copies may share already.
+fn seal_copied(objects: Objects, edit bodies: Bodies, slot: Slot, body: BodyId, hash: u64) {
+  proved require bodies.serves(objects.places()), uses_body(objects.string_at(slot), body)
+  claim has_only_shared(objects, bodies, objects, old bodies)
+  claim every other: Slot {
+    if uses_body(objects.string_at(other), body) {
+      objects.is_sealed_at(bodies, other)
+    } else {
+      objects.has_same_string(bodies, objects, old bodies, other)
+    }
+  }
+
+  bodies.seal_copied(body, hash, slot, string => objects.has_body(string, body))
+}
