@@ -30,7 +30,7 @@ pub fn Sharing.examine(edit self, edit objects: Objects, edit bodies: Bodies, ed
     }
 
     @examine_next(edit ahead, edit objects, edit bodies, edit budget)
-    if @forgotten.size >= 2 * @repack_batch_size() { @repack_batch(edit objects, edit bodies) }
+    if @is_repack_due() { @repack_batch(edit objects, edit bodies) }
   }
 
   @sites.shrink_if_due((slot, site) => is_queued_at(@queued, objects, bodies, slot, site))
@@ -52,43 +52,51 @@ fn Sharing.examine_next(
   claim @matcher.bytes_read() + ahead.savings + budget
     <= (old @matcher).bytes_read() + old ahead.savings + old budget
 
-  var job = @paused.take() else {
-    next = @next_job(edit ahead, objects, bodies, edit budget) else return
-    if @reuse_search(next.slot, edit objects, edit bodies) { return }
-    next
-  }
-
-  place = objects.place(job.slot)
-  site = objects.site(job.slot, bodies.chunks)
-  bytes = @ages.bytes_to_compare(objects, bodies, job.slot, place)
-  budget_before = budget
-  outcome = @matcher.search(bodies, bytes, edit budget)
-  job.bytes_read += budget_before - budget
-  @sites.count_work(budget_before - budget)
-  match outcome {
+  var job = @next_job(edit ahead, edit objects, edit bodies, edit budget) else return
+  outcome = @search(edit job, objects, bodies, edit budget)
+  body: BodyId? = match outcome {
     :paused => {
       @paused = job
       return
     }
-    :equal(body) => {
-      if ahead.key_of_miss(job.slot) is some(key) { @matcher.remember(key, body) }
-      if place.body() is some(left) { bodies.note_twin(left, body) }
-      join(edit objects, edit bodies, job.slot, place, body, site)
+    :equal(twin) => {
+      join_twin(edit objects, edit bodies, job.slot, twin)
+      twin
     }
-    :unique(hash) => if bodies.has_room() {
-      body = if place.body() is some(copied) and bodies.is_copied(copied) {
-        seal_copied(objects, edit bodies, job.slot, copied, hash)
-        copied
-      } else {
-        seal(edit objects, edit bodies, job.slot, place, hash, site)
-      }
-
-      if @matcher.list(hash, body) is some(forgotten) { @forgotten.push(forgotten) }
-      if ahead.key_of_miss(job.slot) is some(key) { @matcher.remember(key, body) }
-    }
+    :unique(hash) => @list(edit objects, edit bodies, job.slot, hash)
   }
 
+  if body is some(found) { ahead.correct(job.slot, found, edit @matcher) }
   @sites.learn(outcome is :equal(_), job.bytes_read)
+}
+
+// Returns the paused job, or else starts one for the next string, unless that needs no search.
+inline fn Sharing.next_job(
+  edit self,
+  edit ahead: Lookahead,
+  edit objects: Objects,
+  edit bodies: Bodies,
+  edit budget: Size,
+) -> Job? {
+  if @paused.take() is some(job) { return job }
+  slot = try @dequeue(edit ahead, objects, bodies, edit budget)
+  if @reuse_search(slot, edit objects, edit bodies) { none } else { Job { slot } }
+}
+
+// Takes a job's search as far as the budget allows, and counts the work.
+inline fn Sharing.search(
+  edit self,
+  edit job: Job,
+  objects: Objects,
+  bodies: Bodies,
+  edit budget: Size,
+) -> Outcome {
+  bytes = @ages.bytes_to_compare(objects, bodies, job.slot, objects.place(job.slot))
+  budget_before = budget
+  outcome = @matcher.search(bodies, bytes, edit budget)
+  job.bytes_read += budget_before - budget
+  @sites.count_work(budget_before - budget)
+  outcome
 }
 
 // A body that copies share is only examined for one of its strings, and the rest go by what was
@@ -110,6 +118,13 @@ inline fn Sharing.reuse_search(
   twin = bodies.twin_of(body) else return @matcher.lists(bodies, body)
   join(edit objects, edit bodies, slot, place, twin, objects.site(slot, bodies.chunks))
   true
+}
+
+// Moves a string to the twin that its search found, and leaves word for any copies to follow.
+inline fn join_twin(edit objects: Objects, edit bodies: Bodies, slot: Slot, twin: BodyId) {
+  (place, site) = (objects.place(slot), objects.site(slot, bodies.chunks))
+  if place.body() is some(left) { bodies.note_twin(left, twin) }
+  join(edit objects, edit bodies, slot, place, twin, site)
 }
 
 // Points a string at a body in place of its own bytes.
@@ -136,8 +151,34 @@ inline fn join(
   objects.set_place(slot, joined, site)
 }
 
+// Puts a string that has no twin in the table, and returns its body. Returns none if the store is
+// full.
+inline fn Sharing.list(
+  edit self,
+  edit objects: Objects,
+  edit bodies: Bodies,
+  slot: Slot,
+  hash: u64,
+) -> BodyId? {
+  if not bodies.has_room() { return none }
+  body = seal(edit objects, edit bodies, slot, hash)
+  if @matcher.list(hash, body) is some(forgotten) { @forgotten.push(forgotten) }
+  body
+}
+
 // Gives a string a body that others may join.
-inline fn seal(
+inline fn seal(edit objects: Objects, edit bodies: Bodies, slot: Slot, hash: u64) -> BodyId {
+  place = objects.place(slot)
+  if place.body() is some(body) and bodies.is_copied(body) {
+    seal_copied(objects, edit bodies, slot, body, hash)
+    return body
+  }
+
+  seal_private(edit objects, edit bodies, slot, place, hash, objects.site(slot, bodies.chunks))
+}
+
+// The string has its bytes to itself, and may have to leave a chunk.
+inline fn seal_private(
   edit objects: Objects,
   edit bodies: Bodies,
   slot: Slot,
@@ -158,7 +199,7 @@ inline fn seal(
   body
 }
 
-// Lets others join a body that copies may share already.
+// Copies may share the body already, so the string stays where it is.
 fn seal_copied(objects: Objects, edit bodies: Bodies, slot: Slot, body: BodyId, hash: u64) {
   proved require bodies.serves(objects.places()), uses_body(objects.string_at(slot), body)
   claim has_only_shared(objects, bodies, objects, old bodies)

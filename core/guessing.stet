@@ -113,10 +113,10 @@ fn Lookahead.fill(
   for guess in batch { matcher.prefetch(bodies, guess.body) }
 }
 
-// Returns a string's key, if its guess was the last to be tried.
-fn Lookahead.key_of_miss(self, slot: Slot) -> guesses.Key? {
-  guess = try @guesses.get(@next - 1)
-  if guess.slot == slot { guess.key } else { none }
+// If a string's guess was the last to be tried, it missed. Has the next one like it guess `body`.
+inline fn Lookahead.correct(self, slot: Slot, body: BodyId, edit matcher: Matcher) {
+  guess = @guesses.get(@next - 1) else return
+  if guess.slot == slot { matcher.remember(guess.key, body) }
 }
 
 // Returns false if the next string has to be examined in the ordinary way.

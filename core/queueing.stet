@@ -54,17 +54,17 @@ fn is_queued_at(
 }
 
 // Returns none if the string that it takes has been edited, or the work or the budget runs out.
-inline fn Sharing.next_job(
+inline fn Sharing.dequeue(
   edit self,
   edit ahead: Lookahead,
   objects: Objects,
   bodies: Bodies,
   edit budget: Size,
-) -> Job? {
-  claim if result is some(job) { (old @queued).has(job.slot) and not @edited.has(job.slot) }
+) -> Slot? {
+  claim if result is some(slot) { (old @queued).has(slot) and not @edited.has(slot) }
   claim budget <= old budget and ahead.savings + budget <= old ahead.savings + old budget
   claim every slot: Slot {
-    if @queued.has(slot) { (old @queued).has(slot) and result?.slot != slot }
+    if @queued.has(slot) { (old @queued).has(slot) and result != slot }
   }
 
   slot = try @sites.next(
@@ -74,7 +74,7 @@ inline fn Sharing.next_job(
   check_queued(@queued, slot)
   @queued.remove(slot)
   ahead.savings += 1
-  if @edited.has(slot) { none } else { Job { slot } }
+  if @edited.has(slot) { none } else { slot }
 }
 
 // The sites' queues are outside the proofs, so each string that comes from one is checked.

@@ -4,6 +4,8 @@ part of sharing
 
 fn Sharing.repack_batch_size(self) -> Size { @options.table_capacity / 8 }
 
+fn Sharing.is_repack_due(self) -> Bool { @forgotten.size >= 2 * @repack_batch_size() }
+
 // Nothing can join a body that the table has forgotten, so unless it's shared, its string goes back
 // to a chunk. Those that were forgotten last wait for the next batch, since a string that refilled
 // its gap at once could keep a chunk of duplicates that was about to be emptied.

@@ -14,7 +14,7 @@ import ./bodies {
 }
 import ./chunks { Chunks, Piece }
 import ./guesses
-import ./matcher { Matcher }
+import ./matcher { Matcher, Outcome }
 import ./objects { Changes, Objects }
 import ./options { Options }
 import ./reading { Unread }
