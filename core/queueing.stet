@@ -43,14 +43,17 @@ fn Sharing.enqueue(edit self, groups: [Group], objects: Objects, edit bodies: Bo
   }
 }
 
-fn is_queued_at(
-  queued: SlotSet,
-  objects: Objects,
-  bodies: Bodies,
-  slot: Slot,
-  site: SiteId,
-) -> Bool {
-  queued.has(slot) and objects.site(slot, bodies.chunks) == site
+// What the sites check their entries against.
+type Queued { slots: read SlotSet, objects: read Objects, chunks: read Chunks }
+
+inline fn Queued.new(queued: SlotSet, objects: Objects, bodies: Bodies) -> Queued {
+  Queued { slots: queued, objects, chunks: bodies.chunks }
+}
+
+Queued is Roster {
+  fn has(self, slot: Slot, site: SiteId) -> Bool {
+    @slots.has(slot) and @objects.site(slot, @chunks) == site
+  }
 }
 
 // Returns none if the string that it takes has been edited, or the work or the budget runs out.
@@ -67,10 +70,7 @@ inline fn Sharing.dequeue(
     if @queued.has(slot) { (old @queued).has(slot) and result != slot }
   }
 
-  slot = try @sites.next(
-    edit budget,
-    (queued, site) => is_queued_at(@queued, objects, bodies, queued, site),
-  )
+  slot = try @sites.next(edit budget, Queued(@queued, objects, bodies))
   check_queued(@queued, slot)
   @queued.remove(slot)
   ahead.savings += 1

@@ -18,6 +18,7 @@ import ./matcher { Matcher, Outcome }
 import ./objects { Changes, Objects }
 import ./options { Options }
 import ./reading { Unread }
+import ./site_queue { Roster }
 import ./sites { Run, SiteId, Sites }
 import ./slots { Group, Slot, SlotLog, SlotSet }
 

@@ -28,6 +28,9 @@ pub type SampleInterval = u32 where it >= 1
 // A site is on trial until it yields its first duplicate, or uses up its first credit.
 pub type Standing = on_trial | productive | sampled
 
+// Says whether a slot holds a string that's still in a site's queue.
+pub trait Roster { has(self, slot: Slot, site: SiteId) -> Bool }
+
 pub type SiteQueue {
   site: SiteId,
   sample_every: SampleInterval,
@@ -100,18 +103,13 @@ inline fn SiteQueue.learn_duplicates(edit self, count: Size) {
   @second_look_credit = min(@second_look_credit + count * credit_per_duplicate, max_credit)
 }
 
-// `is_queued` says whether a slot holds a string that's still in this site's queue. A stale entry
-// among those that were passed over can't pass for one, since that string's newer entry is either
-// fresh or nearer the top.
-pub inline fn SiteQueue.has_work(
-  edit self,
-  withdrawn: Withdrawn,
-  is_queued: fn(Slot) -> Bool,
-) -> Bool {
+// A stale entry among those that were passed over can't pass for a string that's on the roster,
+// since that string's newer entry is either fresh or nearer the top.
+pub inline fn SiteQueue.has_work(edit self, withdrawn: Withdrawn, roster: any Roster) -> Bool {
   while not @fresh.is_empty() and @is_stale(@fresh.size - 1, withdrawn) { @fresh.pop() }
   if not @fresh.is_empty() { return true }
   if @second_look_credit == 0 { return false }
-  while @passed_over.last() is some(slot) and not is_queued(slot) { @passed_over.pop() }
+  while @passed_over.last() is some(slot) and not roster.has(slot, @site) { @passed_over.pop() }
   not @passed_over.is_empty()
 }
 
@@ -121,11 +119,11 @@ pub inline fn SiteQueue.next(
   edit self,
   edit budget: Size,
   withdrawn: Withdrawn,
-  is_queued: fn(Slot) -> Bool,
+  roster: any Roster,
 ) -> Slot? {
   claim budget + Int(result is not none) <= old budget
 
-  while budget > 0 and @has_work(withdrawn, is_queued) {
+  while budget > 0 and @has_work(withdrawn, roster) {
     @is_second_look = @fresh.is_empty()
     if @is_second_look {
       budget -= 1
@@ -188,11 +186,11 @@ pub inline fn SiteQueue.is_worth_shrinking(self) -> Bool {
 pub fn SiteQueue.shrink(
   edit self,
   edit withdrawn: Withdrawn,
-  is_queued: fn(Slot) -> Bool,
+  roster: any Roster,
   edit spare: SpareSet,
 ) {
   @drop_stale_fresh(edit withdrawn)
-  if not @passed_over.is_empty() { @drop_stale_passed_over(is_queued, edit spare) }
+  if not @passed_over.is_empty() { @drop_stale_passed_over(roster, edit spare) }
   @fresh.shrink_to_fit()
   @passed_over.shrink_to_fit()
   (@arrivals, @departures) = (@fresh.size + @passed_over.size, 0)
@@ -213,7 +211,7 @@ pub fn SiteQueue.drop_stale_fresh(edit self, edit withdrawn: Withdrawn) -> ignor
 }
 
 // A string that was queued again can have several entries, of which only the newest counts.
-fn SiteQueue.drop_stale_passed_over(edit self, is_queued: fn(Slot) -> Bool, edit spare: SpareSet) {
+fn SiteQueue.drop_stale_passed_over(edit self, roster: any Roster, edit spare: SpareSet) {
   var seen = spare.lend(), first_kept = @passed_over.size
   seen.add_all(@fresh)
   for index in reverse 0..@passed_over.size {
@@ -222,7 +220,7 @@ fn SiteQueue.drop_stale_passed_over(edit self, is_queued: fn(Slot) -> Bool, edit
     }
 
     slot = @passed_over[index]
-    if is_queued(slot) and seen.add(slot) {
+    if roster.has(slot, @site) and seen.add(slot) {
       first_kept -= 1
       @passed_over[first_kept] = slot
     }

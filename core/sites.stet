@@ -7,7 +7,7 @@
 part queue_cleaning
 
 import ./problem { Problem }
-import ./site_queue { SampleInterval, SiteQueue }
+import ./site_queue { Roster, SampleInterval, SiteQueue }
 import ./slots { Group, Slot, SpareSet }
 import ./withdrawn { Withdrawn }
 
@@ -72,14 +72,14 @@ fn Sites.join_line(edit self, id: SiteId) {
 }
 
 // Returns the next string to examine, unless the work or the budget runs out first.
-pub fn Sites.next(edit self, edit budget: Size, is_queued: fn(Slot, SiteId) -> Bool) -> Slot? {
+pub fn Sites.next(edit self, edit budget: Size, roster: any Roster) -> Slot? {
   claim budget + Int(result is not none) <= old budget
 
-  while budget > 0 and @find_turn(is_queued) {
+  while budget > 0 and @find_turn(roster) {
     id = @current_turn().site
     edit site = @states[id]
     budget_before = budget
-    slot = site.queue.next(edit budget, @withdrawn, queued => is_queued(queued, id))
+    slot = site.queue.next(edit budget, @withdrawn, roster)
     site.clock += budget_before - budget
     site.work += budget_before - budget
     if slot is not none {
@@ -92,13 +92,13 @@ pub fn Sites.next(edit self, edit budget: Size, is_queued: fn(Slot, SiteId) -> B
 }
 
 // Gives the turn to a site that has work and time left, or returns false if no site has work.
-pub inline fn Sites.find_turn(edit self, is_queued: fn(Slot, SiteId) -> Bool) -> Bool {
+pub inline fn Sites.find_turn(edit self, roster: any Roster) -> Bool {
   loop {
     turn = @current else @line.pop(is_earlier) else return false
     @current = turn
     @now = turn.start
     edit site = @states[turn.site]
-    if not site.queue.has_work(@withdrawn, slot => is_queued(slot, turn.site)) {
+    if not site.queue.has_work(@withdrawn, roster) {
       site.is_in_line = false
     } else if site.clock - turn.start >= turn_length {
       @line.push(Turn { start: site.clock, site: turn.site }, is_earlier)

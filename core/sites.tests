@@ -1,3 +1,9 @@
+type Everyone {}
+
+Everyone is Roster {
+  fn has(self, _slot: Slot, _site: SiteId) -> Bool { true }
+}
+
 // Gives each site many strings, whose slot is the site's id.
 fn sites_with_strings(names: [Str]) -> Sites {
   var sites = Sites.new(1)
@@ -14,7 +20,7 @@ fn Sites.fill(edit self, name: Str) {
 fn Sites.spend(edit self, strings: Int, is_duplicate: [Bool], sizes: [Size]) -> List<Int> {
   var spent = List.filled(@states.size, 0), budget: Size = 1 << 30
   for _ in 0..strings {
-    id = @next(edit budget, (_, _) => true) else panic("there are strings left")
+    id = @next(edit budget, Everyone {}) else panic("there are strings left")
     @count_work(sizes[id])
     @learn(is_duplicate[id], sizes[id])
     spent[id] += sizes[id]
