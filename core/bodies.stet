@@ -8,14 +8,10 @@
 // A copy shares a body at any age. That body's bytes never change again either, but it isn't sealed
 // until it's examined, so nothing is compared with it before then. Once its copies have gone, its
 // string goes back to a chunk too.
-//
-// One of a body's strings pays for it in the report, and the rest save its size. They come in
-// waves, and the one that pays is in the oldest, which starts as just its first string. Strings
-// only join the next wave, so the payer doesn't change until it leaves. When a wave has all gone,
-// the next takes over. There are never more than two, so it's enough to know whether a wave is odd
-// or even.
 
-part bodies_rules
+part bodies_rules, paying
+
+import bitset { BitSet }
 
 import ./chunks { Chunks, Gap, Piece }
 import ./matches { Matches }
@@ -28,22 +24,12 @@ pub type BodyId = u32
 // This is never a body's id.
 pub const no_body: BodyId = 0xffff_ffff
 
-pub type Wave = even | odd
-
-fn Wave.next(self) -> Wave {
-  if self is :even { :odd } else { :even }
-}
-
 // Where a string's bytes are. A string has `joined` a body if it gave up its own bytes for it, or
 // is a copy.
 pub type Place = packed(Piece) | own(BodyId) | joined(BodyId, Wave)
 
 pub inline fn Place.body(self) -> BodyId? {
   if self is :own(id) | :joined(id, _) { id } else { none }
-}
-
-inline fn Place.wave(self) -> Wave {
-  if self is :joined(_, wave) { wave } else { :even }
 }
 
 pub fn Place.is_same_memory(self, other: Place) -> Bool {
@@ -59,7 +45,7 @@ type Body {
   users: u32 = 1,
   is_sealed: Bool = false,
   is_copied: Bool = false,  // Whether a copy has ever shared it.
-  paying_wave: Wave = :even,
+  paying_wave: Wave = first_wave,
 
   // The bit width of the largest size that it may have room for, or 0 if it was made to fit and
   // hasn't been edited since. A whole size would make each body 8 bytes larger.
@@ -89,9 +75,7 @@ pub type Bodies {
   matches: Matches = Matches.new(),
   deserted: SlotLog = SlotLog.new(),  // Copied bodies that have just been left with one user.
   own_bytes: Size = 0,
-
-  // How many more strings than one each paying wave has. It stops at the last body that needs it.
-  extra_payers: List<u32> = [],
+  payers: Payers = Payers {},
 }
 
 pub fn Bodies.new() -> Bodies {
@@ -132,8 +116,6 @@ pub inline fn Bodies.hash_of(self, id: BodyId) -> u64? {
   body = @bodies[id]
   if body.is_sealed and body.users > 0 { body.hash } else { none }
 }
-
-pub fn Bodies.paying_wave(self, id: BodyId) -> Wave { @bodies[id].paying_wave }
 
 pub fn Bodies.is_copied(self, id: BodyId) -> Bool { @bodies[id].is_copied }
 
@@ -227,7 +209,7 @@ pub fn Bodies.add_copy(edit self, id: BodyId) -> Place {
 
 inline fn Bodies.add_user(edit self, id: BodyId) -> Place {
   @bodies[id].users += 1
-  :joined(id, @bodies[id].paying_wave.next())
+  :joined(id, @bodies[id].joining_wave())
 }
 
 // This is `seal`, for a body that copies may share. If the string that would go back to a chunk has
@@ -403,21 +385,8 @@ pub fn Bodies.finish_removals(edit self) {
 inline fn Bodies.remove_user(edit self, removal: Removal) {
   edit body = @bodies[removal.id]
   body.users -= 1
-  if removal.wave == body.paying_wave and body.users > 0 {
-    if edit @extra_payers.get(removal.id) is some(extra) and extra > 0 {
-      extra -= 1
-    } else {
-      body.paying_wave = body.paying_wave.next()
-      if body.users > 1 { set_count(edit @extra_payers, removal.id, body.users - 1) }
-    }
-  }
-
+  @payers.note_removed(edit body, removal)
   if body.users <= Int(body.is_copied) { @free_or_desert(removal.id) }
-}
-
-fn set_count(edit counts: List<u32>, id: BodyId, count: u32) {
-  counts.grow_to(Int(id) + 1, 0)
-  counts[id] = count
 }
 
 // The body has no users, or has been copied and has one. A collection's loop is quicker with one

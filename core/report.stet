@@ -1,9 +1,8 @@
 // Works out what sharing is saving, site by site.
 
-import bitset { BitSet }
 import unicode
 
-import ./bodies { Bodies }
+import ./bodies { Bill, Bodies }
 import ./objects { Objects }
 import ./sharing { Sharing }
 import ./site_queue { Standing }
@@ -44,18 +43,14 @@ pub fn make(objects: Objects, bodies: Bodies, sharing: Sharing) -> Report {
     work: site.work,
   })
 
-  // One string pays for each body, and the rest save its size. That's the string that had it first,
-  // or if that one has gone, the first to be visited of the oldest wave that's left.
-  var paid_for = BitSet.new()
+  var bill = Bill.new()
   objects.each_string(bodies, (slot, place, id) => {
     edit site = sites[id]
     size = bodies.size_of(place)
     site.strings += 1
     site.bytes += size
     if sharing.is_waiting(slot) { site.waiting += 1 }
-    :joined(body, wave) = place else return
-    if wave == bodies.paying_wave(body) and paid_for.add(body) { return }
-    site.bytes_saved += size
+    if not bill.charge(bodies, place) { site.bytes_saved += size }
   })
 
   sites.sort_by(site => -site.bytes_saved)
