@@ -47,8 +47,8 @@ type Body {
   is_copied: Bool = false,  // Whether a copy has ever shared it.
   paying_wave: Wave = first_wave,
 
-  // The bit width of the largest size that it may have room for, or 0 if it was made to fit and
-  // hasn't been edited since. A whole size would make each body 8 bytes larger.
+  // The bit width of the largest size that it may have room for. It's only 0 if it was made to fit
+  // and hasn't been edited since. A whole size would make each body 8 bytes larger.
   room_width: u8 = 0,
 }
 
@@ -311,6 +311,9 @@ fn Bodies.pack_again(edit self, id: BodyId, site: SiteId) -> Piece? {
 }
 
 // Gives back any spare room that edits have left in a body, by copying it.
+//
+// It leaves `room_width` alone, so that it changes nothing that a proof can see. That's only an
+// upper limit, and one that's too high just has a later edit give back its room sooner.
 pub fn Bodies.trim(edit self, id: BodyId) {
   claim identical(self, old self)
 
@@ -386,13 +389,17 @@ inline fn Bodies.remove_user(edit self, removal: Removal) {
   edit body = @bodies[removal.id]
   body.users -= 1
   @payers.note_removed(edit body, removal)
-  if body.users <= Int(body.is_copied) { @free_or_desert(removal.id) }
+  if body.users == 0 {
+    @free(removal.id)
+  } else if body.users == 1 and body.is_copied {
+    @note_deserted(removal.id)
+  }
 }
 
-// The body has no users, or has been copied and has one. A collection's loop is quicker with one
-// call for both.
-fn Bodies.free_or_desert(edit self, id: BodyId) {
-  if @is_live(id) { return @deserted.add(id) }
+// This is a call of its own, to keep a collection's loop small.
+fn Bodies.note_deserted(edit self, id: BodyId) { @deserted.add(id) }
+
+fn Bodies.free(edit self, id: BodyId) {
   @own_bytes -= replace(edit @bodies[id].text, "").size
   @matches.forget(id)
   if @bodies[id].is_sealed or @is_copied(id) { @origins.swap_remove(id) }
