@@ -14,9 +14,9 @@ part bodies_rules, paying
 import bitset { BitSet }
 
 import ./chunks { Chunks, Gap, Piece }
-import ./matches { Matches }
 import ./sites { SiteId }
 import ./slots { Group, Slot, SlotLog }
+import ./twins { Twins }
 
 // A position in the list of bodies.
 pub type BodyId = u32
@@ -72,7 +72,7 @@ pub type Bodies {
   // This has the live bodies that were made from a piece, until soon after the table forgets them.
   // Those that have been copied stay for longer, since their copies may go.
   origins: Map<BodyId, Origin> = Map(),
-  matches: Matches = Matches.new(),
+  twins: Twins = Twins.new(),
   deserted: SlotLog = SlotLog.new(),  // Copied bodies that have just been left with one user.
   own_bytes: Size = 0,
   payers: Payers = Payers {},
@@ -244,9 +244,9 @@ pub fn Bodies.note_twin(edit self, id: BodyId, twin: BodyId) {
   claim @follows(old self, from: none, to: none) and identical(@bodies, old @bodies)
 
   if @bodies[id].users == 1 { return }
-  @matches.add(id, twin)
+  @twins.add(id, twin)
 
-  // Repacking either would lose the match, and then the work would depend on when that happened.
+  // Repacking either would lose that, and then the work would depend on when that happened.
   @origins.swap_remove(id)
   @origins.swap_remove(twin)
 }
@@ -257,7 +257,7 @@ pub fn Bodies.twin_of(self, id: BodyId) -> BodyId? {
     @is_shareable(twin) and @contents(:own(twin)) == @contents(:own(id))
   }
 
-  @matches.twin_of(id)
+  @twins.twin_of(id)
 }
 
 // If a body came from a chunk and has one user, returns the string that may go back. The caller has
@@ -365,7 +365,7 @@ pub fn Bodies.finish_removals(edit self) {
   spec before = self
   for index in 0..@removals.size {
     invariant if before.is_tidy() {
-      @are_bodies_tidy() and @are_origins_true() and @are_matches_true()
+      @are_bodies_tidy() and @are_origins_true() and @are_twins_true()
     }
 
     invariant every id: BodyId {
@@ -401,7 +401,7 @@ fn Bodies.note_deserted(edit self, id: BodyId) { @deserted.add(id) }
 
 fn Bodies.free(edit self, id: BodyId) {
   @own_bytes -= replace(edit @bodies[id].text, "").size
-  @matches.forget(id)
+  @twins.forget(id)
   if @bodies[id].is_sealed or @is_copied(id) { @origins.swap_remove(id) }
   if @bodies[id].is_sealed { @dead.push(id) } else { @unused.push(id) }
 }

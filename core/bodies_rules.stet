@@ -130,9 +130,9 @@ pub spec fn Bodies.is_frozen(self, id: BodyId) -> Bool {
 }
 
 // A body's twin is alive, and has the same bytes.
-spec fn Bodies.are_matches_true(self) -> Bool {
+spec fn Bodies.are_twins_true(self) -> Bool {
   every id: BodyId {
-    if @matches.twin_of(id) is some(twin) {
+    if @twins.twin_of(id) is some(twin) {
       @is_frozen(id) and @is_shareable(twin) and @contents(:own(id)) == @contents(:own(twin))
     }
   }
@@ -147,7 +147,7 @@ pub spec fn Bodies.is_tidy(self) -> Bool {
   @chunks.is_tidy()
     and @are_bodies_tidy()
     and @are_origins_true()
-    and @are_matches_true()
+    and @are_twins_true()
     and every id: BodyId { @users_of(id) >= 0 }
 }
 

@@ -7,46 +7,46 @@ import ./bodies { BodyId }
 
 type Twin { id: BodyId, generation: Size }
 
-pub type Matches {
-  twins: Map<BodyId, Twin> = Map(),
+pub type Twins {
+  found: Map<BodyId, Twin> = Map(),
 
   // Many bodies can have one twin, so their entries aren't looked for when it dies. Its id's
   // generation goes up instead.
   generations: Map<BodyId, Size> = Map(),
 }
   claim every id: BodyId {
-    if @twins.get(id) is some(twin) {
+    if @found.get(id) is some(twin) {
       @generations.get(twin.id) is some(generation) and twin.generation <= generation
     }
   }
 
-pub fn Matches.new() -> Matches {
+pub fn Twins.new() -> Twins {
   claim every id: BodyId { result.twin_of(id) is none }
 
-  Matches {}
+  Twins {}
 }
 
-pub fn Matches.twin_of(self, id: BodyId) -> BodyId? {
-  twin = try @twins.get(id)
+pub fn Twins.twin_of(self, id: BodyId) -> BodyId? {
+  twin = try @found.get(id)
   if @generations.get(twin.id) == twin.generation { twin.id } else { none }
 }
 
-pub fn Matches.add(edit self, id: BodyId, twin: BodyId) {
+pub fn Twins.add(edit self, id: BodyId, twin: BodyId) {
   claim every other: BodyId {
     @twin_of(other) == if other == id { twin } else { (old self).twin_of(other) }
   }
 
-  @twins[id] = Twin { id: twin, generation: @generations.get_or_insert(twin, 0) }
+  @found[id] = Twin { id: twin, generation: @generations.get_or_insert(twin, 0) }
 }
 
 // Call this when any body dies.
-pub inline fn Matches.forget(edit self, id: BodyId) {
+pub inline fn Twins.forget(edit self, id: BodyId) {
   claim every other: BodyId {
     was = (old self).twin_of(other)
     @twin_of(other) == if other == id or was == id { none } else { was }
   }
 
-  if @twins.is_empty() { return }
-  @twins.swap_remove(id)
+  if @found.is_empty() { return }
+  @found.swap_remove(id)
   if edit @generations.get(id) is some(generation) { generation += 1 }
 }
