@@ -14,8 +14,9 @@ part bodies_rules, paying
 import bitset { BitSet }
 
 import ./chunks { Chunks, Gap, Piece }
+import ./id_sets { Group, IdLog }
 import ./sites { SiteId }
-import ./slots { Group, Slot, SlotLog }
+import ./slots { Slot }
 import ./twins { Twins }
 
 // A position in the list of bodies.
@@ -73,7 +74,7 @@ pub type Bodies {
   // Those that have been copied stay for longer, since their copies may go.
   origins: Map<BodyId, Origin> = Map(),
   twins: Twins = Twins.new(),
-  deserted: SlotLog = SlotLog.new(),  // Copied bodies that have just been left with one user.
+  deserted: IdLog = IdLog.new(),  // Copied bodies that have just been left with one user.
   own_bytes: Size = 0,
   payers: Payers = Payers {},
 }

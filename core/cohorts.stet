@@ -4,13 +4,13 @@ part of sharing
 
 // The objects that were made or edited between two collections, and not edited or freed since.
 type Cohort { collections_before: Size, groups: List<Group> }
-  claim slots.is_ascending(@groups)
+  claim id_sets.is_ascending(@groups)
 
 // Call this once in each collection, after the sweep.
 pub fn Sharing.age_survivors(edit self, changes: Changes, objects: Objects, edit bodies: Bodies) {
   proved require bodies.serves(objects.places()), @can_resume_if_alive(objects, bodies)
   proved require @keeps_young_out_after(objects, bodies, changes.made, changes.freed)
-  proved require slots.is_ascending(changes.freed), every slot: Slot { not objects.is_new(slot) }
+  proved require id_sets.is_ascending(changes.freed), every slot: Slot { not objects.is_new(slot) }
   claim @can_resume(objects, bodies) and has_only_shared(objects, bodies, objects, old bodies)
   claim @keeps_young_out(objects, bodies)
   claim every slot: Slot {
@@ -25,7 +25,7 @@ pub fn Sharing.age_survivors(edit self, changes: Changes, objects: Objects, edit
   spec edited = @edited
   for done, group in changes.made {
     invariant every slot: Slot {
-      @edited.has(slot) == (edited.has(slot) or slots.any_has(changes.made[..done], slot))
+      @edited.has(slot) == (edited.has(slot) or id_sets.any_has(changes.made[..done], slot))
     }
 
     @edited.add_group(group)
@@ -48,15 +48,15 @@ pub fn Sharing.age_survivors(edit self, changes: Changes, objects: Objects, edit
 
 // Takes slots out of the cohorts and the queues.
 fn Sharing.withdraw(edit self, groups: [Group], objects: Objects, chunks: Chunks) {
-  proved require slots.is_ascending(groups)
+  proved require id_sets.is_ascending(groups)
   claim every slot: Slot {
     if @is_misfiled(slot) {
-      (old self).is_misfiled(slot) and not slots.any_has(groups, slot)
+      (old self).is_misfiled(slot) and not id_sets.any_has(groups, slot)
     }
   }
 
   claim every slot: Slot {
-    @queued.has(slot) == ((old @queued).has(slot) and not slots.any_has(groups, slot))
+    @queued.has(slot) == ((old @queued).has(slot) and not id_sets.any_has(groups, slot))
   }
 
   if groups.is_empty() { return }
@@ -64,13 +64,13 @@ fn Sharing.withdraw(edit self, groups: [Group], objects: Objects, chunks: Chunks
   for done, edit cohort in @cohorts {
     invariant every i in 0..done {
       @cohorts[i].collections_before == before.cohorts[i].collections_before and every slot: Slot {
-        if slots.any_has(@cohorts[i].groups, slot) {
-          slots.any_has(before.cohorts[i].groups, slot) and not slots.any_has(groups, slot)
+        if id_sets.any_has(@cohorts[i].groups, slot) {
+          id_sets.any_has(before.cohorts[i].groups, slot) and not id_sets.any_has(groups, slot)
         }
       }
     }
 
-    slots.subtract(edit cohort.groups, groups)
+    id_sets.subtract(edit cohort.groups, groups)
   }
 
   for group in groups { @leave_queues(group, objects, chunks) }

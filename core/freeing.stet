@@ -5,7 +5,7 @@ part of objects
 
 // These lists stand in for recursion, because a chain of records can be any length.
 type Sweep {
-  freed: SlotLog,
+  freed: IdLog,
   unheld_records: List<Slot> = [],
   unheld_messages: List<Slot> = [],   // These are freed last, and one may be listed twice.
   doubtful_records: List<Slot> = [],  // These are still held, but perhaps only by a dead cycle.
@@ -50,14 +50,17 @@ pub fn Objects.collect(edit self, edit bodies: Bodies) -> ignorable Changes {
   claim every slot: Slot {
     if was_served {
       @has_same_string(bodies, old self, old bodies, slot)
-        or (@string_at(slot) is none and slots.any_has(result.freed, slot))
+        or (@string_at(slot) is none and id_sets.any_has(result.freed, slot))
     }
   }
 
-  claim every slot: Slot { slots.any_has(result.made, slot) == (old self).is_new(slot) }
+  claim every slot: Slot {
+    id_sets.any_has(result.made, slot) == (old self).is_new(slot)
+  }
+
   claim every slot: Slot { not @is_new(slot) }
   claim @survivors_have_same_parts(old self)
-  claim slots.is_ascending(result.freed)
+  claim id_sets.is_ascending(result.freed)
 
   spec start = Snapshot { objects: self, bodies }
   @follow_links()
@@ -68,7 +71,7 @@ pub fn Objects.collect(edit self, edit bodies: Bodies) -> ignorable Changes {
 
   suspects = @suspects.drain()
   var sweep = Sweep {
-    freed: replace(edit @suspects, SlotLog.new()),  // This reuses its memory.
+    freed: replace(edit @suspects, IdLog.new()),  // This reuses its memory.
     start: proof_only(start),
   }
 
@@ -261,7 +264,7 @@ fn Objects.free_cycles(edit self, edit sweep: Sweep, edit bodies: Bodies) {
 // This is trial deletion. It takes away the holds that the doubtful records, and those that they
 // lead to, have on each other. Any that's still held is alive, along with all that it leads to, and
 // gets its holds back. Returns the rest, as a set and as a list.
-fn Objects.find_dead(edit self, take doubtful: List<Slot>) -> (SlotSet, List<Slot>) {
+fn Objects.find_dead(edit self, take doubtful: List<Slot>) -> (IdSet, List<Slot>) {
   proved require @is_laid_out() and @counts_its_holders()
   claim @is_like(old self) and @has_same_spans(old self) and @counts_its_holders_but(result.0)
   claim every slot: Slot { result.0.has(slot) == result.1.has(slot) }

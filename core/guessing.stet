@@ -36,7 +36,7 @@ type Lookahead {
 }
 
 // A string that's still queued is where its guess says that it is.
-spec fn Lookahead.is_true(self, queued: SlotSet, objects: Objects) -> Bool {
+spec fn Lookahead.is_true(self, queued: IdSet, objects: Objects) -> Bool {
   @end <= batch_size and every i in 0..@end {
     if queued.has(@guesses[i].slot) { @guesses[i].is_true(objects) }
   }
@@ -58,7 +58,7 @@ fn Lookahead.fill(
   edit self,
   run: Run,
   edit matcher: Matcher,
-  queued: SlotSet,
+  queued: IdSet,
   ages: Ages,
   objects: Objects,
   bodies: Bodies,

@@ -48,7 +48,7 @@ pub spec fn Objects.counts_its_holders(self) -> Bool {
 }
 
 // The same, but the records on trial aren't counted as holding any other records.
-spec fn Objects.counts_its_holders_but(self, on_trial: SlotSet) -> Bool {
+spec fn Objects.counts_its_holders_but(self, on_trial: IdSet) -> Bool {
   every slot: Slot {
     every holder: Holder {
       is_discounted = holder is :field(record, _) and on_trial.has(record) and not @is_leaf_at(slot)

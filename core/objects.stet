@@ -10,11 +10,12 @@ import ./bodies {
   vacant_slot_is_served,
 }
 import ./chunks { Chunks, Piece }
+import ./id_sets { Group, IdLog, IdSet, SpareSet }
 import ./object { Object, hold_batch, max_detail }
 import ./part_lists { ListId, PartLists }
 import ./problem { Problem }
 import ./sites { SiteId }
-import ./slots { Group, Slot, SlotLog, SlotSet, SpareSet, Supply, no_slot }
+import ./slots { Slot, Supply, no_slot }
 
 // A slot that reaches this generation isn't used again, since starting over would revive old Refs.
 const last_generation: u32 = 0xffff_ffff
@@ -35,7 +36,7 @@ type Span { start: Size, size: Size }
 pub type Objects {
   objects: List<Object> = [],
   supply: Supply = Supply.new(),
-  retired: SlotSet = SlotSet.new(),  // Slots that have just reached the last generation.
+  retired: IdSet = IdSet.new(),  // Slots that have just reached the last generation.
   fields: List<Slot> = [],
   dead_fields: Size = 0,
   fields_at_collection: Size = 0,  // The size of `fields` when the last collection ended.
@@ -46,17 +47,17 @@ pub type Objects {
   wide_details: Map<Slot, u32> = Map(),
   extra_holds: Map<Slot, Size> = Map(),  // These are counted in batches.
 
-  kept: SlotSet = SlotSet.new(),
+  kept: IdSet = IdSet.new(),
   extra_keeps: Map<Slot, Size> = Map(),  // How many more times than once a root has been kept.
 
   // The objects that have lost a hold since the last collection. Only these, new objects, and those
   // that they lead to can have become garbage.
-  suspects: SlotLog = SlotLog.new(),
+  suspects: IdLog = IdLog.new(),
 
   // A new record can only refer to older objects, so it takes `set_field` to close a cycle. These
   // are the records that it has put in a field, and all that those have led to, so only these can
   // be in one. A collection starts by following the fields of those that are still `unfollowed`.
-  linked: SlotSet = SlotSet.new(),
+  linked: IdSet = IdSet.new(),
   unfollowed: List<Slot> = [],
   spare: SpareSet = SpareSet.new(),  // This is for the search for dead cycles.
 

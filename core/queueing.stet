@@ -11,7 +11,7 @@ fn Sharing.enqueue(edit self, groups: [Group], objects: Objects, edit bodies: Bo
   claim identical(bodies, old bodies)
   claim every slot: Slot {
     if @queued.has(slot) and not (old @queued).has(slot) {
-      slots.any_has(groups, slot) and objects.string_at(slot) is not none
+      id_sets.any_has(groups, slot) and objects.string_at(slot) is not none
     }
   }
 
@@ -20,7 +20,7 @@ fn Sharing.enqueue(edit self, groups: [Group], objects: Objects, edit bodies: Bo
     var bits: u64 = 0
     group.each_in_reverse(slot => {
       invariant every added: Slot {
-        if added / 64 == group.index and slots.has_bit(bits, added) {
+        if added / 64 == group.index and id_sets.has_bit(bits, added) {
           objects.string_at(added) is not none
         }
       }
@@ -36,7 +36,7 @@ fn Sharing.enqueue(edit self, groups: [Group], objects: Objects, edit bodies: Bo
         @sites.push(objects.site(slot, bodies.chunks), slot)
       }
 
-      bits |= slots.bit_of(slot)
+      bits |= id_sets.bit_of(slot)
     })
 
     @queued.add_group(Group { ..group, bits: group.bits & bits })
@@ -44,9 +44,9 @@ fn Sharing.enqueue(edit self, groups: [Group], objects: Objects, edit bodies: Bo
 }
 
 // What the sites check their entries against.
-type Queued { slots: read SlotSet, objects: read Objects, chunks: read Chunks }
+type Queued { slots: read IdSet, objects: read Objects, chunks: read Chunks }
 
-inline fn Queued.new(queued: SlotSet, objects: Objects, bodies: Bodies) -> Queued {
+inline fn Queued.new(queued: IdSet, objects: Objects, bodies: Bodies) -> Queued {
   Queued { slots: queued, objects, chunks: bodies.chunks }
 }
 
@@ -78,6 +78,6 @@ inline fn Sharing.dequeue(
 }
 
 // The sites' queues are outside the proofs, so each string that comes from one is checked.
-inline fn check_queued(queued: SlotSet, slot: Slot) {
+inline fn check_queued(queued: IdSet, slot: Slot) {
   if not queued.has(slot) { panic("only a string that has come of age is examined") }
 }

@@ -14,25 +14,26 @@ import ./bodies {
 }
 import ./chunks { Chunks, Piece }
 import ./guesses
+import ./id_sets { Group, IdLog, IdSet }
 import ./matcher { Matcher, Outcome }
 import ./objects { Changes, Objects }
 import ./options { Options }
 import ./reading { Unread }
 import ./site_queue { Roster }
 import ./sites { Run, SiteId, Sites }
-import ./slots { Group, Slot, SlotLog, SlotSet }
+import ./slots { Slot }
 
 pub type Sharing {
   pub readonly options: Options,
   pub readonly matcher: Matcher,
   pub sites: Sites,
   pub readonly ages: Ages,
-  edited: SlotLog = SlotLog.new(),  // The strings edited or removed since the last collection.
-  cohorts: List<Cohort> = [],       // The young strings that have survived one, oldest first.
+  edited: IdLog = IdLog.new(),  // The strings edited or removed since the last collection.
+  cohorts: List<Cohort> = [],   // The young strings that have survived one, oldest first.
 
   // The strings in the sites' queues. One that's edited stays there until the next collection, and
   // is skipped if its turn comes first.
-  queued: SlotSet = SlotSet.new(),
+  queued: IdSet = IdSet.new(),
 
   paused: Job? = none,
 

@@ -18,7 +18,7 @@ pub spec fn Sharing.can_resume_if_alive(self, objects: Objects, bodies: Bodies) 
 // Says whether a slot is in a cohort that's older than its string.
 spec fn Sharing.is_misfiled(self, slot: Slot) -> Bool {
   any cohort in @cohorts {
-    slots.any_has(cohort.groups, slot) and @ages.written_at(slot) > cohort.collections_before
+    id_sets.any_has(cohort.groups, slot) and @ages.written_at(slot) > cohort.collections_before
   }
 }
 
@@ -37,7 +37,7 @@ spec fn Sharing.keeps_young_out_after(
 ) -> Bool {
   every slot: Slot {
     place = objects.string_at(slot)
-    is_gone = slots.any_has(freed, slot)
+    is_gone = id_sets.any_has(freed, slot)
     is_edited = @edited.has(slot)
 
     (not @queued.has(slot)
@@ -47,7 +47,10 @@ spec fn Sharing.keeps_young_out_after(
         or not @queued.has(slot)
         or is_gone
         or place is some(:own(_) | :joined(_, _)))
-      and (not @is_misfiled(slot) or is_edited or objects.is_new(slot) or slots.any_has(made, slot))
+      and (not @is_misfiled(slot)
+        or is_edited
+        or objects.is_new(slot)
+        or id_sets.any_has(made, slot))
       and (@paused?.slot != slot or @ages.is_old(slot))
       and (not objects.is_sealed_at(bodies, slot) or @ages.is_old(slot))
       and if objects.copied_body_at(bodies, slot) is some(body) {

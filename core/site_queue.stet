@@ -6,8 +6,9 @@
 
 import splitmix
 
+import ./id_sets { SpareSet }
 import ./sites { SiteId }
-import ./slots { Slot, SpareSet }
+import ./slots { Slot }
 import ./withdrawn { Entry, Withdrawn }
 
 // A new site starts with this much, and no past success buys more.

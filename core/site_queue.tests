@@ -82,7 +82,7 @@ test "shrinking leaves one entry for each waiting string, in the same order" {
   var site = SiteQueue { ..SiteQueue.new(32, 0), passed_over: [1, 2, 3] }
   var withdrawn = Withdrawn.new(), spare = SpareSet.new(), budget: Size = 10
   for slot in 4..7 { site.push(u32(slot), edit withdrawn) }
-  for slot in [2, 3, 4, 5] { withdrawn.add_group(slots.Group.of(u32(slot))) }
+  for slot in [2, 3, 4, 5] { withdrawn.add_group(id_sets.Group.of(u32(slot))) }
   for slot in [2, 4] { site.push(u32(slot), edit withdrawn) }
   site.shrink(edit withdrawn, AllBut { gone: [3, 5] }, edit spare)
   expect site.passed_over == [1] and site.arrivals == 4

@@ -6,9 +6,10 @@
 
 part queue_cleaning
 
+import ./id_sets { Group, SpareSet }
 import ./problem { Problem }
 import ./site_queue { Roster, SampleInterval, SiteQueue }
-import ./slots { Group, Slot, SpareSet }
+import ./slots { Slot }
 import ./withdrawn { Withdrawn }
 
 const fruitless_work_price = 16

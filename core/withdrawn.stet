@@ -4,8 +4,9 @@
 // them all. So the entry stays until it's reached or purged, and its slot may be queued again
 // meanwhile.
 
+import ./id_sets { Group, IdLog }
 import ./sites { SiteId }
-import ./slots { Group, Slot, SlotLog }
+import ./slots { Slot }
 
 // Where an entry is among its site's fresh strings.
 pub data Entry { site: SiteId, position: Size }
@@ -13,7 +14,7 @@ pub data Entry { site: SiteId, position: Size }
 // The strings that have left the queues since the last purge.
 pub type Withdrawn {
   pub readonly count: Size = 0,
-  slots: SlotLog = SlotLog.new(),
+  slots: IdLog = IdLog.new(),
   requeued: Map<Slot, Entry> = Map(),  // For those of the slots that are queued again, the entry.
 }
 
