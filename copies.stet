@@ -74,7 +74,7 @@ fn Collector.copy_message(edit self, original: Ref) -> Ref fails Problem {
 
   slot = slot_in(original)
   count = @objects.parts(slot).size
-  if not @objects.has_room_for(1 + count) or not @bodies.has_room_for(count) { fail :full }
+  if not @has_room_for_message(count) { fail :full }
 
   spec start = self
   proof parts_are_apart(@objects)

@@ -161,21 +161,8 @@ pub fn Collector.new_string(edit self, site: Site, text: Str) -> Ref fails Probl
   if not @knows(site) { fail :unknown_site }
   if not @bodies.has_room() { fail :full }
   proof held_is_alive(@objects)
-  spec (places, before) = (@objects.places(), @bodies)
-  string = @objects.add_string(site.id, () => @bodies.add(site.id, text))
+  string = @objects.add_text(edit @bodies, site.id, text)
   @sharing.note_made(slot_in(string))
-  proof {
-    slot = slot_in(string)
-    vacant_slot_is_served(before, places)
-    others_are_kept(
-      before,
-      @bodies,
-      if slot < places.size { places } else { places + [none] },
-      slot,
-      @objects.string_at(slot),
-    )
-  }
-
   string
 }
 

@@ -20,7 +20,7 @@ pub fn Collector.new_message(edit self, site: Site, parts: [Part]) -> Ref fails 
 
   if not @knows(site) or not parts.all(each => @knows(each.site)) { fail :unknown_site }
   count = parts.count(each => not each.text.is_empty())
-  if not @objects.has_room_for(1 + count) or not @bodies.has_room_for(count) { fail :full }
+  if not @has_room_for_message(count) { fail :full }
 
   spec start = self
   message = @add_empty_message(site, count)
@@ -43,6 +43,11 @@ fn Collector.add_empty_message(edit self, site: Site, capacity: Size) -> Ref {
 
   proof vacant_slot_is_served(@bodies, @objects.places())
   @objects.add_message(site.id, capacity) catch _ { panic("there's a slot for the message") }
+}
+
+// The message takes a slot, and each part takes a slot and may take a body.
+fn Collector.has_room_for_message(self, part_count: Size) -> Bool {
+  @objects.has_room_for(1 + part_count) and @bodies.has_room_for(part_count)
 }
 
 fn Collector.has_room_for_parts(self, count: Size) -> Bool {

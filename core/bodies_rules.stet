@@ -244,6 +244,22 @@ pub proof fn others_are_kept(
   }
 }
 
+// This is `others_are_kept` for a new string, whose slot was vacant or is one past the last.
+pub proof fn one_is_added(before: Bodies, after: Bodies, places: [Place?], slot: Int, to: Place?) {
+  spec with_slot = if slot < places.size { places } else { places + [none] }
+
+  require 0 <= slot <= places.size, slot == places.size or places[slot] is none
+  require before.serves(places), after.follows(before, none, to)
+
+  claim after.serves(with_slot.with_item_at(slot, to))
+  claim every other in 0..places.size {
+    if places[other] is some(place) { after.keeps(before, place) }
+  }
+
+  vacant_slot_is_served(before, places)
+  others_are_kept(before, after, with_slot, slot, to)
+}
+
 pub proof fn all_are_kept(before: Bodies, after: Bodies, places: [Place?]) {
   require before.serves(places), after.follows(before, none, none)
   claim after.serves(places)

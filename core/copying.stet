@@ -43,17 +43,7 @@ pub fn Objects.add_copy(edit self, edit bodies: Bodies, site: SiteId, body: Body
     panic("there's a slot for each copy")
   }
 
-  proof {
-    vacant_slot_is_served(before, places)
-    others_are_kept(
-      before,
-      bodies,
-      if string.slot < places.size { places } else { places + [none] },
-      string.slot,
-      @string_at(string.slot),
-    )
-  }
-
+  proof one_is_added(before, bodies, places, string.slot, @string_at(string.slot))
   string
 }
 

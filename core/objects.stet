@@ -6,8 +6,7 @@
 part copying, freeing, holding, objects_rules, parts
 
 import ./bodies {
-  Bodies, BodyId, Place, all_are_kept, has_joined, others_are_kept, uses_body,
-  vacant_slot_is_served,
+  Bodies, BodyId, Place, all_are_kept, has_joined, one_is_added, others_are_kept, uses_body,
 }
 import ./chunks { Chunks, Piece }
 import ./id_sets { Group, IdLog, IdSet, SpareSet }
@@ -164,8 +163,19 @@ fn Objects.get_wide_detail(self, slot: Slot) -> u32 {
   @wide_details.get(slot) else panic("each wide detail is stored")
 }
 
+// Makes a string that has bytes of its own.
+pub inline fn Objects.add_text(edit self, edit bodies: Bodies, site: SiteId, text: Str) -> Ref
+    fails Problem {
+  proved require bodies.serves(@places())
+
+  spec (places, before) = (@places(), bodies)
+  string = @add_string(site, () => bodies.add(site, text))
+  proof one_is_added(before, bodies, places, string.slot, @string_at(string.slot))
+  string
+}
+
 // It only calls `make_place` once it has a slot, so a failure can't leave bytes with no string.
-pub inline fn Objects.add_string(edit self, site: SiteId, make_place: fn() -> Place) -> Ref
+inline fn Objects.add_string(edit self, site: SiteId, make_place: fn() -> Place) -> Ref
     fails Problem {
   ref = @occupy()
   @set_place(ref.slot, make_place(), site)

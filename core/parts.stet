@@ -67,22 +67,7 @@ pub fn Objects.add_part(
     slot == result or @keeps_string(bodies, old self, old bodies, slot)
   }
 
-  spec (places, before) = (@places(), bodies)
-  string = @add_string(site, () => bodies.add(site, text)) catch _ {
-    panic("there's a slot for each new part")
-  }
-
-  proof {
-    vacant_slot_is_served(before, places)
-    others_are_kept(
-      before,
-      bodies,
-      if string.slot < places.size { places } else { places + [none] },
-      string.slot,
-      @string_at(string.slot),
-    )
-  }
-
+  string = @add_text(edit bodies, site, text) catch _ { panic("there's a slot for each new part") }
   @list_part(message, index, string.slot)
   string.slot
 }
