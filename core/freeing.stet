@@ -155,11 +155,8 @@ inline fn Objects.free_string(edit self, slot: Slot, edit sweep: Sweep, edit bod
     other == slot or @is_filled(other) == (old self).is_filled(other)
   }
 
-  spec (places, before) = (@places(), bodies)
-  site = @site(slot, bodies.chunks)
-  bodies.remove_soon(@place(slot))
-  proof if before.serves(places) { others_are_kept(before, bodies, places, slot, none) }
-  @vacate(slot, edit sweep, site)
+  @remove_string(edit bodies, slot, (edit store, place) => store.remove_soon(place))
+  @note_freed(slot, edit sweep)
 }
 
 inline fn Objects.free_record(edit self, record: Slot, edit sweep: Sweep, edit bodies: Bodies) {
@@ -182,7 +179,8 @@ inline fn Objects.free_record(edit self, record: Slot, edit sweep: Sweep, edit b
   spec (before, start) = (self, sweep.start)
   span = @span_at(record)
   @dead_fields += span.size
-  @vacate(record, edit sweep)
+  @vacate(record)
+  @note_freed(record, edit sweep)
   spec vacated = self
   for index in 0..span.size {
     invariant @has_dropped(before, record, index)
@@ -196,23 +194,17 @@ inline fn Objects.free_record(edit self, record: Slot, edit sweep: Sweep, edit b
   }
 }
 
-inline fn Objects.vacate(edit self, slot: Slot, edit sweep: Sweep, site: SiteId = 0) {
-  proved require not @is_held_at(slot) and not @part_lists.has(slot)
-  claim slot < old @objects.size and @places() == (old self).places().with_item_at(slot, none)
-  claim @has_only_freed(old self) and identical(@supply, old @supply)
+// Call this once a collection has vacated a slot. The new generation ends the object's Ref.
+inline fn Objects.note_freed(edit self, slot: Slot, edit sweep: Sweep) {
+  claim @generation(slot) == (old self).generation(slot) + 1
+  claim @places() == (old self).places() and @has_same_spans(old self)
   claim every other: Slot {
     sweep.freed.has(other) == ((old sweep).freed.has(other) or other == slot)
   }
 
   claim identical(sweep.start, old sweep.start)
-  claim not @is_filled(slot) and (@is_laid_out() or not (old self).is_laid_out())
-  claim every other: Slot { other == slot or @has_same_span(old self, other) }
 
-  prove if holders_of(@holders, slot).keys().first() is some(holder) { @is_counted(holder, slot) }
   edit object = @objects[slot]
-  if object.is_record() { @record_count -= 1 } else if object.is_string() { @string_count -= 1 }
-  if object.detail == max_detail { @wide_details.swap_remove(slot) }
-  object.vacate(site)
   if object.low_generation < 0xfe { object.low_generation += 1 } else { @advance_generation(slot) }
   sweep.freed.add(slot)
 }

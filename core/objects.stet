@@ -151,7 +151,12 @@ pub inline fn Objects.set_place(edit self, string: Slot, place: Place, site: Sit
   claim if not (old self).is_record_at(string) { @has_same_spans(old self) }
 
   @objects[string].set_place(place, site)
-  if place is not :packed(_) and site >= max_detail { @wide_details[string] = site }
+  if place is not :packed(_) { @store_if_wide(string, site) }
+}
+
+// Call this whenever an object is given a detail. `vacate` removes it again.
+inline fn Objects.store_if_wide(edit self, slot: Slot, detail: u32) {
+  if detail >= max_detail { @wide_details[slot] = detail }
 }
 
 inline fn Objects.detail(self, slot: Slot) -> u32 {
@@ -181,6 +186,20 @@ inline fn Objects.add_string(edit self, site: SiteId, make_place: fn() -> Place)
   @set_place(ref.slot, make_place(), site)
   @string_count += 1
   ref
+}
+
+// Undoes `add_string`. The caller's `remove_place` takes the string's bytes out of the store.
+inline fn Objects.remove_string(
+  edit self,
+  edit bodies: Bodies,
+  slot: Slot,
+  remove_place: fn(edit Bodies, Place),
+) {
+  spec (places, before) = (@places(), bodies)
+  site = @site(slot, bodies.chunks)
+  remove_place(edit bodies, @place(slot))
+  proof if before.serves(places) { others_are_kept(before, bodies, places, slot, none) }
+  @vacate(slot, site)
 }
 
 pub inline fn Objects.each_string(self, bodies: Bodies, visit: fn(Slot, Place, SiteId)) {
@@ -241,7 +260,7 @@ pub inline fn Objects.add_empty_record(edit self, size: Size) -> Ref fails Probl
   ref = @occupy()
   spec before = self
   @objects[ref.slot].set_record(u32(@fields.size), u32(size))
-  if size >= max_detail { @wide_details[ref.slot] = u32(size) }
+  @store_if_wide(ref.slot, u32(size))
   @fields.grow_by(size, no_slot)
   @record_count += 1
   prove every other: Slot {
@@ -299,6 +318,20 @@ inline fn Objects.occupy(edit self) -> Ref fails Problem {
   if slot == @objects.size and slot != no_slot { @objects.push(Object.new()) }
   if not @objects[slot].is_vacant() { panic("a slot that's handed out is vacant") }
   @ref_to(slot)
+}
+
+// Empties a slot. The caller sees to its generation, and to giving it back.
+inline fn Objects.vacate(edit self, slot: Slot, site: SiteId = 0) {
+  proved require not @is_held_at(slot) and not @part_lists.has(slot)
+  claim slot < old @objects.size and @places() == (old self).places().with_item_at(slot, none)
+  claim not @is_filled(slot) and (@is_laid_out() or not (old self).is_laid_out())
+  claim every other: Slot { other == slot or @has_same_span(old self, other) }
+
+  prove if holders_of(@holders, slot).keys().first() is some(holder) { @is_counted(holder, slot) }
+  edit object = @objects[slot]
+  if object.is_record() { @record_count -= 1 } else if object.is_string() { @string_count -= 1 }
+  if object.detail == max_detail { @wide_details.swap_remove(slot) }
+  object.vacate(site)
 }
 
 // Returns what the field held. The caller sees to the holds.

@@ -41,7 +41,7 @@ pub fn Objects.add_message(edit self, site: SiteId, capacity: Size) -> Ref fails
 
   ref = @occupy()
   @objects[ref.slot].set_message(@part_lists.add(ref.slot, capacity), site)
-  if site >= max_detail { @wide_details[ref.slot] = site }
+  @store_if_wide(ref.slot, site)
   ref
 }
 
@@ -105,14 +105,7 @@ pub fn Objects.remove_part(edit self, edit bodies: Bodies, slot: Slot) {
     other == slot or @keeps_string(bodies, old self, old bodies, other)
   }
 
-  spec (places, before) = (@places(), bodies)
-  site = @site(slot, bodies.chunks)
-  bodies.remove(@place(slot))
-  proof others_are_kept(before, bodies, places, slot, none)
-  edit object = @objects[slot]
-  if object.detail == max_detail { @wide_details.swap_remove(slot) }
-  object.vacate(site)
-  @string_count -= 1
+  @remove_string(edit bodies, slot, (edit store, place) => store.remove(place))
   @supply.give_back_now(slot)
 }
 
@@ -137,7 +130,8 @@ fn Objects.free_message(edit self, message: Slot, edit sweep: Sweep, edit bodies
 
   spec start = sweep.start
   id = @objects[message].position
-  @vacate(message, edit sweep)
+  @vacate(message)
+  @note_freed(message, edit sweep)
   parts = @part_lists.remove(id)
   for slot in parts {
     invariant sweep.is_true(self, bodies) and identical(sweep.start, start)
