@@ -46,7 +46,7 @@ type Body {
   users: u32 = 1,
   is_sealed: Bool = false,
   is_copied: Bool = false,  // Whether a copy has ever shared it.
-  paying_wave: Wave = first_wave,
+  paying_wave: Wave = :even,
 
   // The bit width of the largest size that it may have room for. It's only 0 if it was made to fit
   // and hasn't been edited since. A whole size would make each body 8 bytes larger.

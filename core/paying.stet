@@ -10,17 +10,15 @@
 
 part of bodies
 
+// A body's first wave is even.
 pub type Wave = even | odd
-
-// The wave of a string that owns its body.
-const first_wave: Wave = :even
 
 fn Wave.next(self) -> Wave {
   if self is :even { :odd } else { :even }
 }
 
 inline fn Place.wave(self) -> Wave {
-  if self is :joined(_, wave) { wave } else { first_wave }
+  if self is :joined(_, wave) { wave } else { :even }
 }
 
 inline fn Body.joining_wave(self) -> Wave { @paying_wave.next() }
