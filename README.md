@@ -209,7 +209,7 @@ To run it: `stet build bench/mailings.stet -o tmp/mailings && tmp/mailings 10 50
   shared or collected. So give the fields of a template a site each.
 - **A site's memory follows the strings that it has now,** and one with none costs under 1 KB and its
   name. So each mailing can have its own sites too. 200 mailings of 200,000 links, each released before
-  the next, peak at 12 MB (bench/long_runs.stet).
+  the next, peak at 12 MB (test/loads/long_runs.stet).
 - **Most duplicates aren't hashed.** Their body is guessed from their size and ends, and then
   compared in full. The work is counted as if they had been hashed, which pays for the wrong guesses.
 
@@ -226,7 +226,7 @@ A string that's examined and has no twin has a body while the table lists it. So
 forgets it, it goes back to a chunk, if there's room in one. So that extra is bounded: at most 1.25 ×
 `table_capacity` strings each cost about 100 bytes and a second copy of their text. Two million
 strings of 24 bytes, one in ten a duplicate, take less memory than with a budget of 0
-(bench/short_strings.stet).
+(test/loads/short_strings.stet).
 
 Unless it has been copied, a body that's shared when the table forgets it stays a body for as long as
 any string uses it. The report counts text only, so a text of under about 40 bytes that has just one
