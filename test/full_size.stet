@@ -3,12 +3,9 @@
 import dedup { Collector, Options }
 
 import ../demo/mailing { Part, part_of, text_of }
+import ./support/checks { check }
 
 const customers = 500_000
-
-fn check(is_met: Bool, rule: Str) {
-  if not is_met { panic("broken: {rule}") }
-}
 
 fn is_edited(customer: Int) -> Bool { customer % 100 == 0 }
 

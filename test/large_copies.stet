@@ -1,9 +1,9 @@
 // Checks that neither making a copy nor its coming of age takes time or memory for each of its
 // bytes, whether its body is listed in the table or turns out to have a twin.
 
-import unix { Process }
-
 import dedup { Collector, Options }
+
+import ./support/checks { usage }
 
 const size = 4_000_000
 const copies = 10_000  // Reading each one would take several seconds.
@@ -16,11 +16,10 @@ fn main() -> u8 {
     work += heap.collect()
   }
 
-  :ok(user_micros, system_micros, peak) =
-    Process.resource_usage() else panic("the peak memory is known")
-  Console.print("{work} of work, {peak} bytes, {user_micros + system_micros} us")
+  used = usage()
+  Console.print("{work} of work, {used.peak_bytes} bytes, {used.time}")
 
   // Each body is hashed, and the second is compared with the first.
   is_shared = work == 3 * size + 2 * copies and heap.report().body_bytes == size
-  if is_shared and peak < 8 * size and user_micros + system_micros < 1_000_000 { 0 } else { 1 }
+  if is_shared and used.peak_bytes < 8 * size and used.time < 1s { 0 } else { 1 }
 }

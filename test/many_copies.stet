@@ -1,15 +1,11 @@
 // Fills in 100,000 copies of a template with 12 KB of text, and checks the saving, the peak memory
 // and the time. It then checks that keeping them costs next to no comparing.
 
-import unix { Process }
-
 import dedup { Collector, Part }
 
-const emails = 100_000
+import ./support/checks { check, usage }
 
-fn check(is_met: Bool, rule: Str) {
-  if not is_met { panic("broken: {rule}") }
-}
+const emails = 100_000
 
 fn main() {
   var heap = Collector.new()
@@ -39,9 +35,8 @@ fn main() {
   check(heap.report().bytes_saved == 1_202_500_000, "the copies go on sharing")
   check(heap.report().sites[0].examined == 3, "each of the template's parts is examined once")
 
-  :ok(user_micros, system_micros, peak) =
-    Process.resource_usage() else panic("the peak memory is known")
-  Console.print("{peak} bytes, {user_micros + system_micros} us")
-  check(peak < 25_000_000, "the process peaks under 25 MB")
-  check(user_micros + system_micros < 1_000_000, "it takes under a second")
+  used = usage()
+  Console.print("{used.peak_bytes} bytes, {used.time}")
+  check(used.peak_bytes < 25_000_000, "the process peaks under 25 MB")
+  check(used.time < 1s, "it takes under a second")
 }

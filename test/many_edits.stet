@@ -1,9 +1,9 @@
 // Checks that what an edit of a message costs doesn't depend on the rest of the heap, and that the
 // parts that it removes don't pile up until the next collection.
 
-import unix { Process }
-
 import dedup { Collector, Options, Part, Ref }
+
+import ./support/checks { usage }
 
 const rounds = 1_000_000
 
@@ -44,7 +44,7 @@ fn main() -> u8 {
   var heap = Collector.new()
   messages = List.filled_by(10, _ => new_letter(edit heap))
   for round in 0..rounds { fill_in(edit heap, messages[round % messages.size]) }
-  :ok(_, _, peak) = Process.resource_usage() else panic("the peak memory is known")
+  peak = usage().peak_bytes
 
   (quick, slow) = (time_edits(500), time_edits(500_000))
   Console.print("a peak of {peak} bytes, and {quick} in a small heap against {slow} in a large one")

@@ -1,16 +1,12 @@
 // Builds, edits and reads back 100,000 emails that are each a name before the same footer, and
 // checks the saving, the peak memory and the time.
 
-import unix { Process }
-
 import dedup { Collector, Part }
+
+import ./support/checks { check, usage }
 
 const emails = 100_000
 const signature = "\n-- 42"
-
-fn check(is_met: Bool, rule: Str) {
-  if not is_met { panic("broken: {rule}") }
-}
 
 fn greeting_of(n: Int) -> Text { "เรียน คุณ{n} " }
 
@@ -43,9 +39,8 @@ fn main() {
     check(outgoing == "{greeting_of(n)}{footer}{signature}", "a message reads as it was written")
   }
 
-  :ok(user_micros, system_micros, peak) =
-    Process.resource_usage() else panic("the peak memory is known")
-  Console.print("{peak} bytes, {user_micros + system_micros} us")
-  check(peak < 40_000_000, "the process peaks under 40 MB")
-  check(user_micros + system_micros < 1_000_000, "it takes under a second")
+  used = usage()
+  Console.print("{used.peak_bytes} bytes, {used.time}")
+  check(used.peak_bytes < 40_000_000, "the process peaks under 40 MB")
+  check(used.time < 1s, "it takes under a second")
 }

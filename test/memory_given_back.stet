@@ -2,9 +2,9 @@
 // string. Each load fills several collectors in turn and holds on to them all, so the process's
 // peak only stays low if each can use what the one before gave back.
 
-import unix { Process }
-
 import dedup { Collector, Options, Part, Ref }
+
+import ./support/checks { usage }
 
 const text_bytes = 20_000_000
 const collectors = 8
@@ -76,7 +76,7 @@ fn main() -> u8 {
     for fate in Fate.all {
       load = Load { home, fate }
       held = List.filled_by(collectors, _ => load.fill_and_empty())
-      :ok(_, _, peak) = Process.resource_usage() else panic("the peak memory is known")
+      peak = usage().peak_bytes
       if peak > allowed_peak {
         Console.print("{load}: {held.size} collectors took {peak} bytes")
         return 1

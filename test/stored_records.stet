@@ -2,9 +2,7 @@
 
 import dedup { Collector, Ref }
 
-fn check(is_met: Bool, rule: Str) {
-  if not is_met { panic("broken: {rule}") }
-}
+import ./support/checks { check }
 
 fn kept(edit heap: Collector, object: Ref) -> ignorable Ref {
   heap.keep(object)

@@ -2,9 +2,10 @@
 // checks that each adds no more to the peak memory than its site and the strings that it leaves.
 
 import random
-import unix { Process }
 
 import dedup { Collector, Options, Part, Ref }
+
+import ../support/checks { usage }
 
 // The first mailings make the slots and the bodies that the rest reuse.
 const warm_up = 50
@@ -85,11 +86,6 @@ fn Kind.send(self, edit heap: Collector, mailing: Int) {
   heap.collect()
 }
 
-fn peak() -> Int {
-  :ok(_, _, bytes) = Process.resource_usage() else panic("the peak memory is known")
-  bytes
-}
-
 fn main() -> u8 {
   seed = (if Env.args() is [arg] { arg.to_u64() } else { none }) else {
     Log.line("usage: drawn_mailings SEED")
@@ -108,9 +104,9 @@ fn main() -> u8 {
   if kind.budget > 0 { heap.deduplicate(1 << 30) }
 
   for mailing in 0..warm_up { kind.send(edit heap, mailing) }
-  before = peak()
+  before = usage().peak_bytes
   for mailing in warm_up..warm_up + measured { kind.send(edit heap, mailing) }
-  growth = peak() - before
+  growth = usage().peak_bytes - before
 
   // A string may have room to grow, and the notes allow some gaps between strings.
   report = heap.report()

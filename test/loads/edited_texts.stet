@@ -2,9 +2,10 @@
 // name one load.
 
 import random
-import unix { Process }
 
 import dedup { Collector, Options, Part, Ref }
+
+import ../support/checks { usage }
 
 const text_bytes = 20_000_000
 const allowed_peak = text_bytes * 3 / 2
@@ -100,7 +101,7 @@ fn main() -> u8 {
     return 2
   }
 
-  :ok(_, _, peak) = Process.resource_usage() else panic("the peak memory is known")
+  peak = usage().peak_bytes
   Console.print("{args.join(" ")}: a peak of {peak} bytes")
   if peak <= allowed_peak { 0 } else { 1 }
 }

@@ -1,8 +1,8 @@
 // Runs a long load, checks its report, and prints the peak memory. Its argument is the name of one.
 
-import unix { Process }
-
 import dedup { Collector, Ref }
+
+import ../support/checks { check, usage }
 
 type Load = large_mailings | large_mailings_but_one | small_mailings | drafts | cut_down
 
@@ -20,13 +20,8 @@ fn main() -> u8 {
     :cut_down => cut_down()
   }
 
-  :ok(_, _, peak) = Process.resource_usage() else panic("the peak memory is known")
-  Console.print("{peak}")
+  Console.print("{usage().peak_bytes}")
   0
-}
-
-fn check(is_met: Bool, rule: Str) {
-  if not is_met { panic("broken: {rule}") }
 }
 
 fn kept_link(edit heap: Collector, mailing: Int, n: Int) -> Ref {

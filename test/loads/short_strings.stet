@@ -1,9 +1,9 @@
 // Keeps many strings at one site, most of them different, and prints the bytes saved and the peak
 // memory. String n is n padded with zeros, except that one in TWIN_EVERY is the same as string 0.
 
-import unix { Process }
-
 import dedup { Collector, Options }
+
+import ../support/checks { usage }
 
 fn main() -> u8 {
   numbers = Env.args().map(arg => Size.of(arg.to_int() else -1))
@@ -36,7 +36,7 @@ fn main() -> u8 {
   }
 
   saved = heap.report().bytes_saved
-  :ok(_, _, peak) = Process.resource_usage() else panic("the peak memory is known")
+  peak = usage().peak_bytes
   Console.print("{saved} {peak}")
   0
 }
