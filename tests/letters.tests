@@ -1,4 +1,4 @@
-// The messages that several tests start from, and some ways to look at them.
+// What the tests share: ways to make kept objects and look at them, and some letters to start from.
 
 import dedup { Collector, Options, Part, Ref, SiteReport }
 
@@ -45,8 +45,7 @@ pub fn Letters.new() -> Letters {
   var heap = Collector.new(Options { min_age: 1 })
   to_ann = kept_message(edit heap, [("greeting", "Dear Ann, "), ("footer", footer)])
   to_bo = kept_message(edit heap, [("greeting", "Dear Bo, "), ("footer", footer)])
-  string = heap.new_string(heap.site("footer"), footer)
-  heap.keep(string)
+  string = kept_string(edit heap, "footer", footer)
   expect heap.collect() == 159
   Letters { heap, to_ann, to_bo, string }
 }

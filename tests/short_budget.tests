@@ -2,17 +2,15 @@
 
 import dedup { Collector, Options, Ref }
 
-fn Collector.kept(edit self, text: Str) -> Ref {
-  string = @new_string(@site("footer"), text)
-  @keep(string)
-  string
-}
+import ./letters { kept_string }
 
 test "the strings that came of age last go first, and older ones get the work that's left over" {
   var heap = Collector.new(Options { min_age: 1, budget: 0 })
-  (a, b) = (heap.kept("footer"), heap.kept("footer"))
+  a = kept_string(edit heap, "footer", "footer")
+  b = kept_string(edit heap, "footer", "footer")
   heap.collect()
-  (c, d) = (heap.kept("footer"), heap.kept("footer"))
+  c = kept_string(edit heap, "footer", "footer")
+  d = kept_string(edit heap, "footer", "footer")
   heap.collect()
 
   expect heap.deduplicate(20) == 20
@@ -89,13 +87,14 @@ test "strings are finished one at a time, from the start of the newest round" (
   rounds: List<Round>,
 ) {
   var heap = Collector.new(Options { min_age: 1, budget: 0 })
-  original = heap.kept("footer")
+  original = kept_string(edit heap, "footer", "footer")
   heap.collect()
   heap.deduplicate(1000)
 
   var waiting = List<Ref>(), finished = List<Ref>(), started: Ref? = none, work_left = 0
   for round in rounds {
-    waiting = List.filled_by(round.strings, _ => heap.kept("footer")) + waiting
+    waiting =
+      List.filled_by(round.strings, _ => kept_string(edit heap, "footer", "footer")) + waiting
     heap.collect()
     heap.deduplicate(round.budget)
     for _ in 0..round.budget {
