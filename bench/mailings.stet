@@ -1,5 +1,5 @@
-// Times mailings on one collector, from building the messages to sending them. Its arguments are
-// the number of mailings and the messages in each. It prints the answers, and logs the times.
+// Times mailings on one collector, from building the emails to sending them. Its arguments are
+// the number of mailings and the emails in each. It prints the answers, and logs the times.
 
 import random
 
@@ -8,7 +8,7 @@ import dedup { Collector, Ref }
 import ./template { Template }
 
 const batch_size = 5000
-const parts_per_message = 5
+const fields_per_email = 5
 const strings_per_edit = 50
 
 // A string is edited at most this many collections after it was made.
@@ -25,18 +25,18 @@ type Times {
 fn main() -> u8 {
   numbers = Env.args().map(arg => Size.of(arg.to_int() else -1))
   [some(mailings), some(size)] = numbers else {
-    Log.line("usage: mailings MAILINGS MESSAGES")
+    Log.line("usage: mailings MAILINGS EMAILS")
     return 2
   }
 
-  texts = Template.new()
+  template = Template.new()
   var heap = Collector.new(), times = Times {}
   for mailing in 0..mailings {
-    messages = build(edit heap, texts, mailing * size, size, edit times)
+    emails = build(edit heap, template, mailing * size, size, edit times)
     var start = Clock.monotonic()
     report = heap.report()
     times.reporting += lap(edit start)
-    checksum = send(edit heap, messages, edit times)
+    checksum = send(edit heap, emails, edit times)
     work = report.sites.sum(site => site.work)
     Console.print("{report}\n{work.with_commas()} units of work, checksum {checksum}\n")
   }
@@ -49,7 +49,7 @@ fn main() -> u8 {
 
 fn build(
   edit heap: Collector,
-  texts: Template,
+  template: Template,
   first_order: Size,
   size: Size,
   edit times: Times,
@@ -60,49 +60,49 @@ fn build(
   order_lines = heap.site("order line")
   links = heap.site("link")
 
-  var messages = List<Ref>(), rng = random.new(u64(first_order)), start = Clock.monotonic()
+  var emails = List<Ref>(), rng = random.new(u64(first_order)), start = Clock.monotonic()
   for order in first_order..first_order + size {
-    parts = texts.fill_in(order)
-    message = heap.new_record([
-      heap.new_string(greetings, parts.greeting),
-      heap.new_string(subjects, parts.subject),
-      heap.new_string(footers, parts.footer),
-      heap.new_string(order_lines, parts.order_line),
-      heap.new_string(links, parts.link),
+    texts = template.fill_in(order)
+    email = heap.new_record([
+      heap.new_string(greetings, texts.greeting),
+      heap.new_string(subjects, texts.subject),
+      heap.new_string(footers, texts.footer),
+      heap.new_string(order_lines, texts.order_line),
+      heap.new_string(links, texts.link),
     ])
 
-    heap.keep(message)
-    messages.push(message)
-    if messages.size % batch_size == 0 {
+    heap.keep(email)
+    emails.push(email)
+    if emails.size % batch_size == 0 {
       times.making += lap(edit start)
       heap.collect()
       times.collecting += lap(edit start)
-      edit_some(edit heap, messages.last_items(latest_edit * batch_size), edit rng)
+      edit_some(edit heap, emails.last_items(latest_edit * batch_size), edit rng)
     }
   }
 
   times.making += lap(edit start)
-  messages
+  emails
 }
 
 // Makes one batch's share of the edits. Half of them are personal, and half are all alike.
-fn edit_some(edit heap: Collector, messages: [Ref], edit rng: random.Rng) {
-  for n in 0..batch_size * parts_per_message / strings_per_edit {
-    pick = rng.below(messages.size)
-    string = part_of(heap, messages[pick], rng.below(parts_per_message))
+fn edit_some(edit heap: Collector, emails: [Ref], edit rng: random.Rng) {
+  for n in 0..batch_size * fields_per_email / strings_per_edit {
+    pick = rng.below(emails.size)
+    string = field_of(heap, emails[pick], rng.below(fields_per_email))
     if n % 2 == 0 { heap.append(string, " #{pick}") } else { heap.splice(string, 0, 0, "ด่วน ") }
   }
 }
 
 // Returns a checksum of what was sent.
-fn send(edit heap: Collector, messages: [Ref], edit times: Times) -> u64 {
+fn send(edit heap: Collector, emails: [Ref], edit times: Times) -> u64 {
   var outgoing = "", checksum: u64 = 0, start = Clock.monotonic()
-  for index, message in messages {
+  for index, email in emails {
     outgoing.clear()
-    for part in 0..parts_per_message { outgoing.add(heap.text(part_of(heap, message, part))) }
+    for field in 0..fields_per_email { outgoing.add(heap.text(field_of(heap, email, field))) }
     checksum = checksum *% 31 +% u64(outgoing.size) +% u64(outgoing[index % outgoing.size])
-    heap.release(message)
-    if (index + 1) % batch_size == 0 or index + 1 == messages.size {
+    heap.release(email)
+    if (index + 1) % batch_size == 0 or index + 1 == emails.size {
       times.sending += lap(edit start)
       heap.collect()
       times.freeing += lap(edit start)
@@ -112,8 +112,8 @@ fn send(edit heap: Collector, messages: [Ref], edit times: Times) -> u64 {
   checksum
 }
 
-fn part_of(heap: Collector, message: Ref, part: Int) -> Ref {
-  heap.field(message, part) else panic("a message has every part")
+fn field_of(heap: Collector, email: Ref, field: Int) -> Ref {
+  heap.field(email, field) else panic("an email has every field")
 }
 
 fn lap(edit start: MonotonicTime) -> Duration {

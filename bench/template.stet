@@ -36,16 +36,16 @@ fn prose(n: Int, size: Size) -> Text {
   "{n}. {sentence.repeat(size / sentence.size + 1)}".first_bytes(size)
 }
 
-pub data Message { greeting: Text, subject: Str, footer: Str, order_line: Text, link: Text }
+pub data EmailTexts { greeting: Text, subject: Str, footer: Str, order_line: Text, link: Text }
 
-pub fn Template.fill_in(self, order: Size) -> Message {
+pub fn Template.fill_in(self, order: Size) -> EmailTexts {
   token = splitmix.mix(u64(order))
 
   // The shift makes some names thousands of times as common as others.
   name = Int(token % name_count) >> Int((token >> 16) % 12)
   language = name % 2
   is_thai = language == 0
-  Message {
+  EmailTexts {
     greeting: if is_thai { "เรียน คุณ{@names[name]}" } else { "Good morning, dear {@names[name]}," },
     subject: @subjects[Int((token >> 32) % (subject_count / 2)) * 2 + language],
     footer: @footers[Int((token >> 48) % (footer_count / 2)) * 2 + language],

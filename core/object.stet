@@ -1,4 +1,4 @@
-// One object, in 8 bytes. A variant with the same parts would take 20.
+// One object, in 8 bytes. A variant that held the same would take 20.
 
 import ./bodies { BodyId, Place, Wave }
 import ./chunks { Piece }
@@ -23,7 +23,7 @@ const joined_even: Kind = 5
 const joined_odd: Kind = 6
 const kinds = 8
 
-// The parts of an object are narrow, so `Objects` keeps what's beyond these limits.
+// An Object's own fields are narrow, so `Objects` keeps what's beyond these limits.
 pub const hold_batch = 15
 pub const max_detail: u16 = 0xffff
 

@@ -1,4 +1,4 @@
-// Builds personalized messages in Thai and English, as an agency's template would.
+// Builds personalized emails in Thai and English, as an agency's template would.
 
 import splitmix
 
@@ -17,14 +17,14 @@ const english_footer = """
   You're getting it because you signed up for our news, and the link below lets you stop at any time.
   """
 
-// A message is a record with a field for each of these.
-pub type Part = greeting | order | footer | link
+// An email is a record that has each of these.
+pub type Field = greeting | order | footer | link
 
-pub fn text_of(part: Part, customer: Size) -> Text {
+pub fn text_of(field: Field, customer: Size) -> Text {
   token = splitmix.mix(u64(customer))
   is_thai = token % 3 != 0
   name = Int((token >> 8) % 7)
-  match part {
+  match field {
     :greeting if is_thai => "เรียน คุณ{thai_names[name]}"
     :greeting => "Dear {english_names[name]},"
     :order if is_thai => "คำสั่งซื้อหมายเลข {customer} กำลังจัดส่ง"
@@ -34,21 +34,21 @@ pub fn text_of(part: Part, customer: Size) -> Text {
   }
 }
 
-// Builds and keeps a message for each customer, with a collection after each batch.
+// Builds and keeps an email for each customer, with a collection after each batch.
 pub fn build(edit heap: Collector, customers: Size, batch_size: Size) -> List<Ref> {
-  sites: List<Site> = Part.all.map(part => heap.site(part.name))
-  var messages = List<Ref>()
+  sites: List<Site> = Field.all.map(field => heap.site(field.name))
+  var emails = List<Ref>()
   for customer in 0..customers {
-    parts = Part.all.map(part => heap.new_string(sites[Int(part)], text_of(part, customer)))
-    message = heap.new_record(parts)
-    heap.keep(message)
-    messages.push(message)
-    if messages.size % batch_size == 0 { heap.collect() }
+    fields = Field.all.map(field => heap.new_string(sites[Int(field)], text_of(field, customer)))
+    email = heap.new_record(fields)
+    heap.keep(email)
+    emails.push(email)
+    if emails.size % batch_size == 0 { heap.collect() }
   }
 
-  messages
+  emails
 }
 
-pub fn part_of(heap: Collector, message: Ref, part: Part) -> Ref {
-  heap.field(message, Int(part)) else panic("a message has every part")
+pub fn field_of(heap: Collector, email: Ref, field: Field) -> Ref {
+  heap.field(email, Int(field)) else panic("an email has every field")
 }

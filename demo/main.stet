@@ -1,22 +1,22 @@
-// Builds a mailing, edits one of its messages, sends them all, and reports along the way.
+// Builds a mailing, edits one of its emails, sends them all, and reports along the way.
 
 import dedup { Collector }
 
-import ./mailing { part_of }
+import ./mailing { field_of }
 
 const customers = 300_000
 
 fn main() {
   var heap = Collector.new()
-  messages = mailing.build(edit heap, customers, batch_size: 10_000)
+  emails = mailing.build(edit heap, customers, batch_size: 10_000)
 
   // The last batches have to come of age too.
   for _ in 0..2 { heap.collect() }
   Console.print("{customers.with_commas()} messages are ready.\n\n{heap.report()}\n")
 
-  first = part_of(heap, messages[0], :greeting)
-  twin = messages[1..]
-    .map(message => part_of(heap, message, :greeting))
+  first = field_of(heap, emails[0], :greeting)
+  twin = emails[1..]
+    .map(email => field_of(heap, email, :greeting))
     .first_where(greeting => heap.shares_body(greeting, first))
 
   if twin is some(second) {
@@ -25,7 +25,7 @@ fn main() {
     Console.print("  {heap.text(first)}\n  {heap.text(second)}\n")
   }
 
-  for message in messages { heap.release(message) }
+  for email in emails { heap.release(email) }
   heap.collect()
   report = heap.report()
   Console.print(

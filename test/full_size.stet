@@ -2,7 +2,7 @@
 
 import dedup { Collector, Options }
 
-import ../demo/mailing { Part, part_of, text_of }
+import ../demo/mailing { Field, field_of, text_of }
 import ./support/checks { check }
 
 const customers = 500_000
@@ -14,10 +14,10 @@ fn is_sent(customer: Int) -> Bool { customer % 3 == 0 }
 fn main() {
   options = Options {}
   var heap = Collector.new(options)
-  messages = mailing.build(edit heap, customers, batch_size: 10_000)
-  for customer, message in messages {
-    if is_edited(customer) { heap.append(part_of(heap, message, :footer), " ป.ล.") }
-    if is_sent(customer) { heap.release(message) }
+  emails = mailing.build(edit heap, customers, batch_size: 10_000)
+  for customer, email in emails {
+    if is_edited(customer) { heap.append(field_of(heap, email, :footer), " ป.ล.") }
+    if is_sent(customer) { heap.release(email) }
   }
 
   for _ in 0..options.min_age {
@@ -25,13 +25,13 @@ fn main() {
   }
 
   var all_bytes = 0, distinct = Set<Text>()
-  for customer, message in messages {
-    check(heap.is_alive(message) != is_sent(customer), "just the sent messages are collected")
+  for customer, email in emails {
+    check(heap.is_alive(email) != is_sent(customer), "just the sent emails are collected")
     if is_sent(customer) { continue }
-    for part in Part.all {
-      var expected = text_of(part, customer)
-      if part == :footer and is_edited(customer) { expected.add(" ป.ล.") }
-      check(heap.text(part_of(heap, message, part)) == expected, "a string reads as it was written")
+    for field in Field.all {
+      var expected = text_of(field, customer)
+      if field == :footer and is_edited(customer) { expected.add(" ป.ล.") }
+      check(heap.text(field_of(heap, email, field)) == expected, "a string reads as it was written")
       all_bytes += expected.size
       distinct.add(expected)
     }

@@ -10,7 +10,7 @@ test "the saving goes to the site whose string gave up its body, for as long as 
   heap.release(kept_string(edit heap, "scrap", "y"))
   original = kept_string(edit heap, "template", "0123456789")
   heap.collect()
-  copies = List.filled_by(2, _ => kept_string(edit heap, "footer", "0123456789"))
+  duplicates = List.filled_by(2, _ => kept_string(edit heap, "footer", "0123456789"))
   heap.collect()
   expect site_report(heap, "template").bytes_saved == 0
     and site_report(heap, "footer").bytes_saved == 20
@@ -19,7 +19,7 @@ test "the saving goes to the site whose string gave up its body, for as long as 
   heap.collect()
   expect site_report(heap, "footer").bytes_saved == 10
 
-  heap.append(copies[0], "!")
+  heap.append(duplicates[0], "!")
   expect site_report(heap, "footer").bytes_saved == 0
 }
 

@@ -408,30 +408,30 @@ test "a long queue whose strings are edited and replaced gets the same answers" 
 
 test "small mailings get the same answers" {
   set_time_limit(120s)
-  texts = Template.new()
+  template = Template.new()
   var twins = Twins.new(Options { table_capacity: 256, budget: each(100_000, 32 << 20) })
   var rng = random.new(0)
   for mailing in 0..2 {
-    var messages = List<Twin>()
+    var emails = List<Twin>()
     for order in mailing * 1500..(mailing + 1) * 1500 {
-      parts = texts.fill_in(order)
-      message = try twins.new_record([
-        twins.new_string("greeting", parts.greeting),
-        twins.new_string("subject", parts.subject),
-        twins.new_string("footer", parts.footer),
-        twins.new_string("order line", parts.order_line),
-        twins.new_string("link", parts.link),
+      texts = template.fill_in(order)
+      email = try twins.new_record([
+        twins.new_string("greeting", texts.greeting),
+        twins.new_string("subject", texts.subject),
+        twins.new_string("footer", texts.footer),
+        twins.new_string("order line", texts.order_line),
+        twins.new_string("link", texts.link),
       ])
 
-      twins.keep(message)
-      messages.push(message)
+      twins.keep(email)
+      emails.push(email)
       if order % 10 == 0 { twins.append(twins.pick(edit rng), " ป.ล.") }
       if order % 100 == 99 { twins.collect() }
     }
 
     twins.expect_same_objects()
-    for index, message in messages {
-      twins.release(message)
+    for index, email in emails {
+      twins.release(email)
       if index % 100 == 99 { twins.collect() }
     }
   }

@@ -1,18 +1,18 @@
 import dedup { Collector }
 
-test "a message keeps its parts alive until it's released" {
+test "a record keeps the strings in its fields alive until it's released" {
   var heap = Collector.new()
   draft = heap.new_string(heap.site("test"), "a draft that nothing refers to")
   greeting = heap.new_string(heap.site("test"), "สวัสดีค่ะ")
-  message = heap.new_record([greeting])
-  heap.keep(message)
+  record = heap.new_record([greeting])
+  heap.keep(record)
   heap.collect()
-  expect heap.text(try heap.field(message, 0)) == "สวัสดีค่ะ"
+  expect heap.text(try heap.field(record, 0)) == "สวัสดีค่ะ"
   expect heap.text(draft) fails :collected
 
-  heap.release(message)
+  heap.release(record)
   heap.collect()
-  expect not heap.is_alive(message) and not heap.is_alive(greeting)
+  expect not heap.is_alive(record) and not heap.is_alive(greeting)
 }
 
 test "an edit that would cut a Thai character in two is refused" {
