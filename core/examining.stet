@@ -75,6 +75,8 @@ inline fn Sharing.next_job(
   edit bodies: Bodies,
   edit budget: Size,
 ) -> Job? {
+  proved require bodies.serves(objects.places())
+
   if @paused.take() is some(job) { return job }
   slot = try @dequeue(edit ahead, objects, bodies, edit budget)
   if @reuse_search(slot, edit objects, edit bodies) { none } else { Job { slot } }
@@ -88,6 +90,8 @@ inline fn Sharing.search(
   bodies: Bodies,
   edit budget: Size,
 ) -> Outcome {
+  proved require @ages.is_old(job.slot)
+
   bytes = @ages.bytes_to_compare(objects, bodies, job.slot, objects.place(job.slot))
   budget_before = budget
   outcome = @matcher.search(bodies, bytes, edit budget)
@@ -119,6 +123,9 @@ inline fn Sharing.reuse_search(
 
 // Moves a string to the twin that its search found, and leaves word for any copies to follow.
 inline fn join_twin(edit objects: Objects, edit bodies: Bodies, slot: Slot, twin: BodyId) {
+  proved require bodies.serves(objects.places()), bodies.is_shareable(twin)
+  proved require objects.text_at(bodies, slot) == bodies.contents(:own(twin))
+
   (place, site) = (objects.place(slot), objects.site(slot, bodies.chunks))
   if place.body() is some(left) { bodies.note_twin(left, twin) }
   join(edit objects, edit bodies, slot, place, twin, site)
@@ -157,6 +164,8 @@ inline fn Sharing.list(
   slot: Slot,
   hash: u64,
 ) -> BodyId? {
+  proved require bodies.serves(objects.places())
+
   if not bodies.has_room() { return none }
   body = seal(edit objects, edit bodies, slot, hash)
   if @matcher.list(hash, body) is some(forgotten) { @forgotten.push(forgotten) }
@@ -165,6 +174,8 @@ inline fn Sharing.list(
 
 // Gives a string a body that others may join.
 inline fn seal(edit objects: Objects, edit bodies: Bodies, slot: Slot, hash: u64) -> BodyId {
+  proved require bodies.serves(objects.places())
+
   place = objects.place(slot)
   if place.body() is some(body) and bodies.is_copied(body) {
     seal_copied(objects, edit bodies, slot, body, hash)

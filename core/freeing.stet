@@ -179,8 +179,7 @@ inline fn Objects.free_record(edit self, record: Slot, edit sweep: Sweep, edit b
   spec (before, start) = (self, sweep.start)
   span = @span_at(record)
   @dead_fields += span.size
-  @vacate(record)
-  @note_freed(record, edit sweep)
+  @free_slot(record, edit sweep)
   spec vacated = self
   for index in 0..span.size {
     invariant @has_dropped(before, record, index)
@@ -194,15 +193,27 @@ inline fn Objects.free_record(edit self, record: Slot, edit sweep: Sweep, edit b
   }
 }
 
-// Call this once a collection has vacated a slot. The new generation ends the object's Ref.
-inline fn Objects.note_freed(edit self, slot: Slot, edit sweep: Sweep) {
-  claim @generation(slot) == (old self).generation(slot) + 1
-  claim @places() == (old self).places() and @has_same_spans(old self)
+// This is for a record or a message, which has no bytes to remove.
+inline fn Objects.free_slot(edit self, slot: Slot, edit sweep: Sweep) {
+  proved require not @is_held_at(slot) and not @part_lists.has(slot)
+  claim slot < old @objects.size and @places() == (old self).places().with_item_at(slot, none)
+  claim @has_only_freed(old self) and identical(@supply, old @supply)
   claim every other: Slot {
     sweep.freed.has(other) == ((old sweep).freed.has(other) or other == slot)
   }
 
   claim identical(sweep.start, old sweep.start)
+  claim not @is_filled(slot) and (@is_laid_out() or not (old self).is_laid_out())
+  claim every other: Slot { other == slot or @has_same_span(old self, other) }
+
+  @vacate(slot)
+  @note_freed(slot, edit sweep)
+}
+
+// Call this once a collection has vacated a slot. The new generation ends the object's Ref.
+inline fn Objects.note_freed(edit self, slot: Slot, edit sweep: Sweep) {
+  claim @generation(slot) == (old self).generation(slot) + 1
+  claim @places() == (old self).places() and @has_same_spans(old self)
 
   edit object = @objects[slot]
   if object.low_generation < 0xfe { object.low_generation += 1 } else { @advance_generation(slot) }

@@ -195,6 +195,8 @@ inline fn Objects.remove_string(
   slot: Slot,
   remove_place: fn(edit Bodies, Place),
 ) {
+  proved require not @is_held_at(slot) and not @part_lists.has(slot)
+
   spec (places, before) = (@places(), bodies)
   site = @site(slot, bodies.chunks)
   remove_place(edit bodies, @place(slot))

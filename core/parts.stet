@@ -130,8 +130,7 @@ fn Objects.free_message(edit self, message: Slot, edit sweep: Sweep, edit bodies
 
   spec start = sweep.start
   id = @objects[message].position
-  @vacate(message)
-  @note_freed(message, edit sweep)
+  @free_slot(message, edit sweep)
   parts = @part_lists.remove(id)
   for slot in parts {
     invariant sweep.is_true(self, bodies) and identical(sweep.start, start)
