@@ -22,7 +22,7 @@ pub fn Sharing.examine(edit self, edit objects: Objects, edit bodies: Bodies, ed
       <= (old @matcher).bytes_read() + old budget
 
     if @paused is none {
-      if not @sites.find_turn(Queued(@queued, objects, bodies)) { break }
+      if not @sites.find_turn(Roster(@queued, objects, bodies)) { break }
       if @join_run(edit ahead, edit objects, edit bodies, edit budget) { continue }
     }
 
@@ -30,7 +30,7 @@ pub fn Sharing.examine(edit self, edit objects: Objects, edit bodies: Bodies, ed
     if @is_repack_due() { @repack_batch(edit objects, edit bodies) }
   }
 
-  @sites.shrink_if_due(Queued(@queued, objects, bodies))
+  @sites.shrink_if_due(Roster(@queued, objects, bodies))
 }
 
 fn Sharing.examine_next(

@@ -41,7 +41,7 @@ inline fn Sites.count_departures(edit self, id: SiteId, count: Size) {
 }
 
 // Call this after examining. A queue may have filled up again since it was listed.
-pub fn Sites.shrink_if_due(edit self, roster: any Roster) {
+pub fn Sites.shrink_if_due(edit self, roster: Roster) {
   while @to_shrink.pop() is some(id) {
     edit queue = @states[id].queue
     if queue.is_worth_shrinking() { queue.shrink(edit @withdrawn, roster, edit @spare) }

@@ -43,19 +43,6 @@ fn Sharing.enqueue(edit self, groups: [Group], objects: Objects, edit bodies: Bo
   }
 }
 
-// What the sites check their entries against.
-type Queued { slots: read IdSet, objects: read Objects, chunks: read Chunks }
-
-inline fn Queued.new(queued: IdSet, objects: Objects, bodies: Bodies) -> Queued {
-  Queued { slots: queued, objects, chunks: bodies.chunks }
-}
-
-Queued is Roster {
-  fn has(self, slot: Slot, site: SiteId) -> Bool {
-    @slots.has(slot) and @objects.site(slot, @chunks) == site
-  }
-}
-
 // Returns none if the string that it takes has been edited, or the work or the budget runs out.
 inline fn Sharing.dequeue(
   edit self,
@@ -70,7 +57,7 @@ inline fn Sharing.dequeue(
     if @queued.has(slot) { (old @queued).has(slot) and result != slot }
   }
 
-  slot = try @sites.next(edit budget, Queued(@queued, objects, bodies))
+  slot = try @sites.next(edit budget, Roster(@queued, objects, bodies))
   check_queued(@queued, slot)
   @queued.remove(slot)
   ahead.savings += 1

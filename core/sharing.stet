@@ -19,7 +19,7 @@ import ./matcher { Matcher, Outcome }
 import ./objects { Changes, Objects }
 import ./options { Options }
 import ./reading { Unread }
-import ./site_queue { Roster }
+import ./roster { Roster }
 import ./sites { Run, SiteId, Sites }
 import ./slots { Slot }
 

@@ -7,6 +7,7 @@
 import splitmix
 
 import ./id_sets { SpareSet }
+import ./roster { Roster }
 import ./sites { SiteId }
 import ./slots { Slot }
 import ./withdrawn { Entry, Withdrawn }
@@ -28,9 +29,6 @@ pub type SampleInterval = u32 where it >= 1
 
 // A site is on trial until it yields its first duplicate, or uses up its first credit.
 pub type Standing = on_trial | productive | sampled
-
-// Says whether a slot holds a string that's still in a site's queue.
-pub trait Roster { has(self, slot: Slot, site: SiteId) -> Bool }
 
 pub type SiteQueue {
   site: SiteId,
@@ -106,7 +104,7 @@ inline fn SiteQueue.learn_duplicates(edit self, count: Size) {
 
 // A stale entry among those that were passed over can't pass for a string that's on the roster,
 // since that string's newer entry is either fresh or nearer the top.
-pub inline fn SiteQueue.has_work(edit self, withdrawn: Withdrawn, roster: any Roster) -> Bool {
+pub inline fn SiteQueue.has_work(edit self, withdrawn: Withdrawn, roster: Roster) -> Bool {
   while not @fresh.is_empty() and @is_stale(@fresh.size - 1, withdrawn) { @fresh.pop() }
   if not @fresh.is_empty() { return true }
   if @second_look_credit == 0 { return false }
@@ -120,7 +118,7 @@ pub inline fn SiteQueue.next(
   edit self,
   edit budget: Size,
   withdrawn: Withdrawn,
-  roster: any Roster,
+  roster: Roster,
 ) -> Slot? {
   claim budget + Int(result is not none) <= old budget
 
@@ -187,7 +185,7 @@ pub inline fn SiteQueue.is_worth_shrinking(self) -> Bool {
 pub fn SiteQueue.shrink(
   edit self,
   edit withdrawn: Withdrawn,
-  roster: any Roster,
+  roster: Roster,
   edit spare: SpareSet,
 ) {
   @drop_stale_fresh(edit withdrawn)
@@ -212,7 +210,7 @@ pub fn SiteQueue.drop_stale_fresh(edit self, edit withdrawn: Withdrawn) -> ignor
 }
 
 // A string that was queued again can have several entries, of which only the newest counts.
-fn SiteQueue.drop_stale_passed_over(edit self, roster: any Roster, edit spare: SpareSet) {
+fn SiteQueue.drop_stale_passed_over(edit self, roster: Roster, edit spare: SpareSet) {
   var seen = spare.lend(), first_kept = @passed_over.size
   seen.add_all(@fresh)
   for index in reverse 0..@passed_over.size {

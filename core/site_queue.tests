@@ -1,16 +1,12 @@
-// A roster that has every slot but these.
-type AllBut { gone: List<Slot> = [] }
-
-AllBut is Roster {
-  fn has(self, slot: Slot, _site: SiteId) -> Bool { not @gone.has(slot) }
-}
+import ./roster { Strings }
 
 // Queues a range of slots, and returns all those that the site then has examined.
 fn SiteQueue.run(edit self, first: Int, end: Int, is_duplicate: fn(Slot) -> Bool) -> List<Slot> {
   var withdrawn = Withdrawn.new()
   for slot in reverse first..end { @push(u32(slot), edit withdrawn) }
   var examined = List<Slot>(), budget: Size = 1 << 30
-  while @next(edit budget, withdrawn, AllBut {}) is some(slot) {
+  strings = Strings.new(end, @site)
+  while @next(edit budget, withdrawn, strings.roster()) is some(slot) {
     examined.push(slot)
     @learn(is_duplicate(slot))
   }
@@ -30,7 +26,8 @@ test "a site with no duplicates is sampled at the chosen interval, after its tri
   expect site.run(255, 256, _ => false).size == 1 and site.standing == :sampled
 
   samples = site.run(256, 256 + 400 * Int(sample_every), _ => false)
-  expect 370 <= samples.size <= 430 and not site.has_work(Withdrawn.new(), AllBut {})
+  expect 370 <= samples.size <= 430
+  expect not site.has_work(Withdrawn.new(), Strings.new(256 + 400 * Int(sample_every)).roster())
 }
 
 test "a site that stops making duplicates is soon only sampled" {
@@ -63,7 +60,7 @@ test "passing over strings is paid for from the budget" {
   var withdrawn = Withdrawn.new()
   for slot in reverse 256..1000 { site.push(u32(slot), edit withdrawn) }
   var budget: Size = 10
-  expect site.next(edit budget, withdrawn, AllBut {}) is none
+  expect site.next(edit budget, withdrawn, Strings.new(1000).roster()) is none
     and budget == 0
     and site.passed_over.size == 10
 }
@@ -71,11 +68,12 @@ test "passing over strings is paid for from the budget" {
 test "stale entries cost nothing, and only a string's newest entry is kept" {
   var site = SiteQueue { ..SiteQueue.new(32, 0), passed_over: [1, 2, 3, 1, 4, 5] }
   var spare = SpareSet.new(), budget: Size = 10
-  site.drop_stale_passed_over(AllBut { gone: [3] }, edit spare)
+  site.drop_stale_passed_over(Strings.new(6, gone: [3]).roster(), edit spare)
   expect site.passed_over == [2, 1, 4, 5]
 
   site.learn(true)
-  expect site.next(edit budget, Withdrawn.new(), AllBut { gone: [4, 5] }) == 1 and budget == 9
+  expect site.next(edit budget, Withdrawn.new(), Strings.new(6, gone: [4, 5]).roster()) == 1
+    and budget == 9
 }
 
 test "shrinking leaves one entry for each waiting string, in the same order" {
@@ -84,11 +82,13 @@ test "shrinking leaves one entry for each waiting string, in the same order" {
   for slot in 4..7 { site.push(u32(slot), edit withdrawn) }
   for slot in [2, 3, 4, 5] { withdrawn.add_group(id_sets.Group.of(u32(slot))) }
   for slot in [2, 4] { site.push(u32(slot), edit withdrawn) }
-  site.shrink(edit withdrawn, AllBut { gone: [3, 5] }, edit spare)
+  strings = Strings.new(7, gone: [3, 5])
+  site.shrink(edit withdrawn, strings.roster(), edit spare)
   expect site.passed_over == [1] and site.arrivals == 4
   seen = spare.lend()
   for slot in 0..7 { expect not seen.has(u32(slot)) }
 
   // The strings that were queued again have moved, and mustn't be taken for stale.
-  expect List.filled_by(4, _ => site.next(edit budget, withdrawn, AllBut {})) == [4, 2, 6, none]
+  expect List.filled_by(4, _ => site.next(edit budget, withdrawn, strings.roster()))
+    == [4, 2, 6, none]
 }

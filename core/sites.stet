@@ -8,7 +8,8 @@ part queue_cleaning
 
 import ./id_sets { Group, SpareSet }
 import ./problem { Problem }
-import ./site_queue { Roster, SampleInterval, SiteQueue }
+import ./roster { Roster }
+import ./site_queue { SampleInterval, SiteQueue }
 import ./slots { Slot }
 import ./withdrawn { Withdrawn }
 
@@ -73,7 +74,7 @@ fn Sites.join_line(edit self, id: SiteId) {
 }
 
 // Returns the next string to examine, unless the work or the budget runs out first.
-pub fn Sites.next(edit self, edit budget: Size, roster: any Roster) -> Slot? {
+pub fn Sites.next(edit self, edit budget: Size, roster: Roster) -> Slot? {
   claim budget + Int(result is not none) <= old budget
 
   while budget > 0 and @find_turn(roster) {
@@ -93,7 +94,7 @@ pub fn Sites.next(edit self, edit budget: Size, roster: any Roster) -> Slot? {
 }
 
 // Gives the turn to a site that has work and time left, or returns false if no site has work.
-pub inline fn Sites.find_turn(edit self, roster: any Roster) -> Bool {
+pub inline fn Sites.find_turn(edit self, roster: Roster) -> Bool {
   loop {
     turn = @current else @line.pop(is_earlier) else return false
     @current = turn

@@ -1,8 +1,4 @@
-type Everyone {}
-
-Everyone is Roster {
-  fn has(self, _slot: Slot, _site: SiteId) -> Bool { true }
-}
+import ./roster { Strings }
 
 // Gives each site many strings, whose slot is the site's id.
 fn sites_with_strings(names: [Str]) -> Sites {
@@ -17,10 +13,11 @@ fn Sites.fill(edit self, name: Str) {
 }
 
 // Examines some strings, and returns the bytes that were read for each site.
-fn Sites.spend(edit self, strings: Int, is_duplicate: [Bool], sizes: [Size]) -> List<Int> {
+fn Sites.spend(edit self, count: Int, is_duplicate: [Bool], sizes: [Size]) -> List<Int> {
   var spent = List.filled(@states.size, 0), budget: Size = 1 << 30
-  for _ in 0..strings {
-    id = @next(edit budget, Everyone {}) else panic("there are strings left")
+  strings = Strings.new(0)  // These sites pass over nothing, so they never ask the roster.
+  for _ in 0..count {
+    id = @next(edit budget, strings.roster()) else panic("there are strings left")
     @count_work(sizes[id])
     @learn(is_duplicate[id], sizes[id])
     spent[id] += sizes[id]
