@@ -206,6 +206,7 @@ inline fn Objects.free_slot(edit self, slot: Slot, edit sweep: Sweep) {
   claim not @is_filled(slot) and (@is_laid_out() or not (old self).is_laid_out())
   claim every other: Slot { other == slot or @has_same_span(old self, other) }
 
+  if @is_record(slot) { @record_count -= 1 }
   @vacate(slot)
   @note_freed(slot, edit sweep)
 }

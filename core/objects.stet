@@ -202,6 +202,7 @@ inline fn Objects.remove_string(
   remove_place(edit bodies, @place(slot))
   proof if before.serves(places) { others_are_kept(before, bodies, places, slot, none) }
   @vacate(slot, site)
+  @string_count -= 1
 }
 
 pub inline fn Objects.each_string(self, bodies: Bodies, visit: fn(Slot, Place, SiteId)) {
@@ -322,16 +323,16 @@ inline fn Objects.occupy(edit self) -> Ref fails Problem {
   @ref_to(slot)
 }
 
-// Empties a slot. The caller sees to its generation, and to giving it back.
+// Empties a slot. The caller sees to the counts, the slot's generation and giving it back.
 inline fn Objects.vacate(edit self, slot: Slot, site: SiteId = 0) {
   proved require not @is_held_at(slot) and not @part_lists.has(slot)
   claim slot < old @objects.size and @places() == (old self).places().with_item_at(slot, none)
-  claim not @is_filled(slot) and (@is_laid_out() or not (old self).is_laid_out())
-  claim every other: Slot { other == slot or @has_same_span(old self, other) }
+  claim not @is_filled(slot)
+    and every other: Slot { other == slot or @has_same_span(old self, other) }
+  claim if not (old self).is_record_at(slot) { @has_same_spans(old self) }
 
   prove if holders_of(@holders, slot).keys().first() is some(holder) { @is_counted(holder, slot) }
   edit object = @objects[slot]
-  if object.is_record() { @record_count -= 1 } else if object.is_string() { @string_count -= 1 }
   if object.detail == max_detail { @wide_details.swap_remove(slot) }
   object.vacate(site)
 }

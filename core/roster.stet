@@ -14,6 +14,6 @@ pub inline fn Roster.new(queued: IdSet, objects: Objects, bodies: Bodies) -> Ros
 }
 
 // A queued slot may have been reused by another site's string since this site's entry was made.
-pub inline fn Roster.has(self, slot: Slot, site: SiteId) -> Bool {
+pub fn Roster.has(self, slot: Slot, site: SiteId) -> Bool {
   @queued.has(slot) and @objects.site(slot, @chunks) == site
 }
