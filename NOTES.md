@@ -54,7 +54,6 @@
   as examined or as a duplicate. It stays if the table lists that body, and otherwise moves to the
   twin that was found, so a string and its copies move one by one. It's only examined if the table
   has forgotten the body, or the twin has gone.
-- A duplicate's work is that of hashing and comparing it, even where a good guess saved the hashing.
 - The same calls always give the same sharing and the same report.
 
 ### The report and memory
