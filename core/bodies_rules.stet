@@ -257,7 +257,7 @@ pub proof fn one_is_added(before: Bodies, after: Bodies, places: [Place?], slot:
   }
 
   vacant_slot_is_served(before, places)
-  others_are_kept(before, after, with_slot, slot, to)
+  others_are_kept(before, after, with_slot, slot, to)  // The new string comes from none.
 }
 
 pub proof fn all_are_kept(before: Bodies, after: Bodies, places: [Place?]) {

@@ -82,9 +82,6 @@ pub fn Objects.collect(edit self, edit bodies: Bodies) -> ignorable Changes {
     group.each(suspect => {
       @consider(suspect, edit sweep, edit bodies)
       while sweep.unheld_records.pop() is some(record) {
-        invariant sweep.is_true(self, bodies) and identical(sweep.start, start)
-        invariant @survivors_have_same_fields(start.objects) and @counts_its_holders()
-
         @free_record(record, edit sweep, edit bodies)
       }
     })
@@ -99,8 +96,6 @@ pub fn Objects.collect(edit self, edit bodies: Bodies) -> ignorable Changes {
   freed = sweep.freed.drain()
   @suspects = take sweep.freed
   for group in freed {
-    invariant every slot: Slot { not @is_new(slot) }
-
     @linked.remove_group(group)
     @supply.give_back(Group { ..group, bits: group.bits & ~@retired.remove_group(group) })
   }

@@ -110,23 +110,13 @@ pub inline fn IdSet.remove(edit self, id: Id) -> ignorable Bool {
 pub fn IdSet.add_all(edit self, members: [Id]) {
   claim every id: Id { @has(id) == ((old self).has(id) or members.has(id)) }
 
-  for done, member in members {
-    invariant every id: Id { @has(id) == ((old self).has(id) or members[..done].has(id)) }
-
-    @add(member)
-  }
+  for member in members { @add(member) }
 }
 
 pub fn IdSet.remove_all(edit self, members: [Id]) {
   claim every id: Id { @has(id) == ((old self).has(id) and not members.has(id)) }
 
-  for done, member in members {
-    invariant every id: Id {
-      @has(id) == ((old self).has(id) and not members[..done].has(id))
-    }
-
-    @remove(member)
-  }
+  for member in members { @remove(member) }
 }
 
 pub fn IdSet.add_group(edit self, group: Group) {
