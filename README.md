@@ -376,5 +376,6 @@ the rules that it must keep.
 | dedup.stet, messages.stet, copies.stet | These have the public calls and their claims. |
 | core/ | This is the collector itself. Start at objects.stet, bodies.stet and sharing.stet. |
 | tests/ | These test the public calls, and letters.tests has their shared helpers. |
-| test/ | These scripts check time and memory at full size. test/loads/ has the programs that the shell scripts run, and test/support/ has their shared helpers. |
+| test/ | These scripts check time and memory at full size. test/support/ has their shared helpers. |
+| loads/ | These are the programs whose peak memory the shell scripts in test/ check. |
 | bench/ | These programs time the collector. test/mailings.sh also checks the answers that mailings.stet prints. |

@@ -1,7 +1,7 @@
 #!/bin/sh
 # Checks the peak memory of long runs. Each is a process, so that it has a peak of its own.
 set -e
-stet build test/loads/long_runs.stet -o tmp/long_runs
+stet build loads/long_runs.stet -o tmp/long_runs
 status=0
 
 # The arguments are a load, and the megabytes that it has to stay under.

@@ -2,7 +2,7 @@
 # Checks that deduplicating strings that are mostly different takes at most a tenth more memory
 # than a budget of 0 does. Each run is a process, so that it has a peak of its own.
 set -e
-stet build test/loads/short_strings.stet -o tmp/short_strings
+stet build loads/short_strings.stet -o tmp/short_strings
 default_budget=33554432
 status=0
 

@@ -2,7 +2,7 @@
 
 import dedup { Collector, Ref }
 
-import ../support/checks { check, usage }
+import ../test/support/checks { check, usage }
 
 type Load = large_mailings | large_mailings_but_one | small_mailings | drafts | cut_down
 

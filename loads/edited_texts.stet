@@ -5,7 +5,7 @@ import random
 
 import dedup { Collector, Options, Part, Ref }
 
-import ../support/checks { usage }
+import ../test/support/checks { usage }
 
 const text_bytes = 20_000_000
 const allowed_peak = text_bytes * 3 / 2

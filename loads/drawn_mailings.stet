@@ -5,7 +5,7 @@ import random
 
 import dedup { Collector, Options, Part, Ref }
 
-import ../support/checks { usage }
+import ../test/support/checks { usage }
 
 // The first mailings make the slots and the bodies that the rest reuse.
 const warm_up = 50

@@ -3,7 +3,7 @@
 
 import dedup { Collector, Options }
 
-import ../support/checks { usage }
+import ../test/support/checks { usage }
 
 fn main() -> u8 {
   numbers = Env.args().map(arg => Size.of(arg.to_int() else -1))
