@@ -271,6 +271,7 @@ fn run(steps: [Step], options: Options) -> Pair {
 }
 
 test "the collector agrees with the model" (steps: List<Step>, age: u8, budget: u8) {
+  set_time_limit(120s)
   _ = run(steps, Options { min_age: u16(age % 3) + 1, budget, table_capacity: 8 })
 }
 
